@@ -1,0 +1,70 @@
+// Stretches along a line, in whole millimeters, so that "the same place" is exact.
+
+// A span has the millimeters from `from` up to `to`, and is empty unless `from` is the smaller.
+pub data Span { from: Int, to: Int }
+
+pub fn Span.has(self, at: Int) -> Bool { @from <= at < @to }
+
+pub fn Span.is_empty(self) -> Bool { @to <= @from }
+
+pub fn Span.length(self) -> Int { max(0, @to - @from) }
+
+pub fn Span.middle(self) -> Int { @from + (@to - @from) / 2 }
+
+pub fn Span.widened(self, margin: Int) -> Span { Span { from: @from - margin, to: @to + margin } }
+
+pub fn Span.overlap(self, other: Span) -> Span {
+  Span { from: max(@from, other.from), to: min(@to, other.to) }
+}
+
+// Spans that only touch end to end don't meet.
+pub fn Span.meets(self, other: Span) -> Bool { not @overlap(other).is_empty() }
+
+pub fn Span.contains(self, other: Span) -> Bool { @from <= other.from and other.to <= @to }
+
+// How many of the spans have this millimeter.
+pub spec fn coverage(spans: [Span], at: Int) -> Int { spans.count(span => span.has(at)) }
+
+// What's left once the cuts are taken out. They may overlap, and come in any order.
+pub fn Span.without(self, cuts: [Span]) -> List<Span> {
+  claim every at: Int {
+    coverage(result, at) == if @has(at) and not cuts.any(cut => cut.has(at)) { 1 } else { 0 }
+  }
+
+  var pieces: List<Span> = if @is_empty() { [] } else { [self] }
+  for cut in cuts { pieces = cut_out(pieces, cut) }
+  pieces
+}
+
+fn cut_out(pieces: [Span], cut: Span) -> List<Span> {
+  claim every at: Int {
+    coverage(result, at) == if cut.has(at) { 0 } else { coverage(pieces, at) }
+  }
+
+  var kept = List<Span>()
+  for piece in pieces {
+    if piece.meets(cut) {
+      if piece.from < cut.from { kept.push(Span { from: piece.from, to: cut.from }) }
+      if cut.to < piece.to { kept.push(Span { from: cut.to, to: piece.to }) }
+    } else {
+      kept.push(piece)
+    }
+  }
+
+  kept
+}
+
+// The same millimeters as the fewest spans, in order.
+pub fn joined(spans: [Span]) -> List<Span> {
+  var runs = List<Span>()
+  for span in spans.sorted_by(it => it.from) {
+    if span.is_empty() { continue }
+    if edit runs.last() is some(run) and span.from <= run.to {
+      run.to = max(run.to, span.to)
+    } else {
+      runs.push(span)
+    }
+  }
+
+  runs
+}
