@@ -1,0 +1,121 @@
+// A court: what its sport requires, and where it lies on the floor.
+import ./color { Color }
+import ./geometry { Axis, Point, Rectangle }
+import ./marking {
+  Distance, Marking, Offset, Shape, Spot, crosswise, far, lengthwise, longest, near,
+}
+import ./span { Span }
+
+pub const shortest_side = 1000
+
+pub type Side = Int where shortest_side <= it <= longest
+pub type Margin = Int where 0 <= it <= longest
+pub type LineWidth = Int where 10 <= it <= 150
+pub type QuarterTurns = Int where 0 <= it <= 3
+
+// A court's length or width, and the range that its sport allows.
+pub data Dimension { least: Side, size: Side, most: Side } where least <= size <= most
+
+pub fn Dimension.exactly(size: Side) -> Dimension { Dimension { least: size, size, most: size } }
+
+// A new limit carries the size and the other limit along with it, if they're in its way.
+pub fn Dimension.with_least(self, least: Side) -> Dimension {
+  Dimension { least, size: max(@size, least), most: max(@most, least) }
+}
+
+pub fn Dimension.with_most(self, most: Side) -> Dimension {
+  Dimension { least: min(@least, most), size: min(@size, most), most }
+}
+
+pub data Court {
+  key id: Int = 0,
+  name: Text,
+  color: Color,
+  line_width: LineWidth = 50,
+  length: Dimension,
+  width: Dimension,
+  clear_at_ends: Margin = 0,
+  clear_at_sides: Margin = 0,
+  // These are in addition to the boundary, which every court has.
+  markings: List<Marking> = [],
+  left: Distance = 0,
+  top: Distance = 0,
+  // With no turns, the court's near end is on the left and its near side is at the top.
+  turns: QuarterTurns = 0,
+  is_locked: Bool = false,
+}
+
+// Where a court starts along one of the floor's axes, and how far it goes.
+pub data Extent { start: Int, size: Int }
+
+pub fn Extent.end(self) -> Int { @start + @size }
+
+pub fn Extent.span(self) -> Span { Span { from: @start, to: @end() } }
+
+pub fn Extent.place(self, offset: Offset) -> Int {
+  match offset.anchor {
+    :near => @start + offset.distance
+    :middle => @start + @size / 2 + offset.distance
+    :far => @end() - offset.distance
+  }
+}
+
+pub fn Court.lies_along(self, axis: Axis) -> Bool { (@turns % 2 == 0) == (axis is :x) }
+
+pub fn Court.dimension(self, axis: Axis) -> Dimension {
+  if @lies_along(axis) { @length } else { @width }
+}
+
+pub fn Court.extent(self, axis: Axis) -> Extent {
+  Extent { start: if axis is :x { @left } else { @top }, size: @dimension(axis).size }
+}
+
+pub fn Court.bounds(self) -> Rectangle {
+  Rectangle { x: @extent(:x).span(), y: @extent(:y).span() }
+}
+
+// The court together with the space that has to be clear around it.
+pub fn Court.clear_space(self) -> Rectangle { Rectangle { x: @clear_span(:x), y: @clear_span(:y) } }
+
+fn Court.clear_span(self, axis: Axis) -> Span {
+  @extent(axis).span().widened(if @lies_along(axis) { @clear_at_ends } else { @clear_at_sides })
+}
+
+pub fn Court.move_to(edit self, left: Int, top: Int) {
+  @left = left.clamp(-longest, longest)
+  @top = top.clamp(-longest, longest)
+}
+
+// Turns the court a quarter clockwise about its middle.
+pub fn Court.turn(edit self) {
+  shift = (@dimension(:x).size - @dimension(:y).size) / 2
+  @move_to(@left + shift, @top - shift)
+  @turns = (@turns + 1) % 4
+}
+
+// One line or arc of a court, turned as the court is. So its spots are measured `along` the floor's
+// x axis and `across` its y axis.
+pub data Figure { name: Text, shape: Shape }
+
+const boundary: List<Marking> = [
+  Marking { name: "Side line", shape: lengthwise(near(), near(), far()), on_both_sides: true },
+  Marking { name: "End line", shape: crosswise(near(), near(), far()), at_both_ends: true },
+]
+
+pub fn Court.figures(self) -> List<Figure> {
+  var figures = List<Figure>()
+  for marking in boundary + @markings {
+    for image in marking.shapes() {
+      var shape = image
+      for _ in 0..@turns { shape = shape.turned() }
+      figures.push(Figure { name: marking.name, shape })
+    }
+  }
+
+  figures
+}
+
+// Where a spot of one of the court's figures is on the floor.
+pub fn Court.place(self, spot: Spot) -> Point {
+  Point { x: @extent(:x).place(spot.along), y: @extent(:y).place(spot.across) }
+}

@@ -1,0 +1,24 @@
+// Places on the floor, in whole millimeters from its top left corner.
+import ./span { Span }
+
+pub type Axis = x | y
+
+pub data Point { x: Int, y: Int }
+
+pub fn Point.on(self, axis: Axis) -> Int {
+  if axis is :x { @x } else { @y }
+}
+
+pub data Rectangle { x: Span, y: Span }
+
+pub fn Rectangle.has(self, x: Int, y: Int) -> Bool { @x.has(x) and @y.has(y) }
+
+pub fn Rectangle.meets(self, other: Rectangle) -> Bool { @x.meets(other.x) and @y.meets(other.y) }
+
+pub fn Rectangle.contains(self, other: Rectangle) -> Bool {
+  @x.contains(other.x) and @y.contains(other.y)
+}
+
+pub fn Rectangle.widened(self, margin: Int) -> Rectangle {
+  Rectangle { x: @x.widened(margin), y: @y.widened(margin) }
+}

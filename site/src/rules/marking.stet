@@ -1,0 +1,89 @@
+// A court's markings, as a rule book gives them. Each is measured from an edge or from the middle,
+// so it keeps its proper distance when the court is stretched.
+
+// No gym is 200 m long. The limit keeps a slip of the keyboard out of the arithmetic.
+pub const longest = 200_000
+
+pub type Distance = Int where -longest <= it <= longest
+pub type Radius = Int where 100 <= it <= longest
+pub type Bearing = F64 where -360.0 <= it <= 360.0, "Enter an angle from -360 to 360."
+pub type Sweep = F64 where 1.0 <= it <= 360.0, "Enter an angle from 1 to 360."
+
+pub type Anchor = near | middle | far
+
+// From an edge, the distance is measured inward. From the middle, it's toward the far edge.
+pub data Offset { anchor: Anchor, distance: Distance = 0 }
+
+// A place on a court, `along` its length and `across` its width.
+pub data Spot { along: Offset, across: Offset }
+
+// `facing` is the direction of the arc's middle, in degrees clockwise from the court's far end.
+pub data Arc { center: Spot, radius: Radius, facing: Bearing = 0.0, sweep: Sweep = 360.0 }
+
+pub type Shape = line(from: Spot, to: Spot) | arc(Arc)
+
+pub data Marking {
+  name: Text,
+  shape: Shape,
+  at_both_ends: Bool = false,
+  on_both_sides: Bool = false,
+}
+
+pub fn near(distance: Distance = 0) -> Offset { Offset { anchor: :near, distance } }
+
+pub fn middle(distance: Distance = 0) -> Offset { Offset { anchor: :middle, distance } }
+
+pub fn far(distance: Distance = 0) -> Offset { Offset { anchor: :far, distance } }
+
+// A line that's parallel to the court's ends.
+pub fn crosswise(along: Offset, from: Offset, to: Offset) -> Shape {
+  :line(Spot { along, across: from }, Spot { along, across: to })
+}
+
+// A line that's parallel to the court's sides.
+pub fn lengthwise(across: Offset, from: Offset, to: Offset) -> Shape {
+  :line(Spot { along: from, across }, Spot { along: to, across })
+}
+
+// The marking and each of its mirror images. One that's its own image appears once.
+pub fn Marking.shapes(self) -> List<Shape> {
+  var images: List<Shape> = [@shape]
+  if @on_both_sides { images += images.map(it => it.on_other_side()) }
+  if @at_both_ends { images += images.map(it => it.at_other_end()) }
+
+  var shapes = List<Shape>()
+  for image in images {
+    if not shapes.has(image) { shapes.push(image) }
+  }
+
+  shapes
+}
+
+// A quarter turn clockwise.
+pub fn Shape.turned(self) -> Shape {
+  @changed(spot => Spot { along: spot.across.flipped(), across: spot.along }, angle => angle + 90.0)
+}
+
+fn Shape.at_other_end(self) -> Shape {
+  @changed(spot => Spot { ..spot, along: spot.along.flipped() }, angle => 180.0 - angle)
+}
+
+fn Shape.on_other_side(self) -> Shape {
+  @changed(spot => Spot { ..spot, across: spot.across.flipped() }, angle => 360.0 - angle)
+}
+
+fn Shape.changed(self, move: fn(Spot) -> Spot, aim: fn(F64) -> F64) -> Shape {
+  match self {
+    :line(from, to) => :line(move(from), move(to))
+    :arc(arc) =>
+      :arc(Arc { ..arc, center: move(arc.center), facing: aim(arc.facing).floor_mod(360.0) })
+  }
+}
+
+fn Offset.flipped(self) -> Offset {
+  match @anchor {
+    :near => far(@distance)
+    :middle => middle(-@distance)
+    :far => near(@distance)
+  }
+}
