@@ -11,7 +11,7 @@ pub fn Point.on(self, axis: Axis) -> Int {
 
 pub data Rectangle { x: Span, y: Span }
 
-pub fn Rectangle.has(self, x: Int, y: Int) -> Bool { @x.has(x) and @y.has(y) }
+pub fn Rectangle.has(self, point: Point) -> Bool { @x.has(point.x) and @y.has(point.y) }
 
 pub fn Rectangle.meets(self, other: Rectangle) -> Bool { @x.meets(other.x) and @y.meets(other.y) }
 

@@ -1,0 +1,37 @@
+import ./samples { box }
+
+test "a court may touch another's clear space, but not enter it by a millimeter" {
+  wide = Court { ..box(0, 0, 10_000, 5000), clear_at_ends: 3000, clear_at_sides: 1000 }
+  expect can_play_together(wide, box(13_000, 0, 4000, 4000))
+  expect not can_play_together(wide, box(12_999, 0, 4000, 4000))
+  expect not can_play_together(box(12_999, 0, 4000, 4000), wide)
+  expect can_play_together(wide, box(0, 6000, 4000, 4000))
+  expect not can_play_together(wide, box(0, 5999, 4000, 4000))
+}
+
+test "two courts can use the same aisle" {
+  first = Court { ..box(0, 0, 4000, 4000), clear_at_ends: 1000 }
+  expect can_play_together(first, Court { ..first, left: 5000 })
+}
+
+test "a court in the middle of a row rules out its neighbors" {
+  row = [box(0, 0, 4000, 4000), box(3000, 0, 4000, 4000), box(6000, 0, 4000, 4000)]
+  expect playable_groups(row) == [[0, 2], [1]]
+  expect playable_groups([]).is_empty()
+}
+
+type Meters = Int where 0 <= it <= 8
+
+test "the groups are those that trying every combination finds" (corners: List<(Meters, Meters)>) {
+  courts = corners.first_items(7).map(((x, y)) => box(x * 1000, y * 1000, 4000, 3000))
+  everyone = List.filled_by(courts.size, index => Int(index))
+  var expected = List<Group>()
+  for choice in 1..(1 << courts.size) {
+    group = everyone.filter(index => (choice >> index) % 2 == 1)
+    fitting =
+      everyone.filter(a => group.all(b => a == b or can_play_together(courts[a], courts[b])))
+    if fitting == group { expected.push(group) }
+  }
+
+  expect playable_groups(courts).sorted() == expected.sorted()
+}
