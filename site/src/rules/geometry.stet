@@ -11,6 +11,14 @@ pub fn Point.on(self, axis: Axis) -> Int {
 
 pub data Rectangle { x: Span, y: Span }
 
+pub fn Rectangle.between(a: Point, b: Point) -> Rectangle {
+  Rectangle { x: Span.between(a.x, b.x), y: Span.between(a.y, b.y) }
+}
+
+pub fn Rectangle.around(center: Point, reach: Int) -> Rectangle {
+  Rectangle.between(center, center).widened(reach)
+}
+
 pub fn Rectangle.has(self, point: Point) -> Bool { @x.has(point.x) and @y.has(point.y) }
 
 pub fn Rectangle.meets(self, other: Rectangle) -> Bool { @x.meets(other.x) and @y.meets(other.y) }

@@ -3,6 +3,8 @@
 // A span has the millimeters from `from` up to `to`, and is empty unless `from` is the smaller.
 pub data Span { from: Int, to: Int }
 
+pub fn Span.between(a: Int, b: Int) -> Span { Span { from: min(a, b), to: max(a, b) } }
+
 pub fn Span.has(self, at: Int) -> Bool { @from <= at < @to }
 
 pub fn Span.is_empty(self) -> Bool { @to <= @from }

@@ -1,0 +1,76 @@
+// The lines that the courts ask for, each as a span of a track, before any is shared or broken.
+import ./court { Court }
+import ./geometry { Point, Rectangle }
+import ./marking { Arc, Shape }
+import ./span { Span }
+import ./track { Track, arc_length }
+import ./vector { Vector, nearest }
+
+pub data Stroke {
+  // The position of its court in the list of courts, where 0 outranks all the others.
+  rank: Int,
+  // The position of its figure among that court's.
+  figure: Int,
+  track: Track,
+  span: Span,
+  width: Int,
+  // A box that its center line is inside, to tell quickly that two strokes are far apart.
+  bounds: Rectangle,
+}
+
+pub fn Stroke.is_near(self, other: Stroke, distance: Int) -> Bool {
+  @bounds.widened(distance + @width).meets(other.bounds.widened(distance + other.width))
+}
+
+// A straight line's paint goes past each end by half its width, which squares off its corners.
+pub fn Stroke.overhang(self) -> Int {
+  if @track is :straight(_, _) { @width / 2 } else { 0 }
+}
+
+pub fn Stroke.point_at(self, along: Int) -> Point { @track.point_at(F64(along)).rounded() }
+
+pub fn strokes_of(courts: [Court]) -> List<Stroke> {
+  var strokes = List<Stroke>()
+  for rank, court in courts {
+    for figure, drawn in court.figures() {
+      (track, spans) = course(court, drawn.shape) else continue
+      bounds = bounds_of(court, drawn.shape)
+      for span in spans {
+        strokes.push(Stroke { rank, figure, track, span, width: court.line_width, bounds })
+      }
+    }
+  }
+
+  strokes
+}
+
+// Where a shape runs on the floor. It's none for a line that has no length.
+fn course(court: Court, shape: Shape) -> (Track, List<Span>)? {
+  match shape {
+    :arc(arc) => (Track.ring(court.place(arc.center), arc.radius), spans_of(arc))
+    :line(from, to) => {
+      track = try Track.through(court.place(from), court.place(to))
+      ends = [from, to].map(spot => nearest(track.locate(Vector.to(court.place(spot))).0))
+      (track, [Span.between(ends[0], ends[1])])
+    }
+  }
+}
+
+// An arc that passes the point where its ring's measurements start is two spans.
+fn spans_of(arc: Arc) -> List<Span> {
+  start = if arc.sweep == 360.0 { 0.0 } else { (arc.facing - arc.sweep / 2.0).floor_mod(360.0) }
+  end = start + arc.sweep
+  spans = [
+    Span { from: arc_length(arc.radius, start), to: arc_length(arc.radius, min(end, 360.0)) },
+    Span { from: 0, to: arc_length(arc.radius, end - 360.0) },
+  ]
+
+  spans.filter(span => not span.is_empty())
+}
+
+fn bounds_of(court: Court, shape: Shape) -> Rectangle {
+  match shape {
+    :line(from, to) => Rectangle.between(court.place(from), court.place(to))
+    :arc(arc) => Rectangle.around(court.place(arc.center), arc.radius)
+  }
+}

@@ -1,0 +1,78 @@
+// A track is the endless line or the whole circle that a marking lies on. Each has just one
+// spelling, in whole numbers, so two markings can share paint exactly when their tracks are equal.
+import ./geometry { Point }
+import ./vector { Curve, Vector, full_turn, nearest }
+
+// A straight track has the points where `step.x * y - step.y * x == offset`. Its step is in lowest
+// terms, and points right, or else straight down.
+pub type Track = straight(step: Point, offset: Int) | ring(center: Point, radius: Int)
+
+// It's none if the two points are the same.
+pub fn Track.through(a: Point, b: Point) -> Track? {
+  if a == b { return none }
+  (run, rise) = (b.x - a.x, b.y - a.y)
+  divisor = run.gcd(rise) * if run == 0 { rise.sign() } else { run.sign() }
+  step = Point { x: run / divisor, y: rise / divisor }
+  Track.straight(step, step.x * a.y - step.y * a.x)
+}
+
+// The point that's `along` the track and `aside` from it. A ring is measured clockwise from its
+// rightmost point.
+pub fn Track.point_at(self, along: F64, aside: F64 = 0.0) -> Vector {
+  match self {
+    :straight(step, offset) => {
+      direction = Vector.to(step).unit()
+      Vector { x: direction.x * along, y: direction.y * along }.moved(
+        direction.perpendicular(),
+        F64(offset) / Vector.to(step).length() + aside,
+      )
+    }
+    :ring(center, radius) =>
+      Vector.to(center).moved(Vector.toward(along / F64(radius)), F64(radius) + aside)
+  }
+}
+
+// How far along the track a point is, and how far aside. It's the reverse of `point_at`.
+pub fn Track.locate(self, point: Vector) -> (F64, F64) {
+  match self {
+    :straight(step, offset) => {
+      direction = Vector.to(step).unit()
+      (direction.dot(point), direction.cross(point) - F64(offset) / Vector.to(step).length())
+    }
+    :ring(center, radius) => {
+      spoke = point.minus(Vector.to(center))
+      (spoke.angle() * F64(radius), spoke.length() - F64(radius))
+    }
+  }
+}
+
+pub fn Track.direction_at(self, along: F64) -> Vector {
+  match self {
+    :straight(step, _) => Vector.to(step).unit()
+    :ring(_, radius) => Vector.toward(along / F64(radius)).perpendicular()
+  }
+}
+
+// The curve that runs beside the track at this distance.
+pub fn Track.rail(self, aside: F64) -> Curve {
+  match self {
+    :straight(_, _) => :line(@point_at(0.0, aside), @direction_at(0.0))
+    :ring(center, radius) => :circle(Vector.to(center), F64(radius) + aside)
+  }
+}
+
+// The line that's square to the track at this place.
+pub fn Track.rung(self, along: F64) -> Curve {
+  :line(@point_at(along), @direction_at(along).perpendicular())
+}
+
+// Parallel tracks stay the same distance apart, so they never cross.
+pub table are_parallel(a: Track, b: Track) -> Bool {
+  :straight(step, _) | :straight(other, _) => step == other
+  :ring(center, _)   | :ring(other, _)     => center == other
+  _                  | _                   => false
+}
+
+pub fn arc_length(radius: Int, degrees: F64) -> Int {
+  nearest(F64(radius) * full_turn * (degrees / 360.0))
+}
