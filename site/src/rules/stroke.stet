@@ -29,7 +29,15 @@ pub fn Stroke.overhang(self) -> Int {
 
 pub fn Stroke.point_at(self, along: Int) -> Point { @track.point_at(F64(along)).rounded() }
 
+pub spec fn is_in_rank_order(strokes: [Stroke]) -> Bool {
+  every i in 0..strokes.size {
+    every j in 0..i { strokes[j].rank <= strokes[i].rank }
+  }
+}
+
 pub fn strokes_of(courts: [Court]) -> List<Stroke> {
+  claim is_in_rank_order(result)
+
   var strokes = List<Stroke>()
   for rank, court in courts {
     for figure, drawn in court.figures() {

@@ -1,0 +1,125 @@
+// Decides which millimeters of each stroke get paint. A stroke gives up a stretch for just two
+// reasons: a stroke before it already runs there, or a higher-ranked court's line crosses it.
+import ./crossing { crossed_spans }
+import ./span { Span, coverage }
+import ./stroke { Stroke, is_in_rank_order }
+
+// A stretch that a stroke gives up to the court that has this rank.
+pub data Cut { span: Span, rank: Int }
+
+pub data Line { stroke: Stroke, shared: List<Cut>, crossed: List<Cut>, painted: List<Span> }
+
+spec fn is_shared(stroke: Stroke, earlier: [Stroke], at: Int) -> Bool {
+  earlier.any(other => other.track == stroke.track and other.span.has(at))
+}
+
+spec fn is_crossed(stroke: Stroke, others: [Stroke], gap: Int, at: Int) -> Bool {
+  others.any(
+    other => other.rank < stroke.rank
+      and crossed_spans(stroke, other, gap).any(span => span.has(at))
+  )
+}
+
+// `gap` is the bare floor that a broken line leaves on each side of the line that crosses it.
+pub fn paint(strokes: [Stroke], gap: Int) -> List<Line> {
+  proved require is_in_rank_order(strokes)
+  claim result.size == strokes.size
+  claim every i in 0..strokes.size { result[i].stroke == strokes[i] }
+
+  // Each millimeter of a stroke is painted once, unless it's shared or a higher rank crosses it.
+  claim every i in 0..strokes.size {
+    every at: Int {
+      coverage(result[i].painted, at)
+        == if strokes[i].span.has(at)
+            and not is_shared(strokes[i], strokes[..i], at)
+            and not is_crossed(strokes[i], strokes, gap, at) {
+              1
+            } else {
+              0
+            }
+    }
+  }
+
+  // Nobody pays to paint the same stretch of line twice.
+  claim every i in 0..result.size {
+    every j in 0..i {
+      every at: Int {
+        strokes[i].track != strokes[j].track
+          or coverage(result[i].painted, at) + coverage(result[j].painted, at) <= 1
+      }
+    }
+  }
+
+  // Nothing ever breaks the top court's lines, or paints them in another court's color.
+  claim every i in 0..result.size {
+    every at: Int {
+      if strokes[i].rank == strokes[0].rank
+          and strokes[i].span.has(at)
+          and coverage(result[i].painted, at) == 0 {
+        strokes[..i].any(
+          own => own.rank == strokes[0].rank and own.track == strokes[i].track and own.span.has(at)
+        )
+      }
+    }
+  }
+
+  List.filled_by(strokes.size, index => paint_after(strokes[..index], strokes[index], gap))
+}
+
+fn paint_after(earlier: [Stroke], stroke: Stroke, gap: Int) -> Line {
+  claim result.stroke == stroke
+  claim every at: Int {
+    coverage(result.painted, at)
+      == if stroke.span.has(at)
+          and not is_shared(stroke, earlier, at)
+          and not is_crossed(stroke, earlier, gap, at) {
+            1
+          } else {
+            0
+          }
+  }
+
+  shared = shared_cuts(stroke, earlier)
+  crossed = crossed_cuts(stroke, earlier, gap)
+  painted = stroke.span.without((shared + crossed).map(cut => cut.span))
+  Line { stroke, shared, crossed, painted }
+}
+
+fn shared_cuts(stroke: Stroke, earlier: [Stroke]) -> List<Cut> {
+  claim every at: Int {
+    result.any(cut => cut.span.has(at)) == (stroke.span.has(at) and is_shared(stroke, earlier, at))
+  }
+
+  var cuts = List<Cut>()
+  for other in earlier {
+    if other.span.meets(stroke.span) and other.track == stroke.track {
+      cuts.push(Cut { span: other.span.overlap(stroke.span), rank: other.rank })
+    }
+  }
+
+  cuts
+}
+
+fn crossed_cuts(stroke: Stroke, others: [Stroke], gap: Int) -> List<Cut> {
+  claim every at: Int {
+    result.any(cut => cut.span.has(at)) == is_crossed(stroke, others, gap, at)
+  }
+
+  var cuts = List<Cut>()
+  for other in others {
+    if other.rank < stroke.rank {
+      cuts += crossed_spans(stroke, other, gap).map(span => Cut { span, rank: other.rank })
+    }
+  }
+
+  cuts
+}
+
+pub fn Line.painted_length(self) -> Int { @painted.sum(span => span.length()) }
+
+// The stretches that are this court's own to paint, before any of them is broken.
+pub fn Line.unshared(self) -> List<Span> { @stroke.span.without(@shared.map(cut => cut.span)) }
+
+pub fn Line.shared_length(self) -> Int {
+  @stroke.span.length() - @unshared().sum(span => span.length())
+}

@@ -1,0 +1,35 @@
+import ./court { Court }
+import ./samples { box, circle }
+import ./stroke { strokes_of }
+
+fn painted(courts: [Court], rank: Int, figure: Int) -> List<(Int, Int)> {
+  paint(strokes_of(courts), 20)
+    .filter(line => line.stroke.rank == rank and line.stroke.figure == figure)
+    .flat_map(line => line.painted.map(span => (span.from, span.to)))
+}
+
+test "the lower-ranked line breaks at a crossing, whichever court that is" {
+  (wide, tall) = (box(0, 2000, 9000, 2000), box(3000, 0, 2000, 6000))
+  expect painted([wide, tall], 0, 0) == [(0, 9000)]
+  expect painted([wide, tall], 1, 2) == [(0, 1955), (2045, 3955), (4045, 6000)]
+  expect painted([tall, wide], 0, 2) == [(0, 6000)]
+  expect painted([tall, wide], 1, 0) == [(0, 2955), (3045, 4955), (5045, 9000)]
+}
+
+test "a shared stretch is painted by the higher-ranked court alone" {
+  courts = [box(0, 0, 6000, 3000), box(4000, 0, 6000, 4000)]
+  expect painted(courts, 0, 0) == [(0, 6000)]
+  expect painted(courts, 1, 0) == [(6045, 10_000)]
+}
+
+test "three courts in the same place take the paint of one" {
+  court = box(0, 0, 6000, 3000, [circle(3000, 1500, 1000)])
+  lines = paint(strokes_of([court, court, court]), 20)
+  expect lines.sum(line => line.painted_length()) == 18_000 + 6283
+  expect lines.sum(line => line.shared_length()) == 2 * (18_000 + 6283)
+}
+
+test "a court's own lines don't break each other" {
+  court = box(0, 0, 6000, 3000, [circle(3000, 0, 1000)])
+  expect painted([court], 0, 4) == [(0, 6283)]
+}
