@@ -3,6 +3,10 @@ import ./span { Span }
 
 pub type Axis = x | y
 
+pub fn Axis.other(self) -> Axis {
+  if self is :x { :y } else { :x }
+}
+
 pub data Point { x: Int, y: Int }
 
 pub fn Point.on(self, axis: Axis) -> Int {

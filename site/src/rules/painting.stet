@@ -123,3 +123,14 @@ pub fn Line.unshared(self) -> List<Span> { @stroke.span.without(@shared.map(cut 
 pub fn Line.shared_length(self) -> Int {
   @stroke.span.length() - @unshared().sum(span => span.length())
 }
+
+// The strokes without their shared stretches, so that each line on the floor is there just once.
+pub fn distinct(strokes: [Stroke]) -> List<Stroke> {
+  var found = List<Stroke>()
+  for index, stroke in strokes {
+    cuts = shared_cuts(stroke, strokes[..index]).map(cut => cut.span)
+    found += stroke.span.without(cuts).map(span => Stroke { ..stroke, span })
+  }
+
+  found
+}

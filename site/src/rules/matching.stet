@@ -1,0 +1,70 @@
+// Finds the lines of one court that nearly match lines of the others.
+import ./court { Court, Extent }
+import ./geometry { Axis, Point }
+import ./marking { Offset, Shape, Spot }
+import ./stroke { Stroke, strokes_of }
+import ./track { Track }
+
+// It isn't worth moving a court to share less than this.
+const shortest_match = 300
+
+// If the court's `offset` were at `target` on the floor, it would share `length` of line.
+pub data Match { offset: Offset, target: Int, length: Int }
+
+// How far the court has to slide to make the match.
+pub fn Match.miss(self, extent: Extent) -> Int { @target - extent.place(@offset) }
+
+// What the court could share by moving along this axis, however far that is.
+pub fn matches_along(axis: Axis, court: Court, others: [Stroke], reach: Int) -> List<Match> {
+  figures = court.figures()
+  var matches = List<Match>()
+  for own in strokes_of([court]) {
+    handle = handle_of(figures[own.figure].shape)
+    for other in others {
+      length = own.span.overlap(other.span).length()
+      if length < shortest_match { continue }
+      target = target_for(axis, court.place(handle), own.track, other.track, reach) else continue
+      matches.push(Match {
+        offset: if axis is :x { handle.along } else { handle.across },
+        target,
+        length,
+      })
+    }
+  }
+
+  matches
+}
+
+// The spot by which a shape is brought onto another's track.
+fn handle_of(shape: Shape) -> Spot {
+  match shape {
+    :line(from, _) => from
+    :arc(arc) => arc.center
+  }
+}
+
+// Where the handle has to be on this axis for `own` to become the same track as `other`.
+fn target_for(axis: Axis, handle: Point, own: Track, other: Track, reach: Int) -> Int? {
+  match (own, other) {
+    (:straight(step, _), :straight(other_step, offset)) if step == other_step =>
+      slid_onto(axis, handle, step, offset)
+
+    // A ring needs a move along each axis, so it only counts if the other move is within reach.
+    (:ring(_, radius), :ring(center, other_radius)) if radius == other_radius => {
+      miss = center.on(axis.other()) - handle.on(axis.other())
+      if miss.abs() <= reach { center.on(axis) } else { none }
+    }
+    else => none
+  }
+}
+
+// Solves a straight track's equation for one of the handle's coordinates. It's none if the track
+// runs along that axis, or if it's slanted and passes between two whole millimeters.
+fn slid_onto(axis: Axis, handle: Point, step: Point, offset: Int) -> Int? {
+  (product, factor) = match axis {
+    :x => (step.x * handle.y - offset, step.y)
+    :y => (step.y * handle.x + offset, step.x)
+  }
+
+  if factor != 0 and product % factor == 0 { product / factor } else { none }
+}

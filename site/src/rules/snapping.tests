@@ -1,0 +1,70 @@
+import ./marking { crosswise, far, middle, near }
+import ./samples { box, circle, spot }
+
+const floor = Rectangle { x: Span { from: 0, to: 40_000 }, y: Span { from: 0, to: 40_000 } }
+const fixed = box(10_000, 10_000, 10_000, 8000)
+
+// Its left, top, length and width after snapping to the fixed court.
+fn after_snap(court: Court, others: [Court] = [fixed]) -> (Int, Int, Int, Int) {
+  after = snapped(court, others, floor, 200)
+  (after.left, after.top, after.length.size, after.width.size)
+}
+
+fn stretchy(court: Court, least: Int, most: Int) -> Court {
+  Court { ..court, length: Dimension { least, size: court.length.size, most } }
+}
+
+test "a line snaps from as far as the reach, and no farther" {
+  expect after_snap(box(10_200, 9850, 4000, 4000)) == (10_000, 10_000, 4000, 4000)
+  expect after_snap(box(10_201, 9799, 4000, 4000)) == (10_201, 9799, 4000, 4000)
+}
+
+test "lines that would be in a row but not overlap are left alone" {
+  expect after_snap(box(10_100, 25_000, 4000, 4000)) == (10_100, 25_000, 4000, 4000)
+}
+
+test "a court stretches or shrinks to share both ends, if its range allows" {
+  short = box(10_050, 12_000, 9850, 4000)
+  expect after_snap(stretchy(short, 9000, 10_000)) == (10_000, 12_000, 10_000, 4000)
+  expect after_snap(stretchy(short, 9000, 9999)) == (10_000, 12_000, 9850, 4000)
+  long = box(10_150, 12_000, 10_150, 4000)
+  expect after_snap(stretchy(long, 10_000, 11_000)) == (10_000, 12_000, 10_000, 4000)
+  expect after_snap(stretchy(long, 10_001, 11_000)) == (10_000, 12_000, 10_150, 4000)
+}
+
+test "a turned court stretches its length, which now runs down the floor" {
+  turned = Court { ..stretchy(box(13_000, 10_020, 7900, 4000), 7000, 9000), turns: 1 }
+  expect after_snap(turned) == (13_000, 10_000, 8000, 4000)
+}
+
+test "a halfway line is matched by stretching twice as far" {
+  halved = box(10_000, 12_000, 19_800, 4000, [crosswise(middle(), near(), far())])
+  expect after_snap(stretchy(halved, 19_000, 21_000)) == (10_000, 12_000, 20_000, 4000)
+}
+
+test "of two lines within reach, the one that shares more wins" {
+  others = [box(10_000, 10_000, 1000, 1000), box(10_150, 11_000, 9000, 9000)]
+  expect after_snap(box(10_010, 10_500, 4000, 4000), others).0 == 10_150
+}
+
+test "equal circles and slanted lines snap too" {
+  ringed = box(0, 0, 20_000, 20_000, [circle(10_000, 10_000, 1500)])
+  expect after_snap(box(8100, 7900, 4000, 4000, [circle(2000, 2000, 1500)]), [ringed])
+    == (8000, 8000, 4000, 4000)
+  expect after_snap(box(8100, 7900, 4000, 4000, [circle(2000, 2000, 1400)]), [ringed])
+    == (8100, 7900, 4000, 4000)
+  slashed = box(0, 0, 20_000, 20_000, [:line(spot(0, 0), spot(20_000, 20_000))])
+  small = box(8100, 8000, 4000, 4000, [:line(spot(0, 0), spot(4000, 4000))])
+  expect after_snap(small, [slashed]) == (8000, 8000, 4000, 4000)
+}
+
+test "a court isn't pulled through a wall" {
+  expect after_snap(box(50, 12_000, 10_100, 4000)).0 == 50
+}
+
+type Slip = Int where -200 <= it <= 200
+
+test "a near copy of a court becomes that court" (right: Slip, down: Slip, extra: Slip) {
+  near_copy = stretchy(box(10_000 + right, 10_000 + down, 10_000 + extra, 8000), 9000, 11_000)
+  expect after_snap(near_copy) == (10_000, 10_000, 10_000, 8000)
+}
