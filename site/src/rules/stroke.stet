@@ -24,7 +24,7 @@ pub fn Stroke.is_near(self, other: Stroke, distance: Int) -> Bool {
 
 // A straight line's paint goes past each end by half its width, which squares off its corners.
 pub fn Stroke.overhang(self) -> Int {
-  if @track is :straight(_, _) { @width / 2 } else { 0 }
+  if @track.is_ring() { 0 } else { @width / 2 }
 }
 
 pub fn Stroke.point_at(self, along: Int) -> Point { @track.point_at(F64(along)).rounded() }

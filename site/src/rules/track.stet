@@ -16,6 +16,8 @@ pub fn Track.through(a: Point, b: Point) -> Track? {
   Track.straight(step, step.x * a.y - step.y * a.x)
 }
 
+pub fn Track.is_ring(self) -> Bool { self is :ring(_, _) }
+
 // The point that's `along` the track and `aside` from it. A ring is measured clockwise from its
 // rightmost point.
 pub fn Track.point_at(self, along: F64, aside: F64 = 0.0) -> Vector {

@@ -1,0 +1,45 @@
+import ./court { Court }
+import ./samples { box, circle, spot }
+import ./stroke { strokes_of }
+
+// For each pair: the lower rank, the higher rank, how far apart they are, and for how long.
+fn flagged(courts: [Court], distance: Int = 200) -> List<(Int, Int, Int, Int)> {
+  close_pairs(strokes_of(courts), distance)
+    .map(pair => (pair.stroke.rank, pair.other.rank, pair.apart, pair.length()))
+}
+
+const large = box(0, 0, 20_000, 10_000)
+
+test "parallel lines are flagged while they're closer than the distance, unless they're shared" {
+  expect flagged([large, box(5000, 199, 4000, 4000)]) == [(1, 0, 199, 4000)]
+  expect flagged([large, box(5000, -1, 4000, 4000)]) == [(1, 0, 1, 4000)]
+  expect flagged([large, box(5000, 200, 4000, 4000)]).is_empty()
+  expect flagged([large, box(5000, 0, 4000, 4000)]).is_empty()
+}
+
+test "only the stretch that's side by side counts, and a short one isn't flagged" {
+  expect flagged([large, box(19_500, -4100, 4000, 4000)]) == [(1, 0, 100, 500)]
+  expect flagged([large, box(19_501, -4100, 4000, 4000)]).is_empty()
+}
+
+test "a line beside a shared line is flagged once" {
+  expect flagged([large, large, box(5000, 100, 4000, 4000)]) == [(2, 0, 100, 4000)]
+}
+
+test "a court's own lines may be as close as its sport likes" {
+  expect flagged([box(0, 0, 9000, 9000, [:line(spot(0, 100), spot(9000, 100))])]).is_empty()
+}
+
+test "overlapping paint is flagged at any setting" {
+  expect flagged([large, box(5000, 40, 4000, 4000)], distance: 0) == [(1, 0, 40, 4000)]
+}
+
+test "circles and slanted lines that nearly match are flagged" {
+  ringed = box(0, 0, 20_000, 10_000, [circle(5000, 5000, 2000)])
+  expect flagged([ringed, box(0, 0, 20_000, 10_000, [circle(5000, 5000, 1900)])])
+    == [(1, 0, 100, 11_938)]
+  off_center = flagged([ringed, box(0, 0, 20_000, 10_000, [circle(5100, 5000, 2000)])])
+  expect off_center.map(pair => pair.3) == [12_566]
+  tilted = box(0, 0, 20_000, 10_000, [:line(spot(0, 100), spot(10_000, 300))])
+  expect flagged([large, tilted]) == [(1, 0, 101, 5000)]
+}
