@@ -1,6 +1,7 @@
 // Courts for the tests of the rules.
 import ./court { Court, Dimension }
 import ./marking { Arc, Marking, Shape, Spot, near }
+import ./plan { Plan }
 
 // A court of a fixed size, with these shapes for its markings.
 pub fn box(left: Int, top: Int, length: Int, width: Int, shapes: [Shape] = []) -> Court {
@@ -13,6 +14,12 @@ pub fn box(left: Int, top: Int, length: Int, width: Int, shapes: [Shape] = []) -
     left,
     top,
   }
+}
+
+pub fn plan_of(courts: [Court]) -> Plan {
+  var plan = Plan { courts: [] }
+  for court in courts { _ = plan.add(court) }
+  plan
 }
 
 pub fn spot(along: Int, across: Int) -> Spot { Spot { along: near(along), across: near(across) } }

@@ -7,7 +7,13 @@ import ./painting { distinct }
 import ./span { Span }
 import ./stroke { strokes_of }
 
-pub type Reach = Int where 0 <= it <= 1000
+pub const longest_reach = 1000
+
+pub type Reach = Int where 0 <= it <= longest_reach
+
+pub spec fn keeps_ranges(after: Court, before: Court) -> Bool {
+  is_within(after.length, before.length) and is_within(after.width, before.width)
+}
 
 spec fn is_within(snapped: Dimension, entered: Dimension) -> Bool {
   entered.least <= snapped.size <= entered.most
@@ -24,7 +30,7 @@ spec fn is_close(a: Extent, b: Extent, distance: Int) -> Bool {
 // match another.
 pub fn snapped(court: Court, others: [Court], floor: Rectangle, reach: Reach) -> Court {
   // Snapping never takes a court outside its entered size range, and never changes that range.
-  claim is_within(result.length, court.length) and is_within(result.width, court.width)
+  claim keeps_ranges(result, court)
 
   // It changes nothing but the court's place and size.
   claim identical(result, Court {

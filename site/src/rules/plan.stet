@@ -1,0 +1,114 @@
+// A plan is the whole document: one floor, its courts in order of rank, and how to paint them.
+import json { Json }
+import ./court { Court, Side }
+import ./geometry { Point, Rectangle }
+import ./snapping { Reach }
+import ./units { Units }
+
+// The number of ways to combine courts grows very fast, and no floor is readable with more.
+pub const most_courts = 20
+
+pub const widest_close_distance = 2000
+pub const widest_break_gap = 200
+
+pub type CloseDistance = Int where 0 <= it <= widest_close_distance
+pub type BreakGap = Int where 0 <= it <= widest_break_gap
+
+pub data Plan {
+  name: Text = "Main gym",
+  length: Side = 34_000,
+  width: Side = 24_000,
+  units: Units = :metric,
+  snap_reach: Reach = 250,
+  close_distance: CloseDistance = 200,
+  break_gap: BreakGap = 25,
+  courts: List<Court>,
+} where courts.size <= most_courts and have_distinct_ids(courts)
+
+pub Plan is Json
+
+fn have_distinct_ids(courts: [Court]) -> Bool {
+  courts.all(court => courts.count(other => other.id == court.id) == 1)
+}
+
+pub fn Plan.floor(self) -> Rectangle {
+  Rectangle.between(Point { x: 0, y: 0 }, Point { x: @length, y: @width })
+}
+
+pub fn Plan.rank_of(self, id: Int) -> Int? { @courts.find_where(court => court.id == id) }
+
+pub fn Plan.court(self, id: Int) -> Court? { @courts[try @rank_of(id)] }
+
+pub fn Plan.is_full(self) -> Bool { @courts.size >= most_courts }
+
+// Gives the court an id and a name of its own, and returns that id. It's ranked just below the
+// other courts of its color, which are usually its own sport's, or else last.
+pub fn Plan.add(edit self, court: Court) -> Int? {
+  if @is_full() { return none }
+  var id = 1
+  while @rank_of(id) is not none { id += 1 }
+  after = @courts.find_last_where(other => other.color == court.color) else (@courts.size - 1)
+  added = Court { ..court, id, name: @free_name(court.name), is_locked: false }
+  @courts.insert(after + 1, added)
+  id
+}
+
+// The name itself if no court has it, or else one with the first number that's free.
+pub fn Plan.free_name(self, name: Str) -> Text {
+  (before, last_word) = name.cut_last(' ')
+  stem = if last_word?.to_int() is none { name } else { before }
+  var free: Text = name, number = 2
+  while @courts.any(court => court.name == free) {
+    free = "{stem} {number}"
+    number += 1
+  }
+
+  free
+}
+
+// Replaces the court that has the same id, if it's still there.
+pub fn Plan.put(edit self, court: Court) {
+  rank = @rank_of(court.id) else return
+  @courts[rank] = court
+}  // allow(slow-guard): there are few ids to compare.
+
+pub fn Plan.centered(self, take court: Court) -> Court {
+  court.move_to(@length / 2 - court.extent(:x).size / 2, @width / 2 - court.extent(:y).size / 2)
+  court
+}
+
+// The court after a slide, which stops while its middle is still on the floor.
+pub fn Plan.slid(self, take court: Court, right: Int, down: Int) -> Court {
+  (half_x, half_y) = (court.extent(:x).size / 2, court.extent(:y).size / 2)
+  court.move_to(
+    (court.left + right).clamp(-half_x, @length - half_x),
+    (court.top + down).clamp(-half_y, @width - half_y),
+  )
+
+  court
+}
+
+pub fn Plan.snapped(self, court: Court) -> Court {
+  claim snapping.keeps_ranges(result, court)
+
+  snapping.snapped(court, @courts.filter(other => other.id != court.id), @floor(), @snap_reach)
+}
+
+// Snaps each court in turn to those that won't move again: the higher-ranked and the locked.
+pub fn Plan.snap_all(edit self) {
+  claim @courts.size == old @courts.size
+  claim every rank in 0..@courts.size { snapping.keeps_ranges(@courts[rank], old @courts[rank]) }
+  claim every rank in 0..@courts.size {
+    if old @courts[rank].is_locked { identical(@courts[rank], old @courts[rank]) }
+  }
+
+  var settled = List<Court>()
+  for rank, court in @courts {
+    others = copy settled + @courts[rank + 1..].filter(other => other.is_locked)
+    settled.push(
+      if court.is_locked { court } else { snapping.snapped(court, others, @floor(), @snap_reach) }
+    )
+  }
+
+  @courts = settled
+}

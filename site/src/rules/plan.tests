@@ -1,0 +1,42 @@
+import ./samples { box, plan_of }
+import ./sports
+
+test "a second court of a sport is numbered, and ranked with the first" {
+  plan = plan_of([
+    sports.badminton,
+    sports.futsal,
+    sports.badminton,
+    Court { ..sports.badminton, name: "Badminton 2" },
+  ])
+  expect plan.courts.map(it => it.name) == ["Badminton", "Badminton 2", "Badminton 3", "Futsal"]
+  expect plan.courts.map(it => it.id) == [1, 3, 4, 2]
+}
+
+test "a full plan takes no more courts" {
+  var plan = plan_of(List.filled(most_courts, sports.badminton))
+  expect plan.add(sports.futsal) is none
+}
+
+test "a court can't be slid out of sight" {
+  court = plan_of([]).slid(box(0, 0, 4000, 2000), -99_000, 99_000)
+  expect (court.left, court.top) == (-2000, 23_000)
+}
+
+test "snapping them all moves the lower-ranked court, unless it's locked" {
+  var plan = plan_of([box(1000, 1000, 9000, 9000), box(1100, 3000, 4000, 4000)])
+  var locked = plan_of(plan.courts)
+  locked.courts[1].is_locked = true
+  plan.snap_all()
+  locked.snap_all()
+  expect plan.courts.map(it => it.left) == [1000, 1000]
+  expect locked.courts.map(it => it.left) == [1100, 1100]
+}
+
+test "a saved plan reads back, unless it has been made to break a rule" {
+  plan = plan_of(sports.all)
+  saved = json.encode(plan)
+  expect json.try_decode<Plan>(saved) == plan
+  expect json.try_decode<Plan>(saved.replace(`"size":28000`, `"size":28001`)) is none
+  expect json.try_decode<Plan>(saved.replace(`"id":2`, `"id":1`)) is none
+  expect json.try_decode<Plan>(`{}`) is none
+}
