@@ -67,10 +67,11 @@ pub fn Plan.free_name(self, name: Str) -> Text {
 }
 
 // Replaces the court that has the same id, if it's still there.
+// allow(slow-guard): there are few ids to compare.
 pub fn Plan.put(edit self, court: Court) {
   rank = @rank_of(court.id) else return
   @courts[rank] = court
-}  // allow(slow-guard): there are few ids to compare.
+}
 
 pub fn Plan.centered(self, take court: Court) -> Court {
   court.move_to(@length / 2 - court.extent(:x).size / 2, @width / 2 - court.extent(:y).size / 2)

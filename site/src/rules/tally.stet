@@ -1,0 +1,101 @@
+// Adds up the painted lines: how much of each color, in what order, and where they break.
+import ./color { Color }
+import ./court { Court }
+import ./geometry { Point }
+import ./painting { Cut, Line }
+import ./span { Span, joined }
+import ./track { arc_length }
+
+// `area` is in square millimeters.
+pub data Amount { length: Int, area: Int }
+
+pub fn amount_of(lines: [Line]) -> Amount {
+  Amount {
+    length: lines.sum(line => line.painted_length()),
+    area: lines.sum(line => line.painted_length() * line.stroke.width),
+  }
+}
+
+pub data ColorTotal { key color: Color, amount: Amount }
+
+// A total for each color that a court has, with the highest-ranked first.
+pub fn color_totals(courts: [Court], lines: [Line]) -> List<ColorTotal> {
+  lines
+    .group_by(line => courts[line.stroke.rank].color)
+    .map((color, own) => ColorTotal { color, amount: amount_of(own) })
+}
+
+// One pass over the floor with one color, for the courts that have these ranks.
+pub data Coat { color: Color, ranks: Span, amount: Amount }
+
+// The lowest rank is painted first, so that wherever paint overlaps, the higher rank's is on top.
+// Courts of one color go in one coat, if no other is ranked between them.
+pub fn painting_order(courts: [Court], lines: [Line]) -> List<Coat> {
+  claim every rank in 0..courts.size { result.count(coat => coat.ranks.has(rank)) == 1 }
+  claim every coat in result {
+    every rank in 0..courts.size {
+      if coat.ranks.has(rank) { courts[rank].color == coat.color }
+    }
+  }
+
+  claim every later in 0..result.size {
+    every earlier in 0..later { result[later].ranks.to <= result[earlier].ranks.from }
+  }
+
+  var coats = List<Coat>(), end: Int = courts.size
+  while end > 0 {
+    color = courts[end - 1].color
+    start = (courts[..end].find_last_where(court => court.color != color) else -1) + 1
+    ranks = Span { from: start, to: end }
+    coats.push(Coat {
+      color,
+      ranks,
+      amount: amount_of(lines.filter(line => ranks.has(line.stroke.rank))),
+    })
+
+    end = start
+  }
+
+  coats
+}
+
+// A place where a figure of the court with this `rank` stops for the court that's ranked `over` it.
+pub data Break { rank: Int, figure: Int, over: Int, place: Point }
+
+pub fn breaks_in(lines: [Line]) -> List<Break> {
+  lines.chunks_by(line => (line.stroke.rank, line.stroke.figure)).flat_map(figure => {
+    stroke = figure[0].stroke
+    gaps_in_figure(figure).map(gap => Break {
+      rank: stroke.rank,
+      figure: stroke.figure,
+      over: gap.rank,
+      place: stroke.point_at(gap.span.middle()),
+    })
+  })
+}
+
+// A gap that's across the start of a ring comes in two parts, and is put back together.
+fn gaps_in_figure(lines: [Line]) -> List<Cut> {
+  var gaps = lines.flat_map(gaps_in_line).sorted_by(gap => gap.span.from)
+  :ring(_, radius) = lines[0].stroke.track else return gaps
+  if gaps.size > 1
+      and gaps[0].span.from == 0
+      and gaps.last()?.span.to == arc_length(radius, 360.0) {
+    tail = gaps.remove(gaps.size - 1)
+    gaps[0] = Cut {
+      span: Span { from: -tail.span.length(), to: gaps[0].span.to },
+      rank: min(tail.rank, gaps[0].rank),
+    }
+  }
+
+  gaps
+}
+
+// Where several courts pass through one gap, it's put down to the highest-ranked.
+fn gaps_in_line(line: Line) -> List<Cut> {
+  unbroken = line.painted + line.shared.map(cut => cut.span)
+  joined(line.stroke.span.without(unbroken)).map(span => {
+    cause = line.crossed.first_where(cut => cut.span.meets(span)) else panic("a gap has no cause")
+    Cut { span, rank: cause.rank }
+  })
+}
