@@ -1,0 +1,44 @@
+// The pieces that every picture of the floor is made of. They go inside an <svg>.
+import ../rules/court { Court }
+import ../rules/geometry { Rectangle }
+import ../rules/painting { Line }
+import ./paths
+
+pub view Area(area: Rectangle, ...rect) {
+  <rect x={area.x.from} y={area.y.from} width={area.x.length()} height={area.y.length()} .../>
+}
+
+// At their true widths, lines would vanish in a small picture, so none is drawn thinner than
+// `thinnest`. They go down in the painting order.
+pub view Paintwork(courts: [Court], lines: [Line], thinnest: Int = 0) {
+  <g class="paintwork" fill="none">
+    for rank in reverse 0..courts.size {
+      court = courts.get(rank) else continue
+      <path
+        d={paths.paint_of(lines, rank)}
+        stroke={court.color.css}
+        stroke-width={max(court.line_width, thinnest)}
+      />
+    }
+  </g>
+}
+
+pub view Boards(floor: Rectangle) {
+  <defs>
+    <pattern id="boards" width="7200" height="1200" patternUnits="userSpaceOnUse">
+      <rect width="7200" height="1200" fill="#e6c590"/>
+      <path
+        d="M0 100h2900M4100 300h3100M1500 500h2600M5200 700h2000M0 700h700M2600 900h3000M400 1100h1900"
+        stroke="#ebcd9c"
+        stroke-width="200"
+      />
+      <path
+        d="M2900 100h2100M600 300h1900M4100 500h2200M2400 700h1700M5600 900h1600M3600 1100h2400"
+        stroke="#e1bd85"
+        stroke-width="200"
+      />
+    </pattern>
+  </defs>
+  <Area area={floor.widened(180)} fill="#57504a"/>
+  <Area area={floor} fill="url(#boards)"/>
+}

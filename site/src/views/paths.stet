@@ -1,0 +1,46 @@
+// Turns spans of strokes into SVG paths, whose units are millimeters.
+import ../rules/geometry { Rectangle }
+import ../rules/painting { Line }
+import ../rules/span { Span }
+import ../rules/stroke { Stroke }
+
+pub fn view_box(area: Rectangle) -> Text {
+  "{area.x.from} {area.y.from} {area.x.length()} {area.y.length()}"
+}
+
+// All the paint of the court that has this rank.
+pub fn paint_of(lines: [Line], rank: Int) -> Text {
+  var path = ""
+  for line in lines {
+    if line.stroke.rank != rank { continue }
+    path.add(along(line.stroke, line.painted.map(span => squared_off(line.stroke, span))))
+  }
+
+  path
+}
+
+// A line overhangs at its true ends, and not where it's broken.
+fn squared_off(stroke: Stroke, span: Span) -> Span {
+  Span {
+    from: if span.from == stroke.span.from { span.from - stroke.overhang() } else { span.from },
+    to: if span.to == stroke.span.to { span.to + stroke.overhang() } else { span.to },
+  }
+}
+
+pub fn along(stroke: Stroke, spans: [Span]) -> Text {
+  spans.map(span => piece(stroke, span)).join("")
+}
+
+fn piece(stroke: Stroke, span: Span) -> Text {
+  (from, to) = (point(stroke, span.from), point(stroke, span.to))
+  :ring(_, radius) = stroke.track else return "M{from}L{to}"
+
+  // One SVG arc can't make a whole circle, so every arc is drawn in two halves.
+  arc = "A{radius} {radius} 0 0 1 "
+  "M{from}{arc}{point(stroke, span.middle())}{arc}{to}"
+}
+
+fn point(stroke: Stroke, at: Int) -> Text {
+  place = stroke.point_at(at)
+  "{place.x} {place.y}"
+}
