@@ -18,6 +18,10 @@ pub fn Units.exact(self, millimeters: Int) -> Text {
   }
 }
 
+pub fn Units.by(self, length: Int, width: Int) -> Text {
+  "{@exact(length).replace(" m", "")} × {@exact(width)}"
+}
+
 // A small measurement, such as a line's width.
 pub fn Units.fine(self, millimeters: Int) -> Text {
   if self is :metric { "{millimeters} mm" } else { @exact(millimeters) }

@@ -1,7 +1,48 @@
-// The plan that's being edited, which is saved in the browser.
+// The plan that's being edited, which is saved in the browser, and the court that's selected.
 import storage
+import extra/undo { History }
+import ../rules/court { Court }
 import ../rules/example
+import ../rules/plan { Plan }
 
-live store = storage.slot("plan", example.plan())
+var history = History<Plan>.new(max_steps: 200)
+var selected_id: Int? = none
+
+// Undo mustn't erase what another tab has done.
+live store = storage.slot("plan", example.plan(), on.outside_change: @history.clear())
 
 pub live plan = @store.value
+pub live selected = if @selected_id is some(id) { @plan.court(id) } else { none }
+pub live can_undo = @history.can_undo()
+pub live can_redo = @history.can_redo()
+
+// Every edit comes through here, and is one step for Undo.
+pub fn change(make_change: fn(edit Plan)) {
+  var next = copy @store.value
+  make_change(edit next)
+  if next == @store.value { return }
+  @history.record(@store.value)
+  @store.set(next)
+}
+
+pub fn change_court(id: Int, make_change: fn(edit Court)) {
+  var court = @store.value.court(id) else return
+  make_change(edit court)
+  change(it => it.put(court))
+}
+
+pub fn undo() {
+  var earlier = copy @store.value
+  if @history.undo(edit earlier) { @store.set(earlier) }
+}
+
+pub fn redo() {
+  var later = copy @store.value
+  if @history.redo(edit later) { @store.set(later) }
+}
+
+pub fn select(id: Int?) { @selected_id = id }
+
+pub fn add(court: Court) {
+  change(it => if it.add(court) is some(id) { select(id) })
+}

@@ -1,0 +1,28 @@
+import icons { Icon }
+import ../state/editor
+
+pub view TopBar() {
+  <header class="top-bar">
+    <h1><img src="/icon.svg" alt=""/><span class="wide-only">"Courts Sharing One Gym"</span></h1>
+    <div class="row end">
+      <button
+        class="ghost icon"
+        aria-label="Undo"
+        data-tip="Undo"
+        disabled={not editor.can_undo}
+        on.click={editor.undo()}
+      >
+        <Icon name={icons.undo_2}/>
+      </button>
+      <button
+        class="ghost icon"
+        aria-label="Redo"
+        data-tip="Redo"
+        disabled={not editor.can_redo}
+        on.click={editor.redo()}
+      >
+        <Icon name={icons.redo_2}/>
+      </button>
+    </div>
+  </header>
+}
