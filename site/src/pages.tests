@@ -2,6 +2,7 @@
 import json
 import test_tabs { BrowserTab, css, open_blank_tab }
 import ./rules/court { Court, Dimension }
+import ./rules/plan { Plan }
 import ./rules/samples { box, plan_of }
 
 // The figures in the tests are worked out by hand from these two. Alone, they take 60 m of black
@@ -22,6 +23,7 @@ pub const tag = Court {
 
 pub fn open_with(courts: [Court]) -> BrowserTab {
   tab = open_blank_tab()
+  tab.resize(1440, 900)
   tab.visit("/")
   tab.store(:local, "plan", json.encode(plan_of(courts)))
   tab
@@ -30,4 +32,18 @@ pub fn open_with(courts: [Court]) -> BrowserTab {
 // The path that's drawn on the floor in this color.
 pub fn drawn(tab: BrowserTab, court: Court) -> Text? {
   tab.attribute(css("#floor .paintwork [stroke='{court.color.css}']"), "d")
+}
+
+// A court's left, top, length and width, as they're saved.
+pub fn saved(tab: BrowserTab, name: Str) -> (Int, Int, Int, Int)? {
+  plan = try json.try_decode<Plan>(try tab.stored(:local, "plan"))
+  court = try plan.courts.first_where(it => it.name == name)
+  (Int(court.left), Int(court.top), Int(court.length.size), Int(court.width.size))
+}
+
+// Presses at one point of the floor, and moves to another without letting go.
+pub fn pull(tab: BrowserTab, from: (F64, F64), to: (F64, F64)) {
+  tab.point_at(css("#floor"), from.0, from.1)
+  tab.pointer_down()
+  tab.point_at(css("#floor"), to.0, to.1)
 }

@@ -5,13 +5,18 @@ import ../rules/court { Court }
 import ../rules/example
 import ../rules/plan { Plan }
 
+// A drag that's under way. It isn't saved until it's dropped, so there's nothing to take back if
+// it's canceled, and each snap starts afresh from the court's own size.
+pub data Slide { id: Int, right: Int, down: Int, snaps: Bool }
+
+pub var slide: Slide? = none
 var history = History<Plan>.new(max_steps: 200)
 var selected_id: Int? = none
 
 // Undo mustn't erase what another tab has done.
 live store = storage.slot("plan", example.plan(), on.outside_change: @history.clear())
 
-pub live plan = @store.value
+pub live plan = after_slide(@store.value, @slide)
 pub live selected = if @selected_id is some(id) { @plan.court(id) } else { none }
 pub live can_undo = @history.can_undo()
 pub live can_redo = @history.can_redo()
@@ -45,4 +50,20 @@ pub fn select(id: Int?) { @selected_id = id }
 
 pub fn add(court: Court) {
   change(it => if it.add(court) is some(id) { select(id) })
+}
+
+pub fn show_slide(slide: Slide?) { @slide = slide }
+
+pub fn drop_slide() {
+  dropped = @slide.take()
+  change(it => it = after_slide(it, dropped))
+}
+
+fn after_slide(take saved: Plan, under_way: Slide?) -> Plan {
+  move = under_way else return saved
+  court = saved.court(move.id) else return saved
+  if court.is_locked { return saved }
+  slid = saved.slid(court, move.right, move.down)
+  saved.put(if move.snaps { saved.snapped(slid) } else { slid })
+  saved
 }

@@ -1,6 +1,6 @@
-.frame { flex: 1; min-height: 0; container-type: size; }
-#floor { display: block; width: 100cqw; height: 100cqh; user-select: none; }
+#floor { display: block; width: 100cqw; height: 100cqh; outline: none; user-select: none; }
+#floor > :global(*) { pointer-events: none; }
 
-@media (width < 1100px) {
-  .frame { flex: none; height: min(82vw, 65vh); }
-}
+#floor .grip { fill: transparent; cursor: grab; pointer-events: all; touch-action: none; }
+#floor .grip:hover { fill: #fff2; }
+#floor.sliding, #floor.sliding .grip { cursor: grabbing; }

@@ -1,32 +1,63 @@
 // The floor that the courts are arranged on.
-import extra/zoomable { Zoom, Zoomable }
+import ../rules/court { Court }
+import ../state/dragging
 import ../state/editor
 import ../state/findings
-import ./drawing { Boards, Paintwork }
+import ./drawing { Area, Boards, Paintwork }
+import ./name_tags { NameTags }
 import ./paths
+import ./viewport { Viewport }
 
 pub view Floor() {
-  var zoom = Zoom.new()
-  live scene = editor.plan.floor().widened(editor.plan.length / 40)
+  // The court under a press tells the <svg>, which hears the press next and knows where it was.
+  var pressed: Int? = none
 
-  // Roughly the millimeters in one pixel, for what should look the same size at any zoom.
-  live pixel = F64(max(@scene.x.length(), @scene.y.length() * 4 / 3)) / 800.0 / @zoom.scale
+  fn press(event: PointerEvent) {
+    target = @pressed.take()
+    if event.button != 0 { return }
+    if target is some(id) {
+      event.stop_propagation()
+      dragging.grab(id, event, viewport.point_under(event))
+    } else if not viewport.is_zoomed and editor.slide is none {
+      editor.select(none)
+    }
+  }
 
-  <div class="frame">
-    <Zoomable label="Gym floor" zoom={edit @zoom} most={24.0} fills wheel_zooms>
-      <svg
-        id="floor"
-        viewBox={paths.view_box(@scene)}
-        role="group"
-        aria-label="Courts on the floor"
-      >
-        <Boards floor={editor.plan.floor()}/>
-        <Paintwork
-          courts={editor.plan.courts}
-          lines={findings.lines}
-          thinnest={(@pixel * 1.7).to_int_clamped()}
-        />
-      </svg>
-    </Zoomable>
-  </div>
+  <Viewport>
+    <svg
+      id="floor"
+      viewBox={paths.view_box(viewport.scene)}
+      role="img"
+      aria-label="Courts on the floor"
+      tabindex="-1"
+      class.sliding={editor.slide is not none}
+      on.pointerdown={press(event)}
+      on.pointermove={dragging.follow(event, viewport.point_under(event))}
+      on.pointerup={dragging.drop(event)}
+      on.pointercancel={dragging.cancel()}
+    >
+      <Boards floor={editor.plan.floor()}/>
+      for court in within_reach() {
+        <Area area={court.bounds()} class="grip" on.pointerdown={@pressed = court.id}/>
+      }
+      <Paintwork
+        courts={editor.plan.courts}
+        lines={findings.lines}
+        thinnest={(viewport.pixel * 1.7).to_int_clamped()}
+      />
+      <NameTags on.press={@pressed = value}/>
+    </svg>
+  </Viewport>
+}
+
+// The courts that a press can pick up, with the smaller ones on top. The selected court is above
+// others of about its size. Once the floor is zoomed in, it's the only one, so that a drag anywhere
+// else moves the view.
+fn within_reach() -> List<Court> {
+  selected = editor.selected?.id
+  editor.plan.courts
+    .filter(court => not court.is_locked and (court.id == selected or not viewport.is_zoomed))
+    .sorted_by(
+      court => -court.length.size * court.width.size * if court.id == selected { 2 } else { 3 }
+    )
 }

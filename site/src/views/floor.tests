@@ -1,0 +1,82 @@
+import test_tabs { css }
+import ../pages { drawn, hall, open_with, pull, saved, tag }
+
+with test_tabs
+
+const floor = css("#floor")
+const unmoved = (10_000, 8000, 8000, 6000)
+
+// This drag takes Tag to within 10 cm of Hall's top left corner.
+const on_tag = (14_000.0, 10_000.0)
+const near_corner = (6100.0, 4100.0)
+
+test "a dragged court snaps as it goes, and the drag is one step to undo" {
+  tab = open_with([hall, tag])
+  pull(tab, on_tag, (9000.0, 9000.0))
+  tab.point_at(floor, near_corner.0, near_corner.1)
+  expect drawn(tab, tag) == "M2050 8000L10025 8000M10000 2050L10000 8025"
+  tab.pointer_up()
+  expect saved(tab, "Tag") == (2000, 2000, 8000, 6000)
+  tab.click("Undo")
+  expect saved(tab, "Tag") == unmoved and tab.is_disabled("Undo")
+}
+
+test "a court stretches to share a second line, and not if it's only dragged past" {
+  var wide = tag
+  wide.width.size = 9850
+  tab = open_with([hall, wide])
+  pull(tab, on_tag, near_corner)
+  tab.point_at(floor, 6100.0, 14_100.0)
+  tab.pointer_up()
+  expect saved(tab, "Tag") == (2100, 12_000, 8000, 9850)
+  pull(tab, (6100.0, 14_100.0), near_corner)
+  tab.pointer_up()
+  expect saved(tab, "Tag") == (2000, 2000, 8000, 10_000)
+}
+
+test "a click selects a court without snapping it, and one on bare floor selects none" {
+  tab = open_with([hall, Court { ..tag, left: 13_900 }])
+  pull(tab, (15_000.0, 10_000.0), (15_050.0, 10_000.0))
+  tab.pointer_up()
+  expect tab.texts(css(".tag.selected")) == ["Tag"] and tab.is_disabled("Undo")
+  pull(tab, (30_000.0, 20_000.0), (30_000.0, 20_000.0))
+  tab.pointer_up()
+  expect tab.count(css(".tag.selected")) == 0
+}
+
+test "a locked court stays put, even if it's dragged by its name" {
+  tab = open_with([hall, tag])
+  tab.click("Lock Tag")
+  tab.drag(css(".tag", text: "Tag"), css(".tag", text: "Hall"))
+  expect saved(tab, "Tag") == unmoved
+}
+
+test "a second finger doesn't disturb a drag, and a canceled touch leaves no trace" {
+  tab = open_with([hall, tag])
+  before = drawn(tab, tag)
+  tab.finger_down(floor, on_tag.0, on_tag.1)
+  tab.finger_move(floor, near_corner.0, near_corner.1)
+  tab.cancel_touch()
+  expect drawn(tab, tag) == before
+
+  tab.finger_down(floor, on_tag.0, on_tag.1)
+  tab.finger_down(floor, 20_000.0, 4000.0, finger: 2)
+  tab.finger_move(floor, 25_000.0, 9000.0, finger: 2)
+  tab.finger_up(finger: 2)
+  tab.finger_move(floor, near_corner.0, near_corner.1)
+  tab.finger_up()
+  expect saved(tab, "Tag") == (2000, 2000, 8000, 6000)
+  expect saved(tab, "Hall") == (2000, 2000, 20_000, 10_000)
+}
+
+test "zoomed in, only the selected court is dragged" {
+  tab = open_with([hall, tag])
+  tab.click("Zoom in")
+  pull(tab, on_tag, (15_000.0, 10_000.0))
+  tab.pointer_up()
+  expect tab.is_disabled("Undo")
+  tab.click("Tag")
+  pull(tab, on_tag, (18_100.0, 14_100.0))
+  tab.pointer_up()
+  expect saved(tab, "Tag") == (14_100, 12_000, 8000, 6000)
+}

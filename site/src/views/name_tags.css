@@ -1,0 +1,10 @@
+.tag { cursor: grab; pointer-events: all; touch-action: none; }
+.tag.locked { cursor: pointer; }
+
+.pill { fill: #fffdf9ee; stroke: #0002; }
+circle { stroke: #0005; }
+text { fill: #292420; font-size: 11px; font-weight: 600; text-anchor: middle; dominant-baseline: central; }
+
+.selected .pill { fill: #292420; }
+.selected circle { stroke: #fff; }
+.selected text { fill: #fff; }

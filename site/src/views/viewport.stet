@@ -1,0 +1,40 @@
+// The frame that the floor is zoomed in, and the scale between its pixels and the floor.
+import page
+import extra/zoomable { Zoom, Zoomable }
+import ../rules/vector { Vector }
+import ../state/editor
+
+var zoom = Zoom.new()
+var frame = Vector { x: 800.0, y: 600.0 }
+
+pub live scene = editor.plan.floor().widened(200 + editor.plan.length / 50)
+pub live is_zoomed = @zoom.scale > 1.0
+
+// The millimeters in one pixel, with the whole floor in view and as it's zoomed now.
+live unzoomed_pixel = max(F64(@scene.x.length()) / @frame.x, F64(@scene.y.length()) / @frame.y)
+pub live pixel = @unzoomed_pixel / @zoom.scale
+
+// The place on the floor that's under the pointer, for an event on the floor's <svg>.
+pub fn point_under(event: PointerEvent) -> Vector {
+  scale = max(F64(@scene.x.length()) / event.width, F64(@scene.y.length()) / event.height)
+  Vector {
+    x: F64(@scene.x.middle()) + (event.x - event.width / 2.0) * scale,
+    y: F64(@scene.y.middle()) + (event.y - event.height / 2.0) * scale,
+  }
+}
+
+pub view Viewport(children: view()) {
+  task measure {
+    await page.watch_rect("#frame", found => {
+      if found is some(box) {
+        @frame = Vector { x: max(box.width, 1.0), y: max(box.height, 1.0) }
+      }
+    })
+  }
+
+  <div id="frame">
+    <Zoomable label="Gym floor" zoom={edit @zoom} most={24.0} fills wheel_zooms>
+      children()
+    </Zoomable>
+  </div>
+}
