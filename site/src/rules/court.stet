@@ -81,16 +81,14 @@ fn Court.clear_span(self, axis: Axis) -> Span {
   @extent(axis).span().widened(if @lies_along(axis) { @clear_at_ends } else { @clear_at_sides })
 }
 
-pub fn Court.move_to(edit self, left: Int, top: Int) {
-  @left = left.clamp(-longest, longest)
-  @top = top.clamp(-longest, longest)
+pub fn Court.moved_to(self, left: Int, top: Int) -> Court {
+  Court { ..self, left: left.clamp(-longest, longest), top: top.clamp(-longest, longest) }
 }
 
-// Turns the court a quarter clockwise about its middle.
-pub fn Court.turn(edit self) {
+// The court after a quarter turn clockwise about its middle.
+pub fn Court.turned(self) -> Court {
   shift = (@dimension(:x).size - @dimension(:y).size) / 2
-  @move_to(@left + shift, @top - shift)
-  @turns = (@turns + 1) % 4
+  Court { ..@moved_to(@left + shift, @top - shift), turns: (@turns + 1) % 4 }
 }
 
 // One line or arc of a court, turned as the court is. So its spots are measured `along` the floor's

@@ -35,7 +35,7 @@ test "a court turns about its middle, with its markings and its clear space" {
     clear_at_sides: 500,
   }
 
-  court.turn()
+  court = court.turned()
   expect (court.left, court.top) == (8000, 5000)
   expect arcs_of(court) == [(11_500, 6000, 120.0)]
   expect court.clear_space().x == Span { from: 7500, to: 12_500 }
@@ -44,7 +44,7 @@ test "a court turns about its middle, with its markings and its clear space" {
 
 test "four turns bring a court back" (length: Side, width: Side) {
   var court = box(0, 0, length, width)
-  for _ in 0..4 { court.turn() }
+  for _ in 0..4 { court = court.turned() }
   expect court == box(0, 0, length, width)
 }
 

@@ -73,20 +73,17 @@ pub fn Plan.put(edit self, court: Court) {
   @courts[rank] = court
 }
 
-pub fn Plan.centered(self, take court: Court) -> Court {
-  court.move_to(@length / 2 - court.extent(:x).size / 2, @width / 2 - court.extent(:y).size / 2)
-  court
+pub fn Plan.centered(self, court: Court) -> Court {
+  court.moved_to(@length / 2 - court.extent(:x).size / 2, @width / 2 - court.extent(:y).size / 2)
 }
 
 // The court after a slide, which stops while its middle is still on the floor.
-pub fn Plan.slid(self, take court: Court, right: Int, down: Int) -> Court {
+pub fn Plan.slid(self, court: Court, right: Int, down: Int) -> Court {
   (half_x, half_y) = (court.extent(:x).size / 2, court.extent(:y).size / 2)
-  court.move_to(
+  court.moved_to(
     (court.left + right).clamp(-half_x, @length - half_x),
     (court.top + down).clamp(-half_y, @width - half_y),
   )
-
-  court
 }
 
 pub fn Plan.snapped(self, court: Court) -> Court {

@@ -1,0 +1,99 @@
+// What the buttons and the keys do to the courts.
+import widgets/shortcuts
+import widgets/toasts
+import ../rules/court { Court }
+import ../rules/plan { Plan }
+import ./dragging
+import ./editor
+
+pub type Command =
+  | nudge(right: Int, down: Int)
+  | turn
+  | center
+  | snap
+  | snap_all
+  | duplicate
+  | remove
+  | escape
+  | undo
+  | redo
+
+pub const keys: List<shortcuts.Command<Command>> = [
+  bind("left", :nudge(-10, 0), "Slide left 1 cm"),
+  bind("right", :nudge(10, 0), "Slide right 1 cm"),
+  bind("up", :nudge(0, -10), "Slide up 1 cm"),
+  bind("down", :nudge(0, 10), "Slide down 1 cm"),
+  bind("shift+left", :nudge(-250, 0), "Slide left 25 cm"),
+  bind("shift+right", :nudge(250, 0), "Slide right 25 cm"),
+  bind("shift+up", :nudge(0, -250), "Slide up 25 cm"),
+  bind("shift+down", :nudge(0, 250), "Slide down 25 cm"),
+  bind("r", :turn, "Turn a quarter"),
+  bind("c", :center, "Center on the floor"),
+  bind("s", :snap, "Snap to nearby lines"),
+  bind("shift+s", :snap_all, "Snap all the courts"),
+  bind("d", :duplicate, "Duplicate"),
+  bind("delete", :remove, "Remove"),
+  bind("escape", :escape, "Cancel a drag, or select nothing"),
+  bind("mod+z", :undo, "Undo"),
+  bind("mod+shift+z", :redo, "Redo"),
+]
+
+fn bind(chord: shortcuts.Keys, id: Command, label: Str) -> shortcuts.Command<Command> {
+  shortcuts.Command { id, label, keys: chord }
+}
+
+pub fn run(command: Command) {
+  match command {
+    :nudge(right, down) => move_selected(court => editor.plan.slid(court, right, down))
+    :turn => move_selected(court => court.turned())
+    :center => move_selected(court => editor.plan.centered(court))
+    :snap => if editor.selected?.is_locked == false {
+      report_snap(() => move_selected(court => editor.plan.snapped(court)))
+    }
+    :snap_all => report_snap(() => editor.change(it => it.snap_all()))
+    :duplicate => duplicate(editor.selected else return)
+    :remove => remove(editor.selected else return)
+    :escape => if editor.slide is none { editor.select(none) } else { dragging.cancel() }
+    :undo => if editor.slide is none { editor.undo() } else { dragging.cancel() }
+    :redo => if editor.slide is none { editor.redo() }
+  }
+}
+
+fn move_selected(moved: fn(Court) -> Court) {
+  court = editor.selected else return
+  if not court.is_locked { editor.change_court(court.id, it => it = moved(it)) }
+}
+
+// A snap is too small to see from afar, so the page says what it did.
+fn report_snap(snap: fn()) {
+  before = copy editor.plan
+  snap()
+  changes = editor.plan.courts.filter_map(court => describe_snap(before, court))
+  toasts.show(
+    if changes.is_empty() { "No more lines can be snapped together." } else { changes.join(" ") }
+  )
+}
+
+fn describe_snap(before: Plan, court: Court) -> Text? {
+  was = try before.court(court.id)
+  if was == court { return none }
+  if was.length == court.length and was.width == court.width {
+    return "{court.name} slid into line."
+  }
+
+  "{court.name} is now {before.units.by(court.length.size, court.width.size)}."
+}
+
+// The copy goes alongside, just far enough away that both can be in use, on a side that has room.
+fn duplicate(court: Court) {
+  pitch = court.width.size + court.clear_at_sides
+  (right, down) = if court.lies_along(:x) { (0, pitch) } else { (pitch, 0) }
+  places = [editor.plan.slid(court, right, down), editor.plan.slid(court, -right, -down)]
+  fitting = places.first_where(it => editor.plan.floor().contains(it.bounds()))
+  editor.add(fitting else editor.plan.slid(court, 1000, 1000))
+}
+
+fn remove(court: Court) {
+  editor.change(it => it.courts.retain(other => other.id != court.id))
+  editor.select(none)
+}

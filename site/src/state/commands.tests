@@ -1,0 +1,67 @@
+import test_tabs { css }
+import ../pages { hall, open_with, pull, saved, tag }
+
+with test_tabs
+
+test "the tools turn, center, duplicate and remove the selected court" {
+  tab = open_with([hall, tag])
+  expect tab.is_disabled("Turn") and tab.is_disabled("Remove")
+  tab.click("Hall")
+  tab.click("Center")
+  expect saved(tab, "Hall") == (7000, 7000, 20_000, 10_000)
+  tab.click("Turn")
+  expect saved(tab, "Hall") == (12_000, 2000, 20_000, 10_000)
+  tab.click("Duplicate")
+  expect saved(tab, "Hall 2") == (23_000, 2000, 20_000, 10_000)
+  tab.click("Remove")
+  expect tab.texts(css(".layer-name")) == ["Hall", "Tag"]
+}
+
+test "the keys slide and snap a court, unless it's locked" {
+  tab = open_with([hall, Court { ..tag, left: 13_600 }])
+  tab.click("Tag")
+  for key in ["shift+right", "right", "up"] { tab.press(key) }
+  expect saved(tab, "Tag") == (13_860, 7990, 8000, 6000)
+  tab.click("Lock Tag")
+  for key in ["s", "shift+s", "r", "c", "left"] { tab.press(key) }
+  expect saved(tab, "Tag") == (13_860, 7990, 8000, 6000)
+  for key in ["ctrl+z", "ctrl+z", "s"] { tab.press(key) }
+  expect saved(tab, "Tag") == (14_000, 7990, 8000, 6000) and tab.is_visible("Tag slid into line.")
+}
+
+test "Snap all says what it did, and when there was nothing to do" {
+  var wide = Court { ..tag, top: 2100 }
+  wide.width.size = 9800
+  tab = open_with([hall, wide])
+  tab.click("Snap all")
+  expect tab.is_visible("Tag is now 8 × 10 m.")
+  tab.click("Snap all")
+  expect tab.is_visible("No more lines can be snapped together.")
+}
+
+test "a drag doesn't snap once that's turned off" {
+  tab = open_with([hall, tag])
+  tab.click("Snap on drag")
+  pull(tab, (14_000.0, 10_000.0), (6100.0, 4100.0))
+  tab.pointer_up()
+  expect saved(tab, "Tag") == (2100, 2100, 8000, 6000)
+}
+
+test "a drag that's interrupted isn't saved" {
+  key = each("escape", "ctrl+z", "delete")
+  tab = open_with([hall, tag])
+  pull(tab, (14_000.0, 10_000.0), (6100.0, 4100.0))
+  tab.press(key)
+  tab.point_at(css("#floor"), 7000.0, 7000.0)
+  tab.pointer_up()
+  expect saved(tab, "Tag") == if key == "delete" { none } else { some((10_000, 8000, 8000, 6000)) }
+}
+
+test "the arrow keys that rank a court don't also slide it" {
+  tab = open_with([hall, tag])
+  tab.click("Tag")
+  tab.press_in("Move Tag", "space")
+  for key in ["up", "space"] { tab.press(key) }
+  expect tab.texts(css(".layer-name")) == ["Tag", "Hall"]
+  expect saved(tab, "Tag") == (10_000, 8000, 8000, 6000)
+}

@@ -1,0 +1,6 @@
+.tools { padding: 8px 10px 0; container-type: inline-size; --gap: 2px; }
+.tools label { margin-inline-end: 8px; font-size: 13px; }
+
+@container (width < 740px) {
+  .tool-label { display: none; }
+}
