@@ -2,7 +2,28 @@
 import ../rules/court { Court }
 import ../rules/geometry { Rectangle }
 import ../rules/painting { Line }
+import ../rules/vector { Vector, nearest }
 import ./paths
+
+// How thick the walls are drawn.
+pub const wall = 180
+
+// The pixels that are left outside the walls, for measurements.
+const margin = 28.0
+
+// The millimeters in one pixel, when the floor just fits in a frame of this size.
+pub fn pixel_to_fit(floor: Rectangle, frame: Vector) -> F64 {
+  outside = floor.widened(wall)
+  max(
+    F64(outside.x.length()) / max(frame.x - 2.0 * margin, 1.0),
+    F64(outside.y.length()) / max(frame.y - 2.0 * margin, 1.0),
+  )
+}
+
+// All that a picture of the floor takes in.
+pub fn scene(floor: Rectangle, pixel: F64) -> Rectangle {
+  floor.widened(wall + nearest(margin * pixel))
+}
 
 pub view Area(area: Rectangle, ...rect) {
   <rect x={area.x.from} y={area.y.from} width={area.x.length()} height={area.y.length()} .../>
@@ -39,6 +60,6 @@ pub view Boards(floor: Rectangle) {
       />
     </pattern>
   </defs>
-  <Area area={floor.widened(180)} fill="#57504a"/>
+  <Area area={floor.widened(wall)} fill="#57504a"/>
   <Area area={floor} fill="url(#boards)"/>
 }

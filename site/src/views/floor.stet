@@ -4,6 +4,7 @@ import ../state/dragging
 import ../state/editor
 import ../state/findings
 import ./drawing { Area, Boards, Paintwork }
+import ./guides { Borrowed, ClearSpace, Dimensions }
 import ./name_tags { NameTags }
 import ./paths
 import ./viewport { Viewport }
@@ -37,6 +38,7 @@ pub view Floor() {
       on.pointercancel={dragging.cancel()}
     >
       <Boards floor={editor.plan.floor()}/>
+      if editor.selected is some(court) { <ClearSpace court={court} pixel={viewport.pixel}/> }
       for court in within_reach() {
         <Area area={court.bounds()} class="grip" on.pointerdown={@pressed = court.id}/>
       }
@@ -45,6 +47,10 @@ pub view Floor() {
         lines={findings.lines}
         thinnest={(viewport.pixel * 1.7).to_int_clamped()}
       />
+      if editor.selected is some(court) and editor.plan.rank_of(court.id) is some(rank) {
+        <Borrowed court={court} rank={rank} lines={findings.lines} pixel={viewport.pixel}/>
+        <Dimensions plan={editor.plan} court={court} pixel={viewport.pixel}/>
+      }
       <NameTags on.press={@pressed = value}/>
     </svg>
   </Viewport>

@@ -3,16 +3,18 @@ import page
 import extra/zoomable { Zoom, Zoomable }
 import ../rules/vector { Vector }
 import ../state/editor
+import ./drawing
 
 var zoom = Zoom.new()
 var frame = Vector { x: 800.0, y: 600.0 }
 
-pub live scene = editor.plan.floor().widened(200 + editor.plan.length / 50)
 pub live is_zoomed = @zoom.scale > 1.0
 
 // The millimeters in one pixel, with the whole floor in view and as it's zoomed now.
-live unzoomed_pixel = max(F64(@scene.x.length()) / @frame.x, F64(@scene.y.length()) / @frame.y)
+live unzoomed_pixel = drawing.pixel_to_fit(editor.plan.floor(), @frame)
 pub live pixel = @unzoomed_pixel / @zoom.scale
+
+pub live scene = drawing.scene(editor.plan.floor(), @unzoomed_pixel)
 
 // The place on the floor that's under the pointer, for an event on the floor's <svg>.
 pub fn point_under(event: PointerEvent) -> Vector {
@@ -26,9 +28,7 @@ pub fn point_under(event: PointerEvent) -> Vector {
 pub view Viewport(children: view()) {
   task measure {
     await page.watch_rect("#frame", found => {
-      if found is some(box) {
-        @frame = Vector { x: max(box.width, 1.0), y: max(box.height, 1.0) }
-      }
+      if found is some(box) { @frame = Vector { x: box.width, y: box.height } }
     })
   }
 

@@ -1,0 +1,69 @@
+// What's drawn around one court to explain it. None of it is paint. `pixel` is the millimeters in
+// one pixel of the picture.
+import ../rules/court { Court }
+import ../rules/geometry { Axis }
+import ../rules/painting { Line }
+import ../rules/plan { Plan }
+import ../rules/span { Span, joined }
+import ./drawing { Area }
+import ./paths
+
+pub view ClearSpace(court: Court, pixel: F64) {
+  <Area
+    area={court.clear_space()}
+    class="clear-space"
+    fill={court.color.css}
+    stroke={court.color.css}
+    stroke-width={pixel}
+    stroke-dasharray="{pixel * 4.0}"
+  />
+  <Area area={court.bounds()} class="playing-area"/>
+}
+
+// Dashes in the court's color, over the lines that a higher-ranked court paints for it.
+pub view Borrowed(court: Court, rank: Int, lines: [Line], pixel: F64) {
+  live path = lines
+    .filter(line => line.stroke.rank == rank)
+    .map(line => paths.along(line.stroke, joined(line.shared.map(cut => cut.span))))
+    .join("")
+
+  <g class="borrowed" fill="none" stroke-dasharray="{pixel * 7.0}">
+    <path
+      d={@path}
+      stroke={court.color.css}
+      stroke-width={max(F64(court.line_width), pixel * 3.0)}
+    />
+  </g>
+}
+
+// The distances from wall to court, across the court, and on to the other wall.
+pub view Dimensions(plan: Plan, court: Court, pixel: F64) {
+  for axis in Axis.all {
+    extent = court.extent(axis)
+    stops = [0, extent.start, extent.end(), if axis is :x { plan.length } else { plan.width }]
+    <g
+      class="dimensions"
+      font-size={pixel * 11.0}
+      stroke-width={pixel}
+      transform={if axis is :x { "rotate(0)" } else { "rotate(-90)" }}
+    >
+      for index in 0..3 {
+        (from, to) = (stops[index], stops[index + 1])
+
+        // Once it's turned to run up the left wall, a distance down the floor is negative.
+        span = if axis is :x { Span { from, to } } else { Span { from: -to, to: -from } }
+        if not span.is_empty() {
+          <Measure span={span} label={plan.units.exact(span.length())} pixel={pixel}/>
+        }
+      }
+    </g>
+  }
+}
+
+view Measure(span: Span, label: Str, pixel: F64) {
+  live y = -F64(drawing.wall) - pixel * 7.0
+  live tick = "m0 {-pixel * 4.0}v{pixel * 8.0}"
+
+  <path d="M{span.from} {@y}{@tick}M{span.from} {@y}H{span.to}{@tick}"/>
+  <text x={span.middle()} y={@y - pixel * 6.0}>{label}</text>
+}
