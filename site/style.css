@@ -62,3 +62,9 @@
   box-shadow: 0 0 0 1px light-dark(#0004, #fff6);
   print-color-adjust: exact;
 }
+
+.fields { display: flex; align-items: start; gap: 8px; }
+.field { flex: 1; min-width: 0; gap: 3px; }
+.field.double { flex: 2 8px; }
+.field > span { color: var(--muted-foreground); font-size: 12px; font-weight: 400; }
+.field :is(input, select) { width: 100%; min-width: 0; }

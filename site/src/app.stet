@@ -2,8 +2,11 @@ import widgets/shortcuts
 import widgets/toasts
 import widgets/tooltips
 import ./state/commands
+import ./state/editor
+import ./views/court_form { CourtForm }
 import ./views/court_list { CourtList }
 import ./views/floor { Floor }
+import ./views/gym_form { GymForm }
 import ./views/tools { Tools }
 import ./views/top_bar { TopBar }
 
@@ -25,7 +28,14 @@ view Page() {
 
 view Workspace() {
   <main class="workspace">
-    <div class="sidebar inputs"><CourtList/></div>
+    <div class="sidebar inputs">
+      <CourtList/>
+      if editor.selected is some(court) {
+        <CourtForm key={court.id} court={court}/>
+      } else {
+        <GymForm plan={editor.plan}/>
+      }
+    </div>
     <div class="stage"><Tools/><Floor/></div>
   </main>
 }

@@ -47,3 +47,8 @@ pub fn pull(tab: BrowserTab, from: (F64, F64), to: (F64, F64)) {
   tab.pointer_down()
   tab.point_at(css("#floor"), to.0, to.1)
 }
+
+pub fn enter(tab: BrowserTab, field: Str, text: Str) {
+  tab.type(field, text)
+  tab.press("enter")
+}

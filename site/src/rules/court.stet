@@ -7,10 +7,12 @@ import ./marking {
 import ./span { Span }
 
 pub const shortest_side = 1000
+pub const thinnest_line = 10
+pub const widest_line = 150
 
 pub type Side = Int where shortest_side <= it <= longest
 pub type Margin = Int where 0 <= it <= longest
-pub type LineWidth = Int where 10 <= it <= 150
+pub type LineWidth = Int where thinnest_line <= it <= widest_line
 pub type QuarterTurns = Int where 0 <= it <= 3
 
 // A court's length or width, and the range that its sport allows.

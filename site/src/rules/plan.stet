@@ -48,17 +48,23 @@ pub fn Plan.add(edit self, court: Court) -> Int? {
   var id = 1
   while @rank_of(id) is not none { id += 1 }
   after = @courts.find_last_where(other => other.color == court.color) else (@courts.size - 1)
-  added = Court { ..court, id, name: @free_name(court.name), is_locked: false }
+  added = Court { ..court, id, name: @free_name(id, court.name), is_locked: false }
   @courts.insert(after + 1, added)
   id
 }
 
-// The name itself if no court has it, or else one with the first number that's free.
-pub fn Plan.free_name(self, name: Str) -> Text {
+// A blank name is ignored.
+pub fn Plan.rename(edit self, id: Int, name: Str) {
+  court = @court(id) else return
+  if not name.is_blank() { @put(Court { ..court, name: @free_name(id, name.trim()) }) }
+}
+
+// The name itself if no other court has it, or else one with the first number that's free.
+fn Plan.free_name(self, id: Int, name: Str) -> Text {
   (before, last_word) = name.cut_last(' ')
   stem = if last_word?.to_int() is none { name } else { before }
   var free: Text = name, number = 2
-  while @courts.any(court => court.name == free) {
+  while @courts.any(court => court.id != id and court.name == free) {
     free = "{stem} {number}"
     number += 1
   }

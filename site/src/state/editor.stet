@@ -17,6 +17,7 @@ var selected_id: Int? = none
 live store = storage.slot("plan", example.plan(), on.outside_change: @history.clear())
 
 pub live plan = after_slide(@store.value, @slide)
+pub live units = @store.value.units
 pub live selected = if @selected_id is some(id) { @plan.court(id) } else { none }
 pub live can_undo = @history.can_undo()
 pub live can_redo = @history.can_redo()

@@ -28,22 +28,39 @@ pub view NameTags(on.press: Int) {
   </g>
 }
 
-// Courts often share a corner, so a tag moves down until it's clear of the others.
+// Courts often share a corner, so a tag moves up to the first row that's clear of the other tags
+// and of the courts' top lines. If that would take it past the wall, it moves down instead.
 fn laid_out(courts: [Court], pixel: F64) -> List<Tag> {
+  var taken = courts.map(court => top_line(court, pixel))
   var tags = List<Tag>()
   for court in courts {
-    (left, top) = (nearest(F64(court.left) / pixel), nearest(F64(court.top) / pixel))
-    var box = Rectangle {
-      x: Span { from: left, to: left + 28 + court.name.char_count() * 6 },
-      y: Span { from: top - 22, to: top - 4 },
-    }
-
-    while tags.first_where(tag => tag.box.meets(box)) is some(above) {
-      box.y = Span { from: above.box.y.to + 2, to: above.box.y.to + 20 }
-    }
-
+    places = [-1, -2, -3, -4, 0, 1, 2, 3, 4].map(row => tag_box(court, row, pixel))
+    box = places.first_where(it => it.y.from >= 0 and not taken.any(other => other.meets(it)))
+      else places[0]
+    taken.push(box)
     tags.push(Tag { court, box })
   }
 
   tags
+}
+
+fn top_line(court: Court, pixel: F64) -> Rectangle {
+  top = nearest(F64(court.top) / pixel)
+  Rectangle {
+    x: Span {
+      from: nearest(F64(court.left) / pixel),
+      to: nearest(F64(court.bounds().x.to) / pixel),
+    },
+    y: Span { from: top, to: top + 1 },
+  }
+}
+
+// Row 0 is just inside the court's top line.
+fn tag_box(court: Court, row: Int, pixel: F64) -> Rectangle {
+  line = top_line(court, pixel)
+  top = line.y.from + 3 + row * 24
+  Rectangle {
+    x: Span { from: line.x.from, to: line.x.from + 30 + court.name.char_count() * 6 },
+    y: Span { from: top, to: top + 18 },
+  }
 }

@@ -1,0 +1,123 @@
+// The selected court's details.
+import icons { Icon }
+import ../rules/color { Color }
+import ../rules/court { Court, Dimension, shortest_side, thinnest_line, widest_line }
+import ../rules/marking { longest }
+import ../state/editor
+import ./length_field { LengthField }
+
+pub view CourtForm(court: Court) {
+  fn change(make_change: fn(edit Court)) { editor.change_court(court.id, make_change) }
+
+  <section class="panel" aria-label="Selected court">
+    <header>
+      <h2>{court.name}</h2>
+      <button class="ghost small" on.click={editor.select(none)}>
+        <Icon name={icons.settings_2}/>"Gym settings"
+      </button>
+    </header>
+    <div class="fields">
+      <label class="field double">
+        <span>"Name"</span>
+        <input
+          maxlength="40"
+          value={court.name}
+          on.change={editor.change(it => it.rename(court.id, value))}
+        />
+      </label>
+      <LengthField
+        label="Line width"
+        length={court.line_width}
+        least={thinnest_line}
+        most={widest_line}
+        is_fine
+        on.enter={change(it => it.line_width = value)}
+      />
+    </div>
+    <Colors chosen={court.color} on.choose={change(it => it.color = value)}/>
+    <Range name="Length" range={court.length} on.enter={change(it => it.length = value)}/>
+    <Range name="Width" range={court.width} on.enter={change(it => it.width = value)}/>
+    <p class="hint">"Snapping may resize the court between its min and max."</p>
+    <div class="fields">
+      <LengthField
+        label="Clear space at ends"
+        length={court.clear_at_ends}
+        least={0}
+        most={longest}
+        on.enter={change(it => it.clear_at_ends = value)}
+      />
+      <LengthField
+        label="Clear space at sides"
+        length={court.clear_at_sides}
+        least={0}
+        most={longest}
+        on.enter={change(it => it.clear_at_sides = value)}
+      />
+    </div>
+    <div class="fields">
+      <LengthField
+        label="From left wall"
+        length={court.left}
+        least={0}
+        most={editor.plan.length}
+        disabled={court.is_locked}
+        on.enter={change(it => it.left = value)}
+      />
+      <LengthField
+        label="From top wall"
+        length={court.top}
+        least={0}
+        most={editor.plan.width}
+        disabled={court.is_locked}
+        on.enter={change(it => it.top = value)}
+      />
+    </div>
+  </section>
+}
+
+view Colors(chosen: Color, on.choose: Color) {
+  <div class="colors" role="radiogroup" aria-label="Color">
+    for color in Color.all {
+      <input
+        type="radio"
+        name="color"
+        aria-label={color.label}
+        data-tip={color.label}
+        style.background-color={color.css}
+        checked={color == chosen}
+        on.change={on.choose(color)}
+      />
+    }
+  </div>
+}
+
+view Range(name: Str, range: Dimension, on.enter: Dimension) {
+  live is_fixed = range.least == range.most
+
+  <div class="fields">
+    // A court of a fixed size has no range to stay in, so a new size is its new fixed size.
+    <LengthField
+      label={name}
+      length={range.size}
+      least={if @is_fixed { shortest_side } else { range.least }}
+      most={if @is_fixed { longest } else { range.most }}
+      on.enter={on.enter(
+        if @is_fixed { Dimension.exactly(value) } else { Dimension { ..range, size: value } }
+      )}
+    />
+    <LengthField
+      label="Min {name.lower_ascii()}"
+      length={range.least}
+      least={shortest_side}
+      most={longest}
+      on.enter={on.enter(range.with_least(value))}
+    />
+    <LengthField
+      label="Max {name.lower_ascii()}"
+      length={range.most}
+      least={shortest_side}
+      most={longest}
+      on.enter={on.enter(range.with_most(value))}
+    />
+  </div>
+}
