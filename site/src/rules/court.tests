@@ -19,13 +19,11 @@ test "a marking is mirrored to both sides and both ends" {
 }
 
 test "a marking that's its own mirror image appears once" {
-  halfway = Marking {
-    name: "Halfway",
-    shape: crosswise(middle(), near(), far()),
-    at_both_ends: true,
+  center_circle = Shape.arc(Arc { center: Spot { along: middle(), across: middle() }, radius: 900 })
+  for shape in [crosswise(middle(), near(), far()), center_circle] {
+    expect Marking { name: "Center", shape, at_both_ends: true, on_both_sides: true }.shapes().size
+      == 1
   }
-
-  expect halfway.shapes().size == 1
 }
 
 test "a court turns about its middle, with its markings and its clear space" {

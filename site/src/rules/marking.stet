@@ -4,8 +4,11 @@
 // No gym is 200 m long. The limit keeps a slip of the keyboard out of the arithmetic.
 pub const longest = 200_000
 
+// This is more than half the widest line, so a circle always has a hole.
+pub const smallest_radius = 100
+
 pub type Distance = Int where -longest <= it <= longest
-pub type Radius = Int where 100 <= it <= longest
+pub type Radius = Int where smallest_radius <= it <= longest
 pub type Bearing = F64 where -360.0 <= it <= 360.0, "Enter an angle from -360 to 360."
 pub type Sweep = F64 where 1.0 <= it <= 360.0, "Enter an angle from 1 to 360."
 
@@ -19,6 +22,8 @@ pub data Spot { along: Offset, across: Offset }
 
 // `facing` is the direction of the arc's middle, in degrees clockwise from the court's far end.
 pub data Arc { center: Spot, radius: Radius, facing: Bearing = 0.0, sweep: Sweep = 360.0 }
+
+pub fn Arc.is_circle(self) -> Bool { @sweep == 360.0 }
 
 pub type Shape = line(from: Spot, to: Spot) | arc(Arc)
 
@@ -53,10 +58,16 @@ pub fn Marking.shapes(self) -> List<Shape> {
 
   var shapes = List<Shape>()
   for image in images {
-    if not shapes.has(image) { shapes.push(image) }
+    if not shapes.any(shape => look_alike(shape, image)) { shapes.push(image) }
   }
 
   shapes
+}
+
+table look_alike(a: Shape, b: Shape) -> Bool {
+  :line(from, to) | _           => b == a or b == :line(to, from)
+  :arc(arc)       | :arc(other) => arc == other or (arc.is_circle() and Arc { ..arc, facing: other.facing } == other)
+  _               | _           => false
 }
 
 // A quarter turn clockwise.

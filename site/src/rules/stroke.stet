@@ -66,7 +66,7 @@ fn course(court: Court, shape: Shape) -> (Track, List<Span>)? {
 
 // An arc that passes the point where its ring's measurements start is two spans.
 fn spans_of(arc: Arc) -> List<Span> {
-  start = if arc.sweep == 360.0 { 0.0 } else { (arc.facing - arc.sweep / 2.0).floor_mod(360.0) }
+  start = if arc.is_circle() { 0.0 } else { (arc.facing - arc.sweep / 2.0).floor_mod(360.0) }
   end = start + arc.sweep
   spans = [
     Span { from: arc_length(arc.radius, start), to: arc_length(arc.radius, min(end, 360.0)) },

@@ -5,8 +5,11 @@ import ../rules/court { Court, Dimension, shortest_side, thinnest_line, widest_l
 import ../rules/marking { longest }
 import ../state/editor
 import ./length_field { LengthField }
+import ./markings_dialog { MarkingsDialog }
 
 pub view CourtForm(court: Court) {
+  var shows_markings = false
+
   fn change(make_change: fn(edit Court)) { editor.change_court(court.id, make_change) }
 
   <section class="panel" aria-label="Selected court">
@@ -35,6 +38,9 @@ pub view CourtForm(court: Court) {
       />
     </div>
     <Colors chosen={court.color} on.choose={change(it => it.color = value)}/>
+    <button on.click={@shows_markings = true}>
+      <Icon name={icons.pencil_ruler}/>"Edit markings"
+    </button>
     <Range name="Length" range={court.length} on.enter={change(it => it.length = value)}/>
     <Range name="Width" range={court.width} on.enter={change(it => it.width = value)}/>
     <p class="hint">"Snapping may resize the court between its min and max."</p>
@@ -73,6 +79,9 @@ pub view CourtForm(court: Court) {
       />
     </div>
   </section>
+  if @shows_markings {
+    <MarkingsDialog court={court} on.close={@shows_markings = false}/>
+  }
 }
 
 view Colors(chosen: Color, on.choose: Color) {
