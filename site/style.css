@@ -31,6 +31,7 @@
   .app { display: grid; grid-template-rows: auto minmax(0, 1fr); height: 100dvh; }
   .workspace { height: 100%; grid-template: minmax(0, 1fr) / 330px minmax(0, 1fr) 300px; }
   .sidebar { position: relative; overflow-y: auto; }
+  .results { border-inline-start: 1px solid var(--border); }
   .inputs { border-inline-end: 1px solid var(--border); }
 }
 
@@ -68,3 +69,19 @@
 .field.double { flex: 2 8px; }
 .field > span { color: var(--muted-foreground); font-size: 12px; font-weight: 400; }
 .field :is(input, select) { width: 100%; min-width: 0; }
+
+.finding {
+  display: flex;
+  box-sizing: content-box;
+  gap: 10px;
+  width: 100%;
+  margin-inline: -6px;
+  padding: 5px 6px;
+  border-radius: var(--radius);
+  font-size: 13px;
+  line-height: 1.35;
+  overflow-wrap: anywhere;
+}
+
+.finding:hover { background: var(--accent); }
+.finding small { display: block; color: var(--muted-foreground); font-size: 12px; }

@@ -5,8 +5,10 @@ import ./state/commands
 import ./state/editor
 import ./views/court_form { CourtForm }
 import ./views/court_list { CourtList }
+import ./views/crossings_panel { CrossingsPanel }
 import ./views/floor { Floor }
 import ./views/gym_form { GymForm }
+import ./views/paint_panel { PaintPanel }
 import ./views/tools { Tools }
 import ./views/top_bar { TopBar }
 
@@ -37,5 +39,6 @@ view Workspace() {
       }
     </div>
     <div class="stage"><Tools/><Floor/></div>
+    <div class="sidebar results"><PaintPanel/><CrossingsPanel/></div>
   </main>
 }

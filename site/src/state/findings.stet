@@ -1,6 +1,11 @@
 // What the rules make of the plan as it stands.
 import ../rules/painting
 import ../rules/stroke { strokes_of }
+import ../rules/tally
 import ./editor
 
 pub live lines = painting.paint(strokes_of(editor.plan.courts), editor.plan.break_gap)
+pub live totals = tally.color_totals(editor.plan.courts, @lines)
+pub live painted_length = tally.amount_of(@lines).length
+pub live shared_length = @lines.sum(line => line.shared_length())
+pub live breaks = tally.breaks_in(@lines)

@@ -1,6 +1,7 @@
 // The frame that the floor is zoomed in, and the scale between its pixels and the floor.
 import page
 import extra/zoomable { Zoom, Zoomable }
+import ../rules/geometry { Point }
 import ../rules/vector { Vector }
 import ../state/editor
 import ./drawing
@@ -23,6 +24,17 @@ pub fn point_under(event: PointerEvent) -> Vector {
     x: F64(@scene.x.middle()) + (event.x - event.width / 2.0) * scale,
     y: F64(@scene.y.middle()) + (event.y - event.height / 2.0) * scale,
   }
+}
+
+// Zooms in until a few meters around this place fill the frame.
+pub fn look_at(place: Point) {
+  @zoom = Zoom.new(
+    scale: @unzoomed_pixel * @frame.x / 7000.0,
+    x: 0.5 + F64(place.x - @scene.x.middle()) / (@unzoomed_pixel * @frame.x),
+    y: 0.5 + F64(place.y - @scene.y.middle()) / (@unzoomed_pixel * @frame.y),
+  )
+
+  Window.scroll_into_view("frame")
 }
 
 pub view Viewport(children: view()) {

@@ -1,0 +1,50 @@
+// Which court breaks for which, each with a close-up of one place where it does.
+import ../rules/geometry { Rectangle }
+import ../rules/tally { Break }
+import ../state/editor
+import ../state/findings
+import ./drawing { Paintwork }
+import ./paths
+import ./viewport
+
+pub view CrossingsPanel() {
+  live pairs =
+    findings.breaks.sorted_by(it => (it.rank, it.over)).group_by(it => (it.rank, it.over))
+
+  <section class="panel" aria-label="Crossings">
+    <header><h2>"Crossings"</h2><span class="badge">{findings.breaks.size}</span></header>
+    if @pairs.is_empty() { <p class="hint">"No line crosses another court's."</p> }
+    <ul>
+      for _, breaks in @pairs { <li><Crossing breaks={breaks}/></li> }
+    </ul>
+  </section>
+}
+
+// Each click goes to the next of the places.
+view Crossing(breaks: [Break]) {
+  var visits = 0
+
+  fn visit_next() {
+    viewport.look_at(breaks[@visits % breaks.size].place)
+    @visits += 1
+  }
+
+  first = breaks.first() else return
+  lower = editor.plan.courts.get(first.rank) else return
+  higher = editor.plan.courts.get(first.over) else return
+  area = Rectangle.around(first.place, 260)
+
+  <button class="plain finding crossing" on.click={visit_next()}>
+    <svg viewBox={paths.view_box(area)} aria-hidden="true">
+      <Paintwork
+        courts={editor.plan.courts}
+        lines={findings.lines.filter(
+          line => line.stroke.bounds.widened(line.stroke.width).meets(area)
+        )}
+      />
+    </svg>
+    <span>
+      "{lower.name} breaks for {higher.name} "<small>{breaks.size.with_noun("place")}</small>
+    </span>
+  </button>
+}
