@@ -11,6 +11,7 @@ import ./views/gym_form { GymForm }
 import ./views/paint_panel { PaintPanel }
 import ./views/tools { Tools }
 import ./views/top_bar { TopBar }
+import ./views/warnings_panel { WarningsPanel }
 
 view Page() {
   var listener = shortcuts.Listener()
@@ -39,6 +40,6 @@ view Workspace() {
       }
     </div>
     <div class="stage"><Tools/><Floor/></div>
-    <div class="sidebar results"><PaintPanel/><CrossingsPanel/></div>
+    <div class="sidebar results"><PaintPanel/><WarningsPanel/><CrossingsPanel/></div>
   </main>
 }

@@ -31,6 +31,13 @@ pub fn Rectangle.contains(self, other: Rectangle) -> Bool {
   @x.contains(other.x) and @y.contains(other.y)
 }
 
+// The farthest that `other` sticks out past one of the edges, or 0 if it's inside.
+pub fn Rectangle.overrun_by(self, other: Rectangle) -> Int {
+  across = max(@x.from - other.x.from, other.x.to - @x.to)
+  down = max(@y.from - other.y.from, other.y.to - @y.to)
+  max(0, max(across, down))
+}
+
 pub fn Rectangle.widened(self, margin: Int) -> Rectangle {
   Rectangle { x: @x.widened(margin), y: @y.widened(margin) }
 }

@@ -2,7 +2,7 @@
 import json { Json }
 import ./court { Court, Side }
 import ./geometry { Point, Rectangle }
-import ./snapping { Reach }
+import ./snapping { Reach, Tolerance }
 import ./units { Units }
 
 // The number of ways to combine courts grows very fast, and no floor is readable with more.
@@ -92,10 +92,14 @@ pub fn Plan.slid(self, court: Court, right: Int, down: Int) -> Court {
   )
 }
 
+fn Plan.tolerance(self) -> Tolerance {
+  Tolerance { reach: @snap_reach, close_distance: @close_distance }
+}
+
 pub fn Plan.snapped(self, court: Court) -> Court {
   claim snapping.keeps_ranges(result, court)
 
-  snapping.snapped(court, @courts.filter(other => other.id != court.id), @floor(), @snap_reach)
+  snapping.snapped(court, @courts.filter(other => other.id != court.id), @floor(), @tolerance())
 }
 
 // Snaps each court in turn to those that won't move again: the higher-ranked and the locked.
@@ -110,7 +114,7 @@ pub fn Plan.snap_all(edit self) {
   for rank, court in @courts {
     others = copy settled + @courts[rank + 1..].filter(other => other.is_locked)
     settled.push(
-      if court.is_locked { court } else { snapping.snapped(court, others, @floor(), @snap_reach) }
+      if court.is_locked { court } else { snapping.snapped(court, others, @floor(), @tolerance()) }
     )
   }
 

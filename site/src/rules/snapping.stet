@@ -5,7 +5,7 @@ import ./marking { Anchor, longest }
 import ./matching { Match, matches_along }
 import ./painting { distinct }
 import ./span { Span }
-import ./stroke { strokes_of }
+import ./stroke { Stroke, strokes_of }
 
 pub const longest_reach = 1000
 
@@ -26,9 +26,11 @@ spec fn is_close(a: Extent, b: Extent, distance: Int) -> Bool {
     and -distance <= a.start + a.size - b.start - b.size <= distance
 }
 
-// The court may slide by up to `reach` to match one line, and then stretch by up to `reach` to
-// match another.
-pub fn snapped(court: Court, others: [Court], floor: Rectangle, reach: Reach) -> Court {
+// A court may slide by up to `reach` to match one line, and then stretch by up to `reach` to match
+// another. Lines that are left less than `close_distance` apart count against it.
+pub data Tolerance { reach: Reach, close_distance: Int }
+
+pub fn snapped(court: Court, others: [Court], floor: Rectangle, tolerance: Tolerance) -> Court {
   // Snapping never takes a court outside its entered size range, and never changes that range.
   claim keeps_ranges(result, court)
 
@@ -42,19 +44,22 @@ pub fn snapped(court: Court, others: [Court], floor: Rectangle, reach: Reach) ->
   })
 
   // A court never jumps away from where it was put, or through a wall.
-  claim every axis: Axis { is_close(result.extent(axis), court.extent(axis), 2 * reach) }
+  claim every axis: Axis {
+    is_close(result.extent(axis), court.extent(axis), 2 * tolerance.reach)
+  }
+
   claim if floor.contains(court.bounds()) { floor.contains(result.bounds()) }
 
   lines = distinct(strokes_of(others))
   var moved = court
-  snap_along(edit moved, :x, matches_along(:x, court, lines, reach), floor.x, reach)
-  crosswise = matches_along(:y, moved, lines, reach)
-  snap_along(edit moved, :y, crosswise, floor.y, reach)
+  snap_along(edit moved, :x, lines, floor.x, tolerance)
+  snap_along(edit moved, :y, lines, floor.y, tolerance)
   moved
 }
 
-fn snap_along(edit court: Court, axis: Axis, matches: [Match], floor: Span, reach: Reach) {
-  extent = best_extent(court.extent(axis), court.dimension(axis), matches, floor, reach)
+fn snap_along(edit court: Court, axis: Axis, lines: [Stroke], floor: Span, tolerance: Tolerance) {
+  matches = matches_along(axis, court, lines, tolerance.reach)
+  extent = best_extent(court.extent(axis), court.dimension(axis), matches, floor, tolerance)
   if axis is :x { court.left = extent.start } else { court.top = extent.start }
   if court.lies_along(axis) {
     court.length.size = extent.size
@@ -68,20 +73,20 @@ fn best_extent(
   range: Dimension,
   matches: [Match],
   floor: Span,
-  reach: Reach,
+  tolerance: Tolerance,
 ) -> Extent {
-  claim result == extent or is_allowed(result, extent, range, floor, reach)
+  claim result == extent or is_allowed(result, extent, range, floor, tolerance.reach)
 
-  nearby = matches.filter(it => it.miss(extent).abs() <= 2 * reach)
-  var best = extent
-  for option in options(extent, nearby, reach) {
-    if is_allowed(option, extent, range, floor, reach)
-        and merit(option, extent, nearby) > merit(best, extent, nearby) {
-      best = option
-    }
-  }
+  Tolerance { reach, close_distance } = tolerance
+  nearby = matches.filter(it => it.miss(extent).abs() <= 2 * reach + close_distance)
+  allowed = options(extent, nearby, reach).filter(it => is_allowed(it, extent, range, floor, reach))
 
-  best
+  // Of those that do equally well, the least stretching wins, and then the least movement.
+  candidates = [extent] + allowed
+  best = candidates.min_by(
+    it => (-merit(it, nearby, close_distance), (it.size - extent.size).abs(), movement(extent, it))
+  )
+  best else extent
 }
 
 fn is_allowed(option: Extent, extent: Extent, range: Dimension, floor: Span, reach: Reach) -> Bool {
@@ -91,10 +96,12 @@ fn is_allowed(option: Extent, extent: Extent, range: Dimension, floor: Span, rea
     and (floor.contains(option.span()) or not floor.contains(extent.span()))
 }
 
-// The most shared line wins, then the least stretching, and then the least movement.
-fn merit(option: Extent, extent: Extent, matches: [Match]) -> (Int, Int, Int) {
-  shared = matches.sum(it => if it.miss(option) == 0 { it.length } else { 0 })
-  (shared, -(option.size - extent.size).abs(), -movement(extent, option))
+// The length of line that would be shared, less the length that would be confusingly close.
+fn merit(option: Extent, matches: [Match], close_distance: Int) -> Int {
+  matches.sum(it => {
+    miss = it.miss(option).abs()
+    if miss == 0 { it.length } else if miss < close_distance { -it.length } else { 0 }
+  })
 }
 
 fn movement(from: Extent, to: Extent) -> Int {

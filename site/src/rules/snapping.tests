@@ -6,7 +6,7 @@ const fixed = box(10_000, 10_000, 10_000, 8000)
 
 // Its left, top, length and width after snapping to the fixed court.
 fn after_snap(court: Court, others: [Court] = [fixed]) -> (Int, Int, Int, Int) {
-  after = snapped(court, others, floor, 200)
+  after = snapped(court, others, floor, Tolerance { reach: 200, close_distance: 200 })
   (after.left, after.top, after.length.size, after.width.size)
 }
 
@@ -45,6 +45,12 @@ test "a halfway line is matched by stretching twice as far" {
 test "of two lines within reach, the one that shares more wins" {
   others = [box(10_000, 10_000, 1000, 1000), box(10_150, 11_000, 9000, 9000)]
   expect after_snap(box(10_010, 10_500, 4000, 4000), others).0 == 10_150
+}
+
+test "a short line isn't shared if that would leave a long one confusingly close" {
+  others = [box(9800, 11_000, 1000, 1000), box(4700, 5000, 5000, 15_000)]
+  expect after_snap(box(10_000, 10_000, 4000, 4000), others[..1]).0 == 9800
+  expect after_snap(box(10_000, 10_000, 4000, 4000), others).0 == 10_000
 }
 
 test "equal circles and slanted lines snap too" {

@@ -70,7 +70,7 @@ fn report_snap(snap: fn()) {
   snap()
   changes = editor.plan.courts.filter_map(court => describe_snap(before, court))
   toasts.show(
-    if changes.is_empty() { "No more lines can be snapped together." } else { changes.join(" ") }
+    if changes.is_empty() { "Snapping found nothing to improve." } else { changes.join(" ") }
   )
 }
 

@@ -36,7 +36,7 @@ test "Snap all says what it did, and when there was nothing to do" {
   tab.click("Snap all")
   expect tab.is_visible("Tag is now 8 × 10 m.")
   tab.click("Snap all")
-  expect tab.is_visible("No more lines can be snapped together.")
+  expect tab.is_visible("Snapping found nothing to improve.")
 }
 
 test "a drag doesn't snap once that's turned off" {

@@ -1,7 +1,9 @@
 // What the rules make of the plan as it stands.
 import ../rules/painting
+import ../rules/parallels
 import ../rules/stroke { strokes_of }
 import ../rules/tally
+import ../rules/warnings { warnings_about }
 import ./editor
 
 pub live lines = painting.paint(strokes_of(editor.plan.courts), editor.plan.break_gap)
@@ -9,3 +11,8 @@ pub live totals = tally.color_totals(editor.plan.courts, @lines)
 pub live painted_length = tally.amount_of(@lines).length
 pub live shared_length = @lines.sum(line => line.shared_length())
 pub live breaks = tally.breaks_in(@lines)
+
+pub live close_pairs =
+  parallels.close_pairs(@lines.map(line => line.stroke), editor.plan.close_distance)
+
+pub live warnings = warnings_about(editor.plan, @close_pairs)

@@ -42,6 +42,11 @@ pub view Floor() {
       for court in within_reach() {
         <Area area={court.bounds()} class="grip" on.pointerdown={@pressed = court.id}/>
       }
+      <path
+        class="too-close"
+        d={findings.close_pairs.map(pair => paths.along(pair.stroke, pair.spans)).join("")}
+        stroke-width={max(viewport.pixel * 10.0, 300.0)}
+      />
       <Paintwork
         courts={editor.plan.courts}
         lines={findings.lines}

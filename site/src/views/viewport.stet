@@ -6,6 +6,8 @@ import ../rules/vector { Vector }
 import ../state/editor
 import ./drawing
 
+const closest = 24.0
+
 var zoom = Zoom.new()
 var frame = Vector { x: 800.0, y: 600.0 }
 
@@ -29,13 +31,15 @@ pub fn point_under(event: PointerEvent) -> Vector {
 // Zooms in until a few meters around this place fill the frame.
 pub fn look_at(place: Point) {
   @zoom = Zoom.new(
-    scale: @unzoomed_pixel * @frame.x / 7000.0,
+    scale: min(@unzoomed_pixel * @frame.x / 7000.0, closest),
     x: 0.5 + F64(place.x - @scene.x.middle()) / (@unzoomed_pixel * @frame.x),
     y: 0.5 + F64(place.y - @scene.y.middle()) / (@unzoomed_pixel * @frame.y),
   )
 
   Window.scroll_into_view("frame")
 }
+
+pub fn show_all() { @zoom = Zoom.new() }
 
 pub view Viewport(children: view()) {
   task measure {
@@ -45,7 +49,7 @@ pub view Viewport(children: view()) {
   }
 
   <div id="frame">
-    <Zoomable label="Gym floor" zoom={edit @zoom} most={24.0} fills wheel_zooms>
+    <Zoomable label="Gym floor" zoom={edit @zoom} most={closest} fills wheel_zooms>
       children()
     </Zoomable>
   </div>

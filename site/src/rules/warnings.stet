@@ -1,0 +1,63 @@
+// What someone should look at before the floor is painted, in words for the page and the sheet.
+import ./court { Court }
+import ./geometry { Point }
+import ./parallels { ClosePair }
+import ./plan { Plan }
+import ./stroke { Stroke }
+
+// `court_id` is the court to move or change, and `place` is where to look, if there's one spot.
+pub data Warning { title: Text, detail: Text, court_id: Int, place: Point? = none }
+
+pub fn warnings_about(plan: Plan, close_pairs: [ClosePair]) -> List<Warning> {
+  plan.courts.filter_map(court => about_walls(plan, court))
+    + about_colors(plan.courts)
+    + close_pairs.map(pair => about_close_pair(plan, pair))
+}
+
+fn about_walls(plan: Plan, court: Court) -> Warning? {
+  past_wall = plan.floor().overrun_by(court.bounds())
+  missing = plan.floor().overrun_by(court.clear_space())
+  if past_wall > 0 {
+    Warning {
+      title: "{court.name} runs off the floor",
+      detail: "It goes {plan.units.exact(past_wall)} past a wall, so it can't be played on.",
+      court_id: court.id,
+    }
+  } else if missing > 0 {
+    Warning {
+      title: "{court.name} is too near a wall",
+      detail: "Its clear space is {plan.units.exact(missing)} short.",
+      court_id: court.id,
+    }
+  } else {
+    none
+  }
+}
+
+fn about_colors(courts: [Court]) -> List<Warning> {
+  var warnings = List<Warning>()
+  for rank, court in courts {
+    twin = courts[..rank].first_where(
+      it => it.color == court.color and it.bounds().meets(court.bounds())
+    ) else continue
+    warnings.push(Warning {
+      title: "{court.name} is the same color as {twin.name}",
+      detail: "They overlap, so players can't tell their lines apart.",
+      court_id: court.id,
+    })
+  }
+
+  warnings
+}
+
+fn about_close_pair(plan: Plan, pair: ClosePair) -> Warning {
+  (lower, higher) = (plan.courts[pair.stroke.rank], plan.courts[pair.other.rank])
+  Warning {
+    title: "{lower.name} runs {plan.units.fine(pair.apart)} from {higher.name}",
+    detail: "{figure_name(lower, pair.stroke)} beside {figure_name(higher, pair.other).lower_ascii()}, for {plan.units.rough(pair.length())}.",
+    court_id: lower.id,
+    place: pair.stroke.point_at(pair.spans[0].middle()),
+  }
+}
+
+fn figure_name(court: Court, stroke: Stroke) -> Text { court.figures()[stroke.figure].name }

@@ -1,0 +1,38 @@
+import test_tabs { css, open_tab }
+import ../rules/court { Court }
+import ../pages { enter, hall, open_with, tag }
+
+with test_tabs
+
+const listed = css(".caution")
+
+test "a close parallel is listed and marked on the floor, by the distance that's set" {
+  tab = open_with([hall, Court { ..tag, left: 13_880 }])
+  expect tab.texts(listed) == ["Tag runs 120 mm from Hall End line beside end line, for 4.0 m."]
+  expect tab.attribute(css(".too-close"), "d") == "M21880 8000L21880 12000"
+  enter(tab, "Flag parallels closer than", "120")
+  expect tab.count(listed) == 0
+}
+
+test "snapping clears the example's warnings, if its reach is long enough" {
+  tab = open_tab("/")
+  tab.click("Show 3 more")
+  expect tab.count(listed) == 7
+  enter(tab, "Snap lines that are within", "10")
+  tab.click("Snap all")
+  expect tab.count(listed) == 7
+  tab.click("Undo")
+  tab.click("Snap all")
+  expect tab.is_visible("No close parallels, and room for every court.")
+}
+
+test "walls and colors are checked, and a click selects the court" {
+  tab = open_with([Court { ..hall, left: 1500 }, Court { ..tag, top: -300, color: :black }])
+  expect tab.texts(listed) == [
+    "Hall is too near a wall Its clear space is 0.5 m short.",
+    "Tag runs off the floor It goes 0.3 m past a wall, so it can't be played on.",
+    "Tag is the same color as Hall They overlap, so players can't tell their lines apart.",
+  ]
+  tab.click(css("li:last-child .caution"))
+  expect tab.value("Name") == "Tag"
+}
