@@ -9,6 +9,7 @@ import ./views/crossings_panel { CrossingsPanel }
 import ./views/floor { Floor }
 import ./views/gym_form { GymForm }
 import ./views/paint_panel { PaintPanel }
+import ./views/together_panel { TogetherPanel }
 import ./views/tools { Tools }
 import ./views/top_bar { TopBar }
 import ./views/warnings_panel { WarningsPanel }
@@ -39,7 +40,7 @@ view Workspace() {
         <GymForm plan={editor.plan}/>
       }
     </div>
-    <div class="stage"><Tools/><Floor/></div>
+    <div class="stage"><Tools/><Floor/><TogetherPanel/></div>
     <div class="sidebar results"><PaintPanel/><WarningsPanel/><CrossingsPanel/></div>
   </main>
 }

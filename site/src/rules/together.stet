@@ -1,6 +1,6 @@
 // Which courts can be played on at the same time.
 import ./court { Court }
-import ./geometry { Point }
+import ./geometry { Point, Rectangle }
 
 // No point of the first court is on the second, or in its clear space.
 spec fn stays_clear(court: Court, other: Court) -> Bool {
@@ -37,12 +37,14 @@ spec fn is_playable(courts: [Court], group: [Int]) -> Bool {
     and group.all(a => group.all(b => a == b or can_play_together(courts[a], courts[b])))
 }
 
-// Every group that has no room for another court, with the largest first.
-pub fn playable_groups(courts: [Court]) -> List<Group> {
+// Every group that has no room for another court, with the largest first. A court that runs off
+// the floor is in none of them.
+pub fn playable_groups(courts: [Court], floor: Rectangle) -> List<Group> {
   claim every group in result { is_playable(courts, group) }
 
   var groups = List<Group>()
   for newcomer in 0..courts.size {
+    if not floor.contains(courts[newcomer].bounds()) { continue }
     var candidates: List<Group> = [[newcomer]]
     for group in groups {
       candidates.push(group)

@@ -1,5 +1,7 @@
 import ./samples { box }
 
+const floor = box(0, 0, 20_000, 20_000).bounds()
+
 test "a court may touch another's clear space, but not enter it by a millimeter" {
   wide = Court { ..box(0, 0, 10_000, 5000), clear_at_ends: 3000, clear_at_sides: 1000 }
   expect can_play_together(wide, box(13_000, 0, 4000, 4000))
@@ -16,8 +18,8 @@ test "two courts can use the same aisle" {
 
 test "a court in the middle of a row rules out its neighbors" {
   row = [box(0, 0, 4000, 4000), box(3000, 0, 4000, 4000), box(6000, 0, 4000, 4000)]
-  expect playable_groups(row) == [[0, 2], [1]]
-  expect playable_groups([]).is_empty()
+  expect playable_groups(row, floor) == [[0, 2], [1]]
+  expect playable_groups([], floor).is_empty()
 }
 
 type Meters = Int where 0 <= it <= 8
@@ -33,5 +35,5 @@ test "the groups are those that trying every combination finds" (corners: List<(
     if fitting == group { expected.push(group) }
   }
 
-  expect playable_groups(courts).sorted() == expected.sorted()
+  expect playable_groups(courts, floor).sorted() == expected.sorted()
 }

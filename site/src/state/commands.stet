@@ -89,8 +89,8 @@ fn duplicate(court: Court) {
   pitch = court.width.size + court.clear_at_sides
   (right, down) = if court.lies_along(:x) { (0, pitch) } else { (pitch, 0) }
   places = [editor.plan.slid(court, right, down), editor.plan.slid(court, -right, -down)]
-  fitting = places.first_where(it => editor.plan.floor().contains(it.bounds()))
-  editor.add(fitting else editor.plan.slid(court, 1000, 1000))
+  fitting = places.filter(it => editor.plan.floor().contains(it.bounds()))
+  editor.add(fitting.first() else editor.plan.slid(court, 1000, 1000))
 }
 
 fn remove(court: Court) {

@@ -3,6 +3,7 @@ import ../rules/painting
 import ../rules/parallels
 import ../rules/stroke { strokes_of }
 import ../rules/tally
+import ../rules/together
 import ../rules/warnings { warnings_about }
 import ./editor
 
@@ -16,3 +17,4 @@ pub live close_pairs =
   parallels.close_pairs(@lines.map(line => line.stroke), editor.plan.close_distance)
 
 pub live warnings = warnings_about(editor.plan, @close_pairs)
+pub live groups = together.playable_groups(editor.plan.courts, editor.plan.floor())

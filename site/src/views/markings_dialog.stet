@@ -32,7 +32,7 @@ pub view MarkingsDialog(court: Court, on.close) {
     <h2>"Markings of {court.name}"</h2>
     <div class="halves">
       <div class="half">
-        <Preview court={Court { ..court, left: 0, top: 0, turns: 0 }} chosen={@chosen}/>
+        <Preview court={Court { ..copy court, left: 0, top: 0, turns: 0 }} chosen={@chosen}/>
         <div class="choices" role="group" aria-label="Marking to edit">
           for index, marking in court.markings key index {
             <button class="small" aria-pressed={index == @chosen} on.click={@chosen = index}>

@@ -1,0 +1,14 @@
+.together { padding-bottom: 6px; border-top: 1px solid var(--border); background: var(--background); }
+
+.groups { display: flex; flex-wrap: wrap; gap: 10px 16px; margin: 0; padding: 0; list-style: none; }
+
+/* The height is fixed, or the floor above would change size in the middle of a drag. */
+.together .groups { height: 94px; flex-wrap: nowrap; overflow: auto; }
+
+.group { display: flex; flex: none; align-items: start; gap: 10px; width: 232px; margin: 0; font-size: 12px; break-inside: avoid; }
+.group svg { flex: none; width: 112px; max-height: 80px; border-radius: 4px; }
+.group span { overflow-wrap: anywhere; }
+.group strong { display: block; font-size: 13px; }
+.group.alone { color: var(--muted-foreground); }
+
+.boards { fill: var(--wood); }

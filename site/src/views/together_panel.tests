@@ -1,0 +1,29 @@
+import test_tabs { css, open_tab }
+import ../pages { enter, hall, open_with, tag }
+
+with test_tabs
+
+const groups = css(".group")
+
+test "the example's groups are listed with the largest first" {
+  expect open_tab("/").texts(groups) == [
+    "3 at once Volleyball, Badminton, Badminton 2",
+    "On its own Basketball",
+    "On its own Futsal",
+  ]
+}
+
+test "two courts are listed together only while neither enters the other's clear space" {
+  tab = open_with([hall, Court { ..tag, left: 24_000 }])
+  expect tab.texts(groups) == ["2 at once Hall, Tag"]
+  tab.click("Tag")
+  enter(tab, "From left wall", "23.999")
+  expect tab.texts(groups) == ["On its own Hall", "On its own Tag"]
+  tab.click("Undo")
+  enter(tab, "Clear space at ends", "2.001")
+  expect tab.texts(groups) == ["On its own Hall", "On its own Tag"]
+}
+
+test "a court that runs off the floor isn't listed" {
+  expect open_with([Court { ..tag, left: 26_001 }, hall]).texts(groups) == ["On its own Hall"]
+}
