@@ -72,6 +72,7 @@
 
 .finding {
   display: flex;
+  justify-content: start;
   box-sizing: content-box;
   gap: 10px;
   width: 100%;

@@ -29,16 +29,16 @@ pub view Area(area: Rectangle, ...rect) {
   <rect x={area.x.from} y={area.y.from} width={area.x.length()} height={area.y.length()} .../>
 }
 
-// At their true widths, lines would vanish in a small picture, so none is drawn thinner than
-// `thinnest`. They go down in the painting order.
-pub view Paintwork(courts: [Court], lines: [Line], thinnest: Int = 0) {
+// The lines go down in the painting order. At their true widths they'd vanish in a small picture,
+// so they're kept wider than `pixel`, which is the millimeters in one of its pixels.
+pub view Paintwork(courts: [Court], lines: [Line], pixel: F64 = 0.0) {
   <g class="paintwork" fill="none">
     for rank in reverse 0..courts.size {
       court = courts.get(rank) else continue
       <path
         d={paths.paint_of(lines, rank)}
         stroke={court.color.css}
-        stroke-width={max(court.line_width, thinnest)}
+        stroke-width={max(F64(court.line_width), pixel * 1.7)}
       />
     }
   </g>

@@ -4,7 +4,7 @@ import ../state/dragging
 import ../state/editor
 import ../state/findings
 import ./drawing { Area, Boards, Paintwork }
-import ./guides { Borrowed, ClearSpace, Dimensions }
+import ./guides { Borrowed, ClearSpace, Dimensions, TooClose }
 import ./name_tags { NameTags }
 import ./paths
 import ./viewport { Viewport }
@@ -38,27 +38,41 @@ pub view Floor() {
       on.pointercancel={dragging.cancel()}
     >
       <Boards floor={editor.plan.floor()}/>
-      if editor.selected is some(court) { <ClearSpace court={court} pixel={viewport.pixel}/> }
-      for court in within_reach() {
-        <Area area={court.bounds()} class="grip" on.pointerdown={@pressed = court.id}/>
-      }
-      <path
-        class="too-close"
-        d={findings.close_pairs.map(pair => paths.along(pair.stroke, pair.spans)).join("")}
-        stroke-width={max(viewport.pixel * 10.0, 300.0)}
-      />
-      <Paintwork
-        courts={editor.plan.courts}
-        lines={findings.lines}
-        thinnest={(viewport.pixel * 1.7).to_int_clamped()}
-      />
       if editor.selected is some(court) and editor.plan.rank_of(court.id) is some(rank) {
+        <ClearSpace court={court} pixel={viewport.pixel}/>
         <Borrowed court={court} rank={rank} lines={findings.lines} pixel={viewport.pixel}/>
         <Dimensions plan={editor.plan} court={court} pixel={viewport.pixel}/>
       }
+      for court in within_reach() {
+        <Area area={court.bounds()} class="grip" on.pointerdown={@pressed = court.id}/>
+      }
+      <TooClose pairs={findings.close_pairs} pixel={viewport.pixel}/>
+      <Paintwork courts={editor.plan.courts} lines={findings.lines} pixel={viewport.pixel}/>
       <NameTags on.press={@pressed = value}/>
     </svg>
   </Viewport>
+  <div class="caption hint">
+    <span>{advice()}</span>
+    <span class="legend wide-only">
+      <i class="hatch"></i>"Too close"<i class="halo"></i>"Shared line"
+    </span>
+  </div>
+}
+
+fn advice() -> Text {
+  if editor.slide is not none {
+    return "Hold Alt to slide freely, or press Escape to put it back."
+  }
+
+  if editor.selected is some(court) and court.is_locked {
+    return "{court.name} is locked in place."
+  }
+
+  if viewport.is_zoomed {
+    return "Drag to look around. Only a selected court slides while you're zoomed in."
+  }
+
+  "Drag a court to slide it, and zoom in to see its crossings."
 }
 
 // The courts that a press can pick up, with the smaller ones on top. The selected court is above

@@ -1,8 +1,9 @@
-// What's drawn around one court to explain it. None of it is paint. `pixel` is the millimeters in
+// What's drawn on the floor to explain it. None of it is paint. `pixel` is the millimeters in
 // one pixel of the picture.
 import ../rules/court { Court }
 import ../rules/geometry { Axis }
 import ../rules/painting { Line }
+import ../rules/parallels { ClosePair }
 import ../rules/plan { Plan }
 import ../rules/span { Span, joined }
 import ./drawing { Area }
@@ -20,19 +21,23 @@ pub view ClearSpace(court: Court, pixel: F64) {
   <Area area={court.bounds()} class="playing-area"/>
 }
 
-// Dashes in the court's color, over the lines that a higher-ranked court paints for it.
+// A halo in the court's color, behind the lines that a higher-ranked court paints for it.
 pub view Borrowed(court: Court, rank: Int, lines: [Line], pixel: F64) {
   live path = lines
     .filter(line => line.stroke.rank == rank)
     .map(line => paths.along(line.stroke, joined(line.shared.map(cut => cut.span))))
     .join("")
 
-  <g class="borrowed" fill="none" stroke-dasharray="{pixel * 7.0}">
-    <path
-      d={@path}
-      stroke={court.color.css}
-      stroke-width={max(F64(court.line_width), pixel * 3.0)}
-    />
+  <path class="borrowed" d={@path} stroke={court.color.css} stroke-width={pixel * 7.0 + 120.0}/>
+}
+
+// Hatching behind the lines that are too close to others.
+pub view TooClose(pairs: [ClosePair], pixel: F64) {
+  live path = pairs.map(pair => paths.along(pair.stroke, pair.spans)).join("")
+
+  <g fill="none" stroke-width={pixel * 9.0 + 240.0}>
+    <path class="too-close" d={@path}/>
+    <path d={@path} stroke="#fff" stroke-dasharray="{pixel * 2.0}"/>
   </g>
 }
 

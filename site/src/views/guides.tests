@@ -16,5 +16,5 @@ test "the selected court shows its distances from the walls, and its clear space
 test "the selected court shows the lines that it borrows" {
   tab = open_with([hall, Court { ..tag, left: 14_000 }])
   tab.click("Tag")
-  expect tab.attribute(css(".borrowed path"), "d") == "M22000 8000L22000 12000"
+  expect tab.attribute(css(".borrowed"), "d") == "M22000 8000L22000 12000"
 }

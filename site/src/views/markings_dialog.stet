@@ -85,9 +85,9 @@ view Preview(court: Court, chosen: Int) {
     aria-label="The court"
     fill="none"
   >
-    <path class="picked" d={outline(@picked)} stroke-width={@unit * 4}/>
+    <path class="picked" d={paths.outline(@picked)} stroke-width={@unit * 4}/>
     <path
-      d={outline(strokes_of([court]))}
+      d={paths.outline(strokes_of([court]))}
       stroke={court.color.css}
       stroke-width={@unit}
       stroke-linecap="square"
@@ -103,5 +103,3 @@ fn strokes_of_marking(court: Court, index: Int) -> List<Stroke> {
   boundary = strokes_of([Court { ..court, markings: [] }])
   strokes_of([Court { ..court, markings: [marking] }])[boundary.size..].list()
 }
-
-fn outline(strokes: [Stroke]) -> Text { strokes.map(it => paths.along(it, [it.span])).join("") }

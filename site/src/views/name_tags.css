@@ -1,7 +1,8 @@
 .tag { cursor: grab; pointer-events: all; touch-action: none; }
 .tag.locked { cursor: pointer; }
 
-.pill { fill: #fffdf9ee; stroke: #0002; }
+.stem { stroke: #0008; stroke-dasharray: 1 2; pointer-events: none; }
+.pill { fill: #fffdf9; stroke: #0002; }
 circle { stroke: #0005; }
 text { fill: #292420; font-size: 11px; font-weight: 600; text-anchor: middle; dominant-baseline: central; }
 

@@ -12,7 +12,7 @@ data Tag { court: Court, box: Rectangle }
 
 pub view NameTags(on.press: Int) {
   <g transform="scale({viewport.pixel})">
-    for tag in laid_out(editor.plan.courts, viewport.pixel) key tag.court.id {
+    for tag in laid_out(editor.plan.courts, viewport.pixel).reversed() key tag.court.id {
       box = tag.box
       <g
         class="tag"
@@ -20,6 +20,10 @@ pub view NameTags(on.press: Int) {
         class.locked={tag.court.is_locked}
         on.pointerdown={on.press(tag.court.id)}
       >
+        <path
+          class="stem"
+          d="M{box.x.from + 10} {box.y.middle()}V{F64(tag.court.top) / viewport.pixel}"
+        />
         <Area area={box} class="pill" rx="9"/>
         <circle cx={box.x.from + 10} cy={box.y.middle()} r="4" fill={tag.court.color.css}/>
         <text x={box.x.middle() + 5} y={box.y.middle()}>{tag.court.name}</text>

@@ -27,6 +27,9 @@ fn squared_off(stroke: Stroke, span: Span) -> Span {
   }
 }
 
+// The strokes as they'd be with nothing shared or broken.
+pub fn outline(strokes: [Stroke]) -> Text { strokes.map(it => along(it, [it.span])).join("") }
+
 pub fn along(stroke: Stroke, spans: [Span]) -> Text {
   spans.map(span => piece(stroke, span)).join("")
 }

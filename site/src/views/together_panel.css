@@ -12,3 +12,4 @@
 .group.alone { color: var(--muted-foreground); }
 
 .boards { fill: var(--wood); }
+.outlines { fill: none; stroke: #fffb; stroke-width: 0.6px; vector-effect: non-scaling-stroke; }

@@ -1,5 +1,6 @@
 // The groups of courts that can be in use at the same time.
 import ../rules/court { Court }
+import ../rules/stroke { strokes_of }
 import ../state/editor
 import ../state/findings
 import ./drawing { Area }
@@ -42,6 +43,7 @@ view GroupCard(courts: [Court]) {
       for court in courts {
         <Area area={court.bounds()} fill={court.color.css} fill-opacity="0.85"/>
       }
+      <path class="outlines" d={paths.outline(strokes_of(courts))}/>
     </svg>
     <span>
       <strong>

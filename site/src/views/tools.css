@@ -1,4 +1,4 @@
-.tools { padding: 8px 10px 0; container-type: inline-size; --gap: 2px; }
+.tools { padding: 8px 10px; container-type: inline-size; --gap: 2px; }
 .tools label { margin-inline-end: 8px; font-size: 13px; }
 
 @container (width < 740px) {
