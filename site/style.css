@@ -24,13 +24,14 @@
 .top-bar h1 { display: flex; align-items: center; gap: 10px; margin: 0; font-size: 16px; }
 .top-bar h1 img { width: 28px; max-width: none; }
 
+.screen { margin: 0; padding: 0; }
 .stage { display: flex; flex-direction: column; min-width: 0; background: var(--desk); }
 .workspace { display: grid; grid-template-columns: minmax(0, 1fr); }
 
 @media screen and (width >= 1100px) {
   .app { display: grid; grid-template-rows: auto minmax(0, 1fr); height: 100dvh; }
   .workspace { height: 100%; grid-template: minmax(0, 1fr) / 330px minmax(0, 1fr) 300px; }
-  .sidebar { position: relative; overflow-y: auto; }
+  .screen, .sidebar { position: relative; overflow-y: auto; }
   .results { border-inline-start: 1px solid var(--border); }
   .inputs { border-inline-end: 1px solid var(--border); }
 }
@@ -43,6 +44,16 @@
 @media screen and (700px <= width < 1100px) {
   .workspace { grid-template-columns: repeat(2, minmax(0, 1fr)); }
 }
+
+@media screen and (width >= 900px) {
+  .desk { padding-block: 28px; background: var(--desk); }
+}
+
+@media print {
+  .top-bar { display: none; }
+}
+
+@page { margin: 14mm; }
 
 /* Parts that several views use */
 
@@ -60,6 +71,7 @@
   width: 12px;
   height: 12px;
   border-radius: 3px;
+  vertical-align: -1px;
   box-shadow: 0 0 0 1px light-dark(#0004, #fff6);
   print-color-adjust: exact;
 }

@@ -1,14 +1,17 @@
 import widgets/shortcuts
+import widgets/tabs
 import widgets/toasts
 import widgets/tooltips
 import ./state/commands
 import ./state/editor
+import ./state/screen
 import ./views/court_form { CourtForm }
 import ./views/court_list { CourtList }
 import ./views/crossings_panel { CrossingsPanel }
 import ./views/floor { Floor }
 import ./views/gym_form { GymForm }
 import ./views/paint_panel { PaintPanel }
+import ./views/sheet { Sheet }
 import ./views/together_panel { TogetherPanel }
 import ./views/tools { Tools }
 import ./views/top_bar { TopBar }
@@ -18,13 +21,18 @@ view Page() {
   var listener = shortcuts.Listener()
 
   fn press(key: KeyEvent) {
-    if key.in_text_field { return }
+    if key.in_text_field or screen.showing is :sheet { return }
     if @listener.press(key, commands.keys) is some(command) { commands.run(command) }
   }
 
   <div class="app" on.keydown={press(event)}>
     <TopBar/>
-    <Workspace/>
+    <tabs.Panel id="screens" class="screen" class.desk={screen.showing is :sheet}>
+      match screen.showing {
+        :plan => <Workspace/>
+        :sheet => <Sheet/>
+      }
+    </tabs.Panel>
     <toasts.ToastList/>
     <tooltips.Tooltips/>
   </div>

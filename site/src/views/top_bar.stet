@@ -1,9 +1,20 @@
 import icons { Icon }
+import widgets/tabs
 import ../state/editor
+import ../state/screen { Screen }
 
 pub view TopBar() {
   <header class="top-bar">
     <h1><img src="/icon.svg" alt=""/><span class="wide-only">"Courts Sharing One Gym"</span></h1>
+    <tabs.Tabs
+      id="screens"
+      aria-label="Screens"
+      items={Screen.all}
+      selected={screen.showing}
+      on.select={screen.show(value)}
+    >
+      view label(tab) { {tab.label} }
+    </tabs.Tabs>
     <div class="row end">
       <button
         class="ghost icon"
@@ -22,6 +33,9 @@ pub view TopBar() {
         on.click={editor.redo()}
       >
         <Icon name={icons.redo_2}/>
+      </button>
+      <button class="primary" aria-label="Print" on.click={screen.print()}>
+        <Icon name={icons.printer}/><span class="wide-only">"Print"</span>
       </button>
     </div>
   </header>

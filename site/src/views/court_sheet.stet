@@ -1,0 +1,72 @@
+// One court's page of the painter's sheet: a numbered picture, and where each line goes.
+import extra/data_table
+import ../rules/court { Court }
+import ../rules/layout { Row }
+import ../state/editor
+import ../state/findings
+import ./drawing { Paintwork }
+import ./guides { Borrowed, Dimensions }
+import ./picture { Picture }
+import ./swatch { Swatch }
+
+pub view CourtSheet(court: Court, rank: Int) {
+  live rows = layout.rows(editor.plan, findings.lines, rank)
+  live own_lines = findings.lines.filter(line => line.stroke.rank == rank)
+
+  <section class="court-sheet" aria-label="Layout of {court.name}">
+    <h3><Swatch color={court.color}/>" Layout of {court.name}"</h3>
+    <dl>
+      for (term, fact) in facts(court, rank) key term { <div><dt>{term}</dt><dd>{fact}</dd></div> }
+    </dl>
+    <Picture label="{court.name} on the floor">
+      <g opacity="0.15">
+        <Paintwork courts={editor.plan.courts} lines={findings.lines} pixel={picture.pixel}/>
+      </g>
+      <Borrowed court={court} rank={rank} lines={@own_lines} pixel={picture.pixel / 2.0}/>
+      <Paintwork courts={editor.plan.courts} lines={@own_lines} pixel={picture.pixel}/>
+      <Dimensions plan={editor.plan} court={court} pixel={picture.pixel}/>
+      for row in @rows key row.number {
+        <g
+          class="line-number"
+          transform="translate({row.label_at.x} {row.label_at.y}) scale({picture.pixel})"
+        >
+          <circle r="7"/>
+          <text>"{row.number}"</text>
+        </g>
+      }
+    </Picture>
+    <p class="hint">
+      "A place is given as (from the left wall, from the top wall), to the center of the line. "
+      "A pale band is a line that another court paints."
+    </p>
+    <Measurements rows={@rows} label="Measurements of {court.name}"/>
+  </section>
+}
+
+fn facts(court: Court, rank: Int) -> List<(Text, Text)> {
+  units = editor.units
+  [
+    ("Rank", "{rank + 1}"),
+    ("Lines", "{court.color.label}, {units.fine(court.line_width)}"),
+    ("Size", units.by(court.length.size, court.width.size)),
+    ("Each diagonal", units.exact(layout.diagonal(court))),
+    (
+      "Clear space",
+      "{units.exact(court.clear_at_ends)} at ends, {units.exact(court.clear_at_sides)} at sides",
+    ),
+  ]
+}
+
+view Measurements(rows: List<Row>, label: Str) {
+  live columns = [
+    data_table.column("number", "No.", sortable: false, width: 48),
+    data_table.column("marking", "Marking", sortable: false, width: 120, cell_class: "wrap"),
+    data_table.column("course", "Where it runs", sortable: false, width: 260, cell_class: "wrap"),
+    data_table.column("length", "To paint", sortable: false, width: 84, numeric: true),
+    data_table.column("notes", "Notes", sortable: false, width: 170, cell_class: "wrap"),
+  ]
+
+  live table = data_table.table(rows, row => "{row.number}", @columns, is_paged: false)
+
+  <data_table.Table table={@table} label={label}/>
+}

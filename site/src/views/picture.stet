@@ -1,0 +1,21 @@
+// A still picture of the floor, for the painter's sheet.
+import ../rules/vector { Vector }
+import ../state/editor
+import ./drawing { Area }
+import ./paths
+
+// The millimeters in one pixel, when the picture is as wide as a sheet of paper.
+pub live pixel = drawing.pixel_to_fit(editor.plan.floor(), Vector { x: 700.0, y: 440.0 })
+
+pub view Picture(label: Str, children: view()) {
+  <svg
+    viewBox={paths.view_box(drawing.scene(editor.plan.floor(), @pixel))}
+    role="img"
+    aria-label={label}
+    style.width="100%"
+    style.max-height="440px"
+  >
+    <Area area={editor.plan.floor()} fill="#efdfc2" stroke="#57504a" stroke-width={@pixel * 2.0}/>
+    children()
+  </svg>
+}

@@ -1,0 +1,51 @@
+import test_tabs { BrowserTab, css }
+import ../pages { hall, open_with, tag }
+
+with test_tabs
+
+// Tag shares 4 m of Hall's right end, and its left end crosses Hall's bottom side.
+fn open_sheet() -> BrowserTab {
+  tab = open_with([hall, Court { ..tag, left: 14_000, top: 8000 }])
+  tab.click("Painter's sheet")
+  tab
+}
+
+test "the sheet gives each color's length, and paints the lowest rank first" {
+  tab = open_sheet()
+  expect tab.texts(css(".color-totals td"))
+    == ["Black", "Hall", "60.0 m", "3.00 m²", "Red", "Tag", "23.8 m", "1.19 m²"]
+  expect tab.texts(css(".coats li")) == ["1. Red, 23.8 m Tag", "2. Black, 60.0 m Hall"]
+  expect tab.texts(css(".in-all"))
+    == ["That's 83.8 m in all. Shared lines are counted once, which saves 4.0 m."]
+  expect tab.attribute(css(".coats li:first-child [stroke='{hall.color.css}']"), "d") == ""
+}
+
+test "the sheet says where each line goes" {
+  tab = open_sheet()
+  tab.set_printing(true)
+  section = "[aria-label='Layout of Tag']"
+  expect tab.texts(css("{section} dd"))
+    == ["2", "Red, 50 mm", "8 × 6 m", "10 m", "0 m at ends, 0 m at sides"]
+  expect tab.texts(css("{section} td")).chunks(5).list().map(cells => cells.join(" | ")) == [
+    "1 | Side line | (14 m, 8 m) to (22 m, 8 m) | 7.95 m | 1 break for Hall.",
+    "2 | Side line | (14 m, 14 m) to (22 m, 14 m) | 8 m | ",
+    "3 | End line | (14 m, 8 m) to (14 m, 14 m) | 5.9 m | 1 break for Hall.",
+    "4 | End line | (22 m, 8 m) to (22 m, 14 m) | 1.95 m | Uses Hall's line for 4 m. 1 break for Hall.",
+  ]
+}
+
+test "printing from the plan prints the sheet, where the keys don't change a court" {
+  tab = open_with([hall, tag])
+  tab.click("Tag")
+  tab.set_printing(true)
+  expect tab.is_visible("Painting order") and not tab.is_visible("Undo")
+  tab.set_printing(false)
+  tab.press("delete")
+  expect tab.is_disabled("Undo")
+}
+
+test "a bare floor has a sheet too" {
+  tab = open_with([])
+  tab.click("Print")
+  expect tab.is_visible("There's nothing to paint.")
+}
