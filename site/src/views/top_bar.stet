@@ -2,6 +2,7 @@ import icons { Icon }
 import widgets/tabs
 import ../state/editor
 import ../state/screen { Screen }
+import ./file_menu { FileMenu }
 
 pub view TopBar() {
   <header class="top-bar">
@@ -34,6 +35,7 @@ pub view TopBar() {
       >
         <Icon name={icons.redo_2}/>
       </button>
+      <FileMenu/>
       <button class="primary" aria-label="Print" on.click={screen.print()}>
         <Icon name={icons.printer}/><span class="wide-only">"Print"</span>
       </button>
