@@ -1,5 +1,7 @@
 import test_tabs { css, open_tab }
-import ./pages { drawn, hall, open_with, tag }
+import ./pages { drawn, hall, open_with, pull, tag }
+import ./rules/plan { most_courts }
+import ./rules/sports
 
 with test_tabs
 
@@ -16,4 +18,17 @@ test "the higher-ranked court is drawn whole, and the other breaks where they cr
     == "M9975 8000L18025 8000M9975 14000L18025 14000"
       + "M10000 7975L10000 11950M10000 12050L10000 14025"
       + "M18000 7975L18000 11950M18000 12050L18000 14025"
+}
+
+test "a court can be dragged across a full floor" {
+  crowd =
+    List.filled_by(most_courts, n => sports.all[n % 8].moved_to(1000 + n * 170, 2000 + n * 230))
+  tab = open_with(crowd[1..] + [tag])
+  pull(tab, (17_000.0, 13_500.0), (17_000.0, 14_000.0))
+  for step in 0..=20 {
+    tab.point_at(css("#floor"), 12_000.0 + F64(step) * 500.0, 14_000.0)
+  }
+
+  tab.pointer_up()
+  expect tab.is_enabled("Undo") and tab.count(css("#floor .paintwork path")) == most_courts
 }

@@ -5,18 +5,27 @@ import ../state/editor
 import ../state/findings
 import ./drawing { Paintwork }
 import ./paths
+import ./show_more { ShowMore }
 import ./viewport
 
+// A full floor has nearly 200 pairs, and drawing every close-up would slow a drag.
+const shown_at_first = 10
+
 pub view CrossingsPanel() {
+  var shows_all = false
   live pairs =
-    findings.breaks.sorted_by(it => (it.rank, it.over)).group_by(it => (it.rank, it.over))
+    findings.breaks.sorted_by(it => (it.rank, it.over)).group_by(it => (it.rank, it.over)).values()
 
   <section class="panel" aria-label="Crossings">
     <header><h2>"Crossings"</h2><span class="badge">{findings.breaks.size}</span></header>
     if @pairs.is_empty() { <p class="hint">"No line crosses another court's."</p> }
     <ul>
-      for _, breaks in @pairs { <li><Crossing breaks={breaks}/></li> }
+      for index, breaks in @pairs.first_items(if @shows_all { @pairs.size } else { shown_at_first })
+          key index {
+        <li><Crossing breaks={breaks}/></li>
+      }
     </ul>
+    <ShowMore hidden={@pairs.size - shown_at_first} shows_all={edit @shows_all}/>
   </section>
 }
 

@@ -2,6 +2,7 @@ import icons { Icon }
 import ../rules/warnings { Warning }
 import ../state/editor
 import ../state/findings
+import ./show_more { ShowMore }
 import ./viewport
 
 const shown_at_first = 4
@@ -30,11 +31,7 @@ pub view WarningsPanel() {
         </li>
       }
     </ul>
-    if @count > shown_at_first {
-      <button class="ghost small" on.click={@shows_all = not @shows_all}>
-        if @shows_all { "Show fewer" } else { "Show {@count - shown_at_first} more" }
-      </button>
-    }
+    <ShowMore hidden={@count - shown_at_first} shows_all={edit @shows_all}/>
   </section>
 }
 
