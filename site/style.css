@@ -38,7 +38,13 @@
 
 @media screen and (width < 1100px) {
   .top-bar { column-gap: 10px; padding-inline: 10px; }
+  .sidebar { border-top: 1px solid var(--border); }
   .stage { order: -1; grid-column: 1 / -1; }
+}
+
+@media screen and (width < 760px) {
+  .top-bar { flex-wrap: wrap; row-gap: 0; padding-bottom: 0; }
+  .top-bar [role="tablist"] { order: 1; width: 100%; box-shadow: none; }
 }
 
 @media screen and (700px <= width < 1100px) {
@@ -81,6 +87,7 @@
 .field.double { flex: 2 8px; }
 .field > span { color: var(--muted-foreground); font-size: 12px; font-weight: 400; }
 .field :is(input, select) { width: 100%; min-width: 0; }
+.field input { padding-inline: 7px 3px; }
 
 .finding {
   display: flex;

@@ -32,3 +32,11 @@ test "a court can be dragged across a full floor" {
   tab.pointer_up()
   expect tab.is_enabled("Undo") and tab.count(css("#floor .paintwork path")) == most_courts
 }
+
+test "both screens fit a phone" {
+  tab = open_tab("/")
+  tab.resize(360, 740)
+  expect not tab.overflows_horizontally(css("html"))
+  tab.click("Painter's sheet")
+  expect not tab.overflows_horizontally(css("html"))
+}

@@ -35,6 +35,10 @@ pub fn Units.rough(self, millimeters: Int) -> Text {
   }
 }
 
+pub fn Units.roughly_by(self, length: Int, width: Int) -> Text {
+  "{@rough(length).cut(' ').0} × {@rough(width)}"
+}
+
 pub fn Units.area(self, square_millimeters: Int) -> Text {
   match self {
     :metric => "{(F64(square_millimeters) / 1_000_000.0).to_fixed(2)} m²"

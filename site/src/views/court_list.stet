@@ -56,7 +56,7 @@ view Layer(court: Court) {
   >
     <Swatch color={court.color}/>
     <span class="layer-name">{court.name}</span>
-    <small>{editor.plan.units.by(court.length.size, court.width.size)}</small>
+    <small>{editor.plan.units.roughly_by(court.length.size, court.width.size)}</small>
   </button>
   <button
     class="ghost icon small lock"

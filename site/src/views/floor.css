@@ -12,3 +12,7 @@
 .legend i { width: 22px; height: 10px; margin-inline-start: 8px; }
 .hatch { background: repeating-linear-gradient(90deg, #fff 0 2px, #f0a000 0 4px); }
 .halo { border: 4px solid #8fa6cf; border-inline-width: 0; background: #1c1a19; }
+
+@media (width < 600px) {
+  .legend { display: none; }
+}

@@ -53,7 +53,7 @@ pub view Floor() {
   </Viewport>
   <div class="caption hint">
     <span>{advice()}</span>
-    <span class="legend wide-only">
+    <span class="legend">
       <i class="hatch"></i>"Too close"<i class="halo"></i>"Shared line"
     </span>
   </div>

@@ -35,7 +35,7 @@ pub view Borrowed(court: Court, rank: Int, lines: [Line], pixel: F64) {
 pub view TooClose(pairs: [ClosePair], pixel: F64) {
   live path = pairs.map(pair => paths.along(pair.stroke, pair.spans)).join("")
 
-  <g fill="none" stroke-width={pixel * 9.0 + 240.0}>
+  <g fill="none" opacity="0.8" stroke-width={pixel * 7.0 + 240.0}>
     <path class="too-close" d={@path}/>
     <path d={@path} stroke="#fff" stroke-dasharray="{pixel * 2.0}"/>
   </g>

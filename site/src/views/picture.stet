@@ -5,7 +5,7 @@ import ./drawing { Area }
 import ./paths
 
 // The millimeters in one pixel, when the picture is as wide as a sheet of paper.
-pub live pixel = drawing.pixel_to_fit(editor.plan.floor(), Vector { x: 700.0, y: 440.0 })
+pub live pixel = drawing.pixel_to_fit(editor.plan.floor(), Vector { x: 700.0, y: 400.0 })
 
 pub view Picture(label: Str, children: view()) {
   <svg
@@ -13,7 +13,7 @@ pub view Picture(label: Str, children: view()) {
     role="img"
     aria-label={label}
     style.width="100%"
-    style.max-height="440px"
+    style.max-height="400px"
   >
     <Area area={editor.plan.floor()} fill="#efdfc2" stroke="#57504a" stroke-width={@pixel * 2.0}/>
     children()

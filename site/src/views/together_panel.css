@@ -5,9 +5,9 @@
 /* The height is fixed, or the floor above would change size in the middle of a drag. */
 .together .groups { height: 94px; flex-wrap: nowrap; overflow: auto; }
 
-.group { display: flex; flex: none; align-items: start; gap: 10px; width: 232px; margin: 0; font-size: 12px; break-inside: avoid; }
-.group svg { flex: none; width: 112px; max-height: 80px; border-radius: 4px; }
-.group span { overflow-wrap: anywhere; }
+.group { display: flex; flex: none; align-items: start; gap: 10px; margin: 0; font-size: 12px; break-inside: avoid; }
+.group svg { flex: none; width: 100px; max-height: 80px; border-radius: 4px; }
+.group span { max-width: 124px; overflow-wrap: anywhere; }
 .group strong { display: block; font-size: 13px; }
 .group.alone { color: var(--muted-foreground); }
 

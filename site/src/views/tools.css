@@ -3,4 +3,5 @@
 
 @container (width < 740px) {
   .tool-label { display: none; }
+  .tools .ghost { padding-inline: 7px; }
 }

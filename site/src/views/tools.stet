@@ -61,7 +61,13 @@ pub view Tools() {
 }
 
 view Tool(command: Command, label: Str, children: view(), ...button) {
-  <button class="ghost small" aria-label={label} on.click={commands.run(command)} ...>
+  <button
+    class="ghost small"
+    aria-label={label}
+    data-tip={label}
+    on.click={commands.run(command)}
+    ...
+  >
     children()
     <span class="tool-label">{label}</span>
   </button>

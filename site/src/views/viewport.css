@@ -1,5 +1,5 @@
 #frame { flex: 1; min-height: 0; container-type: size; }
 
 @media (width < 1100px) {
-  #frame { flex: none; height: min(88vw, 65vh); }
+  #frame { flex: none; height: min(80vw, 65vh); }
 }
