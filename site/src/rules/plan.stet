@@ -1,6 +1,6 @@
 // A plan is the whole document: one floor, its courts in order of rank, and how to paint them.
 import json { Json }
-import ./court { Court, Side }
+import ./court { Court, Extent, Side }
 import ./geometry { Point, Rectangle }
 import ./snapping { Reach, Tolerance }
 import ./units { Units }
@@ -83,13 +83,18 @@ pub fn Plan.centered(self, court: Court) -> Court {
   court.moved_to(@length / 2 - court.extent(:x).size / 2, @width / 2 - court.extent(:y).size / 2)
 }
 
-// The court after a slide, which stops while its middle is still on the floor.
+// The court after a slide, which ends on a whole step and keeps its middle on the floor.
 pub fn Plan.slid(self, court: Court, right: Int, down: Int) -> Court {
-  (half_x, half_y) = (court.extent(:x).size / 2, court.extent(:y).size / 2)
   court.moved_to(
-    (court.left + right).clamp(-half_x, @length - half_x),
-    (court.top + down).clamp(-half_y, @width - half_y),
+    @slid_start(court.extent(:x), right, @length),
+    @slid_start(court.extent(:y), down, @width),
   )
+}
+
+fn Plan.slid_start(self, extent: Extent, distance: Int, room: Int) -> Int {
+  // Rounding a court that hasn't moved this way could pull it off a line that it shares.
+  if distance == 0 { return extent.start }
+  @units.to_nearest_step(extent.start + distance).clamp(-extent.size / 2, room - extent.size / 2)
 }
 
 fn Plan.tolerance(self) -> Tolerance {

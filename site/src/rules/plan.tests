@@ -22,6 +22,12 @@ test "a court can't be slid out of sight" {
   expect (court.left, court.top) == (-2000, 23_000)
 }
 
+test "a slide ends on a whole centimeter or inch, and leaves the other direction alone" {
+  court = box(1003, 1003, 4000, 2000)
+  expect plan_of([]).slid(court, 500, 0) == court.moved_to(1500, 1003)
+  expect Plan { units: :imperial, courts: [] }.slid(court, 0, 515) == court.moved_to(1003, 1524)
+}
+
 test "snapping them all moves the lower-ranked court, unless it's locked" {
   var plan = plan_of([box(1000, 1000, 9000, 9000), box(1100, 3000, 4000, 4000)])
   var locked = plan_of(plan.courts)

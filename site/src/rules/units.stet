@@ -9,6 +9,17 @@ pub table Units | label: Str        | example: Str {
 const inch = 25.4
 const foot = 304.8
 
+// What a court slides by: a centimeter or an inch, which is easy to find on a tape.
+fn Units.step(self) -> F64 {
+  if self is :metric { 10.0 } else { inch }
+}
+
+pub fn Units.steps(self, count: Int) -> Int { nearest(F64(count) * @step()) }
+
+pub fn Units.to_nearest_step(self, millimeters: Int) -> Int {
+  @steps(nearest(F64(millimeters) / @step()))
+}
+
 // A measurement to lay out: to the millimeter, or to the sixteenth of an inch.
 pub fn Units.exact(self, millimeters: Int) -> Text {
   if millimeters < 0 { return "-{@exact(-millimeters)}" }

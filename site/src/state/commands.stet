@@ -19,14 +19,14 @@ pub type Command =
   | redo
 
 pub const keys: List<shortcuts.Command<Command>> = [
-  bind("left", :nudge(-10, 0), "Slide left 1 cm"),
-  bind("right", :nudge(10, 0), "Slide right 1 cm"),
-  bind("up", :nudge(0, -10), "Slide up 1 cm"),
-  bind("down", :nudge(0, 10), "Slide down 1 cm"),
-  bind("shift+left", :nudge(-250, 0), "Slide left 25 cm"),
-  bind("shift+right", :nudge(250, 0), "Slide right 25 cm"),
-  bind("shift+up", :nudge(0, -250), "Slide up 25 cm"),
-  bind("shift+down", :nudge(0, 250), "Slide down 25 cm"),
+  bind("left", :nudge(-1, 0), "Slide left a centimeter or an inch"),
+  bind("right", :nudge(1, 0), "Slide right a centimeter or an inch"),
+  bind("up", :nudge(0, -1), "Slide up a centimeter or an inch"),
+  bind("down", :nudge(0, 1), "Slide down a centimeter or an inch"),
+  bind("shift+left", :nudge(-10, 0), "Slide left ten times as far"),
+  bind("shift+right", :nudge(10, 0), "Slide right ten times as far"),
+  bind("shift+up", :nudge(0, -10), "Slide up ten times as far"),
+  bind("shift+down", :nudge(0, 10), "Slide down ten times as far"),
   bind("r", :turn, "Turn a quarter"),
   bind("c", :center, "Center on the floor"),
   bind("s", :snap, "Snap to nearby lines"),
@@ -44,7 +44,9 @@ fn bind(chord: shortcuts.Keys, id: Command, label: Str) -> shortcuts.Command<Com
 
 pub fn run(command: Command) {
   match command {
-    :nudge(right, down) => move_selected(court => editor.plan.slid(court, right, down))
+    :nudge(right, down) => move_selected(
+      court => editor.plan.slid(court, editor.units.steps(right), editor.units.steps(down))
+    )
     :turn => move_selected(court => court.turned())
     :center => move_selected(court => editor.plan.centered(court))
     :snap => if editor.selected?.is_locked == false {
@@ -88,7 +90,7 @@ fn describe_snap(before: Plan, court: Court) -> Text? {
 fn duplicate(court: Court) {
   pitch = court.width.size + court.clear_at_sides
   (right, down) = if court.lies_along(:x) { (0, pitch) } else { (pitch, 0) }
-  places = [editor.plan.slid(court, right, down), editor.plan.slid(court, -right, -down)]
+  places = [1, -1].map(side => court.moved_to(court.left + side * right, court.top + side * down))
   fitting = places.filter(it => editor.plan.floor().contains(it.bounds()))
   editor.add(fitting.first() else editor.plan.slid(court, 1000, 1000))
 }

@@ -18,7 +18,7 @@ test "the tools turn, center, duplicate and remove the selected court" {
 }
 
 test "the keys slide and snap a court, unless it's locked" {
-  tab = open_with([hall, Court { ..tag, left: 13_600 }])
+  tab = open_with([hall, Court { ..tag, left: 13_750 }])
   tab.click("Tag")
   for key in ["shift+right", "right", "up"] { tab.press(key) }
   expect saved(tab, "Tag") == (13_860, 7990, 8000, 6000)

@@ -5,9 +5,6 @@ import ./editor
 // A press that moves fewer pixels than this is a click, and leaves the court where it is.
 const slack = 4.0
 
-// Courts slide by whole centimeters, which keeps the measurements easy to read off a tape.
-const grid = 10
-
 // `start` is on the floor, and `pressed_at` is on the screen.
 type Grip { id: Int, pointer: Int, start: Vector, pressed_at: Vector }
 
@@ -29,8 +26,8 @@ pub fn follow(event: PointerEvent, point: Vector) {
   if editor.slide is none and on_screen(event).minus(held.pressed_at).length() < slack { return }
   editor.show_slide(editor.Slide {
     id: held.id,
-    right: on_grid(point.x - held.start.x),
-    down: on_grid(point.y - held.start.y),
+    right: nearest(point.x - held.start.x),
+    down: nearest(point.y - held.start.y),
     snaps: @is_snapping and not event.alt,
   })
 }
@@ -55,5 +52,3 @@ task cancel_on_leaving {
 }
 
 fn on_screen(event: PointerEvent) -> Vector { Vector { x: event.client_x, y: event.client_y } }
-
-fn on_grid(distance: F64) -> Int { nearest(distance / F64(grid)) * grid }
