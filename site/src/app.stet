@@ -41,6 +41,9 @@ view Page() {
 view Workspace() {
   <main class="workspace">
     <div class="sidebar inputs">
+      if editor.is_unreadable {
+        <p class="alert warning">"The saved plan couldn't be read, so this is the example."</p>
+      }
       <CourtList/>
       if editor.selected is some(court) {
         <CourtForm key={court.id} court={court}/>

@@ -40,3 +40,22 @@ test "both screens fit a phone" {
   tab.click("Painter's sheet")
   expect not tab.overflows_horizontally(css("html"))
 }
+
+test "a saved plan that's damaged is reported" {
+  tab = open_tab("/")
+  tab.store(:local, "plan", "not a plan")
+  tab.reload()
+  expect tab.is_visible("The saved plan couldn't be read, so this is the example.")
+}
+
+test "printing in the middle of a drag prints the saved plan" {
+  tab = open_with([hall, tag])
+  pull(tab, (14_000.0, 10_000.0), (6100.0, 4100.0))
+  tab.set_printing(true)
+  expect tab.texts(css(".coats li")) == ["1. Red, 27.8 m Tag", "2. Black, 60.0 m Hall"]
+}
+
+test "the page survives random use" {
+  set_time_limit(120s)
+  open_tab("/").run_random_steps(150)
+}

@@ -19,6 +19,7 @@ live store = storage.slot("plan", example.plan(), on.outside_change: @history.cl
 pub live plan = after_slide(@store.value, @slide)
 pub live units = @store.value.units
 pub live selected = if @selected_id is some(id) { @plan.court(id) } else { none }
+pub live is_unreadable = @store.is_unreadable
 pub live can_undo = @history.can_undo()
 pub live can_redo = @history.can_redo()
 

@@ -1,4 +1,6 @@
 // Which of the page's two screens is showing.
+import ./dragging
+
 pub table Screen | label: Str {
   plan           | "Floor plan"
   sheet          | "Painter's sheet"
@@ -6,12 +8,15 @@ pub table Screen | label: Str {
 
 pub var showing = Screen.plan
 
-pub fn show(screen: Screen) { @showing = screen }
+pub fn show(screen: Screen) {
+  dragging.cancel()
+  @showing = screen
+}
 
 pub action print() {
   skip if running
 
-  @showing = :sheet
+  show(:sheet)
   await next_draw()
   Window.print()
 }
@@ -20,6 +25,6 @@ pub action print() {
 task show_sheet_to_printer {
   loop {
     await Window.wait_for(["beforeprint"])
-    @showing = :sheet
+    show(:sheet)
   }
 }

@@ -1,0 +1,62 @@
+// The rules working together, on floors that nobody would choose by hand.
+import ./court { Court }
+import ./layout
+import ./painting { Line, paint }
+import ./parallels { close_pairs }
+import ./samples { plan_of }
+import ./sports
+import ./stroke { strokes_of }
+import ./tally
+import ./track
+import ./warnings { warnings_about }
+
+test "any courts that can be entered give totals that agree with each other" (courts: List<Court>) {
+  var plan =
+    plan_of(courts.first_items(4).map(it => Court { ..it, markings: it.markings.first_items(3) }))
+  plan.snap_all()
+  strokes = strokes_of(plan.courts)
+  lines = paint(strokes, plan.break_gap)
+  total = tally.amount_of(lines).length
+  expect tally.color_totals(plan.courts, lines).sum(it => it.amount.length) == total
+  expect tally.painting_order(plan.courts, lines).sum(it => it.amount.length) == total
+  expect tally.breaks_in(lines).all(it => it.over < it.rank)
+  pairs = close_pairs(strokes, plan.close_distance)
+  expect warnings_about(plan, pairs).size >= pairs.size
+  for rank in 0..plan.courts.size { expect layout.rows(plan, lines, rank).size >= 4 }
+}
+
+type Digit = Int where 0 <= it <= 8
+data Placing { sport: Digit, left: Digit, top: Digit, is_turned: Bool }
+
+fn placed(placing: Placing) -> Court {
+  court = sports.all[placing.sport].moved_to(placing.left * 500, placing.top * 500)
+  Court { ..court, turns: if placing.is_turned { 1 } else { 0 } }
+}
+
+test "no paint runs across a higher-ranked court's line" (first: Placing, second: Placing) {
+  set_time_limit(120s)
+  lines = paint(strokes_of([placed(first), placed(second)]), 0)
+  for lower in lines.filter(line => line.stroke.rank == 1) {
+    for higher in lines.filter(line => line.stroke.rank == 0) {
+      expect not runs_across(lower, higher)
+    }
+  }
+}
+
+// Walks the lower line's paint, in steps that are too short to jump over any of the sports' lines.
+fn runs_across(lower: Line, higher: Line) -> Bool {
+  (own, other) = (lower.stroke, higher.stroke)
+  if track.are_parallel(own.track, other.track) { return false }
+  if not own.bounds.widened(500).meets(other.bounds.widened(500)) { return false }
+  for span in lower.painted {
+    for at in span.from..span.to by 35 {
+      (along, aside) = other.track.locate(own.track.point_at(F64(at)))
+      if aside.abs() < F64(other.width / 2 - 1)
+          and F64(other.span.from) < along < F64(other.span.to) {
+        return true
+      }
+    }
+  }
+
+  false
+}
