@@ -38,6 +38,11 @@ pub fn Rectangle.overrun_by(self, other: Rectangle) -> Int {
   max(0, max(across, down))
 }
 
+// The rectangle, grown just enough to get to the point.
+pub fn Rectangle.reaching(self, point: Point) -> Rectangle {
+  Rectangle { x: @x.reaching(point.x), y: @y.reaching(point.y) }
+}
+
 pub fn Rectangle.widened(self, margin: Int) -> Rectangle {
   Rectangle { x: @x.widened(margin), y: @y.widened(margin) }
 }

@@ -15,6 +15,8 @@ pub fn Span.middle(self) -> Int { @from + (@to - @from) / 2 }
 
 pub fn Span.widened(self, margin: Int) -> Span { Span { from: @from - margin, to: @to + margin } }
 
+pub fn Span.reaching(self, at: Int) -> Span { Span { from: min(@from, at), to: max(@to, at) } }
+
 pub fn Span.overlap(self, other: Span) -> Span {
   Span { from: max(@from, other.from), to: min(@to, other.to) }
 }

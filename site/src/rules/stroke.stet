@@ -14,7 +14,7 @@ pub data Stroke {
   track: Track,
   span: Span,
   width: Int,
-  // A box that its center line is inside, to tell quickly that two strokes are far apart.
+  // The box around its center line, to the nearest millimeter.
   bounds: Rectangle,
 }
 
@@ -42,8 +42,8 @@ pub fn strokes_of(courts: [Court]) -> List<Stroke> {
   for rank, court in courts {
     for figure, drawn in court.figures() {
       (track, spans) = course(court, drawn.shape) else continue
-      bounds = bounds_of(court, drawn.shape)
       for span in spans {
+        bounds = bounds_of(track, span)
         strokes.push(Stroke { rank, figure, track, span, width: court.line_width, bounds })
       }
     }
@@ -76,9 +76,16 @@ fn spans_of(arc: Arc) -> List<Span> {
   spans.filter(span => not span.is_empty())
 }
 
-fn bounds_of(court: Court, shape: Shape) -> Rectangle {
-  match shape {
-    :line(from, to) => Rectangle.between(court.place(from), court.place(to))
-    :arc(arc) => Rectangle.around(court.place(arc.center), arc.radius)
+// A span reaches farthest at its ends, or where it passes a quarter of its ring.
+fn bounds_of(track: Track, span: Span) -> Rectangle {
+  var extremes: List<Int> = [span.to]
+  if track is :ring(_, radius) {
+    extremes += [90.0, 180.0, 270.0]
+      .map(degrees => arc_length(radius, degrees))
+      .filter(at => span.has(at))
   }
+
+  var bounds = Rectangle.around(track.point_at(F64(span.from)).rounded(), 0)
+  for at in extremes { bounds = bounds.reaching(track.point_at(F64(at)).rounded()) }
+  bounds
 }

@@ -31,3 +31,6 @@ test "arcs are measured round their rings" {
 }
 
 expect strokes_for(:line(spot(500, 500), spot(500, 500))).is_empty()
+
+expect strokes_for(circle(5000, 5000, 1000))[0].bounds
+  == Rectangle.around(Point { x: 6000, y: 7000 }, 1000)

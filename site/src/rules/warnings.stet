@@ -3,13 +3,14 @@ import ./court { Court }
 import ./geometry { Point }
 import ./parallels { ClosePair }
 import ./plan { Plan }
-import ./stroke { Stroke }
+import ./stroke { Stroke, strokes_of }
 
 // `court_id` is the court to move or change, and `place` is where to look, if there's one spot.
 pub data Warning { title: Text, detail: Text, court_id: Int, place: Point? = none }
 
 pub fn warnings_about(plan: Plan, close_pairs: [ClosePair]) -> List<Warning> {
   plan.courts.filter_map(court => about_walls(plan, court))
+    + plan.courts.filter_map(court => about_stray_markings(plan, court))
     + about_colors(plan.courts)
     + close_pairs.map(pair => about_close_pair(plan, pair))
 }
@@ -31,6 +32,20 @@ fn about_walls(plan: Plan, court: Court) -> Warning? {
     }
   } else {
     none
+  }
+}
+
+// This happens when a court is made too small for its markings. An arc's ends are rounded, so it's
+// let off one millimeter.
+fn about_stray_markings(plan: Plan, court: Court) -> Warning? {
+  strokes = strokes_of([court])
+  worst = try strokes.max_by(stroke => court.bounds().overrun_by(stroke.bounds))
+  overrun = court.bounds().overrun_by(worst.bounds)
+  if overrun <= 1 { return none }
+  Warning {
+    title: "{court.name} has a marking outside its boundary",
+    detail: "{figure_name(court, worst)} sticks out by {plan.units.exact(overrun)}.",
+    court_id: court.id,
   }
 }
 

@@ -1,5 +1,6 @@
 import test_tabs { css, open_tab }
 import ../rules/court { Court }
+import ../rules/sports
 import ../pages { enter, hall, open_with, tag }
 
 with test_tabs
@@ -35,4 +36,13 @@ test "walls and colors are checked, and a click selects the court" {
   ]
   tab.click(css("li:last-child .caution"))
   expect tab.value("Name") == "Tag"
+}
+
+test "a court that's made too narrow for its markings is pointed out" {
+  tab = open_with([sports.futsal.moved_to(3000, 3000)])
+  expect tab.count(listed) == 0
+  tab.click("Futsal")
+  enter(tab, "Max width", "14")
+  expect tab.texts(listed)
+    == ["Futsal has a marking outside its boundary Penalty arc sticks out by 0.5 m."]
 }
