@@ -22,7 +22,7 @@ view Page() {
 
   fn press(key: KeyEvent) {
     if key.in_text_field or screen.showing is :sheet { return }
-    if @listener.press(key, commands.keys) is some(command) { commands.run(command) }
+    if @listener.press(key, commands.active_keys) is some(command) { commands.run(command) }
   }
 
   <div class="app" on.keydown={press(event)}>

@@ -38,6 +38,9 @@ pub const keys: List<shortcuts.Command<Command>> = [
   bind("mod+shift+z", :redo, "Redo"),
 ]
 
+// With no court to slide, the arrow keys are left to scroll the page.
+pub live active_keys = keys.filter(key => editor.selected is not none or key.id is not :nudge(_, _))
+
 fn bind(chord: shortcuts.Keys, id: Command, label: Str) -> shortcuts.Command<Command> {
   shortcuts.Command { id, label, keys: chord }
 }

@@ -1,4 +1,4 @@
-import test_tabs { css }
+import test_tabs { css, role }
 import ../pages { hall, open_with, pull, saved, tag }
 
 with test_tabs
@@ -39,9 +39,9 @@ test "Snap all says what it did, and when there was nothing to do" {
   expect tab.is_visible("Snapping found nothing to improve.")
 }
 
-test "a drag doesn't snap once that's turned off" {
+test "a drag doesn't snap once that's turned off, or while Alt is held" {
   tab = open_with([hall, tag])
-  tab.click("Snap on drag")
+  if each(true, false) { tab.click("Snap on drag") } else { tab.key_down("alt") }
   pull(tab, (14_000.0, 10_000.0), (6100.0, 4100.0))
   tab.pointer_up()
   expect saved(tab, "Tag") == (2100, 2100, 8000, 6000)
@@ -64,4 +64,21 @@ test "the arrow keys that rank a court don't also slide it" {
   for key in ["up", "space"] { tab.press(key) }
   expect tab.texts(css(".layer-name")) == ["Tag", "Hall"]
   expect saved(tab, "Tag") == (10_000, 8000, 8000, 6000)
+}
+
+test "keys that are meant for the colors, a field or a menu leave the court alone" {
+  tab = open_with([hall, tag])
+  tab.click("Tag")
+  tab.press_in("Red", "right")
+  expect tab.is_checked(role(:radio, "Blue"))
+  tab.press_in("Name", "left")
+  tab.click("Add court")
+  for key in ["down", "d", "c"] { tab.press(key) }
+  expect saved(tab, "Tag") == (10_000, 8000, 8000, 6000) and tab.count(css(".layer")) == 2
+}
+
+test "the keys are listed" {
+  tab = open_with([])
+  tab.click("Keys")
+  expect tab.is_visible("Turn a quarter")
 }

@@ -10,7 +10,7 @@ import ../rules/plan { Plan }
 pub data Slide { id: Int, right: Int, down: Int, snaps: Bool }
 
 pub var slide: Slide? = none
-var history = History<Plan>.new(max_steps: 200)
+var history = History<Plan>.new()
 var selected_id: Int? = none
 
 // Undo mustn't erase what another tab has done.

@@ -85,7 +85,8 @@ pub view CourtForm(court: Court) {
 }
 
 view Colors(chosen: Color, on.choose: Color) {
-  <div class="colors" role="radiogroup" aria-label="Color">
+  // Here the arrow keys choose a color, and mustn't slide the court.
+  <div class="colors" role="radiogroup" aria-label="Color" on.keydown={if event.key.starts_with("Arrow") { event.stop_propagation() }}>
     for color in Color.all {
       <input
         type="radio"
