@@ -72,6 +72,8 @@ pub fn Court.extent(self, axis: Axis) -> Extent {
   Extent { start: if axis is :x { @left } else { @top }, size: @dimension(axis).size }
 }
 
+pub fn Court.area(self) -> Int { @length.size * @width.size }
+
 pub fn Court.bounds(self) -> Rectangle {
   Rectangle { x: @extent(:x).span(), y: @extent(:y).span() }
 }

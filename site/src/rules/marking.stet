@@ -64,10 +64,13 @@ pub fn Marking.shapes(self) -> List<Shape> {
   shapes
 }
 
-table look_alike(a: Shape, b: Shape) -> Bool {
-  :line(from, to) | _           => b == a or b == :line(to, from)
-  :arc(arc)       | :arc(other) => arc == other or (arc.is_circle() and Arc { ..arc, facing: other.facing } == other)
-  _               | _           => false
+fn look_alike(a: Shape, b: Shape) -> Bool {
+  if a == b { return true }
+  match (a, b) {
+    (:line(from, to), _) => b == :line(to, from)
+    (:arc(arc), :arc(other)) => arc.is_circle() and Arc { ..arc, facing: other.facing } == other
+    else => false
+  }
 }
 
 // A quarter turn clockwise.

@@ -1,7 +1,7 @@
 // Decides which millimeters of each stroke get paint. A stroke gives up a stretch for just two
 // reasons: a stroke before it already runs there, or a higher-ranked court's line crosses it.
 import ./crossing { crossed_spans }
-import ./span { Span, coverage }
+import ./span { Span, coverage, joined }
 import ./stroke { Stroke, is_in_rank_order }
 
 // A stretch that a stroke gives up to the court that has this rank.
@@ -20,6 +20,12 @@ spec fn is_crossed(stroke: Stroke, others: [Stroke], gap: Int, at: Int) -> Bool 
   )
 }
 
+// How many times a stroke should paint this millimeter of its track.
+spec fn due(stroke: Stroke, earlier: [Stroke], others: [Stroke], gap: Int, at: Int) -> Int {
+  gives_way = is_shared(stroke, earlier, at) or is_crossed(stroke, others, gap, at)
+  if stroke.span.has(at) and not gives_way { 1 } else { 0 }
+}
+
 // `gap` is the bare floor that a broken line leaves on each side of the line that crosses it.
 pub fn paint(strokes: [Stroke], gap: Int) -> List<Line> {
   proved require is_in_rank_order(strokes)
@@ -29,14 +35,7 @@ pub fn paint(strokes: [Stroke], gap: Int) -> List<Line> {
   // Each millimeter of a stroke is painted once, unless it's shared or a higher rank crosses it.
   claim every i in 0..strokes.size {
     every at: Int {
-      coverage(result[i].painted, at)
-        == if strokes[i].span.has(at)
-            and not is_shared(strokes[i], strokes[..i], at)
-            and not is_crossed(strokes[i], strokes, gap, at) {
-              1
-            } else {
-              0
-            }
+      coverage(result[i].painted, at) == due(strokes[i], strokes[..i], strokes, gap, at)
     }
   }
 
@@ -69,14 +68,7 @@ pub fn paint(strokes: [Stroke], gap: Int) -> List<Line> {
 fn paint_after(earlier: [Stroke], stroke: Stroke, gap: Int) -> Line {
   claim result.stroke == stroke
   claim every at: Int {
-    coverage(result.painted, at)
-      == if stroke.span.has(at)
-          and not is_shared(stroke, earlier, at)
-          and not is_crossed(stroke, earlier, gap, at) {
-            1
-          } else {
-            0
-          }
+    coverage(result.painted, at) == due(stroke, earlier, earlier, gap, at)
   }
 
   shared = shared_cuts(stroke, earlier)
@@ -117,11 +109,8 @@ fn crossed_cuts(stroke: Stroke, others: [Stroke], gap: Int) -> List<Cut> {
 
 pub fn Line.painted_length(self) -> Int { @painted.sum(span => span.length()) }
 
-// The stretches that are this court's own to paint, before any of them is broken.
-pub fn Line.unshared(self) -> List<Span> { @stroke.span.without(@shared.map(cut => cut.span)) }
-
 pub fn Line.shared_length(self) -> Int {
-  @stroke.span.length() - @unshared().sum(span => span.length())
+  joined(@shared.map(cut => cut.span)).sum(span => span.length())
 }
 
 // The strokes without their shared stretches, so that each line on the floor is there just once.

@@ -67,9 +67,10 @@ fn about_colors(courts: [Court]) -> List<Warning> {
 
 fn about_close_pair(plan: Plan, pair: ClosePair) -> Warning {
   (lower, higher) = (plan.courts[pair.stroke.rank], plan.courts[pair.other.rank])
+  (line, neighbor) = (figure_name(lower, pair.stroke), figure_name(higher, pair.other))
   Warning {
     title: "{lower.name} runs {plan.units.fine(pair.apart)} from {higher.name}",
-    detail: "{figure_name(lower, pair.stroke)} beside {figure_name(higher, pair.other).lower_ascii()}, for {plan.units.rough(pair.length())}.",
+    detail: "{line} beside {neighbor.lower_ascii()}, for {plan.units.rough(pair.length())}.",
     court_id: lower.id,
     place: pair.stroke.point_at(pair.spans[0].middle()),
   }

@@ -86,7 +86,12 @@ pub view CourtForm(court: Court) {
 
 view Colors(chosen: Color, on.choose: Color) {
   // Here the arrow keys choose a color, and mustn't slide the court.
-  <div class="colors" role="radiogroup" aria-label="Color" on.keydown={if event.key.starts_with("Arrow") { event.stop_propagation() }}>
+  <div
+    class="colors"
+    role="radiogroup"
+    aria-label="Color"
+    on.keydown={if event.key.starts_with("Arrow") { event.stop_propagation() }}
+  >
     for color in Color.all {
       <input
         type="radio"

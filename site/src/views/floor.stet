@@ -82,7 +82,5 @@ fn within_reach() -> List<Court> {
   selected = editor.selected?.id
   editor.plan.courts
     .filter(court => not court.is_locked and (court.id == selected or not viewport.is_zoomed))
-    .sorted_by(
-      court => -court.length.size * court.width.size * if court.id == selected { 2 } else { 3 }
-    )
+    .sorted_by(court => -court.area() / if court.id == selected { 3 } else { 2 })
 }

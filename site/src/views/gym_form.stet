@@ -70,7 +70,8 @@ pub view GymForm(plan: Plan) {
       on.enter={change(it => it.break_gap = value)}
     />
     <p class="hint">
-      "Sizes and distances are to the center of a line. Select a court to edit its size, clear space and markings."
+      "Sizes and distances are to the center of a line. "
+      "Select a court to edit its size, clear space and markings."
     </p>
   </section>
 }

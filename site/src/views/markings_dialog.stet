@@ -57,7 +57,8 @@ pub view MarkingsDialog(court: Court, on.close) {
             on.enter={editor.change_court(court.id, it => it.markings[@chosen] = value)}
           />
           <p class="hint">
-            "A marking keeps these distances when the court is resized. From the middle, a negative one goes left or up."
+            "A marking keeps these distances when the court is resized. "
+            "From the middle, a negative one goes left or up."
           </p>
         } else {
           <p class="empty">

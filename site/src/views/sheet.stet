@@ -17,7 +17,8 @@ pub view Sheet() {
     <hgroup>
       <h2>{editor.plan.name}</h2>
       <p>
-        "Painter's sheet for a floor of {editor.units.by(editor.plan.length, editor.plan.width)}, with {editor.plan.courts.size.with_noun("court")}"
+        "Painter's sheet for a floor of {editor.units.by(editor.plan.length, editor.plan.width)}, "
+        "with {editor.plan.courts.size.with_noun("court")}"
       </p>
     </hgroup>
     <Picture label="The finished floor">
@@ -85,7 +86,7 @@ view ColorTable() {
 view PaintingOrder() {
   <p>
     "Chalk out every court first, and then paint in this order. Where a line meets one of a "
-    "higher-ranked court, stop {editor.units.fine(editor.plan.break_gap)} short of that line's edge."
+    "higher-ranked court, stop {editor.units.fine(editor.plan.break_gap)} short of its edge."
   </p>
   <ol class="coats">
     for index, coat in painting_order(editor.plan.courts, findings.lines) key index {
