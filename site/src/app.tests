@@ -59,3 +59,8 @@ test "the page survives random use" {
   set_time_limit(120s)
   open_tab("/").run_random_steps(150)
 }
+
+test "the higher-ranked court's paint is on top" {
+  tab = open_with([hall, tag])
+  expect tab.attribute(css("#floor .paintwork path:last-of-type"), "stroke") == "{hall.color.css}"
+}

@@ -6,6 +6,7 @@ with test_tabs
 test "a crossing names the court that breaks, and shows a close-up of it" {
   tab = open_with([hall, tag])
   expect tab.texts(css(".crossing")) == ["Tag breaks for Hall 2 places"]
+  expect tab.texts(css("[aria-label=Crossings] .badge")) == ["2"]
   expect tab.attribute(css(".crossing svg"), "viewBox") == "9740 11740 520 520"
 }
 

@@ -34,6 +34,12 @@ test "the sheet says where each line goes" {
   ]
 }
 
+test "a row's number is drawn on its line" {
+  label =
+    open_sheet().attribute(css("[aria-label='Layout of Tag'] .line-number", text: "3"), "transform")
+  expect label?.starts_with("translate(14000 9800)") == true
+}
+
 test "printing from the plan prints the sheet, where the keys don't change a court" {
   tab = open_with([hall, tag])
   tab.click("Tag")

@@ -27,3 +27,9 @@ test "two courts are listed together only while neither enters the other's clear
 test "a court that runs off the floor isn't listed" {
   expect open_with([Court { ..tag, left: 26_001 }, hall]).texts(groups) == ["On its own Hall"]
 }
+
+test "a group's picture has each court over its clear space" {
+  tab = open_with([hall])
+  widths = [1, 2, 3].filter_map(n => tab.attribute(css(".group rect:nth-of-type({n})"), "width"))
+  expect widths == ["34000", "24000", "20000"]
+}
