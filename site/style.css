@@ -37,7 +37,7 @@
 }
 
 @media screen and (width < 1100px) {
-  .top-bar { column-gap: 10px; padding-inline: 10px; }
+  .top-bar { column-gap: 18px; padding-inline: 10px; }
   .sidebar { border-top: 1px solid var(--border); }
   .stage { order: -1; grid-column: 1 / -1; }
 }
@@ -67,8 +67,10 @@
 .panel + .panel { border-top: 1px solid var(--border); }
 .panel > header { display: flex; align-items: center; justify-content: space-between; gap: 8px; }
 .panel h2 { margin: 0; font-size: 14px; overflow-wrap: anywhere; }
+.panel .status { margin: 0; white-space: normal; }
 .panel ul { margin: 0; padding: 0; list-style: none; }
 
+.unbroken { display: inline-block; }
 .hint { margin: 0; color: var(--muted-foreground); font-size: 12px; }
 
 .swatch {

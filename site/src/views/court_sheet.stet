@@ -68,5 +68,20 @@ view Measurements(rows: List<Row>, label: Str) {
 
   live table = data_table.table(rows, row => "{row.number}", @columns, is_paged: false)
 
-  <data_table.Table table={@table} label={label}/>
+  <data_table.Table table={@table} label={label}>
+    view cell(row, field) {
+      if field == "course" { <Course text={row.course}/> } else { "{@table.cell_text(row, field)}" }
+    }
+  </data_table.Table>
+}
+
+// A place in parentheses is kept on one line, since half a measurement is easily misread.
+view Course(text: Str) {
+  <span>
+    for index, part in text.split(')').list() key index {
+      (words, place) = part.cut('(')
+      {words}
+      if place is some(distances) { <span class="unbroken">"({distances})"</span> }
+    }
+  </span>
 }

@@ -15,7 +15,7 @@ pub view Picture(label: Str, children: view()) {
     style.width="100%"
     style.max-height="400px"
   >
-    <Area area={editor.plan.floor()} fill="#efdfc2" stroke="#57504a" stroke-width={@pixel * 2.0}/>
+    <Area area={editor.plan.floor()} fill="#e8d0a6" stroke="#57504a" stroke-width={@pixel * 2.0}/>
     children()
   </svg>
 }

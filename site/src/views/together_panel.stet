@@ -49,7 +49,11 @@ view GroupCard(courts: [Court]) {
       <strong>
         if courts.size == 1 { "On its own " } else { "{courts.size} at once " }
       </strong>
-      {courts.map(court => court.name).join(", ")}
+      for index, court in courts {
+        <span class="unbroken">
+          {court.name}if index + 1 < courts.size { "," }
+        </span>" "
+      }
     </span>
   </li>
 }
