@@ -2,11 +2,12 @@
 // from the left wall and from the top wall.
 import fields
 import ./court { Court }
-import ./geometry { Point }
+import ./geometry { Point, Rectangle }
 import ./marking { Arc, Shape }
 import ./painting { Line }
 import ./plan { Plan }
 import ./span { Span }
+import ./stroke { Stroke }
 import ./tally { Break, breaks_in }
 import ./units { Units }
 import ./vector { Vector, nearest }
@@ -36,11 +37,21 @@ pub fn rows(plan: Plan, lines: [Line], rank: Int) -> List<Row> {
       course: course(plan.units, court, figures[stroke.figure].shape),
       length: plan.units.exact(parts.sum(line => line.painted_length())),
       notes: (sharing_notes(plan, parts) + break_notes(plan, breaks_in(parts))).join(" "),
-      label_at: stroke.point_at(stroke.span.from + stroke.span.length() * 3 / 10),
+      label_at: label_place(stroke, found, max(plan.length, plan.width) / 25),
     })
   }
 
   found
+}
+
+// A place on the stroke that's `room` away from the earlier rows' numbers, if there is one.
+fn label_place(stroke: Stroke, earlier: [Row], room: Int) -> Point {
+  for tenths in [3, 7, 4, 6, 1, 9] {
+    point = stroke.point_at(stroke.span.from + stroke.span.length() * tenths / 10)
+    if not earlier.any(row => Rectangle.around(row.label_at, room).has(point)) { return point }
+  }
+
+  stroke.point_at(stroke.span.middle())
 }
 
 // A boundary is square when both of its diagonals measure this.

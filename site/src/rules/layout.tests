@@ -24,3 +24,8 @@ test "a stretch that's shared twice is noted once" {
   expect top.notes == "Uses Box's line for 4 m. Uses Box 2's line for 2 m. 1 break for Box 2."
   expect top.length == "2.95 m"
 }
+
+test "the numbers of two lines that are side by side are kept apart" {
+  found = rows_of_last([box(0, 0, 10_000, 6000, [:line(spot(0, 400), spot(10_000, 400))])])
+  expect (found[0].label_at.x, found[4].label_at.x) == (3000, 7000)
+}
