@@ -21,11 +21,13 @@ pub const tag = Court {
   width: Dimension { least: 5000, size: 6000, most: 10_000 },
 }
 
-pub fn open_with(courts: [Court]) -> BrowserTab {
+pub fn open_with(courts: [Court]) -> BrowserTab { open_plan(plan_of(courts)) }
+
+pub fn open_plan(plan: Plan) -> BrowserTab {
   tab = open_blank_tab()
   tab.resize(1440, 900)
   tab.visit("/")
-  tab.store(:local, "plan", json.encode(plan_of(courts)))
+  tab.store(:local, "plan", json.encode(plan))
   tab
 }
 

@@ -1,0 +1,79 @@
+// Snapping on school floors where the best line to share is in a clear space.
+import test_tabs { BrowserTab, css, open_tab }
+import ./pages { enter, open_plan, open_with, pull, saved }
+import ./rules/court { Court }
+import ./rules/plan { Plan }
+import ./rules/samples { plan_of }
+import ./rules/sports
+
+with test_tabs
+
+const groups = css(".group")
+const message = css("[data-kind=info]")
+
+// Basketball, with a badminton court across it at each of these distances from the left wall.
+fn open_row(lefts: [Int]) -> BrowserTab {
+  row = lefts.map(left => Court { ..sports.badminton.moved_to(left, 3400), turns: 1 })
+  plan = plan_of([sports.basketball.moved_to(3250, 2500)] + row)
+  open_plan(Plan { ..plan, length: 34_500, width: 20_000 })
+}
+
+fn place(tab: BrowserTab, name: Str) -> (Int, Int)? { saved(tab, name).map(it => (it.0, it.1)) }
+
+test "Snap all keeps four badminton courts playable at once" {
+  tab = open_row([3100, 10_400, 17_700, 25_000])
+  tab.click("Snap all")
+  expect ["", " 2", " 3", " 4"].filter_map(number => place(tab, "Badminton{number}"))
+    == [(2950, 3400), (10_400, 3400), (17_700, 3400), (25_150, 3400)]
+  expect tab.texts(groups)[0] == "4 at once Badminton, Badminton 2, Badminton 3, Badminton 4"
+  expect tab.has_text(message, "Badminton 2 was in Badminton's way.")
+  tab.click("Badminton")
+  expect tab.attribute(css(".borrowed"), "d") == "M9050 7550L9050 12450"
+}
+
+test "Snap goes right up to a neighbor's clear space, and not a millimeter into it" {
+  (neighbor, left, more) = each(
+    (10_550, 3250, ""),
+    (10_549, 2950, " A better move was passed up, because Badminton 2 was in Badminton's way."),
+  )
+  tab = open_row([3100, neighbor])
+  tab.click("Badminton")
+  tab.click("Snap")
+  expect place(tab, "Badminton") == (left, 3400)
+  expect tab.texts(groups)[0] == "2 at once Badminton, Badminton 2"
+  expect tab.is_visible("Badminton slid into line.{more}")
+}
+
+test "a drag keeps the games that were playable where the pointer put the court" {
+  (pointer, left, best) = each(
+    (6100.0, 2950, "2 at once Badminton, Badminton 2"),
+    (6200.0, 3250, "On its own Basketball"),
+  )
+  tab = open_row([2000, 10_400])
+  pull(tab, (5000.0, 9000.0), (pointer, 9000.0))
+  tab.pointer_up()
+  expect place(tab, "Badminton") == (left, 3400) and tab.texts(groups)[0] == best
+}
+
+test "a court can still be nudged or typed into a clear space" {
+  tab = open_row([3100, 10_400])
+  tab.click("Badminton")
+  if each(true, false) { tab.press("right") } else { enter(tab, "From left wall", "3.11") }
+  expect place(tab, "Badminton") == (3110, 3400) and tab.count(css(".group.alone")) == 3
+}
+
+test "Snap all doesn't push a clear space through a wall" {
+  tab = open_with([sports.basketball.moved_to(2900, 4500), sports.volleyball.moved_to(3000, 7500)])
+  tab.click("Snap all")
+  expect place(tab, "Basketball") == (2900, 4500) and place(tab, "Volleyball") == (3000, 7500)
+  expect tab.is_visible("A better move was passed up, because a wall was in Volleyball's way.")
+  expect tab.texts(css(".caution"))
+    == ["Volleyball runs 100 mm from Basketball End line beside end line, for 9.0 m."]
+}
+
+test "Snap all still mends the example" {
+  tab = open_tab("/")
+  tab.click("Snap all")
+  expect tab.is_visible("Futsal is now 28 × 15 m.")
+  expect tab.texts(css(".figures dd"))[0] == "495.5 m" and tab.count(css(".caution")) == 0
+}
