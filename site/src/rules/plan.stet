@@ -3,6 +3,7 @@ import json { Json }
 import ./court { Court, Extent, Side }
 import ./geometry { Point, Rectangle }
 import ./snapping { Reach, Tolerance }
+import ./together { are_listed_together }
 import ./units { Units }
 
 // The number of ways to combine courts grows very fast, and no floor is readable with more.
@@ -104,6 +105,15 @@ fn Plan.tolerance(self) -> Tolerance {
 pub fn Plan.snapped(self, court: Court) -> Court {
   claim snapping.keeps_ranges(result, court)
 
+  // No shared line is worth a game, or the clear space between a court and a wall.
+  claim every other in @courts {
+    if other.id != court.id and are_listed_together(court, other, @floor()) {
+      are_listed_together(result, other, @floor())
+    }
+  }
+
+  claim if @floor().contains(court.clear_space()) { @floor().contains(result.clear_space()) }
+
   snapping.snapped(court, @courts.filter(other => other.id != court.id), @floor(), @tolerance())
 }
 
@@ -113,6 +123,22 @@ pub fn Plan.snap_all(edit self) {
   claim every rank in 0..@courts.size { snapping.keeps_ranges(@courts[rank], old @courts[rank]) }
   claim every rank in 0..@courts.size {
     if old @courts[rank].is_locked { identical(@courts[rank], old @courts[rank]) }
+  }
+
+  // Every two courts that could be played on at once still can, whatever their ranks.
+  claim every a in 0..@courts.size {
+    every b in 0..@courts.size {
+      if a != b and old are_listed_together(@courts[a], @courts[b], @floor()) {
+        are_listed_together(@courts[a], @courts[b], @floor())
+      }
+    }
+  }
+
+  // Every clear space that was inside the walls still is.
+  claim every rank in 0..@courts.size {
+    if old @floor().contains(@courts[rank].clear_space()) {
+      @floor().contains(@courts[rank].clear_space())
+    }
   }
 
   var settled = List<Court>()

@@ -19,6 +19,11 @@ pub fn can_play_together(a: Court, b: Court) -> Bool {
   not enters(a, b) and not enters(b, a)
 }
 
+// Whether the two would be listed together, for which both have to be on the floor.
+pub fn are_listed_together(a: Court, b: Court, floor: Rectangle) -> Bool {
+  floor.contains(a.bounds()) and floor.contains(b.bounds()) and can_play_together(a, b)
+}
+
 fn enters(court: Court, other: Court) -> Bool {
   claim result == not stays_clear(court, other)
 
