@@ -33,6 +33,13 @@ only a court's place and size, moves no edge by more than twice the snapping dis
 pushes a court that was on the floor through a wall, and that Snap all leaves a locked court alone.
 That it finds the lines to snap to is only tested.
 
+**Snapping never costs a game, or a clear space that fitted.** It's proved that two courts that were
+playable together still are, whatever their ranks and locks, and that a clear space that was inside
+the walls still is. That holds for Snap all, and for the snap of one court, which Snap and a drag
+use. A drag is judged from where the pointer has put the court, so you can still drag, nudge or type
+one into a clear space. Snap and Snap all name the neighbors and walls that were in the way of a
+better move. That message, and choosing the best of the moves that remain, are only tested.
+
 **At a crossing, the higher-ranked line stays unbroken.** It's proved that every millimeter of a
 line is painted unless it's shared or a higher-ranked court's line was found to cross it, and that
 nothing breaks the top court's lines. It's also proved that the painting order has each court once,
@@ -57,6 +64,9 @@ All else is only tested: the warnings, the measurements, the units, and what the
 - A broken line stops 25 mm short of the other's edge. A court's own lines never break each other.
 - Snapping reaches 250 mm. It picks the slide and the stretch that share the most line, less any
   that they leave too close.
+- Snap all goes down the ranks, so it also keeps a game that one of its earlier moves made possible.
+  A court that runs off the floor has no game to keep, and a clear space that's already through any
+  wall holds no snap back.
 - Lines of two courts are too close if they're under 200 mm apart, and within 5° of parallel, for at
   least half a meter. A curve is only compared with curves. The 25, 250 and 200 mm are settings.
 - A court is its boundary's rectangle, and its clear space is a larger one. Clear spaces may overlap

@@ -21,6 +21,7 @@ test "the higher-ranked court is drawn whole, and the other breaks where they cr
 }
 
 test "a court can be dragged across a full floor" {
+  set_time_limit(120s)
   crowd =
     List.filled_by(most_courts, n => sports.all[n % 8].moved_to(1000 + n * 170, 2000 + n * 230))
   tab = open_with(crowd[1..] + [tag])

@@ -27,8 +27,10 @@ test "Snap all keeps four badminton courts playable at once" {
     == [(2950, 3400), (10_400, 3400), (17_700, 3400), (25_150, 3400)]
   expect tab.texts(groups)[0] == "4 at once Badminton, Badminton 2, Badminton 3, Badminton 4"
   expect tab.has_text(message, "Badminton 2 was in Badminton's way.")
+
+  // It now shares the free-throw line, as well as the three-point line that it already did.
   tab.click("Badminton")
-  expect tab.attribute(css(".borrowed"), "d") == "M9050 7550L9050 12450"
+  expect tab.attribute(css(".borrowed"), "d") == "M9050 7550L9050 12450M3250 3400L6240 3400"
 }
 
 test "Snap goes right up to a neighbor's clear space, and not a millimeter into it" {

@@ -2,7 +2,7 @@
 import json { Json }
 import ./court { Court, Extent, Side }
 import ./geometry { Point, Rectangle }
-import ./snapping { Reach, Tolerance }
+import ./snapping { Reach, Snap, Tolerance }
 import ./together { are_listed_together }
 import ./units { Units }
 
@@ -102,23 +102,25 @@ fn Plan.tolerance(self) -> Tolerance {
   Tolerance { reach: @snap_reach, close_distance: @close_distance }
 }
 
-pub fn Plan.snapped(self, court: Court) -> Court {
-  claim snapping.keeps_ranges(result, court)
+pub fn Plan.snap(self, court: Court) -> Snap {
+  claim snapping.keeps_ranges(result.court, court)
 
   // No shared line is worth a game, or the clear space between a court and a wall.
   claim every other in @courts {
     if other.id != court.id and are_listed_together(court, other, @floor()) {
-      are_listed_together(result, other, @floor())
+      are_listed_together(result.court, other, @floor())
     }
   }
 
-  claim if @floor().contains(court.clear_space()) { @floor().contains(result.clear_space()) }
+  claim if @floor().contains(court.clear_space()) { @floor().contains(result.court.clear_space()) }
 
-  snapping.snapped(court, @courts.filter(other => other.id != court.id), @floor(), @tolerance())
+  others = @courts.filter(other => other.id != court.id)
+  snapping.snap(court, others, others, @floor(), @tolerance())
 }
 
-// Snaps each court in turn to those that won't move again: the higher-ranked and the locked.
-pub fn Plan.snap_all(edit self) {
+// Snaps each court in turn to those that won't move again: the higher-ranked and the locked. It
+// keeps clear of all the others, where they are by then.
+pub fn Plan.snap_all(edit self) -> List<Snap> {
   claim @courts.size == old @courts.size
   claim every rank in 0..@courts.size { snapping.keeps_ranges(@courts[rank], old @courts[rank]) }
   claim every rank in 0..@courts.size {
@@ -141,13 +143,16 @@ pub fn Plan.snap_all(edit self) {
     }
   }
 
-  var settled = List<Court>()
-  for rank, court in @courts {
-    others = copy settled + @courts[rank + 1..].filter(other => other.is_locked)
-    settled.push(
-      if court.is_locked { court } else { snapping.snapped(court, others, @floor(), @tolerance()) }
-    )
+  var courts = copy @courts, snaps = List<Snap>()
+  for rank in 0..courts.size {
+    if courts[rank].is_locked { continue }
+    (higher, lower) = (courts[..rank], courts[rank + 1..])
+    targets = higher + lower.filter(other => other.is_locked)
+    snap = snapping.snap(courts[rank], targets, higher + lower, @floor(), @tolerance())
+    courts[rank] = snap.court
+    snaps.push(snap)
   }
 
-  @courts = settled
+  @courts = courts
+  snaps
 }

@@ -32,10 +32,24 @@ test "snapping them all moves the lower-ranked court, unless it's locked" {
   var plan = plan_of([box(1000, 1000, 9000, 9000), box(1100, 3000, 4000, 4000)])
   var locked = plan_of(plan.courts)
   locked.courts[1].is_locked = true
-  plan.snap_all()
-  locked.snap_all()
+  _ = plan.snap_all()
+  _ = locked.snap_all()
   expect plan.courts.map(it => it.left) == [1000, 1000]
   expect locked.courts.map(it => it.left) == [1100, 1100]
+}
+
+test "a neighbor is in the way whatever its rank, and locked or not" {
+  mover = box(1100, 3000, 4000, 4000)
+  neighbor = Court {
+    ..box(6100, 3000, 2000, 2000),
+    clear_at_ends: 1000,
+    is_locked: each(false, true),
+  }
+
+  var plan = plan_of([box(1200, 1000, 9000, 9000)] + each([mover, neighbor], [neighbor, mover]))
+  before = copy plan
+  expect plan.snap_all().count(snap => not snap.obstacles.is_empty()) == 1
+  expect plan == before
 }
 
 test "a saved plan reads back, unless it has been made to break a rule" {

@@ -1,4 +1,5 @@
-// Slides and stretches a court so that it shares as much line as it can with the others.
+// Slides and stretches a court so that it shares as much line as it can with the others, without
+// costing a game or the clear space by a wall.
 import ./court { Court, Dimension, Extent }
 import ./geometry { Axis, Rectangle }
 import ./marking { Anchor, longest }
@@ -6,6 +7,7 @@ import ./matching { Match, matches_along }
 import ./painting { distinct }
 import ./span { Span }
 import ./stroke { Stroke, strokes_of }
+import ./together { are_listed_together }
 
 pub const longest_reach = 1000
 
@@ -30,63 +32,117 @@ spec fn is_close(a: Extent, b: Extent, distance: Int) -> Bool {
 // another. Lines that are left less than `close_distance` apart count against it.
 pub data Tolerance { reach: Reach, close_distance: Int }
 
-pub fn snapped(court: Court, others: [Court], floor: Rectangle, tolerance: Tolerance) -> Court {
+pub type Obstacle = neighbor(name: Text) | wall
+
+// The court after a snap, and what was in the way of the better moves that it passed up.
+pub data Snap { court: Court, obstacles: List<Obstacle> = [] }
+
+// The court snaps to the lines of the `targets`, and stays playable beside the `neighbors`.
+pub fn snap(
+  court: Court,
+  targets: [Court],
+  neighbors: [Court],
+  floor: Rectangle,
+  tolerance: Tolerance,
+) -> Snap {
   // Snapping never takes a court outside its entered size range, and never changes that range.
-  claim keeps_ranges(result, court)
+  claim keeps_ranges(result.court, court)
 
   // It changes nothing but the court's place and size.
-  claim identical(result, Court {
+  claim identical(result.court, Court {
     ..court,
-    left: result.left,
-    top: result.top,
-    length: result.length,
-    width: result.width,
+    left: result.court.left,
+    top: result.court.top,
+    length: result.court.length,
+    width: result.court.width,
   })
 
   // A court never jumps away from where it was put, or through a wall.
   claim every axis: Axis {
-    is_close(result.extent(axis), court.extent(axis), 2 * tolerance.reach)
+    is_close(result.court.extent(axis), court.extent(axis), 2 * tolerance.reach)
   }
 
-  claim if floor.contains(court.bounds()) { floor.contains(result.bounds()) }
+  claim if floor.contains(court.bounds()) { floor.contains(result.court.bounds()) }
 
-  lines = distinct(strokes_of(others))
-  var moved = court
-  snap_along(edit moved, :x, lines, floor.x, tolerance)
-  snap_along(edit moved, :y, lines, floor.y, tolerance)
-  moved
+  // It never costs a game, or a clear space that fitted.
+  claim every other in neighbors { not separates(court, result.court, other, floor) }
+  claim not cuts_clear_space(court, result.court, floor)
+
+  lines = distinct(strokes_of(targets))
+  var obstacles = List<Obstacle>()
+
+  // A move is judged by where it ends, since going down can take it past a neighbor's corner.
+  for across in moves_along(:x, court, lines, floor.x, tolerance) {
+    halfway = with_extent(copy court, :x, across)
+    for down in moves_along(:y, halfway, lines, floor.y, tolerance) {
+      moved = with_extent(halfway, :y, down)
+      in_the_way = obstacles_to(court, moved, neighbors, floor)
+      if in_the_way.is_empty() { return Snap { court: moved, obstacles } }
+      obstacles += in_the_way.filter(it => not obstacles.has(it))
+    }
+  }
+
+  Snap { court, obstacles }
 }
 
-fn snap_along(edit court: Court, axis: Axis, lines: [Stroke], floor: Span, tolerance: Tolerance) {
-  matches = matches_along(axis, court, lines, tolerance.reach)
-  extent = best_extent(court.extent(axis), court.dimension(axis), matches, floor, tolerance)
+fn obstacles_to(
+  before: Court,
+  after: Court,
+  neighbors: [Court],
+  floor: Rectangle,
+) -> List<Obstacle> {
+  var found = neighbors
+    .filter(other => separates(before, after, other, floor))
+    .map(other => Obstacle.neighbor(other.name))
+  if cuts_clear_space(before, after, floor) { found.push(:wall) }
+  found
+}
+
+fn separates(before: Court, after: Court, other: Court, floor: Rectangle) -> Bool {
+  are_listed_together(before, other, floor) and not are_listed_together(after, other, floor)
+}
+
+fn cuts_clear_space(before: Court, after: Court, floor: Rectangle) -> Bool {
+  floor.contains(before.clear_space()) and not floor.contains(after.clear_space())
+}
+
+fn with_extent(take court: Court, axis: Axis, extent: Extent) -> Court {
   if axis is :x { court.left = extent.start } else { court.top = extent.start }
   if court.lies_along(axis) {
     court.length.size = extent.size
   } else {
     court.width.size = extent.size
   }
+
+  court
 }
 
-fn best_extent(
-  extent: Extent,
-  range: Dimension,
-  matches: [Match],
+// The moves that are better than staying put, with the best first, and then staying put.
+fn moves_along(
+  axis: Axis,
+  court: Court,
+  lines: [Stroke],
   floor: Span,
   tolerance: Tolerance,
-) -> Extent {
-  claim result == extent or is_allowed(result, extent, range, floor, tolerance.reach)
+) -> List<Extent> {
+  claim every option in result {
+    option == court.extent(axis)
+      or is_allowed(option, court.extent(axis), court.dimension(axis), floor, tolerance.reach)
+  }
 
   Tolerance { reach, close_distance } = tolerance
-  nearby = matches.filter(it => it.miss(extent).abs() <= 2 * reach + close_distance)
+  (extent, range) = (court.extent(axis), court.dimension(axis))
+  nearby = matches_along(axis, court, lines, reach)
+    .filter(it => it.miss(extent).abs() <= 2 * reach + close_distance)
   allowed = options(extent, nearby, reach).filter(it => is_allowed(it, extent, range, floor, reach))
+  to_beat = merit(extent, nearby, close_distance)
+  better = allowed.filter(it => merit(it, nearby, close_distance) > to_beat)
 
   // Of those that do equally well, the least stretching wins, and then the least movement.
-  candidates = [extent] + allowed
-  best = candidates.min_by(
+  best_first = better.sorted_by(
     it => (-merit(it, nearby, close_distance), (it.size - extent.size).abs(), movement(extent, it))
   )
-  best else extent
+  best_first + [extent]
 }
 
 fn is_allowed(option: Extent, extent: Extent, range: Dimension, floor: Span, reach: Reach) -> Bool {
@@ -110,21 +166,19 @@ fn movement(from: Extent, to: Extent) -> Int {
 
 // Each slide that makes a match, and each stretch after it that makes a second.
 fn options(extent: Extent, matches: [Match], reach: Reach) -> List<Extent> {
-  var found = List<Extent>()
+  var found = Set<Extent>()
   for first in matches {
     if first.miss(extent).abs() > reach { continue }
     slid = slid_to(extent, first)
-    found.push(slid)
+    found.add(slid)
     for second in matches {
       halves = halves_before(second.offset.anchor) - halves_before(first.offset.anchor)
       if halves == 0 or second.miss(slid).abs() > reach { continue }
-      found.push(
-        slid_to(Extent { ..slid, size: slid.size + second.miss(slid) * 2 / halves }, first)
-      )
+      found.add(slid_to(Extent { ..slid, size: slid.size + second.miss(slid) * 2 / halves }, first))
     }
   }
 
-  found
+  found.keys()
 }
 
 fn slid_to(extent: Extent, wanted: Match) -> Extent {

@@ -4,9 +4,13 @@ import ./samples { box, circle, spot }
 const floor = Rectangle { x: Span { from: 0, to: 40_000 }, y: Span { from: 0, to: 40_000 } }
 const fixed = box(10_000, 10_000, 10_000, 8000)
 
+fn snap_among(court: Court, others: [Court]) -> Snap {
+  snap(court, others, others, floor, Tolerance { reach: 200, close_distance: 200 })
+}
+
 // Its left, top, length and width after snapping to the fixed court.
 fn after_snap(court: Court, others: [Court] = [fixed]) -> (Int, Int, Int, Int) {
-  after = snapped(court, others, floor, Tolerance { reach: 200, close_distance: 200 })
+  after = snap_among(court, others).court
   (after.left, after.top, after.length.size, after.width.size)
 }
 
@@ -66,6 +70,46 @@ test "equal circles and slanted lines snap too" {
 
 test "a court isn't pulled through a wall" {
   expect after_snap(box(50, 12_000, 10_100, 4000)).0 == 50
+}
+
+// A small court, which needs a meter clear all round.
+fn neighbor(left: Int, top: Int) -> Court {
+  Court { ..box(left, top, 1000, 1000), name: "Next", clear_at_ends: 1000, clear_at_sides: 1000 }
+}
+
+test "a court that can't snap across the floor still snaps down it" {
+  (court, others) = (box(10_100, 10_100, 4000, 4000), [fixed, neighbor(8100, 12_000)])
+  expect after_snap(court, others) == (10_100, 10_000, 4000, 4000)
+  expect snap_among(court, others).obstacles == [:neighbor("Next")]
+}
+
+test "a court isn't stretched into a clear space, and nor is its own stretched through a wall" {
+  short = stretchy(box(10_000, 12_000, 9850, 4000), 9000, 11_000)
+  expect after_snap(short, [fixed, neighbor(21_000, 13_000)]).2 == 10_000
+  expect after_snap(short, [fixed, neighbor(20_999, 13_000)]).2 == 9850
+  by_wall = Court {
+    ..stretchy(box(10_150, 12_000, 9850, 4000), 9000, 11_000),
+    clear_at_ends: 10_001,
+  }
+
+  expect snap_among(by_wall, [fixed]) == Snap { court: by_wall, obstacles: [:wall] }
+}
+
+test "a move that ends clear of a neighbor's corner is made" {
+  (court, others) = (box(10_100, 9900, 4000, 4000), [fixed, neighbor(8100, 8000)])
+  expect after_snap(court, others) == (10_000, 10_000, 4000, 4000)
+  expect snap_among(court, others).obstacles.is_empty()
+}
+
+test "what's only in the way of a worse move isn't named" {
+  others = [
+    box(10_000, 10_000, 1000, 1000), box(10_150, 11_000, 9000, 9000), neighbor(8010, 12_000),
+  ]
+  expect snap_among(box(10_010, 10_500, 4000, 4000), others).obstacles.is_empty()
+}
+
+test "a clear space that's already through a wall holds nothing back" {
+  expect after_snap(Court { ..box(10_100, 12_000, 4000, 4000), clear_at_ends: 10_101 }).0 == 10_000
 }
 
 type Slip = Int where -200 <= it <= 200

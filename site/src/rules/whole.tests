@@ -13,7 +13,7 @@ import ./warnings { warnings_about }
 test "any courts that can be entered give totals that agree with each other" (courts: List<Court>) {
   var plan =
     plan_of(courts.first_items(4).map(it => Court { ..it, markings: it.markings.first_items(3) }))
-  plan.snap_all()
+  _ = plan.snap_all()
   strokes = strokes_of(plan.courts)
   lines = paint(strokes, plan.break_gap)
   total = tally.amount_of(lines).length

@@ -3,6 +3,7 @@ import widgets/shortcuts
 import widgets/toasts
 import ../rules/court { Court }
 import ../rules/plan { Plan }
+import ../rules/snapping { Snap }
 import ./dragging
 import ./editor
 
@@ -52,10 +53,8 @@ pub fn run(command: Command) {
     )
     :turn => move_selected(court => court.turned())
     :center => move_selected(court => editor.plan.centered(court))
-    :snap => if editor.selected?.is_locked == false {
-      report_snap(() => move_selected(court => editor.plan.snapped(court)))
-    }
-    :snap_all => report_snap(() => editor.change(it => it.snap_all()))
+    :snap => snap_selected()
+    :snap_all => snap_and_report(plan => plan.snap_all())
     :duplicate => duplicate(editor.selected else return)
     :remove => remove(editor.selected else return)
     :escape => if editor.slide is none { editor.select(none) } else { dragging.cancel() }
@@ -69,14 +68,33 @@ fn move_selected(moved: fn(Court) -> Court) {
   if not court.is_locked { editor.change_court(court.id, it => it = moved(it)) }
 }
 
-// A snap is too small to see from afar, so the page says what it did.
-fn report_snap(snap: fn()) {
+fn snap_selected() {
+  court = editor.selected else return
+  if court.is_locked { return }
+  snap_and_report(plan => {
+    snap = plan.snap(plan.court(court.id) else return [])
+    plan.put(snap.court)
+    [snap]
+  })
+}
+
+// A snap is too small to see from afar, so the page says what it did, and what it held back from.
+fn snap_and_report(snap: fn(edit Plan) -> List<Snap>) {
   before = copy editor.plan
-  snap()
-  changes = editor.plan.courts.filter_map(court => describe_snap(before, court))
+  var snaps = List<Snap>()
+  editor.change(it => snaps = snap(edit it))
+  sentences =
+    snaps.filter_map(it => describe_snap(before, it.court)) + snaps.filter_map(describe_obstacles)
   toasts.show(
-    if changes.is_empty() { "Snapping found nothing to improve." } else { changes.join(" ") }
+    if sentences.is_empty() { "Snapping found nothing to improve." } else { sentences.join(" ") }
   )
+}
+
+fn describe_obstacles(snap: Snap) -> Text? {
+  if snap.obstacles.is_empty() { return none }
+  names = snap.obstacles.map(it => if it is :neighbor(name) { name } else { "a wall" })
+  verb = if names.size == 1 { "was" } else { "were" }
+  "A better move was passed up, because {names.join(" and ")} {verb} in {snap.court.name}'s way."
 }
 
 fn describe_snap(before: Plan, court: Court) -> Text? {

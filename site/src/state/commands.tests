@@ -1,5 +1,6 @@
 import test_tabs { css, role }
 import ../pages { hall, open_with, pull, saved, tag }
+import ../rules/samples { box }
 
 with test_tabs
 
@@ -18,7 +19,7 @@ test "the tools turn, center, duplicate and remove the selected court" {
 }
 
 test "the keys slide and snap a court, unless it's locked" {
-  tab = open_with([hall, Court { ..tag, left: 13_750 }])
+  tab = open_with([Court { ..hall, clear_at_ends: 1000 }, Court { ..tag, left: 13_750 }])
   tab.click("Tag")
   for key in ["shift+right", "right", "up"] { tab.press(key) }
   expect saved(tab, "Tag") == (13_860, 7990, 8000, 6000)
@@ -37,6 +38,17 @@ test "Snap all says what it did, and when there was nothing to do" {
   expect tab.is_visible("Tag is now 8 × 10 m.")
   tab.click("Snap all")
   expect tab.is_visible("Snapping found nothing to improve.")
+}
+
+test "Snap names all that was in the way" {
+  hemmed_in = Court { ..tag, left: 13_900, clear_at_ends: 12_100 }
+  post = Court { ..box(0, 9000, 1800, 1000), name: "Post" }
+  stripe = Court { ..box(5800, 8500, 8000, 3000), name: "Stripe" }
+  tab = open_with([hall, hemmed_in, post, stripe])
+  tab.click("Tag")
+  tab.click("Snap")
+  expect tab.is_visible("A better move was passed up, because a wall and Post were in Tag's way.")
+  expect tab.is_disabled("Undo")
 }
 
 test "a drag doesn't snap once that's turned off, or while Alt is held" {

@@ -66,6 +66,6 @@ fn after_slide(take saved: Plan, under_way: Slide?) -> Plan {
   court = saved.court(move.id) else return saved
   if court.is_locked { return saved }
   slid = saved.slid(court, move.right, move.down)
-  saved.put(if move.snaps { saved.snapped(slid) } else { slid })
+  saved.put(if move.snaps { saved.snap(slid).court } else { slid })
   saved
 }
