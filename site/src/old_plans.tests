@@ -1,0 +1,49 @@
+// Plans as the first version of the page saved and downloaded them, in whole millimeters.
+import json
+import test_tabs { BrowserTab, css }
+import ./pages { open_with, saved }
+import ./rules/example
+import ./rules/plan { Plan }
+
+const old_example: Str = embed "golden/example_v1.json"
+
+// An 84 ft basketball court, which is an odd 25,603 mm, with volleyball snapped to its center line.
+const old_plan_in_feet: Str = embed "golden/feet_v1.json"
+
+expect json.try_decode<Plan>(old_example) == example.plan()
+
+fn open_old(plan: Str) -> BrowserTab {
+  tab = open_with([])
+  if each("downloaded", "saved") == "downloaded" {
+    tab.add_file("gym.json", "application/json", plan)
+    tab.type(css("input[type=file]"), "gym.json")
+  } else {
+    tab.store(:local, "plan", plan)
+  }
+
+  tab.reload()
+  tab
+}
+
+test "an old plan opens with each court where it was" with test_tabs {
+  tab = open_old(old_example)
+  expect saved(tab, "Futsal") == (2880, 4380, 28_240, 15_240)
+  expect tab.texts(css(".figures dd")) == ["584.0 m", "46.0 m"] and tab.count(css(".alert")) == 0
+  tab.click("Futsal")
+  expect ["Length", "Width", "From left wall", "From top wall"].map(field => tab.value(field))
+    == ["28.24 m", "15.24 m", "2.88 m", "4.38 m"]
+}
+
+test "an old plan keeps its settings, and the lines that it shared" with test_tabs {
+  tab = open_old(old_plan_in_feet)
+  settings = [
+    "Gym name",
+    "Floor length",
+    "Snap lines that are within",
+    "Flag parallels closer than",
+    "Bare floor on each side of a crossing",
+  ]
+  expect settings.map(field => tab.value(field)) == ["Annex", "104' 0\"", "10\"", "8\"", "2\""]
+  expect tab.texts(css(".figures dd"))[1] == "30.0 ft" and tab.count(css(".caution")) == 0
+  expect tab.attribute("Lock Basketball", "aria-pressed") == "true"
+}
