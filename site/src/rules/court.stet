@@ -5,10 +5,11 @@ import ./marking {
   Distance, Marking, Offset, Shape, Spot, crosswise, far, lengthwise, longest, near,
 }
 import ./span { Span }
+import ./ticks { mm }
 
-pub const shortest_side = 1000
-pub const thinnest_line = 10
-pub const widest_line = 150
+pub const shortest_side = mm(1000)
+pub const thinnest_line = mm(10)
+pub const widest_line = mm(150)
 
 pub type Side = Int where shortest_side <= it <= longest
 pub type Margin = Int where 0 <= it <= longest
@@ -33,7 +34,7 @@ pub data Court {
   key id: Int = 0,
   name: Text,
   color: Color,
-  line_width: LineWidth = 50,
+  line_width: LineWidth = mm(50),
   length: Dimension,
   width: Dimension,
   clear_at_ends: Margin = 0,

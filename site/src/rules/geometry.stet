@@ -1,4 +1,4 @@
-// Places on the floor, in whole millimeters from its top left corner.
+// Places on the floor, in ticks from its top left corner.
 import ./span { Span }
 
 pub type Axis = x | y

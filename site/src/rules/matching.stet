@@ -3,10 +3,11 @@ import ./court { Court, Extent }
 import ./geometry { Axis, Point }
 import ./marking { Offset, Shape, Spot }
 import ./stroke { Stroke, strokes_of }
+import ./ticks { mm }
 import ./track { Track }
 
 // It isn't worth moving a court to share less than this.
-const shortest_match = 300
+const shortest_match = mm(300)
 
 // If the court's `offset` were at `target` on the floor, it would share `length` of line.
 pub data Match { offset: Offset, target: Int, length: Int }
@@ -59,7 +60,7 @@ fn target_for(axis: Axis, handle: Point, own: Track, other: Track, reach: Int) -
 }
 
 // Solves a straight track's equation for one of the handle's coordinates. It's none if the track
-// runs along that axis, or if it's slanted and passes between two whole millimeters.
+// runs along that axis, or if it's slanted and passes between two whole ticks.
 fn slid_onto(axis: Axis, handle: Point, step: Point, offset: Int) -> Int? {
   (product, factor) = match axis {
     :x => (step.x * handle.y - offset, step.y)

@@ -1,4 +1,4 @@
-// Decides which millimeters of each stroke get paint. A stroke gives up a stretch for just two
+// Decides which ticks of each stroke get paint. A stroke gives up a stretch for just two
 // reasons: a stroke before it already runs there, or a higher-ranked court's line crosses it.
 import ./crossing { crossed_spans }
 import ./span { Span, coverage, joined }
@@ -20,7 +20,7 @@ spec fn is_crossed(stroke: Stroke, others: [Stroke], gap: Int, at: Int) -> Bool 
   )
 }
 
-// How many times a stroke should paint this millimeter of its track.
+// How many times a stroke should paint this tick of its track.
 spec fn due(stroke: Stroke, earlier: [Stroke], others: [Stroke], gap: Int, at: Int) -> Int {
   gives_way = is_shared(stroke, earlier, at) or is_crossed(stroke, others, gap, at)
   if stroke.span.has(at) and not gives_way { 1 } else { 0 }
@@ -32,7 +32,7 @@ pub fn paint(strokes: [Stroke], gap: Int) -> List<Line> {
   claim result.size == strokes.size
   claim every i in 0..strokes.size { result[i].stroke == strokes[i] }
 
-  // Each millimeter of a stroke is painted once, unless it's shared or a higher rank crosses it.
+  // Each tick of a stroke is painted once, unless it's shared or a higher rank crosses it.
   claim every i in 0..strokes.size {
     every at: Int {
       coverage(result[i].painted, at) == due(strokes[i], strokes[..i], strokes, gap, at)

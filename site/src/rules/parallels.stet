@@ -3,17 +3,18 @@
 import ./painting { distinct }
 import ./span { Span, joined }
 import ./stroke { Stroke }
+import ./ticks { mm }
 import ./track { are_parallel }
 import ./vector { nearest }
 
 // Nobody is confused by lines that are side by side for less than this.
-const shortest_run = 500
+const shortest_run = mm(500)
 
 // Lines look parallel while the sine of the angle between them is less than this, which is 5°.
 const widest_sine = 0.087
 
 // Lines that aren't exactly parallel are compared at steps of this length.
-const step = 100
+const step = mm(100)
 
 // `stroke` is the lower-ranked of the two, and `spans` are where it runs beside `other`. `apart` is
 // the least distance between their center lines there.

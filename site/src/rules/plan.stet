@@ -3,26 +3,27 @@ import json { Json }
 import ./court { Court, Extent, Side }
 import ./geometry { Point, Rectangle }
 import ./snapping { Reach, Snap, Tolerance }
+import ./ticks { mm }
 import ./together { are_listed_together }
 import ./units { Units }
 
 // The number of ways to combine courts grows very fast, and no floor is readable with more.
 pub const most_courts = 20
 
-pub const widest_close_distance = 2000
-pub const widest_break_gap = 200
+pub const widest_close_distance = mm(2000)
+pub const widest_break_gap = mm(200)
 
 pub type CloseDistance = Int where 0 <= it <= widest_close_distance
 pub type BreakGap = Int where 0 <= it <= widest_break_gap
 
 pub data Plan {
   name: Text = "Main gym",
-  length: Side = 34_000,
-  width: Side = 24_000,
+  length: Side = mm(34_000),
+  width: Side = mm(24_000),
   units: Units = :metric,
-  snap_reach: Reach = 250,
-  close_distance: CloseDistance = 200,
-  break_gap: BreakGap = 25,
+  snap_reach: Reach = mm(250),
+  close_distance: CloseDistance = mm(200),
+  break_gap: BreakGap = mm(25),
   courts: List<Court>,
 } where courts.size <= most_courts and have_distinct_ids(courts)
 

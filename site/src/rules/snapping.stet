@@ -7,9 +7,10 @@ import ./matching { Match, matches_along }
 import ./painting { distinct }
 import ./span { Span }
 import ./stroke { Stroke, strokes_of }
+import ./ticks { mm }
 import ./together { are_listed_together }
 
-pub const longest_reach = 1000
+pub const longest_reach = mm(1000)
 
 pub type Reach = Int where 0 <= it <= longest_reach
 

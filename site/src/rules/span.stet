@@ -1,6 +1,6 @@
-// Stretches along a line, in whole millimeters, so that "the same place" is exact.
+// Stretches along a line, in whole ticks, so that "the same place" is exact.
 
-// A span has the millimeters from `from` up to `to`, and is empty unless `from` is the smaller.
+// A span has the ticks from `from` up to `to`, and is empty unless `from` is the smaller.
 pub data Span { from: Int, to: Int }
 
 pub fn Span.between(a: Int, b: Int) -> Span { Span { from: min(a, b), to: max(a, b) } }
@@ -26,7 +26,7 @@ pub fn Span.meets(self, other: Span) -> Bool { not @overlap(other).is_empty() }
 
 pub fn Span.contains(self, other: Span) -> Bool { @from <= other.from and other.to <= @to }
 
-// How many of the spans have this millimeter.
+// How many of the spans have this tick.
 pub spec fn coverage(spans: [Span], at: Int) -> Int { spans.count(span => span.has(at)) }
 
 // What's left once the cuts are taken out. They may overlap, and come in any order.
@@ -58,7 +58,7 @@ fn cut_out(pieces: [Span], cut: Span) -> List<Span> {
   kept
 }
 
-// The same millimeters as the fewest spans, in order.
+// The same ticks as the fewest spans, in order.
 pub fn joined(spans: [Span]) -> List<Span> {
   var runs = List<Span>()
   for span in spans.sorted_by(it => it.from) {

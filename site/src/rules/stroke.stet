@@ -14,7 +14,7 @@ pub data Stroke {
   track: Track,
   span: Span,
   width: Int,
-  // The box around its center line, to the nearest millimeter.
+  // The box around its center line, to the nearest tick.
   bounds: Rectangle,
 }
 

@@ -6,7 +6,7 @@ import ./painting { Cut, Line }
 import ./span { Span, joined }
 import ./track { arc_length }
 
-// `area` is in square millimeters.
+// `area` is in square ticks.
 pub data Amount { length: Int, area: Int }
 
 pub fn amount_of(lines: [Line]) -> Amount {

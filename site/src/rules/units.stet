@@ -1,4 +1,5 @@
-// Lengths as people write them. The plan itself is always in millimeters.
+// Lengths as people write them. The plan itself is always in ticks.
+import ./ticks { in_mm, millimeter, mm }
 import ./vector { nearest }
 
 pub table Units | label: Str        | example: Str {
@@ -6,26 +7,26 @@ pub table Units | label: Str        | example: Str {
   imperial      | "Feet and inches" | "44 ft, 6' 6\" or 1 1/2 in"
 }
 
+const centimeter = F64(mm(10))
+const meter = F64(mm(1000))
 const inch = 25.4
 const foot = 304.8
 
 // What a court slides by: a centimeter or an inch, which is easy to find on a tape.
 fn Units.step(self) -> F64 {
-  if self is :metric { 10.0 } else { inch }
+  if self is :metric { centimeter } else { inch }
 }
 
 pub fn Units.steps(self, count: Int) -> Int { nearest(F64(count) * @step()) }
 
-pub fn Units.to_nearest_step(self, millimeters: Int) -> Int {
-  @steps(nearest(F64(millimeters) / @step()))
-}
+pub fn Units.to_nearest_step(self, ticks: Int) -> Int { @steps(nearest(F64(ticks) / @step())) }
 
 // A measurement to lay out: to the millimeter, or to the sixteenth of an inch.
-pub fn Units.exact(self, millimeters: Int) -> Text {
-  if millimeters < 0 { return "-{@exact(-millimeters)}" }
+pub fn Units.exact(self, ticks: Int) -> Text {
+  if ticks < 0 { return "-{@exact(-ticks)}" }
   match self {
-    :metric => "{F64(millimeters) / 1000.0} m"
-    :imperial => feet_and_inches(millimeters)
+    :metric => "{F64(in_mm(ticks)) / 1000.0} m"
+    :imperial => feet_and_inches(ticks)
   }
 }
 
@@ -34,15 +35,15 @@ pub fn Units.by(self, length: Int, width: Int) -> Text {
 }
 
 // A small measurement, such as a line's width.
-pub fn Units.fine(self, millimeters: Int) -> Text {
-  if self is :metric { "{millimeters} mm" } else { @exact(millimeters) }
+pub fn Units.fine(self, ticks: Int) -> Text {
+  if self is :metric { "{in_mm(ticks)} mm" } else { @exact(ticks) }
 }
 
 // An amount of line, for ordering paint and tape.
-pub fn Units.rough(self, millimeters: Int) -> Text {
+pub fn Units.rough(self, ticks: Int) -> Text {
   match self {
-    :metric => "{(F64(millimeters) / 1000.0).to_fixed(1)} m"
-    :imperial => "{(F64(millimeters) / foot).to_fixed(1)} ft"
+    :metric => "{(F64(ticks) / meter).to_fixed(1)} m"
+    :imperial => "{(F64(ticks) / foot).to_fixed(1)} ft"
   }
 }
 
@@ -50,33 +51,33 @@ pub fn Units.roughly_by(self, length: Int, width: Int) -> Text {
   "{@rough(length).cut(' ').0} × {@rough(width)}"
 }
 
-pub fn Units.area(self, square_millimeters: Int) -> Text {
+pub fn Units.area(self, square_ticks: Int) -> Text {
   match self {
-    :metric => "{(F64(square_millimeters) / 1_000_000.0).to_fixed(2)} m²"
-    :imperial => "{(F64(square_millimeters) / (foot * foot)).to_fixed(1)} ft²"
+    :metric => "{(F64(square_ticks) / (meter * meter)).to_fixed(2)} m²"
+    :imperial => "{(F64(square_ticks) / (foot * foot)).to_fixed(1)} ft²"
   }
 }
 
-fn feet_and_inches(millimeters: Int) -> Text {
-  sixteenths = nearest(F64(millimeters) * 16.0 / inch)
+fn feet_and_inches(ticks: Int) -> Text {
+  sixteenths = nearest(F64(ticks) * 16.0 / inch)
   (feet, inches, rest) = (sixteenths / 192, sixteenths % 192 / 16, sixteenths % 16)
   fraction = if rest == 0 { "" } else { " {rest / rest.gcd(16)}/{16 / rest.gcd(16)}" }
   if feet > 0 { return "{feet}' {inches}{fraction}\"" }
   if inches == 0 and rest > 0 { "{fraction.trim()}\"" } else { "{inches}{fraction}\"" }
 }
 
-// Reads a length in any units, as millimeters. A bare number is in meters or feet, or if `is_fine`,
+// Reads a length in any units, as ticks. A bare number is in meters or feet, or if `is_fine`,
 // in millimeters or inches.
 pub fn Units.read(self, typed: Str, is_fine: Bool = false) -> Int? {
   text = typed.trim().lower_ascii()
   digits = text.strip_prefix("-") else text[..]
-  millimeters = try read_amount(digits, bare_unit(self, is_fine))
-  (if text.starts_with("-") { -millimeters } else { millimeters }).round().to_int()
+  ticks = try read_amount(digits, bare_unit(self, is_fine))
+  (if text.starts_with("-") { -ticks } else { ticks }).round().to_int()
 }
 
 table bare_unit(units: Units, is_fine: Bool) -> F64 {
-  :metric   | false => 1000.0
-  :metric   | true  => 1.0
+  :metric   | false => meter
+  :metric   | true  => F64(millimeter)
   :imperial | false => foot
   :imperial | true  => inch
 }
@@ -94,7 +95,14 @@ fn read_amount(text: Str, bare: F64) -> F64? {
 }
 
 fn read_one_unit(text: Str, bare: F64) -> F64? {
-  marks = [("mm", 1.0), ("cm", 10.0), ("m", 1000.0), ("in", inch), ("\"", inch), ("”", inch)]
+  marks = [
+    ("mm", F64(millimeter)),
+    ("cm", centimeter),
+    ("m", meter),
+    ("in", inch),
+    ("\"", inch),
+    ("”", inch),
+  ]
   for (mark, size) in marks {
     if text.strip_suffix(mark) is some(number) { return try read_number(number) * size }
   }

@@ -1,4 +1,4 @@
-// Plane geometry in floating point, for what whole millimeters can't say: slants and curves.
+// Plane geometry in floating point, for what whole ticks can't say: slants and curves.
 import ./geometry { Point }
 
 pub const full_turn = 6.283185307179586

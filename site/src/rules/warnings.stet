@@ -4,6 +4,7 @@ import ./geometry { Point }
 import ./parallels { ClosePair }
 import ./plan { Plan }
 import ./stroke { Stroke, strokes_of }
+import ./ticks { millimeter }
 
 // `court_id` is the court to move or change, and `place` is where to look, if there's one spot.
 pub data Warning { title: Text, detail: Text, court_id: Int, place: Point? = none }
@@ -41,7 +42,7 @@ fn about_stray_markings(plan: Plan, court: Court) -> Warning? {
   strokes = strokes_of([court])
   worst = try strokes.max_by(stroke => court.bounds().overrun_by(stroke.bounds))
   overrun = court.bounds().overrun_by(worst.bounds)
-  if overrun <= 1 { return none }
+  if overrun <= millimeter { return none }
   Warning {
     title: "{court.name} has a marking outside its boundary",
     detail: "{figure_name(court, worst)} sticks out by {plan.units.exact(overrun)}.",
