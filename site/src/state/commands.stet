@@ -4,6 +4,7 @@ import widgets/toasts
 import ../rules/court { Court }
 import ../rules/plan { Plan }
 import ../rules/snapping { Snap }
+import ../rules/ticks { mm }
 import ./dragging
 import ./editor
 
@@ -113,7 +114,7 @@ fn duplicate(court: Court) {
   (right, down) = if court.lies_along(:x) { (0, pitch) } else { (pitch, 0) }
   places = [1, -1].map(side => court.moved_to(court.left + side * right, court.top + side * down))
   fitting = places.filter(it => editor.plan.floor().contains(it.bounds()))
-  editor.add(fitting.first() else editor.plan.slid(court, 1000, 1000))
+  editor.add(fitting.first() else editor.plan.slid(court, mm(1000), mm(1000)))
 }
 
 fn remove(court: Court) {

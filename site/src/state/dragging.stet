@@ -1,11 +1,12 @@
 // Follows the pointer that's sliding a court.
+import ../rules/ticks { mm }
 import ../rules/vector { Vector, nearest }
 import ./editor
 
 // A press that moves fewer pixels than this is a click, and leaves the court where it is.
 const slack = 4.0
 
-// `start` is on the floor, and `pressed_at` is on the screen.
+// `start` is on the floor, in millimeters, and `pressed_at` is on the screen.
 type Grip { id: Int, pointer: Int, start: Vector, pressed_at: Vector }
 
 pub var is_snapping = true
@@ -26,8 +27,8 @@ pub fn follow(event: PointerEvent, point: Vector) {
   if editor.slide is none and on_screen(event).minus(held.pressed_at).length() < slack { return }
   editor.show_slide(editor.Slide {
     id: held.id,
-    right: nearest(point.x - held.start.x),
-    down: nearest(point.y - held.start.y),
+    right: mm(nearest(point.x - held.start.x)),
+    down: mm(nearest(point.y - held.start.y)),
     snaps: @is_snapping and not event.alt,
   })
 }

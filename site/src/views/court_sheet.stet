@@ -6,6 +6,7 @@ import ../state/editor
 import ../state/findings
 import ./drawing { Paintwork }
 import ./guides { Borrowed, Dimensions }
+import ./paths
 import ./picture { Picture }
 import ./swatch { Swatch }
 
@@ -28,7 +29,7 @@ pub view CourtSheet(court: Court, rank: Int) {
       for row in @rows key row.number {
         <g
           class="line-number"
-          transform="translate({row.label_at.x} {row.label_at.y}) scale({picture.pixel})"
+          transform="translate({paths.coordinates(row.label_at)}) scale({picture.pixel})"
         >
           <circle r="7"/>
           <text>"{row.number}"</text>

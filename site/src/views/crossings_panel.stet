@@ -1,6 +1,7 @@
 // Which court breaks for which, each with a close-up of one place where it does.
 import ../rules/geometry { Rectangle }
 import ../rules/tally { Break }
+import ../rules/ticks { mm }
 import ../state/editor
 import ../state/findings
 import ./drawing { Paintwork }
@@ -41,7 +42,7 @@ view Crossing(breaks: [Break]) {
   first = breaks.first() else return
   lower = editor.plan.courts.get(first.rank) else return
   higher = editor.plan.courts.get(first.over) else return
-  area = Rectangle.around(first.place, 260)
+  area = Rectangle.around(first.place, mm(260))
 
   <button class="plain finding crossing" on.click={visit_next()}>
     <svg viewBox={paths.view_box(area)} aria-hidden="true">

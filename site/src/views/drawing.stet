@@ -1,12 +1,14 @@
-// The pieces that every picture of the floor is made of. They go inside an <svg>.
+// The pieces that every picture of the floor is made of. They go inside an <svg>, whose units are
+// millimeters.
 import ../rules/court { Court }
 import ../rules/geometry { Rectangle }
 import ../rules/painting { Line }
+import ../rules/ticks { in_mm, mm }
 import ../rules/vector { Vector, nearest }
 import ./paths
 
 // How thick the walls are drawn.
-pub const wall = 180
+pub const wall = mm(180)
 
 // The pixels that are left outside the walls, for measurements.
 const margin = 28.0
@@ -15,18 +17,24 @@ const margin = 28.0
 pub fn pixel_to_fit(floor: Rectangle, frame: Vector) -> F64 {
   outside = floor.widened(wall)
   max(
-    F64(outside.x.length()) / max(frame.x - 2.0 * margin, 1.0),
-    F64(outside.y.length()) / max(frame.y - 2.0 * margin, 1.0),
+    F64(in_mm(outside.x.length())) / max(frame.x - 2.0 * margin, 1.0),
+    F64(in_mm(outside.y.length())) / max(frame.y - 2.0 * margin, 1.0),
   )
 }
 
 // All that a picture of the floor takes in.
 pub fn scene(floor: Rectangle, pixel: F64) -> Rectangle {
-  floor.widened(wall + nearest(margin * pixel))
+  floor.widened(wall + mm(nearest(margin * pixel)))
 }
 
 pub view Area(area: Rectangle, ...rect) {
-  <rect x={area.x.from} y={area.y.from} width={area.x.length()} height={area.y.length()} .../>
+  <rect
+    x={in_mm(area.x.from)}
+    y={in_mm(area.y.from)}
+    width={in_mm(area.x.length())}
+    height={in_mm(area.y.length())}
+    ...
+  />
 }
 
 // The lines go down in the painting order. At their true widths they'd vanish in a small picture,
@@ -38,7 +46,7 @@ pub view Paintwork(courts: [Court], lines: [Line], pixel: F64 = 0.0) {
       <path
         d={paths.paint_of(lines, rank)}
         stroke={court.color.css}
-        stroke-width={max(F64(court.line_width), pixel * 1.7)}
+        stroke-width={max(F64(in_mm(court.line_width)), pixel * 1.7)}
       />
     }
   </g>

@@ -6,6 +6,7 @@ import ../rules/painting { Line }
 import ../rules/parallels { ClosePair }
 import ../rules/plan { Plan }
 import ../rules/span { Span, joined }
+import ../rules/ticks { in_mm }
 import ./drawing { Area }
 import ./paths
 
@@ -66,9 +67,11 @@ pub view Dimensions(plan: Plan, court: Court, pixel: F64) {
 }
 
 view Measure(span: Span, label: Str, pixel: F64) {
-  live y = -F64(drawing.wall) - pixel * 7.0
+  live y = -F64(in_mm(drawing.wall)) - pixel * 7.0
   live tick = "m0 {-pixel * 4.0}v{pixel * 8.0}"
 
-  <path d="M{span.from} {@y}{@tick}M{span.from} {@y}H{span.to}{@tick}"/>
-  <text x={span.middle()} y={@y - pixel * 6.0}>{label}</text>
+  (from, to) = (in_mm(span.from), in_mm(span.to))
+
+  <path d="M{from} {@y}{@tick}M{from} {@y}H{to}{@tick}"/>
+  <text x={in_mm(span.middle())} y={@y - pixel * 6.0}>{label}</text>
 }

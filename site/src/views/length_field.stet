@@ -19,8 +19,8 @@ pub view LengthField(
   // Escape swaps the field for a new one, which drops whatever was half typed.
   var escapes = 0
 
-  fn written(millimeters: Int) -> Text {
-    if is_fine { editor.units.fine(millimeters) } else { editor.units.exact(millimeters) }
+  fn written(ticks: Int) -> Text {
+    if is_fine { editor.units.fine(ticks) } else { editor.units.exact(ticks) }
   }
 
   task follow_plan {

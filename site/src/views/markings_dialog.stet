@@ -4,15 +4,16 @@ import widgets/dialog
 import ../rules/court { Court }
 import ../rules/marking { Arc, Marking, Spot, crosswise, far, middle, near }
 import ../rules/stroke { Stroke, strokes_of }
+import ../rules/ticks { in_mm, mm }
 import ../state/editor
 import ./marking_form { MarkingForm }
 import ./paths
 
-const new_line = Marking { name: "Line", shape: crosswise(near(2000), near(), far()) }
+const new_line = Marking { name: "Line", shape: crosswise(near(mm(2000)), near(), far()) }
 
 const new_arc = Marking {
   name: "Circle",
-  shape: :arc(Arc { center: Spot { along: middle(), across: middle() }, radius: 1000 }),
+  shape: :arc(Arc { center: Spot { along: middle(), across: middle() }, radius: mm(1000) }),
 }
 
 pub view MarkingsDialog(court: Court, on.close) {
@@ -77,11 +78,11 @@ pub view MarkingsDialog(court: Court, on.close) {
 }
 
 view Preview(court: Court, chosen: Int) {
-  live unit = max(court.length.size, court.width.size * 3 / 2) / 200
+  live unit = in_mm(max(court.length.size, court.width.size * 3 / 2)) / 200
   live picked = strokes_of_marking(court, chosen)
 
   <svg
-    viewBox={paths.view_box(court.bounds().widened(@unit * 10))}
+    viewBox={paths.view_box(court.bounds().widened(mm(@unit * 10)))}
     role="img"
     aria-label="The court"
     fill="none"

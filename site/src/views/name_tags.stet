@@ -2,9 +2,9 @@
 import ../rules/court { Court }
 import ../rules/geometry { Rectangle }
 import ../rules/span { Span }
+import ../rules/ticks { in_mm }
 import ../rules/vector { nearest }
 import ../state/editor
-import ./drawing { Area }
 import ./viewport
 
 // Tags are laid out in pixels, since they stay the same size at any zoom.
@@ -24,7 +24,14 @@ pub view NameTags(on.press: Int) {
           class="stem"
           d="M{box.x.from + 10} {box.y.middle()}V{F64(tag.court.top) / viewport.pixel}"
         />
-        <Area area={box} class="pill" rx="9"/>
+        <rect
+          x={box.x.from}
+          y={box.y.from}
+          width={box.x.length()}
+          height={box.y.length()}
+          class="pill"
+          rx="9"
+        />
         <circle cx={box.x.from + 10} cy={box.y.middle()} r="4" fill={tag.court.color.css}/>
         <text x={box.x.middle() + 5} y={box.y.middle()}>{tag.court.name}</text>
       </g>
@@ -49,11 +56,11 @@ fn laid_out(courts: [Court], pixel: F64) -> List<Tag> {
 }
 
 fn top_line(court: Court, pixel: F64) -> Rectangle {
-  top = nearest(F64(court.top) / pixel)
+  top = nearest(F64(in_mm(court.top)) / pixel)
   Rectangle {
     x: Span {
-      from: nearest(F64(court.left) / pixel),
-      to: nearest(F64(court.bounds().x.to) / pixel),
+      from: nearest(F64(in_mm(court.left)) / pixel),
+      to: nearest(F64(in_mm(court.bounds().x.to)) / pixel),
     },
     y: Span { from: top, to: top + 1 },
   }

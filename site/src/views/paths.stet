@@ -1,11 +1,12 @@
 // Turns spans of strokes into SVG paths, whose units are millimeters.
-import ../rules/geometry { Rectangle }
+import ../rules/geometry { Point, Rectangle }
 import ../rules/painting { Line }
 import ../rules/span { Span }
 import ../rules/stroke { Stroke }
+import ../rules/ticks { in_mm }
 
 pub fn view_box(area: Rectangle) -> Text {
-  "{area.x.from} {area.y.from} {area.x.length()} {area.y.length()}"
+  "{in_mm(area.x.from)} {in_mm(area.y.from)} {in_mm(area.x.length())} {in_mm(area.y.length())}"
 }
 
 // All the paint of the court that has this rank.
@@ -39,11 +40,10 @@ fn piece(stroke: Stroke, span: Span) -> Text {
   :ring(_, radius) = stroke.track else return "M{from}L{to}"
 
   // One SVG arc can't make a whole circle, so every arc is drawn in two halves.
-  arc = "A{radius} {radius} 0 0 1 "
+  arc = "A{in_mm(radius)} {in_mm(radius)} 0 0 1 "
   "M{from}{arc}{point(stroke, span.middle())}{arc}{to}"
 }
 
-fn point(stroke: Stroke, at: Int) -> Text {
-  place = stroke.point_at(at)
-  "{place.x} {place.y}"
-}
+fn point(stroke: Stroke, at: Int) -> Text { coordinates(stroke.point_at(at)) }
+
+pub fn coordinates(place: Point) -> Text { "{in_mm(place.x)} {in_mm(place.y)}" }

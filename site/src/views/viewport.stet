@@ -2,6 +2,7 @@
 import page
 import extra/zoomable { Zoom, Zoomable }
 import ../rules/geometry { Point }
+import ../rules/ticks { in_mm }
 import ../rules/vector { Vector }
 import ../state/editor
 import ./drawing
@@ -19,12 +20,13 @@ pub live pixel = @unzoomed_pixel / @zoom.scale
 
 pub live scene = drawing.scene(editor.plan.floor(), @unzoomed_pixel)
 
-// The place on the floor that's under the pointer, for an event on the floor's <svg>.
+// The place on the floor that's under the pointer, in millimeters, for an event on its <svg>.
 pub fn point_under(event: PointerEvent) -> Vector {
-  scale = max(F64(@scene.x.length()) / event.width, F64(@scene.y.length()) / event.height)
+  scale =
+    max(F64(in_mm(@scene.x.length())) / event.width, F64(in_mm(@scene.y.length())) / event.height)
   Vector {
-    x: F64(@scene.x.middle()) + (event.x - event.width / 2.0) * scale,
-    y: F64(@scene.y.middle()) + (event.y - event.height / 2.0) * scale,
+    x: F64(in_mm(@scene.x.middle())) + (event.x - event.width / 2.0) * scale,
+    y: F64(in_mm(@scene.y.middle())) + (event.y - event.height / 2.0) * scale,
   }
 }
 
@@ -32,8 +34,8 @@ pub fn point_under(event: PointerEvent) -> Vector {
 pub fn look_at(place: Point) {
   @zoom = Zoom.new(
     scale: min(@unzoomed_pixel * @frame.x / 7000.0, closest),
-    x: 0.5 + F64(place.x - @scene.x.middle()) / (@unzoomed_pixel * @frame.x),
-    y: 0.5 + F64(place.y - @scene.y.middle()) / (@unzoomed_pixel * @frame.y),
+    x: 0.5 + F64(in_mm(place.x - @scene.x.middle())) / (@unzoomed_pixel * @frame.x),
+    y: 0.5 + F64(in_mm(place.y - @scene.y.middle())) / (@unzoomed_pixel * @frame.y),
   )
 
   Window.scroll_into_view("frame")
