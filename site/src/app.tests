@@ -2,6 +2,7 @@ import test_tabs { css, open_tab }
 import ./pages { drawn, hall, open_with, pull, tag }
 import ./rules/plan { most_courts }
 import ./rules/sports
+import ./rules/ticks { mm }
 
 with test_tabs
 
@@ -22,8 +23,10 @@ test "the higher-ranked court is drawn whole, and the other breaks where they cr
 
 test "a court can be dragged across a full floor" {
   set_time_limit(120s)
-  crowd =
-    List.filled_by(most_courts, n => sports.all[n % 8].moved_to(1000 + n * 170, 2000 + n * 230))
+  crowd = List.filled_by(
+    most_courts,
+    n => sports.all[n % 8].moved_to(mm(1000 + n * 170), mm(2000 + n * 230)),
+  )
   tab = open_with(crowd[1..] + [tag])
   pull(tab, (17_000.0, 13_500.0), (17_000.0, 14_000.0))
   for step in 0..=20 {

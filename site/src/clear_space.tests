@@ -5,6 +5,7 @@ import ./rules/court { Court }
 import ./rules/plan { Plan }
 import ./rules/samples { plan_of }
 import ./rules/sports
+import ./rules/ticks { mm }
 
 with test_tabs
 
@@ -13,9 +14,9 @@ const message = css("[data-kind=info]")
 
 // Basketball, with a badminton court across it at each of these distances from the left wall.
 fn open_row(lefts: [Int]) -> BrowserTab {
-  row = lefts.map(left => Court { ..sports.badminton.moved_to(left, 3400), turns: 1 })
-  plan = plan_of([sports.basketball.moved_to(3250, 2500)] + row)
-  open_plan(Plan { ..plan, length: 34_500, width: 20_000 })
+  row = lefts.map(left => Court { ..sports.badminton.moved_to(mm(left), mm(3400)), turns: 1 })
+  plan = plan_of([sports.basketball.moved_to(mm(3250), mm(2500))] + row)
+  open_plan(Plan { ..plan, length: mm(34_500), width: mm(20_000) })
 }
 
 fn place(tab: BrowserTab, name: Str) -> (Int, Int)? { saved(tab, name).map(it => (it.0, it.1)) }
@@ -65,7 +66,10 @@ test "a court can still be nudged or typed into a clear space" {
 }
 
 test "Snap all doesn't push a clear space through a wall" {
-  tab = open_with([sports.basketball.moved_to(2900, 4500), sports.volleyball.moved_to(3000, 7500)])
+  tab = open_with([
+    sports.basketball.moved_to(mm(2900), mm(4500)),
+    sports.volleyball.moved_to(mm(3000), mm(7500)),
+  ])
   tab.click("Snap all")
   expect place(tab, "Basketball") == (2900, 4500) and place(tab, "Volleyball") == (3000, 7500)
   expect tab.is_visible("A better move was passed up, because a wall was in Volleyball's way.")

@@ -3,22 +3,23 @@ import json
 import test_tabs { BrowserTab, css, open_blank_tab }
 import ./rules/court { Court, Dimension }
 import ./rules/plan { Plan }
-import ./rules/samples { box, plan_of }
+import ./rules/samples { box, place_and_size, plan_of }
+import ./rules/ticks { mm }
 
 // The figures in the tests are worked out by hand from these two. Alone, they take 60 m of black
 // and 28 m of red.
 pub const hall = Court {
   ..box(2000, 2000, 20_000, 10_000),
   name: "Hall",
-  clear_at_ends: 2000,
-  clear_at_sides: 1000,
+  clear_at_ends: mm(2000),
+  clear_at_sides: mm(1000),
 }
 
 pub const tag = Court {
   ..box(10_000, 8000, 8000, 6000),
   name: "Tag",
   color: :red,
-  width: Dimension { least: 5000, size: 6000, most: 10_000 },
+  width: Dimension { least: mm(5000), size: mm(6000), most: mm(10_000) },
 }
 
 pub fn open_with(courts: [Court]) -> BrowserTab { open_plan(plan_of(courts)) }
@@ -36,11 +37,10 @@ pub fn drawn(tab: BrowserTab, court: Court) -> Text? {
   tab.attribute(css("#floor .paintwork [stroke='{court.color.css}']"), "d")
 }
 
-// A court's left, top, length and width, as they're saved.
+// A court's left, top, length and width, as they're saved, in millimeters.
 pub fn saved(tab: BrowserTab, name: Str) -> (Int, Int, Int, Int)? {
   plan = try json.try_decode<Plan>(try tab.stored(:local, "plan"))
-  court = try plan.courts.first_where(it => it.name == name)
-  (Int(court.left), Int(court.top), Int(court.length.size), Int(court.width.size))
+  place_and_size(try plan.courts.first_where(it => it.name == name))
 }
 
 // Presses at one point of the floor, and moves to another without letting go.

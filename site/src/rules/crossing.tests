@@ -1,11 +1,13 @@
 import ./marking { Arc, Shape }
 import ./samples { box, circle, spot }
 import ./stroke { strokes_of }
+import ./ticks { in_mm, mm }
 
 fn stroke_for(shape: Shape) -> Stroke { strokes_of([box(0, 0, 10_000, 10_000, [shape])])[4] }
 
 fn crossed(shape: Shape, other: Shape, gap: Int = 0) -> List<(Int, Int)> {
-  crossed_spans(stroke_for(shape), stroke_for(other), gap).map(span => (span.from, span.to))
+  crossed_spans(stroke_for(shape), stroke_for(other), mm(gap))
+    .map(span => (in_mm(span.from), in_mm(span.to)))
 }
 
 const level = Shape.line(spot(0, 5000), spot(10_000, 5000))
@@ -29,7 +31,7 @@ test "a line that stops short doesn't cross, unless it ends within the gap" {
 
 test "a circle crosses a line twice, and its left half only once" {
   expect crossed(level, circle(5000, 5000, 2000), gap: 5) == [(2970, 3030), (6970, 7030)]
-  half = Arc { center: spot(5000, 5000), radius: 2000, facing: 180.0, sweep: 180.0 }
+  half = Arc { center: spot(5000, 5000), radius: mm(2000), facing: 180.0, sweep: 180.0 }
   expect crossed(level, :arc(half)) == [(2975, 3025)]
   expect crossed(circle(5000, 5000, 2000), level) == [(0, 25), (6258, 6309), (12_541, 12_566)]
 }
@@ -51,19 +53,19 @@ fn sketched(sketch: Sketch) -> Stroke {
 test "crossings agree with measuring from point to point" (first: Sketch, second: Sketch) {
   (stroke, other) = (sketched(first), sketched(second))
   if are_parallel(stroke.track, other.track) { return }
-  spans = crossed_spans(stroke, other, 20)
+  spans = crossed_spans(stroke, other, mm(20))
   points = List.filled_by(
-    other.span.length() / 10 + 1,
-    step => other.track.point_at(F64(other.span.from + step * 10)),
+    other.span.length() / mm(10) + 1,
+    step => other.track.point_at(F64(other.span.from + step * mm(10))),
   )
-  for along in stroke.span.from..stroke.span.to by 37 {
+  for along in stroke.span.from..stroke.span.to by mm(37) {
     here = stroke.track.point_at(F64(along))
     distance = points.map(point => point.minus(here).length()).min() else panic("no points")
     is_crossed = spans.any(span => span.has(along))
 
     // The other's paint and gap reach 45 mm from its center line. From their far corner, with this
     // line's own 25 mm, that's under 100.
-    if distance < 44.0 { expect is_crossed }
-    if distance > 100.0 { expect not is_crossed }
+    if distance < F64(mm(44)) { expect is_crossed }
+    if distance > F64(mm(100)) { expect not is_crossed }
   }
 }

@@ -1,16 +1,17 @@
 import ./painting { paint }
 import ./samples { box, circle, plan_of, spot }
 import ./stroke { strokes_of }
+import ./ticks { mm }
 
 fn rows_of_last(courts: [Court]) -> List<Row> {
   plan = plan_of(courts)
-  rows(plan, paint(strokes_of(plan.courts), 25), courts.size - 1)
+  rows(plan, paint(strokes_of(plan.courts), mm(25)), courts.size - 1)
 }
 
-expect diagonal(box(0, 0, 8000, 6000)) == 10_000
+expect diagonal(box(0, 0, 8000, 6000)) == mm(10_000)
 
 test "arcs are laid out from the walls, as the court is turned" {
-  half = Shape.arc(Arc { center: spot(2000, 3000), radius: 1000, sweep: 180.0 })
+  half = Shape.arc(Arc { center: spot(2000, 3000), radius: mm(1000), sweep: 180.0 })
   court = Court { ..box(1000, 500, 8000, 6000, [half, circle(4000, 1000, 500)]), turns: 1 }
   expect rows_of_last([court])[4..].map(row => "{row.course}: {row.length}") == [
     "Radius 1 m around (4 m, 2.5 m), clockwise from (5 m, 2.5 m) to (3 m, 2.5 m): 3.142 m",
@@ -27,5 +28,5 @@ test "a stretch that's shared twice is noted once" {
 
 test "the numbers of two lines that are side by side are kept apart" {
   found = rows_of_last([box(0, 0, 10_000, 6000, [:line(spot(0, 400), spot(10_000, 400))])])
-  expect (found[0].label_at.x, found[4].label_at.x) == (3000, 7000)
+  expect (found[0].label_at.x, found[4].label_at.x) == (mm(3000), mm(7000))
 }

@@ -1,11 +1,12 @@
 import ./court { Court }
 import ./samples { box, circle }
 import ./stroke { strokes_of }
+import ./ticks { in_mm, mm }
 
 fn painted(courts: [Court], rank: Int, figure: Int) -> List<(Int, Int)> {
-  paint(strokes_of(courts), 20)
+  paint(strokes_of(courts), mm(20))
     .filter(line => line.stroke.rank == rank and line.stroke.figure == figure)
-    .flat_map(line => line.painted.map(span => (span.from, span.to)))
+    .flat_map(line => line.painted.map(span => (in_mm(span.from), in_mm(span.to))))
 }
 
 test "the lower-ranked line breaks at a crossing, whichever court that is" {
@@ -24,9 +25,9 @@ test "a shared stretch is painted by the higher-ranked court alone" {
 
 test "three courts in the same place take the paint of one" {
   court = box(0, 0, 6000, 3000, [circle(3000, 1500, 1000)])
-  lines = paint(strokes_of([court, court, court]), 20)
-  expect lines.sum(line => line.painted_length()) == 18_000 + 6283
-  expect lines.sum(line => line.shared_length()) == 2 * (18_000 + 6283)
+  lines = paint(strokes_of([court, court, court]), mm(20))
+  expect in_mm(lines.sum(line => line.painted_length())) == 18_000 + 6283
+  expect in_mm(lines.sum(line => line.shared_length())) == 2 * (18_000 + 6283)
 }
 
 test "a court's own lines don't break each other" {

@@ -1,11 +1,12 @@
 import ./court { Court }
 import ./samples { box, circle, spot }
 import ./stroke { strokes_of }
+import ./ticks { in_mm, mm }
 
 // For each pair: the lower rank, the higher rank, how far apart they are, and for how long.
 fn flagged(courts: [Court], distance: Int = 200) -> List<(Int, Int, Int, Int)> {
-  close_pairs(strokes_of(courts), distance)
-    .map(pair => (pair.stroke.rank, pair.other.rank, pair.apart, pair.length()))
+  close_pairs(strokes_of(courts), mm(distance))
+    .map(pair => (pair.stroke.rank, pair.other.rank, in_mm(pair.apart), in_mm(pair.length())))
 }
 
 const large = box(0, 0, 20_000, 10_000)

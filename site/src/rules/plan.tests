@@ -1,5 +1,6 @@
 import ./samples { box, plan_of }
 import ./sports
+import ./ticks { mm }
 
 test "a second court of a sport is numbered, and ranked with the first" {
   plan = plan_of([
@@ -18,14 +19,15 @@ test "a full plan takes no more courts" {
 }
 
 test "a court can't be slid out of sight" {
-  court = plan_of([]).slid(box(0, 0, 4000, 2000), -99_000, 99_000)
-  expect (court.left, court.top) == (-2000, 23_000)
+  court = plan_of([]).slid(box(0, 0, 4000, 2000), mm(-99_000), mm(99_000))
+  expect (court.left, court.top) == (mm(-2000), mm(23_000))
 }
 
 test "a slide ends on a whole centimeter or inch, and leaves the other direction alone" {
   court = box(1003, 1003, 4000, 2000)
-  expect plan_of([]).slid(court, 500, 0) == court.moved_to(1500, 1003)
-  expect Plan { units: :imperial, courts: [] }.slid(court, 0, 515) == court.moved_to(1003, 1524)
+  expect plan_of([]).slid(court, mm(500), 0) == court.moved_to(mm(1500), mm(1003))
+  expect Plan { units: :imperial, courts: [] }.slid(court, 0, mm(515))
+    == court.moved_to(mm(1003), mm(1524))
 }
 
 test "snapping them all moves the lower-ranked court, unless it's locked" {
@@ -42,7 +44,7 @@ test "a neighbor is in the way whatever its rank, and locked or not" {
   mover = box(1100, 3000, 4000, 4000)
   neighbor = Court {
     ..box(6100, 3000, 2000, 2000),
-    clear_at_ends: 1000,
+    clear_at_ends: mm(1000),
     is_locked: each(false, true),
   }
 
@@ -56,7 +58,8 @@ test "a saved plan reads back, unless it has been made to break a rule" {
   plan = plan_of(sports.all)
   saved = json.encode(plan)
   expect json.try_decode<Plan>(saved) == plan
-  expect json.try_decode<Plan>(saved.replace(`"size":28000`, `"size":28001`)) is none
+  expect json.try_decode<Plan>(saved.replace("\"size\":{mm(28_000)}", "\"size\":{mm(28_000) + 1}"))
+    is none
   expect json.try_decode<Plan>(saved.replace(`"id":2`, `"id":1`)) is none
   expect json.try_decode<Plan>(`{}`) is none
 }

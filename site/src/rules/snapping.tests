@@ -1,17 +1,17 @@
 import ./marking { crosswise, far, middle, near }
-import ./samples { box, circle, spot }
+import ./samples { box, circle, place_and_size, spot }
+import ./ticks { mm }
 
-const floor = Rectangle { x: Span { from: 0, to: 40_000 }, y: Span { from: 0, to: 40_000 } }
+const floor = Rectangle { x: Span { from: 0, to: mm(40_000) }, y: Span { from: 0, to: mm(40_000) } }
 const fixed = box(10_000, 10_000, 10_000, 8000)
 
 fn snap_among(court: Court, others: [Court]) -> Snap {
-  snap(court, others, others, floor, Tolerance { reach: 200, close_distance: 200 })
+  snap(court, others, others, floor, Tolerance { reach: mm(200), close_distance: mm(200) })
 }
 
 // Its left, top, length and width after snapping to the fixed court.
 fn after_snap(court: Court, others: [Court] = [fixed]) -> (Int, Int, Int, Int) {
-  after = snap_among(court, others).court
-  (after.left, after.top, after.length.size, after.width.size)
+  place_and_size(snap_among(court, others).court)
 }
 
 fn stretchy(court: Court, least: Int, most: Int) -> Court {
@@ -74,7 +74,12 @@ test "a court isn't pulled through a wall" {
 
 // A small court, which needs a meter clear all round.
 fn neighbor(left: Int, top: Int) -> Court {
-  Court { ..box(left, top, 1000, 1000), name: "Next", clear_at_ends: 1000, clear_at_sides: 1000 }
+  Court {
+    ..box(left, top, 1000, 1000),
+    name: "Next",
+    clear_at_ends: mm(1000),
+    clear_at_sides: mm(1000),
+  }
 }
 
 test "a court that can't snap across the floor still snaps down it" {
@@ -89,7 +94,7 @@ test "a court isn't stretched into a clear space, and nor is its own stretched t
   expect after_snap(short, [fixed, neighbor(20_999, 13_000)]).2 == 9850
   by_wall = Court {
     ..stretchy(box(10_150, 12_000, 9850, 4000), 9000, 11_000),
-    clear_at_ends: 10_001,
+    clear_at_ends: mm(10_001),
   }
 
   expect snap_among(by_wall, [fixed]) == Snap { court: by_wall, obstacles: [:wall] }
@@ -109,7 +114,8 @@ test "what's only in the way of a worse move isn't named" {
 }
 
 test "a clear space that's already through a wall holds nothing back" {
-  expect after_snap(Court { ..box(10_100, 12_000, 4000, 4000), clear_at_ends: 10_101 }).0 == 10_000
+  expect after_snap(Court { ..box(10_100, 12_000, 4000, 4000), clear_at_ends: mm(10_101) }).0
+    == 10_000
 }
 
 type Slip = Int where -200 <= it <= 200

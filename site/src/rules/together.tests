@@ -1,9 +1,10 @@
 import ./samples { box }
+import ./ticks { mm }
 
 const floor = box(0, 0, 20_000, 20_000).bounds()
 
 test "a court may touch another's clear space, but not enter it by a millimeter" {
-  wide = Court { ..box(0, 0, 10_000, 5000), clear_at_ends: 3000, clear_at_sides: 1000 }
+  wide = Court { ..box(0, 0, 10_000, 5000), clear_at_ends: mm(3000), clear_at_sides: mm(1000) }
   expect can_play_together(wide, box(13_000, 0, 4000, 4000))
   expect not can_play_together(wide, box(12_999, 0, 4000, 4000))
   expect not can_play_together(box(12_999, 0, 4000, 4000), wide)
@@ -12,8 +13,8 @@ test "a court may touch another's clear space, but not enter it by a millimeter"
 }
 
 test "two courts can use the same aisle" {
-  first = Court { ..box(0, 0, 4000, 4000), clear_at_ends: 1000 }
-  expect can_play_together(first, Court { ..first, left: 5000 })
+  first = Court { ..box(0, 0, 4000, 4000), clear_at_ends: mm(1000) }
+  expect can_play_together(first, Court { ..first, left: mm(5000) })
 }
 
 test "a court in the middle of a row rules out its neighbors" {

@@ -1,23 +1,27 @@
-expect [13_400, 28_000, 5, 0, -1575].map(it => Units.metric.exact(it))
+import ./ticks { mm }
+
+expect [13_400, 28_000, 5, 0, -1575].map(it => Units.metric.exact(mm(it)))
   == ["13.4 m", "28 m", "0.005 m", "0 m", "-1.575 m"]
 
-expect [15_240, 1981, 38, 13, 0, 311].map(it => Units.imperial.exact(it))
+expect [15_240, 1981, 38, 13, 0, 311].map(it => Units.imperial.exact(mm(it)))
   == ["50' 0\"", "6' 6\"", "1 1/2\"", "1/2\"", "0\"", "1' 0 1/4\""]
 
-expect Units.imperial.rough(30_480) == "100.0 ft" and Units.metric.rough(30_480) == "30.5 m"
-expect Units.imperial.area(929_030) == "10.0 ft²" and Units.metric.area(929_030) == "0.93 m²"
+expect Units.imperial.rough(mm(30_480)) == "100.0 ft" and Units.metric.rough(mm(30_480)) == "30.5 m"
+
+expect Units.imperial.area(mm(929_030) * mm(1)) == "10.0 ft²"
+  and Units.metric.area(mm(929_030) * mm(1)) == "0.93 m²"
 
 test "a length can be typed in any units" {
   for typed in [
     "1.524", " 1524MM ", "152.4 cm", "5 ft", "5'", "4' 12\"", "4' 12", "60 in", "4 1/2 ft 6in",
   ] {
-    expect Units.metric.read(typed) == 1524
+    expect Units.metric.read(typed) == mm(1524)
   }
 
-  expect Units.metric.read(".5") == 500
-  expect Units.metric.read("50", is_fine: true) == 50
-  expect Units.imperial.read("-5") == -1524
-  expect Units.imperial.read("2", is_fine: true) == 51
+  expect Units.metric.read(".5") == mm(500)
+  expect Units.metric.read("50", is_fine: true) == mm(50)
+  expect Units.imperial.read("-5") == mm(-1524)
+  expect Units.imperial.read("2", is_fine: true) == mm(51)
 }
 
 test "what isn't a length is refused" {
@@ -39,7 +43,7 @@ test "what isn't a length is refused" {
 }
 
 test "what's shown reads back, to the nearest sixteenth of an inch" (millimeters: i32) {
-  expect Units.metric.read(Units.metric.exact(millimeters)) == Int(millimeters)
-  again = Units.imperial.read(Units.imperial.exact(millimeters)) else panic("unreadable")
-  expect (again - millimeters).abs() <= 1
+  expect Units.metric.read(Units.metric.exact(mm(millimeters))) == mm(millimeters)
+  again = Units.imperial.read(Units.imperial.exact(mm(millimeters))) else panic("unreadable")
+  expect (again - mm(millimeters)).abs() <= mm(1)
 }

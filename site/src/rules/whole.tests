@@ -7,6 +7,7 @@ import ./samples { plan_of }
 import ./sports
 import ./stroke { strokes_of }
 import ./tally
+import ./ticks { mm }
 import ./track
 import ./warnings { warnings_about }
 
@@ -29,7 +30,7 @@ type Digit = Int where 0 <= it <= 8
 data Placing { sport: Digit, left: Digit, top: Digit, is_turned: Bool }
 
 fn placed(placing: Placing) -> Court {
-  court = sports.all[placing.sport].moved_to(placing.left * 500, placing.top * 500)
+  court = sports.all[placing.sport].moved_to(placing.left * mm(500), placing.top * mm(500))
   Court { ..court, turns: if placing.is_turned { 1 } else { 0 } }
 }
 
@@ -47,11 +48,11 @@ test "no paint runs across a higher-ranked court's line" (first: Placing, second
 fn runs_across(lower: Line, higher: Line) -> Bool {
   (own, other) = (lower.stroke, higher.stroke)
   if track.are_parallel(own.track, other.track) { return false }
-  if not own.bounds.widened(500).meets(other.bounds.widened(500)) { return false }
+  if not own.bounds.widened(mm(500)).meets(other.bounds.widened(mm(500))) { return false }
   for span in lower.painted {
-    for at in span.from..span.to by 35 {
+    for at in span.from..span.to by mm(35) {
       (along, aside) = other.track.locate(own.track.point_at(F64(at)))
-      if aside.abs() < F64(other.width / 2 - 1)
+      if aside.abs() < F64(other.width / 2 - mm(1))
           and F64(other.span.from) < along < F64(other.span.to) {
         return true
       }

@@ -1,6 +1,7 @@
 import test_tabs { css, role }
 import ../pages { hall, open_with, pull, saved, tag }
 import ../rules/samples { box }
+import ../rules/ticks { mm }
 
 with test_tabs
 
@@ -19,7 +20,7 @@ test "the tools turn, center, duplicate and remove the selected court" {
 }
 
 test "the keys slide and snap a court, unless it's locked" {
-  tab = open_with([Court { ..hall, clear_at_ends: 1000 }, Court { ..tag, left: 13_750 }])
+  tab = open_with([Court { ..hall, clear_at_ends: mm(1000) }, Court { ..tag, left: mm(13_750) }])
   tab.click("Tag")
   for key in ["shift+right", "right", "up"] { tab.press(key) }
   expect saved(tab, "Tag") == (13_860, 7990, 8000, 6000)
@@ -31,8 +32,8 @@ test "the keys slide and snap a court, unless it's locked" {
 }
 
 test "Snap all says what it did, and when there was nothing to do" {
-  var wide = Court { ..tag, top: 2100 }
-  wide.width.size = 9800
+  var wide = Court { ..tag, top: mm(2100) }
+  wide.width.size = mm(9800)
   tab = open_with([hall, wide])
   tab.click("Snap all")
   expect tab.is_visible("Tag is now 8 × 10 m.")
@@ -41,7 +42,7 @@ test "Snap all says what it did, and when there was nothing to do" {
 }
 
 test "Snap names all that was in the way" {
-  hemmed_in = Court { ..tag, left: 13_900, clear_at_ends: 12_100 }
+  hemmed_in = Court { ..tag, left: mm(13_900), clear_at_ends: mm(12_100) }
   post = Court { ..box(0, 9000, 1800, 1000), name: "Post" }
   stripe = Court { ..box(5800, 8500, 8000, 3000), name: "Stripe" }
   tab = open_with([hall, hemmed_in, post, stripe])

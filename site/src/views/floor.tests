@@ -1,5 +1,6 @@
 import test_tabs { css }
 import ../pages { drawn, hall, open_with, pull, saved, tag }
+import ../rules/ticks { mm }
 
 with test_tabs
 
@@ -23,7 +24,7 @@ test "a dragged court snaps as it goes, and the drag is one step to undo" {
 
 test "a court stretches to share a second line, and not if it's only dragged past" {
   var wide = tag
-  wide.width.size = 9850
+  wide.width.size = mm(9850)
   tab = open_with([hall, wide])
   pull(tab, on_tag, near_corner)
   tab.point_at(floor, 6100.0, 14_100.0)
@@ -35,7 +36,7 @@ test "a court stretches to share a second line, and not if it's only dragged pas
 }
 
 test "a click selects a court without snapping it, and one on bare floor selects none" {
-  tab = open_with([hall, Court { ..tag, left: 13_900 }])
+  tab = open_with([hall, Court { ..tag, left: mm(13_900) }])
   pull(tab, (15_000.0, 10_000.0), (15_050.0, 10_000.0))
   tab.pointer_up()
   expect tab.texts(css(".tag.selected")) == ["Tag"] and tab.is_disabled("Undo")

@@ -1,6 +1,7 @@
 import test_tabs { css }
 import ../rules/court { Court }
 import ../pages { enter, hall, open_with, tag }
+import ../rules/ticks { mm }
 
 with test_tabs
 
@@ -14,7 +15,7 @@ test "a color's length leaves out its breaks" {
 
 test "a shared line is counted once, in the higher-ranked color" {
   // Tag shares its top line of 8 m, and both of its ends stop 5 cm short of that.
-  tab = open_with([hall, Court { ..tag, top: 2000 }])
+  tab = open_with([hall, Court { ..tag, top: mm(2000) }])
   expect tab.texts(css(".totals li")) == ["Black 60.0 m", "Red 19.9 m"]
   expect tab.texts(css(".figures dd")) == ["79.9 m", "8.0 m"]
   tab.type("Units", "Feet and inches")

@@ -1,11 +1,12 @@
 import test_tabs { BrowserTab, css }
 import ../pages { hall, open_with, tag }
+import ../rules/ticks { mm }
 
 with test_tabs
 
 // Tag shares 4 m of Hall's right end, and its left end crosses Hall's bottom side.
 fn open_sheet() -> BrowserTab {
-  tab = open_with([hall, Court { ..tag, left: 14_000, top: 8000 }])
+  tab = open_with([hall, Court { ..tag, left: mm(14_000), top: mm(8000) }])
   tab.click("Painter's sheet")
   tab
 }

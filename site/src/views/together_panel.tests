@@ -1,5 +1,6 @@
 import test_tabs { css, open_tab }
 import ../pages { enter, hall, open_with, tag }
+import ../rules/ticks { mm }
 
 with test_tabs
 
@@ -14,7 +15,7 @@ test "the example's groups are listed with the largest first" {
 }
 
 test "two courts are listed together only while neither enters the other's clear space" {
-  tab = open_with([hall, Court { ..tag, left: 24_000 }])
+  tab = open_with([hall, Court { ..tag, left: mm(24_000) }])
   expect tab.texts(groups) == ["2 at once Hall, Tag"]
   tab.click("Tag")
   enter(tab, "From left wall", "23.999")
@@ -25,7 +26,7 @@ test "two courts are listed together only while neither enters the other's clear
 }
 
 test "a court that runs off the floor isn't listed" {
-  expect open_with([Court { ..tag, left: 26_001 }, hall]).texts(groups) == ["On its own Hall"]
+  expect open_with([Court { ..tag, left: mm(26_001) }, hall]).texts(groups) == ["On its own Hall"]
 }
 
 test "a group's picture has each court over its clear space" {

@@ -2,13 +2,14 @@ import test_tabs { css, open_tab }
 import ../rules/court { Court }
 import ../rules/sports
 import ../pages { enter, hall, open_with, tag }
+import ../rules/ticks { mm }
 
 with test_tabs
 
 const listed = css(".caution")
 
 test "a close parallel is listed and marked on the floor, by the distance that's set" {
-  tab = open_with([hall, Court { ..tag, left: 13_880 }])
+  tab = open_with([hall, Court { ..tag, left: mm(13_880) }])
   expect tab.texts(listed) == ["Tag runs 120 mm from Hall End line beside end line, for 4.0 m."]
   expect tab.attribute(css(".too-close"), "d") == "M21880 8000L21880 12000"
   enter(tab, "Flag parallels closer than", "120")
@@ -28,7 +29,7 @@ test "snapping clears the example's warnings, if its reach is long enough" {
 }
 
 test "walls and colors are checked, and a click selects the court" {
-  tab = open_with([Court { ..hall, left: 1500 }, Court { ..tag, top: -300, color: :black }])
+  tab = open_with([Court { ..hall, left: mm(1500) }, Court { ..tag, top: mm(-300), color: :black }])
   expect tab.texts(listed) == [
     "Hall is too near a wall Its clear space is 0.5 m short.",
     "Tag runs off the floor It goes 0.3 m past a wall, so it can't be played on.",
@@ -39,7 +40,7 @@ test "walls and colors are checked, and a click selects the court" {
 }
 
 test "a court that's made too narrow for its markings is pointed out" {
-  tab = open_with([sports.futsal.moved_to(3000, 3000)])
+  tab = open_with([sports.futsal.moved_to(mm(3000), mm(3000))])
   expect tab.count(listed) == 0
   tab.click("Futsal")
   enter(tab, "Max width", "14")
