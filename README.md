@@ -26,6 +26,9 @@ It opens on an example whose futsal court is a little out of line. Press **Snap 
 The plan is kept in the browser, and can be downloaded and opened again. Every edit can be undone
 until the page is reloaded, or another tab changes the plan.
 
+A plan from the page's first version opens with each court where it was. That version rounded feet
+and inches to the millimeter, so if an exact fit there comes out a hair short, type its figures again.
+
 ## The rules that it keeps
 
 **Snapping never takes a court outside its size range.** That's proved. So is that snapping changes
@@ -40,13 +43,13 @@ use. A drag is judged from where the pointer has put the court, so you can still
 one into a clear space. Snap and Snap all name the neighbors and walls that were in the way of a
 better move. That message, and choosing the best of the moves that remain, are only tested.
 
-**At a crossing, the higher-ranked line stays unbroken.** It's proved that every millimeter of a
+**At a crossing, the higher-ranked line stays unbroken.** It's proved that every part of a
 line is painted unless it's shared or a higher-ranked court's line was found to cross it, and that
 nothing breaks the top court's lines. It's also proved that the painting order has each court once,
 in its own color, with the lowest rank first, so the higher rank's paint ends up on top. Turning
 markings into lines on the floor, and finding where two of those cross, are only tested.
 
-**Shared lines are counted once.** It's proved that no millimeter of the same line or circle is
+**Shared lines are counted once.** It's proved that no part of the same line or circle is
 painted twice. Recognizing that two markings are on the same line, and adding up each color, are
 only tested.
 
@@ -54,7 +57,13 @@ only tested.
 every two courts in every group. That no group is missed is only tested, against trying every
 combination, and so is the placing of a court's clear space around it.
 
-All else is only tested: the warnings, the measurements, the units, and what the page draws and does.
+**Lengths add up as they do on paper.** Whole millimeters are exact, and so are feet and inches down
+to the sixteenth. A finer fraction of either is rounded, as it's typed, to the nearest 1/80 mm, which
+is 1/2032". Lengths are shown to the nearest millimeter or sixteenth, and switching units changes only
+what's shown. Lines or circles that are less than a millimeter apart are one line, but entering a
+clear space by any amount counts. All this is only tested.
+
+All else is only tested: the warnings, the measurements, and what the page draws and does.
 
 ## What the brief left open
 
@@ -76,8 +85,8 @@ All else is only tested: the warnings, the measurements, the units, and what the
 
 ## The code
 
-site/src/rules has the rules and their claims, with no vars or views. Start with court.stet, and then
-read snapping.stet, painting.stet and together.stet. site/src/state has the saved plan, the drag and
+site/src/rules has the rules and their claims, with no vars or views. Its lengths are in the unit of
+ticks.stet, and the pictures are in millimeters. Start with court.stet, and then read snapping.stet, painting.stet and together.stet. site/src/state has the saved plan, the drag and
 the commands, and site/src/views draws them.
 
 The page uses Stet's look, data_table, sortable, zoomable, undo, uploads, icons, dialog, toasts, tabs,

@@ -36,7 +36,7 @@ test "a court turns about its middle, with its markings and its clear space" {
   }
 
   court = court.turned()
-  expect (court.left, court.top) == (8000, 5000)
+  expect (court.left, court.top) == (mm(8000), mm(5000))
   expect arcs_of(court) == [(11_500, 6000, 120.0)]
   expect court.clear_space().x == Span { from: mm(7500), to: mm(12_500) }
   expect court.clear_space().y == Span { from: mm(3000), to: mm(17_000) }

@@ -33,7 +33,7 @@ test "a circle crosses a line twice, and its left half only once" {
   expect crossed(level, circle(5000, 5000, 2000), gap: 5) == [(2970, 3030), (6970, 7030)]
   half = Arc { center: spot(5000, 5000), radius: mm(2000), facing: 180.0, sweep: 180.0 }
   expect crossed(level, :arc(half)) == [(2975, 3025)]
-  expect crossed(circle(5000, 5000, 2000), level) == [(0, 25), (6258, 6309), (12_541, 12_566)]
+  expect crossed(circle(5000, 5000, 2000), level) == [(0, 25), (6258, 6308), (12_541, 12_566)]
 }
 
 expect crossed(level, :line(spot(0, 5010), spot(9000, 5010))).is_empty()

@@ -3,7 +3,7 @@ import ./court { Court, Extent }
 import ./geometry { Axis, Point }
 import ./marking { Offset, Shape, Spot }
 import ./stroke { Stroke, strokes_of }
-import ./ticks { mm }
+import ./ticks { is_negligible, mm }
 import ./track { Track }
 
 // It isn't worth moving a court to share less than this.
@@ -51,7 +51,7 @@ fn target_for(axis: Axis, handle: Point, own: Track, other: Track, reach: Int) -
       slid_onto(axis, handle, step, offset)
 
     // A ring needs a move along each axis, so it only counts if the other move is within reach.
-    (:ring(_, radius), :ring(center, other_radius)) if radius == other_radius => {
+    (:ring(_, radius), :ring(center, other_radius)) if is_negligible(radius - other_radius) => {
       miss = center.on(axis.other()) - handle.on(axis.other())
       if miss.abs() <= reach { center.on(axis) } else { none }
     }

@@ -1,7 +1,8 @@
 import ./court { Court }
-import ./samples { box, circle }
+import ./marking { Arc, Shape }
+import ./samples { box, circle, spot }
 import ./stroke { strokes_of }
-import ./ticks { in_mm, mm }
+import ./ticks { in_mm, millimeter, mm, sixteenth }
 
 fn painted(courts: [Court], rank: Int, figure: Int) -> List<(Int, Int)> {
   paint(strokes_of(courts), mm(20))
@@ -28,6 +29,20 @@ test "three courts in the same place take the paint of one" {
   lines = paint(strokes_of([court, court, court]), mm(20))
   expect in_mm(lines.sum(line => line.painted_length())) == 18_000 + 6283
   expect in_mm(lines.sum(line => line.shared_length())) == 2 * (18_000 + 6283)
+}
+
+test "lines and circles are shared if they're under a millimeter apart, and not at one" {
+  court = box(0, 0, 6000, 3000, [circle(3000, 1500, 1000)])
+  for (apart, shared) in [(millimeter - 1, 5), (millimeter, 0)] {
+    lines = paint(strokes_of([court, court.moved_to(apart, -apart)]), 0)
+    expect lines.count(line => not line.shared.is_empty()) == shared
+  }
+}
+
+test "a six-foot circle is the same as one that was rounded to 1,829 mm" {
+  exact = Shape.arc(Arc { center: spot(3000, 3000), radius: 72 * 16 * sixteenth })
+  circles = each([exact, circle(3000, 3000, 1829)], [circle(3000, 3000, 1829), exact])
+  expect painted(circles.map(shape => box(0, 0, 6000, 6000, [shape])), 1, 4).is_empty()
 }
 
 test "a court's own lines don't break each other" {

@@ -2,6 +2,7 @@
 import json { Json }
 import ./court { Court, Extent, Side }
 import ./geometry { Point, Rectangle }
+import ./plan_v1 { PlanV1 }
 import ./snapping { Reach, Snap, Tolerance }
 import ./ticks { mm }
 import ./together { are_listed_together }
@@ -27,7 +28,11 @@ pub data Plan {
   courts: List<Court>,
 } where courts.size <= most_courts and have_distinct_ids(courts)
 
-pub Plan is Json
+pub Plan is Json {
+  is_saved = true
+  version = 2
+  fn upgrade(take old: PlanV1) -> Plan { old.in_ticks() }
+}
 
 fn have_distinct_ids(courts: [Court]) -> Bool {
   courts.all(court => courts.count(other => other.id == court.id) == 1)

@@ -36,8 +36,8 @@ test "snapping them all moves the lower-ranked court, unless it's locked" {
   locked.courts[1].is_locked = true
   _ = plan.snap_all()
   _ = locked.snap_all()
-  expect plan.courts.map(it => it.left) == [1000, 1000]
-  expect locked.courts.map(it => it.left) == [1100, 1100]
+  expect plan.courts.map(it => it.left) == [mm(1000), mm(1000)]
+  expect locked.courts.map(it => it.left) == [mm(1100), mm(1100)]
 }
 
 test "a neighbor is in the way whatever its rank, and locked or not" {

@@ -7,7 +7,7 @@ import ./matching { Match, matches_along }
 import ./painting { distinct }
 import ./span { Span }
 import ./stroke { Stroke, strokes_of }
-import ./ticks { mm }
+import ./ticks { is_negligible, mm }
 import ./together { are_listed_together }
 
 pub const longest_reach = mm(1000)
@@ -157,7 +157,7 @@ fn is_allowed(option: Extent, extent: Extent, range: Dimension, floor: Span, rea
 fn merit(option: Extent, matches: [Match], close_distance: Int) -> Int {
   matches.sum(it => {
     miss = it.miss(option).abs()
-    if miss == 0 { it.length } else if miss < close_distance { -it.length } else { 0 }
+    if is_negligible(miss) { it.length } else if miss < close_distance { -it.length } else { 0 }
   })
 }
 

@@ -15,7 +15,7 @@ fn after_snap(court: Court, others: [Court] = [fixed]) -> (Int, Int, Int, Int) {
 }
 
 fn stretchy(court: Court, least: Int, most: Int) -> Court {
-  Court { ..court, length: Dimension { least, size: court.length.size, most } }
+  Court { ..court, length: Dimension { least: mm(least), size: court.length.size, most: mm(most) } }
 }
 
 test "a line snaps from as far as the reach, and no farther" {
@@ -70,6 +70,11 @@ test "equal circles and slanted lines snap too" {
 
 test "a court isn't pulled through a wall" {
   expect after_snap(box(50, 12_000, 10_100, 4000)).0 == 50
+}
+
+test "a line that's already shared, though a hair out, is left alone" {
+  court = box(0, 0, 4000, 4000).moved_to(mm(10_001) - 1, mm(12_000))
+  expect snap_among(court, [fixed]) == Snap { court }
 }
 
 // A small court, which needs a meter clear all round.

@@ -41,7 +41,7 @@ pub fn strokes_of(courts: [Court]) -> List<Stroke> {
   var strokes = List<Stroke>()
   for rank, court in courts {
     for figure, drawn in court.figures() {
-      (track, spans) = course(court, drawn.shape) else continue
+      (track, spans) = course(court, drawn.shape, strokes) else continue
       for span in spans {
         bounds = bounds_of(track, span)
         strokes.push(Stroke { rank, figure, track, span, width: court.line_width, bounds })
@@ -53,24 +53,34 @@ pub fn strokes_of(courts: [Court]) -> List<Stroke> {
 }
 
 // Where a shape runs on the floor. It's none for a line that has no length.
-fn course(court: Court, shape: Shape) -> (Track, List<Span>)? {
+fn course(court: Court, shape: Shape, earlier: [Stroke]) -> (Track, List<Span>)? {
   match shape {
-    :arc(arc) => (Track.ring(court.place(arc.center), arc.radius), spans_of(arc))
+    :arc(arc) => {
+      track = merged(Track.ring(court.place(arc.center), arc.radius), earlier)
+      :ring(_, radius) = track else panic("a ring only coincides with a ring")
+      (track, spans_of(arc, radius))
+    }
     :line(from, to) => {
-      track = try Track.through(court.place(from), court.place(to))
+      track = merged(try Track.through(court.place(from), court.place(to)), earlier)
       ends = [from, to].map(spot => nearest(track.locate(Vector.to(court.place(spot))).0))
       (track, [Span.between(ends[0], ends[1])])
     }
   }
 }
 
+// A figure that was rounded to the millimeter can miss the same one in inches by a hair. So a line
+// takes the track of the first that it coincides with.
+fn merged(track: Track, earlier: [Stroke]) -> Track {
+  earlier.first_where(stroke => stroke.track.coincides_with(track))?.track else track
+}
+
 // An arc that passes the point where its ring's measurements start is two spans.
-fn spans_of(arc: Arc) -> List<Span> {
+fn spans_of(arc: Arc, radius: Int) -> List<Span> {
   start = if arc.is_circle() { 0.0 } else { (arc.facing - arc.sweep / 2.0).floor_mod(360.0) }
   end = start + arc.sweep
   spans = [
-    Span { from: arc_length(arc.radius, start), to: arc_length(arc.radius, min(end, 360.0)) },
-    Span { from: 0, to: arc_length(arc.radius, end - 360.0) },
+    Span { from: arc_length(radius, start), to: arc_length(radius, min(end, 360.0)) },
+    Span { from: 0, to: arc_length(radius, end - 360.0) },
   ]
 
   spans.filter(span => not span.is_empty())

@@ -1,6 +1,7 @@
 // A track is the endless line or the whole circle that a marking lies on. Each has just one
 // spelling, in whole numbers, so two markings can share paint exactly when their tracks are equal.
 import ./geometry { Point }
+import ./ticks { is_negligible }
 import ./vector { Curve, Vector, full_turn, nearest }
 
 // A straight track has the points where `step.x * y - step.y * x == offset`. Its step is in lowest
@@ -14,6 +15,20 @@ pub fn Track.through(a: Point, b: Point) -> Track? {
   divisor = run.gcd(rise) * if run == 0 { rise.sign() } else { run.sign() }
   step = Point { x: run / divisor, y: rise / divisor }
   Track.straight(step, step.x * a.y - step.y * a.x)
+}
+
+// Whether the two are too near each other to be separate lines.
+pub fn Track.coincides_with(self, other: Track) -> Bool {
+  match (self, other) {
+    (:straight(step, offset), :straight(other_step, other_offset)) =>
+      step == other_step and is_negligible((offset - other_offset) / max(step.x, step.y.abs()))
+    (:ring(center, radius), :ring(other_center, other_radius)) => is_negligible(
+      radius - other_radius
+    )
+      and is_negligible(center.x - other_center.x)
+      and is_negligible(center.y - other_center.y)
+    else => false
+  }
 }
 
 pub fn Track.is_ring(self) -> Bool { self is :ring(_, _) }

@@ -1,5 +1,5 @@
 // Lengths as people write them. The plan itself is always in ticks.
-import ./ticks { in_mm, millimeter, mm }
+import ./ticks { in_mm, millimeter, mm, sixteenth }
 import ./vector { nearest }
 
 pub table Units | label: Str        | example: Str {
@@ -9,8 +9,8 @@ pub table Units | label: Str        | example: Str {
 
 const centimeter = F64(mm(10))
 const meter = F64(mm(1000))
-const inch = 25.4
-const foot = 304.8
+const inch = F64(16 * sixteenth)
+const foot = 12.0 * inch
 
 // What a court slides by: a centimeter or an inch, which is easy to find on a tape.
 fn Units.step(self) -> F64 {

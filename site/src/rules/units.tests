@@ -1,4 +1,4 @@
-import ./ticks { mm }
+import ./ticks { mm, sixteenth }
 
 expect [13_400, 28_000, 5, 0, -1575].map(it => Units.metric.exact(mm(it)))
   == ["13.4 m", "28 m", "0.005 m", "0 m", "-1.575 m"]
@@ -21,7 +21,17 @@ test "a length can be typed in any units" {
   expect Units.metric.read(".5") == mm(500)
   expect Units.metric.read("50", is_fine: true) == mm(50)
   expect Units.imperial.read("-5") == mm(-1524)
-  expect Units.imperial.read("2", is_fine: true) == mm(51)
+  expect Units.imperial.read("2", is_fine: true) == 32 * sixteenth
+}
+
+test "a sixteenth of an inch is exact, and anything finer goes to the nearest tick" {
+  expect ["1/16 in", "1/3 in", "0.01 mm", "0.006 mm"].filter_map(it => Units.metric.read(it))
+    == [127, 677, 1, 0]
+}
+
+test "any number of sixteenths reads back exactly" (count: i32) {
+  length: Int = count * sixteenth
+  expect Units.imperial.read(Units.imperial.exact(length)) == length
 }
 
 test "what isn't a length is refused" {

@@ -78,5 +78,12 @@ test "in feet and inches, a limit can be typed as it's shown" {
   tab.click("Tag")
   expect tab.value("Max width") == "32' 9 11/16\""
   enter(tab, "Width", "32' 9 11/16\"")
-  expect saved(tab, "Tag") == (10_000, 8000, 8000, 10_000)
+  expect tab.value("Width") == "32' 9 11/16\"" and tab.count(problems) == 0
+
+  // This one is shown as a little more than it is.
+  enter(tab, "Max width", "6 m")
+  enter(tab, "Width", "17'")
+  expect tab.value("Max width") == "19' 8 1/4\""
+  enter(tab, "Width", "19' 8 1/4\"")
+  expect saved(tab, "Tag") == (10_000, 8000, 8000, 6000)
 }

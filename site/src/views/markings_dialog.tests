@@ -39,8 +39,7 @@ test "an arc bulges down at 90 degrees, and an impossible sweep changes nothing"
     enter(tab, field, text)
   }
 
-  // The arc is 6,283 mm long, so its two halves meet just short of the bottom.
-  expect markings_drawn(tab) == "M14000 7000A2000 2000 0 0 1 12001 9000A2000 2000 0 0 1 10000 7000"
+  expect markings_drawn(tab) == "M14000 7000A2000 2000 0 0 1 12000 9000A2000 2000 0 0 1 10000 7000"
 }
 
 test "an entry that's left by choosing another marking goes to its own" {

@@ -22,7 +22,7 @@ pub view NameTags(on.press: Int) {
       >
         <path
           class="stem"
-          d="M{box.x.from + 10} {box.y.middle()}V{F64(tag.court.top) / viewport.pixel}"
+          d="M{box.x.from + 10} {box.y.middle()}V{F64(in_mm(tag.court.top)) / viewport.pixel}"
         />
         <rect
           x={box.x.from}
