@@ -5,7 +5,7 @@ import ./marking {
   Distance, Marking, Offset, Shape, Spot, crosswise, far, lengthwise, longest, near,
 }
 import ./span { Span }
-import ./ticks { mm }
+import ./ticks { half, mm }
 
 pub const shortest_side = mm(1000)
 pub const thinnest_line = mm(10)
@@ -92,7 +92,7 @@ pub fn Court.moved_to(self, left: Int, top: Int) -> Court {
 
 // The court after a quarter turn clockwise about its middle.
 pub fn Court.turned(self) -> Court {
-  shift = (@dimension(:x).size - @dimension(:y).size) / 2
+  shift = half(@dimension(:x).size - @dimension(:y).size)
   Court { ..@moved_to(@left + shift, @top - shift), turns: (@turns + 1) % 4 }
 }
 

@@ -91,3 +91,14 @@ test "sliding by inches ends where typing the sum does" (start: Small, inches: S
   expect court.left == typed(:imperial, 2 * start) + typed(:imperial, 2 * inches)
   expect court.left == typed(:imperial, 2 * (start + inches))
 }
+
+test "a court in half inches is centered and turned about its exact middle" (
+  side: Large,
+  extra: Small,
+) {
+  plan = Plan { length: typed(:imperial, 4000 + extra), units: :imperial, courts: [] }
+  oblong = Court { ..square(:imperial, 0, 720), length: Dimension.exactly(typed(:imperial, side)) }
+  for court in [plan.centered(oblong), plan.centered(oblong).turned()] {
+    expect court.left == plan.length - court.bounds().x.to
+  }
+}

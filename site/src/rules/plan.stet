@@ -4,7 +4,7 @@ import ./court { Court, Extent, Side }
 import ./geometry { Point, Rectangle }
 import ./plan_v1 { PlanV1 }
 import ./snapping { Reach, Snap, Tolerance }
-import ./ticks { mm }
+import ./ticks { half, mm }
 import ./together { are_listed_together }
 import ./units { Units }
 
@@ -87,7 +87,10 @@ pub fn Plan.put(edit self, court: Court) {
 }
 
 pub fn Plan.centered(self, court: Court) -> Court {
-  court.moved_to(@length / 2 - court.extent(:x).size / 2, @width / 2 - court.extent(:y).size / 2)
+  court.moved_to(
+    half(@length) - half(court.extent(:x).size),
+    half(@width) - half(court.extent(:y).size),
+  )
 }
 
 // The court after a slide, which ends on a whole step and keeps its middle on the floor.
@@ -101,7 +104,8 @@ pub fn Plan.slid(self, court: Court, right: Int, down: Int) -> Court {
 fn Plan.slid_start(self, extent: Extent, distance: Int, room: Int) -> Int {
   // Rounding a court that hasn't moved this way could pull it off a line that it shares.
   if distance == 0 { return extent.start }
-  @units.to_nearest_step(extent.start + distance).clamp(-extent.size / 2, room - extent.size / 2)
+  @units.to_nearest_step(extent.start + distance)
+    .clamp(-half(extent.size), room - half(extent.size))
 }
 
 fn Plan.tolerance(self) -> Tolerance {

@@ -1,4 +1,4 @@
-import ./samples { box, plan_of }
+import ./samples { box, place_and_size, plan_of }
 import ./sports
 import ./ticks { mm }
 
@@ -28,6 +28,14 @@ test "a slide ends on a whole centimeter or inch, and leaves the other direction
   expect plan_of([]).slid(court, mm(500), 0) == court.moved_to(mm(1500), mm(1003))
   expect Plan { units: :imperial, courts: [] }.slid(court, 0, mm(515))
     == court.moved_to(mm(1003), mm(1524))
+}
+
+test "a court of an odd length is centered, turned and snapped onto whole millimeters" {
+  plan = plan_of([box(14_900, 2000, 1000, 20_000)])
+  court = plan.centered(sports.pickleball)
+  expect place_and_size(court) == (10_295, 8952, 13_411, 6096)
+  expect place_and_size(court.turned()) == (13_952, 5295, 13_411, 6096)
+  expect place_and_size(plan.snap(court).court) == (10_329, 8952, 13_411, 6096)
 }
 
 test "snapping them all moves the lower-ranked court, unless it's locked" {

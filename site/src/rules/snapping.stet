@@ -7,7 +7,7 @@ import ./matching { Match, matches_along }
 import ./painting { distinct }
 import ./span { Span }
 import ./stroke { Stroke, strokes_of }
-import ./ticks { is_negligible, mm }
+import ./ticks { is_negligible, mm, stray_half }
 import ./together { are_listed_together }
 
 pub const longest_reach = mm(1000)
@@ -183,7 +183,8 @@ fn options(extent: Extent, matches: [Match], reach: Reach) -> List<Extent> {
 }
 
 fn slid_to(extent: Extent, wanted: Match) -> Extent {
-  Extent { ..extent, start: extent.start + wanted.miss(extent) }
+  start = extent.start + wanted.miss(extent)
+  Extent { ..extent, start: start + stray_half(start).abs() }
 }
 
 // How many halves of the court come before an anchor. Stretching moves two lines apart only if
