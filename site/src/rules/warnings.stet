@@ -22,18 +22,23 @@ fn about_walls(plan: Plan, court: Court) -> Warning? {
   if past_wall > 0 {
     Warning {
       title: "{court.name} runs off the floor",
-      detail: "It goes {plan.units.exact(past_wall)} past a wall, so it can't be played on.",
+      detail: "It goes {shortfall(plan, past_wall)} past a wall, so it can't be played on.",
       court_id: court.id,
     }
   } else if missing > 0 {
     Warning {
       title: "{court.name} is too near a wall",
-      detail: "Its clear space is {plan.units.exact(missing)} short.",
+      detail: "Its clear space is {shortfall(plan, missing)} short.",
       court_id: court.id,
     }
   } else {
     none
   }
+}
+
+// Mixing the two units can leave too little to show, which would read as "0 m short".
+fn shortfall(plan: Plan, length: Int) -> Text {
+  if length < millimeter { "less than {plan.units.fine(millimeter)}" } else { plan.units.exact(length) }
 }
 
 // This happens when a court is made too small for its markings. An arc's ends are rounded, so it's

@@ -47,3 +47,10 @@ test "a court that's made too narrow for its markings is pointed out" {
   expect tab.texts(listed)
     == ["Futsal has a marking outside its boundary Penalty arc sticks out by 0.5 m."]
 }
+
+test "a clear space that's short by a hair isn't said to be short by nothing" {
+  tab = open_with([Court { ..hall, clear_at_ends: mm(1829) }])
+  tab.click("Hall")
+  enter(tab, "From left wall", "6 ft")
+  expect tab.texts(listed) == ["Hall is too near a wall Its clear space is less than 1 mm short."]
+}
