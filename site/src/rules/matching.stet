@@ -3,7 +3,7 @@ import ./court { Court, Extent }
 import ./geometry { Axis, Point }
 import ./marking { Offset, Shape, Spot }
 import ./stroke { Stroke, strokes_of }
-import ./ticks { is_negligible, mm }
+import ./ticks { is_negligible, mm, stray_half }
 import ./track { Track }
 
 // It isn't worth moving a court to share less than this.
@@ -12,8 +12,13 @@ const shortest_match = mm(300)
 // If the court's `offset` were at `target` on the floor, it would share `length` of line.
 pub data Match { offset: Offset, target: Int, length: Int }
 
-// How far the court has to slide to make the match.
+// How far the target is from the court's line.
 pub fn Match.miss(self, extent: Extent) -> Int { @target - extent.place(@offset) }
+
+// How far the court has to slide to make the match.
+pub fn Match.slide(self, extent: Extent) -> Int {
+  @miss(extent) - stray_half(@target.abs()) + stray_half(extent.place(@offset).abs())
+}
 
 // What the court could share by moving along this axis, however far that is.
 pub fn matches_along(axis: Axis, court: Court, others: [Stroke], reach: Int) -> List<Match> {

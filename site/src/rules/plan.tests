@@ -38,6 +38,11 @@ test "a court of an odd length is centered, turned and snapped onto whole millim
   expect place_and_size(plan.snap(court).court) == (10_329, 8952, 13_411, 6096)
 }
 
+test "a court that's snapped to the middle of an odd length stays on whole millimeters" {
+  plan = plan_of([sports.pickleball.moved_to(mm(10_000), mm(9000))])
+  expect place_and_size(plan.snap(box(14_600, 2000, 1000, 20_000)).court).0 == 14_571
+}
+
 test "snapping them all moves the lower-ranked court, unless it's locked" {
   var plan = plan_of([box(1000, 1000, 9000, 9000), box(1100, 3000, 4000, 4000)])
   var locked = plan_of(plan.courts)

@@ -7,7 +7,7 @@ import ./matching { Match, matches_along }
 import ./painting { distinct }
 import ./span { Span }
 import ./stroke { Stroke, strokes_of }
-import ./ticks { is_negligible, mm, stray_half }
+import ./ticks { is_negligible, mm }
 import ./together { are_listed_together }
 
 pub const longest_reach = mm(1000)
@@ -169,13 +169,15 @@ fn movement(from: Extent, to: Extent) -> Int {
 fn options(extent: Extent, matches: [Match], reach: Reach) -> List<Extent> {
   var found = Set<Extent>()
   for first in matches {
-    if first.miss(extent).abs() > reach { continue }
+    if first.slide(extent).abs() > reach { continue }
     slid = slid_to(extent, first)
     found.add(slid)
     for second in matches {
       halves = halves_before(second.offset.anchor) - halves_before(first.offset.anchor)
-      if halves == 0 or second.miss(slid).abs() > reach { continue }
-      found.add(slid_to(Extent { ..slid, size: slid.size + second.miss(slid) * 2 / halves }, first))
+      if halves == 0 or second.slide(slid).abs() > reach { continue }
+      found.add(
+        slid_to(Extent { ..slid, size: slid.size + second.slide(slid) * 2 / halves }, first)
+      )
     }
   }
 
@@ -183,8 +185,7 @@ fn options(extent: Extent, matches: [Match], reach: Reach) -> List<Extent> {
 }
 
 fn slid_to(extent: Extent, wanted: Match) -> Extent {
-  start = extent.start + wanted.miss(extent)
-  Extent { ..extent, start: start + stray_half(start).abs() }
+  Extent { ..extent, start: extent.start + wanted.slide(extent) }
 }
 
 // How many halves of the court come before an anchor. Stretching moves two lines apart only if
