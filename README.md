@@ -69,6 +69,7 @@ All else is only tested: the warnings, the measurements, and what the page draws
 
 - Courts turn by quarters, so they stay square to the walls. Their markings can be at any angle.
 - Sizes and distances are to the center of a line. A rule book may measure to an edge instead.
+- Centering, turning or snapping a court of an odd length leaves it on whole millimeters, not halves.
 - Each court has its own rank. A shared line gets the color and the width of the higher-ranked one.
 - A broken line stops 25 mm short of the other's edge. A court's own lines never break each other.
 - Snapping reaches 250 mm. It picks the slide and the stretch that share the most line, less any
@@ -86,8 +87,9 @@ All else is only tested: the warnings, the measurements, and what the page draws
 ## The code
 
 site/src/rules has the rules and their claims, with no vars or views. Its lengths are in the unit of
-ticks.stet, and the pictures are in millimeters. Start with court.stet, and then read snapping.stet, painting.stet and together.stet. site/src/state has the saved plan, the drag and
-the commands, and site/src/views draws them.
+ticks.stet, and the pictures are in millimeters. Start with court.stet, and then read snapping.stet,
+painting.stet and together.stet. site/src/state has the saved plan, the drag and the commands, and
+site/src/views draws them.
 
 The page uses Stet's look, data_table, sortable, zoomable, undo, uploads, icons, dialog, toasts, tabs,
 menus, tooltips and shortcuts. It leaves out extra/panes, since its three columns have to stack into

@@ -14,8 +14,8 @@ pub fn in_mm(ticks: Int) -> Int { (ticks + millimeter / 2 - 1).floor_div(millime
 // Nobody can chalk two lines that are less than a millimeter apart, so those are one line.
 pub fn is_negligible(distance: Int) -> Bool { distance.abs() < millimeter }
 
-// The half millimeter that's left by halving an odd number of them, or else 0. No field shows it, so
-// a court isn't moved onto one. It isn't stray in a length such as 2 1/2", which is 63.5 mm.
+// The half millimeter that's left by halving an odd number of them, or else 0. No field shows it,
+// so a court isn't moved onto one. It isn't stray in a length such as 2 1/2", which is 63.5 mm.
 pub fn stray_half(length: Int) -> Int {
   rest = length % millimeter
   if rest.abs() == millimeter / 2 and length % sixteenth != 0 { rest } else { 0 }

@@ -21,6 +21,9 @@ pub fn can_play_together(a: Court, b: Court) -> Bool {
 
 // Whether the two would be listed together, for which both have to be on the floor.
 pub fn are_listed_together(a: Court, b: Court, floor: Rectangle) -> Bool {
+  spec are_on_floor = floor.contains(a.bounds()) and floor.contains(b.bounds())
+  claim result == (are_on_floor and stays_clear(a, b) and stays_clear(b, a))
+
   floor.contains(a.bounds()) and floor.contains(b.bounds()) and can_play_together(a, b)
 }
 

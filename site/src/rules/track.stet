@@ -1,5 +1,5 @@
 // A track is the endless line or the whole circle that a marking lies on. Each has just one
-// spelling, in whole numbers, so two markings can share paint exactly when their tracks are equal.
+// spelling, in whole numbers, so two strokes can share paint exactly when their tracks are equal.
 import ./geometry { Point }
 import ./ticks { is_negligible }
 import ./vector { Curve, Vector, full_turn, nearest }

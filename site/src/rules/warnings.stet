@@ -38,7 +38,11 @@ fn about_walls(plan: Plan, court: Court) -> Warning? {
 
 // Mixing the two units can leave too little to show, which would read as "0 m short".
 fn shortfall(plan: Plan, length: Int) -> Text {
-  if length < millimeter { "less than {plan.units.fine(millimeter)}" } else { plan.units.exact(length) }
+  if length < millimeter {
+    "less than {plan.units.fine(millimeter)}"
+  } else {
+    plan.units.exact(length)
+  }
 }
 
 // This happens when a court is made too small for its markings. An arc's ends are rounded, so it's
