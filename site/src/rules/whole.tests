@@ -9,6 +9,7 @@ import ./stroke { strokes_of }
 import ./tally
 import ./ticks { mm }
 import ./track
+import ./vector { nearest }
 import ./warnings { warnings_about }
 
 test "any courts that can be entered give totals that agree with each other" (courts: List<Court>) {
@@ -36,6 +37,15 @@ fn placed(placing: Placing) -> Court {
 
 test "no paint runs across a higher-ranked court's line" (first: Placing, second: Placing) {
   set_time_limit(120s)
+  expect_no_paint_across(first, second)
+}
+
+test "paint may start again just where a higher-ranked arc ends" {
+  futsal = Placing { sport: 3, left: 0, top: 5, is_turned: true }
+  expect_no_paint_across(futsal, Placing { sport: 6, left: 0, top: 6, is_turned: false })
+}
+
+fn expect_no_paint_across(first: Placing, second: Placing) {
   lines = paint(strokes_of([placed(first), placed(second)]), 0)
   for lower in lines.filter(line => line.stroke.rank == 1) {
     for higher in lines.filter(line => line.stroke.rank == 0) {
@@ -53,7 +63,7 @@ fn runs_across(lower: Line, higher: Line) -> Bool {
     for at in span.from..span.to by mm(35) {
       (along, aside) = other.track.locate(own.track.point_at(F64(at)))
       if aside.abs() < F64(other.width / 2 - mm(1))
-          and F64(other.span.from) < along < F64(other.span.to) {
+          and other.span.from < nearest(along) < other.span.to {
         return true
       }
     }
