@@ -75,12 +75,28 @@ pub fn Court.extent(self, axis: Axis) -> Extent {
 
 pub fn Court.area(self) -> Int { @length.size * @width.size }
 
+// After one quarter turn or three, a court's ends face the top and bottom walls.
+spec fn Court.is_upright(self) -> Bool { @turns == 1 or @turns == 3 }
+
 pub fn Court.bounds(self) -> Rectangle {
+  spec across = if @is_upright() { @width.size } else { @length.size }
+  spec down = if @is_upright() { @length.size } else { @width.size }
+  claim result.x.from == @left and result.x.to == @left + across
+  claim result.y.from == @top and result.y.to == @top + down
+
   Rectangle { x: @extent(:x).span(), y: @extent(:y).span() }
 }
 
 // The court together with the space that has to be clear around it.
-pub fn Court.clear_space(self) -> Rectangle { Rectangle { x: @clear_span(:x), y: @clear_span(:y) } }
+pub fn Court.clear_space(self) -> Rectangle {
+  // It's the entered distance past both ends and past both sides, however the court is turned.
+  spec across = if @is_upright() { @clear_at_sides } else { @clear_at_ends }
+  spec down = if @is_upright() { @clear_at_ends } else { @clear_at_sides }
+  claim result.x.from == @bounds().x.from - across and result.x.to == @bounds().x.to + across
+  claim result.y.from == @bounds().y.from - down and result.y.to == @bounds().y.to + down
+
+  Rectangle { x: @clear_span(:x), y: @clear_span(:y) }
+}
 
 fn Court.clear_span(self, axis: Axis) -> Span {
   @extent(axis).span().widened(if @lies_along(axis) { @clear_at_ends } else { @clear_at_sides })

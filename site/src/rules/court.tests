@@ -42,6 +42,24 @@ test "a court turns about its middle, with its markings and its clear space" {
   expect court.clear_space().y == Span { from: mm(3000), to: mm(17_000) }
 }
 
+test "the clear space at the ends is beyond the end lines, whichever way they face" {
+  court = Court {
+    ..box(5000, 8000, 10_000, 4000),
+    clear_at_ends: mm(2000),
+    clear_at_sides: mm(500),
+    turns: each(0, 1, 2, 3),
+  }
+
+  for figure in court.figures() {
+    :line(from, to) = figure.shape else panic("a boundary is straight")
+    axis = if court.place(from).x == court.place(to).x { Axis.x } else { :y }
+    space = if axis is :x { court.clear_space().x } else { court.clear_space().y }
+    at = court.place(from).on(axis)
+    expect whole_mm(min(at - space.from, space.to - at))
+      == if figure.name == "End line" { 2000 } else { 500 }
+  }
+}
+
 test "four turns bring a court back" (length: Side, width: Side) {
   unturned = Court {
     ..box(0, 0, 1000, 1000),

@@ -23,11 +23,20 @@ pub fn Rectangle.around(center: Point, reach: Int) -> Rectangle {
   Rectangle.between(center, center).widened(reach)
 }
 
-pub fn Rectangle.has(self, point: Point) -> Bool { @x.has(point.x) and @y.has(point.y) }
+// The claims about clear space are worded with `has` and `contains`, so these two are pinned down.
+pub fn Rectangle.has(self, point: Point) -> Bool {
+  claim result == (@x.from <= point.x < @x.to and @y.from <= point.y < @y.to)
+
+  @x.has(point.x) and @y.has(point.y)
+}
 
 pub fn Rectangle.meets(self, other: Rectangle) -> Bool { @x.meets(other.x) and @y.meets(other.y) }
 
 pub fn Rectangle.contains(self, other: Rectangle) -> Bool {
+  spec fits_across = @x.from <= other.x.from and other.x.to <= @x.to
+  spec fits_down = @y.from <= other.y.from and other.y.to <= @y.to
+  claim result == (fits_across and fits_down)
+
   @x.contains(other.x) and @y.contains(other.y)
 }
 

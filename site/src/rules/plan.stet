@@ -39,6 +39,9 @@ fn have_distinct_ids(courts: [Court]) -> Bool {
 }
 
 pub fn Plan.floor(self) -> Rectangle {
+  claim result.x.from == 0 and result.x.to == @length
+  claim result.y.from == 0 and result.y.to == @width
+
   Rectangle.between(Point { x: 0, y: 0 }, Point { x: @length, y: @width })
 }
 
