@@ -40,45 +40,179 @@ fn enters(court: Court, other: Court) -> Bool {
 // Some courts that can all be in use at once, as their positions in the list of courts.
 pub type Group = List<Int>
 
-spec fn is_playable(courts: [Court], group: [Int]) -> Bool {
-  group.all(a => 0 <= a < courts.size)
-    and group.all(a => group.all(b => a == b or can_play_together(courts[a], courts[b])))
+// Each member is a court on the floor, and every two of them would be listed together.
+spec fn is_playable(courts: [Court], floor: Rectangle, group: [Int]) -> Bool {
+  group.all(a => 0 <= a < courts.size and floor.contains(courts[a].bounds()))
+    and group.all(a => group.all(b => a == b or are_listed_together(courts[a], courts[b], floor)))
 }
+
+// The members are in order of rank, so none is there twice, and all come before `end`.
+spec fn is_ascending(group: [Int], end: Int) -> Bool {
+  group.all(member => member < end) and every later in 0..group.size {
+    every earlier in 0..later { group[earlier] < group[later] }
+  }
+}
+
+spec fn is_part_of(part: [Int], whole: [Int]) -> Bool { part.all(member => whole.has(member)) }
 
 // Every group that has no room for another court, with the largest first. A court that runs off
 // the floor is in none of them.
 pub fn playable_groups(courts: [Court], floor: Rectangle) -> List<Group> {
-  claim every group in result { is_playable(courts, group) }
+  claim every group in result { is_playable(courts, floor, group) }
+  claim every group in result { group.size > 0 and is_ascending(group, courts.size) }
+
+  // No way to use the floor is missed.
+  claim every wanted: Group {
+    if wanted.size > 0 and is_playable(courts, floor, wanted) {
+      any group in result { is_part_of(wanted, group) }
+    }
+  }
+
+  // A court is in some group just when it's on the floor.
+  claim every a in 0..courts.size {
+    result.any(group => group.has(a)) == floor.contains(courts[a].bounds())
+  }
+
+  // The list means by "together" just what snapping does.
+  claim every a in 0..courts.size {
+    every b in 0..a {
+      result.any(group => group.has(a) and group.has(b))
+        == are_listed_together(courts[a], courts[b], floor)
+    }
+  }
+
+  // The page only shows the first few, so those have to be the largest, and none a part of another.
+  claim is_largest_first(result)
+  claim every a in 0..result.size {
+    every b in 0..result.size { a == b or not is_part_of(result[a], result[b]) }
+  }
 
   var groups = List<Group>()
   for newcomer in 0..courts.size {
-    if not floor.contains(courts[newcomer].bounds()) { continue }
-    var candidates: List<Group> = [[newcomer]]
-    for group in groups {
-      candidates.push(group)
-      candidates.push(joined_by(courts, group, newcomer))
-    }
+    invariant every group in groups { is_playable(courts, floor, group) }
+    invariant every group in groups { group.size > 0 and is_ascending(group, newcomer) }
+    invariant is_largest_first(groups) and has_no_repeats(groups)
+    invariant misses_nothing(courts, floor, groups, newcomer)
 
-    groups = fullest(candidates)
+    if not floor.contains(courts[newcomer].bounds()) { continue }
+    groups = fullest(ways_to_add(courts, floor, groups, newcomer))
+  }
+
+  // A group that's a part of a later one, which is no larger, would have to be the same group.
+  prove every later in 0..groups.size {
+    every earlier in 0..later {
+      if is_part_of(groups[earlier], groups[later]) { is_part_of(groups[later], groups[earlier]) }
+    }
+  } by {
+    pigeonhole(groups[earlier], member => member, groups[later])
+  }
+
+  // Any two courts, or one, are a way to use the floor.
+  prove every a in 0..courts.size {
+    every b in 0..=a {
+      if is_playable(courts, floor, [a, b]) {
+        any group in groups { is_part_of([a, b], group) }
+      }
+    }
   }
 
   groups
 }
 
-// The newcomer, with those of the group that it can play beside.
-fn joined_by(courts: [Court], group: [Int], newcomer: Int) -> Group {
-  proved require is_playable(courts, group) and 0 <= newcomer < courts.size
-  claim is_playable(courts, result)
+// Of any courts that can be in use at once, some group has all that are ranked before `end`.
+spec fn misses_nothing(courts: [Court], floor: Rectangle, groups: [Group], end: Int) -> Bool {
+  every wanted: Group {
+    if wanted.any(member => member < end) and is_playable(courts, floor, wanted) {
+      any group in groups { wanted.all(member => member >= end or group.has(member)) }
+    }
+  }
+}
 
-  group.filter(member => can_play_together(courts[member], courts[newcomer])) + [newcomer]
+// The newcomer alone, and each group both without it and with it.
+fn ways_to_add(courts: [Court], floor: Rectangle, groups: [Group], newcomer: Int) -> List<Group> {
+  proved require 0 <= newcomer < courts.size and floor.contains(courts[newcomer].bounds())
+  proved require every group in groups { is_playable(courts, floor, group) }
+  proved require every group in groups { group.size > 0 and is_ascending(group, newcomer) }
+  proved require misses_nothing(courts, floor, groups, newcomer)
+  claim every group in result { is_playable(courts, floor, group) }
+  claim every group in result { group.size > 0 and is_ascending(group, newcomer + 1) }
+  claim misses_nothing(courts, floor, result, newcomer + 1)
+
+  var candidates: List<Group> = [[newcomer]]
+  for at, group in groups {
+    invariant every it in candidates { is_playable(courts, floor, it) }
+    invariant every it in candidates { it.size > 0 and is_ascending(it, newcomer + 1) }
+    invariant candidates.size == 2 * at + 1 and candidates[0].has(newcomer)
+    invariant every done in groups[..at] { candidates.has(done) }
+    invariant every done in groups[..at] {
+      any it in candidates { is_joined(courts, floor, it, done, newcomer) }
+    }
+
+    candidates.push(group)
+    candidates.push(joined_by(courts, floor, group, newcomer))
+  }
+
+  candidates
+}
+
+spec fn is_joined(
+  courts: [Court],
+  floor: Rectangle,
+  joined: [Int],
+  group: [Int],
+  newcomer: Int,
+) -> Bool {
+  require 0 <= newcomer < courts.size
+
+  joined.has(newcomer) and every member in group {
+    if 0 <= member < courts.size and are_listed_together(courts[member], courts[newcomer], floor) {
+      joined.has(member)
+    }
+  }
+}
+
+// The newcomer, with those of the group that it can play beside.
+fn joined_by(courts: [Court], floor: Rectangle, group: [Int], newcomer: Int) -> Group {
+  proved require is_playable(courts, floor, group) and is_ascending(group, newcomer)
+  proved require 0 <= newcomer < courts.size and floor.contains(courts[newcomer].bounds())
+  claim is_playable(courts, floor, result)
+  claim result.size > 0 and is_ascending(result, newcomer + 1)
+  claim is_joined(courts, floor, result, group, newcomer)
+
+  group.filter(member => are_listed_together(courts[member], courts[newcomer], floor)) + [newcomer]
+}
+
+spec fn is_largest_first(groups: [Group]) -> Bool {
+  every later in 0..groups.size {
+    every earlier in 0..later { groups[earlier].size >= groups[later].size }
+  }
+}
+
+// No group is the same as an earlier one, or only a part of it.
+spec fn has_no_repeats(groups: [Group]) -> Bool {
+  every later in 0..groups.size {
+    every earlier in 0..later { not is_part_of(groups[later], groups[earlier]) }
+  }
 }
 
 // Leaves out each group that's only a part of another.
 fn fullest(groups: [Group]) -> List<Group> {
   claim every group in result { groups.has(group) }
+  claim every group in groups {
+    any larger in result { is_part_of(group, larger) }
+  }
+
+  claim is_largest_first(result) and has_no_repeats(result)
 
   var kept = List<Group>()
-  for group in groups.sorted_by(it => (-it.size, it[..])) {
+  largest_first = groups.sorted_by(it => (-it.size, it[..]))
+  prove is_largest_first(largest_first)
+  for at, group in largest_first {
+    invariant is_largest_first(kept)
+    invariant every larger in kept {
+      every later in largest_first[at..] { larger.size >= later.size }
+    }
+
     if not kept.any(larger => group.all(member => larger.has(member))) { kept.push(group) }
   }
 

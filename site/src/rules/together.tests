@@ -23,6 +23,12 @@ test "a court in the middle of a row rules out its neighbors" {
   expect playable_groups([], floor).is_empty()
 }
 
+test "a court that runs off the floor is in no group, and one that touches the wall is" {
+  courts = [box(0, 0, 4000, 4000), box(16_001, 0, 4000, 4000), box(16_000, 16_000, 4000, 4000)]
+  expect playable_groups(courts, floor) == [[0, 2]]
+  expect playable_groups(courts[1..2], floor).is_empty()
+}
+
 type Meters = Int where 0 <= it <= 8
 
 test "the groups are those that trying every combination finds" (corners: List<(Meters, Meters)>) {
