@@ -63,7 +63,81 @@ data ArcV1 { center: SpotV1, radius: Radius, facing: Bearing = 0.0, sweep: Sweep
 data SpotV1 { along: OffsetV1, across: OffsetV1 }
 data OffsetV1 { anchor: Anchor, distance: Distance = 0 }
 
+// The plan has every figure that the old one had, and the same courts in the same order.
+spec fn is_same_plan(plan: Plan, was: PlanV1) -> Bool {
+  plan.name == was.name
+    and plan.units == was.units
+    and is_same_length(plan.length, was.length)
+    and is_same_length(plan.width, was.width)
+    and is_same_length(plan.snap_reach, was.snap_reach)
+    and is_same_length(plan.close_distance, was.close_distance)
+    and is_same_length(plan.break_gap, was.break_gap)
+    and plan.courts.size == was.courts.size
+    and every rank in 0..was.courts.size { is_same_court(plan.courts[rank], was.courts[rank]) }
+}
+
+// Version 2 is saved in 1/80 mm. That's spelled out, so a new tick can't move old plans unnoticed.
+spec fn is_same_length(ticks: Int, millimeters: Int) -> Bool { ticks == 80 * millimeters }
+
+spec fn is_same_court(court: Court, was: CourtV1) -> Bool {
+  court.id == was.id
+    and court.name == was.name
+    and court.color == was.color
+    and court.turns == was.turns
+    and court.is_locked == was.is_locked
+    and is_same_length(court.line_width, was.line_width)
+    and is_same_length(court.clear_at_ends, was.clear_at_ends)
+    and is_same_length(court.clear_at_sides, was.clear_at_sides)
+    and is_same_length(court.left, was.left)
+    and is_same_length(court.top, was.top)
+    and is_same_dimension(court.length, was.length)
+    and is_same_dimension(court.width, was.width)
+    and court.markings.size == was.markings.size
+    and every i in 0..was.markings.size { is_same_marking(court.markings[i], was.markings[i]) }
+}
+
+spec fn is_same_dimension(dimension: Dimension, was: DimensionV1) -> Bool {
+  is_same_length(dimension.least, was.least)
+    and is_same_length(dimension.size, was.size)
+    and is_same_length(dimension.most, was.most)
+}
+
+spec fn is_same_marking(marking: Marking, was: MarkingV1) -> Bool {
+  marking.name == was.name
+    and marking.at_both_ends == was.at_both_ends
+    and marking.on_both_sides == was.on_both_sides
+    and is_same_shape(marking.shape, was.shape)
+}
+
+spec fn is_same_shape(shape: Shape, was: ShapeV1) -> Bool {
+  match (shape, was) {
+    (:line(from, to), :line(was_from, was_to)) =>
+      is_same_spot(from, was_from) and is_same_spot(to, was_to)
+    (:arc(arc), :arc(was_arc)) => is_same_arc(arc, was_arc)
+    else => false
+  }
+}
+
+spec fn is_same_arc(arc: Arc, was: ArcV1) -> Bool {
+  is_same_spot(arc.center, was.center)
+    and is_same_length(arc.radius, was.radius)
+    and arc.facing == was.facing
+    and arc.sweep == was.sweep
+}
+
+spec fn is_same_spot(spot: Spot, was: SpotV1) -> Bool {
+  spot.along.anchor == was.along.anchor
+    and spot.across.anchor == was.across.anchor
+    and is_same_length(spot.along.distance, was.along.distance)
+    and is_same_length(spot.across.distance, was.across.distance)
+}
+
 pub fn PlanV1.in_ticks(self) -> Plan {
+  claim is_same_plan(result, self)
+
+  // Any plan that the first version could save is within today's limits, so it does open.
+  claim never panics
+
   Plan {
     name: @name,
     length: mm(@length),
