@@ -85,6 +85,11 @@ fn Plan.free_name(self, id: Int, name: Str) -> Text {
 // Replaces the court that has the same id, if it's still there.
 // allow(slow-guard): there are few ids to compare.
 pub fn Plan.put(edit self, court: Court) {
+  claim identical(self, Plan { ..old self, courts: @courts }) and @courts.size == old @courts.size
+  claim every rank, was in old @courts {
+    identical(@courts[rank], if was.id == court.id { court } else { was })
+  }
+
   rank = @rank_of(court.id) else return
   @courts[rank] = court
 }
@@ -98,6 +103,9 @@ pub fn Plan.centered(self, court: Court) -> Court {
 
 // The court after a slide, which ends on a whole step and keeps its middle on the floor.
 pub fn Plan.slid(self, court: Court, right: Int, down: Int) -> Court {
+  claim identical(result, Court { ..court, left: result.left, top: result.top })
+  claim (right != 0 or result.left == court.left) and (down != 0 or result.top == court.top)
+
   court.moved_to(
     @slid_start(court.extent(:x), right, @length),
     @slid_start(court.extent(:y), down, @width),
@@ -117,6 +125,7 @@ fn Plan.tolerance(self) -> Tolerance {
 
 pub fn Plan.snap(self, court: Court) -> Snap {
   claim snapping.keeps_ranges(result.court, court)
+  claim snapping.is_same_but_placed(result.court, court)
 
   // No shared line is worth a game, or the clear space between a court and a wall.
   claim every other in @courts {
@@ -134,7 +143,11 @@ pub fn Plan.snap(self, court: Court) -> Snap {
 // Snaps each court in turn to those that won't move again: the higher-ranked and the locked. It
 // keeps clear of all the others, where they are by then.
 pub fn Plan.snap_all(edit self) -> List<Snap> {
-  claim @courts.size == old @courts.size
+  claim identical(self, Plan { ..old self, courts: @courts }) and @courts.size == old @courts.size
+  claim every rank in 0..@courts.size {
+    snapping.is_same_but_placed(@courts[rank], old @courts[rank])
+  }
+
   claim every rank in 0..@courts.size { snapping.keeps_ranges(@courts[rank], old @courts[rank]) }
   claim every rank in 0..@courts.size {
     if old @courts[rank].is_locked { identical(@courts[rank], old @courts[rank]) }

@@ -18,6 +18,17 @@ pub spec fn keeps_ranges(after: Court, before: Court) -> Bool {
   is_within(after.length, before.length) and is_within(after.width, before.width)
 }
 
+// Nothing differs but the court's place and size.
+pub spec fn is_same_but_placed(after: Court, before: Court) -> Bool {
+  identical(after, Court {
+    ..before,
+    left: after.left,
+    top: after.top,
+    length: after.length,
+    width: after.width,
+  })
+}
+
 spec fn is_within(snapped: Dimension, entered: Dimension) -> Bool {
   entered.least <= snapped.size <= entered.most
     and snapped.least == entered.least
@@ -50,13 +61,7 @@ pub fn snap(
   claim keeps_ranges(result.court, court)
 
   // It changes nothing but the court's place and size.
-  claim identical(result.court, Court {
-    ..court,
-    left: result.court.left,
-    top: result.court.top,
-    length: result.court.length,
-    width: result.court.width,
-  })
+  claim is_same_but_placed(result.court, court)
 
   // A court never jumps away from where it was put, or through a wall.
   claim every axis: Axis {

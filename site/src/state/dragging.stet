@@ -1,4 +1,5 @@
 // Follows the pointer that's sliding a court.
+import ../rules/slide { Slide }
 import ../rules/ticks { mm }
 import ../rules/vector { Vector, nearest }
 import ./editor
@@ -25,7 +26,7 @@ pub fn follow(event: PointerEvent, point: Vector) {
   held = @grip else return
   if held.pointer != event.id { return }
   if editor.slide is none and on_screen(event).minus(held.pressed_at).length() < slack { return }
-  editor.show_slide(editor.Slide {
+  editor.show_slide(Slide {
     id: held.id,
     right: mm(nearest(point.x - held.start.x)),
     down: mm(nearest(point.y - held.start.y)),

@@ -4,10 +4,7 @@ import extra/undo { History }
 import ../rules/court { Court }
 import ../rules/example
 import ../rules/plan { Plan }
-
-// A drag that's under way. It isn't saved until it's dropped, so there's nothing to take back if
-// it's canceled, and each snap starts afresh from the court's own size.
-pub data Slide { id: Int, right: Int, down: Int, snaps: Bool }
+import ../rules/slide { Slide, after_slide }
 
 pub var slide: Slide? = none
 var history = History<Plan>.new()
@@ -59,13 +56,4 @@ pub fn show_slide(slide: Slide?) { @slide = slide }
 pub fn drop_slide() {
   dropped = @slide.take()
   change(it => it = after_slide(it, dropped))
-}
-
-fn after_slide(take saved: Plan, under_way: Slide?) -> Plan {
-  move = under_way else return saved
-  court = saved.court(move.id) else return saved
-  if court.is_locked { return saved }
-  slid = saved.slid(court, move.right, move.down)
-  saved.put(if move.snaps { saved.snap(slid).court } else { slid })
-  saved
 }

@@ -1,4 +1,4 @@
-import test_tabs { css }
+import test_tabs { css, open_tab }
 import ../pages { drawn, hall, open_with, pull, saved, tag }
 import ../rules/ticks { mm }
 
@@ -50,6 +50,17 @@ test "a locked court stays put, even if it's dragged by its name" {
   tab.click("Lock Tag")
   tab.drag(css(".tag", text: "Tag"), css(".tag", text: "Hall"))
   expect saved(tab, "Tag") == unmoved
+}
+
+test "what another tab does during a drag isn't lost by the drop" {
+  tab = open_with([hall, tag])
+  other = open_tab("/")
+  pull(tab, on_tag, near_corner)
+  locked = each("Hall", "Tag")
+  other.click("Lock {locked}")
+  tab.pointer_up()
+  expect saved(other, "Tag") == if locked == "Tag" { unmoved } else { (2000, 2000, 8000, 6000) }
+  expect [tab, other].all(it => it.attribute("Lock {locked}", "aria-pressed") == "true")
 }
 
 test "a second finger doesn't disturb a drag, and a canceled touch leaves no trace" {
