@@ -60,8 +60,26 @@ fn cut_out(pieces: [Span], cut: Span) -> List<Span> {
 
 // The same ticks as the fewest spans, in order.
 pub fn joined(spans: [Span]) -> List<Span> {
+  claim every at: Int {
+    result.any(run => run.has(at)) == spans.any(span => span.has(at))
+  }
+
+  claim every later in 0..result.size {
+    result[later].from < result[later].to
+      and every earlier in 0..later { result[earlier].to < result[later].from }
+  }
+
   var runs = List<Span>()
-  for span in spans.sorted_by(it => it.from) {
+  in_order = spans.sorted_by(it => it.from)
+  for index, span in in_order {
+    invariant every at: Int {
+      runs.any(run => run.has(at)) == in_order[..index].any(it => it.has(at))
+    }
+
+    invariant every run in runs {
+      every later in in_order[index..] { run.from <= later.from }
+    }
+
     if span.is_empty() { continue }
     if edit runs.last() is some(run) and span.from <= run.to {
       run.to = max(run.to, span.to)
