@@ -1,24 +1,84 @@
 // A track is the endless line or the whole circle that a marking lies on. Each has just one
 // spelling, in whole numbers, so two strokes can share paint exactly when their tracks are equal.
 import ./geometry { Point }
-import ./ticks { is_negligible }
+import ./ticks { is_negligible, millimeter }
 import ./vector { Curve, Vector, full_turn, nearest }
+
+part proofs/track
 
 // A straight track has the points where `step.x * y - step.y * x == offset`. Its step is in lowest
 // terms, and points right, or else straight down.
 pub type Track = straight(step: Point, offset: Int) | ring(center: Point, radius: Int)
 
+spec fn is_in_lowest_terms(a: Int, b: Int) -> Bool {
+  every factor: Int {
+    if factor > 1 { a % factor != 0 or b % factor != 0 }
+  }
+}
+
+// The track is straight, is spelled as it should be, and has both points on it.
+pub spec fn Track.joins(self, a: Point, b: Point) -> Bool {
+  :straight(step, offset) = self else return false
+  step.x * a.y - step.y * a.x == offset
+    and step.x * b.y - step.y * b.x == offset
+    and (step.x > 0 or (step.x == 0 and step.y > 0))
+    and is_in_lowest_terms(step.x, step.y)
+}
+
 // It's none if the two points are the same.
 pub fn Track.through(a: Point, b: Point) -> Track? {
+  claim (result is none) == (a == b)
+  claim if result is some(track) { track.joins(a, b) }
+
   if a == b { return none }
   (run, rise) = (b.x - a.x, b.y - a.y)
   divisor = run.gcd(rise) * if run == 0 { rise.sign() } else { run.sign() }
   step = Point { x: run / divisor, y: rise / divisor }
+  proof dividing_leaves_lowest_terms(run, rise, run.gcd(rise), step.x, step.y)
   Track.straight(step, step.x * a.y - step.y * a.x)
+}
+
+// A line gets the same track from any two of its points, in either order.
+pub proof fn one_line_has_one_track(first: Track, second: Track, a: Point, b: Point) {
+  require a != b and first.joins(a, b) and second.joins(a, b)
+  claim first == second
+
+  if first is :straight(step, _) and second is :straight(other, _) {
+    (run, rise) = (b.x - a.x, b.y - a.y)
+    prove step.x * rise == step.y * run and other.x * rise == other.y * run
+    prove step.x * other.y * run == step.y * other.x * run
+    prove step.x * other.y * rise == step.y * other.x * rise
+    prove step.x * other.y == step.y * other.x
+    if step.y < 0 {
+      lowest_terms_are_unique(step.x, -step.y, other.x, -other.y)
+    } else {
+      lowest_terms_are_unique(step.x, step.y, other.x, other.y)
+    }
+  }
+}
+
+spec fn is_under(difference: Int, limit: Int) -> Bool { -limit < difference < limit }
+
+// Two straight tracks are parallel, and a slide of under a millimeter, across the floor or down it,
+// would put one on the other. Two rings differ by under a millimeter in each of their figures.
+pub spec fn are_one_line(a: Track, b: Track) -> Bool {
+  match (a, b) {
+    (:straight(step, offset), :straight(other_step, other_offset)) =>
+      step == other_step and is_under(offset - other_offset, millimeter * max(step.x, step.y.abs()))
+    (:ring(center, radius), :ring(other_center, other_radius)) => is_under(
+      radius - other_radius,
+      millimeter,
+    )
+      and is_under(center.x - other_center.x, millimeter)
+      and is_under(center.y - other_center.y, millimeter)
+    else => false
+  }
 }
 
 // Whether the two are too near each other to be separate lines.
 pub fn Track.coincides_with(self, other: Track) -> Bool {
+  claim result == are_one_line(self, other)
+
   match (self, other) {
     (:straight(step, offset), :straight(other_step, other_offset)) =>
       step == other_step and is_negligible((offset - other_offset) / max(step.x, step.y.abs()))
