@@ -122,16 +122,65 @@ const boundary: List<Marking> = [
 ]
 
 pub fn Court.figures(self) -> List<Figure> {
+  // No marking is left out, and each is where it was entered, however the court is turned.
+  claim every marking in boundary + @markings {
+    every image in marking.shapes() {
+      any figure in result { figure.name == marking.name and @shows(figure.shape, image) }
+    }
+  }
+
   var figures = List<Figure>()
   for marking in boundary + @markings {
     for image in marking.shapes() {
-      var shape = image
-      for _ in 0..@turns { shape = shape.turned() }
-      figures.push(Figure { name: marking.name, shape })
+      figures.push(Figure { name: marking.name, shape: @as_turned(image) })
     }
   }
 
   figures
+}
+
+fn Court.as_turned(self, shape: Shape) -> Shape {
+  claim @shows(result, shape)
+
+  match @turns {
+    0 => shape
+    1 => shape.turned()
+    2 => shape.turned().turned()
+    else => shape.turned().turned().turned()
+  }
+}
+
+// Which way an arc faces is left to the tests.
+spec fn Court.shows(self, figure: Shape, entered: Shape) -> Bool {
+  match (figure, entered) {
+    (:line(from, to), :line(start, end)) => @puts(from, start) and @puts(to, end)
+    (:arc(arc), :arc(was)) =>
+      @puts(arc.center, was.center) and arc.radius == was.radius and arc.sweep == was.sweep
+    else => false
+  }
+}
+
+// A figure's spot is where the entered one goes when the court is turned clockwise. It may be a
+// tick out, since the middle of an odd number of ticks is rounded.
+spec fn Court.puts(self, spot: Spot, entered: Spot) -> Bool {
+  (length, width) = (@length.size, @width.size)
+  (along, across) = (from_near_edge(entered.along, length), from_near_edge(entered.across, width))
+  (right, down) = match @turns {
+    0 => (along, across)
+    1 => (width - across, along)
+    2 => (length - along, width - across)
+    else => (across, length - along)
+  }
+
+  (@place(spot).x - @left - right).abs() <= 1 and (@place(spot).y - @top - down).abs() <= 1
+}
+
+spec fn from_near_edge(offset: Offset, size: Int) -> Int {
+  match offset.anchor {
+    :near => offset.distance
+    :middle => size / 2 + offset.distance
+    :far => size - offset.distance
+  }
 }
 
 // Where a spot of one of the court's figures is on the floor.

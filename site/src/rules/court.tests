@@ -1,6 +1,7 @@
-import ./marking { Arc, middle }
+import ./marking { Anchor, Arc, middle }
 import ./samples { box, spot, whole_mm }
 import ./ticks { mm }
+import ./vector { Vector }
 
 fn arcs_of(court: Court) -> List<(Int, Int, F64)> {
   court.figures().filter_map(figure => {
@@ -17,6 +18,48 @@ test "a marking is mirrored to both sides and both ends" {
   court.markings = [Marking { name: "Hook", shape: hook, at_both_ends: true, on_both_sides: true }]
   expect arcs_of(court)
     == [(1000, 500, 30.0), (1000, 3500, 330.0), (9000, 500, 150.0), (9000, 3500, 210.0)]
+}
+
+type Small = Int where -1000 <= it <= 1000
+type Degrees = Int where -360 <= it <= 360
+
+test "mirror images and turns move the middle of an arc as they'd move a point" (
+  anchors: (Anchor, Anchor),
+  along: Small,
+  across: Small,
+  facing: Degrees,
+  turns: QuarterTurns,
+) {
+  center = Spot {
+    along: Offset { anchor: anchors.0, distance: mm(along) },
+    across: Offset { anchor: anchors.1, distance: mm(across) },
+  }
+
+  shape = Shape.arc(Arc { center, radius: mm(300), facing: F64(facing), sweep: 90.0 })
+  plain = box(0, 0, 10_000, 4000, [shape])
+  Point { x, y } = middles_of_arcs(plain)[0]
+  (length, width) = (mm(10_000), mm(4000))
+  expected = [(x, y), (x, width - y), (length - x, y), (length - x, width - y)].map(
+    ((u, v)) => [(u, v), (width - v, u), (length - u, width - v), (v, length - u)][turns]
+  )
+
+  mirrored = Marking { name: "Hook", shape, at_both_ends: true, on_both_sides: true }
+  found = middles_of_arcs(Court { ..plain, markings: [mirrored], turns })
+  expect expected.all(place => found.any(point => is_at(point, place)))
+  expect found.all(point => expected.any(place => is_at(point, place)))
+}
+
+fn middles_of_arcs(court: Court) -> List<Point> {
+  court.figures().filter_map(figure => {
+    :arc(arc) = figure.shape else return none
+    spoke = Vector.toward(arc.facing.to_radians())
+    some(Vector.to(court.place(arc.center)).moved(spoke, F64(arc.radius)).rounded())
+  })
+}
+
+// A sine may be rounded the other way in a mirror image.
+fn is_at(point: Point, place: (Int, Int)) -> Bool {
+  (point.x - place.0).abs() <= 1 and (point.y - place.1).abs() <= 1
 }
 
 test "a marking that's its own mirror image appears once" {

@@ -53,19 +53,47 @@ pub fn lengthwise(across: Offset, from: Offset, to: Offset) -> Shape {
 
 // The marking and each of its mirror images. One that's its own image appears once.
 pub fn Marking.shapes(self) -> List<Shape> {
+  claim has_alike(result, @shape)
+  claim if @on_both_sides { has_alike(result, @shape.on_other_side()) }
+  claim if @at_both_ends { has_alike(result, @shape.at_other_end()) }
+  claim if @on_both_sides and @at_both_ends {
+    has_alike(result, @shape.on_other_side().at_other_end())
+  }
+
   var images: List<Shape> = [@shape]
   if @on_both_sides { images += images.map(it => it.on_other_side()) }
   if @at_both_ends { images += images.map(it => it.at_other_end()) }
 
   var shapes = List<Shape>()
-  for image in images {
+  for at, image in images {
+    invariant every done in images[..at] { has_alike(shapes, done) }
+
     if not shapes.any(shape => look_alike(shape, image)) { shapes.push(image) }
   }
 
   shapes
 }
 
+// The same line, from either end, or the same arc. A whole circle may face any way.
+spec fn is_alike(a: Shape, b: Shape) -> Bool {
+  match (a, b) {
+    (:line(from, to), :line(start, end)) =>
+      (from == start and to == end) or (from == end and to == start)
+    (:arc(arc), :arc(other)) => arc.center == other.center
+      and arc.radius == other.radius
+      and arc.sweep == other.sweep
+      and (arc.facing == other.facing or arc.sweep == 360.0)
+    else => false
+  }
+}
+
+spec fn has_alike(shapes: [Shape], image: Shape) -> Bool {
+  shapes.any(shape => is_alike(shape, image))
+}
+
 fn look_alike(a: Shape, b: Shape) -> Bool {
+  claim result == is_alike(a, b)
+
   if a == b { return true }
   match (a, b) {
     (:line(from, to), _) => b == :line(to, from)
