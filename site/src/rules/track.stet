@@ -1,6 +1,6 @@
 // A track is the endless line or the whole circle that a marking lies on. Each has just one
 // spelling, in whole numbers, so two strokes can share paint exactly when their tracks are equal.
-import ./geometry { Point }
+import ./geometry { Axis, Point }
 import ./ticks { is_negligible, millimeter }
 import ./vector { Curve, Vector, full_turn, nearest }
 
@@ -29,12 +29,17 @@ pub spec fn Track.joins(self, a: Point, b: Point) -> Bool {
 pub fn Track.through(a: Point, b: Point) -> Track? {
   claim (result is none) == (a == b)
   claim if result is some(track) { track.joins(a, b) }
+  claim if result is some(track) {
+    (track.axis() == :x) == (a.y == b.y) and (track.axis() == :y) == (a.x == b.x)
+  }
 
   if a == b { return none }
   (run, rise) = (b.x - a.x, b.y - a.y)
   divisor = run.gcd(rise) * if run == 0 { rise.sign() } else { run.sign() }
   step = Point { x: run / divisor, y: rise / divisor }
   proof dividing_leaves_lowest_terms(run, rise, run.gcd(rise), step.x, step.y)
+  prove if rise == 0 { step.y == 0 and step.x == 1 } by { prove step.x % step.x == 0 }
+  prove if run == 0 { step.x == 0 and step.y == 1 } by { prove step.y % step.y == 0 }
   Track.straight(step, step.x * a.y - step.y * a.x)
 }
 
@@ -92,6 +97,17 @@ pub fn Track.coincides_with(self, other: Track) -> Bool {
 }
 
 pub fn Track.is_ring(self) -> Bool { self is :ring(_, _) }
+
+// The axis that the track runs along, if it's square to the walls.
+pub fn Track.axis(self) -> Axis? {
+  :straight(step, _) = self else return none
+  if step.x == 1 and step.y == 0 { :x } else if step.x == 0 and step.y == 1 { :y } else { none }
+}
+
+// How far along the track a point is, to the nearest tick.
+pub fn Track.distance_to(self, point: Point) -> Int {
+  if @axis() is some(axis) { point.on(axis) } else { nearest(@locate(Vector.to(point)).0) }
+}
 
 // The point that's `along` the track and `aside` from it. A ring is measured clockwise from its
 // rightmost point.
