@@ -1,5 +1,6 @@
 import ./court { Court }
-import ./marking { Arc, Shape }
+import ./marking { Arc, Shape, Spot, near }
+import ./parallels { close_pairs }
 import ./samples { box, circle, spot }
 import ./stroke { strokes_of }
 import ./ticks { in_mm, millimeter, mm, sixteenth }
@@ -37,6 +38,25 @@ test "lines and circles are shared if they're under a millimeter apart, and not 
     lines = paint(strokes_of([court, court.moved_to(apart, -apart)]), 0)
     expect lines.count(line => not line.shared.is_empty()) == shared
   }
+}
+
+test "of three lines in a row, the last is flagged if it's a millimeter from the first" {
+  // The third is 0.6 mm from the second, but that has been moved onto the first.
+  courts = [box(0, 0, 1000, 1000), box(0, 3000, 4000, 4000), box(0, 2000, 6000, 6000)]
+  strokes =
+    strokes_of(List.filled_by(3, rank => courts[rank].moved_to(48 * rank, courts[rank].top)))
+  lefts = strokes.filter(stroke => stroke.figure == 2).map(stroke => stroke.point_at(0).x)
+  expect lefts == [0, 0, 96]
+  expect close_pairs(strokes, 0).map(it => (it.stroke.rank, it.other.rank, it.apart))
+    == [(2, 1, 96)]
+}
+
+test "slants that are a hair off parallel aren't shared, but one is painted and they're flagged" {
+  slant = Shape.line(spot(1000, 1000), spot(5000, 4000))
+  askew = Shape.line(spot(1000, 1000), Spot { along: near(mm(5000) + 1), across: near(mm(4000)) })
+  courts = [box(0, 0, 6000, 6000, [slant]), box(0, 0, 6000, 6000, [askew])]
+  expect painted(courts, 0, 4) == [(1400, 6400)] and painted(courts, 1, 4).is_empty()
+  expect close_pairs(strokes_of(courts), 0).size == 1
 }
 
 test "a six-foot circle is the same as one that was rounded to 1,829 mm" {

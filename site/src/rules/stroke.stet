@@ -74,6 +74,21 @@ spec fn have_separate_tracks(strokes: [Stroke]) -> Bool {
   }
 }
 
+// The stroke has the first track that's one line with `own`.
+spec fn has_first_track(stroke: Stroke, own: Track, strokes: [Stroke]) -> Bool {
+  any first in 0..strokes.size {
+    strokes[first].track == stroke.track
+      and are_one_line(stroke.track, own)
+      and every before in 0..first { not are_one_line(strokes[before].track, own) }
+  }
+}
+
+// The track that a stroke's figure would have if it were alone on the floor.
+spec fn entered_track(stroke: Stroke, courts: [Court]) -> Track? {
+  court = try courts.get(stroke.rank)
+  own_track(court, (try court.figures().get(stroke.figure)).shape)
+}
+
 pub fn strokes_of(courts: [Court]) -> List<Stroke> {
   claim is_in_rank_order(result)
 
@@ -87,6 +102,19 @@ pub fn strokes_of(courts: [Court]) -> List<Stroke> {
   // No two tracks are so near that they'd be one line.
   claim have_separate_tracks(result)
 
+  // Figures on one line get one track. So do two that are under a millimeter apart, unless there's
+  // a track that near to just one of them: three in a row can't all be moved by so little.
+  claim every a in result {
+    every b in result {
+      if entered_track(a, courts) is some(own)
+          and entered_track(b, courts) is some(other)
+          and are_one_line(own, other) {
+        a.track == b.track
+          or result.any(third => are_one_line(third.track, own) != are_one_line(third.track, other))
+      }
+    }
+  }
+
   var strokes = List<Stroke>()
   for rank, court in courts {
     invariant is_in_rank_order(strokes) and every stroke in strokes { stroke.rank < rank }
@@ -98,6 +126,9 @@ pub fn strokes_of(courts: [Court]) -> List<Stroke> {
 
     invariant every stroke in strokes { follows_its_figure(stroke, courts) }
     invariant have_separate_tracks(strokes)
+    invariant every stroke in strokes {
+      entered_track(stroke, courts) is some(own) and has_first_track(stroke, own, strokes)
+    }
 
     add_court(edit strokes, rank, court)
   }
@@ -114,6 +145,8 @@ fn add_court(edit strokes: List<Stroke>, rank: Int, court: Court) {
     strokes[i].rank == rank
       and court.figures().get(strokes[i].figure) is some(drawn)
       and follows(strokes[i], court, drawn.shape)
+      and own_track(court, drawn.shape) is some(own)
+      and has_first_track(strokes[i], own, strokes)
   }
 
   claim every figure, drawn in court.figures() {
@@ -139,6 +172,9 @@ fn strokes_for_figure(
   }
 
   claim is_drawn(result, rank, figure, court, shape)
+  claim every stroke in result {
+    own_track(court, shape) is some(own) and has_first_track(stroke, own, earlier + result)
+  }
 
   track = merged(own_track(court, shape) else return [], earlier)
   spans_on(track, court, shape).map(span => Stroke {
