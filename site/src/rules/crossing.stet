@@ -1,7 +1,7 @@
 // Where one line runs into another. This only measures: painting.stet decides which gives way.
 import ./span { Span, joined }
 import ./stroke { Stroke }
-import ./track { are_parallel }
+import ./track { Track, are_parallel }
 import ./vector { Curve, Vector, full_turn, intersections, nearest }
 
 // The spans of `stroke` where its paint would be on `other`'s, or within `gap` of it. Parallel
@@ -9,26 +9,62 @@ import ./vector { Curve, Vector, full_turn, intersections, nearest }
 pub fn crossed_spans(stroke: Stroke, other: Stroke, gap: Int) -> List<Span> {
   if not stroke.is_near(other, gap) or are_parallel(stroke.track, other.track) { return [] }
 
-  // At a slant, one edge of the paint gets there before its middle does.
+  edges = edges_around(other, gap)
   half_width = F64(stroke.width) / 2.0
-  rails = [-half_width, 0.0, half_width]
 
-  // The paint can only go in or out where a rail meets an edge of the other's surroundings, so
-  // one test between each two such places tells for all that's between them.
+  // The paint can only go in or out where one of its sides meets an edge of the other's
+  // surroundings, or where a tip of those lies on it. So one test between each two such places
+  // tells for all that's between them.
+  var places =
+    tips_of(edges, stroke.track).filter(tip => stroke.track.locate(tip).1.abs() <= half_width)
+  for aside in [-half_width, half_width] {
+    rail = stroke.track.rail(aside)
+    for edge in edges { places += intersections(rail, edge) }
+  }
+
   var stops: List<Int> = [stroke.span.from, stroke.span.to]
-  for edge in edges_around(other, gap) {
-    for aside in rails {
-      for point in intersections(stroke.track.rail(aside), edge) {
-        along = stroke.track.locate(point).0
-        if F64(stroke.span.from) < along < F64(stroke.span.to) { stops.push(nearest(along)) }
-      }
+  for place in places {
+    along = stroke.track.locate(place).0
+    if F64(stroke.span.from) < along < F64(stroke.span.to) { stops.push(nearest(along)) }
+  }
+
+  joined(
+    spans_between(stops.sorted())
+      .filter(span => is_crossed_at(stroke, F64(span.from + span.to) / 2.0, other, gap, edges))
+  )
+}
+
+// Where someone who walks along the track could first or last come level with what the edges
+// enclose: at a corner, or at the bulge of a circle.
+fn tips_of(edges: [Curve], track: Track) -> List<Vector> {
+  var tips = List<Vector>()
+  for index, edge in edges {
+    for earlier in edges[..index] { tips += intersections(edge, earlier) }
+    if edge is :circle(center, _) { tips += intersections(edge, track.through_bulges(center)) }
+  }
+
+  tips
+}
+
+// Whether any of the paint's width is in the other's surroundings here. A thin line can lie
+// wholly within a wide one, so each stretch between two edges is tried.
+fn is_crossed_at(stroke: Stroke, along: F64, other: Stroke, gap: Int, edges: [Curve]) -> Bool {
+  (rung, half_width) = (stroke.track.rung(along), F64(stroke.width) / 2.0)
+  var stops: List<F64> = [-half_width, half_width]
+  for edge in edges {
+    for point in intersections(rung, edge) {
+      aside = stroke.track.locate(point).1
+      if aside.abs() < half_width { stops.push(aside) }
     }
   }
 
-  joined(spans_between(stops.sorted()).filter(span => {
-    along = F64(span.from + span.to) / 2.0
-    rails.any(aside => is_around(other, gap, stroke.track.point_at(along, aside)))
-  }))
+  stops.sort()
+  for index in 1..stops.size {
+    middle = stroke.track.point_at(along, (stops[index - 1] + stops[index]) / 2.0)
+    if is_around(other, gap, middle) { return true }
+  }
+
+  false
 }
 
 fn spans_between(stops: [Int]) -> List<Span> {

@@ -159,6 +159,18 @@ pub fn Track.rung(self, along: F64) -> Curve {
   :line(@point_at(along), @direction_at(along).perpendicular())
 }
 
+// The curve through each point where one of the track's rungs just touches a circle that has this
+// center. For a ring, by Thales's theorem, it's the circle that has the two centers for a diameter.
+pub fn Track.through_bulges(self, center: Vector) -> Curve {
+  match self {
+    :straight(_, _) => :line(center, @direction_at(0.0))
+    :ring(own_center, _) => {
+      between = Vector.to(own_center).minus(center)
+      :circle(center.moved(between, 0.5), between.length() / 2.0)
+    }
+  }
+}
+
 // Parallel tracks stay the same distance apart, so they never cross.
 pub table are_parallel(a: Track, b: Track) -> Bool {
   :straight(step, _) | :straight(other, _) => step == other
