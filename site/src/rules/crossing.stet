@@ -1,14 +1,83 @@
 // Where one line runs into another. This only measures: painting.stet decides which gives way.
+import ./geometry { Point }
 import ./span { Span, joined }
 import ./stroke { Stroke }
 import ./track { Track, are_parallel }
 import ./vector { Curve, Vector, full_turn, intersections, nearest }
 
+// One runs across the floor and the other down it, as most of a court's lines do.
+pub spec fn are_square(a: Track, b: Track) -> Bool {
+  a.axis() is some(axis) and b.axis() == axis.other()
+}
+
+// How far a point is to the side of a track that's square to the walls, by the track's equation.
+spec fn aside_from(track: Track, point: Point) -> Int {
+  :straight(step, offset) = track else return 0
+  step.x * point.y - step.y * point.x - offset
+}
+
+// The point is within the width of a square stroke, and level with one of these spans of it.
+pub spec fn is_on(stroke: Stroke, spans: [Span], point: Point) -> Bool {
+  stroke.track.axis() is some(axis)
+    and spans.any(span => span.has(point.on(axis)))
+    and 2 * aside_from(stroke.track, point).abs() <= stroke.width
+}
+
+// The point is on a square stroke's paint, or less than `gap` from its sides or its squared ends.
+pub spec fn is_within_gap(stroke: Stroke, gap: Int, point: Point) -> Bool {
+  reach = stroke.width + 2 * gap
+  stroke.track.axis() is some(axis)
+    and 2 * aside_from(stroke.track, point).abs() < reach
+    and 2 * stroke.span.from - reach < 2 * point.on(axis) < 2 * stroke.span.to + reach
+}
+
 // The spans of `stroke` where its paint would be on `other`'s, or within `gap` of it. Parallel
 // lines never cross, however close they are.
 pub fn crossed_spans(stroke: Stroke, other: Stroke, gap: Int) -> List<Span> {
-  if not stroke.is_near(other, gap) or are_parallel(stroke.track, other.track) { return [] }
+  claim if are_parallel(stroke.track, other.track) { result.is_empty() }
 
+  // Where two lines are square to each other, no crossing is missed.
+  claim if are_square(stroke.track, other.track) {
+    every point: Point {
+      if is_on(stroke, [stroke.span], point) and is_within_gap(other, gap, point) {
+        is_on(stroke, result, point)
+      }
+    }
+  }
+
+  // And no more is given up than that, to the tick.
+  claim if are_square(stroke.track, other.track) {
+    every span in result { is_crossing(stroke, span, other, gap) }
+  }
+
+  if stroke.track.axis() is some(axis) and other.track.axis() == axis.other() {
+    return crossed_squarely(stroke, other, gap)
+  }
+
+  if are_parallel(stroke.track, other.track) or not stroke.is_near(other, gap) { return [] }
+  crossed_at_any_angle(stroke, other, gap)
+}
+
+// The stroke's width reaches the other's paint or gap, and the span is no wider than those.
+spec fn is_crossing(stroke: Stroke, span: Span, other: Stroke, gap: Int) -> Bool {
+  (own_place, place) = (stroke.track.distance_from_wall(), other.track.distance_from_wall())
+  reach = other.width + 2 * gap
+  2 * other.span.from - reach - stroke.width
+      <= 2 * own_place
+      <= 2 * other.span.to + reach + stroke.width
+    and 2 * (place - span.from) <= reach + 1
+    and 2 * (span.to - place) <= reach + 1
+}
+
+fn crossed_squarely(stroke: Stroke, other: Stroke, gap: Int) -> List<Span> {
+  reached = other.span.widened(other.overhang() + gap + stroke.width / 2)
+  if not (reached.from <= stroke.track.distance_from_wall() <= reached.to) { return [] }
+  place = other.track.distance_from_wall()
+  span = Span.between(place, place).widened((other.width + 1) / 2 + gap).overlap(stroke.span)
+  if span.is_empty() { [] } else { [span] }
+}
+
+fn crossed_at_any_angle(stroke: Stroke, other: Stroke, gap: Int) -> List<Span> {
   edges = edges_around(other, gap)
   half_width = F64(stroke.width) / 2.0
 

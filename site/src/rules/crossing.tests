@@ -30,6 +30,11 @@ test "a line that stops short doesn't cross, unless it ends within the gap" {
   expect crossed(level, stub, gap: 20) == [(2955, 3045)]
 }
 
+test "a line whose end leaves just the gap breaks the other, and one a millimeter shorter doesn't" {
+  expect crossed(level, :line(spot(3000, 0), spot(3000, 4930)), gap: 20) == [(2955, 3045)]
+  expect crossed(level, :line(spot(3000, 0), spot(3000, 4929)), gap: 20).is_empty()
+}
+
 test "a circle crosses a line twice, and its left half only once" {
   expect crossed(level, circle(5000, 5000, 2000), gap: 5) == [(2970, 3030), (6970, 7030)]
   half = Arc { center: spot(5000, 5000), radius: mm(2000), facing: 180.0, sweep: 180.0 }

@@ -1,6 +1,7 @@
 // Decides which ticks of each stroke get paint. A stroke gives up a stretch for just two
 // reasons: a stroke before it already runs there, or a higher-ranked court's line crosses it.
-import ./crossing { crossed_spans }
+import ./crossing { are_square, crossed_spans, is_on, is_within_gap }
+import ./geometry { Point }
 import ./span { Span, coverage, joined }
 import ./stroke { Stroke, is_in_rank_order }
 
@@ -26,6 +27,13 @@ spec fn due(stroke: Stroke, earlier: [Stroke], others: [Stroke], gap: Int, at: I
   if stroke.span.has(at) and not gives_way { 1 } else { 0 }
 }
 
+spec fn keeps_off(line: Line, higher: Stroke, gap: Int) -> Bool {
+  opaque
+  not are_square(line.stroke.track, higher.track) or every point: Point {
+    not (is_on(line.stroke, line.painted, point) and is_within_gap(higher, gap, point))
+  }
+}
+
 // `gap` is the bare floor that a broken line leaves on each side of the line that crosses it.
 pub fn paint(strokes: [Stroke], gap: Int) -> List<Line> {
   proved require is_in_rank_order(strokes)
@@ -46,6 +54,13 @@ pub fn paint(strokes: [Stroke], gap: Int) -> List<Line> {
         strokes[i].track != strokes[j].track
           or coverage(result[i].painted, at) + coverage(result[j].painted, at) <= 1
       }
+    }
+  }
+
+  // No paint lands on a higher-ranked line that's square to it, or in the gap beside that line.
+  claim every i in 0..result.size {
+    every higher in strokes {
+      higher.rank >= strokes[i].rank or keeps_off(result[i], higher, gap)
     }
   }
 
@@ -71,9 +86,19 @@ fn paint_after(earlier: [Stroke], stroke: Stroke, gap: Int) -> Line {
     coverage(result.painted, at) == due(stroke, earlier, earlier, gap, at)
   }
 
+  claim every higher in earlier { higher.rank >= stroke.rank or keeps_off(result, higher, gap) }
+
   shared = shared_cuts(stroke, earlier)
   crossed = crossed_cuts(stroke, earlier, gap)
   painted = stroke.span.without((shared + crossed).map(cut => cut.span))
+  prove every at: Int {
+    if painted.any(span => span.has(at)) {
+      stroke.span.has(at) and not crossed.any(cut => cut.span.has(at))
+    }
+  } by {
+    prove coverage(painted, at) > 0
+  }
+
   Line { stroke, shared, crossed, painted }
 }
 
@@ -92,9 +117,24 @@ fn shared_cuts(stroke: Stroke, earlier: [Stroke]) -> List<Cut> {
   cuts
 }
 
+spec fn cuts_for(cuts: [Cut], stroke: Stroke, higher: Stroke, gap: Int) -> Bool {
+  every point: Point {
+    if are_square(stroke.track, higher.track)
+        and stroke.track.axis() is some(axis)
+        and is_on(stroke, [stroke.span], point)
+        and is_within_gap(higher, gap, point) {
+      cuts.any(cut => cut.span.has(point.on(axis)))
+    }
+  }
+}
+
 fn crossed_cuts(stroke: Stroke, others: [Stroke], gap: Int) -> List<Cut> {
   claim every at: Int {
     result.any(cut => cut.span.has(at)) == is_crossed(stroke, others, gap, at)
+  }
+
+  claim every higher in others {
+    higher.rank >= stroke.rank or cuts_for(result, stroke, higher, gap)
   }
 
   var cuts = List<Cut>()

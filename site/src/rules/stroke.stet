@@ -1,5 +1,5 @@
 // The lines that the courts ask for, each as a span of a track, before any is shared or broken.
-import ./court { Court }
+import ./court { Court, LineWidth }
 import ./geometry { Point, Rectangle }
 import ./marking { Arc, Shape, Sweep, longest, smallest_radius }
 import ./span { Span }
@@ -16,7 +16,7 @@ pub data Stroke {
   figure: Int,
   track: Track,
   span: Span,
-  width: Int,
+  width: LineWidth,
   // The box around its center line, to the nearest tick.
   bounds: Rectangle,
 }

@@ -104,6 +104,12 @@ pub fn Track.axis(self) -> Axis? {
   if step.x == 1 and step.y == 0 { :x } else if step.x == 0 and step.y == 1 { :y } else { none }
 }
 
+// The distance of a track that's square to the walls from the one that it runs beside.
+pub fn Track.distance_from_wall(self) -> Int {
+  :straight(step, offset) = self else panic("a ring is beside no wall")
+  if step.y == 0 { offset } else { -offset }
+}
+
 // How far along the track a point is, to the nearest tick.
 pub fn Track.distance_to(self, point: Point) -> Int {
   if @axis() is some(axis) { point.on(axis) } else { nearest(@locate(Vector.to(point)).0) }
