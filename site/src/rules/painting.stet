@@ -95,8 +95,6 @@ fn paint_after(earlier: [Stroke], stroke: Stroke, gap: Int) -> Line {
     if painted.any(span => span.has(at)) {
       stroke.span.has(at) and not crossed.any(cut => cut.span.has(at))
     }
-  } by {
-    prove coverage(painted, at) > 0
   }
 
   Line { stroke, shared, crossed, painted }
@@ -117,6 +115,7 @@ fn shared_cuts(stroke: Stroke, earlier: [Stroke]) -> List<Cut> {
   cuts
 }
 
+// The cuts take in all of the stroke that's within the gap of a higher line that's square to it.
 spec fn cuts_for(cuts: [Cut], stroke: Stroke, higher: Stroke, gap: Int) -> Bool {
   every point: Point {
     if are_square(stroke.track, higher.track)

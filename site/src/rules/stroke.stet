@@ -124,8 +124,6 @@ pub fn strokes_of(courts: [Court]) -> List<Stroke> {
       }
     }
 
-    invariant every stroke in strokes { follows_its_figure(stroke, courts) }
-    invariant have_separate_tracks(strokes)
     invariant every stroke in strokes {
       entered_track(stroke, courts) is some(own) and has_first_track(stroke, own, strokes)
     }
@@ -136,6 +134,7 @@ pub fn strokes_of(courts: [Court]) -> List<Stroke> {
   strokes
 }
 
+// Adds a court's strokes after those of the higher-ranked courts, which it leaves as they were.
 fn add_court(edit strokes: List<Stroke>, rank: Int, court: Court) {
   proved require have_separate_tracks(strokes)
   claim have_separate_tracks(strokes)

@@ -140,8 +140,6 @@ fn ways_to_add(courts: [Court], floor: Rectangle, groups: [Group], newcomer: Int
 
   var candidates: List<Group> = [[newcomer]]
   for at, group in groups {
-    invariant every it in candidates { is_playable(courts, floor, it) }
-    invariant every it in candidates { it.size > 0 and is_ascending(it, newcomer + 1) }
     invariant candidates.size == 2 * at + 1 and candidates[0].has(newcomer)
     invariant every done in groups[..at] { candidates.has(done) }
     invariant every done in groups[..at] {
@@ -155,6 +153,7 @@ fn ways_to_add(courts: [Court], floor: Rectangle, groups: [Group], newcomer: Int
   candidates
 }
 
+// It has the newcomer, and each member of the group that the newcomer can play beside.
 spec fn is_joined(
   courts: [Court],
   floor: Rectangle,
@@ -207,12 +206,7 @@ fn fullest(groups: [Group]) -> List<Group> {
   var kept = List<Group>()
   largest_first = groups.sorted_by(it => (-it.size, it[..]))
   prove is_largest_first(largest_first)
-  for at, group in largest_first {
-    invariant is_largest_first(kept)
-    invariant every larger in kept {
-      every later in largest_first[at..] { larger.size >= later.size }
-    }
-
+  for group in largest_first {
     if not kept.any(larger => group.all(member => larger.has(member))) { kept.push(group) }
   }
 

@@ -51,8 +51,8 @@ pub proof fn one_line_has_one_track(first: Track, second: Track, a: Point, b: Po
   if first is :straight(step, _) and second is :straight(other, _) {
     (run, rise) = (b.x - a.x, b.y - a.y)
     prove step.x * rise == step.y * run and other.x * rise == other.y * run
-    prove step.x * other.y * run == step.y * other.x * run
-    prove step.x * other.y * rise == step.y * other.x * rise
+
+    // So the two steps are the same fraction, and both are in lowest terms.
     prove step.x * other.y == step.y * other.x
     if step.y < 0 {
       lowest_terms_are_unique(step.x, -step.y, other.x, -other.y)

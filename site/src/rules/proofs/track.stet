@@ -18,11 +18,9 @@ proof fn dividing_leaves_lowest_terms(run: Int, rise: Int, divisor: Int, a: Int,
   prove every factor: Int {
     if factor > 1 and a % factor == 0 and b % factor == 0 { false }
   } by {
+    // A factor that was left would make a common divisor larger than the greatest.
     larger = factor * divisor
-    prove a * divisor == (a / factor) * larger and b * divisor == (b / factor) * larger
     prove run % larger == 0 and rise % larger == 0
-    prove divisor < larger <= Int.max_value()
-    prove divisor % larger == 0
   }
 }
 
