@@ -63,6 +63,13 @@ test "a thin circle that dips into a wide line breaks it all the way along" {
   expect wide_crossed_by(circle(5000, 6035, 1000)) == [(4703, 5297)]
 }
 
+test "a thin circle on a wide ring breaks it as far as the spokes that just touch that circle" {
+  // Those are asin(105 / 200) to each side of the ring's leftmost point, which is at 628 mm.
+  (ring, thin) = (stroke_for(circle(5000, 5000, 200)), stroke_for(circle(4800, 5000, 100)))
+  spans = crossed_spans(Stroke { ..ring, width: mm(150) }, Stroke { ..thin, width: mm(10) }, 0)
+  expect (in_mm(spans[0].from), in_mm(spans[spans.size - 1].to)) == (518, 739)
+}
+
 test "a mark that's all within a wide line breaks it" {
   expect wide_crossed_by(:line(spot(3000, 5020), spot(3000, 5050))) == [(2995, 3005)]
   expect wide_crossed_by(:line(spot(3000, 5020), spot(3030, 5050))) == [(2993, 3037)]
