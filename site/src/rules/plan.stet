@@ -126,6 +126,7 @@ fn Plan.tolerance(self) -> Tolerance {
 pub fn Plan.snap(self, court: Court) -> Snap {
   claim snapping.keeps_ranges(result.court, court)
   claim snapping.is_same_but_placed(result.court, court)
+  claim snapping.stays_near(result.court, court, @snap_reach, @floor())
 
   // No shared line is worth a game, or the clear space between a court and a wall.
   claim every other in @courts {
@@ -151,6 +152,10 @@ pub fn Plan.snap_all(edit self) -> List<Snap> {
   claim every rank in 0..@courts.size { snapping.keeps_ranges(@courts[rank], old @courts[rank]) }
   claim every rank in 0..@courts.size {
     if old @courts[rank].is_locked { identical(@courts[rank], old @courts[rank]) }
+  }
+
+  claim every rank in 0..@courts.size {
+    snapping.stays_near(@courts[rank], old @courts[rank], @snap_reach, @floor())
   }
 
   // Every two courts that could be played on at once still can, whatever their ranks.

@@ -35,6 +35,12 @@ spec fn is_within(snapped: Dimension, entered: Dimension) -> Bool {
     and snapped.most == entered.most
 }
 
+// No edge has moved by more than twice the reach, and a court that was on the floor still is.
+pub spec fn stays_near(after: Court, before: Court, reach: Int, floor: Rectangle) -> Bool {
+  (floor.contains(after.bounds()) or not floor.contains(before.bounds()))
+    and every axis: Axis { is_close(after.extent(axis), before.extent(axis), 2 * reach) }
+}
+
 spec fn is_close(a: Extent, b: Extent, distance: Int) -> Bool {
   -distance <= a.start - b.start <= distance
     and -distance <= a.start + a.size - b.start - b.size <= distance
@@ -64,11 +70,7 @@ pub fn snap(
   claim is_same_but_placed(result.court, court)
 
   // A court never jumps away from where it was put, or through a wall.
-  claim every axis: Axis {
-    is_close(result.court.extent(axis), court.extent(axis), 2 * tolerance.reach)
-  }
-
-  claim if floor.contains(court.bounds()) { floor.contains(result.court.bounds()) }
+  claim stays_near(result.court, court, tolerance.reach, floor)
 
   // It never costs a game, or a clear space that fitted.
   claim every other in neighbors { not separates(court, result.court, other, floor) }
