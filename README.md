@@ -31,37 +31,62 @@ and inches to the millimeter, so if an exact fit there comes out a hair short, t
 
 ## The rules that it keeps
 
+The proofs are about the functions in site/src/rules, and say nothing of a call that panics. That the
+page gives them the right plan, and shows what they answer, is only tested.
+
 **Snapping never takes a court outside its size range.** That's proved. So is that snapping changes
 only a court's place and size, moves no edge by more than twice the snapping distance, and never
 pushes a court that was on the floor through a wall, and that Snap all leaves a locked court alone.
-That it finds the lines to snap to is only tested.
+That it finds the lines to snap to is only tested. The range is also checked at run time, whenever a
+size is typed or a plan is opened.
+
+**A drag changes only the court that's held.** It's proved that it changes nothing but that court's
+place and size, keeps the size in its range, and leaves a locked court alone. Following the pointer,
+to the nearest centimeter or inch, is only tested.
 
 **Snapping never costs a game, or a clear space that fitted.** It's proved that two courts that were
 playable together still are, whatever their ranks and locks, and that a clear space that was inside
-the walls still is. That holds for Snap all, and for the snap of one court, which Snap and a drag
-use. A drag is judged from where the pointer has put the court, so you can still drag, nudge or type
-one into a clear space. Snap and Snap all name the neighbors and walls that were in the way of a
-better move. That message, and choosing the best of the moves that remain, are only tested.
+the walls still is. That holds for Snap all, for the snap of one court, and for the plan that a drag
+leaves. A drag is judged from where the pointer has put the court, so you can still drag, nudge or
+type one into a clear space. Snap and Snap all name the neighbors and walls that were in the way of
+a better move. That message, and choosing the best of the moves that remain, are only tested.
 
-**At a crossing, the higher-ranked line stays unbroken.** It's proved that every part of a
-line is painted unless it's shared or a higher-ranked court's line was found to cross it, and that
-nothing breaks the top court's lines. It's also proved that the painting order has each court once,
-in its own color, with the lowest rank first, so the higher rank's paint ends up on top. Turning
-markings into lines on the floor, and finding where two of those cross, are only tested.
+**No marking is lost.** It's proved that each marking, and each mirror image that it asks for,
+becomes a line or an arc on the floor, unless it's a line of no length. That has its court's line
+width, and lies where it was entered however the court is turned, give or take the millimeter by
+which it may move to share a line. A line that's square to the walls is also proved to end where it
+should. The ends and lengths of slants and arcs, the way that an arc faces, where a mirror image
+goes, and that the boundary has its four sides, are only tested.
 
-**Shared lines are counted once.** It's proved that no part of the same line or circle is
-painted twice. Recognizing that two markings are on the same line, and adding up each color, are
-only tested.
+**At a crossing, the higher-ranked line stays unbroken.** It's proved that every part of a line is
+painted unless it's shared or a higher-ranked court's line was found to cross it, and that nothing
+breaks the top court's lines. Where one line runs across the floor and the other down it, finding
+the crossing is proved too: between its two ends, the lower line has no paint on the higher or in
+the gap around it, and the break is no longer than that needs. Finding where a slant or a curve
+crosses is only tested, against measuring across the paint at any widths and gap. It's also proved
+that the painting order has each court once, in its own color, with the lowest rank first, so the
+higher rank's paint ends up on top.
+
+**Shared lines are counted once.** It's proved that no part of a line or circle is painted twice,
+however many markings are on it. That also holds for two that are under a millimeter apart, unless a
+third is that near to just one of them. It's also proved that each color's total, and each coat's,
+adds up just what its courts paint, and that every line is in one color's total. The length that's
+saved by sharing, and the rounding of the figures that are shown, are only tested.
 
 **Courts are playable together only if neither enters the other's clear space.** That's proved for
-every two courts in every group. That no group is missed is only tested, against trying every
-combination, and so is the placing of a court's clear space around it.
+every two courts in every group, and so is that a clear space is the entered distance at the ends
+and at the sides, however the court is turned. It's also proved that any courts that can be in use
+at once are together in some group, that a court is in no group just when it runs off the floor, and
+that the groups come largest first, with none a part of another.
+
+**A plan from the first version opens with every figure as it was.** It's proved that converting one
+keeps each setting, court and marking, and never panics. Reading its text is only tested.
 
 **Lengths add up as they do on paper.** Whole millimeters are exact, and so are feet and inches down
-to the sixteenth. A finer fraction of either is rounded, as it's typed, to the nearest 1/80 mm, which
-is 1/2032". Lengths are shown to the nearest millimeter or sixteenth, and switching units changes only
-what's shown. Lines or circles that are less than a millimeter apart are one line, but entering a
-clear space by any amount counts. All this is only tested.
+to the sixteenth. A finer fraction of either is rounded, as it's typed, to the nearest 1/80 mm,
+which is 1/2032". Lengths are shown to the nearest millimeter or sixteenth, and switching units
+changes only what's shown. All this is only tested. Lines may share though they're a hair apart, but
+entering a clear space by any amount counts.
 
 All else is only tested: the warnings, the measurements, and what the page draws and does.
 
@@ -71,7 +96,14 @@ All else is only tested: the warnings, the measurements, and what the page draws
 - Sizes and distances are to the center of a line. A rule book may measure to an edge instead.
 - Centering, turning or snapping a court of an odd length leaves it on whole millimeters, not halves.
 - Each court has its own rank. A shared line gets the color and the width of the higher-ranked one.
+- Two parallel lines are one if a slide of under a millimeter, across the floor or down it, would join
+  them. Two circles are one if their radii, and their centers in each direction, are that near.
+- A line joins the first such line, in order of rank. So of three that are 0.6 mm apart, the last
+  stays separate. So do slants that are a hair off parallel, where the lower-ranked is broken instead.
+  Between two courts, either is flagged like any other close parallel.
 - A broken line stops 25 mm short of the other's edge. A court's own lines never break each other.
+- A straight line is painted half its width past each end, to square its corners. That bit isn't
+  counted in a length, and doesn't break for a line that it alone comes near.
 - Snapping reaches 250 mm. It picks the slide and the stretch that share the most line, less any
   that they leave too close.
 - Snap all goes down the ranks, so it also keeps a game that one of its earlier moves made possible.
@@ -88,8 +120,8 @@ All else is only tested: the warnings, the measurements, and what the page draws
 
 site/src/rules has the rules and their claims, with no vars or views. Its lengths are in the unit of
 ticks.stet, and the pictures are in millimeters. Start with court.stet, and then read snapping.stet,
-painting.stet and together.stet. site/src/state has the saved plan, the drag and the commands, and
-site/src/views draws them.
+stroke.stet, painting.stet and together.stet. The lemmas about arithmetic are in its proofs folder.
+site/src/state has the saved plan, the pointer and the commands, and site/src/views draws them.
 
 The page uses Stet's look, data_table, sortable, zoomable, undo, uploads, icons, dialog, toasts, tabs,
 menus, tooltips and shortcuts. It leaves out extra/panes, since its three columns have to stack into
