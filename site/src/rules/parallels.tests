@@ -1,4 +1,5 @@
 import ./court { Court }
+import ./marking { Arc }
 import ./samples { box, circle, spot }
 import ./stroke { strokes_of }
 import ./ticks { in_mm, mm }
@@ -43,4 +44,16 @@ test "circles and slanted lines that nearly match are flagged" {
   expect off_center.map(pair => pair.3) == [12_566]
   tilted = box(0, 0, 20_000, 10_000, [:line(spot(0, 100), spot(10_000, 300))])
   expect flagged([large, tilted]) == [(1, 0, 101, 5000)]
+}
+
+// A court with one arc round its middle.
+fn with_arc(radius: Int, facing: Int, sweep: Int) -> Court {
+  center = spot(10_000, 10_000)
+  arc = Arc { center, radius: mm(radius), facing: F64(facing), sweep: F64(sweep) }
+  box(0, 0, 20_000, 20_000, [:arc(arc)])
+}
+
+test "two arcs round one center are flagged for all their length, whichever way they face" {
+  facing = each(0, 90, 180, 270)
+  expect flagged([with_arc(900, facing, 60), with_arc(1050, facing, 60)]) == [(1, 0, 150, 1100)]
 }
