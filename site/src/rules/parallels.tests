@@ -57,3 +57,38 @@ test "two arcs round one center are flagged for all their length, whichever way 
   facing = each(0, 90, 180, 270)
   expect flagged([with_arc(900, facing, 60), with_arc(1050, facing, 60)]) == [(1, 0, 150, 1100)]
 }
+
+type Inner = Int where 500 <= it <= 7000
+type Apart = Int where 1 <= it <= 199
+type Degrees = Int where 1 <= it <= 360
+
+// Both ends of an arc are on whole degrees if its sweep is even.
+data Bend { facing: Degrees, half_sweep: Degrees }
+
+fn Bend.sweep(self) -> Int { 2 * (@half_sweep % 180 + 1) }
+
+fn Bend.has(self, degree: Int) -> Bool {
+  (degree - @facing + @sweep() / 2).floor_mod(360) < @sweep()
+}
+
+test "close arcs are flagged for the degrees that both pass through" (
+  inner: Inner,
+  apart: Apart,
+  higher: Bend,
+  lower: Bend,
+) {
+  (own, other) = each((inner, inner + apart), (inner + apart, inner))
+  degrees = List.filled_by(360, degree => degree).count(it => higher.has(it) and lower.has(it))
+  beside = nearest(F64(degrees).to_radians() * F64(own))
+  found = flagged([
+    with_arc(other, higher.facing, higher.sweep()),
+    with_arc(own, lower.facing, lower.sweep()),
+  ])
+
+  // Curves are compared every 100 mm, so each of the higher arc's two ends may be 50 mm out.
+  if found is [(_, _, distance, length)] {
+    expect distance == apart and (length - beside).abs() <= 101
+  } else {
+    expect found.is_empty() and beside <= 500 + 101
+  }
+}
