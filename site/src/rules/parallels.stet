@@ -13,7 +13,7 @@ const shortest_run = mm(500)
 // Lines look parallel while the sine of the angle between them is less than this, which is 5°.
 const widest_sine = 0.087
 
-// Lines that aren't exactly parallel are compared at steps of this length.
+// Curves, and lines that aren't exactly parallel, are compared at steps of this length.
 const step = mm(100)
 
 // `stroke` is the lower-ranked of the two, and `spans` are where it runs beside `other`. `apart` is
@@ -53,7 +53,10 @@ fn runs_beside(stroke: Stroke, other: Stroke, limit: Int) -> List<(Span, Int)> {
 }
 
 fn places_to_compare(stroke: Stroke, other: Stroke) -> List<Span> {
-  if are_parallel(stroke.track, other.track) { return joined([stroke.span.overlap(other.span)]) }
+  // Parallel straight tracks measure their spans alike, but rings of two sizes don't.
+  if are_parallel(stroke.track, other.track) and not stroke.track.is_ring() {
+    return joined([stroke.span.overlap(other.span)])
+  }
 
   // A curve isn't mistaken for a straight line, and two straight lines keep their angle.
   if stroke.track.is_ring() != other.track.is_ring() { return [] }
