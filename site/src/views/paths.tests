@@ -1,32 +1,39 @@
-import ../rules/marking { Arc }
+import ../rules/marking { Arc, Bearing, Radius, Sweep }
 import ../rules/samples { box, spot }
 import ../rules/stroke { strokes_of }
 import ../rules/ticks { mm, sixteenth }
 import ../rules/vector { Vector }
 
-// Where a browser draws the middle of each arc of a path, from just its two ends and its radius.
-fn middles_of(path: Str) -> List<Vector> {
-  pieces =
-    path[1..].split('A').list().map(it => it.words().list().filter_map(word => word.to_float()))
+data Bow { middle: Vector, length: F64 }
+
+// The arcs of a path, in ticks, as a browser works them out from just their ends and radii.
+fn bows_in(path: Str) -> List<Bow> {
+  pieces = path[1..].split('A')
+    .list()
+    .map(
+      piece => piece.words().list().filter_map(word => word.to_float()).map(it => it * F64(mm(1)))
+    )
   ends = pieces.map(it => Vector { x: it[it.size - 2], y: it[it.size - 1] })
   List.filled_by(pieces.size - 1, index => {
     chord = ends[index + 1].minus(ends[index])
     half_chord = chord.length() / 2.0
-    if half_chord == 0.0 { return ends[index] }
+    if half_chord == 0.0 { return Bow { middle: ends[index], length: 0.0 } }
     radius = max(pieces[index + 1][0], half_chord)
     bulge = radius - (radius * radius - half_chord * half_chord).sqrt()
-    ends[index].moved(chord, 0.5).moved(chord.unit().perpendicular(), -bulge)
+    Bow {
+      middle: ends[index].moved(chord, 0.5).moved(chord.unit().perpendicular(), -bulge),
+      length: 2.0 * radius * (half_chord / radius).asin(),
+    }
   })
 }
 
-// `left` is in ticks. Rounding a radius and two ends to the millimeter may cost two of them.
+// `left` is in ticks. Rounding to the millimeter may move a bow by two, and lengthen it by three.
 fn expect_drawn_on_its_ring(arc: Arc, left: Int) {
   court = box(0, 0, 20_000, 20_000, [:arc(arc)]).moved_to(left, 0)
   for stroke in strokes_of([court])[4..] {
-    for middle in middles_of(outline([stroke])) {
-      place = Vector { x: middle.x * F64(mm(1)), y: middle.y * F64(mm(1)) }
-      expect stroke.track.locate(place).1.abs() <= F64(mm(2))
-    }
+    bows = bows_in(outline([stroke]))
+    for bow in bows { expect stroke.track.locate(bow.middle).1.abs() <= F64(mm(2)) }
+    expect bows.sum(bow => bow.length).is_near(F64(stroke.span.length()), F64(mm(3) * bows.size))
   }
 }
 
@@ -34,4 +41,8 @@ const inch = 16 * sixteenth
 
 test "a six-foot circle is drawn round" {
   expect_drawn_on_its_ring(Arc { center: spot(10_000, 5000), radius: 72 * inch }, inch)
+}
+
+test "any arc is drawn where it lies" (radius: Radius, facing: Bearing, sweep: Sweep, left: u16) {
+  expect_drawn_on_its_ring(Arc { center: spot(0, 0), radius, facing, sweep }, left)
 }
