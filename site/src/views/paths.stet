@@ -36,12 +36,14 @@ pub fn along(stroke: Stroke, spans: [Span]) -> Text {
 }
 
 fn piece(stroke: Stroke, span: Span) -> Text {
-  (from, to) = (point(stroke, span.from), point(stroke, span.to))
-  :ring(_, radius) = stroke.track else return "M{from}L{to}"
+  start = "M{point(stroke, span.from)}"
+  :ring(_, radius) = stroke.track else return "{start}L{point(stroke, span.to)}"
 
-  // One SVG arc can't make a whole circle, so every arc is drawn in two halves.
-  arc = "A{in_mm(radius)} {in_mm(radius)} 0 0 1 "
-  "M{from}{arc}{point(stroke, span.middle())}{arc}{to}"
+  // An SVG arc finds its center from its ends. Near a half circle, rounding those by a millimeter
+  // moves it by centimeters, so an arc is drawn in parts that are shorter than its diameter.
+  parts = span.length() / (2 * radius) + 1
+  ends = List.filled_by(parts, part => span.from + span.length() * (part + 1) / parts)
+  start + ends.map(end => "A{in_mm(radius)} {in_mm(radius)} 0 0 1 {point(stroke, end)}").join("")
 }
 
 fn point(stroke: Stroke, at: Int) -> Text { coordinates(stroke.point_at(at)) }
