@@ -1,5 +1,7 @@
 import test_tabs { BrowserTab, css }
 import ../pages { hall, open_with, tag }
+import ../rules/marking { Shape }
+import ../rules/samples { box, spot }
 import ../rules/ticks { mm }
 
 with test_tabs
@@ -55,4 +57,18 @@ test "a bare floor has a sheet too" {
   tab = open_with([])
   tab.click("Print")
   expect tab.is_visible("There's nothing to paint.")
+}
+
+// A court with this many lines, as one with dashed markings has.
+fn dashed(top: Int, lines: Int) -> Court {
+  dashes =
+    List.filled_by(lines - 4, n => Shape.line(spot(n * 200, 1000), spot(n * 200 + 100, 1000)))
+  box(1000, top, 30_000, 2000, dashes)
+}
+
+test "the browser's own Print command gets every line of a court that has many" {
+  tab = open_with([dashed(1000, 100)])
+  tab.set_printing(true)
+  expect tab.count(css(".court-sheet .line-number")) == 100
+  expect tab.count(css(".court-sheet td")) == 5 * 100
 }
