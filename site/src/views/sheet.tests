@@ -72,3 +72,20 @@ test "the browser's own Print command gets every line of a court that has many" 
   expect tab.count(css(".court-sheet .line-number")) == 100
   expect tab.count(css(".court-sheet td")) == 5 * 100
 }
+
+test "every table on the sheet has all its rows, however it's reached" {
+  set_time_limit(120s)
+  lines = [4, 26, 51, 120, 300, 4, 4, 4, 4, 4, 90]
+  tab = open_with(List.filled_by(lines.size, n => Court {
+    ..dashed(n * 2100, lines[n]),
+    color: Color.all[n],
+  }))
+
+  route = each("on screen", "Print button", "Print command")
+  if route == "on screen" { tab.click("Painter's sheet") }
+  if route == "Print button" { tab.click("Print") }
+  if route != "on screen" { tab.set_printing(true) }
+  expect tab.count(css(".color-totals tbody tr")) == lines.size
+  expect tab.texts(css(".court-sheet td:first-child"))
+    == lines.flat_map(count => List.filled_by(count, n => "{n + 1}"))
+}
