@@ -67,7 +67,9 @@ view Measurements(rows: List<Row>, label: Str) {
     data_table.column("notes", "Notes", sortable: false, width: 170, cell_class: "wrap"),
   ]
 
-  live table = data_table.table(rows, row => "{row.number}", @columns, is_paged: false)
+  // It's one page that has every row, since a table with no pages draws only the rows in view.
+  live whole = data_table.Query { page_size: rows.size }
+  live table = data_table.table(rows, row => "{row.number}", @columns, @whole)
 
   <data_table.Table table={@table} label={label}>
     view cell(row, field) {
