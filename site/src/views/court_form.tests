@@ -1,4 +1,4 @@
-import test_tabs { css }
+import test_tabs { css, wait }
 import ../pages { drawn, enter, hall, open_with, pull, saved, tag }
 
 with test_tabs
@@ -58,6 +58,16 @@ test "an entry that's left by pressing on another court goes to its own court" {
   tab.type("Width", "7")
   pull(tab, (4000.0, 4000.0), (4000.0, 4000.0))
   tab.pointer_up()
+  expect saved(tab, "Tag") == (10_000, 8000, 8000, 7000) and tab.value("Width") == "10 m"
+}
+
+test "an entry that's left by touching another court is kept" {
+  tab = open_with([hall, tag])
+  tab.click("Tag")
+  tab.type("Width", "7")
+  tab.finger_down(css("#floor"), 4000.0, 4000.0)
+  wait(100ms)
+  tab.finger_up()
   expect saved(tab, "Tag") == (10_000, 8000, 8000, 7000) and tab.value("Width") == "10 m"
 }
 
