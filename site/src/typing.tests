@@ -60,6 +60,8 @@ test "what's typed is saved, however the field is left" {
   start = tab.stored(:local, "plan") else panic("nothing is saved")
   for (label, typed) in [("Name", "Dodgeball"), ("Width", "7 m"), ("Floor length", "35 m")] {
     for exit in exits {
+      // Two presses in quick succession would zoom the floor.
+      wait(1s)
       tab.store(:local, "plan", start)
       tab.click("Floor plan")
       if tab.is_visible("Gym settings") { tab.click("Gym settings") }

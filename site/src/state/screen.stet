@@ -1,5 +1,6 @@
 // Which of the page's two screens is showing.
 import ./dragging
+import ./typing
 
 pub table Screen | label: Str {
   plan           | "Floor plan"
@@ -25,6 +26,7 @@ pub action print() {
 task show_sheet_to_printer {
   loop {
     await Window.wait_for(["beforeprint"])
+    await typing.finish()
     show(:sheet)
   }
 }

@@ -3,6 +3,7 @@ import ../rules/court { Court }
 import ../state/dragging
 import ../state/editor
 import ../state/findings
+import ../state/typing
 import ./drawing { Area, Boards, Paintwork }
 import ./guides { Borrowed, ClearSpace, Dimensions, TooClose }
 import ./name_tags { NameTags }
@@ -16,8 +17,9 @@ pub view Floor() {
   fn press(event: PointerEvent) {
     target = @pressed.take()
     if event.button != 0 { return }
+    if target is not none { event.stop_propagation() }
+    await typing.finish()
     if target is some(id) {
-      event.stop_propagation()
       dragging.grab(id, event, viewport.point_under(event))
     } else if not viewport.is_zoomed and editor.slide is none {
       editor.select(none)
@@ -32,7 +34,7 @@ pub view Floor() {
       aria-label="Courts on the floor"
       tabindex="-1"
       class.sliding={editor.slide is not none}
-      on.pointerdown={press(event)}
+      on.pointerdown={await press(event)}
       on.pointermove={dragging.follow(event, viewport.point_under(event))}
       on.pointerup={dragging.drop(event)}
       on.pointercancel={dragging.cancel()}
