@@ -63,6 +63,14 @@ test "what another tab does during a drag isn't lost by the drop" {
   expect [tab, other].all(it => it.attribute("Lock {locked}", "aria-pressed") == "true")
 }
 
+test "a finger drags a court" {
+  tab = open_with([hall, tag])
+  tab.finger_down(floor, on_tag.0, on_tag.1)
+  tab.finger_move(floor, near_corner.0, near_corner.1)
+  tab.finger_up()
+  expect saved(tab, "Tag") == (2000, 2000, 8000, 6000)
+}
+
 test "a second finger doesn't disturb a drag, and a canceled touch leaves no trace" {
   tab = open_with([hall, tag])
   before = drawn(tab, tag)
