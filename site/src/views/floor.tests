@@ -71,6 +71,26 @@ test "a finger drags a court" {
   expect saved(tab, "Tag") == (2000, 2000, 8000, 6000)
 }
 
+test "a finger slides a court just as the mouse does, in any direction and on any screen" {
+  set_time_limit(120s)
+  tab = open_with([hall, tag])
+  tab.click("Snap on drag")
+  for (width, height) in [(1440, 900), (390, 800)] {
+    tab.resize(width, height)
+    for to in [(22_000.0, 10_000.0), (14_000.0, 18_000.0), (8000.0, 4000.0)] {
+      pull(tab, on_tag, to)
+      tab.pointer_up()
+      by_mouse = saved(tab, "Tag")
+      tab.click("Undo")
+      tab.finger_down(floor, on_tag.0, on_tag.1)
+      tab.finger_move(floor, to.0, to.1)
+      tab.finger_up()
+      expect saved(tab, "Tag") == by_mouse and by_mouse != unmoved
+      tab.click("Undo")
+    }
+  }
+}
+
 test "a second finger doesn't disturb a drag, and a canceled touch leaves no trace" {
   tab = open_with([hall, tag])
   before = drawn(tab, tag)
