@@ -1,7 +1,8 @@
-#floor { display: block; width: 100cqw; height: 100cqh; outline: none; user-select: none; }
+/* Chromium heeds touch-action on an <svg>, and not on the shapes inside it. */
+#floor { display: block; width: 100cqw; height: 100cqh; outline: none; user-select: none; touch-action: none; }
 #floor > :global(*) { pointer-events: none; }
 
-#floor .grip { fill: transparent; cursor: grab; pointer-events: all; touch-action: none; }
+#floor .grip { fill: transparent; cursor: grab; pointer-events: all; }
 #floor .grip:hover { fill: #fff2; }
 #floor.sliding, #floor.sliding .grip { cursor: grabbing; }
 

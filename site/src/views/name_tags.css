@@ -1,4 +1,4 @@
-.tag { cursor: grab; pointer-events: all; touch-action: none; }
+.tag { cursor: grab; pointer-events: all; }
 .tag.locked { cursor: pointer; }
 
 .stem { stroke: #0008; stroke-dasharray: 1 2; pointer-events: none; }
