@@ -52,6 +52,13 @@ test "a mistake stays in its field until Escape, and doesn't follow to another c
   expect tab.value("Length") == "20 m" and tab.count(problems) == 0 and tab.is_disabled("Undo")
 }
 
+test "a length that's too large to count is refused" {
+  tab = open_with([hall, tag])
+  tab.click("Tag")
+  enter(tab, "Width", "-115292150460684.7")
+  expect tab.texts(problems) == ["Enter a length, such as 13.4 m or 50 mm."]
+}
+
 test "an entry that's left by pressing on another court goes to its own court" {
   tab = open_with([hall, tag])
   tab.click("Tag")
