@@ -57,3 +57,12 @@ test "what's shown reads back, to the nearest sixteenth of an inch" (millimeters
   again = Units.imperial.read(Units.imperial.exact(mm(millimeters))) else panic("unreadable")
   expect (again - mm(millimeters)).abs() <= mm(1)
 }
+
+// A field writes out what it has read, to compare it with its limits.
+test "whatever length is read can be written" (millimeters: Int) {
+  (units, sign) = (each(Units.all), each("", "-"))
+  for number in ["{millimeters}", "{millimeters / millimeter}"] {
+    ticks = units.read("{sign}{number} mm") else continue
+    expect units.exact(ticks).starts_with("-") == (ticks < 0) and not units.fine(ticks).is_empty()
+  }
+}
