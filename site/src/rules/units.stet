@@ -71,8 +71,9 @@ fn feet_and_inches(ticks: Int) -> Text {
 pub fn Units.read(self, typed: Str, is_fine: Bool = false) -> Int? {
   text = typed.trim().lower_ascii()
   digits = text.strip_prefix("-") else text[..]
-  ticks = try read_amount(digits, bare_unit(self, is_fine))
-  (if text.starts_with("-") { -ticks } else { ticks }).round().to_int()
+  amount = try read_amount(digits, bare_unit(self, is_fine))
+  ticks = try amount.round().to_int()
+  if text.starts_with("-") { -ticks } else { ticks }
 }
 
 table bare_unit(units: Units, is_fine: Bool) -> F64 {
