@@ -68,6 +68,19 @@ test "equal circles and slanted lines snap too" {
   expect after_snap(small, [slashed]) == (8000, 8000, 4000, 4000)
 }
 
+const ringed_hall = box(1000, 1000, 20_000, 10_000, [circle(10_000, 5000, 1800)])
+
+test "a shared line isn't given up for a circle that the court can't get to" {
+  // Its circle is 100 mm out both ways, and its two shared side lines keep it from going down.
+  court = box(1000, 1000, 18_000, 10_000, [circle(9900, 4900, 1800)])
+  expect after_snap(court, [ringed_hall]) == (1000, 1000, 18_000, 10_000)
+}
+
+test "a circle that isn't shared doesn't keep a line from snapping" {
+  court = box(1100, 1000, 18_000, 10_000, [circle(9900, 4900, 1800)])
+  expect after_snap(court, [ringed_hall]) == (1000, 1000, 18_000, 10_000)
+}
+
 test "a court isn't pulled through a wall" {
   expect after_snap(box(50, 12_000, 10_100, 4000)).0 == 50
 }
