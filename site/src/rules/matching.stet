@@ -2,8 +2,10 @@
 import ./court { Court, Extent }
 import ./geometry { Axis, Point }
 import ./marking { Offset, Shape, Spot }
+import ./painting { distinct }
+import ./parallels { close_pairs_after }
 import ./stroke { Stroke, strokes_of }
-import ./ticks { is_negligible, mm, stray_half }
+import ./ticks { is_negligible, millimeter, mm, stray_half }
 import ./track { Track }
 
 // It isn't worth moving a court to share less than this.
@@ -20,21 +22,45 @@ pub fn Match.slide(self, extent: Extent) -> Int {
   @miss(extent) - stray_half(@target.abs()) + stray_half(extent.place(@offset).abs())
 }
 
-// What the court could share by moving along this axis, however far that is.
-pub fn matches_along(axis: Axis, court: Court, others: [Stroke], reach: Int) -> List<Match> {
+// The length that the court shares with the others, less the length that is too close to them.
+pub fn fit(court: Court, others: [Stroke], close_distance: Int) -> Int {
+  own = distinct(strokes_of([court]))
+  unshared = own.flat_map(stroke => {
+    shared = others.filter(it => it.track.coincides_with(stroke.track)).map(it => it.span)
+
+    // It's given a rank that none of the others has.
+    stroke.span.without(shared).map(span => Stroke { ..stroke, span, rank: -1 })
+  })
+
+  own.sum(it => it.span.length())
+    - unshared.sum(it => it.span.length())
+    - close_pairs_after(others, unshared, close_distance).sum(pair => pair.length())
+}
+
+// What the court could share by moving along this axis, however far that is. A ring has to match on
+// the other axis too, where the court is taken to end up at `aside`, give or take the `slack`.
+pub fn matches_along(
+  axis: Axis,
+  court: Court,
+  others: [Stroke],
+  aside: Extent,
+  slack: Int = 0,
+) -> List<Match> {
   figures = court.figures()
   var matches = List<Match>()
   for own in strokes_of([court]) {
     handle = handle_of(figures[own.figure].shape)
+    level = aside.place(offset_of(handle, axis.other()))
     for other in others {
       length = own.span.overlap(other.span).length()
       if length < shortest_match { continue }
-      target = target_for(axis, court.place(handle), own.track, other.track, reach) else continue
-      matches.push(Match {
-        offset: if axis is :x { handle.along } else { handle.across },
-        target,
-        length,
-      })
+      if other.track is :ring(center, _)
+          and (center.on(axis.other()) - level).abs() >= slack + millimeter {
+        continue
+      }
+
+      target = target_for(axis, court.place(handle), own.track, other.track) else continue
+      matches.push(Match { offset: offset_of(handle, axis), target, length })
     }
   }
 
@@ -49,17 +75,17 @@ fn handle_of(shape: Shape) -> Spot {
   }
 }
 
+fn offset_of(spot: Spot, axis: Axis) -> Offset {
+  if axis is :x { spot.along } else { spot.across }
+}
+
 // Where the handle has to be on this axis for `own` to become the same track as `other`.
-fn target_for(axis: Axis, handle: Point, own: Track, other: Track, reach: Int) -> Int? {
+fn target_for(axis: Axis, handle: Point, own: Track, other: Track) -> Int? {
   match (own, other) {
     (:straight(step, _), :straight(other_step, offset)) if step == other_step =>
       slid_onto(axis, handle, step, offset)
-
-    // A ring needs a move along each axis, so it only counts if the other move is within reach.
-    (:ring(_, radius), :ring(center, other_radius)) if is_negligible(radius - other_radius) => {
-      miss = center.on(axis.other()) - handle.on(axis.other())
-      if miss.abs() <= reach { center.on(axis) } else { none }
-    }
+    (:ring(_, radius), :ring(center, other_radius)) if is_negligible(radius - other_radius) =>
+      center.on(axis)
     else => none
   }
 }

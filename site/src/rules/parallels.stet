@@ -24,10 +24,15 @@ pub fn ClosePair.length(self) -> Int { @spans.sum(span => span.length()) }
 
 // The pairs of lines that are less than `distance` apart, with the longest first.
 pub fn close_pairs(strokes: [Stroke], distance: Int) -> List<ClosePair> {
-  lines = distinct(strokes)
+  close_pairs_after([], distinct(strokes), distance)
+}
+
+// The pairs that these distinct lines add to a floor that has the `earlier` ones.
+pub fn close_pairs_after(earlier: [Stroke], added: [Stroke], distance: Int) -> List<ClosePair> {
+  lines = earlier + added
   var pairs = Map<(Int, Int, Int, Int), ClosePair>()
-  for index, stroke in lines {
-    for other in lines[..index] {
+  for index, stroke in added {
+    for other in lines[..earlier.size + index] {
       if other.rank == stroke.rank or not stroke.is_near(other, distance) { continue }
 
       // Paint that overlaps is always too close, whatever distance was asked for.

@@ -3,7 +3,7 @@
 import ./court { Court, Dimension, Extent }
 import ./geometry { Axis, Rectangle }
 import ./marking { Anchor, longest }
-import ./matching { Match, matches_along }
+import ./matching { Match, fit, matches_along }
 import ./painting { distinct }
 import ./span { Span }
 import ./stroke { Stroke, strokes_of }
@@ -76,21 +76,47 @@ pub fn snap(
   claim every other in neighbors { not separates(court, result.court, other, floor) }
   claim not cuts_clear_space(court, result.court, floor)
 
+  // It never moves a court for nothing, or for the worse.
+  spec shown = distinct(strokes_of(targets))
+  claim identical(result.court, court)
+    or fit(result.court, shown, tolerance.close_distance)
+      > fit(court, shown, tolerance.close_distance)
+
   lines = distinct(strokes_of(targets))
   var obstacles = List<Obstacle>()
 
+  // A circle is only worth going across for if the court would go down for it too.
+  hoped_for = matches_along(:y, court, lines, court.extent(:x), slack: tolerance.reach)
+  aim = moves_along(:y, court, hoped_for, floor.y, tolerance)[0]
+
   // A move is judged by where it ends, since going down can take it past a neighbor's corner.
-  for across in moves_along(:x, court, lines, floor.x, tolerance) {
+  for across in moves_along(:x, court, matches_along(:x, court, lines, aim), floor.x, tolerance) {
     halfway = with_extent(copy court, :x, across)
-    for down in moves_along(:y, halfway, lines, floor.y, tolerance) {
+    matches = matches_along(:y, halfway, lines, across)
+    for down in moves_along(:y, halfway, matches, floor.y, tolerance) {
       moved = with_extent(halfway, :y, down)
       in_the_way = obstacles_to(court, moved, neighbors, floor)
+      unnamed = in_the_way.filter(it => not obstacles.has(it))
+
+      // Measuring a move is slow, so it's skipped if nothing could come of it.
+      if unnamed.is_empty() and not in_the_way.is_empty() { continue }
+      if not helps(court, moved, lines, tolerance.close_distance) { continue }
       if in_the_way.is_empty() { return Snap { court: moved, obstacles } }
-      obstacles += in_the_way.filter(it => not obstacles.has(it))
+      obstacles += unnamed
     }
   }
 
   Snap { court, obstacles }
+}
+
+// Moves are proposed one axis at a time, from an estimate. So the whole move is measured, and has
+// to beat both staying put and going only one of its two ways.
+fn helps(before: Court, after: Court, lines: [Stroke], close_distance: Int) -> Bool {
+  if after == before { return false }
+  halves = Axis.all.map(axis => with_extent(copy before, axis, after.extent(axis)))
+  reached = fit(after, lines, close_distance)
+  reached > fit(before, lines, close_distance)
+    and (halves.has(after) or halves.all(half => reached > fit(half, lines, close_distance)))
 }
 
 fn obstacles_to(
@@ -129,7 +155,7 @@ fn with_extent(take court: Court, axis: Axis, extent: Extent) -> Court {
 fn moves_along(
   axis: Axis,
   court: Court,
-  lines: [Stroke],
+  matches: [Match],
   floor: Span,
   tolerance: Tolerance,
 ) -> List<Extent> {
@@ -140,8 +166,7 @@ fn moves_along(
 
   Tolerance { reach, close_distance } = tolerance
   (extent, range) = (court.extent(axis), court.dimension(axis))
-  nearby = matches_along(axis, court, lines, reach)
-    .filter(it => it.miss(extent).abs() <= 2 * reach + close_distance)
+  nearby = matches.filter(it => it.miss(extent).abs() <= 2 * reach + close_distance)
   allowed = options(extent, nearby, reach).filter(it => is_allowed(it, extent, range, floor, reach))
   to_beat = merit(extent, nearby, close_distance)
   better = allowed.filter(it => merit(it, nearby, close_distance) > to_beat)
