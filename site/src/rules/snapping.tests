@@ -68,6 +68,14 @@ test "equal circles and slanted lines snap too" {
   expect after_snap(small, [slashed]) == (8000, 8000, 4000, 4000)
 }
 
+test "a slanted line snaps though no whole move would put it exactly on the other" {
+  slashed = box(0, 0, 20_000, 20_000, [:line(spot(9000, 9000), spot(16_000, 12_000))])
+  small = box(8010, 8050, 9000, 5000, [:line(spot(1000, 1000), spot(8000, 4000))])
+
+  // It's 106 2/3 mm out across the floor, and 45 5/7 mm out down it.
+  expect after_snap(small, [slashed]) == (8117, 8050, 9000, 5000)
+}
+
 const ringed_hall = box(1000, 1000, 20_000, 10_000, [circle(10_000, 5000, 1800)])
 
 test "a shared line isn't given up for a circle that the court can't get to" {
