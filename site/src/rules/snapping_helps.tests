@@ -5,7 +5,7 @@ import ./painting { paint }
 import ./parallels { close_pairs }
 import ./samples { box, circle, plan_of, spot }
 import ./stroke { strokes_of }
-import ./ticks { mm }
+import ./ticks { mm, sixteenth }
 
 type Slip = Int where -1 <= it <= 1
 type Tenths = Int where 2 <= it <= 10
@@ -40,5 +40,29 @@ test "a snap only moves a court in a direction that does it good" (sketch: Sketc
   after = plan.snap(before).court
   for less in [before, Court { ..after, left: before.left }, Court { ..after, top: before.top }] {
     expect less == after or worth([hall, after]) > worth([hall, less])
+  }
+}
+
+type Run = Int where 600 <= it <= 9000
+type Rise = Int where -5000 <= it <= 5000
+type Miss = Int where -120 <= it <= 120
+
+test "a line at any angle is snapped onto its twin, by whole millimeters or sixteenths" (
+  run: Run,
+  rise: Rise,
+  right: Miss,
+  down: Miss,
+) {
+  // The two courts' boundaries are a meter apart, so only these lines can be shared.
+  plan = plan_of([
+    box(1000, 1000, 20_000, 20_000, [:line(spot(5000, 10_000), spot(5000 + run, 10_000 + rise))]),
+    box(2000 + right, 2000 + down, 18_000, 18_000, [
+      :line(spot(4000, 9000), spot(4000 + run, 9000 + rise)),
+    ]),
+  ])
+  snapped = plan.snap(plan.courts[1]).court
+  expect paint(strokes_of([plan.courts[0], snapped]), 0).any(line => not line.shared.is_empty())
+  for slide in [snapped.left - plan.courts[1].left, snapped.top - plan.courts[1].top] {
+    expect slide % mm(1) == 0 or slide % sixteenth == 0
   }
 }
