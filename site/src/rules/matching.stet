@@ -5,7 +5,7 @@ import ./marking { Offset, Shape, Spot }
 import ./painting { distinct }
 import ./parallels { close_pairs_after }
 import ./stroke { Stroke, strokes_of }
-import ./ticks { is_negligible, millimeter, mm, stray_half }
+import ./ticks { in_mm, is_negligible, millimeter, mm, sixteenth, stray_half }
 import ./track { Track }
 
 // It isn't worth moving a court to share less than this.
@@ -37,8 +37,9 @@ pub fn fit(court: Court, others: [Stroke], close_distance: Int) -> Int {
     - close_pairs_after(others, unshared, close_distance).sum(pair => pair.length())
 }
 
-// What the court could share by moving along this axis, however far that is. A ring has to match on
-// the other axis too, where the court is taken to end up at `aside`, give or take the `slack`.
+// What the court could share by moving along this axis, however far that is. Rings and slants
+// depend on the other axis too, where the court is taken to end up at `aside`. A ring may be out by
+// `slack` there.
 pub fn matches_along(
   axis: Axis,
   court: Court,
@@ -46,21 +47,21 @@ pub fn matches_along(
   aside: Extent,
   slack: Int = 0,
 ) -> List<Match> {
+  (across, down) = if axis is :x { (court.extent(:x), aside) } else { (aside, court.extent(:y)) }
   figures = court.figures()
   var matches = List<Match>()
   for own in strokes_of([court]) {
     handle = handle_of(figures[own.figure].shape)
-    level = aside.place(offset_of(handle, axis.other()))
+    place = Point { x: across.place(handle.along), y: down.place(handle.across) }
     for other in others {
       length = own.span.overlap(other.span).length()
       if length < shortest_match { continue }
-      if other.track is :ring(center, _)
-          and (center.on(axis.other()) - level).abs() >= slack + millimeter {
-        continue
-      }
-
-      target = target_for(axis, court.place(handle), own.track, other.track) else continue
-      matches.push(Match { offset: offset_of(handle, axis), target, length })
+      target = target_for(axis, place, own.track, other.track, slack) else continue
+      matches.push(Match {
+        offset: if axis is :x { handle.along } else { handle.across },
+        target,
+        length,
+      })
     }
   }
 
@@ -75,28 +76,31 @@ fn handle_of(shape: Shape) -> Spot {
   }
 }
 
-fn offset_of(spot: Spot, axis: Axis) -> Offset {
-  if axis is :x { spot.along } else { spot.across }
-}
-
 // Where the handle has to be on this axis for `own` to become the same track as `other`.
-fn target_for(axis: Axis, handle: Point, own: Track, other: Track) -> Int? {
+fn target_for(axis: Axis, handle: Point, own: Track, other: Track, slack: Int) -> Int? {
   match (own, other) {
     (:straight(step, _), :straight(other_step, offset)) if step == other_step =>
       slid_onto(axis, handle, step, offset)
-    (:ring(_, radius), :ring(center, other_radius)) if is_negligible(radius - other_radius) =>
-      center.on(axis)
+    (:ring(_, radius), :ring(center, other_radius)) if is_negligible(radius - other_radius) => {
+      miss = center.on(axis.other()) - handle.on(axis.other())
+      if miss.abs() < slack + millimeter { center.on(axis) } else { none }
+    }
     else => none
   }
 }
 
 // Solves a straight track's equation for one of the handle's coordinates. It's none if the track
-// runs along that axis, or if it's slanted and passes between two whole ticks.
+// runs along that axis.
 fn slid_onto(axis: Axis, handle: Point, step: Point, offset: Int) -> Int? {
   (product, factor) = match axis {
     :x => (step.x * handle.y - offset, step.y)
     :y => (step.y * handle.x + offset, step.x)
   }
 
-  if factor != 0 and product % factor == 0 { product / factor } else { none }
+  if factor == 0 { return none }
+
+  // A slant can ask for any fraction. The nearest millimeter is near enough to share it.
+  slide = product / factor - handle.on(axis)
+  is_exact = product % factor == 0 and (factor.abs() == 1 or slide % sixteenth == 0)
+  handle.on(axis) + if is_exact { slide } else { mm(in_mm(slide)) }
 }

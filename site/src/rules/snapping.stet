@@ -85,8 +85,10 @@ pub fn snap(
   lines = distinct(strokes_of(targets))
   var obstacles = List<Obstacle>()
 
-  // A circle is only worth going across for if the court would go down for it too.
-  hoped_for = matches_along(:y, court, lines, court.extent(:x), slack: tolerance.reach)
+  // What a circle or a slant needs across the floor depends on how far the court will go down. A
+  // slant has no say in that, since going across can match it at any height.
+  unslanted = lines.filter(line => line.track.is_ring() or line.track.axis() is not none)
+  hoped_for = matches_along(:y, court, unslanted, court.extent(:x), slack: tolerance.reach)
   aim = moves_along(:y, court, hoped_for, floor.y, tolerance)[0]
 
   // A move is judged by where it ends, since going down can take it past a neighbor's corner.

@@ -66,3 +66,18 @@ test "a line at any angle is snapped onto its twin, by whole millimeters or sixt
     expect slide % mm(1) == 0 or slide % sixteenth == 0
   }
 }
+
+type Steep = Int where 600 <= it <= 7000
+
+test "a court that can share both a slant and its side lines does" (
+  run: Run,
+  rise: Steep,
+  right: Miss,
+  down: Miss,
+) {
+  hall = box(1000, 1000, 20_000, 10_000, [:line(spot(5000, 1000), spot(5000 + run, 1000 + rise))])
+  slant = Shape.line(spot(1000, 1000), spot(1000 + run, 1000 + rise))
+  plan = plan_of([hall, box(5000 + right, 1000 + down, 11_000, 10_000, [slant])])
+  lines = paint(strokes_of([hall, plan.snap(plan.courts[1]).court]), 0)
+  expect lines.count(line => not line.shared.is_empty()) == 3
+}
