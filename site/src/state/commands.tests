@@ -90,6 +90,13 @@ test "keys that are meant for the colors, a field or a menu leave the court alon
   expect saved(tab, "Tag") == (10_000, 8000, 8000, 6000) and tab.count(css(".layer")) == 2
 }
 
+test "the arrow keys that scroll the groups don't slide a court" {
+  tab = open_with([hall, tag])
+  tab.click("Tag")
+  tab.press_in("Groups of courts", "right")
+  expect saved(tab, "Tag") == (10_000, 8000, 8000, 6000)
+}
+
 test "the keys are listed" {
   tab = open_with([])
   tab.click("Keys")
