@@ -97,6 +97,18 @@ test "the arrow keys that scroll the groups don't slide a court" {
   expect saved(tab, "Tag") == (10_000, 8000, 8000, 6000)
 }
 
+test "a control that has a use for an arrow key keeps it from the court" {
+  tab = open_with([hall, tag])
+  tab.click("Tag")
+  tab.click("Zoom in")
+  key = each("left", "right")
+  for control in ["Gym floor", "Red", "Name", "Length", "Groups of courts", "Painter's sheet"] {
+    if control == "Painter's sheet" { tab.click(control) }
+    tab.press_in(control, key)
+    expect (control, saved(tab, "Tag")) == (control, some((10_000, 8000, 8000, 6000)))
+  }
+}
+
 test "the keys are listed" {
   tab = open_with([])
   tab.click("Keys")
