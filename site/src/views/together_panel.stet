@@ -22,7 +22,13 @@ pub view TogetherPanel() {
 pub view Groups() {
   live hidden = findings.groups.size - most_shown
 
-  <ul class="groups" tabindex="0" aria-label="Groups of courts">
+  // Here the arrow keys scroll the list, and mustn't slide the court.
+  <ul
+    class="groups"
+    tabindex="0"
+    aria-label="Groups of courts"
+    on.keydown={if event.key.starts_with("Arrow") { event.stop_propagation() }}
+  >
     for group in findings.groups.first_items(most_shown) key group {
       <GroupCard courts={group.filter_map(rank => editor.plan.courts.get(rank))}/>
     }
