@@ -23,11 +23,33 @@ It opens on an example whose futsal court is a little out of line. Press **Snap 
    Click a warning or a crossing to zoom in on it. The keyboard button lists the keys.
 4. Print the **painter's sheet**: each color's length, the painting order, and where each line goes.
 
-The plan is kept in the browser, and can be downloaded and opened again. Every edit can be undone
-until the page is reloaded, or another tab changes the plan.
+The plan is kept in the browser, and can be downloaded and opened again. The last 1,000 edits can be
+undone, until the page is reloaded or another tab changes the plan. A finger on the floor slides a
+court, so scroll the page from outside the floor.
 
 A plan from the page's first version opens with each court where it was. That version rounded feet
 and inches to the millimeter, so if an exact fit there comes out a hair short, type its figures again.
+
+## Questions for the owner
+
+Each says what the page does today. A place is (from the left wall, from the top wall), in meters.
+
+1. **Should a snap protect each wall separately?** Once a clear space is short at any wall, no wall
+   holds a snap back. With Basketball at (2, 2.8) and Volleyball at (2.99, 3), Volleyball is 10 mm
+   short on the left, and Snap all leaves it 200 mm short at the top too. The warning gives only the
+   worst wall. The safer rule is that no snap shortens the clear space at any wall.
+2. **Should Snap all refuse to make the whole floor worse?** Each court snaps to those above it, and
+   those below may be unable to follow. One that moves to share 1 m can leave 17 m unshared and too
+   close. That's flagged, and can be undone. The alternative is to hold the higher court back.
+3. **Should a break be measured from just the paint that's there?** A shared line has the higher
+   court's width, but a third court breaks for the wider of the two. Where Futsal's 80 mm line uses
+   Basketball's 50 mm, that leaves 40 mm bare, and the sheet says 25. Changing it would turn the
+   example's 584.0 m and 495.5 m into 584.1 m and 495.6 m.
+4. **Should a line's squared end break too?** A straight line is drawn half its width past each end,
+   and that bit is neither counted nor broken. So an 80 mm line that ends 51 mm from the center of a
+   higher line is drawn running 14 mm under it. The higher line is painted later, and stays whole.
+5. **Should more parallels be flagged?** A curve beside a straight line isn't, and nor is a dashed
+   line whose dashes are each under half a meter, however long it is.
 
 ## The rules that it keeps
 
@@ -51,6 +73,11 @@ leaves. A drag is judged from where the pointer has put the court, so you can st
 type one into a clear space. Snap and Snap all name the neighbors and walls that were in the way of
 a better move. That message, and choosing the best of the moves that remain, are only tested.
 
+**A snap only moves a court for the better.** Each move is checked before it's made: the line that the
+court shares, less the line that's flagged as too close, has to go up. It's proved that no move skips
+that check, and the measuring is only tested. It counts the courts that are snapped to, which in Snap
+all are the higher-ranked and the locked.
+
 **No marking is lost.** It's proved that each marking, and each mirror image that it asks for,
 becomes a line or an arc on the floor, unless it's a line of no length. That has its court's line
 width, and lies where it was entered however the court is turned, give or take the millimeter by
@@ -62,10 +89,10 @@ goes, and that the boundary has its four sides, are only tested.
 painted unless it's shared or a higher-ranked court's line was found to cross it, and that nothing
 breaks the top court's lines. Where one line runs across the floor and the other down it, finding
 the crossing is proved too: between its two ends, the lower line has no paint on the higher or in
-the gap around it, and the break is no longer than that needs. Finding where a slant or a curve
-crosses is only tested, against measuring across the paint at any widths and gap. It's also proved
-that the painting order has each court once, in its own color, with the lowest rank first, so the
-higher rank's paint ends up on top.
+the gap around it, and the break is no longer than the higher's entered width needs. Questions 3 and
+4 are what that leaves out. Finding where a slant or a curve crosses is only tested, against
+measuring across the paint at any widths and gap. It's also proved that the painting order has each
+court once, in its own color, with the lowest rank first, so the higher rank's paint ends up on top.
 
 **Shared lines are counted once.** It's proved that no part of a line or circle is painted twice,
 however many markings are on it. That also holds for two that are under a millimeter apart, unless a
@@ -100,17 +127,16 @@ All else is only tested: the warnings, the measurements, and what the page draws
   them. Two circles are one if their radii, and their centers in each direction, are that near.
 - A line joins the first such line, in order of rank. So of three that are 0.6 mm apart, the last
   stays separate. So do slants that are a hair off parallel, where the lower-ranked is broken instead.
-  Between two courts, either is flagged like any other close parallel.
+  Between two courts, either is flagged like any other close parallel. Within one court, both lines
+  are counted, and nothing is flagged.
 - A broken line stops 25 mm short of the other's edge. A court's own lines never break each other.
-- A straight line is painted half its width past each end, to square its corners. That bit isn't
-  counted in a length, and doesn't break for a line that it alone comes near.
-- Snapping reaches 250 mm. It picks the slide and the stretch that share the most line, less any
-  that they leave too close.
+- Snapping reaches 250 mm. Across the floor and then down it, it picks the slide and the stretch
+  that share the most line, less any that they leave too close. A slant snaps to the nearest
+  millimeter, if no exact move can be measured.
 - Snap all goes down the ranks, so it also keeps a game that one of its earlier moves made possible.
-  A court that runs off the floor has no game to keep, and a clear space that's already through any
-  wall holds no snap back.
+  A court that runs off the floor has no game to keep. Pressing Snap all again may find more.
 - Lines of two courts are too close if they're under 200 mm apart, and within 5° of parallel, for at
-  least half a meter. A curve is only compared with curves. The 25, 250 and 200 mm are settings.
+  least half a meter. The 25, 250 and 200 mm are settings.
 - A court is its boundary's rectangle, and its clear space is a larger one. Clear spaces may overlap
   each other. A court that runs off the floor is in no group. One whose clear space is cut short by
   a wall is still listed, and gets a warning.
