@@ -83,3 +83,50 @@ test "Snap all still mends the example" {
   expect tab.is_visible("Futsal is now 28 × 15 m.")
   expect tab.texts(css(".figures dd"))[0] == "495.5 m" and tab.count(css(".caution")) == 0
 }
+
+const volleyball_held = "A better move was passed up, because a wall was in Volleyball's way."
+
+// Volleyball is 10 mm short on the left and just fits at the top, 200 mm from Basketball's line.
+fn open_corner() -> BrowserTab {
+  open_with([
+    sports.basketball.moved_to(mm(2000), mm(2800)),
+    sports.volleyball.moved_to(mm(2990), mm(3000)),
+  ])
+}
+
+test "a clear space that's short at one wall isn't cut at another" {
+  tab = open_corner()
+  tab.click("Volleyball")
+  tab.click(each("Snap", "Snap all"))
+  expect place(tab, "Volleyball") == (2990, 3000) and tab.is_visible(volleyball_held)
+}
+
+test "a drag's snap keeps the clear space that fitted where the pointer put the court" {
+  (pointer, top) = each((7000.0, 3000), (6990.0, 2990), (6700.0, 2800))
+  tab = open_corner()
+  pull(tab, (9000.0, 7000.0), (9000.0, 9000.0))
+  tab.point_at(css("#floor"), 9000.0, pointer)
+  tab.pointer_up()
+  expect place(tab, "Volleyball") == (2990, top)
+}
+
+// Two courts of 28 by 15 m on a floor of 30 by 17, where neither has its 2 m clear at the ends.
+fn open_tight(basketball: Int, futsal: Int) -> BrowserTab {
+  var lower = sports.futsal.moved_to(mm(futsal), mm(1000))
+  lower.width.size = mm(15_000)
+  plan = plan_of([sports.basketball.moved_to(mm(basketball), mm(1000)), lower])
+  open_plan(Plan { ..plan, length: mm(30_000), width: mm(17_000) })
+}
+
+test "a court that's short at both ends snaps toward the middle" {
+  tab = open_tight(1000, 1100)
+  tab.click("Snap all")
+  expect saved(tab, "Futsal") == (1000, 1000, 28_000, 15_000)
+}
+
+test "a court that's short at both ends doesn't snap away from the middle" {
+  tab = open_tight(900, 1000)
+  tab.click("Snap all")
+  expect saved(tab, "Futsal") == (1000, 1000, 28_000, 15_000)
+  expect tab.is_visible("A better move was passed up, because a wall was in Futsal's way.")
+}
