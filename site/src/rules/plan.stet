@@ -135,7 +135,7 @@ pub fn Plan.snap(self, court: Court) -> Snap {
     }
   }
 
-  claim if @floor().contains(court.clear_space()) { @floor().contains(result.court.clear_space()) }
+  claim snapping.keeps_room(result.court, court, @floor())
 
   others = @courts.filter(other => other.id != court.id)
   snapping.snap(court, others, others, @floor(), @tolerance())
@@ -167,11 +167,9 @@ pub fn Plan.snap_all(edit self) -> List<Snap> {
     }
   }
 
-  // Every clear space that was inside the walls still is.
+  // Every court keeps its room by the walls.
   claim every rank in 0..@courts.size {
-    if old @floor().contains(@courts[rank].clear_space()) {
-      @floor().contains(@courts[rank].clear_space())
-    }
+    snapping.keeps_room(@courts[rank], old @courts[rank], @floor())
   }
 
   var courts = copy @courts, snaps = List<Snap>()

@@ -46,6 +46,21 @@ spec fn is_close(a: Extent, b: Extent, distance: Int) -> Bool {
     and -distance <= a.start + a.size - b.start - b.size <= distance
 }
 
+// At each wall where the clear space fitted it still does, and the worse shortfall of two facing
+// walls is no worse.
+pub spec fn keeps_room(after: Court, before: Court, floor: Rectangle) -> Bool {
+  (now, was) = (after.clear_space(), before.clear_space())
+  keeps_room_between(floor.x, now.x, was.x) and keeps_room_between(floor.y, now.y, was.y)
+}
+
+spec fn keeps_room_between(walls: Span, now: Span, was: Span) -> Bool {
+  worst = max(0, max(walls.from - was.from, was.to - walls.to))
+  (walls.from <= now.from or was.from < walls.from)
+    and (now.to <= walls.to or walls.to < was.to)
+    and walls.from - worst <= now.from
+    and now.to <= walls.to + worst
+}
+
 // A court may slide by up to `reach` to match one line, and then stretch by up to `reach` to match
 // another. Lines that are left less than `close_distance` apart count against it.
 pub data Tolerance { reach: Reach, close_distance: Int }
@@ -72,9 +87,9 @@ pub fn snap(
   // A court never jumps away from where it was put, or through a wall.
   claim stays_near(result.court, court, tolerance.reach, floor)
 
-  // It never costs a game, or a clear space that fitted.
+  // It never costs a game, or the room by a wall.
   claim every other in neighbors { not separates(court, result.court, other, floor) }
-  claim not cuts_clear_space(court, result.court, floor)
+  claim keeps_room(result.court, court, floor)
 
   // It never moves a court for nothing, or for the worse.
   spec shown = distinct(strokes_of(targets))

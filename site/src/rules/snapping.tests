@@ -150,3 +150,33 @@ test "a near copy of a court becomes that court" (right: Slip, down: Slip, extra
   near_copy = stretchy(box(10_000 + right, 10_000 + down, 10_000 + extra, 8000), 9000, 11_000)
   expect after_snap(near_copy) == (10_000, 10_000, 10_000, 8000)
 }
+
+type Tenths = Int where -4 <= it <= 4
+
+// The walls and the court's ends are in steps of 100 mm, so that exact fits and ties are common.
+test "a court snaps onto its twin unless a wall is in the way, and then says so" (
+  start: Tenths,
+  spare: Tenths,
+  clear: Tenths,
+) {
+  (slip, is_upright) = (each(-200, -100, 100, 200), each(false, true))
+  (from, room, margin) = (100 * start, 10_000 + 100 * spare, 100 * clear.abs())
+  shortfalls =
+    [from, from + slip].map(at => (max(0, margin - at), max(0, at + 10_000 + margin - room)))
+  (was, now) = (shortfalls[0], shortfalls[1])
+  is_held = (was.0 == 0 and now.0 > 0)
+    or (was.1 == 0 and now.1 > 0)
+    or max(now.0, now.1) > max(was.0, was.1)
+
+  // It's off the floor at one of the other two walls, which makes no difference.
+  places = [from, from + slip].map(at => Court {
+    ..if is_upright { box(-500, at, 10_000, 4000) } else { box(at, -500, 10_000, 4000) },
+    turns: if is_upright { 1 } else { 0 },
+    clear_at_ends: mm(margin),
+  })
+
+  (court, twin, walls) = (places[0], places[1], Span { from: 0, to: mm(room) })
+  tolerance = Tolerance { reach: mm(200), close_distance: mm(200) }
+  expect snap(court, [twin], [], Rectangle { x: walls, y: walls }, tolerance)
+    == if is_held { Snap { court, obstacles: [:wall] } } else { Snap { court: twin } }
+}
