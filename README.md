@@ -66,12 +66,15 @@ size is typed or a plan is opened.
 place and size, keeps the size in its range, and leaves a locked court alone. Following the pointer,
 to the nearest centimeter or inch, is only tested.
 
-**Snapping never costs a game, or a clear space that fitted.** It's proved that two courts that were
-playable together still are, whatever their ranks and locks, and that a clear space that was inside
-the walls still is. That holds for Snap all, for the snap of one court, and for the plan that a drag
-leaves. A drag is judged from where the pointer has put the court, so you can still drag, nudge or
-type one into a clear space. Snap and Snap all name the neighbors and walls that were in the way of
-a better move. That message, and choosing the best of the moves that remain, are only tested.
+**Snapping never costs a game, or the room by a wall.** It's proved that two courts that were
+playable together still are, whatever their ranks and locks. It's proved that a clear space still
+fits at each wall where it fitted, and that the worse shortfall at the left and right walls never
+grows, nor the worse at the top and bottom, even for a court that runs off the floor. So a court
+that's short on both sides can still snap toward the middle. All that holds for Snap all, for the
+snap of one court, and for the plan that a drag leaves. A drag is judged from where the pointer has
+put the court, so you can still drag, nudge or type one into a clear space. Snap and Snap all name
+the neighbors and walls that were in the way of a better move. That message, and making the best of
+the moves that remain, are only tested.
 
 **A snap only moves a court for the better.** Each move is checked before it's made: the line that the
 court shares, less the line that's flagged as too close, has to go up. It's proved that no move skips

@@ -104,13 +104,15 @@ pub fn snap(
   // slant has no say in that, since going across can match it at any height.
   unslanted = lines.filter(line => line.track.is_ring() or line.track.axis() is not none)
   hoped_for = matches_along(:y, court, unslanted, court.extent(:x), slack: tolerance.reach)
-  aim = moves_along(:y, court, hoped_for, floor.y, tolerance)[0]
+  is_on_floor = floor.y.contains(court.bounds().y)
+  aim = moves_along(:y, court, hoped_for, tolerance)
+    .filter(it => floor.y.contains(it.span()) or not is_on_floor)[0]
 
   // A move is judged by where it ends, since going down can take it past a neighbor's corner.
-  for across in moves_along(:x, court, matches_along(:x, court, lines, aim), floor.x, tolerance) {
+  for across in moves_along(:x, court, matches_along(:x, court, lines, aim), tolerance) {
     halfway = with_extent(copy court, :x, across)
     matches = matches_along(:y, halfway, lines, across)
-    for down in moves_along(:y, halfway, matches, floor.y, tolerance) {
+    for down in moves_along(:y, halfway, matches, tolerance) {
       moved = with_extent(halfway, :y, down)
       in_the_way = obstacles_to(court, moved, neighbors, floor)
       unnamed = in_the_way.filter(it => not obstacles.has(it))
@@ -154,7 +156,16 @@ fn separates(before: Court, after: Court, other: Court, floor: Rectangle) -> Boo
 }
 
 fn cuts_clear_space(before: Court, after: Court, floor: Rectangle) -> Bool {
-  floor.contains(before.clear_space()) and not floor.contains(after.clear_space())
+  claim result == not keeps_room(after, before, floor)
+
+  (was, now) = (before.clear_space(), after.clear_space())
+  is_shorter(floor.x.overruns_by(was.x), floor.x.overruns_by(now.x))
+    or is_shorter(floor.y.overruns_by(was.y), floor.y.overruns_by(now.y))
+}
+
+// Each pair is a clear space's shortfalls at two facing walls.
+fn is_shorter(was: (Int, Int), now: (Int, Int)) -> Bool {
+  (was.0 == 0 and now.0 > 0) or (was.1 == 0 and now.1 > 0) or max(now.0, now.1) > max(was.0, was.1)
 }
 
 fn with_extent(take court: Court, axis: Axis, extent: Extent) -> Court {
@@ -169,22 +180,16 @@ fn with_extent(take court: Court, axis: Axis, extent: Extent) -> Court {
 }
 
 // The moves that are better than staying put, with the best first, and then staying put.
-fn moves_along(
-  axis: Axis,
-  court: Court,
-  matches: [Match],
-  floor: Span,
-  tolerance: Tolerance,
-) -> List<Extent> {
+fn moves_along(axis: Axis, court: Court, matches: [Match], tolerance: Tolerance) -> List<Extent> {
   claim every option in result {
     option == court.extent(axis)
-      or is_allowed(option, court.extent(axis), court.dimension(axis), floor, tolerance.reach)
+      or is_allowed(option, court.extent(axis), court.dimension(axis), tolerance.reach)
   }
 
   Tolerance { reach, close_distance } = tolerance
   (extent, range) = (court.extent(axis), court.dimension(axis))
   nearby = matches.filter(it => it.miss(extent).abs() <= 2 * reach + close_distance)
-  allowed = options(extent, nearby, reach).filter(it => is_allowed(it, extent, range, floor, reach))
+  allowed = options(extent, nearby, reach).filter(it => is_allowed(it, extent, range, reach))
   to_beat = merit(extent, nearby, close_distance)
   better = allowed.filter(it => merit(it, nearby, close_distance) > to_beat)
 
@@ -195,11 +200,10 @@ fn moves_along(
   best_first + [extent]
 }
 
-fn is_allowed(option: Extent, extent: Extent, range: Dimension, floor: Span, reach: Reach) -> Bool {
+fn is_allowed(option: Extent, extent: Extent, range: Dimension, reach: Reach) -> Bool {
   range.least <= option.size <= range.most
     and -longest <= option.start <= longest
     and movement(extent, option) <= 2 * reach
-    and (floor.contains(option.span()) or not floor.contains(extent.span()))
 }
 
 // The length of line that would be shared, less the length that would be confusingly close.

@@ -139,9 +139,10 @@ test "what's only in the way of a worse move isn't named" {
   expect snap_among(box(10_010, 10_500, 4000, 4000), others).obstacles.is_empty()
 }
 
-test "a clear space that's already through a wall holds nothing back" {
-  expect after_snap(Court { ..box(10_100, 12_000, 4000, 4000), clear_at_ends: mm(10_101) }).0
-    == 10_000
+test "a clear space that's already through a wall snaps away from it, but no farther in" {
+  (left, snapped) = each((9900, 10_000), (10_100, 10_100))
+  expect after_snap(Court { ..box(left, 12_000, 4000, 4000), clear_at_ends: mm(10_101) }).0
+    == snapped
 }
 
 type Slip = Int where -200 <= it <= 200

@@ -26,6 +26,11 @@ pub fn Span.meets(self, other: Span) -> Bool { not @overlap(other).is_empty() }
 
 pub fn Span.contains(self, other: Span) -> Bool { @from <= other.from and other.to <= @to }
 
+// How far `other` sticks out before this span's start and past its end, or 0 where it doesn't.
+pub fn Span.overruns_by(self, other: Span) -> (Int, Int) {
+  (max(0, @from - other.from), max(0, other.to - @to))
+}
+
 // How many of the spans have this tick.
 pub spec fn coverage(spans: [Span], at: Int) -> Int { spans.count(span => span.has(at)) }
 
