@@ -142,7 +142,7 @@ All else is only tested: the warnings, the measurements, and what the page draws
   least half a meter. The 25, 250 and 200 mm are settings.
 - A court is its boundary's rectangle, and its clear space is a larger one. Clear spaces may overlap
   each other. A court that runs off the floor is in no group. One whose clear space is cut short by
-  a wall is still listed, and gets a warning.
+  a wall is still listed, and gets one warning, which gives its shortfall at each such wall.
 - A floor has up to 20 courts, and the 24 largest groups are shown.
 
 ## The code

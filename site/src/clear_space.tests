@@ -21,6 +21,10 @@ fn open_row(lefts: [Int]) -> BrowserTab {
 
 fn place(tab: BrowserTab, name: Str) -> (Int, Int)? { saved(tab, name).map(it => (it.0, it.1)) }
 
+fn wall_warnings(tab: BrowserTab, name: Str) -> List<Text> {
+  tab.texts(css(".caution")).filter(it => it.starts_with("{name} is too near a wall"))
+}
+
 test "Snap all keeps four badminton courts playable at once" {
   tab = open_row([3100, 10_400, 17_700, 25_000])
   tab.click("Snap all")
@@ -101,6 +105,16 @@ test "a clear space that's short at one wall isn't cut at another" {
   expect place(tab, "Volleyball") == (2990, 3000) and tab.is_visible(volleyball_held)
 }
 
+test "the warning names the left wall alone, until the top is made short too" {
+  tab = open_corner()
+  tab.click("Snap all")
+  on_left = "Volleyball is too near a wall Its clear space is 0.01 m short at the left wall"
+  expect wall_warnings(tab, "Volleyball") == ["{on_left}."]
+  tab.click("Volleyball")
+  enter(tab, "From top wall", "2.8")
+  expect wall_warnings(tab, "Volleyball") == ["{on_left} and 0.2 m short at the top wall."]
+}
+
 test "a drag's snap keeps the clear space that fitted where the pointer put the court" {
   (pointer, top) = each((7000.0, 3000), (6990.0, 2990), (6700.0, 2800))
   tab = open_corner()
@@ -120,8 +134,13 @@ fn open_tight(basketball: Int, futsal: Int) -> BrowserTab {
 
 test "a court that's short at both ends snaps toward the middle" {
   tab = open_tight(1000, 1100)
+  lead = "Futsal is too near a wall Its clear space is"
+  expect wall_warnings(tab, "Futsal")
+    == ["{lead} 0.9 m short at the left wall and 1.1 m short at the right wall."]
   tab.click("Snap all")
   expect saved(tab, "Futsal") == (1000, 1000, 28_000, 15_000)
+  expect wall_warnings(tab, "Futsal")
+    == ["{lead} 1 m short at the left wall and 1 m short at the right wall."]
 }
 
 test "a court that's short at both ends doesn't snap away from the middle" {

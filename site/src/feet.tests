@@ -78,7 +78,7 @@ test "a duplicate, slid an inch and back, just fits between its neighbor and the
   expect tab.value("From left wall") == "48' 0\"" and tab.count(css(".caution")) == 0
   tab.press("right")
   expect tab.texts(css(".caution"))
-    == ["Volleyball 2 is too near a wall Its clear space is 1\" short."]
+    == ["Volleyball 2 is too near a wall Its clear space is 1\" short at the right wall."]
   tab.press("left")
   expect tab.texts(groups) == ["2 at once Volleyball, Volleyball 2"]
   expect tab.count(css(".caution")) == 0

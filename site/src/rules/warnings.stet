@@ -18,22 +18,37 @@ pub fn warnings_about(plan: Plan, close_pairs: [ClosePair]) -> List<Warning> {
 
 fn about_walls(plan: Plan, court: Court) -> Warning? {
   past_wall = plan.floor().overrun_by(court.bounds())
-  missing = plan.floor().overrun_by(court.clear_space())
+  missing = short_walls(plan, court)
   if past_wall > 0 {
     Warning {
       title: "{court.name} runs off the floor",
       detail: "It goes {shortfall(plan, past_wall)} past a wall, so it can't be played on.",
       court_id: court.id,
     }
-  } else if missing > 0 {
+  } else if not missing.is_empty() {
     Warning {
       title: "{court.name} is too near a wall",
-      detail: "Its clear space is {shortfall(plan, missing)} short.",
+      detail: "Its clear space is {in_words(missing)}.",
       court_id: court.id,
     }
   } else {
     none
   }
+}
+
+fn short_walls(plan: Plan, court: Court) -> List<Text> {
+  (floor, space) = (plan.floor(), court.clear_space())
+  (left, right) = floor.x.overruns_by(space.x)
+  (top, bottom) = floor.y.overruns_by(space.y)
+  [("left", left), ("right", right), ("top", top), ("bottom", bottom)]
+    .filter(((_, length)) => length > 0)
+    .map(((wall, length)) => "{shortfall(plan, length)} short at the {wall} wall")
+}
+
+// Gives "a", "a and b", or "a, b and c".
+fn in_words(items: [Text]) -> Text {
+  last = items.last() else panic("nothing to list")
+  if items.size == 1 { last } else { "{items[..items.size - 1].join(", ")} and {last}" }
 }
 
 // Mixing the two units can leave too little to show, which would read as "0 m short".

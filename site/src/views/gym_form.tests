@@ -10,5 +10,5 @@ test "the gym's name and size reach the sheet, with the warning that they cause"
   expect tab.texts(css(".sheet hgroup > *"))
     == ["Annex", "Painter's sheet for a floor of 30 × 12.5 m, with 1 court"]
   expect tab.texts(css(".unresolved li"))
-    == ["Hall is too near a wall. Its clear space is 0.5 m short."]
+    == ["Hall is too near a wall. Its clear space is 0.5 m short at the bottom wall."]
 }

@@ -1,7 +1,8 @@
 import test_tabs { css, open_tab }
 import ../rules/court { Court }
+import ../rules/plan { Plan }
 import ../rules/sports
-import ../pages { enter, hall, open_with, tag }
+import ../pages { enter, hall, open_plan, open_with, tag }
 import ../rules/ticks { mm }
 
 with test_tabs
@@ -31,12 +32,22 @@ test "snapping clears the example's warnings, if its reach is long enough" {
 test "walls and colors are checked, and a click selects the court" {
   tab = open_with([Court { ..hall, left: mm(1500) }, Court { ..tag, top: mm(-300), color: :black }])
   expect tab.texts(listed) == [
-    "Hall is too near a wall Its clear space is 0.5 m short.",
+    "Hall is too near a wall Its clear space is 0.5 m short at the left wall.",
     "Tag runs off the floor It goes 0.3 m past a wall, so it can't be played on.",
     "Tag is the same color as Hall They overlap, so players can't tell their lines apart.",
   ]
   tab.click(css("li:last-child .caution"))
   expect tab.value("Name") == "Tag"
+}
+
+test "a court's one warning names each wall where it's short, and by how much" {
+  cramped = hall.moved_to(mm(1900), mm(600))
+  tab = open_plan(Plan { length: mm(23_700), width: mm(11_300), courts: [cramped] })
+  expect tab.texts(listed) == [
+    "Hall is too near a wall Its clear space is 0.1 m short at the left wall, "
+      + "0.2 m short at the right wall, 0.4 m short at the top wall "
+      + "and 0.3 m short at the bottom wall.",
+  ]
 }
 
 test "a court that's made too narrow for its markings is pointed out" {
@@ -52,5 +63,6 @@ test "a clear space that's short by a hair isn't said to be short by nothing" {
   tab = open_with([Court { ..hall, clear_at_ends: mm(1829) }])
   tab.click("Hall")
   enter(tab, "From left wall", "6 ft")
-  expect tab.texts(listed) == ["Hall is too near a wall Its clear space is less than 1 mm short."]
+  expect tab.texts(listed)
+    == ["Hall is too near a wall Its clear space is less than 1 mm short at the left wall."]
 }
