@@ -28,7 +28,7 @@ fn open_old(plan: Str) -> BrowserTab {
 test "an old plan opens with each court where it was" with test_tabs {
   tab = open_old(old_example)
   expect saved(tab, "Futsal") == (2880, 4380, 28_240, 15_240)
-  expect tab.texts(css(".figures dd")) == ["584.0 m", "46.0 m"] and tab.count(css(".alert")) == 0
+  expect tab.texts(css(".figures dd")) == ["584.1 m", "46.0 m"] and tab.count(css(".alert")) == 0
   tab.click("Futsal")
   expect ["Length", "Width", "From left wall", "From top wall"].map(field => tab.value(field))
     == ["28.24 m", "15.24 m", "2.88 m", "4.38 m"]

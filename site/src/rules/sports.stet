@@ -119,7 +119,7 @@ const tennis = Court {
   ],
 }
 
-const four_square = Court {
+pub const four_square = Court {
   name: "Four square",
   color: :orange,
   length: Dimension { least: mm(4200), size: mm(4880), most: mm(5400) },

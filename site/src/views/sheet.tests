@@ -2,7 +2,9 @@ import test_tabs { BrowserTab, css }
 import ../pages { hall, open_with, tag }
 import ../rules/marking { Shape }
 import ../rules/samples { box, spot }
+import ../rules/sports
 import ../rules/ticks { mm }
+import ../rules/units { Units }
 
 with test_tabs
 
@@ -35,6 +37,23 @@ test "the sheet says where each line goes" {
     "3 | End line | (14 m, 8 m) to (14 m, 14 m) | 5.9 m | 1 break for Hall.",
     "4 | End line | (22 m, 8 m) to (22 m, 14 m) | 1.95 m | Uses Hall's line for 4 m. 1 break for Hall.",
   ]
+}
+
+test "a break at a shared line is measured from the width that's painted there" {
+  var futsal = sports.futsal.moved_to(mm(3000), mm(4500))
+  futsal.width.size = mm(15_000)
+  basketball = sports.basketball.moved_to(mm(3000), mm(4500))
+  (higher, each_line, in_all) =
+    each(([basketball, futsal], "4.78 m", 28_980), ([futsal, basketball], "4.75 m", 28_890))
+  courts = higher[..] + [sports.four_square.moved_to(mm(11_500), mm(3000))]
+  tab = open_with(courts)
+  tab.click("Painter's sheet")
+  rows = tab.texts(css("[aria-label='Layout of Four square'] td")).chunks(5).list()
+  expect rows[2..5].map(cells => "{cells[1]} | {cells[3]} | {cells[4]}")
+    == ["End line", "End line", "Center line"].map(
+      name => "{name} | {each_line} | 1 break for {higher[0].name}."
+    )
+  expect rows.sum(cells => Units.metric.read(cells[3]) else panic("not a length")) == mm(in_all)
 }
 
 test "a row's number is drawn on its line" {
