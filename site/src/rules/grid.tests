@@ -11,6 +11,7 @@ import ./ticks { mm }
 
 type Meters = Int where 0 <= it <= 3
 type Paint = Int where 0 <= it <= 2
+type Centimeters = Int where 1 <= it <= 15
 
 // A court with one line across it, which is `inset` from its near end.
 data Sketch {
@@ -21,6 +22,7 @@ data Sketch {
   width: Meters,
   turns: QuarterTurns,
   paint: Paint,
+  line_width: Centimeters,
 }
 
 fn Sketch.color(self) -> Color { Color.all[@paint] }
@@ -33,6 +35,7 @@ fn Sketch.court(self) -> Court {
   Court {
     ..box(@left * 1000, @top * 1000, length * 1000, width * 1000, [line]),
     color: @color(),
+    line_width: mm(@line_width * 10),
     turns: @turns,
   }
 }
@@ -65,14 +68,21 @@ fn Sketch.edge(self, along: Int, across: Int, goes_down: Bool = false) -> Edge {
   Edge { x: @left + right, y: @top + down, goes_down }
 }
 
-// The millimeters that a court paints. It loses 50 at each corner where it meets a higher line.
+// The millimeters that a court paints. At each corner where it meets a higher line, it stops 25
+// short of the widest paint there. An edge is as wide as the line of the first court that has it.
 fn painted_by(sketches: [Sketch], rank: Int) -> Int {
-  higher = sketches[..rank].flat_map(it => it.edges())
-  own = Set.of(sketches[rank].edges()).keys().filter(edge => not higher.has(edge))
-  own.sum(edge => {
-    crossing = higher.filter(other => other.goes_down != edge.goes_down)
-    1000 - 50 * edge.ends().count(end => crossing.any(other => other.ends().has(end)))
-  })
+  var widths = Map<Edge, Int>()
+  for higher in reverse sketches[..rank] {
+    for edge in higher.edges() { widths[edge] = higher.line_width * 10 }
+  }
+
+  own = Set.of(sketches[rank].edges()).keys().filter(edge => not widths.has(edge))
+  own.sum(
+    edge => 1000 - edge.ends().sum(end => {
+      crossing = widths.keys().filter(it => it.goes_down != edge.goes_down and it.ends().has(end))
+      crossing.map(other => (widths.get(other) else panic("no width")) / 2 + 25).max() else 0
+    })
+  )
 }
 
 test "the lengths to paint are those that counting a grid's edges gives" (drawn: List<Sketch>) {
