@@ -91,11 +91,12 @@ goes, and that the boundary has its four sides, are only tested.
 **At a crossing, the higher-ranked line stays unbroken.** It's proved that every part of a line is
 painted unless it's shared or a higher-ranked court's line was found to cross it, and that nothing
 breaks the top court's lines. Where one line runs across the floor and the other down it, finding
-the crossing is proved too: between its two ends, the lower line has no paint on the higher or in
-the gap around it, and the break is no longer than the higher's entered width needs. Questions 3 and
-4 are what that leaves out. Finding where a slant or a curve crosses is only tested, against
-measuring across the paint at any widths and gap. It's also proved that the painting order has each
-court once, in its own color, with the lowest rank first, so the higher rank's paint ends up on top.
+the crossing is proved too: between its two ends, the lower line has no paint on the higher's paint
+or in the gap around it, and the break is no longer than the higher's width needs. Along a shared
+stretch that's the width that's painted, and beyond it the wider line's own counts again. Finding
+where a slant or a curve crosses is only tested, against measuring across the paint at any widths
+and gap. It's also proved that the painting order has each court once, in its own color, with the
+lowest rank first, so the higher rank's paint ends up on top.
 
 **Shared lines are counted once.** It's proved that no part of a line or circle is painted twice,
 however many markings are on it. That also holds for two that are under a millimeter apart, unless a
@@ -132,7 +133,8 @@ All else is only tested: the warnings, the measurements, and what the page draws
   stays separate. So do slants that are a hair off parallel, where the lower-ranked is broken instead.
   Between two courts, either is flagged like any other close parallel. Within one court, both lines
   are counted, and nothing is flagged.
-- A broken line stops 25 mm short of the other's edge. A court's own lines never break each other.
+- A broken line stops 25 mm short of the other's edge, even where that line is itself broken for a
+  third. A court's own lines never break each other.
 - Snapping reaches 250 mm. Across the floor and then down it, it picks the slide and the stretch
   that share the most line, less any that they leave too close. A slant snaps to the nearest
   millimeter, if no exact move can be measured.

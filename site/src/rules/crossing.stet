@@ -23,12 +23,20 @@ pub spec fn is_on(stroke: Stroke, spans: [Span], point: Point) -> Bool {
     and 2 * aside_from(stroke.track, point).abs() <= stroke.width
 }
 
-// The point is on a square stroke's paint, or less than `gap` from its sides or its squared ends.
+// Twice the places where the gap around a straight stroke starts and stops, along its track.
+spec fn ends_of_gap(stroke: Stroke, gap: Int) -> (Int, Int) {
+  (
+    2 * (stroke.span.from - gap) - if stroke.is_cut_at_start { 0 } else { stroke.width },
+    2 * (stroke.span.to + gap) + if stroke.is_cut_at_end { 0 } else { stroke.width },
+  )
+}
+
+// The point is on a square stroke's paint, or less than `gap` from its sides or its ends.
 pub spec fn is_within_gap(stroke: Stroke, gap: Int, point: Point) -> Bool {
-  reach = stroke.width + 2 * gap
+  (start, end) = ends_of_gap(stroke, gap)
   stroke.track.axis() is some(axis)
-    and 2 * aside_from(stroke.track, point).abs() < reach
-    and 2 * stroke.span.from - reach < 2 * point.on(axis) < 2 * stroke.span.to + reach
+    and 2 * aside_from(stroke.track, point).abs() < stroke.width + 2 * gap
+    and start <= 2 * point.on(axis) < end
 }
 
 // The spans of `stroke` where its paint would be on `other`'s, or within `gap` of it. Parallel
@@ -62,15 +70,14 @@ pub fn crossed_spans(stroke: Stroke, other: Stroke, gap: Int) -> List<Span> {
 spec fn is_crossing(stroke: Stroke, span: Span, other: Stroke, gap: Int) -> Bool {
   (own_place, place) = (stroke.track.distance_from_wall(), other.track.distance_from_wall())
   reach = other.width + 2 * gap
-  2 * other.span.from - reach - stroke.width
-      <= 2 * own_place
-      <= 2 * other.span.to + reach + stroke.width
+  (start, end) = ends_of_gap(other, gap)
+  start - stroke.width <= 2 * own_place <= end + stroke.width
     and 2 * (place - span.from) <= reach + 1
     and 2 * (span.to - place) <= reach + 1
 }
 
 fn crossed_squarely(stroke: Stroke, other: Stroke, gap: Int) -> List<Span> {
-  reached = other.span.widened(other.overhang() + gap + stroke.width / 2)
+  reached = other.squared_off().widened(gap + stroke.width / 2)
   if not (reached.from <= stroke.track.distance_from_wall() <= reached.to) { return [] }
   place = other.track.distance_from_wall()
   span = Span.between(place, place).widened((other.width + 1) / 2 + gap).overlap(stroke.span)
@@ -143,7 +150,7 @@ fn spans_between(stops: [Int]) -> List<Span> {
 // The four curves that enclose a stroke's paint and the gap around it.
 fn edges_around(stroke: Stroke, gap: Int) -> List<Curve> {
   aside = F64(stroke.width) / 2.0 + F64(gap)
-  span = stroke.span.widened(stroke.overhang() + gap)
+  span = stroke.squared_off().widened(gap)
   track = stroke.track
   [track.rail(-aside), track.rail(aside), track.rung(F64(span.from)), track.rung(F64(span.to))]
 }
@@ -151,7 +158,7 @@ fn edges_around(stroke: Stroke, gap: Int) -> List<Curve> {
 // Whether the point is on the stroke's paint, or in the gap around it.
 fn is_around(stroke: Stroke, gap: Int, point: Vector) -> Bool {
   (along, aside) = stroke.track.locate(point)
-  span = stroke.span.widened(stroke.overhang() + gap)
+  span = stroke.squared_off().widened(gap)
   var past_start = along - F64(span.from)
   if stroke.track is :ring(_, radius) { past_start = past_start.floor_mod(F64(radius) * full_turn) }
   aside.abs() < F64(stroke.width) / 2.0 + F64(gap) and 0.0 <= past_start <= F64(span.length())

@@ -1,5 +1,6 @@
 // Decides which ticks of each stroke get paint. A stroke gives up a stretch for just two
-// reasons: a stroke before it already runs there, or a higher-ranked court's line crosses it.
+// reasons: a stroke before it already runs there, or a higher-ranked court's line crosses it. A
+// shared stretch crosses others just once, at the width of the stroke that paints it.
 import ./crossing { are_square, crossed_spans, is_on, is_within_gap }
 import ./geometry { Point }
 import ./span { Span, coverage, joined }
@@ -41,9 +42,10 @@ pub fn paint(strokes: [Stroke], gap: Int) -> List<Line> {
   claim every i in 0..strokes.size { result[i].stroke == strokes[i] }
 
   // Each tick of a stroke is painted once, unless it's shared or a higher rank crosses it.
+  spec shown = distinct(strokes)
   claim every i in 0..strokes.size {
     every at: Int {
-      coverage(result[i].painted, at) == due(strokes[i], strokes[..i], strokes, gap, at)
+      coverage(result[i].painted, at) == due(strokes[i], strokes[..i], shown, gap, at)
     }
   }
 
@@ -59,8 +61,19 @@ pub fn paint(strokes: [Stroke], gap: Int) -> List<Line> {
 
   // No paint lands on a higher-ranked line that's square to it, or in the gap beside that line.
   claim every i in 0..result.size {
-    every higher in strokes {
+    every higher in shown {
       higher.rank >= strokes[i].rank or keeps_off(result[i], higher, gap)
+    }
+  }
+
+  // So it keeps the gap from each tick of paint that's really there, squared ends and all.
+  claim every lower in result {
+    every higher in result {
+      every at: Int {
+        if higher.stroke.rank < lower.stroke.rank and coverage(higher.painted, at) > 0 {
+          keeps_off(lower, higher.stroke.part(Span { from: at, to: at + 1 }), gap)
+        }
+      }
     }
   }
 
@@ -77,19 +90,20 @@ pub fn paint(strokes: [Stroke], gap: Int) -> List<Line> {
     }
   }
 
-  List.filled_by(strokes.size, index => paint_after(strokes[..index], strokes[index], gap))
+  others = distinct(strokes)
+  List.filled_by(strokes.size, index => paint_after(strokes[..index], strokes[index], others, gap))
 }
 
-fn paint_after(earlier: [Stroke], stroke: Stroke, gap: Int) -> Line {
+fn paint_after(earlier: [Stroke], stroke: Stroke, others: [Stroke], gap: Int) -> Line {
   claim result.stroke == stroke
   claim every at: Int {
-    coverage(result.painted, at) == due(stroke, earlier, earlier, gap, at)
+    coverage(result.painted, at) == due(stroke, earlier, others, gap, at)
   }
 
-  claim every higher in earlier { higher.rank >= stroke.rank or keeps_off(result, higher, gap) }
+  claim every higher in others { higher.rank >= stroke.rank or keeps_off(result, higher, gap) }
 
   shared = shared_cuts(stroke, earlier)
-  crossed = crossed_cuts(stroke, earlier, gap)
+  crossed = crossed_cuts(stroke, others, gap)
   painted = stroke.span.without((shared + crossed).map(cut => cut.span))
   prove every at: Int {
     if painted.any(span => span.has(at)) {
@@ -152,13 +166,48 @@ pub fn Line.shared_length(self) -> Int {
   joined(@shared.map(cut => cut.span)).sum(span => span.length())
 }
 
+// It's a stretch of the stroke, in the same width, and is cut just where it doesn't reach an end.
+spec fn is_part_of(part: Stroke, whole: Stroke) -> Bool {
+  part.rank == whole.rank
+    and part.track == whole.track
+    and part.width == whole.width
+    and whole.span.from <= part.span.from < part.span.to <= whole.span.to
+    and part.is_cut_at_start == (whole.is_cut_at_start or whole.span.from < part.span.from)
+    and part.is_cut_at_end == (whole.is_cut_at_end or part.span.to < whole.span.to)
+}
+
 // The strokes without their shared stretches, so that each line on the floor is there just once.
 pub fn distinct(strokes: [Stroke]) -> List<Stroke> {
-  var found = List<Stroke>()
-  for index, stroke in strokes {
-    cuts = shared_cuts(stroke, strokes[..index]).map(cut => cut.span)
-    found += stroke.span.without(cuts).map(span => Stroke { ..stroke, span })
+  // Nothing is left out but what's shared.
+  claim every i in 0..strokes.size {
+    every at: Int {
+      if strokes[i].span.has(at) and not is_shared(strokes[i], strokes[..i], at) {
+        any part in result { is_part_of(part, strokes[i]) and part.span.has(at) }
+      }
+    }
   }
 
+  // No stretch has the width of a stroke that only borrows it.
+  claim every part in result {
+    any i in 0..strokes.size {
+      is_part_of(part, strokes[i]) and every at: Int {
+        not (part.span.has(at) and is_shared(strokes[i], strokes[..i], at))
+      }
+    }
+  }
+
+  var found = List<Stroke>()
+  for index, stroke in strokes { found += unshared_parts(stroke, strokes[..index]) }
+
   found
+}
+
+fn unshared_parts(stroke: Stroke, earlier: [Stroke]) -> List<Stroke> {
+  claim every part in result { is_part_of(part, stroke) }
+  claim every at: Int {
+    result.any(part => part.span.has(at))
+      == (stroke.span.has(at) and not is_shared(stroke, earlier, at))
+  }
+
+  stroke.span.without(shared_cuts(stroke, earlier).map(cut => cut.span)).map(it => stroke.part(it))
 }

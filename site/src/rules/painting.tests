@@ -25,6 +25,39 @@ test "a shared stretch is painted by the higher-ranked court alone" {
   expect painted(courts, 1, 0) == [(6045, 10_000)]
 }
 
+// The millimeters that a third court's 50 mm line loses on its way down across y = 2 m. There a
+// line of 80 mm runs from x = 1 m to 9 m, on one of 50 mm that runs from 3 m to 6 m.
+fn break_at(x: Int, lean: Int) -> Int {
+  courts = [
+    box(0, 0, 10_000, 5000, [:line(spot(3000, 2000), spot(6000, 2000))]),
+    Court {
+      ..box(0, 0, 10_000, 5000, [:line(spot(1000, 2000), spot(9000, 2000))]),
+      line_width: mm(80),
+    },
+    box(0, 0, 10_000, 5000, [:line(spot(x - lean, 1000), spot(x + lean, 3000))]),
+  ]
+
+  spans = paint(strokes_of(courts), mm(20)).last()?.painted else panic("no lines")
+  if spans.size == 1 { 0 } else { in_mm(spans[1].from - spans[0].to) }
+}
+
+// The gap and half the third line's width reach 45 mm. The wide line has no squared end where it's
+// cut, and one of 40 mm where it really ends.
+test "a wider line's own width counts again beyond the stretch that it shares" {
+  lean = each(0, 1)
+  expect [913, 917, 2000, 3043, 3047, 4500, 5953, 5957, 8000, 9083, 9087].map(
+    x => break_at(x, lean)
+  ) == [0, 120, 120, 120, 90, 90, 90, 120, 120, 120, 0]
+}
+
+test "a wide circle on a narrow one breaks a line at the narrow one's width" {
+  narrow = box(0, 0, 10_000, 10_000, [circle(5000, 5000, 2000)])
+  wide = Court { ..narrow, line_width: mm(150) }
+  crossing = box(0, 0, 10_000, 10_000, [:line(spot(5000, 1000), spot(5000, 5000))])
+  expect painted([narrow, wide, crossing], 2, 4) == [(1000, 2955), (3045, 5000)]
+  expect painted([wide, narrow, crossing], 2, 4) == [(1000, 2905), (3095, 5000)]
+}
+
 test "three courts in the same place take the paint of one" {
   court = box(0, 0, 6000, 3000, [circle(3000, 1500, 1000)])
   lines = paint(strokes_of([court, court, court]), mm(20))

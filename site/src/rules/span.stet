@@ -40,6 +40,8 @@ pub fn Span.without(self, cuts: [Span]) -> List<Span> {
     coverage(result, at) == if @has(at) and not cuts.any(cut => cut.has(at)) { 1 } else { 0 }
   }
 
+  claim every piece in result { @from <= piece.from < piece.to <= @to }
+
   var pieces: List<Span> = if @is_empty() { [] } else { [self] }
   for cut in cuts { pieces = cut_out(pieces, cut) }
   pieces

@@ -19,15 +19,33 @@ pub data Stroke {
   width: LineWidth,
   // The box around its center line, to the nearest tick.
   bounds: Rectangle,
+  // A part of a stroke may start or stop short of the figure's own ends.
+  is_cut_at_start: Bool = false,
+  is_cut_at_end: Bool = false,
 }
 
 pub fn Stroke.is_near(self, other: Stroke, distance: Int) -> Bool {
   @bounds.widened(distance + @width).meets(other.bounds.widened(distance + other.width))
 }
 
-// A straight line's paint goes past each end by half its width, which squares off its corners.
-pub fn Stroke.overhang(self) -> Int {
-  if @track.is_ring() { 0 } else { @width / 2 }
+// It keeps the whole stroke's bounds.
+pub fn Stroke.part(self, span: Span) -> Stroke {
+  Stroke {
+    ..self,
+    span,
+    is_cut_at_start: @is_cut_at_start or span.from != @span.from,
+    is_cut_at_end: @is_cut_at_end or span.to != @span.to,
+  }
+}
+
+// A straight line's paint goes past each of its own ends by half its width, which squares off its
+// corners. It stops dead where it's cut.
+pub fn Stroke.squared_off(self) -> Span {
+  overhang = if @track.is_ring() { 0 } else { @width / 2 }
+  Span {
+    from: if @is_cut_at_start { @span.from } else { @span.from - overhang },
+    to: if @is_cut_at_end { @span.to } else { @span.to + overhang },
+  }
 }
 
 pub fn Stroke.point_at(self, along: Int) -> Point { @track.point_at(F64(along)).rounded() }

@@ -14,18 +14,10 @@ pub fn paint_of(lines: [Line], rank: Int) -> Text {
   var path = ""
   for line in lines {
     if line.stroke.rank != rank { continue }
-    path.add(along(line.stroke, line.painted.map(span => squared_off(line.stroke, span))))
+    path.add(along(line.stroke, line.painted.map(span => line.stroke.part(span).squared_off())))
   }
 
   path
-}
-
-// A line overhangs at its true ends, and not where it's broken.
-fn squared_off(stroke: Stroke, span: Span) -> Span {
-  Span {
-    from: if span.from == stroke.span.from { span.from - stroke.overhang() } else { span.from },
-    to: if span.to == stroke.span.to { span.to + stroke.overhang() } else { span.to },
-  }
 }
 
 // The strokes as they'd be with nothing shared or broken.
