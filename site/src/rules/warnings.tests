@@ -1,0 +1,69 @@
+// The warnings of long breaks, against a model that looks at each centimeter of one line.
+import ./marking { Shape }
+import ./samples { box, plan_of, spot }
+import ./ticks { mm }
+
+fn warnings_for(plan: Plan) -> List<Warning> { warnings_about(plan, []) }
+
+type Decimeters = Int where 0 <= it <= 24
+type Centimeters = Int where 8 <= it <= 12
+
+// A higher court has posts across the line, and may share a stretch of it. With a gap of 200 mm,
+// one post of 10 cm makes a break of just half a meter.
+data Sketch { posts: List<Decimeters>, width: Centimeters, shares: (Decimeters, Decimeters)? }
+
+fn along(from: Int, to: Int) -> Shape { :line(spot(1000 + from, 5000), spot(1000 + to, 5000)) }
+
+fn Sketch.court(self, name: Str) -> Court {
+  var shapes =
+    @posts.map(at => Shape.line(spot(1000 + 100 * at, 4000), spot(1000 + 100 * at, 6000)))
+  if @shares is some((a, b)) { shapes.push(along(100 * a, 100 * b)) }
+  Court { ..box(0, 0, 9000, 9000, shapes), name, line_width: mm(10 * @width) }
+}
+
+// The ranks of the courts that leave this millimeter of the line bare.
+fn breakers_at(sketches: [Sketch], at: Int) -> List<Int> {
+  if sketches.any(it => it.shares is some((a, b)) and 100 * min(a, b) <= at < 100 * max(a, b)) {
+    return []
+  }
+
+  var ranks = List<Int>()
+  for rank, sketch in sketches {
+    own = sketch.posts.filter(post => not sketches[..rank].any(it => it.posts.has(post)))
+    reach = 5 * sketch.width + 200
+    if own.any(post => 100 * post - reach <= at < 100 * post + reach) { ranks.push(rank) }
+  }
+
+  ranks
+}
+
+test "each break of over half a meter gets one warning, with the longest first" (
+  drawn: List<Sketch>,
+) {
+  sketches = drawn.first_items(3).map(it => Sketch { ..it, posts: it.posts.first_items(2) })
+  names = ["A", "B", "C"]
+  courts = List.filled_by(sketches.size, rank => sketches[rank].court(names[rank]))
+    + [Court { ..box(0, 0, 9000, 9000, [along(0, 2400)]), name: "Low" }]
+  plan = Plan { ..plan_of(courts), break_gap: mm(200) }
+
+  var expected = List<(Int, Text, Point?)>()
+  steps = List.filled_by(480, step => 5 * step)
+  for run in steps.chunks_by(at => breakers_at(sketches, at).is_empty()) {
+    ranks = Set.of(run.flat_map(at => breakers_at(sketches, at))).keys().sorted()
+    if ranks.is_empty() or 5 * run.size <= 500 { continue }
+    length = mm(5 * run.size)
+    higher = ranks.map(rank => names[rank]).join(" and ").replace("A and B and", "A, B and")
+    expected.push(
+      (
+        length,
+        "Low loses {plan.units.exact(length)} of line to {higher}",
+        Point { x: mm(1000 + run[0]) + length / 2, y: mm(5000) },
+      )
+    )
+  }
+
+  expect warnings_for(plan)
+      .filter(it => it.title.starts_with("Low loses"))
+      .map(it => (it.title, it.place))
+    == expected.sorted_by(it => -it.0).map(it => (it.1, it.2))
+}
