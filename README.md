@@ -15,6 +15,7 @@ only been tried in Chromium.
 ## Using it
 
 It opens on an example whose futsal court is a little out of line. Press **Snap all** to see it mend.
+Three long breaks in the badminton courts' lines are then left to check.
 
 1. Set the floor's size, and **add courts**. The ready-made ones are starting points, so check them
    against your league's rules. Any length can be typed as `13.4`, `50 mm` or `6' 6"`.
@@ -98,6 +99,11 @@ where a slant or a curve crosses is only tested, against measuring across the pa
 and gap. It's also proved that the painting order has each court once, in its own color, with the
 lowest rank first, so the higher rank's paint ends up on top.
 
+**A long break gets a warning.** That's each single break of over half a meter in a straight line.
+A shared stretch isn't a break, and a curve gets no warning. Given what's painted and what's shared,
+it's proved that none is missed or made up, and that the longest comes first. The courts that are
+named, the words, and that these come after the other warnings, are only tested.
+
 **Shared lines are counted once.** It's proved that no part of a line or circle is painted twice,
 however many markings are on it. That also holds for two that are under a millimeter apart, unless a
 third is that near to just one of them. It's also proved that each color's total, and each coat's,
@@ -119,7 +125,7 @@ which is 1/2032". Lengths are shown to the nearest millimeter or sixteenth, and 
 changes only what's shown. All this is only tested. Lines may share though they're a hair apart, but
 entering a clear space by any amount counts.
 
-All else is only tested: the warnings, the measurements, and what the page draws and does.
+All else is only tested: the other warnings, the measurements, and what the page draws and does.
 
 ## What the brief left open
 

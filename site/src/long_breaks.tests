@@ -1,6 +1,6 @@
 // Floors where a straight line grazes a higher-ranked curve, and loses a long stretch of paint.
-import test_tabs { BrowserTab, css }
-import ./pages { open_with }
+import test_tabs { BrowserTab, css, open_tab, wait }
+import ./pages { open_with, saved }
 import ./rules/court { Court }
 import ./rules/sports
 import ./rules/ticks { mm }
@@ -25,4 +25,50 @@ test "a line that loses over half a meter in one break gets a warning" {
 
 test "a line whose longest break is 0.452 m gets none" {
   expect open_badminton_at(10_500).texts(listed).is_empty()
+}
+
+const badminton_2 = "Badminton 2 loses 1.378 m of line to Basketball"
+
+test "the example's one long break comes after its other warnings" {
+  tab = open_tab("/")
+  tab.click("Show 4 more")
+  expect tab.texts(listed).map(it => it.starts_with(badminton_2))
+    == [false, false, false, false, false, false, false, true]
+}
+
+test "Snap all leaves the example three long breaks, which are on the sheet too" {
+  tab = open_tab("/")
+  tab.click("Snap all")
+  expect ["Basketball", "Volleyball", "Futsal", "Badminton", "Badminton 2"].filter_map(
+    name => saved(tab, name)
+  )
+    == [
+      (3000, 4500, 28_000, 15_000),
+      (22_000, 3000, 18_000, 9000),
+      (3000, 4500, 28_000, 15_000),
+      (3360, 5400, 13_400, 6100),
+      (10_900, 5400, 13_400, 6100),
+    ]
+  badminton = "Badminton loses 1.012 m of line to Basketball and Futsal"
+  expected = [
+    (badminton_2, "11.36 m, 12 m"),
+    (badminton, "9 m, 9.994 m"),
+    (badminton, "9 m, 14.006 m"),
+  ].map(((title, place)) => (title, "Singles side line has a long break around ({place})."))
+  expect tab.texts(listed) == expected.map(it => "{it.0} {it.1}")
+  tab.click("Painter's sheet")
+  expect tab.texts(css(".unresolved li")) == expected.map(it => "{it.0}. {it.1}")
+}
+
+test "a click selects the court that loses the paint, and zooms in on the break" {
+  tab = open_badminton_at(10_900)
+  tab.click(listed)
+  wait(1s)
+  expect tab.value("Name") == "Badminton"
+
+  // The break is 0.46 m into the court's 6.1, and 6.6 m down its 13.4.
+  (frame, court) = (tab.bounding_box(css("#frame")), tab.bounding_box(css("#floor .playing-area")))
+  expect court.height > frame.height
+  expect (court.x + court.width * 0.46 / 6.1).is_near(frame.x + frame.width / 2.0, 2.0)
+  expect (court.y + court.height * 6.6 / 13.4).is_near(frame.y + frame.height / 2.0, 2.0)
 }

@@ -77,7 +77,9 @@ fn arc_course(units: Units, center: Point, arc: Arc) -> Text {
   "{circle}, clockwise from {ends[0]} to {ends[1]}"
 }
 
-fn place(units: Units, point: Point) -> Text { "({units.exact(point.x)}, {units.exact(point.y)})" }
+pub fn place(units: Units, point: Point) -> Text {
+  "({units.exact(point.x)}, {units.exact(point.y)})"
+}
 
 // A stretch that several courts share is put down to the first, since that one paints it.
 fn sharing_notes(plan: Plan, parts: [Line]) -> List<Text> {

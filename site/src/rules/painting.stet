@@ -166,6 +166,20 @@ pub fn Line.shared_length(self) -> Int {
   joined(@shared.map(cut => cut.span)).sum(span => span.length())
 }
 
+pub spec fn Line.is_bare(self, at: Int) -> Bool {
+  @stroke.span.has(at)
+    and not @painted.any(span => span.has(at))
+    and not @shared.any(cut => cut.span.has(at))
+}
+
+// Each whole stretch where the line is broken, in order. A shared stretch isn't one.
+pub fn Line.gaps(self) -> List<Span> {
+  claim every at: Int { result.any(gap => gap.has(at)) == @is_bare(at) }
+  claim every gap in result { not @is_bare(gap.to) }
+
+  joined(@stroke.span.without(@painted + @shared.map(cut => cut.span)))
+}
+
 // It's a stretch of the stroke, in the same width, and is cut just where it doesn't reach an end.
 spec fn is_part_of(part: Stroke, whole: Stroke) -> Bool {
   part.rank == whole.rank

@@ -3,7 +3,7 @@ import ./color { Color }
 import ./court { Court }
 import ./geometry { Point }
 import ./painting { Cut, Line }
-import ./span { Span, joined }
+import ./span { Span }
 import ./track { arc_length }
 
 // `area` is in square ticks.
@@ -144,8 +144,7 @@ fn gaps_in_figure(lines: [Line]) -> List<Cut> {
 
 // Where several courts pass through one gap, it's put down to the highest-ranked.
 fn gaps_in_line(line: Line) -> List<Cut> {
-  unbroken = line.painted + line.shared.map(cut => cut.span)
-  joined(line.stroke.span.without(unbroken)).map(span => {
+  line.gaps().map(span => {
     cause = line.crossed.first_where(cut => cut.span.meets(span)) else panic("a gap has no cause")
     Cut { span, rank: cause.rank }
   })

@@ -1,6 +1,9 @@
 // What someone should look at before the floor is painted, in words for the page and the sheet.
 import ./court { Court }
 import ./geometry { Point }
+import ./layout
+import ./long_breaks { LongBreak, long_breaks }
+import ./painting { Line }
 import ./parallels { ClosePair }
 import ./plan { Plan }
 import ./stroke { Stroke, strokes_of }
@@ -9,11 +12,12 @@ import ./ticks { millimeter }
 // `court_id` is the court to move or change, and `place` is where to look, if there's one spot.
 pub data Warning { title: Text, detail: Text, court_id: Int, place: Point? = none }
 
-pub fn warnings_about(plan: Plan, close_pairs: [ClosePair]) -> List<Warning> {
+pub fn warnings_about(plan: Plan, lines: [Line], close_pairs: [ClosePair]) -> List<Warning> {
   plan.courts.filter_map(court => about_walls(plan, court))
     + plan.courts.filter_map(court => about_stray_markings(plan, court))
     + about_colors(plan.courts)
     + close_pairs.map(pair => about_close_pair(plan, pair))
+    + long_breaks(lines).map(found => about_long_break(plan, found))
 }
 
 fn about_walls(plan: Plan, court: Court) -> Warning? {
@@ -98,6 +102,18 @@ fn about_close_pair(plan: Plan, pair: ClosePair) -> Warning {
     detail: "{line} beside {neighbor.lower_ascii()}, for {plan.units.rough(pair.length())}.",
     court_id: lower.id,
     place: pair.stroke.point_at(pair.spans[0].middle()),
+  }
+}
+
+fn about_long_break(plan: Plan, found: LongBreak) -> Warning {
+  court = plan.courts[found.stroke.rank]
+  higher = in_words(found.over.map(rank => plan.courts[rank].name))
+  (line, place) = (figure_name(court, found.stroke), found.stroke.point_at(found.span.middle()))
+  Warning {
+    title: "{court.name} loses {plan.units.exact(found.span.length())} of line to {higher}",
+    detail: "{line} has a long break around {layout.place(plan.units, place)}.",
+    court_id: court.id,
+    place,
   }
 }
 

@@ -1,9 +1,12 @@
 // The warnings of long breaks, against a model that looks at each centimeter of one line.
 import ./marking { Shape }
+import ./painting { paint }
 import ./samples { box, plan_of, spot }
 import ./ticks { mm }
 
-fn warnings_for(plan: Plan) -> List<Warning> { warnings_about(plan, []) }
+fn warnings_for(plan: Plan) -> List<Warning> {
+  warnings_about(plan, paint(strokes_of(plan.courts), plan.break_gap), [])
+}
 
 type Decimeters = Int where 0 <= it <= 24
 type Centimeters = Int where 8 <= it <= 12

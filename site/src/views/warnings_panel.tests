@@ -1,4 +1,4 @@
-import test_tabs { css, open_tab }
+import test_tabs { BrowserTab, css, open_tab }
 import ../rules/court { Court }
 import ../rules/plan { Plan }
 import ../rules/sports
@@ -9,6 +9,12 @@ with test_tabs
 
 const listed = css(".caution")
 
+// How many of the listed warnings aren't of a long break, and how many are.
+fn kinds(tab: BrowserTab) -> (Int, Int) {
+  long_breaks = tab.texts(listed).count(it => it.contains("a long break"))
+  (tab.count(listed) - long_breaks, long_breaks)
+}
+
 test "a close parallel is listed and marked on the floor, by the distance that's set" {
   tab = open_with([hall, Court { ..tag, left: mm(13_880) }])
   expect tab.texts(listed) == ["Tag runs 120 mm from Hall End line beside end line, for 4.0 m."]
@@ -17,16 +23,16 @@ test "a close parallel is listed and marked on the floor, by the distance that's
   expect tab.count(listed) == 0
 }
 
-test "snapping clears the example's warnings, if its reach is long enough" {
+test "snapping clears the example's close parallels, if its reach is long enough" {
   tab = open_tab("/")
-  tab.click("Show 3 more")
-  expect tab.count(listed) == 7
+  tab.click("Show 4 more")
+  expect kinds(tab) == (7, 1)
   enter(tab, "Snap lines that are within", "10")
   tab.click("Snap all")
-  expect tab.count(listed) == 7
+  expect kinds(tab) == (7, 1)
   tab.click("Undo")
   tab.click("Snap all")
-  expect tab.is_visible("No close parallels, and room for every court.")
+  expect kinds(tab) == (0, 3)
 }
 
 test "walls and colors are checked, and a click selects the court" {
