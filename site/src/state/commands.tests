@@ -1,4 +1,4 @@
-import test_tabs { css, role }
+import test_tabs { css, open_tab, role }
 import ../pages { hall, open_with, pull, saved, tag }
 import ../rules/samples { box }
 import ../rules/ticks { mm }
@@ -17,6 +17,23 @@ test "the tools turn, center, duplicate and remove the selected court" {
   expect saved(tab, "Hall 2") == (23_000, 2000, 20_000, 10_000)
   tab.click("Remove")
   expect tab.texts(css(".layer-name")) == ["Hall", "Tag"]
+}
+
+test "a copy's name counts up from the number that the court's ends in" {
+  tab = open_with([Court { ..tag, name: "Under 12" }])
+  for _ in 0..2 {
+    tab.click("Under 12")
+    tab.click("Duplicate")
+  }
+
+  expect tab.texts(css(".layer-name")) == ["Under 12", "Under 13", "Under 14"]
+}
+
+test "a copy of the example's Badminton skips the number that's taken" {
+  tab = open_tab("/")
+  tab.click("Badminton")
+  tab.click("Duplicate")
+  expect tab.value("Name") == "Badminton 3"
 }
 
 test "the keys slide and snap a court, unless it's locked" {
