@@ -151,6 +151,9 @@ All else is only tested: the other warnings, the measurements, and what the page
 - A court is its boundary's rectangle, and its clear space is a larger one. Clear spaces may overlap
   each other. A court that runs off the floor is in no group. One whose clear space is cut short by
   a wall is still listed, and gets one warning, which gives its shortfall at each such wall.
+- No two courts are given the same name. A taken name that ends in a number counts up from that
+  number to the first that's free, so a copy of "Under 12" is "Under 13", and one of "U12" is "U13".
+  Any other taken name gets a number, counting from 2.
 - A floor has up to 20 courts, and the 24 largest groups are shown.
 
 ## The code

@@ -69,17 +69,22 @@ pub fn Plan.rename(edit self, id: Int, name: Str) {
   if not name.is_blank() { @put(Court { ..court, name: @free_name(id, name.trim()) }) }
 }
 
-// The name itself if no other court has it, or else one with the first number that's free.
+// The name itself if no other court has it, or else the first that's free, counting up from it.
 fn Plan.free_name(self, id: Int, name: Str) -> Text {
-  (before, last_word) = name.cut_last(' ')
-  stem = if last_word?.to_int() is none { name } else { before }
-  var free: Text = name, number = 2
-  while @courts.any(court => court.id != id and court.name == free) {
-    free = "{stem} {number}"
-    number += 1
+  var free: Text = name
+  while @courts.any(court => court.id != id and court.name == free) { free = counted_up(free) }
+  free
+}
+
+// It adds one as on paper, since a name can end in more digits than an Int holds.
+fn counted_up(name: Str) -> Text {
+  stem = name.trim_end_chars(ascii_set("9"))
+  zeros = "0".repeat(name.size - stem.size)
+  if stem.last_bytes(1).to_int() is some(digit) {
+    return "{stem.first_bytes(stem.size - 1)}{digit + 1}{zeros}"
   }
 
-  free
+  if zeros.is_empty() { "{name} 2" } else { "{stem}1{zeros}" }
 }
 
 // Replaces the court that has the same id, if it's still there.
