@@ -31,27 +31,6 @@ court, so scroll the page from outside the floor.
 A plan from the page's first version opens with each court where it was. That version rounded feet
 and inches to the millimeter, so if an exact fit there comes out a hair short, type its figures again.
 
-## Questions for the owner
-
-Each says what the page does today. A place is (from the left wall, from the top wall), in meters.
-
-1. **Should a snap protect each wall separately?** Once a clear space is short at any wall, no wall
-   holds a snap back. With Basketball at (2, 2.8) and Volleyball at (2.99, 3), Volleyball is 10 mm
-   short on the left, and Snap all leaves it 200 mm short at the top too. The warning gives only the
-   worst wall. The safer rule is that no snap shortens the clear space at any wall.
-2. **Should Snap all refuse to make the whole floor worse?** Each court snaps to those above it, and
-   those below may be unable to follow. One that moves to share 1 m can leave 17 m unshared and too
-   close. That's flagged, and can be undone. The alternative is to hold the higher court back.
-3. **Should a break be measured from just the paint that's there?** A shared line has the higher
-   court's width, but a third court breaks for the wider of the two. Where Futsal's 80 mm line uses
-   Basketball's 50 mm, that leaves 40 mm bare, and the sheet says 25. Changing it would turn the
-   example's 584.0 m and 495.5 m into 584.1 m and 495.6 m.
-4. **Should a line's squared end break too?** A straight line is drawn half its width past each end,
-   and that bit is neither counted nor broken. So an 80 mm line that ends 51 mm from the center of a
-   higher line is drawn running 14 mm under it. The higher line is painted later, and stays whole.
-5. **Should more parallels be flagged?** A curve beside a straight line isn't, and nor is a dashed
-   line whose dashes are each under half a meter, however long it is.
-
 ## The rules that it keeps
 
 The proofs are about the functions in site/src/rules, and say nothing of a call that panics. That the
@@ -141,13 +120,20 @@ All else is only tested: the other warnings, the measurements, and what the page
   are counted, and nothing is flagged.
 - A broken line stops 25 mm short of the other's edge, even where that line is itself broken for a
   third. A court's own lines never break each other.
+- A straight line is drawn half its width past each end, and that bit is neither counted nor broken.
+  So an 80 mm line that ends 51 mm from the center of a higher line is drawn running 14 mm under it.
+  The higher line is painted later, and stays whole.
 - Snapping reaches 250 mm. Across the floor and then down it, it picks the slide and the stretch
   that share the most line, less any that they leave too close. A slant snaps to the nearest
   millimeter, if no exact move can be measured.
 - Snap all goes down the ranks, so it also keeps a game that one of its earlier moves made possible.
   A court that runs off the floor has no game to keep. Pressing Snap all again may find more.
+- Snap all doesn't hold a higher court back for a lower one, which may be unable to follow. So one
+  that moves to share 1 m can leave 17 m unshared and too close. That's flagged, and can be undone.
 - Lines of two courts are too close if they're under 200 mm apart, and within 5° of parallel, for at
-  least half a meter. The 25, 250 and 200 mm are settings.
+  least half a meter. The 25, 250 and 200 mm are settings. A curve beside a straight line isn't a
+  close parallel, and nor is a dashed line whose dashes are each under half a meter.
+- A long break is measured within one marking, so no dash of under half a meter has one either.
 - A court is its boundary's rectangle, and its clear space is a larger one. Clear spaces may overlap
   each other. A court that runs off the floor is in no group. One whose clear space is cut short by
   a wall is still listed, and gets one warning, which gives its shortfall at each such wall.
