@@ -19,7 +19,7 @@ fn open_badminton_at(left: Int) -> BrowserTab {
 test "a line that loses over half a meter in one break gets a warning" {
   expect open_badminton_at(10_900).texts(listed) == [
     "Badminton loses 1.378 m of line to Basketball "
-      + "Singles side line has a long break around (11.36 m, 12 m).",
+      + "Around (11.36 m, 12 m), Singles side line has a long break.",
   ]
 }
 
@@ -54,7 +54,7 @@ test "Snap all leaves the example three long breaks, which are on the sheet too"
     (badminton_2, "11.36 m, 12 m"),
     (badminton, "9 m, 9.994 m"),
     (badminton, "9 m, 14.006 m"),
-  ].map(((title, place)) => (title, "Singles side line has a long break around ({place})."))
+  ].map(((title, place)) => (title, "Around ({place}), Singles side line has a long break."))
   expect tab.texts(listed) == expected.map(it => "{it.0} {it.1}")
   tab.click("Painter's sheet")
   expect tab.texts(css(".unresolved li")) == expected.map(it => "{it.0}. {it.1}")

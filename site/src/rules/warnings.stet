@@ -111,7 +111,7 @@ fn about_long_break(plan: Plan, found: LongBreak) -> Warning {
   (line, place) = (figure_name(court, found.stroke), found.stroke.point_at(found.span.middle()))
   Warning {
     title: "{court.name} loses {plan.units.exact(found.span.length())} of line to {higher}",
-    detail: "{line} has a long break around {layout.place(plan.units, place)}.",
+    detail: "Around {layout.place(plan.units, place)}, {line} has a long break.",
     court_id: court.id,
     place,
   }
