@@ -104,6 +104,8 @@ pub fn snap(
   // slant has no say in that, since going across can match it at any height.
   unslanted = lines.filter(line => line.track.is_ring() or line.track.axis() is not none)
   hoped_for = matches_along(:y, court, unslanted, court.extent(:x), slack: tolerance.reach)
+
+  // It's no use aiming for a move that would take the court off the floor.
   is_on_floor = floor.y.contains(court.bounds().y)
   aim = moves_along(:y, court, hoped_for, tolerance)
     .filter(it => floor.y.contains(it.span()) or not is_on_floor)[0]

@@ -4,10 +4,6 @@ import ./painting { paint }
 import ./samples { box, plan_of, spot }
 import ./ticks { mm }
 
-fn warnings_for(plan: Plan) -> List<Warning> {
-  warnings_about(plan, paint(strokes_of(plan.courts), plan.break_gap), [])
-}
-
 type Decimeters = Int where 0 <= it <= 24
 type Centimeters = Int where 8 <= it <= 12
 
@@ -65,7 +61,8 @@ test "each break of over half a meter gets one warning, with the longest first" 
     )
   }
 
-  expect warnings_for(plan)
+  lines = paint(strokes_of(plan.courts), plan.break_gap)
+  expect warnings_about(plan, lines, [])
       .filter(it => it.title.starts_with("Low loses"))
       .map(it => (it.title, it.place))
     == expected.sorted_by(it => -it.0).map(it => (it.1, it.2))
