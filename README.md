@@ -106,6 +106,25 @@ entering a clear space by any amount counts.
 
 All else is only tested: the other warnings, the measurements, and what the page draws and does.
 
+## Fixtures
+
+A fixture is a named rectangle, square to the walls, from 10 mm to 200 m each way. It's *permanent*
+or *movable*, and a movable one is *out* or *put away*. It's *standing* if it's permanent or out. A
+plan has up to 20, apart from its courts, and an older plan opens with none.
+
+- It's handled as a court is, but has no rank and never snaps. It may overlap another or pass a wall,
+  and resizing the floor doesn't move it. Lines are painted and counted even under one.
+- A court is *blocked* when a standing fixture overlaps its rectangle. Touching isn't overlapping. A
+  blocked court is in no group, and the groups are worked out from the rest.
+- A court gets one warning for each permanent fixture that blocks it, and one for each standing
+  fixture that enters just its clear space. That gives the *shortfall*, which is the shortest slide
+  left, right, up or down that would clear it. These follow the walls' warnings, by the court's rank
+  and then the order in which the fixtures were added.
+- Snapping keeps all its rules as if there were no fixtures. It also never puts a court onto one, or
+  starts or increases a shortfall at one, even if that's put away. A fixture that already overlaps
+  the court holds nothing back.
+- The sheet lists and draws the fixtures, and says which are out for its groups.
+
 ## What the brief left open
 
 - Courts turn by quarters, so they stay square to the walls. Their markings can be at any angle.
@@ -132,14 +151,17 @@ All else is only tested: the other warnings, the measurements, and what the page
   that moves to share 1 m can leave 17 m unshared and too close. That's flagged, and can be undone.
 - Lines of two courts are too close if they're under 200 mm apart, and within 5° of parallel, for at
   least half a meter. The 25, 250 and 200 mm are settings. A curve beside a straight line isn't a
-  close parallel, and nor is a dashed line whose dashes are each under half a meter.
+  close parallel, and nor is a dashed line whose dashes are each under half a meter. The warning
+  gives a place on the lower-ranked line.
 - A long break is measured within one marking, so no dash of under half a meter has one either.
 - A court is its boundary's rectangle, and its clear space is a larger one. Clear spaces may overlap
   each other. A court that runs off the floor is in no group. One whose clear space is cut short by
   a wall is still listed, and gets one warning, which gives its shortfall at each such wall.
-- No two courts are given the same name. A taken name that ends in a number counts up from that
-  number to the first that's free, so a copy of "Under 12" is "Under 13", and one of "U12" is "U13".
-  Any other taken name gets a number, counting from 2.
+- No two courts or fixtures are given the same name. A taken name that ends in a number counts up
+  from that number to the first that's free, so a copy of "Under 12" is "Under 13", and one of "U12"
+  is "U13". Any other taken name gets a number, counting from 2.
+- The sheet's picture of the finished floor is as wide as the page, names the courts, and marks the
+  top and left walls.
 - A floor has up to 20 courts, and the 24 largest groups are shown.
 
 ## The code
