@@ -77,8 +77,10 @@ test "Snap all doesn't push a clear space through a wall" {
   tab.click("Snap all")
   expect place(tab, "Basketball") == (2900, 4500) and place(tab, "Volleyball") == (3000, 7500)
   expect tab.is_visible("A better move was passed up, because a wall was in Volleyball's way.")
-  expect tab.texts(css(".caution"))
-    == ["Volleyball runs 100 mm from Basketball End line beside end line, for 9.0 m."]
+  expect tab.texts(css(".caution")) == [
+    "Volleyball runs 100 mm from Basketball "
+      + "Around (3 m, 12 m), End line is beside end line for 9.0 m.",
+  ]
 }
 
 test "Snap all still mends the example" {

@@ -97,11 +97,13 @@ fn about_colors(courts: [Court]) -> List<Warning> {
 fn about_close_pair(plan: Plan, pair: ClosePair) -> Warning {
   (lower, higher) = (plan.courts[pair.stroke.rank], plan.courts[pair.other.rank])
   (line, neighbor) = (figure_name(lower, pair.stroke), figure_name(higher, pair.other))
+  place = pair.stroke.point_at(pair.spans[0].middle())
   Warning {
     title: "{lower.name} runs {plan.units.fine(pair.apart)} from {higher.name}",
-    detail: "{line} beside {neighbor.lower_ascii()}, for {plan.units.rough(pair.length())}.",
+    detail: "Around {layout.place(plan.units, place)}, {line} is beside {neighbor.lower_ascii()} "
+      + "for {plan.units.rough(pair.length())}.",
     court_id: lower.id,
-    place: pair.stroke.point_at(pair.spans[0].middle()),
+    place,
   }
 }
 

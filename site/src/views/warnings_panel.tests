@@ -17,10 +17,18 @@ fn kinds(tab: BrowserTab) -> (Int, Int) {
 
 test "a close parallel is listed and marked on the floor, by the distance that's set" {
   tab = open_with([hall, Court { ..tag, left: mm(13_880) }])
-  expect tab.texts(listed) == ["Tag runs 120 mm from Hall End line beside end line, for 4.0 m."]
+  expect tab.texts(listed)
+    == ["Tag runs 120 mm from Hall Around (21.88 m, 10 m), End line is beside end line for 4.0 m."]
   expect tab.attribute(css(".too-close"), "d") == "M21880 8000L21880 12000"
   enter(tab, "Flag parallels closer than", "120")
   expect tab.count(listed) == 0
+}
+
+test "two close parallels that are alike are told apart by their places" {
+  expect open_tab("/").texts(listed)[..2] == ["4.38 m", "19.62 m"].map(
+    down => "Futsal runs 120 mm from Basketball "
+      + "Around (17 m, {down}), Side line is beside side line for 28.0 m."
+  )
 }
 
 test "snapping clears the example's close parallels, if its reach is long enough" {
