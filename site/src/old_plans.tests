@@ -1,4 +1,4 @@
-// Plans as the first version of the page saved and downloaded them, in whole millimeters.
+// Plans as earlier versions of the page saved and downloaded them. The first had whole millimeters.
 import json
 import test_tabs { BrowserTab, css }
 import ./pages { open_with, saved }
@@ -10,7 +10,11 @@ const old_example: Str = embed "golden/example_v1.json"
 // An 84 ft basketball court, which is an odd 25,603 mm, with volleyball snapped to its center line.
 const old_plan_in_feet: Str = embed "golden/feet_v1.json"
 
+const example_before_fixtures: Str = embed "golden/example_v2.json"
+
 expect json.try_decode<Plan>(old_example) == example.plan()
+expect json.try_decode<Plan>(example_before_fixtures) == example.plan()
+expect example.plan().fixtures.is_empty()
 
 fn open_old(plan: Str) -> BrowserTab {
   tab = open_with([])
@@ -26,7 +30,7 @@ fn open_old(plan: Str) -> BrowserTab {
 }
 
 test "an old plan opens with each court where it was" with test_tabs {
-  tab = open_old(old_example)
+  tab = open_old(each(old_example, example_before_fixtures))
   expect saved(tab, "Futsal") == (2880, 4380, 28_240, 15_240)
   expect tab.texts(css(".figures dd")) == ["584.1 m", "46.0 m"] and tab.count(css(".alert")) == 0
   tab.click("Futsal")

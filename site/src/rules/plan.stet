@@ -1,6 +1,8 @@
-// A plan is the whole document: one floor, its courts in order of rank, and how to paint them.
+// A plan is the whole document: one floor, what stands on it, its courts in order of rank, and how
+// to paint them.
 import json { Json }
 import ./court { Court, Extent, Side }
+import ./fixture { Fixture }
 import ./geometry { Point, Rectangle }
 import ./plan_v1 { PlanV1 }
 import ./snapping { Reach, Snap, Tolerance }
@@ -10,6 +12,8 @@ import ./units { Units }
 
 // The number of ways to combine courts grows very fast, and no floor is readable with more.
 pub const most_courts = 20
+
+pub const most_fixtures = 20
 
 pub const widest_close_distance = mm(2000)
 pub const widest_break_gap = mm(200)
@@ -26,7 +30,13 @@ pub data Plan {
   close_distance: CloseDistance = mm(200),
   break_gap: BreakGap = mm(25),
   courts: List<Court>,
-} where courts.size <= most_courts and have_distinct_ids(courts)
+  // These are in the order that they were added.
+  fixtures: List<Fixture> = [],
+}
+  where courts.size <= most_courts
+    and have_distinct_ids(courts)
+    and fixtures.size <= most_fixtures
+    and have_own_ids(fixtures, courts)
 
 pub Plan is Json {
   is_saved = true
@@ -36,6 +46,12 @@ pub Plan is Json {
 
 fn have_distinct_ids(courts: [Court]) -> Bool {
   courts.all(court => courts.count(other => other.id == court.id) == 1)
+}
+
+// No fixture has a court's id either, so an id is enough to say what's selected or dragged.
+fn have_own_ids(fixtures: [Fixture], courts: [Court]) -> Bool {
+  fixtures.all(fixture => fixtures.count(other => other.id == fixture.id) == 1)
+    and fixtures.all(fixture => courts.all(court => court.id != fixture.id))
 }
 
 pub fn Plan.floor(self) -> Rectangle {
@@ -49,30 +65,74 @@ pub fn Plan.rank_of(self, id: Int) -> Int? { @courts.find_where(court => court.i
 
 pub fn Plan.court(self, id: Int) -> Court? { @courts[try @rank_of(id)] }
 
+pub fn Plan.fixture(self, id: Int) -> Fixture? { @fixtures.first_where(it => it.id == id) }
+
+// What a court and a fixture have in common.
+pub data Piece { key id: Int, name: Text, bounds: Rectangle, is_locked: Bool }
+
+pub fn Plan.pieces(self) -> List<Piece> {
+  @courts.map(it => Piece {
+    id: it.id,
+    name: it.name,
+    bounds: it.bounds(),
+    is_locked: it.is_locked,
+  })
+    + @fixtures.map(it => Piece {
+      id: it.id,
+      name: it.name,
+      bounds: it.bounds(),
+      is_locked: it.is_locked,
+    })
+}
+
+pub fn Plan.piece(self, id: Int) -> Piece? { @pieces().first_where(it => it.id == id) }
+
 pub fn Plan.is_full(self) -> Bool { @courts.size >= most_courts }
+
+pub fn Plan.is_full_of_fixtures(self) -> Bool { @fixtures.size >= most_fixtures }
 
 // Gives the court an id and a name of its own, and returns that id. It's ranked just below the
 // other courts of its color, which are usually its own sport's, or else last.
 pub fn Plan.add(edit self, court: Court) -> Int? {
   if @is_full() { return none }
-  var id = 1
-  while @rank_of(id) is not none { id += 1 }
+  id = @free_id()
   after = @courts.find_last_where(other => other.color == court.color) else (@courts.size - 1)
   added = Court { ..court, id, name: @free_name(id, court.name), is_locked: false }
   @courts.insert(after + 1, added)
   id
 }
 
-// A blank name is ignored.
-pub fn Plan.rename(edit self, id: Int, name: Str) {
-  court = @court(id) else return
-  if not name.is_blank() { @put(Court { ..court, name: @free_name(id, name.trim()) }) }
+// Gives the fixture an id and a name of its own, and returns that id.
+// allow(slow-guard): there are few ids to compare.
+pub fn Plan.add_fixture(edit self, fixture: Fixture) -> Int? {
+  // The courts and the settings are all that the paint is worked out from.
+  claim identical(self, Plan { ..old self, fixtures: @fixtures })
+
+  if @is_full_of_fixtures() { return none }
+  id = @free_id()
+  @fixtures.push(Fixture { ..fixture, id, name: @free_name(id, fixture.name), is_locked: false })
+  id
 }
 
-// The name itself if no other court has it, or else the first that's free, counting up from it.
+fn Plan.free_id(self) -> Int {
+  var id = 1
+  while @piece(id) is not none { id += 1 }
+  id
+}
+
+// A blank name is ignored.
+pub fn Plan.rename(edit self, id: Int, name: Str) {
+  if name.is_blank() { return }
+  free = @free_name(id, name.trim())
+  if @court(id) is some(court) { @put(Court { ..court, name: free }) }
+  if @fixture(id) is some(fixture) { @put_fixture(Fixture { ..fixture, name: free }) }
+}
+
+// The name itself if nothing else has it, or else the first that's free, counting up from it.
 fn Plan.free_name(self, id: Int, name: Str) -> Text {
+  others = @pieces().filter(it => it.id != id)
   var free: Text = name
-  while @courts.any(court => court.id != id and court.name == free) { free = counted_up(free) }
+  while others.any(it => it.name == free) { free = counted_up(free) }
   free
 }
 
@@ -97,6 +157,19 @@ pub fn Plan.put(edit self, court: Court) {
 
   rank = @rank_of(court.id) else return
   @courts[rank] = court
+}
+
+// Replaces the fixture that has the same id, if it's still there.
+// allow(slow-guard): there are few ids to compare.
+pub fn Plan.put_fixture(edit self, fixture: Fixture) {
+  claim identical(self, Plan { ..old self, fixtures: @fixtures })
+  claim @fixtures.size == old @fixtures.size
+  claim every at, was in old @fixtures {
+    identical(@fixtures[at], if was.id == fixture.id { fixture } else { was })
+  }
+
+  at = @fixtures.find_where(it => it.id == fixture.id) else return
+  @fixtures[at] = fixture
 }
 
 pub fn Plan.centered(self, court: Court) -> Court {

@@ -1,5 +1,6 @@
 // Courts for the tests of the rules. Their figures are in millimeters.
 import ./court { Court, Dimension }
+import ./fixture { Fixture }
 import ./marking { Arc, Marking, Shape, Spot, near }
 import ./plan { Plan }
 import ./ticks { millimeter, mm }
@@ -33,9 +34,14 @@ pub fn place_and_size(court: Court) -> (Int, Int, Int, Int) {
   )
 }
 
-pub fn plan_of(courts: [Court]) -> Plan {
+pub fn placed(fixture: Fixture, left: Int, top: Int) -> Fixture {
+  fixture.moved_to(mm(left), mm(top))
+}
+
+pub fn plan_of(courts: [Court], fixtures: [Fixture] = []) -> Plan {
   var plan = Plan { courts: [] }
   for court in courts { _ = plan.add(court) }
+  for fixture in fixtures { _ = plan.add_fixture(fixture) }
   plan
 }
 

@@ -1,0 +1,47 @@
+// A fixture: something that stands on the floor, such as a pillar or the bleachers.
+import ./geometry { Rectangle }
+import ./marking { Distance, longest }
+import ./span { Span }
+import ./ticks { mm }
+
+pub const thinnest_fixture = mm(10)
+
+pub type FixtureSide = Int where thinnest_fixture <= it <= longest
+
+pub table State | label: Str {
+  permanent     | "Permanent"
+  out           | "Movable, out"
+  put_away      | "Movable, put away"
+}
+
+pub data Fixture {
+  key id: Int = 0,
+  name: Text,
+  state: State,
+  across: FixtureSide,
+  down: FixtureSide,
+  left: Distance = 0,
+  top: Distance = 0,
+  is_locked: Bool = false,
+}
+
+pub const pillar = Fixture { name: "Pillar", state: :permanent, across: mm(400), down: mm(400) }
+pub const stage = Fixture { name: "Stage", state: :permanent, across: mm(5000), down: mm(10_000) }
+pub const bleachers = Fixture { name: "Bleachers", state: :out, across: mm(20_000), down: mm(1600) }
+pub const curtain = Fixture { name: "Curtain", state: :out, across: mm(100), down: mm(24_000) }
+
+pub const ready_made: List<Fixture> = [pillar, stage, bleachers, curtain]
+
+pub fn Fixture.bounds(self) -> Rectangle {
+  claim result.x.from == @left and result.x.to == @left + @across
+  claim result.y.from == @top and result.y.to == @top + @down
+
+  Rectangle {
+    x: Span { from: @left, to: @left + @across },
+    y: Span { from: @top, to: @top + @down },
+  }
+}
+
+pub fn Fixture.moved_to(self, left: Int, top: Int) -> Fixture {
+  Fixture { ..self, left: left.clamp(-longest, longest), top: top.clamp(-longest, longest) }
+}
