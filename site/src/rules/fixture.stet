@@ -1,5 +1,6 @@
 // A fixture: something that stands on the floor, such as a pillar or the bleachers.
-import ./geometry { Rectangle }
+import ./court { Court }
+import ./geometry { Point, Rectangle }
 import ./marking { Distance, longest }
 import ./span { Span }
 import ./ticks { mm }
@@ -44,4 +45,27 @@ pub fn Fixture.bounds(self) -> Rectangle {
 
 pub fn Fixture.moved_to(self, left: Int, top: Int) -> Fixture {
   Fixture { ..self, left: left.clamp(-longest, longest), top: top.clamp(-longest, longest) }
+}
+
+pub fn Fixture.is_standing(self) -> Bool {
+  claim result == (@state is :permanent or @state is :out)
+
+  @state is not :put_away
+}
+
+// Whether any point of the court is under the fixture, or would be with that out.
+pub fn Fixture.overlaps(self, court: Court) -> Bool {
+  claim result == any point: Point { @bounds().has(point) and court.bounds().has(point) }
+
+  (own, bounds) = (@bounds(), court.bounds())
+
+  // If the two rectangles overlap at all, this is the top left corner of the overlap.
+  corner = Point { x: max(own.x.from, bounds.x.from), y: max(own.y.from, bounds.y.from) }
+  own.has(corner) and bounds.has(corner)
+}
+
+pub fn Fixture.blocks(self, court: Court) -> Bool {
+  claim result == (@is_standing() and @overlaps(court))
+
+  @is_standing() and @overlaps(court)
 }

@@ -1,5 +1,6 @@
 // Which courts can be played on at the same time.
 import ./court { Court }
+import ./fixture { Fixture }
 import ./geometry { Point, Rectangle }
 
 // No point of the first court is on the second, or in its clear space.
@@ -19,7 +20,7 @@ pub fn can_play_together(a: Court, b: Court) -> Bool {
   not enters(a, b) and not enters(b, a)
 }
 
-// Whether the two would be listed together, for which both have to be on the floor.
+// Whether the two would be listed together if nothing blocked them. Both have to be on the floor.
 pub fn are_listed_together(a: Court, b: Court, floor: Rectangle) -> Bool {
   spec are_on_floor = floor.contains(a.bounds()) and floor.contains(b.bounds())
   claim result == (are_on_floor and stays_clear(a, b) and stays_clear(b, a))
@@ -37,12 +38,17 @@ fn enters(court: Court, other: Court) -> Bool {
   bounds.has(corner) and space.has(corner)
 }
 
+// The court is on the floor, and isn't blocked.
+fn is_usable(court: Court, floor: Rectangle, fixtures: [Fixture]) -> Bool {
+  floor.contains(court.bounds()) and not fixtures.any(it => it.blocks(court))
+}
+
 // Some courts that can all be in use at once, as their positions in the list of courts.
 pub type Group = List<Int>
 
-// Each member is a court on the floor, and every two of them would be listed together.
-spec fn is_playable(courts: [Court], floor: Rectangle, group: [Int]) -> Bool {
-  group.all(a => 0 <= a < courts.size and floor.contains(courts[a].bounds()))
+// Each member is a court that can be used, and every two of them would be listed together.
+spec fn is_playable(courts: [Court], floor: Rectangle, fixtures: [Fixture], group: [Int]) -> Bool {
+  group.all(a => 0 <= a < courts.size and is_usable(courts[a], floor, fixtures))
     and group.all(a => group.all(b => a == b or are_listed_together(courts[a], courts[b], floor)))
 }
 
@@ -56,28 +62,40 @@ spec fn is_ascending(group: [Int], end: Int) -> Bool {
 spec fn is_part_of(part: [Int], whole: [Int]) -> Bool { part.all(member => whole.has(member)) }
 
 // Every group that has no room for another court, with the largest first. A court that runs off
-// the floor is in none of them.
-pub fn playable_groups(courts: [Court], floor: Rectangle) -> List<Group> {
-  claim every group in result { is_playable(courts, floor, group) }
+// the floor, or is blocked, is in none of them.
+pub fn playable_groups(courts: [Court], floor: Rectangle, fixtures: [Fixture]) -> List<Group> {
+  claim every group in result { is_playable(courts, floor, fixtures, group) }
   claim every group in result { group.size > 0 and is_ascending(group, courts.size) }
 
   // No way to use the floor is missed.
   claim every wanted: Group {
-    if wanted.size > 0 and is_playable(courts, floor, wanted) {
+    if wanted.size > 0 and is_playable(courts, floor, fixtures, wanted) {
       any group in result { is_part_of(wanted, group) }
     }
   }
 
-  // A court is in some group just when it's on the floor.
+  // A court is in some group just when it's on the floor and isn't blocked.
   claim every a in 0..courts.size {
-    result.any(group => group.has(a)) == floor.contains(courts[a].bounds())
+    result.any(group => group.has(a))
+      == (floor.contains(courts[a].bounds()) and not fixtures.any(it => it.blocks(courts[a])))
   }
 
-  // The list means by "together" just what snapping does.
+  // Nobody is sent to play on a piece of floor where something stands.
+  claim every a in 0..courts.size {
+    every fixture in fixtures {
+      if fixture.state is not :put_away and fixture.bounds().meets(courts[a].bounds()) {
+        not result.any(group => group.has(a))
+      }
+    }
+  }
+
+  // The list means by "together" just what snapping does, for courts that aren't blocked.
   claim every a in 0..courts.size {
     every b in 0..a {
-      result.any(group => group.has(a) and group.has(b))
-        == are_listed_together(courts[a], courts[b], floor)
+      if not fixtures.any(it => it.blocks(courts[a]) or it.blocks(courts[b])) {
+        result.any(group => group.has(a) and group.has(b))
+          == are_listed_together(courts[a], courts[b], floor)
+      }
     }
   }
 
@@ -89,13 +107,13 @@ pub fn playable_groups(courts: [Court], floor: Rectangle) -> List<Group> {
 
   var groups = List<Group>()
   for newcomer in 0..courts.size {
-    invariant every group in groups { is_playable(courts, floor, group) }
+    invariant every group in groups { is_playable(courts, floor, fixtures, group) }
     invariant every group in groups { group.size > 0 and is_ascending(group, newcomer) }
     invariant is_largest_first(groups) and has_no_repeats(groups)
-    invariant misses_nothing(courts, floor, groups, newcomer)
+    invariant misses_nothing(courts, floor, fixtures, groups, newcomer)
 
-    if not floor.contains(courts[newcomer].bounds()) { continue }
-    groups = fullest(ways_to_add(courts, floor, groups, newcomer))
+    if not is_usable(courts[newcomer], floor, fixtures) { continue }
+    groups = fullest(ways_to_add(courts, floor, fixtures, groups, newcomer))
   }
 
   // A group that's a part of a later one, which is no larger, would have to be the same group.
@@ -110,7 +128,7 @@ pub fn playable_groups(courts: [Court], floor: Rectangle) -> List<Group> {
   // Any two courts, or one, are a way to use the floor.
   prove every a in 0..courts.size {
     every b in 0..=a {
-      if is_playable(courts, floor, [a, b]) {
+      if is_playable(courts, floor, fixtures, [a, b]) {
         any group in groups { is_part_of([a, b], group) }
       }
     }
@@ -120,23 +138,35 @@ pub fn playable_groups(courts: [Court], floor: Rectangle) -> List<Group> {
 }
 
 // Of any courts that can be in use at once, some group has all that are ranked before `end`.
-spec fn misses_nothing(courts: [Court], floor: Rectangle, groups: [Group], end: Int) -> Bool {
+spec fn misses_nothing(
+  courts: [Court],
+  floor: Rectangle,
+  fixtures: [Fixture],
+  groups: [Group],
+  end: Int,
+) -> Bool {
   every wanted: Group {
-    if wanted.any(member => member < end) and is_playable(courts, floor, wanted) {
+    if wanted.any(member => member < end) and is_playable(courts, floor, fixtures, wanted) {
       any group in groups { wanted.all(member => member >= end or group.has(member)) }
     }
   }
 }
 
 // The newcomer alone, and each group both without it and with it.
-fn ways_to_add(courts: [Court], floor: Rectangle, groups: [Group], newcomer: Int) -> List<Group> {
-  proved require 0 <= newcomer < courts.size and floor.contains(courts[newcomer].bounds())
-  proved require every group in groups { is_playable(courts, floor, group) }
+fn ways_to_add(
+  courts: [Court],
+  floor: Rectangle,
+  fixtures: [Fixture],
+  groups: [Group],
+  newcomer: Int,
+) -> List<Group> {
+  proved require 0 <= newcomer < courts.size and is_usable(courts[newcomer], floor, fixtures)
+  proved require every group in groups { is_playable(courts, floor, fixtures, group) }
   proved require every group in groups { group.size > 0 and is_ascending(group, newcomer) }
-  proved require misses_nothing(courts, floor, groups, newcomer)
-  claim every group in result { is_playable(courts, floor, group) }
+  proved require misses_nothing(courts, floor, fixtures, groups, newcomer)
+  claim every group in result { is_playable(courts, floor, fixtures, group) }
   claim every group in result { group.size > 0 and is_ascending(group, newcomer + 1) }
-  claim misses_nothing(courts, floor, result, newcomer + 1)
+  claim misses_nothing(courts, floor, fixtures, result, newcomer + 1)
 
   var candidates: List<Group> = [[newcomer]]
   for at, group in groups {
@@ -147,7 +177,7 @@ fn ways_to_add(courts: [Court], floor: Rectangle, groups: [Group], newcomer: Int
     }
 
     candidates.push(group)
-    candidates.push(joined_by(courts, floor, group, newcomer))
+    candidates.push(joined_by(courts, floor, fixtures, group, newcomer))
   }
 
   candidates
@@ -171,10 +201,16 @@ spec fn is_joined(
 }
 
 // The newcomer, with those of the group that it can play beside.
-fn joined_by(courts: [Court], floor: Rectangle, group: [Int], newcomer: Int) -> Group {
-  proved require is_playable(courts, floor, group) and is_ascending(group, newcomer)
-  proved require 0 <= newcomer < courts.size and floor.contains(courts[newcomer].bounds())
-  claim is_playable(courts, floor, result)
+fn joined_by(
+  courts: [Court],
+  floor: Rectangle,
+  fixtures: [Fixture],
+  group: [Int],
+  newcomer: Int,
+) -> Group {
+  proved require is_playable(courts, floor, fixtures, group) and is_ascending(group, newcomer)
+  proved require 0 <= newcomer < courts.size and is_usable(courts[newcomer], floor, fixtures)
+  claim is_playable(courts, floor, fixtures, result)
   claim result.size > 0 and is_ascending(result, newcomer + 1)
   claim is_joined(courts, floor, result, group, newcomer)
 

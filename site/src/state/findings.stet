@@ -17,4 +17,6 @@ pub live close_pairs =
   parallels.close_pairs(@lines.map(line => line.stroke), editor.plan.close_distance)
 
 pub live warnings = warnings_about(editor.plan, @lines, @close_pairs)
-pub live groups = together.playable_groups(editor.plan.courts, editor.plan.floor())
+
+pub live groups =
+  together.playable_groups(editor.plan.courts, editor.plan.floor(), editor.plan.fixtures)
