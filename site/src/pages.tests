@@ -2,6 +2,8 @@
 import json
 import test_tabs { BrowserTab, css, open_blank_tab }
 import ./rules/court { Court, Dimension }
+import ./rules/example
+import ./rules/fixture { Fixture }
 import ./rules/plan { Plan }
 import ./rules/samples { box, place_and_size, plan_of }
 import ./rules/ticks { mm }
@@ -22,7 +24,15 @@ pub const tag = Court {
   width: Dimension { least: mm(5000), size: mm(6000), most: mm(10_000) },
 }
 
-pub fn open_with(courts: [Court]) -> BrowserTab { open_plan(plan_of(courts)) }
+pub fn open_with(courts: [Court], fixtures: [Fixture] = []) -> BrowserTab {
+  open_plan(plan_of(courts, fixtures))
+}
+
+pub fn open_example_with(fixtures: [Fixture]) -> BrowserTab {
+  var plan = example.plan()
+  for fixture in fixtures { _ = plan.add_fixture(fixture) }
+  open_plan(plan)
+}
 
 pub fn open_plan(plan: Plan) -> BrowserTab {
   tab = open_blank_tab()

@@ -50,7 +50,7 @@ fn short_walls(plan: Plan, court: Court) -> List<Text> {
 }
 
 // Gives "a", "a and b", or "a, b and c".
-fn in_words(items: [Text]) -> Text {
+pub fn in_words(items: [Text]) -> Text {
   last = items.last() else panic("nothing to list")
   if items.size == 1 { last } else { "{items[..items.size - 1].join(", ")} and {last}" }
 }

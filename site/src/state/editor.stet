@@ -3,6 +3,7 @@ import storage
 import extra/undo { History }
 import ../rules/court { Court }
 import ../rules/example
+import ../rules/fixture { Fixture }
 import ../rules/plan { Plan }
 import ../rules/slide { Slide, after_slide }
 
@@ -33,6 +34,12 @@ pub fn change_court(id: Int, make_change: fn(edit Court)) {
   var court = @store.value.court(id) else return
   make_change(edit court)
   change(it => it.put(court))
+}
+
+pub fn change_fixture(id: Int, make_change: fn(edit Fixture)) {
+  var fixture = @store.value.fixture(id) else return
+  make_change(edit fixture)
+  change(it => it.put_fixture(fixture))
 }
 
 pub fn undo() {

@@ -5,10 +5,16 @@
 /* The height is fixed, or the floor above would change size in the middle of a drag. */
 .together .groups { height: 94px; flex-wrap: nowrap; overflow: auto; }
 
+.switches { display: flex; gap: 16px; margin: -3px; padding: 3px; overflow-x: auto; }
+.switches label { flex: none; margin: 0; font-size: 13px; }
+
+.blocked { flex: 0 0 100%; margin: 0; font-size: 12px; overflow-wrap: anywhere; }
+.together .blocked { flex-basis: 170px; overflow-y: auto; }
+
 .group { display: flex; flex: none; align-items: start; gap: 10px; margin: 0; font-size: 12px; break-inside: avoid; }
 .group svg { flex: none; width: 100px; max-height: 80px; border-radius: 4px; }
 .group span { max-width: 124px; overflow-wrap: anywhere; }
-.group strong { display: block; font-size: 13px; }
+.group strong, .blocked strong { display: block; font-size: 13px; }
 .group.alone { color: var(--muted-foreground); }
 
 .boards { fill: var(--wood); }

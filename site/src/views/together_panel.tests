@@ -1,10 +1,14 @@
 import test_tabs { css, open_tab }
-import ../pages { enter, hall, open_with, tag }
+import ../pages { enter, hall, open_example_with, open_plan, open_with, tag }
+import ../rules/example
+import ../rules/fixture { Fixture, bleachers, curtain, pillar }
+import ../rules/samples { placed }
 import ../rules/ticks { mm }
 
 with test_tabs
 
 const groups = css(".group")
+const blocked = css(".blocked")
 
 test "the example's groups are listed with the largest first" {
   expect open_tab("/").texts(groups) == [
@@ -33,4 +37,41 @@ test "a group's picture has each court over its clear space" {
   tab = open_with([hall])
   widths = [1, 2, 3].filter_map(n => tab.attribute(css(".group rect:nth-of-type({n})"), "width"))
   expect widths == ["34000", "24000", "20000"]
+}
+
+test "a movable fixture has a switch, which works even if it's locked" {
+  locked = Fixture { ..placed(curtain, 18_500, 0), id: 6, is_locked: true }
+  tab = open_plan(Plan { ..example.plan(), fixtures: [locked, Fixture { ..pillar, id: 7 }] })
+  expect tab.texts(css(".switches label")) == ["Curtain out"] and tab.is_checked("Curtain out")
+  expect tab.texts(groups) == ["3 at once Volleyball, Badminton, Badminton 2"]
+  expect tab.texts(blocked) == ["Blocked Curtain blocks Basketball and Futsal."]
+  tab.click("Curtain out")
+  expect tab.count(groups) == 3 and tab.count(blocked) == 0 and not tab.is_checked("Curtain out")
+  tab.click(each("Curtain out", "Undo"))
+  expect tab.count(groups) == 1 and tab.is_checked("Curtain out")
+}
+
+test "each blocked court is named once, with all that blocks it" {
+  tab = open_example_with([
+    placed(curtain, 18_500, 0),
+    placed(Fixture { ..bleachers, state: :put_away }, 0, 10_000),
+    placed(pillar, 12_000, 10_000),
+  ])
+  expect tab.texts(blocked)
+    == ["Blocked Curtain and Pillar block Basketball and Futsal. Pillar blocks Badminton 2."]
+}
+
+test "with no group, the panel says whether the courts are blocked or off the floor" {
+  (left, why) =
+    each((2000, "Every court on the floor is blocked."), (-1, "No court is on the floor."))
+  tab = open_with([Court { ..hall, left: mm(left) }], [placed(pillar, 5000, 5000)])
+  expect tab.texts(css(".groups li")) == ["Blocked Pillar blocks Hall.", why]
+}
+
+test "a group's picture shows what's standing" {
+  tab = open_with([hall], [placed(pillar, 30_000, 0), placed(bleachers, 7000, 20_000)])
+  expect tab.count(css(".group .fixture")) == 2
+  expect tab.attribute(css(".group .out"), "y") == "20000"
+  tab.click("Bleachers out")
+  expect tab.count(css(".group .fixture")) == 1 and tab.count(css(".group .permanent")) == 1
 }

@@ -1,0 +1,4 @@
+.fixture { stroke: #292420; stroke-width: 1px; vector-effect: non-scaling-stroke; }
+.permanent { fill: #292420; fill-opacity: 0.5; }
+.out { fill: #fff; fill-opacity: 0.55; }
+.put_away { fill: none; stroke-opacity: 0.7; stroke-dasharray: 3 3; }

@@ -1,0 +1,23 @@
+// How a fixture looks. Its state shows without color, since color always means paint.
+import ../rules/fixture { Fixture }
+import ../rules/geometry { Rectangle }
+import ../rules/ticks { mm }
+import ../rules/vector { nearest }
+import ./drawing { Area }
+
+// These go under the paintwork, so that no line is hidden. `pixel` is the millimeters in one pixel.
+pub view Fixtures(fixtures: [Fixture], pixel: F64) {
+  for fixture in fixtures {
+    <Area area={at_least(fixture.bounds(), 4.0 * pixel)} class="fixture {fixture.state.name}"/>
+  }
+}
+
+// The area, grown about its middle to this many millimeters each way. A curtain is too thin to see
+// or to pick up at its true size.
+pub fn at_least(area: Rectangle, size: F64) -> Rectangle {
+  least = mm(nearest(size))
+  Rectangle {
+    x: area.x.widened(max(0, least - area.x.length()) / 2),
+    y: area.y.widened(max(0, least - area.y.length()) / 2),
+  }
+}
