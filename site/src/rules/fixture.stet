@@ -69,3 +69,24 @@ pub fn Fixture.blocks(self, court: Court) -> Bool {
 
   @is_standing() and @overlaps(court)
 }
+
+// A slide of the court by this distance, one of the four ways, takes its clear space off the
+// fixture.
+spec fn Fixture.is_cleared_by(self, court: Court, distance: Int) -> Bool {
+  (own, space) = (@bounds(), court.clear_space())
+  any way in [(-distance, 0), (distance, 0), (0, -distance), (0, distance)] {
+    max(own.x.from, space.x.from + way.0) >= min(own.x.to, space.x.to + way.0)
+      or max(own.y.from, space.y.from + way.1) >= min(own.y.to, space.y.to + way.1)
+  }
+}
+
+// The shortest slide of the court that would clear the fixture, which is 0 if it's clear already.
+pub fn Fixture.shortfall(self, court: Court) -> Int {
+  claim result >= 0 and @is_cleared_by(court, result)
+  claim every shorter in 0..result { not @is_cleared_by(court, shorter) }
+
+  (own, space) = (@bounds(), court.clear_space())
+  across = min(space.x.to - own.x.from, own.x.to - space.x.from)
+  down = min(space.y.to - own.y.from, own.y.to - space.y.from)
+  max(0, min(across, down))
+}

@@ -1,6 +1,7 @@
 // What someone should look at before the floor is painted, in words for the page and the sheet.
 import ./court { Court }
-import ./geometry { Point }
+import ./fixture { Fixture }
+import ./geometry { Point, Rectangle }
 import ./layout
 import ./long_breaks { LongBreak, long_breaks }
 import ./painting { Line }
@@ -14,6 +15,7 @@ pub data Warning { title: Text, detail: Text, court_id: Int, place: Point? = non
 
 pub fn warnings_about(plan: Plan, lines: [Line], close_pairs: [ClosePair]) -> List<Warning> {
   plan.courts.filter_map(court => about_walls(plan, court))
+    + plan.courts.flat_map(court => plan.fixtures.filter_map(it => about_fixture(plan, court, it)))
     + plan.courts.filter_map(court => about_stray_markings(plan, court))
     + about_colors(plan.courts)
     + close_pairs.map(pair => about_close_pair(plan, pair))
@@ -47,6 +49,32 @@ fn short_walls(plan: Plan, court: Court) -> List<Text> {
   [("left", left), ("right", right), ("top", top), ("bottom", bottom)]
     .filter(((_, length)) => length > 0)
     .map(((wall, length)) => "{shortfall(plan, length)} short at the {wall} wall")
+}
+
+fn about_fixture(plan: Plan, court: Court, fixture: Fixture) -> Warning? {
+  if fixture.blocks(court) {
+    // A movable fixture is meant to take the place of a game.
+    if fixture.state is not :permanent { return none }
+    return Warning {
+      title: "{fixture.name} blocks {court.name}",
+      detail: "It's permanent, so the court can't be played on.",
+      court_id: court.id,
+      place: middle_of_overlap(fixture.bounds(), court.bounds()),
+    }
+  }
+
+  missing = fixture.shortfall(court)
+  if missing == 0 or not fixture.is_standing() { return none }
+  Warning {
+    title: "{court.name} is too near {fixture.name}",
+    detail: "Its clear space is {shortfall(plan, missing)} short at {fixture.name}.",
+    court_id: court.id,
+    place: middle_of_overlap(fixture.bounds(), court.clear_space()),
+  }
+}
+
+fn middle_of_overlap(a: Rectangle, b: Rectangle) -> Point {
+  Point { x: a.x.overlap(b.x).middle(), y: a.y.overlap(b.y).middle() }
 }
 
 // Gives "a", "a and b", or "a, b and c".

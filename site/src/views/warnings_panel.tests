@@ -1,8 +1,11 @@
-import test_tabs { BrowserTab, css, open_tab }
+import json
+import test_tabs { BrowserTab, css, open_tab, wait }
 import ../rules/court { Court }
+import ../rules/fixture { curtain, pillar }
+import ../rules/samples { placed, plan_of }
 import ../rules/plan { Plan }
 import ../rules/sports
-import ../pages { enter, hall, open_plan, open_with, tag }
+import ../pages { enter, hall, open_example_with, open_plan, open_with, tag }
 import ../rules/ticks { mm }
 
 with test_tabs
@@ -79,4 +82,47 @@ test "a clear space that's short by a hair isn't said to be short by nothing" {
   enter(tab, "From left wall", "6 ft")
   expect tab.texts(listed)
     == ["Hall is too near a wall Its clear space is less than 1 mm short at the left wall."]
+}
+
+test "a pillar in the clear space gives the shortest slide, and one in the court blocks it" {
+  short = "Basketball is too near Pillar Its clear space is"
+  tab = open_with([])
+  for (left, top, warning, group_count) in [
+    (10_000, 2100, "", 1),
+    (10_000, 2400, "{short} 0.3 m short at Pillar.", 1),
+    (800, 2400, "{short} 0.2 m short at Pillar.", 1),
+    (10_000, 4100, "{short} 2 m short at Pillar.", 1),
+    (10_000, 4101, "Pillar blocks Basketball It's permanent, so the court can't be played on.", 0),
+  ] {
+    plan = plan_of([sports.basketball.moved_to(mm(3000), mm(4500))], [placed(pillar, left, top)])
+    tab.store(:local, "plan", json.encode(plan))
+    expect tab.texts(listed).join("") == warning and tab.count(css(".group")) == group_count
+  }
+
+  expect tab.texts(css(".groups li"))
+    == ["Blocked Pillar blocks Basketball.", "Every court on the floor is blocked."]
+}
+
+test "a curtain gets no warning for the courts that it blocks, but does for a clear space" {
+  (left, count) = each((18_500, "8"), (18_000, "9"))
+  tab = open_example_with([placed(curtain, left, 0)])
+  badge = css("[aria-label='To check'] .badge")
+  ninth = "Badminton 2 is too near Curtain Its clear space is 0.2 m short at Curtain."
+  expect tab.texts(badge) == [count] and (tab.texts(listed)[0] == ninth) == (count == "9")
+  tab.click("Curtain out")
+  expect tab.texts(badge) == ["8"] and tab.count(css(".group")) == 3
+}
+
+test "a click on a fixture's warning selects the court, and zooms in where the two meet" {
+  // Hall is 20 by 10 m, and these are the places' shares of that.
+  (fixture, across, down) =
+    each((placed(pillar, 11_800, 7800), 0.5, 0.6), (placed(curtain, 22_950, 0), 1.05, 0.5))
+  tab = open_with([hall], [fixture])
+  tab.click(listed)
+  wait(1s)
+  expect tab.value("Name") == "Hall"
+  (frame, court) = (tab.bounding_box(css("#frame")), tab.bounding_box(css("#floor .playing-area")))
+  expect court.width > frame.width
+  expect (court.x + court.width * across).is_near(frame.x + frame.width / 2.0, 2.0)
+  expect (court.y + court.height * down).is_near(frame.y + frame.height / 2.0, 2.0)
 }
