@@ -206,7 +206,7 @@ pub fn Plan.snap(self, court: Court) -> Snap {
   claim snapping.is_same_but_placed(result.court, court)
   claim snapping.stays_near(result.court, court, @snap_reach, @floor())
 
-  // No shared line is worth a game, or the clear space between a court and a wall.
+  // No shared line is worth a game, or the clear space between a court and a wall or a fixture.
   claim every other in @courts {
     if other.id != court.id and are_listed_together(court, other, @floor()) {
       are_listed_together(result.court, other, @floor())
@@ -214,9 +214,10 @@ pub fn Plan.snap(self, court: Court) -> Snap {
   }
 
   claim snapping.keeps_room(result.court, court, @floor())
+  claim snapping.minds_fixtures(result.court, court, @fixtures)
 
   others = @courts.filter(other => other.id != court.id)
-  snapping.snap(court, others, others, @floor(), @tolerance())
+  snapping.snap(court, others, others, @fixtures, @floor(), @tolerance())
 }
 
 // Snaps each court in turn to those that won't move again: the higher-ranked and the locked. It
@@ -250,12 +251,17 @@ pub fn Plan.snap_all(edit self) -> List<Snap> {
     snapping.keeps_room(@courts[rank], old @courts[rank], @floor())
   }
 
+  // And by the fixtures.
+  claim every rank in 0..@courts.size {
+    snapping.minds_fixtures(@courts[rank], old @courts[rank], @fixtures)
+  }
+
   var courts = copy @courts, snaps = List<Snap>()
   for rank in 0..courts.size {
     if courts[rank].is_locked { continue }
     (higher, lower) = (courts[..rank], courts[rank + 1..])
     targets = higher + lower.filter(other => other.is_locked)
-    snap = snapping.snap(courts[rank], targets, higher + lower, @floor(), @tolerance())
+    snap = snapping.snap(courts[rank], targets, higher + lower, @fixtures, @floor(), @tolerance())
     courts[rank] = snap.court
     snaps.push(snap)
   }

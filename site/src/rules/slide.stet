@@ -1,7 +1,7 @@
 // What a drag does to the plan.
 import ./court { Court }
 import ./plan { Plan }
-import ./snapping { is_same_but_placed, keeps_ranges, keeps_room }
+import ./snapping { is_same_but_placed, keeps_ranges, keeps_room, minds_fixtures }
 import ./together { are_listed_together }
 
 // A drag that's under way. It isn't saved until it's dropped, so there's nothing to take back if
@@ -54,9 +54,11 @@ spec fn loses_nothing(plan: Plan, rank: Int, pointed: Court) -> Bool {
   require 0 <= rank < plan.courts.size
 
   (dropped, floor) = (plan.courts[rank], plan.floor())
-  keeps_room(dropped, pointed, floor) and every other_rank, other in plan.courts {
-    if other_rank != rank and are_listed_together(pointed, other, floor) {
-      are_listed_together(dropped, other, floor)
+  keeps_room(dropped, pointed, floor)
+    and minds_fixtures(dropped, pointed, plan.fixtures)
+    and every other_rank, other in plan.courts {
+      if other_rank != rank and are_listed_together(pointed, other, floor) {
+        are_listed_together(dropped, other, floor)
+      }
     }
-  }
 }

@@ -1,6 +1,7 @@
 // Slides and stretches a court so that it shares as much line as it can with the others, without
-// costing a game or the clear space by a wall.
+// costing a game or the clear space by a wall or a fixture.
 import ./court { Court, Dimension, Extent }
+import ./fixture { Fixture }
 import ./geometry { Axis, Rectangle }
 import ./marking { Anchor, longest }
 import ./matching { Match, fit, matches_along }
@@ -61,11 +62,21 @@ spec fn keeps_room_between(walls: Span, now: Span, was: Span) -> Bool {
     and now.to <= walls.to + worst
 }
 
+// The court isn't on any fixture that it wasn't on, and is no shorter of room at one. That goes for
+// those that are put away too, since the paint has to serve on any day.
+pub spec fn minds_fixtures(after: Court, before: Court, fixtures: [Fixture]) -> Bool {
+  every fixture in fixtures {
+    if not fixture.overlaps(before) {
+      not fixture.overlaps(after) and fixture.shortfall(after) <= fixture.shortfall(before)
+    }
+  }
+}
+
 // A court may slide by up to `reach` to match one line, and then stretch by up to `reach` to match
 // another. Lines that are left less than `close_distance` apart count against it.
 pub data Tolerance { reach: Reach, close_distance: Int }
 
-pub type Obstacle = neighbor(name: Text) | wall
+pub type Obstacle = neighbor(name: Text) | fixture(name: Text) | wall
 
 // The court after a snap, and what was in the way of the better moves that it passed up.
 pub data Snap { court: Court, obstacles: List<Obstacle> = [] }
@@ -75,6 +86,7 @@ pub fn snap(
   court: Court,
   targets: [Court],
   neighbors: [Court],
+  fixtures: [Fixture],
   floor: Rectangle,
   tolerance: Tolerance,
 ) -> Snap {
@@ -87,9 +99,10 @@ pub fn snap(
   // A court never jumps away from where it was put, or through a wall.
   claim stays_near(result.court, court, tolerance.reach, floor)
 
-  // It never costs a game, or the room by a wall.
+  // It never costs a game, or the room by a wall or a fixture.
   claim every other in neighbors { not separates(court, result.court, other, floor) }
   claim keeps_room(result.court, court, floor)
+  claim minds_fixtures(result.court, court, fixtures)
 
   // It never moves a court for nothing, or for the worse.
   spec shown = distinct(strokes_of(targets))
@@ -116,7 +129,7 @@ pub fn snap(
     matches = matches_along(:y, halfway, lines, across)
     for down in moves_along(:y, halfway, matches, tolerance) {
       moved = with_extent(halfway, :y, down)
-      in_the_way = obstacles_to(court, moved, neighbors, floor)
+      in_the_way = obstacles_to(court, moved, neighbors, fixtures, floor)
       unnamed = in_the_way.filter(it => not obstacles.has(it))
 
       // Measuring a move is slow, so it's skipped if nothing could come of it.
@@ -144,17 +157,25 @@ fn obstacles_to(
   before: Court,
   after: Court,
   neighbors: [Court],
+  fixtures: [Fixture],
   floor: Rectangle,
 ) -> List<Obstacle> {
   var found = neighbors
     .filter(other => separates(before, after, other, floor))
     .map(other => Obstacle.neighbor(other.name))
+  found += fixtures.filter(it => crowds(before, after, it)).map(it => Obstacle.fixture(it.name))
   if cuts_clear_space(before, after, floor) { found.push(:wall) }
   found
 }
 
 fn separates(before: Court, after: Court, other: Court, floor: Rectangle) -> Bool {
   are_listed_together(before, other, floor) and not are_listed_together(after, other, floor)
+}
+
+// Going round a fixture's corner can put a court on it with no greater shortfall.
+fn crowds(before: Court, after: Court, fixture: Fixture) -> Bool {
+  if fixture.overlaps(before) { return false }
+  fixture.overlaps(after) or fixture.shortfall(after) > fixture.shortfall(before)
 }
 
 fn cuts_clear_space(before: Court, after: Court, floor: Rectangle) -> Bool {

@@ -1,12 +1,16 @@
+import ./fixture { State, pillar }
 import ./marking { crosswise, far, middle, near }
-import ./samples { box, circle, place_and_size, spot }
+import ./samples { box, circle, place_and_size, placed, spot }
 import ./ticks { mm }
 
 const floor = Rectangle { x: Span { from: 0, to: mm(40_000) }, y: Span { from: 0, to: mm(40_000) } }
 const fixed = box(10_000, 10_000, 10_000, 8000)
 
-fn snap_among(court: Court, others: [Court]) -> Snap {
-  snap(court, others, others, floor, Tolerance { reach: mm(200), close_distance: mm(200) })
+fn snap_among(court: Court, others: [Court], fixtures: [Fixture] = []) -> Snap {
+  snap(court, others, others, fixtures, floor, Tolerance {
+    reach: mm(200),
+    close_distance: mm(200),
+  })
 }
 
 // Its left, top, length and width after snapping to the fixed court.
@@ -178,6 +182,42 @@ test "a court snaps onto its twin unless a wall is in the way, and then says so"
 
   (court, twin, walls) = (places[0], places[1], Span { from: 0, to: mm(room) })
   tolerance = Tolerance { reach: mm(200), close_distance: mm(200) }
-  expect snap(court, [twin], [], Rectangle { x: walls, y: walls }, tolerance)
+  expect snap(court, [twin], [], [], Rectangle { x: walls, y: walls }, tolerance)
     == if is_held { Snap { court, obstacles: [:wall] } } else { Snap { court: twin } }
+}
+
+test "a court isn't put onto a fixture's corner, though its shortfall there would be less" {
+  court = Court { ..box(10_100, 9900, 4000, 4000), clear_at_ends: mm(1000) }
+  (twin, post) = (court.moved_to(mm(10_000), mm(10_000)), placed(pillar, 9650, 9650))
+  expect (post.shortfall(court), post.shortfall(twin)) == (mm(150), mm(50))
+  expect snap_among(court, [twin], [post])
+    == Snap { court: court.moved_to(mm(10_100), mm(10_000)), obstacles: [:fixture("Pillar")] }
+}
+
+test "a court isn't stretched onto a fixture" {
+  short = stretchy(box(10_000, 12_000, 9850, 4000), 9000, 11_000)
+  (left, length) = each((20_000, 10_000), (19_999, 9850))
+  expect snap_among(short, [fixed], [placed(pillar, left, 13_000)]).court.length.size == mm(length)
+}
+
+// The pillar is about the court's left end, in steps of 100 mm.
+test "a court snaps onto its twin unless a fixture is in the way, and then says so" (
+  offset: Tenths,
+  clear: Tenths,
+  state: State,
+) {
+  slip = each(-200, -100, 100, 200)
+  (edge, margin) = (10_000 + 100 * offset, 100 * clear.abs())
+  court = Court { ..box(10_000, 10_000, 4000, 4000), clear_at_ends: mm(margin) }
+  twin = Court { ..court, left: mm(10_000 + slip) }
+  is_held = edge <= 10_000 and slip < 0 and 10_000 + slip - margin < edge
+  expect snap_among(court, [twin], [placed(Fixture { ..pillar, state }, edge - 400, 12_000)])
+    == if is_held { Snap { court, obstacles: [:fixture("Pillar")] } } else { Snap { court: twin } }
+}
+
+test "a fixture isn't snapped to, and two courts that it blocks still keep their game" {
+  (court, others) = (box(10_100, 10_100, 4000, 4000), [fixed, neighbor(8100, 12_000)])
+  cover = Fixture { ..placed(pillar, 8000, 10_050), across: mm(3000), down: mm(3000) }
+  expect snap_among(court, [], [cover]) == Snap { court }
+  expect snap_among(court, others, [cover]) == snap_among(court, others)
 }

@@ -93,7 +93,8 @@ fn snap_and_report(snap: fn(edit Plan) -> List<Snap>) {
 
 fn describe_obstacles(snap: Snap) -> Text? {
   if snap.obstacles.is_empty() { return none }
-  names = snap.obstacles.map(it => if it is :neighbor(name) { name } else { "a wall" })
+  names =
+    snap.obstacles.map(it => if it is :neighbor(name) | :fixture(name) { name } else { "a wall" })
   verb = if names.size == 1 { "was" } else { "were" }
   "A better move was passed up, because {names.join(" and ")} {verb} in {snap.court.name}'s way."
 }
