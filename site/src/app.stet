@@ -8,6 +8,8 @@ import ./state/screen
 import ./views/court_form { CourtForm }
 import ./views/court_list { CourtList }
 import ./views/crossings_panel { CrossingsPanel }
+import ./views/fixture_form { FixtureForm }
+import ./views/fixture_list { FixtureList }
 import ./views/floor { Floor }
 import ./views/gym_form { GymForm }
 import ./views/paint_panel { PaintPanel }
@@ -45,8 +47,11 @@ view Workspace() {
         <p class="alert warning">"The saved plan couldn't be read, so this is the example."</p>
       }
       <CourtList/>
+      <FixtureList/>
       if editor.selected is some(court) {
         <CourtForm key={court.id} court={court}/>
+      } else if editor.selected_fixture is some(fixture) {
+        <FixtureForm key={fixture.id} fixture={fixture}/>
       } else {
         <GymForm plan={editor.plan}/>
       }

@@ -1,11 +1,11 @@
 // What the tests of the page have in common.
 import json
-import test_tabs { BrowserTab, css, open_blank_tab }
+import test_tabs { BrowserTab, css, open_blank_tab, role }
 import ./rules/court { Court, Dimension }
 import ./rules/example
 import ./rules/fixture { Fixture }
 import ./rules/plan { Plan }
-import ./rules/samples { box, place_and_size, plan_of }
+import ./rules/samples { box, place_and_size, plan_of, whole_mm }
 import ./rules/ticks { mm }
 
 // The figures in the tests are worked out by hand from these two. Alone, they take 60 m of black
@@ -51,6 +51,18 @@ pub fn drawn(tab: BrowserTab, court: Court) -> Text? {
 pub fn saved(tab: BrowserTab, name: Str) -> (Int, Int, Int, Int)? {
   plan = try json.try_decode<Plan>(try tab.stored(:local, "plan"))
   place_and_size(try plan.courts.first_where(it => it.name == name))
+}
+
+// A fixture's left, top, size across and size down, as they're saved, in millimeters.
+pub fn saved_fixture(tab: BrowserTab, name: Str) -> (Int, Int, Int, Int)? {
+  plan = try json.try_decode<Plan>(try tab.stored(:local, "plan"))
+  it = try plan.fixtures.first_where(other => other.name == name)
+  (whole_mm(it.left), whole_mm(it.top), whole_mm(it.across), whole_mm(it.down))
+}
+
+pub fn add_fixture(tab: BrowserTab, name: Str) {
+  tab.click("Add fixture")
+  tab.click(role(:menuitem, name))
 }
 
 // Presses at one point of the floor, and moves to another without letting go.

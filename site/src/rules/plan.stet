@@ -179,6 +179,10 @@ pub fn Plan.centered(self, court: Court) -> Court {
   )
 }
 
+pub fn Plan.centered_fixture(self, fixture: Fixture) -> Fixture {
+  fixture.moved_to(half(@length) - half(fixture.across), half(@width) - half(fixture.down))
+}
+
 // The court after a slide, which ends on a whole step and keeps its middle on the floor.
 pub fn Plan.slid(self, court: Court, right: Int, down: Int) -> Court {
   claim identical(result, Court { ..court, left: result.left, top: result.top })

@@ -1,4 +1,4 @@
-// The plan that's being edited, which is saved in the browser, and the court that's selected.
+// The plan that's being edited, which is saved in the browser, and what's selected in it.
 import storage
 import extra/undo { History }
 import ../rules/court { Court }
@@ -17,6 +17,8 @@ live store = storage.slot("plan", example.plan(), on.outside_change: @history.cl
 pub live plan = after_slide(@store.value, @slide)
 pub live units = @store.value.units
 pub live selected = if @selected_id is some(id) { @plan.court(id) } else { none }
+pub live selected_fixture = if @selected_id is some(id) { @plan.fixture(id) } else { none }
+pub live selected_piece = if @selected_id is some(id) { @plan.piece(id) } else { none }
 pub live is_unreadable = @store.is_unreadable
 pub live can_undo = @history.can_undo()
 pub live can_redo = @history.can_redo()
@@ -56,6 +58,10 @@ pub fn select(id: Int?) { @selected_id = id }
 
 pub fn add(court: Court) {
   change(it => if it.add(court) is some(id) { select(id) })
+}
+
+pub fn add_fixture(fixture: Fixture) {
+  change(it => if it.add_fixture(fixture) is some(id) { select(id) })
 }
 
 pub fn show_slide(slide: Slide?) { @slide = slide }

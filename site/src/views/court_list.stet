@@ -19,7 +19,7 @@ pub view CourtList() {
       class="layers"
       on.move={editor.change(it => value.apply(edit it.courts, court => court.id))}
     >
-      view row(court) { <Layer court={court}/> }
+      view row(court) { <CourtRow court={court}/> }
     </Sortable>
     <p class="hint">
       if editor.plan.courts.is_empty() {
@@ -45,26 +45,48 @@ view AddMenu() {
   </menus.Menu>
 }
 
-view Layer(court: Court) {
-  live is_selected = editor.selected?.id == court.id
+view CourtRow(court: Court) {
+  <Layer
+    id={court.id}
+    name={court.name}
+    size={editor.units.roughly_by(court.length.size, court.width.size)}
+    is_locked={court.is_locked}
+    lock_tip="A locked court can't be slid, turned or snapped"
+    on.lock={editor.change_court(court.id, it => it.is_locked = not it.is_locked)}
+  >
+    <Swatch color={court.color}/>
+  </Layer>
+}
+
+// A row that selects or locks a court or a fixture. Its children go before the name.
+pub view Layer(
+  id: Int,
+  name: Str,
+  size: Str,
+  is_locked: Bool,
+  lock_tip: Str,
+  children: view(),
+  on.lock,
+) {
+  live is_selected = editor.selected_piece?.id == id
 
   <button
     class="plain layer"
-    aria-label={court.name}
+    aria-label={name}
     aria-pressed={@is_selected}
-    on.click={editor.select(if @is_selected { none } else { court.id })}
+    on.click={editor.select(if @is_selected { none } else { id })}
   >
-    <Swatch color={court.color}/>
-    <span class="layer-name">{court.name}</span>
-    <small>{editor.plan.units.roughly_by(court.length.size, court.width.size)}</small>
+    children()
+    <span class="layer-name">{name}</span>
+    <small>{size}</small>
   </button>
   <button
     class="ghost icon small lock"
-    aria-label="Lock {court.name}"
-    aria-pressed={court.is_locked}
-    data-tip="A locked court can't be slid, turned or snapped"
-    on.click={editor.change_court(court.id, it => it.is_locked = not it.is_locked)}
+    aria-label="Lock {name}"
+    aria-pressed={is_locked}
+    data-tip={lock_tip}
+    on.click={on.lock()}
   >
-    <Icon name={if court.is_locked { icons.lock } else { icons.lock_open }}/>
+    <Icon name={if is_locked { icons.lock } else { icons.lock_open }}/>
   </button>
 }

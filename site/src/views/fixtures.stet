@@ -1,5 +1,5 @@
 // How a fixture looks. Its state shows without color, since color always means paint.
-import ../rules/fixture { Fixture }
+import ../rules/fixture { Fixture, State }
 import ../rules/geometry { Rectangle }
 import ../rules/ticks { mm }
 import ../rules/vector { nearest }
@@ -10,6 +10,13 @@ pub view Fixtures(fixtures: [Fixture], pixel: F64) {
   for fixture in fixtures {
     <Area area={at_least(fixture.bounds(), 4.0 * pixel)} class="fixture {fixture.state.name}"/>
   }
+}
+
+// What a fixture has beside its name, where a court has its color.
+pub view Mark(state: State, ...rect) {<rect width="8" height="8" class="fixture {state.name}" .../>}
+
+pub view FixtureSwatch(state: State) {
+  <svg class="swatch" viewBox="-2 -2 12 12" aria-hidden="true"><Mark state={state}/></svg>
 }
 
 // The area, grown about its middle to this many millimeters each way. A curtain is too thin to see
