@@ -25,7 +25,7 @@ pub view CourtSheet(court: Court, rank: Int) {
       </g>
       <Borrowed court={court} rank={rank} lines={@own_lines} pixel={picture.pixel / 2.0}/>
       <Paintwork courts={editor.plan.courts} lines={@own_lines} pixel={picture.pixel}/>
-      <Dimensions plan={editor.plan} court={court} pixel={picture.pixel}/>
+      <Dimensions plan={editor.plan} bounds={court.bounds()} pixel={picture.pixel}/>
       for row in @rows key row.number {
         <g
           class="line-number"

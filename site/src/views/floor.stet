@@ -5,6 +5,7 @@ import ../state/editor
 import ../state/findings
 import ../state/typing
 import ./drawing { Area, Boards, Paintwork }
+import ./fixtures { Fixtures }
 import ./guides { Borrowed, ClearSpace, Dimensions, TooClose }
 import ./name_tags { NameTags }
 import ./paths
@@ -43,14 +44,22 @@ pub view Floor() {
       if editor.selected is some(court) and editor.plan.rank_of(court.id) is some(rank) {
         <ClearSpace court={court} pixel={viewport.pixel}/>
         <Borrowed court={court} rank={rank} lines={findings.lines} pixel={viewport.pixel}/>
-        <Dimensions plan={editor.plan} court={court} pixel={viewport.pixel}/>
       }
+      if editor.selected_piece is some(piece) {
+        <Dimensions plan={editor.plan} bounds={piece.bounds} pixel={viewport.pixel}/>
+      }
+      <Fixtures fixtures={editor.plan.fixtures} pixel={viewport.pixel}/>
       for court in within_reach() {
         <Area area={court.bounds()} class="grip" on.pointerdown={@pressed = court.id}/>
       }
       <TooClose pairs={findings.close_pairs} pixel={viewport.pixel}/>
       <Paintwork courts={editor.plan.courts} lines={findings.lines} pixel={viewport.pixel}/>
-      <NameTags on.press={@pressed = value}/>
+      <NameTags
+        plan={editor.plan}
+        pixel={viewport.pixel}
+        selected={editor.selected_piece?.id}
+        on.press={@pressed = value}
+      />
     </svg>
   </Viewport>
   <div class="caption hint">
@@ -66,8 +75,8 @@ fn advice() -> Text {
     return "Hold Alt to slide freely, or press Escape to put it back."
   }
 
-  if editor.selected is some(court) and court.is_locked {
-    return "{court.name} is locked in place."
+  if editor.selected_piece is some(piece) and piece.is_locked {
+    return "{piece.name} is locked in place."
   }
 
   if viewport.is_zoomed {

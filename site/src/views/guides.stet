@@ -1,7 +1,7 @@
 // What's drawn on the floor to explain it. None of it is paint. `pixel` is the millimeters in
 // one pixel of the picture.
 import ../rules/court { Court }
-import ../rules/geometry { Axis }
+import ../rules/geometry { Axis, Rectangle }
 import ../rules/painting { Line }
 import ../rules/parallels { ClosePair }
 import ../rules/plan { Plan }
@@ -42,11 +42,11 @@ pub view TooClose(pairs: [ClosePair], pixel: F64) {
   </g>
 }
 
-// The distances from wall to court, across the court, and on to the other wall.
-pub view Dimensions(plan: Plan, court: Court, pixel: F64) {
+// The distances from wall to court or fixture, across that, and on to the other wall.
+pub view Dimensions(plan: Plan, bounds: Rectangle, pixel: F64) {
   for axis in Axis.all {
-    extent = court.extent(axis)
-    stops = [0, extent.start, extent.end(), if axis is :x { plan.length } else { plan.width }]
+    extent = if axis is :x { bounds.x } else { bounds.y }
+    stops = [0, extent.from, extent.to, if axis is :x { plan.length } else { plan.width }]
     <g
       class="dimensions"
       font-size={pixel * 11.0}

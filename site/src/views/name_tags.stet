@@ -1,28 +1,30 @@
-// A tag above each court's corner, which names it and is a handle for it.
-import ../rules/court { Court }
+// A tag above the corner of each court and fixture, which names it and is a handle for it.
 import ../rules/geometry { Rectangle }
+import ../rules/plan { Piece, Plan }
 import ../rules/span { Span }
 import ../rules/ticks { in_mm }
 import ../rules/vector { nearest }
-import ../state/editor
-import ./viewport
+import ./fixtures { Mark }
 
-// Tags are laid out in pixels, since they stay the same size at any zoom.
-data Tag { court: Court, box: Rectangle }
+// Tags are laid out in pixels, since they stay the same size at any zoom. `stem` is how far across
+// the floor a tag points.
+data Tag { piece: Piece, box: Rectangle, stem: Int }
 
-pub view NameTags(on.press: Int) {
-  <g transform="scale({viewport.pixel})">
-    for tag in laid_out(editor.plan.courts, viewport.pixel).reversed() key tag.court.id {
-      box = tag.box
+const tag_height = 18
+
+pub view NameTags(plan: Plan, pixel: F64, selected: Int? = none, on.press: Int) {
+  <g transform="scale({pixel})">
+    for tag in laid_out(plan, pixel).reversed() key tag.piece.id {
+      (piece, box) = (tag.piece, tag.box)
       <g
         class="tag"
-        class.selected={editor.selected?.id == tag.court.id}
-        class.locked={tag.court.is_locked}
-        on.pointerdown={on.press(tag.court.id)}
+        class.selected={selected == piece.id}
+        class.locked={piece.is_locked}
+        on.pointerdown={on.press(piece.id)}
       >
         <path
           class="stem"
-          d="M{box.x.from + 10} {box.y.middle()}V{F64(in_mm(tag.court.top)) / viewport.pixel}"
+          d="M{tag.stem} {box.y.middle()}V{F64(in_mm(piece.bounds.y.from)) / pixel}"
         />
         <rect
           x={box.x.from}
@@ -32,46 +34,59 @@ pub view NameTags(on.press: Int) {
           class="pill"
           rx="9"
         />
-        <circle cx={box.x.from + 10} cy={box.y.middle()} r="4" fill={tag.court.color.css}/>
-        <text x={box.x.middle() + 5} y={box.y.middle()}>{tag.court.name}</text>
+        if plan.court(piece.id) is some(court) {
+          <circle cx={box.x.from + 10} cy={box.y.middle()} r="4" fill={court.color.css}/>
+        } else if plan.fixture(piece.id) is some(fixture) {
+          <Mark state={fixture.state} x={box.x.from + 7} y={box.y.middle() - 4}/>
+        }
+        <text x={box.x.middle() + 5} y={box.y.middle()}>{piece.name}</text>
       </g>
     }
   </g>
 }
 
 // Courts often share a corner, so a tag moves up to the first row that's clear of the other tags
-// and of the courts' top lines. If that would take it past the wall, it moves down instead.
-fn laid_out(courts: [Court], pixel: F64) -> List<Tag> {
-  var taken = courts.map(court => top_line(court, pixel))
+// and of the top lines. If that would take it past the wall, it moves down instead.
+fn laid_out(plan: Plan, pixel: F64) -> List<Tag> {
+  (pieces, floor) = (plan.pieces(), in_pixels(plan.floor(), pixel))
+  var taken = pieces.map(piece => top_line(in_pixels(piece.bounds, pixel)))
   var tags = List<Tag>()
-  for court in courts {
-    places = [-1, -2, -3, -4, 0, 1, 2, 3, 4].map(row => tag_box(court, row, pixel))
+  for piece in pieces {
+    area = in_pixels(piece.bounds, pixel)
+    stem = min(area.x.from + 10, area.x.middle())
+    places =
+      [-1, -2, -3, -4, 0, 1, 2, 3, 4].map(row => tag_box(piece.name, stem, area.y.from, row, floor))
     box = places.first_where(it => it.y.from >= 0 and not taken.any(other => other.meets(it)))
       else places[0]
     taken.push(box)
-    tags.push(Tag { court, box })
+    tags.push(Tag { piece, box, stem })
   }
 
   tags
 }
 
-fn top_line(court: Court, pixel: F64) -> Rectangle {
-  top = nearest(F64(in_mm(court.top)) / pixel)
-  Rectangle {
-    x: Span {
-      from: nearest(F64(in_mm(court.left)) / pixel),
-      to: nearest(F64(in_mm(court.bounds().x.to)) / pixel),
-    },
-    y: Span { from: top, to: top + 1 },
-  }
+fn in_pixels(area: Rectangle, pixel: F64) -> Rectangle {
+  spans = [area.x, area.y].map(it => Span {
+    from: nearest(F64(in_mm(it.from)) / pixel),
+    to: nearest(F64(in_mm(it.to)) / pixel),
+  })
+
+  Rectangle { x: spans[0], y: spans[1] }
 }
 
-// Row 0 is just inside the court's top line.
-fn tag_box(court: Court, row: Int, pixel: F64) -> Rectangle {
-  line = top_line(court, pixel)
-  top = line.y.from + 3 + row * 24
+// It's the whole of anything that's small enough for a tag to hide.
+fn top_line(area: Rectangle) -> Rectangle {
+  depth = if area.y.length() < tag_height { area.y.length() + 1 } else { 1 }
+  Rectangle { ..area, y: Span { from: area.y.from, to: area.y.from + depth } }
+}
+
+// Row 0 is just inside the top line. A tag for something that passes a wall stays in the picture.
+fn tag_box(name: Str, stem: Int, top_edge: Int, row: Int, floor: Rectangle) -> Rectangle {
+  width = 30 + name.char_count() * 6
+  left = max(0, min(stem - 10, floor.x.to - width))
+  top = top_edge.clamp(0, floor.y.to) + 3 + row * 24
   Rectangle {
-    x: Span { from: line.x.from, to: line.x.from + 30 + court.name.char_count() * 6 },
-    y: Span { from: top, to: top + 18 },
+    x: Span { from: left, to: left + width },
+    y: Span { from: top, to: top + tag_height },
   }
 }
