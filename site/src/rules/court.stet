@@ -73,8 +73,6 @@ pub fn Court.extent(self, axis: Axis) -> Extent {
   Extent { start: if axis is :x { @left } else { @top }, size: @dimension(axis).size }
 }
 
-pub fn Court.area(self) -> Int { @length.size * @width.size }
-
 // After one quarter turn or three, a court's ends face the top and bottom walls.
 spec fn Court.is_upright(self) -> Bool { @turns == 1 or @turns == 3 }
 

@@ -30,6 +30,8 @@ pub fn Rectangle.has(self, point: Point) -> Bool {
   @x.has(point.x) and @y.has(point.y)
 }
 
+pub fn Rectangle.area(self) -> Int { @x.length() * @y.length() }
+
 pub fn Rectangle.meets(self, other: Rectangle) -> Bool { @x.meets(other.x) and @y.meets(other.y) }
 
 pub fn Rectangle.contains(self, other: Rectangle) -> Bool {

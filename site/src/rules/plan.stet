@@ -1,11 +1,12 @@
 // A plan is the whole document: one floor, what stands on it, its courts in order of rank, and how
 // to paint them.
 import json { Json }
-import ./court { Court, Extent, Side }
+import ./court { Court, Side }
 import ./fixture { Fixture }
 import ./geometry { Point, Rectangle }
 import ./plan_v1 { PlanV1 }
 import ./snapping { Reach, Snap, Tolerance }
+import ./span { Span }
 import ./ticks { half, mm }
 import ./together { are_listed_together }
 import ./units { Units }
@@ -189,16 +190,31 @@ pub fn Plan.slid(self, court: Court, right: Int, down: Int) -> Court {
   claim (right != 0 or result.left == court.left) and (down != 0 or result.top == court.top)
 
   court.moved_to(
-    @slid_start(court.extent(:x), right, @length),
-    @slid_start(court.extent(:y), down, @width),
+    @slid_start(court.left, right, starts_on_floor(court.extent(:x).size, @length)),
+    @slid_start(court.top, down, starts_on_floor(court.extent(:y).size, @width)),
   )
 }
 
-fn Plan.slid_start(self, extent: Extent, distance: Int, room: Int) -> Int {
+// A fixture slides in the same way, except that one that's mostly past a wall doesn't jump back.
+pub fn Plan.slid_fixture(self, fixture: Fixture, right: Int, down: Int) -> Fixture {
+  claim identical(result, Fixture { ..fixture, left: result.left, top: result.top })
+
+  Fixture { left, top, .. } = fixture
+  fixture.moved_to(
+    @slid_start(left, right, starts_on_floor(fixture.across, @length).reaching(left)),
+    @slid_start(top, down, starts_on_floor(fixture.down, @width).reaching(top)),
+  )
+}
+
+// Where something of this size can start, and have its middle on the floor.
+fn starts_on_floor(size: Int, room: Int) -> Span {
+  Span { from: -half(size), to: room - half(size) }
+}
+
+fn Plan.slid_start(self, start: Int, distance: Int, limits: Span) -> Int {
   // Rounding a court that hasn't moved this way could pull it off a line that it shares.
-  if distance == 0 { return extent.start }
-  @units.to_nearest_step(extent.start + distance)
-    .clamp(-half(extent.size), room - half(extent.size))
+  if distance == 0 { return start }
+  @units.to_nearest_step(start + distance).clamp(limits.from, limits.to)
 }
 
 fn Plan.tolerance(self) -> Tolerance {

@@ -16,7 +16,7 @@ pub fn after_slide(take saved: Plan, under_way: Slide?) -> Plan {
   spec before = old saved
 
   // A drag changes no setting, and no court but the one that's held, unless that's locked.
-  claim identical(result, Plan { ..before, courts: result.courts })
+  claim identical(result, Plan { ..before, courts: result.courts, fixtures: result.fixtures })
   claim result.courts.size == before.courts.size
   claim every rank, court in before.courts {
     is_dragged(court, under_way) or identical(result.courts[rank], court)
@@ -42,7 +42,26 @@ pub fn after_slide(take saved: Plan, under_way: Slide?) -> Plan {
     }
   }
 
+  // A fixture stays as it is unless it's held and unlocked. Then it follows the pointer, with no
+  // snap.
+  claim result.fixtures.size == before.fixtures.size
+  claim every at, fixture in before.fixtures {
+    if under_way is some(move) and move.id == fixture.id and not fixture.is_locked {
+      identical(result.fixtures[at], before.slid_fixture(fixture, move.right, move.down))
+    } else {
+      identical(result.fixtures[at], fixture)
+    }
+  }
+
   move = under_way else return saved
+  if saved.fixture(move.id) is some(fixture) {
+    if not fixture.is_locked {
+      saved.put_fixture(saved.slid_fixture(fixture, move.right, move.down))
+    }
+
+    return saved
+  }
+
   court = saved.court(move.id) else return saved
   if court.is_locked { return saved }
   slid = saved.slid(court, move.right, move.down)

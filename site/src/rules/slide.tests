@@ -1,4 +1,5 @@
-import ./samples { box, place_and_size, plan_of }
+import ./fixture { pillar, stage }
+import ./samples { box, place_and_size, placed, plan_of }
 import ./ticks { mm, sixteenth }
 
 const two_courts = plan_of([box(1000, 1000, 9000, 9000), box(12_000, 3000, 4000, 4000)])
@@ -29,4 +30,17 @@ test "a drag ends on the nearest whole step to the pointer" (right: Pull, down: 
       expect pull == 0 or start % step == 0
     }
   }
+}
+
+test "a fixture can't be dragged out of sight, and one that's mostly past a wall doesn't jump" {
+  (fixture, right, left) = each(
+    (placed(pillar, 1000, 0), -9000, -200),
+    (placed(pillar, 1000, 0), 99_000, 33_800),
+    (placed(stage, -4000, 0), 10, -3990),
+    (placed(stage, -4000, 0), -10, -4000),
+    (placed(stage, 33_000, 0), -10, 32_990),
+  )
+  plan =
+    after_slide(plan_of([], [fixture]), Slide { id: 1, right: mm(right), down: 0, snaps: true })
+  expect plan.fixtures[0].left == mm(left)
 }

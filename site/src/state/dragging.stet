@@ -1,4 +1,4 @@
-// Follows the pointer that's sliding a court.
+// Follows the pointer that's sliding a court or a fixture.
 import ../rules/slide { Slide }
 import ../rules/ticks { mm }
 import ../rules/vector { Vector, nearest }

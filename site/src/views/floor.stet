@@ -1,18 +1,18 @@
 // The floor that the courts are arranged on.
-import ../rules/court { Court }
+import ../rules/plan { Piece }
 import ../state/dragging
 import ../state/editor
 import ../state/findings
 import ../state/typing
 import ./drawing { Area, Boards, Paintwork }
-import ./fixtures { Fixtures }
+import ./fixtures { Fixtures, at_least }
 import ./guides { Borrowed, ClearSpace, Dimensions, TooClose }
 import ./name_tags { NameTags }
 import ./paths
 import ./viewport { Viewport }
 
 pub view Floor() {
-  // The court under a press tells the <svg>, which hears the press next and knows where it was.
+  // What's under a press tells the <svg>, which hears the press next and knows where it was.
   var pressed: Int? = none
 
   fn press(event: PointerEvent) {
@@ -49,8 +49,12 @@ pub view Floor() {
         <Dimensions plan={editor.plan} bounds={piece.bounds} pixel={viewport.pixel}/>
       }
       <Fixtures fixtures={editor.plan.fixtures} pixel={viewport.pixel}/>
-      for court in within_reach() {
-        <Area area={court.bounds()} class="grip" on.pointerdown={@pressed = court.id}/>
+      for piece in within_reach() {
+        <Area
+          area={at_least(piece.bounds, 10.0 * viewport.pixel)}
+          class="grip"
+          on.pointerdown={@pressed = piece.id}
+        />
       }
       <TooClose pairs={findings.close_pairs} pixel={viewport.pixel}/>
       <Paintwork courts={editor.plan.courts} lines={findings.lines} pixel={viewport.pixel}/>
@@ -72,6 +76,7 @@ pub view Floor() {
 
 fn advice() -> Text {
   if editor.slide is not none {
+    if editor.selected_fixture is not none { return "Press Escape to put it back." }
     return "Hold Alt to slide freely, or press Escape to put it back."
   }
 
@@ -80,18 +85,18 @@ fn advice() -> Text {
   }
 
   if viewport.is_zoomed {
-    return "Drag to look around. Only a selected court slides while you're zoomed in."
+    return "Drag to look around. Only what's selected slides while you're zoomed in."
   }
 
   "Drag a court to slide it, and zoom in to see its crossings."
 }
 
-// The courts that a press can pick up, with the smaller ones on top. The selected court is above
-// others of about its size. Once the floor is zoomed in, it's the only one, so that a drag anywhere
-// else moves the view.
-fn within_reach() -> List<Court> {
-  selected = editor.selected?.id
-  editor.plan.courts
-    .filter(court => not court.is_locked and (court.id == selected or not viewport.is_zoomed))
-    .sorted_by(court => -court.area() / if court.id == selected { 3 } else { 2 })
+// What a press can pick up, with the smaller ones on top. What's selected is above others of about
+// its size. Once the floor is zoomed in, it's the only one, so that a drag anywhere else moves the
+// view.
+fn within_reach() -> List<Piece> {
+  selected = editor.selected_piece?.id
+  editor.plan.pieces()
+    .filter(it => not it.is_locked and (it.id == selected or not viewport.is_zoomed))
+    .sorted_by(it => -it.bounds.area() / if it.id == selected { 3 } else { 2 })
 }

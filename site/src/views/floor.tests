@@ -1,6 +1,9 @@
 import test_tabs { css, open_tab }
-import ../pages { drawn, hall, open_with, pull, saved, tag }
+import ../pages { drawn, hall, open_with, pull, saved, saved_fixture, tag }
+import ../rules/fixture { curtain, pillar }
+import ../rules/samples { placed }
 import ../rules/ticks { mm }
+import ../rules/court { Court }
 
 with test_tabs
 
@@ -119,4 +122,32 @@ test "zoomed in, only the selected court is dragged" {
   pull(tab, on_tag, (18_100.0, 14_100.0))
   tab.pointer_up()
   expect saved(tab, "Tag") == (14_100, 12_000, 8000, 6000)
+}
+
+test "a fixture on a court is dragged by itself, doesn't snap, and is one step to undo" {
+  tab = open_with([hall, tag], [placed(pillar, 13_800, 9800)])
+  before = drawn(tab, tag)
+  pull(tab, on_tag, (2300.0, 2300.0))
+  tab.pointer_up()
+  expect saved_fixture(tab, "Pillar") == (2100, 2100, 400, 400) and drawn(tab, tag) == before
+  tab.click("Undo")
+  expect saved_fixture(tab, "Pillar") == (13_800, 9800, 400, 400) and tab.is_disabled("Undo")
+}
+
+test "a thin curtain can be picked up from just beside it, unless it's locked" {
+  tab = open_with([], [placed(curtain, 18_500, 0)])
+  pull(tab, (18_700.0, 10_000.0), (20_700.0, 10_000.0))
+  tab.pointer_up()
+  expect saved_fixture(tab, "Curtain") == (20_500, 0, 100, 24_000)
+  tab.click("Lock Curtain")
+  tab.drag(css(".tag", text: "Curtain"), css(".caption"))
+  expect saved_fixture(tab, "Curtain") == (20_500, 0, 100, 24_000)
+  expect tab.is_visible("Curtain is locked in place.")
+}
+
+test "the floor keeps its size while a drag blocks a court" {
+  tab = open_with([hall], [placed(curtain, 30_000, 0)])
+  before = tab.bounding_box(css("#frame"))
+  pull(tab, (30_050.0, 10_000.0), (10_050.0, 10_000.0))
+  expect tab.count(css(".blocked")) == 1 and tab.bounding_box(css("#frame")) == before
 }
