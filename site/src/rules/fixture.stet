@@ -3,7 +3,7 @@ import ./court { Court }
 import ./geometry { Point, Rectangle }
 import ./marking { Distance, longest }
 import ./span { Span }
-import ./ticks { mm }
+import ./ticks { half, mm }
 
 pub const thinnest_fixture = mm(10)
 
@@ -45,6 +45,12 @@ pub fn Fixture.bounds(self) -> Rectangle {
 
 pub fn Fixture.moved_to(self, left: Int, top: Int) -> Fixture {
   Fixture { ..self, left: left.clamp(-longest, longest), top: top.clamp(-longest, longest) }
+}
+
+// The fixture after a quarter turn about its middle.
+pub fn Fixture.turned(self) -> Fixture {
+  shift = half(@across - @down)
+  Fixture { ..@moved_to(@left + shift, @top - shift), across: @down, down: @across }
 }
 
 pub fn Fixture.is_standing(self) -> Bool {

@@ -115,6 +115,11 @@ pub fn Plan.add_fixture(edit self, fixture: Fixture) -> Int? {
   id
 }
 
+pub fn Plan.remove(edit self, id: Int) {
+  @courts.retain(court => court.id != id)
+  @fixtures.retain(fixture => fixture.id != id)
+}
+
 fn Plan.free_id(self) -> Int {
   var id = 1
   while @piece(id) is not none { id += 1 }

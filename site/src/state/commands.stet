@@ -1,7 +1,8 @@
-// What the buttons and the keys do to the courts.
+// What the buttons and the keys do to the courts and the fixtures.
 import widgets/shortcuts
 import widgets/toasts
 import ../rules/court { Court }
+import ../rules/fixture { Fixture }
 import ../rules/plan { Plan }
 import ../rules/snapping { Snap }
 import ../rules/ticks { mm }
@@ -40,8 +41,9 @@ pub const keys: List<shortcuts.Command<Command>> = [
   bind("mod+shift+z", :redo, "Redo"),
 ]
 
-// With no court to slide, the arrow keys are left to scroll the page.
-pub live active_keys = keys.filter(key => editor.selected is not none or key.id is not :nudge(_, _))
+// With nothing to slide, the arrow keys are left to scroll the page.
+pub live active_keys =
+  keys.filter(key => editor.selected_piece is not none or key.id is not :nudge(_, _))
 
 fn bind(chord: shortcuts.Keys, id: Command, label: Str) -> shortcuts.Command<Command> {
   shortcuts.Command { id, label, keys: chord }
@@ -49,24 +51,41 @@ fn bind(chord: shortcuts.Keys, id: Command, label: Str) -> shortcuts.Command<Com
 
 pub fn run(command: Command) {
   match command {
-    :nudge(right, down) => move_selected(
-      court => editor.plan.slid(court, editor.units.steps(right), editor.units.steps(down))
+    :nudge(right, down) => nudge(editor.units.steps(right), editor.units.steps(down))
+    :turn => move_selected(court => court.turned(), fixture => fixture.turned())
+    :center => move_selected(
+      court => editor.plan.centered(court),
+      fixture => editor.plan.centered_fixture(fixture),
     )
-    :turn => move_selected(court => court.turned())
-    :center => move_selected(court => editor.plan.centered(court))
     :snap => snap_selected()
     :snap_all => snap_and_report(plan => plan.snap_all())
-    :duplicate => duplicate(editor.selected else return)
-    :remove => remove(editor.selected else return)
+    :duplicate => if editor.selected is some(court) {
+      duplicate(court)
+    } else {
+      duplicate_fixture(editor.selected_fixture else return)
+    }
+    :remove => remove(editor.selected_piece?.id else return)
     :escape => if editor.slide is none { editor.select(none) } else { dragging.cancel() }
     :undo => if editor.slide is none { editor.undo() } else { dragging.cancel() }
     :redo => if editor.slide is none { editor.redo() }
   }
 }
 
-fn move_selected(moved: fn(Court) -> Court) {
-  court = editor.selected else return
-  if not court.is_locked { editor.change_court(court.id, it => it = moved(it)) }
+fn nudge(right: Int, down: Int) {
+  move_selected(
+    court => editor.plan.slid(court, right, down),
+    fixture => editor.plan.slid_fixture(fixture, right, down),
+  )
+}
+
+fn move_selected(moved_court: fn(Court) -> Court, moved_fixture: fn(Fixture) -> Fixture) {
+  piece = editor.selected_piece else return
+  if piece.is_locked { return }
+  if editor.selected is not none {
+    editor.change_court(piece.id, it => it = moved_court(it))
+  } else {
+    editor.change_fixture(piece.id, it => it = moved_fixture(it))
+  }
 }
 
 fn snap_selected() {
@@ -118,7 +137,17 @@ fn duplicate(court: Court) {
   editor.add(fitting.first() else editor.plan.slid(court, mm(1000), mm(1000)))
 }
 
-fn remove(court: Court) {
-  editor.change(it => it.courts.retain(other => other.id != court.id))
+// The copy goes a meter from the fixture's longer side, where there's room.
+fn duplicate_fixture(fixture: Fixture) {
+  pitch = min(fixture.across, fixture.down) + mm(1000)
+  (right, down) = if fixture.across > fixture.down { (0, pitch) } else { (pitch, 0) }
+  places =
+    [1, -1].map(side => fixture.moved_to(fixture.left + side * right, fixture.top + side * down))
+  fitting = places.filter(it => editor.plan.floor().contains(it.bounds()))
+  editor.add_fixture(fitting.first() else editor.plan.slid_fixture(fixture, mm(1000), mm(1000)))
+}
+
+fn remove(id: Int) {
+  editor.change(it => it.remove(id))
   editor.select(none)
 }

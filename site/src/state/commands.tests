@@ -1,6 +1,7 @@
 import test_tabs { css, open_tab, role }
-import ../pages { hall, open_with, pull, saved, tag }
-import ../rules/samples { box }
+import ../pages { add_fixture, enter, hall, open_with, pull, saved, saved_fixture, tag }
+import ../rules/fixture { bleachers, curtain, pillar }
+import ../rules/samples { box, placed }
 import ../rules/ticks { mm }
 
 with test_tabs
@@ -130,4 +131,66 @@ test "the keys are listed" {
   tab = open_with([])
   tab.click("Keys")
   expect tab.is_visible("Turn a quarter")
+}
+
+test "the tools center, turn, duplicate and remove the selected fixture, and don't snap it" {
+  tab = open_with([hall], [bleachers])
+  tab.click("Bleachers")
+  expect tab.is_disabled("Snap")
+  tab.click("Center")
+  expect saved_fixture(tab, "Bleachers") == (7000, 11_200, 20_000, 1600)
+  tab.click("Turn")
+  expect saved_fixture(tab, "Bleachers") == (16_200, 2000, 1600, 20_000)
+  tab.click("Duplicate")
+  expect saved_fixture(tab, "Bleachers 2") == (18_800, 2000, 1600, 20_000)
+  tab.click("Remove")
+  expect tab.texts(css(".layer-name")) == ["Hall", "Bleachers"]
+}
+
+test "the keys slide a fixture, unless it's locked" {
+  tab = open_with([hall], [placed(curtain, 1800, 0)])
+  tab.click("Curtain")
+  for key in ["shift+right", "right", "up", "s", "shift+s"] { tab.press(key) }
+  expect saved_fixture(tab, "Curtain") == (1910, -10, 100, 24_000)
+  tab.click("Lock Curtain")
+  for key in ["r", "c", "left"] { tab.press(key) }
+  expect saved_fixture(tab, "Curtain") == (1910, -10, 100, 24_000) and tab.is_disabled("Turn")
+}
+
+test "the arrow keys in a fixture's kind, or among the switches, don't slide it" {
+  tab = open_with([], [placed(curtain, 1800, 0)])
+  tab.click("Curtain")
+  for control in ["Curtain out", "Kind"] { tab.press_in(control, "down") }
+  expect saved_fixture(tab, "Curtain") == (1800, 0, 100, 24_000)
+}
+
+test "a court and a fixture are each duplicated until their own limit" {
+  (courts, fixtures) = each((20, 1), (1, 20))
+  tab = open_with(List.filled(courts, tag), List.filled(fixtures, pillar))
+  for (name, count) in [("Tag", courts), ("Pillar", fixtures)] {
+    tab.click(name)
+    expect tab.is_disabled("Duplicate") == (count == 20)
+    tab.press("d")
+  }
+
+  expect tab.count(css(".layer")) == 22
+}
+
+test "a pillar in the example blocks three courts until it's removed, and again after Undo" {
+  tab = open_tab("/")
+  tab.click("Show 4 more")
+  (warnings, groups) = (tab.texts(css(".caution")), tab.texts(css(".group")))
+  add_fixture(tab, "Pillar")
+  enter(tab, "From left wall", "12")
+  enter(tab, "From top wall", "10")
+  blocks = ["Basketball", "Futsal", "Badminton 2"].map(
+    name => "Pillar blocks {name} It's permanent, so the court can't be played on."
+  )
+  expect tab.texts(css(".caution")) == blocks + warnings and warnings.size == 8
+  expect tab.texts(css(".group")) == ["2 at once Volleyball, Badminton"]
+  expect tab.texts(css(".figures dd"))[0] == "584.1 m"
+  tab.click("Remove")
+  expect tab.texts(css(".group")) == groups and groups.size == 3
+  tab.click("Undo")
+  expect tab.texts(css(".group")) == ["2 at once Volleyball, Badminton"]
 }

@@ -8,8 +8,10 @@ import ../state/editor
 
 pub view Tools() {
   var shows_keys = false
-  live has_court = editor.selected is not none
-  live can_move = editor.selected?.is_locked == false
+  live can_move = editor.selected_piece?.is_locked == false
+  live can_snap = editor.selected?.is_locked == false
+  live can_duplicate = (editor.selected is not none and not editor.plan.is_full())
+    or (editor.selected_fixture is not none and not editor.plan.is_full_of_fixtures())
 
   <div class="tools row">
     <Tool command={:turn} label="Turn" disabled={not @can_move}>
@@ -18,11 +20,11 @@ pub view Tools() {
     <Tool command={:center} label="Center" disabled={not @can_move}>
       <Icon name={icons.focus}/>
     </Tool>
-    <Tool command={:snap} label="Snap" disabled={not @can_move}><Icon name={icons.magnet}/></Tool>
-    <Tool command={:duplicate} label="Duplicate" disabled={not @has_court or editor.plan.is_full()}>
+    <Tool command={:snap} label="Snap" disabled={not @can_snap}><Icon name={icons.magnet}/></Tool>
+    <Tool command={:duplicate} label="Duplicate" disabled={not @can_duplicate}>
       <Icon name={icons.copy_plus}/>
     </Tool>
-    <Tool command={:remove} label="Remove" disabled={not @has_court}>
+    <Tool command={:remove} label="Remove" disabled={editor.selected_piece is none}>
       <Icon name={icons.trash}/>
     </Tool>
     <label class="end">
