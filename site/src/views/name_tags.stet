@@ -56,8 +56,9 @@ fn laid_out(plan: Plan, pixel: F64) -> List<Tag> {
     stem = min(area.x.from + 10, area.x.middle())
     places =
       [-1, -2, -3, -4, 0, 1, 2, 3, 4].map(row => tag_box(piece.name, stem, area.y.from, row, floor))
-    box = places.first_where(it => it.y.from >= 0 and not taken.any(other => other.meets(it)))
-      else places[0]
+    box = places.first_where(
+      it => floor.y.contains(it.y) and not taken.any(other => other.meets(it))
+    ) else places[0]
     taken.push(box)
     tags.push(Tag { piece, box, stem })
   }

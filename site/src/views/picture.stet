@@ -15,7 +15,11 @@ pub view Picture(label: Str, children: view()) {
     style.width="100%"
     style.max-height="400px"
   >
-    <Area area={editor.plan.floor()} fill="#e8d0a6" stroke="#57504a" stroke-width={@pixel * 2.0}/>
+    <PaperFloor pixel={@pixel}/>
     children()
   </svg>
+}
+
+pub view PaperFloor(pixel: F64) {
+  <Area area={editor.plan.floor()} fill="#e8d0a6" stroke="#57504a" stroke-width={pixel * 2.0}/>
 }

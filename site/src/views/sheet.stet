@@ -8,6 +8,7 @@ import ../state/editor
 import ../state/findings
 import ./court_sheet { CourtSheet }
 import ./drawing { Paintwork }
+import ./finished_floor { FinishedFloor }
 import ./picture { Picture }
 import ./swatch { Swatch }
 import ./together_panel { Groups }
@@ -21,9 +22,7 @@ pub view Sheet() {
         "with {editor.plan.courts.size.with_noun("court")}"
       </p>
     </hgroup>
-    <Picture label="The finished floor">
-      <Paintwork courts={editor.plan.courts} lines={findings.lines} pixel={picture.pixel}/>
-    </Picture>
+    <FinishedFloor/>
     <section><h3>"Length of each color"</h3><ColorTable/></section>
     <section><h3>"Painting order"</h3><PaintingOrder/></section>
     <section><h3>"Playable together"</h3><Groups/></section>

@@ -1,6 +1,7 @@
-import test_tabs { BrowserTab, css }
-import ../pages { hall, open_with, tag }
+import test_tabs { BrowserTab, css, open_tab }
+import ../pages { hall, open_plan, open_with, tag }
 import ../rules/marking { Shape }
+import ../rules/plan { Plan }
 import ../rules/samples { box, spot }
 import ../rules/sports
 import ../rules/ticks { mm }
@@ -107,4 +108,24 @@ test "every table on the sheet has all its rows, however it's reached" {
   expect tab.count(css(".color-totals tbody tr")) == lines.size
   expect tab.texts(css(".court-sheet td:first-child"))
     == lines.flat_map(count => List.filled_by(count, n => "{n + 1}"))
+}
+
+test "the finished floor is as wide as the page, names the courts, and marks two walls" {
+  tab = open_tab("/")
+  tab.click("Painter's sheet")
+  tab.set_printing(each(false, true))
+  expect tab.texts(css("#finished-floor .tag")).sorted()
+    == ["Badminton", "Badminton 2", "Basketball", "Futsal", "Volleyball"]
+  (page, floor) =
+    (tab.bounding_box(css(".sheet hgroup")), tab.bounding_box(css("#finished-floor > rect")))
+  expect floor.width > page.width * 0.95
+  top = tab.bounding_box(css("#finished-floor text", text: "Top wall"))
+  left = tab.bounding_box(css("#finished-floor text", text: "Left wall"))
+  expect top.y + top.height <= floor.y and left.x + left.width <= floor.x
+}
+
+test "a floor that's deeper than it's long still fits on one sheet of paper" {
+  tab = open_plan(Plan { length: mm(15_000), width: mm(40_000), courts: [] })
+  tab.click("Painter's sheet")
+  expect tab.bounding_box(css("#finished-floor")).height <= 845.0
 }
