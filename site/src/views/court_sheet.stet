@@ -2,10 +2,13 @@
 import extra/data_table
 import ../rules/court { Court }
 import ../rules/layout { Row }
+import ../rules/plan { Plan }
 import ../state/editor
 import ../state/findings
 import ./drawing { Paintwork }
+import ./fixtures { Fixtures }
 import ./guides { Borrowed, Dimensions }
+import ./name_tags { NameTags }
 import ./paths
 import ./picture { Picture }
 import ./swatch { Swatch }
@@ -20,12 +23,14 @@ pub view CourtSheet(court: Court, rank: Int) {
       for (term, fact) in facts(court, rank) key term { <div><dt>{term}</dt><dd>{fact}</dd></div> }
     </dl>
     <Picture label="{court.name} on the floor">
+      <Fixtures fixtures={editor.plan.fixtures} pixel={picture.pixel}/>
       <g opacity="0.15">
         <Paintwork courts={editor.plan.courts} lines={findings.lines} pixel={picture.pixel}/>
       </g>
       <Borrowed court={court} rank={rank} lines={@own_lines} pixel={picture.pixel / 2.0}/>
       <Paintwork courts={editor.plan.courts} lines={@own_lines} pixel={picture.pixel}/>
       <Dimensions plan={editor.plan} bounds={court.bounds()} pixel={picture.pixel}/>
+      <NameTags plan={Plan { ..editor.plan, courts: [] }} pixel={picture.pixel}/>
       for row in @rows key row.number {
         <g
           class="line-number"

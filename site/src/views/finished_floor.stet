@@ -6,6 +6,7 @@ import ../rules/vector { nearest }
 import ../state/editor
 import ../state/findings
 import ./drawing { Paintwork }
+import ./fixtures { Fixtures }
 import ./name_tags { NameTags }
 import ./paths
 import ./picture { PaperFloor }
@@ -32,6 +33,7 @@ pub view FinishedFloor() {
       <text x={@length / 2} y={@pixel * -8.0}>"Top wall"</text>
       <text x={-@width / 2} y={@pixel * -8.0} transform="rotate(-90)">"Left wall"</text>
     </g>
+    <Fixtures fixtures={editor.plan.fixtures} pixel={@pixel}/>
     <Paintwork courts={editor.plan.courts} lines={findings.lines} pixel={@pixel}/>
     <NameTags plan={editor.plan} pixel={@pixel}/>
   </svg>

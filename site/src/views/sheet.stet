@@ -3,7 +3,11 @@ import fields
 import extra/data_table
 import ../rules/color { Color }
 import ../rules/court { Court }
+import ../rules/fixture { State }
+import ../rules/geometry { Point }
+import ../rules/layout
 import ../rules/tally { Coat, painting_order }
+import ../rules/warnings { in_words }
 import ../state/editor
 import ../state/findings
 import ./court_sheet { CourtSheet }
@@ -23,9 +27,14 @@ pub view Sheet() {
       </p>
     </hgroup>
     <FinishedFloor/>
+    if not editor.plan.fixtures.is_empty() { <section><h3>"Fixtures"</h3><FixtureTable/></section> }
     <section><h3>"Length of each color"</h3><ColorTable/></section>
     <section><h3>"Painting order"</h3><PaintingOrder/></section>
-    <section><h3>"Playable together"</h3><Groups/></section>
+    <section>
+      <h3>"Playable together"</h3>
+      if what_is_out() is some(words) { <p class="what-is-out">{words}</p> }
+      <Groups/>
+    </section>
     if not findings.warnings.is_empty() {
       <section>
         <h3>"Check before painting"</h3>
@@ -38,6 +47,42 @@ pub view Sheet() {
     }
     for rank, court in editor.plan.courts { <CourtSheet court={court} rank={rank}/> }
   </main>
+}
+
+data FixtureRow { id: Int, name: Text, kind: Text, place: Text, size: Text }
+FixtureRow is fields.Fields
+
+view FixtureTable() {
+  live rows = editor.plan.fixtures.map(it => FixtureRow {
+    id: it.id,
+    name: it.name,
+    kind: if it.state is :permanent { "Permanent" } else { "Movable" },
+    place: layout.place(editor.units, Point { x: it.left, y: it.top }),
+    size: editor.units.by(it.across, it.down),
+  })
+
+  live columns = [
+    data_table.column("name", "Fixture", sortable: false, cell_class: "wrap"),
+    data_table.column("kind", "Kind", sortable: false),
+    data_table.column("place", "Top left corner", sortable: false),
+    data_table.column("size", "Across × down", sortable: false),
+  ]
+
+  live whole = data_table.Query { page_size: @rows.size }
+  live table = data_table.table(@rows, row => "{row.id}", @columns, @whole)
+
+  <data_table.Table table={@table} label="Fixtures" class="fixture-table" cards={false}/>
+  <p>"Lines are painted and counted even where they run under a fixture."</p>
+}
+
+// How the movable fixtures stand for the groups, if there are any.
+fn what_is_out() -> Text? {
+  parts = [(State.out, "out"), (State.put_away, "put away")].filter_map(((state, words)) => {
+    named = editor.plan.fixtures.filter(it => it.state == state).map(it => it.name)
+    if named.is_empty() { none } else { some("with {in_words(named)} {words}") }
+  })
+
+  if parts.is_empty() { none } else { "This is {parts.join(", and ")}." }
 }
 
 data ColorRow { color: Color, courts: Text, length: Int, area: Int }

@@ -1,8 +1,9 @@
 import test_tabs { BrowserTab, css, open_tab }
-import ../pages { hall, open_plan, open_with, tag }
+import ../pages { hall, open_example_with, open_plan, open_with, tag }
+import ../rules/fixture { Fixture, bleachers, curtain, pillar }
 import ../rules/marking { Shape }
 import ../rules/plan { Plan }
-import ../rules/samples { box, spot }
+import ../rules/samples { box, placed, spot }
 import ../rules/sports
 import ../rules/ticks { mm }
 import ../rules/units { Units }
@@ -128,4 +129,37 @@ test "a floor that's deeper than it's long still fits on one sheet of paper" {
   tab = open_plan(Plan { length: mm(15_000), width: mm(40_000), courts: [] })
   tab.click("Painter's sheet")
   expect tab.bounding_box(css("#finished-floor")).height <= 845.0
+}
+
+test "the sheet lists and draws a curtain, and says that its one group is with that out" {
+  tab = open_example_with([placed(curtain, 18_500, 0)])
+  tab.click("Painter's sheet")
+  expect tab.texts(css(".fixture-table td"))
+    == ["Curtain", "Movable", "(18.5 m, 0 m)", "0.1 × 24 m"]
+  expect tab.texts(css(".what-is-out")) == ["This is with Curtain out."]
+  expect tab.texts(css(".group")) == ["3 at once Volleyball, Badminton, Badminton 2"]
+  expect tab.texts(css("#finished-floor .tag")).sorted()
+    == ["Badminton", "Badminton 2", "Basketball", "Curtain", "Futsal", "Volleyball"]
+  expect tab.count(css("#finished-floor > .fixture")) == 1
+  expect tab.count(css(".court-sheet svg > .fixture")) == 5
+  expect tab.texts(css(".court-sheet .tag")) == List.filled(5, "Curtain")
+  expect tab.texts(css(".unresolved li"))[..2] == ["4.38 m", "19.62 m"].map(
+    down => "Futsal runs 120 mm from Basketball. "
+      + "Around (17 m, {down}), Side line is beside side line for 28.0 m."
+  )
+}
+
+test "the sheet lists all 20 fixtures, and says which are out and which are put away" {
+  away = Fixture { ..bleachers, state: :put_away }
+  tab = open_with([], [curtain, away, bleachers] + List.filled(17, pillar))
+  tab.set_printing(true)
+  expect tab.texts(css(".fixture-table td:nth-child(2)"))
+    == List<Text>.filled(3, "Movable") + List<Text>.filled(17, "Permanent")
+  expect tab.texts(css(".what-is-out"))
+    == ["This is with Curtain and Bleachers 2 out, and with Bleachers put away."]
+}
+
+test "a sheet with no fixtures says nothing of them" {
+  tab = open_sheet()
+  expect tab.count(css(".fixture-table, .what-is-out, .blocked")) == 0
 }
