@@ -71,7 +71,7 @@ pub fn Fixture.overlaps(self, court: Court) -> Bool {
 }
 
 pub fn Fixture.blocks(self, court: Court) -> Bool {
-  claim result == (@is_standing() and @overlaps(court))
+  claim result == (@state is not :put_away and @bounds().meets(court.bounds()))
 
   @is_standing() and @overlaps(court)
 }
