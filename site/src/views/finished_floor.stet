@@ -28,12 +28,12 @@ pub view FinishedFloor() {
     aria-label="The finished floor"
   >
     <PaperFloor pixel={@pixel}/>
+    <Fixtures fixtures={editor.plan.fixtures} pixel={@pixel}/>
     <path class="walls" d="M0 {@width}V0H{@length}" stroke-width={@pixel * 4.0}/>
     <g class="wall-names" font-size={@pixel * 12.0}>
       <text x={@length / 2} y={@pixel * -8.0}>"Top wall"</text>
       <text x={-@width / 2} y={@pixel * -8.0} transform="rotate(-90)">"Left wall"</text>
     </g>
-    <Fixtures fixtures={editor.plan.fixtures} pixel={@pixel}/>
     <Paintwork courts={editor.plan.courts} lines={findings.lines} pixel={@pixel}/>
     <NameTags plan={editor.plan} pixel={@pixel}/>
   </svg>

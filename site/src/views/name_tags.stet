@@ -11,6 +11,7 @@ import ./fixtures { Mark }
 data Tag { piece: Piece, box: Rectangle, stem: Int }
 
 const tag_height = 18
+const rows = [-1, -2, -3, -4, 0, 1, 2, 3, 4]
 
 pub view NameTags(plan: Plan, pixel: F64, selected: Int? = none, on.press: Int) {
   <g transform="scale({pixel})">
@@ -46,18 +47,19 @@ pub view NameTags(plan: Plan, pixel: F64, selected: Int? = none, on.press: Int) 
 }
 
 // Courts often share a corner, so a tag moves up to the first row that's clear of the other tags
-// and of the top lines. If that would take it past the wall, it moves down instead.
+// and of the top lines. If that would take it past the wall, it moves down instead. With no row
+// clear at the corner, it tries the middle.
 fn laid_out(plan: Plan, pixel: F64) -> List<Tag> {
   (pieces, floor) = (plan.pieces(), in_pixels(plan.floor(), pixel))
   var taken = pieces.map(piece => top_line(in_pixels(piece.bounds, pixel)))
   var tags = List<Tag>()
   for piece in pieces {
     area = in_pixels(piece.bounds, pixel)
-    stem = min(area.x.from + 10, area.x.middle())
-    places =
-      [-1, -2, -3, -4, 0, 1, 2, 3, 4].map(row => tag_box(piece.name, stem, area.y.from, row, floor))
-    box = places.first_where(
-      it => floor.y.contains(it.y) and not taken.any(other => other.meets(it))
+    places = [min(area.x.from + 10, area.x.middle()), area.x.middle()].flat_map(
+      stem => rows.map(row => (stem, tag_box(piece.name, stem, area.y.from, row, floor)))
+    )
+    (stem, box) = places.first_where(
+      ((_, it)) => floor.y.contains(it.y) and not taken.any(other => other.meets(it))
     ) else places[0]
     taken.push(box)
     tags.push(Tag { piece, box, stem })

@@ -72,7 +72,10 @@ view FixtureTable() {
   live table = data_table.table(@rows, row => "{row.id}", @columns, @whole)
 
   <data_table.Table table={@table} label="Fixtures" class="fixture-table" cards={false}/>
-  <p>"Lines are painted and counted even where they run under a fixture."</p>
+  <p class="hint">
+    "A place is given as (from the left wall, from the top wall). "
+    "Lines are painted and counted even under a fixture."
+  </p>
 }
 
 // How the movable fixtures stand for the groups, if there are any.

@@ -163,3 +163,10 @@ test "a sheet with no fixtures says nothing of them" {
   tab = open_sheet()
   expect tab.count(css(".fixture-table, .what-is-out, .blocked")) == 0
 }
+
+test "a name with no room at its corner stays on the floor, clear of the wall's" {
+  tab = open_example_with([placed(bleachers, 7000, 0)])
+  tab.click("Painter's sheet")
+  name = tab.bounding_box(css("#finished-floor text", text: "Bleachers"))
+  expect name.y >= tab.bounding_box(css("#finished-floor > rect:first-child")).y
+}
