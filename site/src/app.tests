@@ -1,6 +1,8 @@
 import test_tabs { css, open_tab }
-import ./pages { drawn, hall, open_with, pull, tag }
-import ./rules/plan { most_courts }
+import ./pages { drawn, hall, open_example_with, open_with, pull, saved_fixture, tag }
+import ./rules/fixture { pillar, ready_made }
+import ./rules/plan { most_courts, most_fixtures }
+import ./rules/samples { placed }
 import ./rules/sports
 import ./rules/ticks { mm }
 
@@ -67,4 +69,41 @@ test "the page survives random use" {
 test "the higher-ranked court's paint is on top" {
   tab = open_with([hall, tag])
   expect tab.attribute(css("#floor .paintwork path:last-of-type"), "stroke") == "{hall.color.css}"
+}
+
+test "a floor that's full of courts and fixtures can be dragged on, snapped and printed" {
+  set_time_limit(120s)
+  tab = open_with(
+    List.filled_by(
+      most_courts,
+      n => sports.all[n % 8].moved_to(mm(1000 + n * 170), mm(2000 + n * 230)),
+    ),
+    List.filled_by(most_fixtures, n => placed(ready_made[n % 4], n * 1600, n * 1100)),
+  )
+  pull(tab, (200.0, 200.0), (2200.0, 1200.0))
+  tab.pointer_up()
+  tab.click("Snap all")
+  expect saved_fixture(tab, "Pillar") == (2000, 1000, 400, 400)
+  tab.resize(360, 740)
+  expect not tab.overflows_horizontally(css("html"))
+  tab.click("Painter's sheet")
+  expect tab.count(css("#finished-floor .tag")) == most_courts + most_fixtures
+  expect not tab.overflows_horizontally(css("html"))
+}
+
+test "what another tab does to a fixture while it's dragged isn't lost by the drop" {
+  tab = open_with([hall], [placed(pillar, 5000, 5000)])
+  other = open_tab("/")
+  pull(tab, (5200.0, 5200.0), (9200.0, 5200.0))
+  other.click("Pillar")
+  (control, left) = each(("Lock Pillar", some(5000)), ("Remove", none), ("Duplicate", some(9000)))
+  other.click(control)
+  tab.pointer_up()
+  expect saved_fixture(other, "Pillar").map(it => it.0) == left
+  expect (saved_fixture(tab, "Pillar 2") is not none) == (control == "Duplicate")
+}
+
+test "the page survives random use with fixtures" {
+  set_time_limit(120s)
+  open_example_with(ready_made).run_random_steps(80)
 }
