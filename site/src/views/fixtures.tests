@@ -46,3 +46,12 @@ test "the name of a fixture that passes a wall stays in view" {
     expect frame.y <= box.y and box.y + box.height <= frame.y + frame.height
   }
 }
+
+test "an outline stays a pixel wide when the floor is zoomed in, so it isn't taken for paint" {
+  tab = open_with([], [Fixture { ..stage, state: :put_away }])
+  shape = css("#floor > .fixture")
+  before = tab.attribute(shape, "stroke-width")?.to_float() else panic("no outline")
+  tab.click("Zoom in")
+  after = tab.attribute(shape, "stroke-width")?.to_float() else panic("no outline")
+  expect after < before and tab.attribute(shape, "stroke-dasharray") == "{after * 3.0}"
+}
