@@ -5,11 +5,11 @@
 /* The height is fixed, or the floor above would change size in the middle of a drag. */
 .together .groups { height: 94px; flex-wrap: nowrap; overflow: auto; }
 
-.switches { display: flex; gap: 16px; margin: -3px; padding: 3px; overflow-x: auto; }
+.switches { display: flex; flex-wrap: wrap; gap: 6px 16px; max-height: 68px; margin: -3px; padding: 3px; overflow: auto; }
 .switches label { flex: none; margin: 0; font-size: 13px; }
 
 .blocked { flex: 0 0 100%; margin: 0; font-size: 12px; overflow-wrap: anywhere; }
-.together .blocked { flex-basis: 170px; overflow-y: auto; }
+.together .blocked { flex: 1 0 170px; max-width: max-content; overflow-y: auto; }
 
 .group { display: flex; flex: none; align-items: start; gap: 10px; margin: 0; font-size: 12px; break-inside: avoid; }
 .group svg { flex: none; width: 100px; max-height: 80px; border-radius: 4px; }

@@ -28,7 +28,7 @@ view Switches() {
   live movable = editor.plan.fixtures.filter(it => it.state is not :permanent)
 
   if not @movable.is_empty() {
-    // Here the arrow keys scroll the row, and mustn't slide what's selected.
+    // Here the arrow keys scroll the switches, and mustn't slide what's selected.
     <div
       class="switches"
       on.keydown={if event.key.starts_with("Arrow") { event.stop_propagation() }}
@@ -107,7 +107,7 @@ view GroupCard(courts: [Court]) {
       }
       <Fixtures
         fixtures={editor.plan.fixtures.filter(it => it.is_standing())}
-        pixel={F64(in_mm(editor.plan.length)) / 100.0}
+        pixel={max(F64(in_mm(editor.plan.length)) / 100.0, F64(in_mm(editor.plan.width)) / 80.0)}
       />
       <path class="outlines" d={paths.outline(strokes_of(courts))}/>
     </svg>
