@@ -20,16 +20,19 @@ Three long breaks in the badminton courts' lines are then left to check.
 1. Set the floor's size, and **add courts**. The ready-made ones are starting points, so check them
    against your league's rules. Any length can be typed as `13.4`, `50 mm` or `6' 6"`.
 2. Select a court to enter its size range, its clear space and its **markings**.
-3. **Drag** and **turn** the courts. Drag the list to **rank** them, and lock any that must stay put.
+3. **Add fixtures** for what stands on the floor: pillars, a stage, bleachers or a curtain. The
+   switches under the floor show what can be played with each movable one out or put away.
+4. **Drag** and **turn** the courts. Drag the list to **rank** them, and lock any that must stay put.
    Click a warning or a crossing to zoom in on it. The keyboard button lists the keys.
-4. Print the **painter's sheet**: each color's length, the painting order, and where each line goes.
+5. Print the **painter's sheet**: each color's length, the painting order, and where each line goes.
 
 The plan is kept in the browser, and can be downloaded and opened again. The last 1,000 edits can be
 undone, until the page is reloaded or another tab changes the plan. A finger on the floor slides a
-court, so scroll the page from outside the floor.
+court or a fixture, so scroll the page from outside the floor.
 
 A plan from the page's first version opens with each court where it was. That version rounded feet
-and inches to the millimeter, so if an exact fit there comes out a hair short, type its figures again.
+and inches to the millimeter, so if an exact fit there comes out a hair short, type its figures
+again.
 
 ## The rules that it keeps
 
@@ -42,9 +45,9 @@ pushes a court that was on the floor through a wall, and that Snap all leaves a 
 That it finds the lines to snap to is only tested. The range is also checked at run time, whenever a
 size is typed or a plan is opened.
 
-**A drag changes only the court that's held.** It's proved that it changes nothing but that court's
-place and size, keeps the size in its range, and leaves a locked court alone. Following the pointer,
-to the nearest centimeter or inch, is only tested.
+**A drag changes only what's held.** It's proved that it changes nothing but that court's place and
+size, or that fixture's place, keeps a court's size in its range, and leaves anything that's locked
+alone. Following the pointer, to the nearest centimeter or inch, is only tested.
 
 **Snapping never costs a game, or the room by a wall.** It's proved that two courts that were
 playable together still are, whatever their ranks and locks. It's proved that a clear space still
@@ -56,10 +59,15 @@ put the court, so you can still drag, nudge or type one into a clear space. Snap
 the neighbors and walls that were in the way of a better move. That message, and making the best of
 the moves that remain, are only tested.
 
-**A snap only moves a court for the better.** Each move is checked before it's made: the line that the
-court shares, less the line that's flagged as too close, has to go up. It's proved that no move skips
-that check, and the measuring is only tested. It counts the courts that are snapped to, which in Snap
-all are the higher-ranked and the locked.
+**No snap puts a court onto a fixture, or starts or increases a shortfall at one.** That's proved
+for Snap, Snap all and a drag, and for every fixture that the court wasn't already on, even one
+that's put away. It's also proved that the shortfall is the shortest of the four slides. That a
+fixture holds back no other move, and is named when it's in the way, is only tested.
+
+**A snap only moves a court for the better.** Each move is checked before it's made: the line that
+the court shares, less the line that's flagged as too close, has to go up. It's proved that no move
+skips that check, and the measuring is only tested. It counts the courts that are snapped to, which
+in Snap all are the higher-ranked and the locked.
 
 **No marking is lost.** It's proved that each marking, and each mirror image that it asks for,
 becomes a line or an arc on the floor, unless it's a line of no length. That has its court's line
@@ -92,11 +100,20 @@ saved by sharing, and the rounding of the figures that are shown, are only teste
 **Courts are playable together only if neither enters the other's clear space.** That's proved for
 every two courts in every group, and so is that a clear space is the entered distance at the ends
 and at the sides, however the court is turned. It's also proved that any courts that can be in use
-at once are together in some group, that a court is in no group just when it runs off the floor, and
-that the groups come largest first, with none a part of another.
+at once are together in some group, and that the groups come largest first, with none a part of
+another.
+
+**A blocked court is never listed as playable, and every other court on the floor is.** That's
+proved, and so is that a court is blocked just when a permanent fixture, or one that's out, overlaps
+it. The words that say what blocks it, and the warnings about fixtures, are only tested.
+
+**Entering a fixture never changes the paint.** It's proved that adding one, storing its new details
+or dragging it changes no court and no setting, and the paint is worked out from those alone.
+Renaming and removing one are only tested.
 
 **A plan from the first version opens with every figure as it was.** It's proved that converting one
-keeps each setting, court and marking, and never panics. Reading its text is only tested.
+keeps each setting, court and marking, adds no fixture, and never panics. Reading its text is only
+tested, and so is opening a later plan that has no fixtures.
 
 **Lengths add up as they do on paper.** Whole millimeters are exact, and so are feet and inches down
 to the sixteenth. A finer fraction of either is rounded, as it's typed, to the nearest 1/80 mm,
@@ -123,6 +140,14 @@ plan has up to 20, apart from its courts, and an older plan opens with none.
 - Snapping keeps all its rules as if there were no fixtures. It also never puts a court onto one, or
   starts or increases a shortfall at one, even if that's put away. A fixture that already overlaps
   the court holds nothing back.
+- Room at a fixture is judged by the shortfall alone. So a snap may slide a court along bleachers
+  that are already in its clear space, though more of their length is then in it.
+- A drag or a nudge keeps a fixture's middle on the floor, as it does a court's. To put one farther
+  past a wall, type its place, which may be negative. It can then be slid back, but no farther out.
+- Permanent fixtures are drawn dark, those that are out pale, and those that are put away dashed. A
+  thin one is drawn at least four pixels wide.
+- In feet and inches, the least size shows as 3/8". A size that would show as that too, such as 9 mm,
+  is taken as 10 mm.
 - The sheet lists and draws the fixtures, and says which are out for its groups.
 
 ## What the brief left open
@@ -131,12 +156,12 @@ plan has up to 20, apart from its courts, and an older plan opens with none.
 - Sizes and distances are to the center of a line. A rule book may measure to an edge instead.
 - Centering, turning or snapping a court of an odd length leaves it on whole millimeters, not halves.
 - Each court has its own rank. A shared line gets the color and the width of the higher-ranked one.
-- Two parallel lines are one if a slide of under a millimeter, across the floor or down it, would join
-  them. Two circles are one if their radii, and their centers in each direction, are that near.
+- Two parallel lines are one if a slide of under a millimeter, across the floor or down it, would
+  join them. Two circles are one if their radii, and their centers in each direction, are that near.
 - A line joins the first such line, in order of rank. So of three that are 0.6 mm apart, the last
-  stays separate. So do slants that are a hair off parallel, where the lower-ranked is broken instead.
-  Between two courts, either is flagged like any other close parallel. Within one court, both lines
-  are counted, and nothing is flagged.
+  stays separate. So do slants that are a hair off parallel, where the lower-ranked is broken
+  instead. Between two courts, either is flagged like any other close parallel. Within one court,
+  both lines are counted, and nothing is flagged.
 - A broken line stops 25 mm short of the other's edge, even where that line is itself broken for a
   third. A court's own lines never break each other.
 - A straight line is drawn half its width past each end, and that bit is neither counted nor broken.
@@ -161,16 +186,19 @@ plan has up to 20, apart from its courts, and an older plan opens with none.
   from that number to the first that's free, so a copy of "Under 12" is "Under 13", and one of "U12"
   is "U13". Any other taken name gets a number, counting from 2.
 - The sheet's picture of the finished floor is as wide as the page, names the courts, and marks the
-  top and left walls.
+  top and left walls. It's narrower only if it would be too tall for one sheet of paper, which is for
+  a floor that's over about 1.2 times as far down as across.
 - A floor has up to 20 courts, and the 24 largest groups are shown.
 
 ## The code
 
 site/src/rules has the rules and their claims, with no vars or views. Its lengths are in the unit of
-ticks.stet, and the pictures are in millimeters. Start with court.stet, and then read snapping.stet,
-stroke.stet, painting.stet and together.stet. The lemmas about arithmetic are in its proofs folder.
-site/src/state has the saved plan, the pointer and the commands, and site/src/views draws them.
+ticks.stet, and the pictures are in millimeters. Start with court.stet and fixture.stet, and then
+read snapping.stet, stroke.stet, painting.stet and together.stet. The lemmas about arithmetic are in
+its proofs folder. site/src/state has the saved plan, the pointer and the commands, and
+site/src/views draws them.
 
-The page uses Stet's look, data_table, sortable, zoomable, undo, uploads, icons, dialog, toasts, tabs,
-menus, tooltips and shortcuts. It leaves out extra/panes, since its three columns have to stack into
-one scrolling page on a phone, and the combobox, since a menu is enough for nine kinds of court.
+The page uses Stet's look, data_table, sortable, zoomable, undo, uploads, icons, dialog, toasts,
+tabs, menus, tooltips and shortcuts. It leaves out extra/panes, since its three columns have to
+stack into one scrolling page on a phone, and the combobox, since a menu is enough for nine kinds of
+court.
