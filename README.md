@@ -107,9 +107,8 @@ another.
 proved, and so is that a court is blocked just when a permanent fixture, or one that's out, overlaps
 it. The words that say what blocks it, and the warnings about fixtures, are only tested.
 
-**Entering a fixture never changes the paint.** It's proved that adding one, storing its new details
-or dragging it changes no court and no setting, and the paint is worked out from those alone.
-Renaming and removing one are only tested.
+**Entering a fixture never changes the paint.** It's proved that adding, editing, dragging or
+removing one changes no court and no setting, and the paint is worked out from those alone.
 
 **A plan from the first version opens with every figure as it was.** It's proved that converting one
 keeps each setting, court and marking, adds no fixture, and never panics. Reading its text is only

@@ -116,6 +116,10 @@ pub fn Plan.add_fixture(edit self, fixture: Fixture) -> Int? {
 }
 
 pub fn Plan.remove(edit self, id: Int) {
+  claim if old @fixtures.any(it => it.id == id) {
+    identical(self, Plan { ..old self, fixtures: @fixtures })
+  }
+
   @courts.retain(court => court.id != id)
   @fixtures.retain(fixture => fixture.id != id)
 }
@@ -128,6 +132,10 @@ fn Plan.free_id(self) -> Int {
 
 // A blank name is ignored.
 pub fn Plan.rename(edit self, id: Int, name: Str) {
+  claim if old @fixtures.any(it => it.id == id) {
+    identical(self, Plan { ..old self, fixtures: @fixtures })
+  }
+
   if name.is_blank() { return }
   free = @free_name(id, name.trim())
   if @court(id) is some(court) { @put(Court { ..court, name: free }) }
