@@ -149,6 +149,26 @@ plan has up to 20, apart from its courts, and an older plan opens with none.
   is taken as 10 mm.
 - The sheet lists and draws the fixtures, and says which are out for its groups.
 
+## Dabs
+
+A *piece* is an unbroken run of one court's paint along one straight line or circle, measured along
+its center. A *dab* is a piece that ends at a break, and is shorter than the line rule "Shortest
+piece to paint". That's from 0 to 500 mm. It's 100 mm on a bare floor and in the example, and an
+older plan opens with 0, which leaves nothing out.
+
+- A dab is left out of every picture, length and area. Its bare floor is part of the break, so two
+  breaks that it joins are one, put down to the highest-ranked court in it. A long one gets its
+  warning, with its whole length.
+- A short piece that ends at no break is still painted, since no marking may be lost, and a line only
+  breaks at a crossing. That's a short marking or dash that nothing crosses, anything of the top
+  court's, and a stub that just carries on from a shared stretch.
+- Two markings of one court that run on from each other along a line make one piece. A piece ends at
+  a corner, and where another court's paint takes over, even in the same color.
+- No other line changes for a dab. One that stopped for it still stops, and one that shares it
+  counts it as shared, as it does the rest of that break.
+- On the sheet, a line's notes count its dabs, and the painting order gives the rule and the total.
+- Snapping, the close parallels and the groups take no notice of dabs.
+
 ## What the brief left open
 
 - Courts turn by quarters, so they stay square to the walls. Their markings can be at any angle.
@@ -187,6 +207,7 @@ plan has up to 20, apart from its courts, and an older plan opens with none.
 - The sheet's picture of the finished floor is as wide as the page, names the courts, and marks the
   top and left walls. It's narrower only if it would be too tall for one sheet of paper, which is for
   a floor that's over about 1.2 times as far down as across.
+- A figure on a ruler is at the middle of what it measures, unless it has to move along to be read.
 - A floor has up to 20 courts, and the 24 largest groups are shown.
 
 ## The code
