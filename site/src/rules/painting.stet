@@ -9,7 +9,14 @@ import ./stroke { Stroke, is_in_rank_order }
 // A stretch that a stroke gives up to the court that has this rank.
 pub data Cut { span: Span, rank: Int }
 
-pub data Line { stroke: Stroke, shared: List<Cut>, crossed: List<Cut>, painted: List<Span> }
+pub data Line {
+  stroke: Stroke,
+  shared: List<Cut>,
+  crossed: List<Cut>,
+  painted: List<Span>,
+  // What dabs.stet has taken out of `painted`, each with the rank of a court that crosses beside it.
+  dabs: List<Cut> = [],
+}
 
 spec fn is_shared(stroke: Stroke, earlier: [Stroke], at: Int) -> Bool {
   earlier.any(other => other.track == stroke.track and other.span.has(at))

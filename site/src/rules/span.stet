@@ -15,6 +15,8 @@ pub fn Span.middle(self) -> Int { @from + (@to - @from) / 2 }
 
 pub fn Span.widened(self, margin: Int) -> Span { Span { from: @from - margin, to: @to + margin } }
 
+pub fn Span.moved(self, distance: Int) -> Span { Span { from: @from + distance, to: @to + distance } }
+
 pub fn Span.reaching(self, at: Int) -> Span { Span { from: min(@from, at), to: max(@to, at) } }
 
 pub fn Span.overlap(self, other: Span) -> Span {

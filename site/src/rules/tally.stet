@@ -142,10 +142,12 @@ fn gaps_in_figure(lines: [Line]) -> List<Cut> {
   gaps
 }
 
-// Where several courts pass through one gap, it's put down to the highest-ranked.
+// Where several courts pass through one gap, it's put down to the highest-ranked. A gap can be
+// nothing but a dab, where the crossing beside that is on the other side of a ring's start.
 fn gaps_in_line(line: Line) -> List<Cut> {
+  causes = line.crossed + line.dabs
   line.gaps().map(span => {
-    cause = line.crossed.first_where(cut => cut.span.meets(span)) else panic("a gap has no cause")
+    cause = causes.first_where(cut => cut.span.meets(span)) else panic("a gap has no cause")
     Cut { span, rank: cause.rank }
   })
 }
