@@ -159,6 +159,8 @@ older plan opens with 0, which leaves nothing out.
 - A dab is left out of every picture, length and area. Its bare floor is part of the break, so two
   breaks that it joins are one, put down to the highest-ranked court in it. A long one gets its
   warning, with its whole length.
+- Both lengths are taken to the nearest millimeter, in either units. So the example's piece of
+  99.95 mm counts as 100 mm, and is painted.
 - A short piece that ends at no break is still painted, since no marking may be lost, and a line only
   breaks at a crossing. That's a short marking or dash that nothing crosses, anything of the top
   court's, and a stub that just carries on from a shared stretch.

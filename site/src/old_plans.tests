@@ -12,8 +12,13 @@ const old_plan_in_feet: Str = embed "golden/feet_v1.json"
 
 const example_before_fixtures: Str = embed "golden/example_v2.json"
 
-expect json.try_decode<Plan>(old_example) == example.plan()
-expect json.try_decode<Plan>(example_before_fixtures) == example.plan()
+const example_before_dabs: Str = embed "golden/example_v2_fixtures.json"
+
+test "an old example is today's, but leaves nothing out" {
+  expect json.try_decode<Plan>(each(old_example, example_before_fixtures, example_before_dabs))
+    == Plan { ..example.plan(), shortest_piece: 0 }
+}
+
 expect example.plan().fixtures.is_empty()
 
 fn open_old(plan: Str) -> BrowserTab {
@@ -30,7 +35,8 @@ fn open_old(plan: Str) -> BrowserTab {
 }
 
 test "an old plan opens with each court where it was" with test_tabs {
-  tab = open_old(each(old_example, example_before_fixtures))
+  tab = open_old(each(old_example, example_before_fixtures, example_before_dabs))
+  expect tab.value("Shortest piece to paint") == "0 mm"
   expect saved(tab, "Futsal") == (2880, 4380, 28_240, 15_240)
   expect tab.texts(css(".figures dd")) == ["584.1 m", "46.0 m"] and tab.count(css(".alert")) == 0
   tab.click("Futsal")

@@ -1,15 +1,19 @@
 // Leaves out the dabs: the pieces of paint beside a break that are too short to be worth taping.
-import ./painting { Cut, Line }
+import ./painting { Cut, Line, paint }
 import ./span { Span, joined }
-import ./stroke { Stroke }
+import ./stroke { Stroke, is_in_rank_order }
+import ./ticks { in_mm }
 import ./track { Track, arc_length }
 
-pub fn without_dabs(lines: [Line], shortest: Int) -> List<Line> {
+pub fn paint_without_dabs(strokes: [Stroke], gap: Int, shortest: Int) -> List<Line> {
+  proved require is_in_rank_order(strokes)
+
+  lines = paint(strokes, gap)
   lines.map(line => trimmed(line, lines, shortest))
 }
 
 fn trimmed(line: Line, lines: [Line], shortest: Int) -> Line {
-  if line.painted.all(span => span.length() >= shortest) { return line }
+  if not line.painted.any(span => is_short(span, shortest)) { return line }
 
   // A piece can run on into another of the court's markings, and an arc can be two lines.
   Stroke { rank, figure, track, .. } = line.stroke
@@ -20,7 +24,7 @@ fn trimmed(line: Line, lines: [Line], shortest: Int) -> Line {
   var painted = List<Span>(), dabs = List<Cut>()
   for span in line.painted {
     piece = pieces.first_where(it => it.has(span.from)) else panic("paint is in no piece")
-    if piece.length() < shortest and court_beside(piece, track, crossings) is some(over) {
+    if is_short(piece, shortest) and court_beside(piece, track, crossings) is some(over) {
       dabs.push(Cut { span, rank: over })
     } else {
       painted.push(span)
@@ -29,6 +33,9 @@ fn trimmed(line: Line, lines: [Line], shortest: Int) -> Line {
 
   Line { ..line, painted, dabs }
 }
+
+// It's judged to the millimeter, as a tape would. A curve can leave a piece of 99.95 mm.
+fn is_short(span: Span, shortest: Int) -> Bool { in_mm(span.length()) < in_mm(shortest) }
 
 // The rank of the highest court that crosses at either end of the piece, if any does.
 fn court_beside(piece: Span, track: Track, crossings: [Cut]) -> Int? {

@@ -1,6 +1,5 @@
 import ./court { Court }
 import ./marking { Arc, Shape }
-import ./painting { paint }
 import ./samples { box, circle, spot }
 import ./stroke { strokes_of }
 import ./tally { breaks_in }
@@ -9,7 +8,7 @@ import ./ticks { in_mm, mm }
 // Each list is the markings of one court. The courts share a boundary, and a break is 100 mm.
 fn lines_of(markings: [List<Shape>], shortest: Int) -> List<Line> {
   courts = markings.map(shapes => box(0, 0, 10_000, 10_000, shapes))
-  without_dabs(paint(strokes_of(courts), mm(25)), shortest)
+  paint_without_dabs(strokes_of(courts), mm(25), shortest)
 }
 
 // What the court of this rank paints, in millimeters, apart from its boundary.
@@ -23,10 +22,18 @@ fn level(from: Int, to: Int, y: Int = 5000) -> Shape { :line(spot(from, y), spot
 
 fn post(x: Int) -> Shape { :line(spot(x, 4000), spot(x, 6000)) }
 
-test "a piece of just the shortest length is painted, and one that's a tick shorter isn't" {
+test "a piece of just the shortest length is painted, and one that's a millimeter shorter isn't" {
   floor: List<List<Shape>> = [[post(1150)], [level(1000, 3000)]]
   expect painted(lines_of(floor, mm(100)), 1) == [(1000, 1100), (1200, 3000)]
-  expect painted(lines_of(floor, mm(100) + 1), 1) == [(1200, 3000)]
+  expect painted(lines_of(floor, mm(101)), 1) == [(1200, 3000)]
+}
+
+test "a piece is judged to the nearest millimeter" {
+  // These make the piece 99.95 mm, 99.5125 mm and 99.5 mm.
+  (ticks_over, dabs) = each((4, 0), (39, 0), (40, 1))
+  courts = [post(1150), level(1000, 3000)].map(it => box(0, 0, 10_000, 10_000, [it]))
+  lines = paint_without_dabs(strokes_of(courts), mm(25) + ticks_over, mm(100))
+  expect lines.sum(line => line.dabs.size) == dabs
 }
 
 test "two breaks that a dab joins are one, which is put down to the higher court" {

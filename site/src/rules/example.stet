@@ -10,6 +10,7 @@ pub fn plan() -> Plan {
   futsal.length.size = mm(28_240)
   futsal.width.size = mm(15_240)
   Plan {
+    ..Plan.bare(),
     courts: [
       Court { ..sports.basketball, id: 1, left: mm(3000), top: mm(4500) },
       Court { ..sports.volleyball, id: 2, left: mm(22_000), top: mm(3000), turns: 1 },

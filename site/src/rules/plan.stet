@@ -18,9 +18,11 @@ pub const most_fixtures = 20
 
 pub const widest_close_distance = mm(2000)
 pub const widest_break_gap = mm(200)
+pub const longest_dab = mm(500)
 
 pub type CloseDistance = Int where 0 <= it <= widest_close_distance
 pub type BreakGap = Int where 0 <= it <= widest_break_gap
+pub type ShortestPiece = Int where 0 <= it <= longest_dab
 
 pub data Plan {
   name: Text = "Main gym",
@@ -30,6 +32,8 @@ pub data Plan {
   snap_reach: Reach = mm(250),
   close_distance: CloseDistance = mm(200),
   break_gap: BreakGap = mm(25),
+  // This default is for plans that were saved without it. A new plan starts from `Plan.bare`.
+  shortest_piece: ShortestPiece = 0,
   courts: List<Court>,
   // These are in the order that they were added.
   fixtures: List<Fixture> = [],
@@ -54,6 +58,8 @@ fn have_own_ids(fixtures: [Fixture], courts: [Court]) -> Bool {
   fixtures.all(fixture => fixtures.count(other => other.id == fixture.id) == 1)
     and fixtures.all(fixture => courts.all(court => court.id != fixture.id))
 }
+
+pub fn Plan.bare() -> Plan { Plan { shortest_piece: mm(100), courts: [] } }
 
 pub fn Plan.floor(self) -> Rectangle {
   claim result.x.from == 0 and result.x.to == @length

@@ -72,6 +72,7 @@ spec fn is_same_plan(plan: Plan, was: PlanV1) -> Bool {
     and is_same_length(plan.snap_reach, was.snap_reach)
     and is_same_length(plan.close_distance, was.close_distance)
     and is_same_length(plan.break_gap, was.break_gap)
+    and plan.shortest_piece == 0
     and plan.fixtures.is_empty()
     and plan.courts.size == was.courts.size
     and every rank in 0..was.courts.size { is_same_court(plan.courts[rank], was.courts[rank]) }

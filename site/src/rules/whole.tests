@@ -1,8 +1,10 @@
 // The rules working together, on floors that nobody would choose by hand.
 import ./court { Court }
+import ./dabs { paint_without_dabs }
 import ./layout
 import ./painting { Line, paint }
 import ./parallels { close_pairs }
+import ./plan { longest_dab }
 import ./samples { plan_of }
 import ./sports
 import ./stroke { strokes_of }
@@ -17,7 +19,7 @@ test "any courts that can be entered give totals that agree with each other" (co
     plan_of(courts.first_items(4).map(it => Court { ..it, markings: it.markings.first_items(3) }))
   _ = plan.snap_all()
   strokes = strokes_of(plan.courts)
-  lines = paint(strokes, plan.break_gap)
+  lines = paint_without_dabs(strokes, plan.break_gap, each(0, longest_dab))
   total = tally.amount_of(lines).length
   expect tally.color_totals(plan.courts, lines).sum(it => it.amount.length) == total
   expect tally.painting_order(plan.courts, lines).sum(it => it.amount.length) == total

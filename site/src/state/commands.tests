@@ -188,7 +188,7 @@ test "a pillar in the example blocks three courts until it's removed, and again 
   )
   expect tab.texts(css(".caution")) == blocks + warnings and warnings.size == 8
   expect tab.texts(css(".group")) == ["2 at once Volleyball, Badminton"]
-  expect tab.texts(css(".figures dd"))[0] == "584.1 m"
+  expect tab.texts(css(".figures dd"))[0] == "583.5 m"
   tab.click("Remove")
   expect tab.texts(css(".group")) == groups and groups.size == 3
   tab.click("Undo")

@@ -1,5 +1,5 @@
 // What the rules make of the plan as it stands.
-import ../rules/painting
+import ../rules/dabs
 import ../rules/parallels
 import ../rules/stroke { strokes_of }
 import ../rules/tally
@@ -7,7 +7,8 @@ import ../rules/together
 import ../rules/warnings { warnings_about }
 import ./editor
 
-pub live lines = painting.paint(strokes_of(editor.plan.courts), editor.plan.break_gap)
+pub live lines = dabs.paint_without_dabs(strokes_of(editor.plan.courts), editor.plan.break_gap, editor.plan.shortest_piece)
+
 pub live totals = tally.color_totals(editor.plan.courts, @lines)
 pub live painted_length = tally.amount_of(@lines).length
 pub live shared_length = @lines.sum(line => line.shared_length())

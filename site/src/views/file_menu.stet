@@ -31,7 +31,7 @@ pub view FileMenu() {
   </button>
   <menus.Menu class="ghost icon" aria-label="New plan" data-tip="New plan">
     view label() { <Icon name={icons.file_plus}/> }
-    <menus.MenuItem on.click={replace_plan(Plan { units: editor.units, courts: [] })}>
+    <menus.MenuItem on.click={replace_plan(Plan { ..Plan.bare(), units: editor.units })}>
       "Start with a bare floor"
     </menus.MenuItem>
     <menus.MenuItem on.click={replace_plan(Plan { ..example.plan(), units: editor.units })}>

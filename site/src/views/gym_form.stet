@@ -1,7 +1,7 @@
 // The floor's size, and the settings that apply to every court.
 import ../rules/court { shortest_side }
 import ../rules/marking { longest }
-import ../rules/plan { Plan, widest_break_gap, widest_close_distance }
+import ../rules/plan { Plan, longest_dab, widest_break_gap, widest_close_distance }
 import ../rules/snapping { longest_reach }
 import ../rules/units { Units }
 import ../state/editor { change }
@@ -68,6 +68,14 @@ pub view GymForm(plan: Plan) {
       most={widest_break_gap}
       is_fine
       on.enter={change(it => it.break_gap = value)}
+    />
+    <LengthField
+      label="Shortest piece to paint"
+      length={plan.shortest_piece}
+      least={0}
+      most={longest_dab}
+      is_fine
+      on.enter={change(it => it.shortest_piece = value)}
     />
     <p class="hint">
       "Sizes and distances are to the center of a line. "

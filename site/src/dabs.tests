@@ -1,0 +1,126 @@
+// Floors with pieces of line that are too short to tape.
+import test_tabs { BrowserTab, css, open_tab }
+import ./pages { drawn, enter, open_plan, saved }
+import ./rules/court { Court }
+import ./rules/plan { Plan }
+import ./rules/samples { plan_of }
+import ./rules/sports
+import ./rules/ticks { mm }
+
+with test_tabs
+
+const shortest = "Shortest piece to paint"
+
+fn open_floor(courts: [Court]) -> BrowserTab {
+  open_plan(Plan { ..Plan.bare(), courts: plan_of(courts).courts })
+}
+
+fn open_volleyball_at(top: Int) -> BrowserTab {
+  open_floor([
+    sports.basketball.moved_to(mm(3000), mm(4500)),
+    sports.volleyball.moved_to(mm(8000), mm(top)),
+  ])
+}
+
+fn to_paint(tab: BrowserTab) -> Text { tab.texts(css(".figures dd"))[0] }
+
+fn totals(tab: BrowserTab) -> List<Text> { tab.texts(css(".totals li")) }
+
+// The number of crossings, and of warnings.
+fn counts(tab: BrowserTab) -> (Text, Text) {
+  (
+    tab.texts(css("[aria-label=Crossings] .badge")).join(""),
+    tab.texts(css("[aria-label='To check'] .badge")).join(""),
+  )
+}
+
+// The length and the notes of each of a court's lines that has this name, from the sheet.
+fn rows(tab: BrowserTab, court: Str, marking: Str) -> List<Text> {
+  tab.click("Painter's sheet")
+  cells = tab.texts(css("[aria-label='Layout of {court}'] td"))
+  tab.click("Floor plan")
+  cells.chunks(5).list().filter(row => row[1] == marking).map(row => "{row[3]} | {row[4]}")
+}
+
+test "the example leaves out its dabs, unless the shortest piece is 0" {
+  tab = open_tab("/")
+  expect tab.value(shortest) == "100 mm" and to_paint(tab) == "583.5 m"
+  expect totals(tab) == ["Black 205.3 m", "Blue 65.0 m", "Red 138.4 m", "Green 174.8 m"]
+  expect counts(tab) == ("80", "8")
+  enter(tab, shortest, "0")
+  expect to_paint(tab) == "584.1 m"
+  tab.click("Undo")
+  expect tab.value(shortest) == "100 mm" and to_paint(tab) == "583.5 m"
+}
+
+test "Snap all does as before in the example, where dabs then join two pairs of breaks" {
+  tab = open_tab("/")
+  tab.click("Snap all")
+  expect tab.is_visible("Futsal is now 28 × 15 m.")
+  expect saved(tab, "Futsal") == (3000, 4500, 28_000, 15_000)
+  expect totals(tab)[3] == "Green 169.9 m" and counts(tab) == ("74", "3")
+  enter(tab, shortest, "0")
+  expect totals(tab)[3] == "Green 170.1 m" and counts(tab) == ("76", "3")
+}
+
+test "a dab at the end of a line is neither drawn nor counted" {
+  tab = open_volleyball_at(4400)
+  expect totals(tab)[1] == "Blue 69.5 m"
+  expect rows(tab, "Volleyball", "Attack line")
+    == List.filled(2, "8.85 m | 1 break for Basketball.")
+  expect drawn(tab, sports.volleyball)?.contains("M14000 4550L14000 13425") == true
+  expect drawn(tab, sports.volleyball)?.contains("M14000 4375") == false
+  enter(tab, shortest, "0")
+  expect totals(tab)[1] == "Blue 69.7 m"
+  expect drawn(tab, sports.volleyball)?.contains("M14000 4375L14000 4450") == true
+}
+
+test "a piece of exactly the shortest length is painted" {
+  (top, typed, row) = each(
+    (4350, "100", "8.9 m | 1 break for Basketball."),
+    (4351, "100", "8.801 m | 1 break for Basketball."),
+    (4350, "4\"", "8.8 m | 1 break for Basketball."),
+  )
+  tab = open_volleyball_at(top)
+  enter(tab, shortest, typed)
+  expect rows(tab, "Volleyball", "Attack line") == [row, row]
+}
+
+test "two breaks that a dab joins are one, which is long enough for a warning" {
+  tab = open_floor([
+    sports.badminton.moved_to(mm(5000), mm(7000)),
+    sports.all[8].moved_to(mm(11_000), mm(2000)),
+  ])
+  enter(tab, shortest, "370")
+  expect rows(tab, "Custom court", "End line")[0] == "6.82 m | 2 breaks for Badminton."
+  expect counts(tab).0 == "5" and tab.count(css(".caution")) == 0
+  enter(tab, shortest, "371")
+  expect rows(tab, "Custom court", "End line")[0] == "6.45 m | 1 break for Badminton."
+  expect counts(tab).0 == "4"
+  expect tab.texts(css(".caution")) == [
+    "Custom court loses 0.55 m of line to Badminton "
+      + "Around (11 m, 7.23 m), End line has a long break.",
+  ]
+}
+
+test "a shortest piece of under 0 or over 500 mm is refused" {
+  tab = open_tab("/")
+  enter(tab, shortest, each("501 mm", "-1 mm"))
+  expect tab.is_visible("Enter from 0 mm to 500 mm.") and tab.is_disabled("Undo")
+  enter(tab, shortest, "500")
+  expect tab.value(shortest) == "500 mm" and tab.is_enabled("Undo")
+}
+
+test "the shortest piece is kept and downloaded, and is 100 mm again in a new plan" {
+  tab = open_tab("/")
+  enter(tab, shortest, "371 mm")
+  tab.reload()
+  expect tab.value(shortest) == "371 mm"
+  tab.click("Download the plan")
+  tab.click("New plan")
+  tab.click(each("Start with a bare floor", "Start from the example"))
+  expect tab.value(shortest) == "100 mm"
+  tab.add_file("gym.json", "application/json", tab.downloads()[0].body)
+  tab.type(css("input[type=file]"), "gym.json")
+  expect tab.value(shortest) == "371 mm"
+}
