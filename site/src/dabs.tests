@@ -34,12 +34,23 @@ fn counts(tab: BrowserTab) -> (Text, Text) {
   )
 }
 
-// The length and the notes of each of a court's lines that has this name, from the sheet.
-fn rows(tab: BrowserTab, court: Str, marking: Str) -> List<Text> {
+fn on_sheet(tab: BrowserTab, selector: Str) -> List<Text> {
   tab.click("Painter's sheet")
-  cells = tab.texts(css("[aria-label='Layout of {court}'] td"))
+  texts = tab.texts(css(selector))
   tab.click("Floor plan")
+  texts
+}
+
+// The length and the notes of each of a court's lines that has this name.
+fn rows(tab: BrowserTab, court: Str, marking: Str) -> List<Text> {
+  cells = on_sheet(tab, "[aria-label='Layout of {court}'] td")
   cells.chunks(5).list().filter(row => row[1] == marking).map(row => "{row[3]} | {row[4]}")
+}
+
+// The name of each line whose notes say that it leaves out one dab.
+fn lines_with_a_dab(tab: BrowserTab, court: Str) -> List<Text> {
+  cells = on_sheet(tab, "[aria-label='Layout of {court}'] td")
+  cells.chunks(5).list().filter(row => row[4].ends_with(" 1 dab left out.")).map(row => row[1])
 }
 
 test "the example leaves out its dabs, unless the shortest piece is 0" {
@@ -53,12 +64,31 @@ test "the example leaves out its dabs, unless the shortest piece is 0" {
   expect tab.value(shortest) == "100 mm" and to_paint(tab) == "583.5 m"
 }
 
+test "the sheet tells the painter of the example's ten dabs, and says nothing if there are none" {
+  tab = open_tab("/")
+  expect on_sheet(tab, ".dabs") == [
+    "Where a break leaves a piece that's shorter than 100 mm, don't paint it. "
+      + "That leaves out 10 dabs in all, and a line's notes say if it has any.",
+  ]
+  expect lines_with_a_dab(tab, "Futsal")
+    == ["Side line", "Side line", "Penalty arc", "Penalty arc", "Penalty arc", "Penalty arc"]
+  expect rows(tab, "Futsal", "Center line")
+    == ["0 m | Uses Basketball's line for 15 m. 2 breaks for Basketball. 2 dabs left out."]
+  expect lines_with_a_dab(tab, "Badminton") == ["Center line"]
+  expect lines_with_a_dab(tab, "Badminton 2") == ["Short service line"]
+  expect on_sheet(tab, ".color-totals td:nth-child(n+3)")[4..6] == ["138.4 m", "11.07 m²"]
+  enter(tab, shortest, each("0", "37"))
+  expect not on_sheet(tab, ".sheet")[0].contains("dab")
+}
+
 test "Snap all does as before in the example, where dabs then join two pairs of breaks" {
   tab = open_tab("/")
   tab.click("Snap all")
   expect tab.is_visible("Futsal is now 28 × 15 m.")
   expect saved(tab, "Futsal") == (3000, 4500, 28_000, 15_000)
   expect totals(tab)[3] == "Green 169.9 m" and counts(tab) == ("74", "3")
+  expect on_sheet(tab, ".dabs")[0].contains(" 4 dabs ")
+  expect ["Badminton", "Badminton 2"].map(court => lines_with_a_dab(tab, court).size) == [3, 1]
   enter(tab, shortest, "0")
   expect totals(tab)[3] == "Green 170.1 m" and counts(tab) == ("76", "3")
 }
@@ -67,7 +97,9 @@ test "a dab at the end of a line is neither drawn nor counted" {
   tab = open_volleyball_at(4400)
   expect totals(tab)[1] == "Blue 69.5 m"
   expect rows(tab, "Volleyball", "Attack line")
-    == List.filled(2, "8.85 m | 1 break for Basketball.")
+    == List.filled(2, "8.85 m | 1 break for Basketball. 1 dab left out.")
+  expect lines_with_a_dab(tab, "Volleyball")
+    == ["End line", "End line", "Center line", "Attack line", "Attack line"]
   expect drawn(tab, sports.volleyball)?.contains("M14000 4550L14000 13425") == true
   expect drawn(tab, sports.volleyball)?.contains("M14000 4375") == false
   enter(tab, shortest, "0")
@@ -78,12 +110,13 @@ test "a dab at the end of a line is neither drawn nor counted" {
 test "a piece of exactly the shortest length is painted" {
   (top, typed, row) = each(
     (4350, "100", "8.9 m | 1 break for Basketball."),
-    (4351, "100", "8.801 m | 1 break for Basketball."),
-    (4350, "4\"", "8.8 m | 1 break for Basketball."),
+    (4351, "100", "8.801 m | 1 break for Basketball. 1 dab left out."),
+    (4350, "4\"", "8.8 m | 1 break for Basketball. 1 dab left out."),
   )
   tab = open_volleyball_at(top)
   enter(tab, shortest, typed)
   expect rows(tab, "Volleyball", "Attack line") == [row, row]
+  expect on_sheet(tab, ".dabs").is_empty() == not row.contains("dab")
 }
 
 test "two breaks that a dab joins are one, which is long enough for a warning" {
@@ -95,7 +128,8 @@ test "two breaks that a dab joins are one, which is long enough for a warning" {
   expect rows(tab, "Custom court", "End line")[0] == "6.82 m | 2 breaks for Badminton."
   expect counts(tab).0 == "5" and tab.count(css(".caution")) == 0
   enter(tab, shortest, "371")
-  expect rows(tab, "Custom court", "End line")[0] == "6.45 m | 1 break for Badminton."
+  expect rows(tab, "Custom court", "End line")[0]
+    == "6.45 m | 1 break for Badminton. 1 dab left out."
   expect counts(tab).0 == "4"
   expect tab.texts(css(".caution")) == [
     "Custom court loses 0.55 m of line to Badminton "

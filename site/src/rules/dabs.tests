@@ -2,7 +2,7 @@ import ./court { Court }
 import ./marking { Arc, Shape }
 import ./samples { box, circle, spot }
 import ./stroke { strokes_of }
-import ./tally { breaks_in }
+import ./tally { breaks_in, dab_count }
 import ./ticks { in_mm, mm }
 
 // Each list is the markings of one court. The courts share a boundary, and a break is 100 mm.
@@ -33,7 +33,7 @@ test "a piece is judged to the nearest millimeter" {
   (ticks_over, dabs) = each((4, 0), (39, 0), (40, 1))
   courts = [post(1150), level(1000, 3000)].map(it => box(0, 0, 10_000, 10_000, [it]))
   lines = paint_without_dabs(strokes_of(courts), mm(25) + ticks_over, mm(100))
-  expect lines.sum(line => line.dabs.size) == dabs
+  expect dab_count(lines) == dabs
 }
 
 test "two breaks that a dab joins are one, which is put down to the higher court" {
@@ -88,7 +88,7 @@ test "a piece that's across the start of a ring is measured whole" {
   floor: List<List<Shape>> = [cuts, [each(circle(5000, 5000, 2000), arc(0.0, 90.0))]]
   expect lines_of(floor, mm(118)) == lines_of(floor, 0)
   (before, after) = (lines_of(floor, 0), lines_of(floor, mm(122)))
-  expect painted(after, 1).size == painted(before, 1).size - 2
+  expect painted(after, 1).size == painted(before, 1).size - 2 and dab_count(after) == 1
   expect breaks_in(before).size == 2
   expect breaks_in(after).map(it => (it.over, in_mm(it.place.y))) == [(0, 5000)]
 }
@@ -97,7 +97,7 @@ test "an arc's end that's just past the start of its ring is left out with the r
   // The arc ends 35 mm to one side of the start, and the break is 40 mm to the other.
   (facing, y) = each((44.0, 5090), (-44.0, 4910))
   lines = lines_of([[], [level(6000, 8000, y: y)], [arc(facing, 90.0)]], mm(100))
-  expect painted(lines, 2).size == 1
+  expect painted(lines, 2).size == 1 and dab_count(lines) == 1
   expect breaks_in(lines).map(it => (it.rank, it.over)) == [(2, 1)]
 }
 

@@ -8,7 +8,7 @@ import ./painting { Line }
 import ./plan { Plan }
 import ./span { Span }
 import ./stroke { Stroke }
-import ./tally { Break, breaks_in }
+import ./tally { Break, breaks_in, dab_count }
 import ./units { Units }
 import ./vector { Vector, nearest }
 
@@ -31,12 +31,13 @@ pub fn rows(plan: Plan, lines: [Line], rank: Int) -> List<Row> {
   var found = List<Row>()
   for parts in own.chunks_by(line => line.stroke.figure) {
     stroke = parts[0].stroke
+    notes = sharing_notes(plan, parts) + break_notes(plan, breaks_in(parts)) + dab_notes(parts)
     found.push(Row {
       number: found.size + 1,
       marking: figures[stroke.figure].name,
       course: course(plan.units, court, figures[stroke.figure].shape),
       length: plan.units.exact(parts.sum(line => line.painted_length())),
-      notes: (sharing_notes(plan, parts) + break_notes(plan, breaks_in(parts))).join(" "),
+      notes: notes.join(" "),
       label_at: label_place(stroke, found, max(plan.length, plan.width) / 25),
     })
   }
@@ -101,4 +102,9 @@ fn sharing_notes(plan: Plan, parts: [Line]) -> List<Text> {
 fn break_notes(plan: Plan, breaks: [Break]) -> List<Text> {
   by_court = breaks.sorted_by(it => it.over).group_by(it => it.over)
   by_court.map((rank, places) => "{places.size.with_noun("break")} for {plan.courts[rank].name}.")
+}
+
+fn dab_notes(parts: [Line]) -> List<Text> {
+  count = dab_count(parts)
+  if count == 0 { [] } else { ["{count.with_noun("dab")} left out."] }
 }

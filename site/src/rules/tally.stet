@@ -4,7 +4,7 @@ import ./court { Court }
 import ./geometry { Point }
 import ./painting { Cut, Line }
 import ./span { Span }
-import ./track { arc_length }
+import ./track { Track, arc_length }
 
 // `area` is in square ticks.
 pub data Amount { length: Int, area: Int }
@@ -114,9 +114,9 @@ pub fn painting_order(courts: [Court], lines: [Line]) -> List<Coat> {
 pub data Break { rank: Int, figure: Int, over: Int, place: Point }
 
 pub fn breaks_in(lines: [Line]) -> List<Break> {
-  lines.chunks_by(line => (line.stroke.rank, line.stroke.figure)).flat_map(figure => {
+  by_figure(lines).flat_map(figure => {
     stroke = figure[0].stroke
-    gaps_in_figure(figure).map(gap => Break {
+    made_whole(stroke.track, figure.flat_map(gaps_in_line)).map(gap => Break {
       rank: stroke.rank,
       figure: stroke.figure,
       over: gap.rank,
@@ -125,21 +125,30 @@ pub fn breaks_in(lines: [Line]) -> List<Break> {
   })
 }
 
-// A gap that's across the start of a ring comes in two parts, and is put back together.
-fn gaps_in_figure(lines: [Line]) -> List<Cut> {
-  var gaps = lines.flat_map(gaps_in_line).sorted_by(gap => gap.span.from)
-  :ring(_, radius) = lines[0].stroke.track else return gaps
-  if gaps.size > 1
-      and gaps[0].span.from == 0
-      and gaps.last()?.span.to == arc_length(radius, 360.0) {
-    tail = gaps.remove(gaps.size - 1)
-    gaps[0] = Cut {
-      span: Span { from: -tail.span.length(), to: gaps[0].span.to },
-      rank: min(tail.rank, gaps[0].rank),
+pub fn dab_count(lines: [Line]) -> Int {
+  by_figure(lines)
+    .sum(figure => made_whole(figure[0].stroke.track, figure.flat_map(line => line.dabs)).size)
+}
+
+fn by_figure(lines: [Line]) -> List<[Line]> {
+  lines.chunks_by(line => (line.stroke.rank, line.stroke.figure))
+}
+
+// A gap or a dab that's across the start of a ring comes in two parts, and is put back together.
+fn made_whole(track: Track, parts: [Cut]) -> List<Cut> {
+  var cuts = parts.sorted_by(cut => cut.span.from)
+  :ring(_, radius) = track else return cuts
+  if cuts.size > 1
+      and cuts[0].span.from == 0
+      and cuts.last()?.span.to == arc_length(radius, 360.0) {
+    tail = cuts.remove(cuts.size - 1)
+    cuts[0] = Cut {
+      span: Span { from: -tail.span.length(), to: cuts[0].span.to },
+      rank: min(tail.rank, cuts[0].rank),
     }
   }
 
-  gaps
+  cuts
 }
 
 // Where several courts pass through one gap, it's put down to the highest-ranked. A gap can be

@@ -6,7 +6,7 @@ import ../rules/court { Court }
 import ../rules/fixture { State }
 import ../rules/geometry { Point }
 import ../rules/layout
-import ../rules/tally { Coat, painting_order }
+import ../rules/tally { Coat, dab_count, painting_order }
 import ../rules/warnings { in_words }
 import ../state/editor
 import ../state/findings
@@ -131,10 +131,19 @@ view ColorTable() {
 }
 
 view PaintingOrder() {
+  live dabs = dab_count(findings.lines)
+
   <p>
     "Chalk out every court first, and then paint in this order. Where a line meets one of a "
     "higher-ranked court, stop {editor.units.fine(editor.plan.break_gap)} short of its edge."
   </p>
+  if @dabs > 0 {
+    <p class="dabs">
+      "Where a break leaves a piece that's shorter than "
+      "{editor.units.fine(editor.plan.shortest_piece)}, don't paint it. That leaves out "
+      "{@dabs.with_noun("dab")} in all, and a line's notes say if it has any."
+    </p>
+  }
   <ol class="coats">
     for index, coat in painting_order(editor.plan.courts, findings.lines) key index {
       <CoatStep number={index + 1} coat={coat}/>
