@@ -5,8 +5,9 @@ import ../rules/geometry { Axis, Rectangle }
 import ../rules/painting { Line }
 import ../rules/parallels { ClosePair }
 import ../rules/plan { Plan }
-import ../rules/span { Span, joined }
-import ../rules/ticks { in_mm }
+import ../rules/span { Span, joined, spread_out }
+import ../rules/ticks { in_mm, mm }
+import ../rules/vector { nearest }
 import ./drawing { Area }
 import ./paths
 
@@ -45,33 +46,55 @@ pub view TooClose(pairs: [ClosePair], pixel: F64) {
 // The distances from wall to court or fixture, across that, and on to the other wall.
 pub view Dimensions(plan: Plan, bounds: Rectangle, pixel: F64) {
   for axis in Axis.all {
-    extent = if axis is :x { bounds.x } else { bounds.y }
-    stops = [0, extent.from, extent.to, if axis is :x { plan.length } else { plan.width }]
     <g
       class="dimensions"
       font-size={pixel * 11.0}
       stroke-width={pixel}
       transform={if axis is :x { "rotate(0)" } else { "rotate(-90)" }}
     >
-      for index in 0..3 {
-        (from, to) = (stops[index], stops[index + 1])
-
-        // Once it's turned to run up the left wall, a distance down the floor is negative.
-        span = if axis is :x { Span { from, to } } else { Span { from: -to, to: -from } }
-        if not span.is_empty() {
-          <Measure span={span} label={plan.units.exact(span.length())} pixel={pixel}/>
-        }
+      for index, part in ruler(plan, bounds, axis, pixel) key index {
+        <Measure part={part} pixel={pixel}/>
       }
     </g>
   }
 }
 
-view Measure(span: Span, label: Str, pixel: F64) {
+data RulerPart { span: Span, label: Text, label_at: Int }
+
+// A figure is at the middle of its part, unless it would be on another, or around the corner.
+fn ruler(plan: Plan, bounds: Rectangle, axis: Axis, pixel: F64) -> List<RulerPart> {
+  (extent, side) = if axis is :x { (bounds.x, plan.floor().x) } else { (bounds.y, plan.floor().y) }
+  spans = [
+    Span { from: side.from, to: extent.from },
+    extent,
+    Span { from: extent.to, to: side.to },
+  ].filter(span => not span.is_empty())
+  places = spread_out(
+    spans.map(span => label_place(span, plan.units.exact(span.length()), pixel)),
+    side.widened(drawing.wall + mm(nearest(pixel * 10.0))),
+  )
+
+  // Once it's turned to run up the left wall, a distance down the floor is negative.
+  sign = if axis is :x { 1 } else { -1 }
+  List.filled_by(spans.size, index => RulerPart {
+    span: Span.between(sign * spans[index].from, sign * spans[index].to),
+    label: plan.units.exact(spans[index].length()),
+    label_at: sign * places[index].middle(),
+  })
+}
+
+// The stretch that a figure would like, with some space at each end.
+fn label_place(span: Span, label: Str, pixel: F64) -> Span {
+  half_width = pixel * (F64(label.char_count()) * 3.0 + 5.0)
+  Span.between(span.middle(), span.middle()).widened(mm(nearest(half_width)))
+}
+
+view Measure(part: RulerPart, pixel: F64) {
   live y = -F64(in_mm(drawing.wall)) - pixel * 7.0
   live tick = "m0 {-pixel * 4.0}v{pixel * 8.0}"
 
-  (from, to) = (in_mm(span.from), in_mm(span.to))
+  (from, to) = (in_mm(part.span.from), in_mm(part.span.to))
 
   <path d="M{from} {@y}{@tick}M{from} {@y}H{to}{@tick}"/>
-  <text x={in_mm(span.middle())} y={@y - pixel * 6.0}>{label}</text>
+  <text x={in_mm(part.label_at)} y={@y - pixel * 6.0}>{part.label}</text>
 }
