@@ -1,4 +1,3 @@
-import ./court { Court }
 import ./marking { Arc, Shape }
 import ./samples { box, circle, spot }
 import ./stroke { strokes_of }

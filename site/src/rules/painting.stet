@@ -14,7 +14,8 @@ pub data Line {
   shared: List<Cut>,
   crossed: List<Cut>,
   painted: List<Span>,
-  // What dabs.stet has taken out of `painted`, each with the rank of a court that crosses beside it.
+  // What dabs.stet has taken out of `painted`, each with the rank of a court that crosses beside
+  // it.
   dabs: List<Cut> = [],
 }
 
@@ -97,6 +98,10 @@ pub fn paint(strokes: [Stroke], gap: Int) -> List<Line> {
     }
   }
 
+  claim every line in result {
+    line.stroke.rank != strokes[0].rank or line.crossed.is_empty()
+  }
+
   others = distinct(strokes)
   List.filled_by(strokes.size, index => paint_after(strokes[..index], strokes[index], others, gap))
 }
@@ -108,6 +113,8 @@ fn paint_after(earlier: [Stroke], stroke: Stroke, others: [Stroke], gap: Int) ->
   }
 
   claim every higher in others { higher.rank >= stroke.rank or keeps_off(result, higher, gap) }
+
+  claim result.crossed.is_empty() or others.any(other => other.rank < stroke.rank)
 
   shared = shared_cuts(stroke, earlier)
   crossed = crossed_cuts(stroke, others, gap)
@@ -156,6 +163,8 @@ fn crossed_cuts(stroke: Stroke, others: [Stroke], gap: Int) -> List<Cut> {
   claim every higher in others {
     higher.rank >= stroke.rank or cuts_for(result, stroke, higher, gap)
   }
+
+  claim result.is_empty() or others.any(other => other.rank < stroke.rank)
 
   var cuts = List<Cut>()
   for other in others {

@@ -7,7 +7,11 @@ import ../rules/together
 import ../rules/warnings { warnings_about }
 import ./editor
 
-pub live lines = dabs.paint_without_dabs(strokes_of(editor.plan.courts), editor.plan.break_gap, editor.plan.shortest_piece)
+pub live lines = dabs.paint_without_dabs(
+  strokes_of(editor.plan.courts),
+  editor.plan.break_gap,
+  editor.plan.shortest_piece,
+)
 
 pub live totals = tally.color_totals(editor.plan.courts, @lines)
 pub live painted_length = tally.amount_of(@lines).length
