@@ -1,5 +1,5 @@
 import test_tabs { css, open_tab }
-import ./pages { drawn, hall, open_example_with, open_with, pull, saved_fixture, tag }
+import ./pages { drawn, enter, hall, open_example_with, open_with, pull, saved_fixture, tag }
 import ./rules/fixture { pillar, ready_made }
 import ./rules/plan { most_courts, most_fixtures }
 import ./rules/samples { placed }
@@ -80,6 +80,7 @@ test "a floor that's full of courts and fixtures can be dragged on, snapped and 
     ),
     List.filled_by(most_fixtures, n => placed(ready_made[n % 4], n * 1600, n * 1100)),
   )
+  enter(tab, "Shortest piece to paint", "500")
   pull(tab, (200.0, 200.0), (2200.0, 1200.0))
   tab.pointer_up()
   tab.click("Snap all")

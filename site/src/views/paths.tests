@@ -1,3 +1,5 @@
+import ../rules/dabs { paint_without_dabs }
+import ../rules/example
 import ../rules/marking { Arc, Bearing, Radius, Sweep }
 import ../rules/samples { box, spot }
 import ../rules/stroke { strokes_of }
@@ -45,4 +47,24 @@ test "a six-foot circle is drawn round" {
 
 test "any arc is drawn where it lies" (radius: Radius, facing: Bearing, sweep: Sweep, left: u16) {
   expect_drawn_on_its_ring(Arc { center: spot(0, 0), radius, facing, sweep }, left)
+}
+
+// The ticks in each straight piece and each bow of a path.
+fn lengths_in(path: Str) -> List<F64> {
+  path.split('M').list()[1..].flat_map(piece => {
+    if piece.has('A') { return bows_in("M{piece}").map(bow => bow.length) }
+    ends = piece.replace("L", " ").words().list().filter_map(word => word.to_float())
+    [(ends[2] - ends[0]).hypot(ends[3] - ends[1]) * F64(mm(1))]
+  })
+}
+
+test "what's drawn of each line is what's counted, with half a width past a straight one's ends" {
+  for line in paint_without_dabs(strokes_of(example.plan().courts), mm(25), mm(each(0, 100, 500))) {
+    Stroke { rank, track, span, width, .. } = line.stroke
+    ends =
+      line.painted.count(it => it.from == span.from) + line.painted.count(it => it.to == span.to)
+    overhang = if track.is_ring() { 0 } else { ends * width / 2 }
+    drawn = lengths_in(paint_of([line], rank))
+    expect drawn.sum().is_near(F64(line.painted_length() + overhang), F64(mm(3) * drawn.size))
+  }
 }
