@@ -77,14 +77,20 @@ should. The ends and lengths of slants and arcs, the way that an arc faces, wher
 goes, and that the boundary has its four sides, are only tested.
 
 **At a crossing, the higher-ranked line stays unbroken.** It's proved that every part of a line is
-painted unless it's shared or a higher-ranked court's line was found to cross it, and that nothing
-breaks the top court's lines. Where one line runs across the floor and the other down it, finding
-the crossing is proved too: between its two ends, the lower line has no paint on the higher's paint
-or in the gap around it, and the break is no longer than the higher's width needs. Along a shared
-stretch that's the width that's painted, and beyond it the wider line's own counts again. Finding
-where a slant or a curve crosses is only tested, against measuring across the paint at any widths
-and gap. It's also proved that the painting order has each court once, in its own color, with the
-lowest rank first, so the higher rank's paint ends up on top.
+painted unless it's shared, a higher-ranked court's line was found to cross it, or it's a dab beside
+such a crossing, and that nothing breaks the top court's lines, however short they are. Where one
+line runs across the floor and the other down it, finding the crossing is proved too: between its
+two ends, the lower line has no paint on the higher's paint or in the gap around it, and the break
+is no longer than the higher's width needs. Along a shared stretch that's the width that's painted,
+and beyond it the wider line's own counts again. Finding where a slant or a curve crosses is only
+tested, against measuring across the paint at any widths and gap. It's also proved that the painting
+order has each court once, in its own color, with the lowest rank first, so the higher rank's paint
+ends up on top.
+
+**Leaving out dabs never adds paint, and never changes a piece that's long enough.** That's proved.
+So is that every dab is left out and nothing else is, that a marking that nothing crosses keeps all
+its paint, and that at 0 every line is as it was. The count of the dabs, which court a joined break
+is put down to, and that each color's length is what's drawn, are only tested.
 
 **A long break gets a warning.** That's each single break of over half a meter in a straight line.
 A shared stretch isn't a break, and a curve gets no warning. Given what's painted and what's shared,
@@ -111,8 +117,9 @@ it. The words that say what blocks it, and the warnings about fixtures, are only
 removing one changes no court and no setting, and the paint is worked out from those alone.
 
 **A plan from the first version opens with every figure as it was.** It's proved that converting one
-keeps each setting, court and marking, adds no fixture, and never panics. Reading its text is only
-tested, and so is opening a later plan that has no fixtures.
+keeps each setting, court and marking, adds no fixture, has a shortest piece of 0, and never panics.
+Reading its text is only tested, and so is opening a later plan that has no fixtures or no shortest
+piece.
 
 **Lengths add up as they do on paper.** Whole millimeters are exact, and so are feet and inches down
 to the sixteenth. A finer fraction of either is rounded, as it's typed, to the nearest 1/80 mm,
@@ -216,9 +223,9 @@ older plan opens with 0, which leaves nothing out.
 
 site/src/rules has the rules and their claims, with no vars or views. Its lengths are in the unit of
 ticks.stet, and the pictures are in millimeters. Start with court.stet and fixture.stet, and then
-read snapping.stet, stroke.stet, painting.stet and together.stet. The lemmas about arithmetic are in
-its proofs folder. site/src/state has the saved plan, the pointer and the commands, and
-site/src/views draws them.
+read snapping.stet, stroke.stet, painting.stet, dabs.stet and together.stet. The lemmas about
+arithmetic are in its proofs folder. site/src/state has the saved plan, the pointer and the commands,
+and site/src/views draws them.
 
 The page uses Stet's look, data_table, sortable, zoomable, undo, uploads, icons, dialog, toasts,
 tabs, menus, tooltips and shortcuts. It leaves out extra/panes, since its three columns have to
