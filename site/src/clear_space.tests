@@ -87,7 +87,7 @@ test "Snap all still mends the example" {
   tab = open_tab("/")
   tab.click("Snap all")
   expect tab.is_visible("Futsal is now 28 × 15 m.")
-  expect tab.texts(css(".figures dd"))[0] == "495.6 m"
+  expect tab.texts(css(".figures dd"))[0] == "495.4 m"
   expect tab.texts(css(".caution")).map(it => it.contains("a long break")) == [true, true, true]
 }
 

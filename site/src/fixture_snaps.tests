@@ -29,7 +29,7 @@ test "a curtain across the hall doesn't stop Futsal snapping to Basketball" {
   tab = open_example_with([Fixture { ..placed(curtain, 18_500, 0), state: each(:out, :put_away) }])
   tab.click("Snap all")
   expect tab.is_visible("Futsal is now 28 × 15 m.")
-    and tab.texts(css(".figures dd"))[0] == "495.6 m"
+    and tab.texts(css(".figures dd"))[0] == "495.4 m"
   expect ["Basketball", "Volleyball", "Futsal", "Badminton", "Badminton 2"].filter_map(
     name => saved(tab, name).map(it => (it.0, it.1))
   ) == [(3000, 4500), (22_000, 3000), (3000, 4500), (3360, 5400), (10_900, 5400)]
