@@ -168,11 +168,12 @@ older plan opens with 0, which leaves nothing out.
   warning, with its whole length.
 - Both lengths are taken to the nearest millimeter, in either units. So the example's piece of
   99.95 mm counts as 100 mm, and is painted.
-- A short piece that ends at no break is still painted, since no marking may be lost, and a line only
-  breaks at a crossing. That's a short marking or dash that nothing crosses, anything of the top
-  court's, and a stub that just carries on from a shared stretch.
-- Two markings of one court that run on from each other along a line make one piece. A piece ends at
-  a corner, and where another court's paint takes over, even in the same color.
+- A short piece that ends at no break is still painted, since no marking may be lost, and a line
+  only breaks at a crossing. That's a short marking or dash that nothing crosses, anything of the
+  top court's, and a stub that just carries on from a shared stretch, even one that's itself a dab.
+- Two markings of one court that run on from each other along a line make one piece. If that's a
+  dab, it's left out of each marking that's crossed at an end of it. A piece ends at a corner, and
+  where another court's paint takes over, even in the same color.
 - No other line changes for a dab. One that stopped for it still stops, and one that shares it
   counts it as shared, as it does the rest of that break.
 - On the sheet, a line's notes count its dabs, and the painting order gives the rule and the total.
@@ -224,8 +225,8 @@ older plan opens with 0, which leaves nothing out.
 site/src/rules has the rules and their claims, with no vars or views. Its lengths are in the unit of
 ticks.stet, and the pictures are in millimeters. Start with court.stet and fixture.stet, and then
 read snapping.stet, stroke.stet, painting.stet, dabs.stet and together.stet. The lemmas about
-arithmetic are in its proofs folder. site/src/state has the saved plan, the pointer and the commands,
-and site/src/views draws them.
+arithmetic are in its proofs folder. site/src/state has the saved plan, the pointer and the
+commands, and site/src/views draws them.
 
 The page uses Stet's look, data_table, sortable, zoomable, undo, uploads, icons, dialog, toasts,
 tabs, menus, tooltips and shortcuts. It leaves out extra/panes, since its three columns have to
