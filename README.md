@@ -37,7 +37,8 @@ again.
 ## The rules that it keeps
 
 The proofs are about the functions in site/src/rules, and say nothing of a call that panics. That the
-page gives them the right plan, and shows what they answer, is only tested.
+page gives them the right plan and settings, passes each one's answer on to the next, and shows what
+they answer, is only tested. REVIEWS.md has the known bugs.
 
 **Snapping never takes a court outside its size range.** That's proved. So is that snapping changes
 only a court's place and size, moves no edge by more than twice the snapping distance, and never
@@ -69,33 +70,40 @@ the court shares, less the line that's flagged as too close, has to go up. It's 
 skips that check, and the measuring is only tested. It counts the courts that are snapped to, which
 in Snap all are the higher-ranked and the locked.
 
-**No marking is lost.** It's proved that each marking, and each mirror image that it asks for,
-becomes a line or an arc on the floor, unless it's a line of no length. That has its court's line
+**No marking is lost from the layout.** It's proved that each marking, and each mirror image that it
+asks for, is laid out as a line or an arc, unless it's a line of no length. It has its court's line
 width, and lies where it was entered however the court is turned, give or take the millimeter by
 which it may move to share a line. A line that's square to the walls is also proved to end where it
 should. The ends and lengths of slants and arcs, the way that an arc faces, where a mirror image
-goes, and that the boundary has its four sides, are only tested.
+goes, and that the boundary has its four sides, are only tested. Breaks and dabs can still take all
+of a short marking's paint, with no warning.
 
-**At a crossing, the higher-ranked line stays unbroken.** It's proved that every part of a line is
-painted unless it's shared, a higher-ranked court's line was found to cross it, or it's a dab beside
-such a crossing, and that nothing breaks the top court's lines, however short they are. Where one
-line runs across the floor and the other down it, finding the crossing is proved too: between its
-two ends, the lower line has no paint on the higher's paint or in the gap around it, and the break
-is no longer than the higher's width needs. Along a shared stretch that's the width that's painted,
-and beyond it the wider line's own counts again. Finding where a slant or a curve crosses is only
-tested, against measuring across the paint at any widths and gap. It's also proved that the painting
-order has each court once, in its own color, with the lowest rank first, so the higher rank's paint
-ends up on top.
+**At a crossing, the higher-ranked line stays unbroken.** These are proved:
 
-**Leaving out dabs never adds paint, and never changes a piece that's long enough.** That's proved.
-So is that every dab is left out and nothing else is, that a marking that nothing crosses keeps all
-its paint, and that at 0 every line is as it was. The count of the dabs, which court a joined break
-is put down to, and that each color's length is what's drawn, are only tested.
+- Nothing breaks the top court's lines, however short they are.
+- Every part of any other line is painted, unless it's shared, a higher-ranked line was found to
+  cross it, or it's a dab.
+- Where one line runs across the floor and the other down it, the crossing is always found. Between
+  its two ends, the lower line has no paint on the higher's paint or in the gap around it. Until a
+  dab is added to it, the break is no longer than the higher's painted width and that gap need.
+- The painting order has each court once, in its own color, with the lowest rank first. So the
+  higher rank's paint ends up on top.
+
+Finding where a slant or a curve crosses is only tested.
+
+**Leaving out dabs never adds paint, and never changes a piece that's long enough.** That's proved,
+and so is that at 0 every line is as it was. Given where the lines are crossed, it's also proved
+that nothing but dabs is left out, and that a dab is left out of each marking that's crossed at an
+end of it. So if a dab runs on into a second marking that isn't crossed there, that part is still
+painted. The count of the dabs, which court a joined break is put down to, and that each color's
+length is what's drawn, are only tested.
 
 **A long break gets a warning.** That's each single break of over half a meter in a straight line.
-A shared stretch isn't a break, and a curve gets no warning. Given what's painted and what's shared,
-it's proved that none is missed or made up, and that the longest comes first. The courts that are
-named, the words, and that these come after the other warnings, are only tested.
+Given what's painted and what's shared, it's proved that none is made up, that the longest comes
+first, and that none is missed within one row of the sheet's measurements. A break that runs on into
+another marking, or into the same one's mirror image, is measured as two, and can be missed. A curve
+gets no warning, and a shared stretch never counts as a break, even where it's left bare. The courts
+that are named, the words, and that these come after the other warnings, are only tested.
 
 **Shared lines are counted once.** It's proved that no part of a line or circle is painted twice,
 however many markings are on it. That also holds for two that are under a millimeter apart, unless a
@@ -110,8 +118,10 @@ at once are together in some group, and that the groups come largest first, with
 another.
 
 **A blocked court is never listed as playable, and every other court on the floor is.** That's
-proved, and so is that a court is blocked just when a permanent fixture, or one that's out, overlaps
-it. The words that say what blocks it, and the warnings about fixtures, are only tested.
+proved of the full list of groups. But the page and the sheet show only the 24 largest, so a court
+that's only in the rest isn't shown. It's also proved that a court is blocked just when a permanent
+fixture, or one that's out, overlaps it. The words that say what blocks it, and the warnings about
+fixtures, are only tested.
 
 **Entering a fixture never changes the paint.** It's proved that adding, editing, dragging or
 removing one changes no court and no setting, and the paint is worked out from those alone.
