@@ -82,3 +82,74 @@ README.md allows each of these, but they could hurt.
    there instead, from 0 to 3.6 m across and from 3.6 to 3.64 m. Of the 90 mm piece past Basketball's
    line, 50 mm is left out and a lone 40 mm is painted. A lower court's stub that carries on from a
    dab is stranded in the same way, and I saw one of 30 mm.
+
+## 2027-01-08, at b42dc4a
+
+A second review of the same code, which looked where the first didn't. I found one bug in snapping
+and two small ones on the sheet, and have two questions for the owner. None of the bugs puts paint in
+the wrong place or loses a plan. Floors, places and ranks are given as above, and the numbers carry
+on from there.
+
+### What I tried
+
+All of it was on the built page, in headless Chromium. Apart from what's below, these found nothing:
+
+- 200 random floors of slants, arcs, mirror images and turns, at several line widths and gaps,
+  against separate geometry. No paint was on a higher line or missing without a cause, and every
+  place in the sheet's measurements was right.
+- Snap all on 900 pairs of courts that nearly match, against a search for the best move. In five, a
+  better move was missed as in bug 4, and in ten a wall was in the way. The number of close
+  parallels between straight lines was right in all of them.
+- 2,800 random clicks, keys, drags and entries, in eight runs, comparing the sheet before and after a
+  reload. Nothing panicked.
+- Keys in the menus, lists and tabs. Leaving a half-typed field by a button, a quick click or a tap.
+  Dragging while zoomed in.
+- A saved plan that's cut short, and a browser whose storage is full. The page says so each time.
+- PDFs of the sheet from a phone's width and from dark mode, with 11 colors, and in feet. A court of
+  164 lines, and floors from 1 × 1 to 200 × 200 m.
+- Speed. Snap all on two dense grids of lines, and a nudge on a floor with 1,458 groups, each took
+  under half a second.
+
+### Bugs
+
+**4. Snapping misses two lines that are both within reach, if they're out in opposite directions.**
+
+- Input: Basketball at (3, 4.5), and Futsal, sized 28 × 15.3, at (3, 4.35). Each of Futsal's side
+  lines is 150 mm outside Basketball's, and is flagged as too close. Press Snap all.
+- Right: Futsal becomes 28 × 15 at (3, 4.5) and shares both, and red is 55.5 m. The setting says
+  "Snap lines that are within 250 mm", 15 m is in Futsal's range, and SPEC.md says that nearly
+  matching lines snap "where sizes allow". README.md says that it picks the slide and the stretch
+  that share the most line. The page does just that for a width of 15.25 m, and for a length of
+  28.3 m with each end 150 mm out.
+- Seen: Futsal slides to (3, 4.5) and stays 15.3 m wide, and red is 86.8 m. Its other side line is
+  pushed out to 300 mm, where it's no longer flagged, and a second Snap all doesn't mend it. A drag
+  lands the same way. Each centered width that I tried from 15.26 to 15.5 m does this.
+- It can also blame a wall. On a floor of 34 × 17.3 m, take Basketball at (3, 1.15) and that Futsal
+  at (3, 1). Nothing moves, and the message says that a wall was in Futsal's way, though shrinking it
+  to 15 m would give it more room at both walls.
+- A comment in snapping.stet allows for this, but README.md and the page don't.
+
+**5. On the sheet, one line's number can hide another's.**
+
+- Input: a floor of 50 × 30 m, with Four square at (5, 5). Open the painter's sheet.
+- Right: each of the six rows has its number in the court's picture.
+- Seen: there's no 5. The 6 is exactly on top of it, where the two lines cross, so the picture
+  doesn't say which line is which. On a floor of 45 × 30 m, the 6 covers part of the 5.
+
+**6. On the screen, the sheet can cut off a length in feet and inches.**
+
+- Input: a floor of 46 × 24 m, with Futsal at (3, 4). Switch to feet and inches, and type
+  `130' 11 11/16"` for its length. Open the painter's sheet in a window that's 1440 pixels wide.
+- Right: each side line has `130' 11 11/16"` to paint.
+- Seen: `130' 11 11/…`. With the styles for printing, it's whole.
+
+### For the owner to decide
+
+5. **Should a pinch that starts on a court zoom in?** On a phone, open the example, put two fingers
+   on the middle of the floor, and spread them by 40 pixels each. Nothing zooms, and Basketball
+   slides from (3, 4.5) to (-1.12, 4.38), which is saved. Undo brings it back. README.md says that a
+   finger slides a court, but the hint under the floor says to zoom in, and a pinch on bare floor
+   does.
+6. **Should "To check" say that there's room for a blocked court?** Take Basketball at (3, 4.5), and
+   a Curtain that's out at (17, 0). A movable fixture rightly gets no warning. But "To check" then
+   says "No close parallels, and room for every court", beside "Every court on the floor is blocked."
