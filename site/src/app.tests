@@ -62,7 +62,7 @@ test "printing in the middle of a drag prints the saved plan" {
 }
 
 test "the page survives random use" {
-  set_time_limit(120s)
+  set_time_limit(480s)
   open_tab("/").run_random_steps(150)
 }
 

@@ -65,6 +65,7 @@ test "the example leaves out its dabs, unless the shortest piece is 0" {
 }
 
 test "the sheet tells the painter of the example's ten dabs, and says nothing if there are none" {
+  set_time_limit(120s)
   tab = open_tab("/")
   expect on_sheet(tab, ".dabs") == [
     "Where a break leaves a piece that's shorter than 100 mm, don't paint it. "
