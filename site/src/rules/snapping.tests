@@ -156,6 +156,32 @@ test "a near copy of a court becomes that court" (right: Slip, down: Slip, extra
   expect after_snap(near_copy) == (10_000, 10_000, 10_000, 8000)
 }
 
+// The court is 10 m long, and has a line at each end and one halfway. Any two of the three have a
+// line of another court within reach.
+test "a court matches any two lines that are in reach, unless an end would go too far" (
+  first: Slip,
+  second: Slip,
+) {
+  (from, to) = each((0, 2), (0, 1), (1, 2))
+  turns = each(0, 1, 2, 3)
+  places = [10_000 + 5000 * from + first, 10_000 + 5000 * to + second]
+  half = (places[1] - places[0]) / (to - from)
+  length = (places[1] - places[0]) * 2 / (to - from)
+  start = places[0] - half * from
+  is_near = (start - 10_000).abs() <= 400 and (start + length - 20_000).abs() <= 400
+
+  halved = box(10_000, 10_000, 10_000, 4000, [crosswise(middle(), near(), far())])
+  court = Court { ..stretchy(halved, 9000, 11_000), turns }
+  others = places.map(at => if turns % 2 == 0 {
+    box(at, 5000, 2000, 15_000)
+  } else {
+    box(5000, at, 15_000, 2000)
+  })
+
+  matched = if turns % 2 == 0 { (start, 10_000) } else { (10_000, start) }
+  expect (after_snap(court, others) == (matched.0, matched.1, length, 4000)) == is_near
+}
+
 type Tenths = Int where -4 <= it <= 4
 
 // The walls and the court's ends are in steps of 100 mm, so that exact fits and ties are common.
