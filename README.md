@@ -58,7 +58,8 @@ that's short on both sides can still snap toward the middle. All that holds for 
 snap of one court, and for the plan that a drag leaves. A drag is judged from where the pointer has
 put the court, so you can still drag, nudge or type one into a clear space. Snap and Snap all name
 the neighbors and walls that were in the way of a better move. That message, and making the best of
-the moves that remain, are only tested.
+the moves that remain, are only tested. If a court goes across the floor to share a circle or a
+slant, the message may leave out what kept it from a long stretch down the floor instead.
 
 **No snap puts a court onto a fixture, or starts or increases a shortfall at one.** That's proved
 for Snap, Snap all and a drag, and for every fixture that the court wasn't already on, even one
@@ -207,8 +208,10 @@ older plan opens with 0, which leaves nothing out.
   So an 80 mm line that ends 51 mm from the center of a higher line is drawn running 14 mm under it.
   The higher line is painted later, and stays whole.
 - Snapping reaches 250 mm. Across the floor and then down it, it picks the slide and the stretch
-  that share the most line, less any that they leave too close. A slant snaps to the nearest
-  millimeter, if no exact move can be measured.
+  that share the most line, less any that they leave too close. It can match any two lines that are
+  each in reach as the court stands, even in opposite directions, or one that's in reach and another
+  that the slide brings within it. Either way, no edge moves by more than twice the reach. A slant
+  snaps to the nearest millimeter, if no exact move can be measured.
 - Snap all goes down the ranks, so it also keeps a game that one of its earlier moves made possible.
   A court that runs off the floor has no game to keep. Pressing Snap all again may find more.
 - Snap all doesn't hold a higher court back for a lower one, which may be unable to follow. So one

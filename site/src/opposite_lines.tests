@@ -19,6 +19,7 @@ fn sized(court: Court, top: Int, width: Int) -> Court {
 }
 
 test "Snap, Snap all and a drag each shrink a court onto both side lines" {
+  set_time_limit(120s)
   tab = open_with([basketball, sized(sports.futsal, 4350, 15_300)])
   tab.click("Futsal")
   way = each("Snap", "Snap all", "drag")

@@ -72,8 +72,9 @@ pub spec fn minds_fixtures(after: Court, before: Court, fixtures: [Fixture]) -> 
   }
 }
 
-// A court may slide by up to `reach` to match one line, and then stretch by up to `reach` to match
-// another. Lines that are left less than `close_distance` apart count against it.
+// A court may slide by up to `reach` to match one line, and stretch to match another that's within
+// `reach` before that slide or after it. Lines that are left less than `close_distance` apart count
+// against it.
 pub data Tolerance { reach: Reach, close_distance: Int }
 
 pub type Obstacle = neighbor(name: Text) | fixture(name: Text) | wall
@@ -118,10 +119,16 @@ pub fn snap(
   unslanted = lines.filter(line => line.track.is_ring() or line.track.axis() is not none)
   hoped_for = matches_along(:y, court, unslanted, court.extent(:x), slack: tolerance.reach)
 
-  // It's no use aiming for a move that would take the court off the floor.
+  // It's no use aiming for a move that would take the court off the floor. Nor for a long stretch
+  // that something's in the way of, which could cost the circle that a slide would share.
   is_on_floor = floor.y.contains(court.bounds().y)
   aim = moves_along(:y, court, hoped_for, tolerance)
-    .filter(it => floor.y.contains(it.span()) or not is_on_floor)[0]
+    .filter(it => floor.y.contains(it.span()) or not is_on_floor)
+    .filter(
+      it => (it.size - court.extent(:y).size).abs() <= tolerance.reach
+        or obstacles_to(court, with_extent(copy court, :y, it), neighbors, fixtures, floor)
+          .is_empty()
+    )[0]
 
   // A move is judged by where it ends, since going down can take it past a neighbor's corner.
   for across in moves_along(:x, court, matches_along(:x, court, lines, aim), tolerance) {
@@ -250,7 +257,8 @@ fn options(extent: Extent, matches: [Match], reach: Reach) -> List<Extent> {
     found.add(slid)
     for second in matches {
       halves = halves_before(second.offset.anchor) - halves_before(first.offset.anchor)
-      if halves == 0 or second.slide(slid).abs() > reach { continue }
+      distance = min(second.slide(extent).abs(), second.slide(slid).abs())
+      if halves == 0 or distance > reach { continue }
       found.add(
         slid_to(Extent { ..slid, size: slid.size + second.slide(slid) * 2 / halves }, first)
       )

@@ -1,5 +1,5 @@
 import ./fixture { State, pillar }
-import ./marking { crosswise, far, middle, near }
+import ./marking { Arc, Spot, crosswise, far, middle, near }
 import ./samples { box, circle, place_and_size, placed, spot }
 import ./ticks { mm }
 
@@ -128,6 +128,17 @@ test "a court isn't stretched into a clear space, and nor is its own stretched t
   }
 
   expect snap_among(by_wall, [fixed]) == Snap { court: by_wall, obstacles: [:wall] }
+}
+
+test "a court that's kept from growing onto both sides still shares one side and a circle" {
+  // Each side is 150 mm inside the hall's. The circle is shared by sliding 100 mm left and 150 up,
+  // and not by growing.
+  center = Spot { along: near(mm(8000)), across: middle(mm(150)) }
+  var court = box(3100, 1150, 14_000, 9700, [:arc(Arc { center, radius: mm(500) })])
+  court.width.most = mm(10_000)
+  hall = box(1000, 1000, 20_000, 10_000, [circle(10_000, 5000, 500)])
+  expect after_snap(court, [hall]) == (3100, 1000, 14_000, 10_000)
+  expect after_snap(court, [hall, neighbor(8000, 11_850)]) == (3000, 1000, 14_000, 9700)
 }
 
 test "a move that ends clear of a neighbor's corner is made" {
