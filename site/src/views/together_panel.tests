@@ -1,8 +1,10 @@
 import test_tabs { css, open_tab }
 import ../pages { enter, hall, open_example_with, open_plan, open_with, tag }
+import ../rules/court { Court }
 import ../rules/example
 import ../rules/fixture { Fixture, bleachers, curtain, pillar }
 import ../rules/samples { placed }
+import ../rules/sports
 import ../rules/ticks { mm }
 
 with test_tabs
@@ -74,4 +76,26 @@ test "a group's picture shows what's standing" {
   expect tab.attribute(css(".group .out"), "y") == "20000"
   tab.click("Bleachers out")
   expect tab.count(css(".group .fixture")) == 1 and tab.count(css(".group .permanent")) == 1
+}
+
+// A Badminton, a Pickleball and a Four square at each of these distances from the left wall.
+fn small_courts(lefts: [Int]) -> List<Court> {
+  lefts.flat_map(left => [sports.badminton, sports.pickleball, sports.four_square].map(it => Court {
+    ..it.moved_to(mm(left), mm(5000)),
+    turns: 1,
+  }))
+}
+
+test "a court that's in none of the 24 largest groups is shown after them" {
+  basketball = sports.basketball.moved_to(mm(3000), mm(4500))
+  tab = open_with([basketball] + small_courts([4000, 13_000, 22_000]))
+  tab.click(each("Floor plan", "Painter's sheet"))
+  listed = tab.texts(css(".groups li"))
+  expect listed[..24].all(it => it.starts_with("3 at once "))
+  expect listed[24..] == ["On its own Basketball", "And 3 more."]
+}
+
+test "groups that are left out are counted, and are no larger if just the 24 largest are shown" {
+  listed = open_with(small_courts([4000, 13_000, 22_000])).texts(css(".groups li"))
+  expect listed[24..] == ["And 3 more, none of them larger."]
 }
