@@ -1,9 +1,9 @@
 // What the rules make of the plan as it stands.
 import ../rules/dabs
+import ../rules/listing { listing }
 import ../rules/parallels
 import ../rules/stroke { strokes_of }
 import ../rules/tally
-import ../rules/together
 import ../rules/warnings { warnings_about }
 import ./editor
 
@@ -23,5 +23,4 @@ pub live close_pairs =
 
 pub live warnings = warnings_about(editor.plan, @lines, @close_pairs)
 
-pub live groups =
-  together.playable_groups(editor.plan.courts, editor.plan.floor(), editor.plan.fixtures)
+pub live groups = listing(editor.plan.courts, editor.plan.floor(), editor.plan.fixtures)

@@ -10,9 +10,6 @@ import ./drawing { Area }
 import ./fixtures { Fixtures }
 import ./paths
 
-// Many small courts can be combined in over a thousand ways.
-const most_shown = 24
-
 pub view TogetherPanel() {
   <section class="panel together" aria-label="Playable together">
     <header>
@@ -52,7 +49,6 @@ view Switches() {
 }
 
 pub view Groups() {
-  live hidden = findings.groups.size - most_shown
   live blocked = about_blocked(editor.plan)
 
   // Here the arrow keys scroll the list, and mustn't slide the court.
@@ -65,10 +61,10 @@ pub view Groups() {
     if not @blocked.is_empty() {
       <li class="blocked"><strong>"Blocked "</strong>{@blocked.join(" ")}</li>
     }
-    for group in findings.groups.first_items(most_shown) key group {
+    for group in findings.groups.shown key group {
       <GroupCard courts={group.filter_map(rank => editor.plan.courts.get(rank))}/>
     }
-    if findings.groups.is_empty() {
+    if findings.groups.shown.is_empty() {
       <li class="hint">
         if editor.plan.courts.any(court => editor.plan.floor().contains(court.bounds())) {
           "Every court on the floor is blocked."
@@ -77,8 +73,8 @@ pub view Groups() {
         }
       </li>
     }
-    if @hidden > 0 {
-      <li class="hint">"And {@hidden} more, none of them larger."</li>
+    if findings.groups.more > 0 {
+      <li class="hint">"And {findings.groups.more} more, none of them larger."</li>
     }
   </ul>
 }
