@@ -119,10 +119,11 @@ at once are together in some group, and that the groups come largest first, with
 another.
 
 **A blocked court is never listed as playable, and every other court on the floor is.** That's
-proved of the full list of groups. But the page and the sheet show only the 24 largest, so a court
-that's only in the rest isn't shown. It's also proved that a court is blocked just when a permanent
-fixture, or one that's out, overlaps it. The words that say what blocks it, and the warnings about
-fixtures, are only tested.
+proved of the groups that the page and the sheet show. So is that the 24 largest come first, that
+none is shown twice, and that the rest are counted. It's also proved that a court is blocked just
+when a permanent fixture, or one that's out, overlaps it. Which group is added for a court that's in
+none of the 24, the words that say what blocks a court, and the warnings about fixtures, are only
+tested.
 
 **Entering a fixture never changes the paint.** It's proved that adding, editing, dragging or
 removing one changes no court and no setting, and the paint is worked out from those alone.
@@ -231,7 +232,9 @@ older plan opens with 0, which leaves nothing out.
   top and left walls. It's narrower only if it would be too tall for one sheet of paper, which is for
   a floor that's over about 1.2 times as far down as across.
 - A figure on a ruler is at the middle of what it measures, unless it has to move along to be read.
-- A floor has up to 20 courts, and the 24 largest groups are shown.
+- A floor has up to 20 courts, and the 24 largest groups are shown. Then, going down the ranks, each
+  playable court that's still in none adds the first of its largest groups. A last line counts any
+  that remain.
 
 ## The code
 

@@ -10,6 +10,7 @@ pub const largest_shown = 24
 // `more` is the number of groups that aren't shown.
 pub data Listing { shown: List<Group>, more: Int }
 
+// The largest groups, and then the first for each court that's still in none, going down the ranks.
 pub fn listing(courts: [Court], floor: Rectangle, fixtures: [Fixture]) -> Listing {
   // A court is shown just when it's on the floor and isn't blocked.
   claim every a in 0..courts.size {
@@ -25,6 +26,11 @@ pub fn listing(courts: [Court], floor: Rectangle, fixtures: [Fixture]) -> Listin
   claim result.shown.size + result.more == all.size
 
   groups = playable_groups(courts, floor, fixtures)
-  shown: List<Group> = groups.first_items(largest_shown)
+  var shown: List<Group> = groups.first_items(largest_shown)
+  for rank in 0..courts.size {
+    if shown.any(group => group.has(rank)) { continue }
+    if groups.first_where(group => group.has(rank)) is some(group) { shown.push(group) }
+  }
+
   Listing { shown, more: groups.size - shown.size }
 }

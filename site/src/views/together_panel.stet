@@ -1,5 +1,6 @@
 // The groups of courts that can be in use at the same time.
 import ../rules/court { Court }
+import ../rules/listing { largest_shown }
 import ../rules/plan { Plan }
 import ../rules/stroke { strokes_of }
 import ../rules/ticks { in_mm }
@@ -74,7 +75,11 @@ pub view Groups() {
       </li>
     }
     if findings.groups.more > 0 {
-      <li class="hint">"And {findings.groups.more} more, none of them larger."</li>
+      // A group that's shown for the sake of one court may be smaller than those.
+      <li class="hint">
+        "And {findings.groups.more} more"
+        if findings.groups.shown.size == largest_shown { ", none of them larger." } else { "." }
+      </li>
     }
   </ul>
 }
