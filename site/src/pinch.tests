@@ -2,7 +2,10 @@
 import test_tabs { BrowserTab, css, wait }
 import ./pages { open_plan, saved }
 import ./rules/example
+import ./rules/fixture { Fixture, pillar }
 import ./rules/plan { Plan }
+import ./rules/samples { box, placed, plan_of }
+import ./rules/ticks { mm }
 
 with test_tabs
 
@@ -62,4 +65,68 @@ test "one finger slides a court again once both are lifted" {
   tab.finger_move(css("#floor"), 19_500.0, 14_000.0)
   tab.finger_up()
   expect saved(tab, "Basketball").map(it => it.1) == 6500
+}
+
+type Cell = Int where 0 <= it <= 3
+
+// Each finger has a column of its own. The top row is bare floor, the bottom one is on a fixture,
+// and those between are on a court.
+fn place(finger: Int, row: Cell) -> (F64, F64) { (F64(80 * finger), F64(60 + 55 * row)) }
+
+// A finger that's up goes down in this row, and one that's down goes there or is lifted.
+type Finger = Int where 1 <= it <= 3
+data Step { finger: Finger, row: Cell, lifts: Bool }
+
+// Two fingers go down and spread, and some finger stays down until the end. Returns where the floor
+// is by then.
+fn gesture(tab: BrowserTab, rows: (Cell, Cell), steps: [Step]) -> List<F64> {
+  var down: List<Int> = [1, 2]
+  for finger, (x, y) in [place(1, rows.0), place(2, rows.1)] {
+    tab.finger_down(frame, x, y, finger: finger + 1)
+  }
+
+  for step in [Step { finger: 2, row: rows.1, lifts: false }] + steps {
+    (x, y) = place(step.finger, step.row)
+    if not down.has(step.finger) {
+      tab.finger_down(frame, x, y, finger: step.finger)
+      down.push(step.finger)
+    } else if step.lifts and down.size > 1 {
+      tab.finger_up(finger: step.finger)
+      down.retain(it => it != step.finger)
+    } else {
+      tab.finger_move(frame, x + 50.0, y, finger: step.finger)
+    }
+  }
+
+  floor = tab.bounding_box(css("#floor"))
+  for finger in down { tab.finger_up(finger: finger) }
+  [floor.x, floor.y, floor.width]
+}
+
+test "whatever is under them, two or more fingers do just what they do on bare floor" (
+  rows: (Cell, Cell),
+  steps: List<Step>,
+  is_zoomed: Bool,
+) {
+  set_time_limit(120s)
+  full = plan_of(
+    [box(1000, 6000, 32_000, 11_000)],
+    [Fixture { ..placed(pillar, 0, 17_500), across: mm(34_000), down: mm(4000) }],
+  )
+  ends = [full, plan_of([])].map(plan => {
+    tab = open_phone(plan)
+    if is_zoomed {
+      // Only what's selected can be picked up while the floor is zoomed in.
+      if plan == full { tab.click("Box") }
+      tab.click("Zoom in")
+      wait(1s)
+    }
+
+    end = gesture(tab, rows, steps.first_items(5))
+    expect tab.is_disabled("Undo")
+    tab.close()
+    end
+  })
+
+  for i in 0..3 { expect ends[0][i].is_near(ends[1][i], 1.0) }
 }
