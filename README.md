@@ -27,8 +27,11 @@ Three long breaks in the badminton courts' lines are then left to check.
 5. Print the **painter's sheet**: each color's length, the painting order, and where each line goes.
 
 The plan is kept in the browser, and can be downloaded and opened again. The last 1,000 edits can be
-undone, until the page is reloaded or another tab changes the plan. A finger on the floor slides a
-court or a fixture, so scroll the page from outside the floor.
+undone, until the page is reloaded or another tab changes the plan.
+
+One finger on the floor slides a court or a fixture, so scroll the page from outside the floor. Two
+fingers zoom, whatever is under them. The second puts back what the first was sliding, which stays
+selected, and nothing slides again until all are lifted.
 
 A plan from the page's first version opens with each court where it was. That version rounded feet
 and inches to the millimeter, so if an exact fit there comes out a hair short, type its figures
@@ -48,7 +51,8 @@ size is typed or a plan is opened.
 
 **A drag changes only what's held.** It's proved that it changes nothing but that court's place and
 size, or that fixture's place, keeps a court's size in its range, and leaves anything that's locked
-alone. Following the pointer, to the nearest centimeter or inch, is only tested.
+alone. Following the pointer, to the nearest centimeter or inch, is only tested, and so is that a
+pinch moves nothing.
 
 **Snapping never costs a game, or the room by a wall.** It's proved that two courts that were
 playable together still are, whatever their ranks and locks. It's proved that a clear space still
@@ -244,7 +248,7 @@ read snapping.stet, stroke.stet, painting.stet, dabs.stet and together.stet. The
 arithmetic are in its proofs folder. site/src/state has the saved plan, the pointer and the
 commands, and site/src/views draws them.
 
-The page uses Stet's look, data_table, sortable, zoomable, undo, uploads, icons, dialog, toasts,
-tabs, menus, tooltips and shortcuts. It leaves out extra/panes, since its three columns have to
-stack into one scrolling page on a phone, and the combobox, since a menu is enough for nine kinds of
-court.
+The page uses Stet's look, data_table, sortable, zoomable, gestures, undo, uploads, icons, dialog,
+toasts, tabs, menus, tooltips and shortcuts. It leaves out extra/panes, since its three columns have
+to stack into one scrolling page on a phone, and the combobox, since a menu is enough for nine kinds
+of court.

@@ -1,4 +1,5 @@
 // Two fingers on the floor, on a phone. A finger's place is in pixels, from the frame's corner.
+import random
 import test_tabs { BrowserTab, css, wait }
 import ./pages { open_plan, saved }
 import ./rules/example
@@ -103,12 +104,19 @@ fn gesture(tab: BrowserTab, rows: (Cell, Cell), steps: [Step]) -> List<F64> {
   [floor.x, floor.y, floor.width]
 }
 
-test "whatever is under them, two or more fingers do just what they do on bare floor" (
-  rows: (Cell, Cell),
-  steps: List<Step>,
-  is_zoomed: Bool,
-) {
+test "whatever is under them, two or more fingers do just what they do on bare floor" {
   set_time_limit(120s)
+
+  // A gesture takes seconds in a browser, so each way to start has one list of steps drawn for it.
+  rows: (Cell, Cell) = (each(0, 1, 3), each(0, 2))
+  is_zoomed = each(false, true)
+  var dice = random.new(10 * rows.0 + rows.1 + if is_zoomed { 100 } else { 0 })
+  steps = List.filled_by(5, _ => Step {
+    finger: 1 + dice.below(3),
+    row: dice.below(4),
+    lifts: dice.below(2) == 0,
+  })
+
   full = plan_of(
     [box(1000, 6000, 32_000, 11_000)],
     [Fixture { ..placed(pillar, 0, 17_500), across: mm(34_000), down: mm(4000) }],
@@ -122,7 +130,7 @@ test "whatever is under them, two or more fingers do just what they do on bare f
       wait(1s)
     }
 
-    end = gesture(tab, rows, steps.first_items(5))
+    end = gesture(tab, rows, steps)
     expect tab.is_disabled("Undo")
     tab.close()
     end

@@ -16,7 +16,7 @@ var grip: Grip? = none
 pub fn set_snapping(is_on: Bool) { @is_snapping = is_on }
 
 pub fn grab(id: Int, event: PointerEvent, start: Vector) {
-  // A second finger doesn't take over from the first.
+  // A finger doesn't take over from the mouse or a pen, nor they from it.
   if @grip is some(held) and held.pointer != event.id { return }
   editor.select(id)
   @grip = Grip { id, pointer: event.id, start, pressed_at: on_screen(event) }

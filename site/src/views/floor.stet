@@ -3,6 +3,7 @@ import ../rules/plan { Piece }
 import ../state/dragging
 import ../state/editor
 import ../state/findings
+import ../state/fingers { Fingers }
 import ../state/typing
 import ./drawing { Area, Boards, Paintwork }
 import ./fixtures { Fixtures, at_least }
@@ -14,20 +15,31 @@ import ./viewport { Viewport }
 pub view Floor() {
   // What's under a press tells the <svg>, which hears the press next and knows where it was.
   var pressed: Int? = none
+  var fingers = Fingers.new()
 
   fn press(event: PointerEvent) {
     target = @pressed.take()
     if event.button != 0 { return }
-    if target is not none { event.stop_propagation() }
+    if event.touch { @fingers.press(event, target is not none) }
+    began_on_piece = if event.touch { @fingers.began_on_piece } else { target is not none }
+    if began_on_piece { event.stop_propagation() }
     await typing.finish()
-    if target is some(id) {
+    if @fingers.are_pinching {
+      dragging.cancel()
+    } else if target is some(id) {
       dragging.grab(id, event, viewport.point_under(event))
     } else if not viewport.is_zoomed and editor.slide is none {
       editor.select(none)
     }
   }
 
-  <Viewport>
+  fn move(event: PointerEvent) {
+    dragging.follow(event, viewport.point_under(event))
+    if @fingers.move(event) is some(motion) { viewport.follow(motion) }
+  }
+
+  // The <svg> doesn't hear a finger lift once Zoomable has taken it.
+  <Viewport on.pointerup={@fingers.lift(event)} on.pointercancel={@fingers.lift(event)}>
     <svg
       id="floor"
       viewBox={paths.view_box(viewport.scene)}
@@ -36,7 +48,7 @@ pub view Floor() {
       tabindex="-1"
       class.sliding={editor.slide is not none}
       on.pointerdown={await press(event)}
-      on.pointermove={dragging.follow(event, viewport.point_under(event))}
+      on.pointermove={move(event)}
       on.pointerup={dragging.drop(event)}
       on.pointercancel={dragging.cancel()}
     >

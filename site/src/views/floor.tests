@@ -94,7 +94,7 @@ test "a finger slides a court just as the mouse does, in any direction and on an
   }
 }
 
-test "a second finger doesn't disturb a drag, and a canceled touch leaves no trace" {
+test "a second finger calls off a drag, and a canceled touch leaves no trace" {
   tab = open_with([hall, tag])
   before = drawn(tab, tag)
   tab.finger_down(floor, on_tag.0, on_tag.1)
@@ -108,7 +108,7 @@ test "a second finger doesn't disturb a drag, and a canceled touch leaves no tra
   tab.finger_up(finger: 2)
   tab.finger_move(floor, near_corner.0, near_corner.1)
   tab.finger_up()
-  expect saved(tab, "Tag") == (2000, 2000, 8000, 6000)
+  expect saved(tab, "Tag") == unmoved
   expect saved(tab, "Hall") == (2000, 2000, 20_000, 10_000)
 }
 

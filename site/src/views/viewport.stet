@@ -1,6 +1,8 @@
 // The frame that the floor is zoomed in, and the scale between its pixels and the floor.
 import page
+import extra/gestures { Motion }
 import extra/zoomable { Zoom, Zoomable }
+import extra/zoomable/zoom { Extent }
 import ../rules/geometry { Point }
 import ../rules/ticks { in_mm }
 import ../rules/vector { Vector }
@@ -43,14 +45,25 @@ pub fn look_at(place: Point) {
 
 pub fn show_all() { @zoom = Zoom.new() }
 
-pub view Viewport(children: view()) {
+// Moves and zooms the view with a gesture that's measured from the window's corner.
+pub fn follow(motion: Motion) {
+  box = page.rect("#frame") else return
+  @zoom.follow(
+    Motion { ..motion, x: motion.x - box.x, y: motion.y - box.y },
+    Extent.new(box.width, box.width),
+    Extent.new(box.height, box.height),
+    closest,
+  )
+}
+
+pub view Viewport(children: view(), ...div) {
   task measure {
     await page.watch_rect("#frame", found => {
       if found is some(box) { @frame = Vector { x: box.width, y: box.height } }
     })
   }
 
-  <div id="frame">
+  <div id="frame" ...>
     <Zoomable label="Gym floor" zoom={edit @zoom} most={closest} fills wheel_zooms>
       children()
     </Zoomable>
