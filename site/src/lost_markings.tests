@@ -1,0 +1,66 @@
+// Floors where breaks and dabs take all of a short marking's paint.
+import test_tabs { BrowserTab, css, wait }
+import ./pages { enter, open_plan }
+import ./rules/court { Court }
+import ./rules/marking { Marking, crosswise, near }
+import ./rules/plan { Plan }
+import ./rules/samples { plan_of }
+import ./rules/sports
+import ./rules/ticks { mm }
+
+with test_tabs
+
+const listed = css(".caution")
+const shortest = "Shortest piece to paint"
+const basketball = sports.basketball.moved_to(mm(3000), mm(4500))
+const lost = "Custom court's Line isn't painted at all"
+
+// Under the `higher` courts is a custom one, with a line across it that's `along` from its left
+// end.
+fn open_line(higher: [Court], along: Int, from: Int, to: Int) -> BrowserTab {
+  line = Marking { name: "Line", shape: crosswise(near(mm(along)), near(mm(from)), near(mm(to))) }
+  custom = Court { ..sports.all[8].moved_to(mm(5000), mm(1000)), markings: [line] }
+  open_plan(Plan { ..plan_of(higher + [custom]), shortest_piece: mm(100) })
+}
+
+test "a line that's all break and dabs gets a warning, on the page and the sheet" {
+  tab = open_line([basketball], 2000, 3400, 3600)
+  detail = "Around (7 m, 4.5 m), none of it is left to paint."
+  expect tab.texts(listed) == ["{lost} {detail}"]
+  tab.click("Painter's sheet")
+  expect tab.texts(css(".unresolved li")) == ["{lost}. {detail}"]
+}
+
+test "with no shortest piece, only a line that's wholly in the break gets one" {
+  (from, to, length, warnings) = each((3400, 3600, "0.1 m", 0), (3460, 3540, "0 m", 1))
+  tab = open_line([basketball], 2000, from, to)
+  enter(tab, shortest, "0")
+  expect tab.texts(listed).map(it => it.starts_with(lost)) == List.filled(warnings, true)
+  tab.click("Painter's sheet")
+  expect tab.texts(css("[aria-label='Layout of Custom court'] td")).chunks(5).list()[4][3] == length
+}
+
+test "a line that shares a dab gets one, unless that's long enough to paint" {
+  tab = open_line([basketball, sports.volleyball.moved_to(mm(8000), mm(4050))], 3000, 3150, 3350)
+  enter(tab, shortest, "401")
+  tab.click("Painter's sheet")
+  expect tab.texts(css(".unresolved li")).filter(it => it.contains("at all"))
+    == ["{lost}. Around (8 m, 4.25 m), none of it is left to paint."]
+  tab.click("Floor plan")
+  enter(tab, shortest, "400")
+  tab.click("Painter's sheet")
+  expect not tab.texts(css(".sheet"))[0].contains("at all")
+}
+
+test "a click selects the marking's court, and zooms in on its middle" {
+  tab = open_line([basketball], 2000, 3400, 3600)
+  tab.click(listed)
+  wait(1s)
+  expect tab.value("Name") == "Custom court"
+
+  // The line is 2 m along the court's 12, and halfway across it.
+  (frame, court) = (tab.bounding_box(css("#frame")), tab.bounding_box(css("#floor .playing-area")))
+  expect court.width > frame.width
+  expect (court.x + court.width / 6.0).is_near(frame.x + frame.width / 2.0, 2.0)
+  expect (court.y + court.height / 2.0).is_near(frame.y + frame.height / 2.0, 2.0)
+}
