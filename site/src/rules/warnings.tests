@@ -1,5 +1,7 @@
-// The warnings of long breaks, against a model that looks at each centimeter of one line.
-import ./marking { Shape }
+// The warnings about paint, against models that look at each bit of a line.
+import ./dabs { paint_without_dabs }
+import ./geometry { Axis }
+import ./marking { Marking, Shape }
 import ./painting { paint }
 import ./samples { box, plan_of, spot }
 import ./ticks { mm }
@@ -66,4 +68,58 @@ test "each break of over half a meter gets one warning, with the longest first" 
       .filter(it => it.title.starts_with("Low loses"))
       .map(it => (it.title, it.place))
     == expected.sorted_by(it => -it.0).map(it => (it.1, it.2))
+}
+
+type Step = Int where 0 <= it <= 8
+
+// A court's markings near one spot of the floor, in steps of 50 mm: lines that are all on one
+// level, and posts across them.
+data Cluster { levels: List<(Step, Step)>, posts: List<Step> }
+
+fn Cluster.court(self, name: Str) -> Court {
+  shapes = @levels.first_items(3).map(((a, b)) => along(50 * a, 50 * b))
+    + @posts.first_items(2)
+      .map(at => Shape.line(spot(1000 + 50 * at, 4900), spot(1000 + 50 * at, 5100)))
+  markings = List.filled_by(shapes.size, n => Marking { name: "Mark {n}", shape: shapes[n] })
+  Court { ..box(0, 0, 9000, 9000), name, markings }
+}
+
+// Whether anyone paints along this stretch of the floor, looking at every 5 mm of it.
+fn has_paint_along(lines: [Line], from: Point, to: Point) -> Bool {
+  area = Rectangle.between(from, to)
+  (axis, span) = if from.y == to.y { (Axis.x, area.x) } else { (Axis.y, area.y) }
+  for at in span.from..span.to by mm(5) {
+    for line in lines {
+      if line.stroke.track.axis() == axis
+          and line.stroke.track.distance_from_wall() == from.on(axis.other())
+          and line.painted.any(it => it.has(at)) {
+        return true
+      }
+    }
+  }
+
+  false
+}
+
+test "just the markings that nobody paints get a warning, by rank and then by row" (
+  clusters: (Cluster, Cluster, Cluster),
+  shortest: Step,
+) {
+  plan = plan_of([clusters.0.court("A"), clusters.1.court("B"), clusters.2.court("C")])
+  lines = paint_without_dabs(strokes_of(plan.courts), plan.break_gap, mm(50 * shortest))
+  var expected = List<(Text, Point?)>()
+  for court in plan.courts {
+    for marking in court.markings {
+      :line(start, end) = marking.shape else continue
+      (from, to) = (court.place(start), court.place(end))
+      if has_paint_along(lines, from, to) { continue }
+      middle = Point { x: (from.x + to.x) / 2, y: (from.y + to.y) / 2 }
+      expected.push(("{court.name}'s {marking.name} isn't painted at all", middle))
+    }
+  }
+
+  expect warnings_about(plan, lines, [])
+      .filter(it => it.title.ends_with("at all"))
+      .map(it => (it.title, it.place))
+    == expected
 }
