@@ -80,8 +80,13 @@ asks for, is laid out as a line or an arc, unless it's a line of no length. It h
 width, and lies where it was entered however the court is turned, give or take the millimeter by
 which it may move to share a line. A line that's square to the walls is also proved to end where it
 should. The ends and lengths of slants and arcs, the way that an arc faces, where a mirror image
-goes, and that the boundary has its four sides, are only tested. Breaks and dabs can still take all
-of a short marking's paint, with no warning.
+goes, and that the boundary has its four sides, are only tested.
+
+**No marking goes wholly unpainted without a warning.** Given what's painted, it's proved that a
+line or an arc is found just when nobody paints any of it, in any color, and that each is found
+once, by rank and then in the order of the sheet's rows. So a shared stretch counts only where it's
+really painted. The words, the place, and that these come just before the long breaks, are only
+tested.
 
 **At a crossing, the higher-ranked line stays unbroken.** These are proved:
 
@@ -225,6 +230,8 @@ older plan opens with 0, which leaves nothing out.
   least half a meter. The 25, 250 and 200 mm are settings. A curve beside a straight line isn't a
   close parallel, and nor is a dashed line whose dashes are each under half a meter. The warning
   gives a place on the lower-ranked line.
+- A marking that isn't painted at all has a warning for each mirror image that's lost, and so does a
+  line of no length. The place is halfway along it, or the center of a whole circle.
 - A long break is measured within one marking, so no dash of under half a meter has one either.
 - A court is its boundary's rectangle, and its clear space is a larger one. Clear spaces may overlap
   each other. A court that runs off the floor is in no group. One whose clear space is cut short by

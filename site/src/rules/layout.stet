@@ -70,12 +70,26 @@ fn course(units: Units, court: Court, shape: Shape) -> Text {
 fn arc_course(units: Units, center: Point, arc: Arc) -> Text {
   circle = "Radius {units.exact(arc.radius)} around {place(units, center)}"
   if arc.is_circle() { return circle }
-  ends = [arc.facing - arc.sweep / 2.0, arc.facing + arc.sweep / 2.0].map(degrees => {
-    end = Vector.to(center).moved(Vector.toward(degrees.to_radians()), F64(arc.radius))
-    place(units, end.rounded())
-  })
-
+  ends = [arc.facing - arc.sweep / 2.0, arc.facing + arc.sweep / 2.0].map(
+    degrees => place(units, on_circle(center, arc.radius, degrees))
+  )
   "{circle}, clockwise from {ends[0]} to {ends[1]}"
+}
+
+// The point that's halfway along a figure, or the center of a whole circle.
+pub fn middle_of(court: Court, shape: Shape) -> Point {
+  match shape {
+    :line(from, to) => {
+      area = Rectangle.between(court.place(from), court.place(to))
+      Point { x: area.x.middle(), y: area.y.middle() }
+    }
+    :arc(arc) if arc.is_circle() => court.place(arc.center)
+    :arc(arc) => on_circle(court.place(arc.center), arc.radius, arc.facing)
+  }
+}
+
+fn on_circle(center: Point, radius: Int, degrees: F64) -> Point {
+  Vector.to(center).moved(Vector.toward(degrees.to_radians()), F64(radius)).rounded()
 }
 
 pub fn place(units: Units, point: Point) -> Text {

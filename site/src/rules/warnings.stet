@@ -9,6 +9,7 @@ import ./parallels { ClosePair }
 import ./plan { Plan }
 import ./stroke { Stroke, strokes_of }
 import ./ticks { millimeter }
+import ./unpainted { Unpainted, unpainted }
 
 // `court_id` is the court to move or change, and `place` is where to look, if there's one spot.
 pub data Warning { title: Text, detail: Text, court_id: Int, place: Point? = none }
@@ -19,6 +20,7 @@ pub fn warnings_about(plan: Plan, lines: [Line], close_pairs: [ClosePair]) -> Li
     + plan.courts.filter_map(court => about_stray_markings(plan, court))
     + about_colors(plan.courts)
     + close_pairs.map(pair => about_close_pair(plan, pair))
+    + unpainted(plan.courts, lines).map(found => about_unpainted(plan, found))
     + long_breaks(lines).map(found => about_long_break(plan, found))
 }
 
@@ -131,6 +133,18 @@ fn about_close_pair(plan: Plan, pair: ClosePair) -> Warning {
     detail: "Around {layout.place(plan.units, place)}, {line} is beside {neighbor.lower_ascii()} "
       + "for {plan.units.rough(pair.length())}.",
     court_id: lower.id,
+    place,
+  }
+}
+
+fn about_unpainted(plan: Plan, found: Unpainted) -> Warning {
+  court = plan.courts[found.rank]
+  figure = court.figures()[found.figure]
+  place = layout.middle_of(court, figure.shape)
+  Warning {
+    title: "{court.name}'s {figure.name} isn't painted at all",
+    detail: "Around {layout.place(plan.units, place)}, none of it is left to paint.",
+    court_id: court.id,
     place,
   }
 }

@@ -1,9 +1,9 @@
 // The warnings about paint, against models that look at each bit of a line.
 import ./dabs { paint_without_dabs }
 import ./geometry { Axis }
-import ./marking { Marking, Shape }
+import ./marking { Arc, Marking, Shape }
 import ./painting { paint }
-import ./samples { box, plan_of, spot }
+import ./samples { box, circle, plan_of, spot }
 import ./ticks { mm }
 
 type Decimeters = Int where 0 <= it <= 24
@@ -122,4 +122,51 @@ test "just the markings that nobody paints get a warning, by rank and then by ro
       .filter(it => it.title.ends_with("at all"))
       .map(it => (it.title, it.place))
     == expected
+}
+
+// The titles and places of the warnings, where the higher court's lines are 150 mm wide, the gap is
+// 200 mm and the shortest piece is 500 mm.
+fn warned(higher: [Shape], lower: Court) -> List<(Text, Point?)> {
+  top = Court { ..box(0, 0, 9000, 9000, higher), name: "Top", color: :red, line_width: mm(150) }
+  plan = plan_of([top, lower])
+  lines = paint_without_dabs(strokes_of(plan.courts), mm(200), mm(500))
+  warnings_about(plan, lines, []).map(it => (it.title, it.place))
+}
+
+fn point(x: Int, y: Int) -> Point? { Point { x: mm(x), y: mm(y) } }
+
+test "a lost arc is warned of once, at its middle, and a lost circle at its center" {
+  // Unturned, the arc passes the point where its ring's measurements start.
+  arc = Shape.arc(Arc { center: spot(4500, 4500), radius: mm(200), sweep: 90.0 })
+  (shape, turns, place) = each(
+    (arc, 0, point(4700, 4500)),
+    (arc, 1, point(4500, 4700)),
+    (circle(4500, 4500, 200), 0, point(4500, 4500)),
+  )
+  lower = Court { ..box(0, 0, 9000, 9000, [shape]), turns }
+  expect warned([:line(spot(1000, 4500), spot(8000, 4500))], lower)
+    == [("Box's Mark isn't painted at all", place)]
+}
+
+test "an arc that keeps paint on just one side of its ring's start gets no warning" {
+  (facing, y) = each((40.0, 4400), (-40.0, 4600))
+  arc = Shape.arc(Arc { center: spot(4500, 4500), radius: mm(2000), facing, sweep: 90.0 })
+  expect warned([:line(spot(1000, y), spot(8000, y))], box(0, 0, 9000, 9000, [arc])).is_empty()
+}
+
+test "each mirror image that's lost is warned of, just before the long breaks" {
+  var lower = box(0, 0, 9000, 9000, [along(0, 600), along(1500, 2500)])
+  lower.markings[0].at_both_ends = true
+  lower.markings[0].on_both_sides = true
+  lower.color = :red
+  posts = [1300, 7700].map(x => Shape.line(spot(x, 4800), spot(x, 6000)))
+  lost = "Box's Mark isn't painted at all"
+  long = "Box loses 0.6 m of line to Top"
+  expect warned(posts, lower) == [
+    ("Box is the same color as Top", none),
+    (lost, point(1300, 5000)),
+    (lost, point(7700, 5000)),
+    (long, point(1300, 5000)),
+    (long, point(7700, 5000)),
+  ]
 }
