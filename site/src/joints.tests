@@ -1,0 +1,59 @@
+// Floors where a line that's entered as two halves is broken at the joint.
+import test_tabs { BrowserTab, css }
+import ./pages { open_plan }
+import ./rules/court { Court }
+import ./rules/marking { Marking, crosswise, far, lengthwise, middle, near }
+import ./rules/plan { Plan }
+import ./rules/samples { plan_of }
+import ./rules/sports
+import ./rules/ticks { mm }
+
+with test_tabs
+
+const listed = css(".caution")
+const crossings = css("[aria-label=Crossings] .badge")
+
+fn open_under(higher: Court, top: Int, markings: [Marking]) -> BrowserTab {
+  custom = Court { ..sports.all[8].moved_to(mm(11_000), mm(top)), markings }
+  open_plan(Plan { ..plan_of([higher, custom]), shortest_piece: mm(400) })
+}
+
+// The half and its mirror image, or else two markings.
+fn halves(mirrored: Marking, other: Marking) -> List<Marking> {
+  if each(true, false) { return [mirrored] }
+  [Marking { name: mirrored.name, shape: mirrored.shape }, other]
+}
+
+test "a dab at the joint is one dab, and makes one long break" {
+  markings = halves(
+    Marking {
+      name: "Line",
+      shape: crosswise(near(mm(2000)), near(), middle()),
+      on_both_sides: true,
+    },
+    Marking { name: "Rest", shape: crosswise(near(mm(2000)), middle(), far()) },
+  )
+  tab = open_under(sports.badminton.moved_to(mm(5000), mm(7000)), 3730, markings)
+  loses = "Custom court loses 0.55 m of line to Badminton"
+  expect tab.texts(crossings) == ["5"]
+  expect tab.texts(listed) == [
+    "{loses} Around (11 m, 7.23 m), End line has a long break.",
+    "{loses} Around (13 m, 7.23 m), Line has a long break.",
+  ]
+  tab.click("Painter's sheet")
+  expect tab.texts(css(".dabs"))[0].contains(" 2 dabs in all")
+  rows = tab.texts(css("[aria-label='Layout of Custom court'] td")).chunks(5).list()
+  expect rows[4..].map(row => row[4]) == List.filled(2, "1 break for Badminton. 1 dab left out.")
+}
+
+test "a long break across the joint has one warning, which names the first row" {
+  markings = halves(
+    Marking { name: "Line", shape: lengthwise(middle(), near(), middle()), at_both_ends: true },
+    Marking { name: "Rest", shape: lengthwise(middle(), middle(), far()) },
+  )
+  tab = open_under(sports.all[5].moved_to(mm(1750), mm(4375)), 8050, markings)
+  expect tab.texts(crossings) == ["7"]
+  expect tab.texts(listed).filter(it => it.contains("a long break")) == [
+    "Custom court loses 0.527 m of line to Netball Around (17 m, 11.55 m), Line has a long break.",
+  ]
+}
