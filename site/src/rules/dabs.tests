@@ -100,6 +100,22 @@ test "an arc's end that's just past the start of its ring is left out with the r
   expect breaks_in(lines).map(it => (it.rank, it.over)) == [(2, 1)]
 }
 
+test "a break and a dab are each one where two halves of a circle meet" {
+  // One joint is at the start of the ring, and the other is across from it.
+  cuts = [level(2000, 8000, y: 4920), level(2000, 8000, y: 5080)]
+  lines = lines_of([cuts, [arc(90.0, 180.0), arc(270.0, 180.0)]], mm(100))
+  expect breaks_in(lines).map(it => (in_mm(it.place.x), in_mm(it.place.y)))
+    == [(7000, 5000), (3000, 5000)]
+  expect dab_count(lines) == 2
+}
+
+test "a dab is one, though a marking in the middle of it is left as a stub" {
+  parts = [level(1000, 2100), level(2100, 2200), level(2200, 3000)]
+  lines = lines_of([[post(2000), post(2300)], parts], mm(300))
+  expect painted(lines, 1) == [(1000, 1950), (2100, 2200), (2350, 3000)]
+  expect dab_count(lines) == 1 and breaks_in(lines).size == 2
+}
+
 type Step = Int where 0 <= it <= 15
 type Steps = Int where 0 <= it <= 10
 
@@ -124,9 +140,13 @@ fn Row.is_painted(self, step: Int, shortest: Int) -> Bool {
     or not [before, after].any(it => marking.has(it) and @is_crossed(it))
 }
 
+fn Row.is_bare(self, step: Int, shortest: Int) -> Bool {
+  @own.any(it => it.has(step)) and not @borrowed.has(step) and not @is_painted(step, shortest)
+}
+
 fn place(step: Int) -> Int { 1000 + 50 * step }
 
-test "the paint is what walking the line a step at a time leaves" (
+test "the paint, the breaks and the dabs are what walking the line a step at a time finds" (
   posts: List<Step>,
   higher: (Step, Step),
   markings: List<(Step, Step)>,
@@ -150,4 +170,14 @@ test "the paint is what walking the line a step at a time leaves" (
   }
 
   expect breaks_in(lines).all(it => it.over == 0)
+
+  // Neither a break nor a dab ends where one marking runs on into another.
+  steps = List.filled_by(15, step => Int(step))
+  breaks =
+    steps.chunks_by(it => row.is_bare(it, shortest)).filter(run => row.is_bare(run[0], shortest))
+  expect breaks_in(lines).map(it => in_mm(it.place.x)).sorted()
+    == breaks.map(run => place(run[0]) + 25 * run.size)
+  pieces =
+    steps.chunks_by(it => row.painter(it) is none).filter(run => row.painter(run[0]) is not none)
+  expect dab_count(lines) == pieces.count(run => run.any(it => row.is_bare(it, shortest)))
 }

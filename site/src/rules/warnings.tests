@@ -38,26 +38,47 @@ fn breakers_at(sketches: [Sketch], at: Int) -> List<Int> {
   ranks
 }
 
-test "each break of over half a meter gets one warning, with the longest first" (
+// Markings that together run from 0 to 2.4 m. The drawn ones may overlap or point either way, and
+// are followed by one for each decimeter that they leave.
+fn entered_as(parts: [(Decimeters, Decimeters)]) -> List<(Int, Int)> {
+  if parts.is_empty() { return [(0, 2400)] }
+  first = parts.map(((a, b)) => (100 * a, 100 * b))
+  rest = List.filled_by(24, n => (100 * n, 100 * n + 100))
+  first + rest.filter(((from, to)) => not first.any(it => runs_in(it, from, to)))
+}
+
+fn runs_in(part: (Int, Int), from: Int, to: Int) -> Bool {
+  max(from, min(part.0, part.1)) < min(to, max(part.0, part.1))
+}
+
+test "each break of over half a meter gets one warning, longest first, however it was entered" (
   drawn: List<Sketch>,
+  stretches: List<(Decimeters, Decimeters)>,
 ) {
+  parts = entered_as(stretches.first_items(3))
+  markings = List.filled_by(parts.size, row => Marking {
+    name: "Part {row}",
+    shape: along(parts[row].0, parts[row].1),
+  })
+
   sketches = drawn.first_items(3).map(it => Sketch { ..it, posts: it.posts.first_items(2) })
   names = ["A", "B", "C"]
   courts = List.filled_by(sketches.size, rank => sketches[rank].court(names[rank]))
-    + [Court { ..box(0, 0, 9000, 9000, [along(0, 2400)]), name: "Low" }]
+    + [Court { ..box(0, 0, 9000, 9000), name: "Low", markings }]
   plan = Plan { ..plan_of(courts), break_gap: mm(200) }
 
-  var expected = List<(Int, Text, Point?)>()
+  var expected = List<((Int, Int), Text, Point?)>()
   steps = List.filled_by(480, step => 5 * step)
   for run in steps.chunks_by(at => breakers_at(sketches, at).is_empty()) {
     ranks = Set.of(run.flat_map(at => breakers_at(sketches, at))).keys().sorted()
     if ranks.is_empty() or 5 * run.size <= 500 { continue }
     length = mm(5 * run.size)
     higher = ranks.map(rank => names[rank]).join(" and ").replace("A and B and", "A, B and")
+    row = parts.find_where(it => runs_in(it, run[0], run[0] + 5 * run.size)) else panic("no part")
     expected.push(
       (
-        length,
-        "Low loses {plan.units.exact(length)} of line to {higher}",
+        (-length, row),
+        "Low loses {plan.units.exact(length)} of line to {higher}: Part {row} has a long break.",
         Point { x: mm(1000 + run[0]) + length / 2, y: mm(5000) },
       )
     )
@@ -66,8 +87,8 @@ test "each break of over half a meter gets one warning, with the longest first" 
   lines = paint(strokes_of(plan.courts), plan.break_gap)
   expect warnings_about(plan, lines, [])
       .filter(it => it.title.starts_with("Low loses"))
-      .map(it => (it.title, it.place))
-    == expected.sorted_by(it => -it.0).map(it => (it.1, it.2))
+      .map(it => ("{it.title}: {it.detail.cut_text("), ").1 else ""}", it.place))
+    == expected.sorted_by(it => it.0).map(it => (it.1, it.2))
 }
 
 type Step = Int where 0 <= it <= 8
