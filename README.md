@@ -14,16 +14,16 @@ only been tried in Chromium.
 
 ## Using it
 
-It opens on an example whose futsal court is a little out of line. Press **Snap all** to see it mend.
-Three long breaks in the badminton courts' lines are then left to check.
+It opens on an example whose futsal court is a little out of line. Press **Snap all** to see it
+mend. Three long breaks in the badminton courts' lines are then left to check.
 
 1. Set the floor's size, and **add courts**. The ready-made ones are starting points, so check them
    against your league's rules. Any length can be typed as `13.4`, `50 mm` or `6' 6"`.
 2. Select a court to enter its size range, its clear space and its **markings**.
 3. **Add fixtures** for what stands on the floor: pillars, a stage, bleachers or a curtain. The
    switches under the floor show what can be played with each movable one out or put away.
-4. **Drag** and **turn** the courts. Drag the list to **rank** them, and lock any that must stay put.
-   Click a warning or a crossing to zoom in on it. The keyboard button lists the keys.
+4. **Drag** and **turn** the courts. Drag the list to **rank** them, and lock any that must stay
+put. Click a warning or a crossing to zoom in on it. The keyboard button lists the keys.
 5. Print the **painter's sheet**: each color's length, the painting order, and where each line goes.
 
 The plan is kept in the browser, and can be downloaded and opened again. The last 1,000 edits can be
@@ -39,9 +39,9 @@ again.
 
 ## The rules that it keeps
 
-The proofs are about the functions in site/src/rules, and say nothing of a call that panics. That the
-page gives them the right plan and settings, passes each one's answer on to the next, and shows what
-they answer, is only tested. REVIEWS.md has the known bugs.
+The proofs are about the functions in site/src/rules, and say nothing of a call that panics. That
+the page gives them the right plan and settings, passes each one's answer on to the next, and shows
+what they answer, is only tested. REVIEWS.md has the known bugs.
 
 **Snapping never takes a court outside its size range.** That's proved. So is that snapping changes
 only a court's place and size, moves no edge by more than twice the snapping distance, and never
@@ -105,15 +105,15 @@ Finding where a slant or a curve crosses is only tested.
 and so is that at 0 every line is as it was. Given where the lines are crossed, it's also proved
 that nothing but dabs is left out, and that a dab is left out of each marking that's crossed at an
 end of it. So if a dab runs on into a second marking that isn't crossed there, that part is still
-painted. The count of the dabs, which court a joined break is put down to, and that each color's
-length is what's drawn, are only tested.
+painted. The counts of the breaks and the dabs, which court a joined break is put down to, and that
+each color's length is what's drawn, are only tested.
 
-**A long break gets a warning.** That's each single break of over half a meter in a straight line.
-Given what's painted and what's shared, it's proved that none is made up, that the longest comes
-first, and that none is missed within one row of the sheet's measurements. A break that runs on into
-another marking, or into the same one's mirror image, is measured as two, and can be missed. A curve
-gets no warning, and a shared stretch never counts as a break, even where it's left bare. The courts
-that are named, the words, and that these come after the other warnings, are only tested.
+**A long break gets one warning.** That's each single break of over half a meter in a straight line,
+however many of the court's markings and mirror images it runs through. Given what's painted and
+what's shared, it's proved that none is missed, cut short, made up or given twice, and that the
+longest comes first. A curve gets no warning, and a shared stretch never counts as a break, even
+where it's left bare. The courts and the marking that are named, the words, and that these come
+after the other warnings, are only tested.
 
 **Shared lines are counted once.** It's proved that no part of a line or circle is painted twice,
 however many markings are on it. That also holds for two that are under a millimeter apart, unless a
@@ -156,8 +156,8 @@ A fixture is a named rectangle, square to the walls, from 10 mm to 200 m each wa
 or *movable*, and a movable one is *out* or *put away*. It's *standing* if it's permanent or out. A
 plan has up to 20, apart from its courts, and an older plan opens with none.
 
-- It's handled as a court is, but has no rank and never snaps. It may overlap another or pass a wall,
-  and resizing the floor doesn't move it. Lines are painted and counted even under one.
+- It's handled as a court is, but has no rank and never snaps. It may overlap another or pass a
+  wall, and resizing the floor doesn't move it. Lines are painted and counted even under one.
 - A court is *blocked* when a standing fixture overlaps its rectangle. Touching isn't overlapping. A
   blocked court is in no group, and the groups are worked out from the rest.
 - A court gets one warning for each permanent fixture that blocks it, and one for each standing
@@ -173,8 +173,8 @@ plan has up to 20, apart from its courts, and an older plan opens with none.
   past a wall, type its place, which may be negative. It can then be slid back, but no farther out.
 - Permanent fixtures are drawn dark, those that are out pale, and those that are put away dashed. A
   thin one is drawn at least four pixels wide.
-- In feet and inches, the least size shows as 3/8". A size that would show as that too, such as 9 mm,
-  is taken as 10 mm.
+- In feet and inches, the least size shows as 3/8". A size that would show as that too, such as 9
+  mm, is taken as 10 mm.
 - The sheet lists and draws the fixtures, and says which are out for its groups.
 
 ## Dabs
@@ -204,7 +204,8 @@ older plan opens with 0, which leaves nothing out.
 
 - Courts turn by quarters, so they stay square to the walls. Their markings can be at any angle.
 - Sizes and distances are to the center of a line. A rule book may measure to an edge instead.
-- Centering, turning or snapping a court of an odd length leaves it on whole millimeters, not halves.
+- Centering, turning or snapping a court of an odd length leaves it on whole millimeters, not
+  halves.
 - Each court has its own rank. A shared line gets the color and the width of the higher-ranked one.
 - Two parallel lines are one if a slide of under a millimeter, across the floor or down it, would
   join them. Two circles are one if their radii, and their centers in each direction, are that near.
@@ -232,7 +233,13 @@ older plan opens with 0, which leaves nothing out.
   gives a place on the lower-ranked line.
 - A marking that isn't painted at all has a warning for each mirror image that's lost, and so does a
   line of no length. The place is halfway along it, or the center of a whole circle.
-- A long break is measured within one marking, so no dash of under half a meter has one either.
+- Where a court's markings or mirror images run on from each other along one straight line or
+  circle, a break or a dab across the joint is one, in the crossings and in the total of dabs. A
+  long break's warning names the one whose row comes first. Each row's notes tell of what's in that
+  row, so they can add up to more than the totals.
+- To run on, two markings have to meet or overlap. Any space between their ends parts them, so no
+  dash of under half a meter has a long break. So does any corner, even where two slants are only a
+  hair off parallel.
 - A court is its boundary's rectangle, and its clear space is a larger one. Clear spaces may overlap
   each other. A court that runs off the floor is in no group. One whose clear space is cut short by
   a wall is still listed, and gets one warning, which gives its shortfall at each such wall.
@@ -240,8 +247,8 @@ older plan opens with 0, which leaves nothing out.
   from that number to the first that's free, so a copy of "Under 12" is "Under 13", and one of "U12"
   is "U13". Any other taken name gets a number, counting from 2.
 - The sheet's picture of the finished floor is as wide as the page, names the courts, and marks the
-  top and left walls. It's narrower only if it would be too tall for one sheet of paper, which is for
-  a floor that's over about 1.2 times as far down as across.
+  top and left walls. It's narrower only if it would be too tall for one sheet of paper, which is
+  for a floor that's over about 1.2 times as far down as across.
 - A figure on a ruler is at the middle of what it measures, unless it has to move along to be read.
 - A floor has up to 20 courts, and the 24 largest groups are shown. Then, going down the ranks, each
   playable court that's still in none adds the first of its largest groups. A last line counts any
