@@ -41,7 +41,7 @@ again.
 
 The proofs are about the functions in site/src/rules, and say nothing of a call that panics. That
 the page gives them the right plan and settings, passes each one's answer on to the next, and shows
-what they answer, is only tested. REVIEWS.md has the known bugs.
+what they answer, is only tested. The known bugs are under Limits.
 
 **Snapping never takes a court outside its size range.** That's proved. So is that snapping changes
 only a court's place and size, moves no edge by more than twice the snapping distance, and never
@@ -171,6 +171,7 @@ plan has up to 20, apart from its courts, and an older plan opens with none.
   that are already in its clear space, though more of their length is then in it.
 - A drag or a nudge keeps a fixture's middle on the floor, as it does a court's. To put one farther
   past a wall, type its place, which may be negative. It can then be slid back, but no farther out.
+- "To check" says nothing of a court that a movable fixture blocks. "Playable together" does.
 - Permanent fixtures are drawn dark, those that are out pale, and those that are put away dashed. A
   thin one is drawn at least four pixels wide.
 - In feet and inches, the least size shows as 3/8". A size that would show as that too, such as 9
@@ -253,6 +254,17 @@ older plan opens with 0, which leaves nothing out.
 - A floor has up to 20 courts, and the 24 largest groups are shown. Then, going down the ranks, each
   playable court that's still in none adds the first of its largest groups. A last line counts any
   that remain.
+
+## Limits
+
+These are bugs 3, 5 and 6 of REVIEWS.md, which has their inputs.
+
+- An arc with a negative facing, such as -90°, isn't seen to be its own mirror image. It then has a
+  second row on the sheet, and its length counts as saved by sharing. The length to paint is right,
+  and entering 270° avoids it.
+- On the sheet of a large floor, one line's number can hide another's in a small court's picture.
+- On the screen, the sheet can cut off a long length in feet and inches, such as 130' 11 11/16".
+  It's whole when it's printed.
 
 ## The code
 

@@ -1,5 +1,8 @@
 # Reviews
 
+Bugs 1, 2 and 4 below have been mended, and bugs 3, 5 and 6 are open. The owner's answer to
+questions 3 and 5 was yes, and the others stay as built. README.md says what holds today.
+
 ## 2027-01-08, at 5232f52
 
 I found three bugs, and have four questions for the owner. None of the bugs puts paint in the wrong
