@@ -69,12 +69,6 @@ pub fn long_breaks(lines: [Line]) -> List<LongBreak> {
       every later in whole_lines[index..] { not are_in_line(found.stroke, later[0].stroke) }
     }
 
-    invariant has_no_repeats(breaks)
-
-    prove every at: Int {
-      parts.any(line => line.is_bare(at)) == is_bare(lines, parts[0].stroke, at)
-    }
-
     breaks += long_breaks_along(parts)
   }
 

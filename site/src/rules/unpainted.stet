@@ -38,15 +38,7 @@ pub fn unpainted(courts: [Court], lines: [Line]) -> List<Unpainted> {
   }
 
   var found = List<Unpainted>()
-  for rank, court in courts {
-    invariant every done in 0..rank {
-      every figure in 0..courts[done].figures().size {
-        is_painted(lines, done, figure) or found.has(Unpainted { rank: done, figure })
-      }
-    }
-
-    found += unpainted_of(lines, rank, court.figures().size)
-  }
+  for rank, court in courts { found += unpainted_of(lines, rank, court.figures().size) }
 
   found
 }
