@@ -17,5 +17,9 @@
 .group strong, .blocked strong { display: block; font-size: 13px; }
 .group.alone { color: var(--muted-foreground); }
 
+/* Beside a group's name, the count of the rest would read as a part of it. */
+.more { flex: 0 0 100%; }
+.together .more { flex: none; }
+
 .boards { fill: var(--wood); }
 .outlines { fill: none; stroke: #fffb; stroke-width: 0.6px; vector-effect: non-scaling-stroke; }

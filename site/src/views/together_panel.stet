@@ -76,7 +76,7 @@ pub view Groups() {
     }
     if findings.groups.more > 0 {
       // A group that's shown for the sake of one court may be smaller than those.
-      <li class="hint">
+      <li class="hint more">
         "And {findings.groups.more} more"
         if findings.groups.shown.size == largest_shown { ", none of them larger." } else { "." }
       </li>
