@@ -23,7 +23,7 @@ mend. Three long breaks in the badminton courts' lines are then left to check.
 3. **Add fixtures** for what stands on the floor: pillars, a stage, bleachers or a curtain. The
    switches under the floor show what can be played with each movable one out or put away.
 4. **Drag** and **turn** the courts. Drag the list to **rank** them, and lock any that must stay
-put. Click a warning or a crossing to zoom in on it. The keyboard button lists the keys.
+   put. Click a warning or a crossing to zoom in on it. The keyboard button lists the keys.
 5. Print the **painter's sheet**: each color's length, the painting order, and where each line goes.
 
 The plan is kept in the browser, and can be downloaded and opened again. The last 1,000 edits can be
@@ -174,8 +174,8 @@ plan has up to 20, apart from its courts, and an older plan opens with none.
 - "To check" says nothing of a court that a movable fixture blocks. "Playable together" does.
 - Permanent fixtures are drawn dark, those that are out pale, and those that are put away dashed. A
   thin one is drawn at least four pixels wide.
-- In feet and inches, the least size shows as 3/8". A size that would show as that too, such as 9
-  mm, is taken as 10 mm.
+- In feet and inches, the least size shows as 3/8". A size that would show as that too, such as
+  9 mm, is taken as 10 mm.
 - The sheet lists and draws the fixtures, and says which are out for its groups.
 
 ## Dabs
@@ -232,15 +232,15 @@ older plan opens with 0, which leaves nothing out.
   least half a meter. The 25, 250 and 200 mm are settings. A curve beside a straight line isn't a
   close parallel, and nor is a dashed line whose dashes are each under half a meter. The warning
   gives a place on the lower-ranked line.
-- A marking that isn't painted at all has a warning for each mirror image that's lost, and so does a
-  line of no length. The place is halfway along it, or the center of a whole circle.
+- Each mirror image that isn't painted at all has its own warning, and a line of no length has one
+  too. The place is halfway along it, or the center of a whole circle.
 - Where a court's markings or mirror images run on from each other along one straight line or
   circle, a break or a dab across the joint is one, in the crossings and in the total of dabs. A
   long break's warning names the one whose row comes first. Each row's notes tell of what's in that
   row, so they can add up to more than the totals.
 - To run on, two markings have to meet or overlap. Any space between their ends parts them, so no
-  dash of under half a meter has a long break. So does any corner, even where two slants are only a
-  hair off parallel.
+  dash of under half a meter has a long break. A corner parts them too, even where two slants are
+  only a hair off parallel.
 - A court is its boundary's rectangle, and its clear space is a larger one. Clear spaces may overlap
   each other. A court that runs off the floor is in no group. One whose clear space is cut short by
   a wall is still listed, and gets one warning, which gives its shortfall at each such wall.
