@@ -80,7 +80,7 @@ test "a clear space that just fits is clear, and one step less isn't" (clear: Sm
       edge = typed(units, clear + side + 1 + clear - short)
       expect can_play_together(court, Court { ..court, left: edge }) == (short == 0)
       plan = Plan { length: edge, width: typed(units, 5000), units, courts: [court] }
-      expect warnings_about(plan, [], []).size == short
+      expect warnings_about(plan, paint(strokes_of(plan.courts), 0), []).size == short
     }
   }
 }
