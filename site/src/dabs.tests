@@ -1,9 +1,6 @@
 // Floors with pieces of line that are too short to tape.
 import test_tabs { BrowserTab, css, open_tab }
-import ./pages { drawn, enter, open_plan, saved }
-import ./rules/court { Court }
-import ./rules/plan { Plan }
-import ./rules/samples { plan_of }
+import ./pages { drawn, enter, open_with, saved }
 import ./rules/sports
 import ./rules/ticks { mm }
 
@@ -11,12 +8,8 @@ with test_tabs
 
 const shortest = "Shortest piece to paint"
 
-fn open_floor(courts: [Court]) -> BrowserTab {
-  open_plan(Plan { ..Plan.bare(), courts: plan_of(courts).courts })
-}
-
 fn open_volleyball_at(top: Int) -> BrowserTab {
-  open_floor([
+  open_with([
     sports.basketball.moved_to(mm(3000), mm(4500)),
     sports.volleyball.moved_to(mm(8000), mm(top)),
   ])
@@ -121,9 +114,9 @@ test "a piece of exactly the shortest length is painted" {
 }
 
 test "two breaks that a dab joins are one, which is long enough for a warning" {
-  tab = open_floor([
+  tab = open_with([
     sports.badminton.moved_to(mm(5000), mm(7000)),
-    sports.all[8].moved_to(mm(11_000), mm(2000)),
+    sports.custom.moved_to(mm(11_000), mm(2000)),
   ])
   enter(tab, shortest, "370")
   expect rows(tab, "Custom court", "End line")[0] == "6.82 m | 2 breaks for Badminton."

@@ -1,10 +1,8 @@
 // Floors where a line that's entered as two halves is broken at the joint.
 import test_tabs { BrowserTab, css }
-import ./pages { open_plan }
+import ./pages { enter, open_with }
 import ./rules/court { Court }
 import ./rules/marking { Marking, crosswise, far, lengthwise, middle, near }
-import ./rules/plan { Plan }
-import ./rules/samples { plan_of }
 import ./rules/sports
 import ./rules/ticks { mm }
 
@@ -14,8 +12,10 @@ const listed = css(".caution")
 const crossings = css("[aria-label=Crossings] .badge")
 
 fn open_under(higher: Court, top: Int, markings: [Marking]) -> BrowserTab {
-  custom = Court { ..sports.all[8].moved_to(mm(11_000), mm(top)), markings }
-  open_plan(Plan { ..plan_of([higher, custom]), shortest_piece: mm(400) })
+  custom = Court { ..sports.custom.moved_to(mm(11_000), mm(top)), markings }
+  tab = open_with([higher, custom])
+  enter(tab, "Shortest piece to paint", "400")
+  tab
 }
 
 // The half and its mirror image, or else two markings.
@@ -51,7 +51,7 @@ test "a long break across the joint has one warning, which names the first row" 
     Marking { name: "Line", shape: lengthwise(middle(), near(), middle()), at_both_ends: true },
     Marking { name: "Rest", shape: lengthwise(middle(), middle(), far()) },
   )
-  tab = open_under(sports.all[5].moved_to(mm(1750), mm(4375)), 8050, markings)
+  tab = open_under(sports.netball.moved_to(mm(1750), mm(4375)), 8050, markings)
   expect tab.texts(crossings) == ["7"]
   expect tab.texts(listed).filter(it => it.contains("a long break")) == [
     "Custom court loses 0.527 m of line to Netball Around (17 m, 11.55 m), Line has a long break.",

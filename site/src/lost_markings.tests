@@ -1,10 +1,8 @@
 // Floors where breaks and dabs take all of a short marking's paint.
 import test_tabs { BrowserTab, css, wait }
-import ./pages { enter, open_plan }
+import ./pages { enter, open_with }
 import ./rules/court { Court }
 import ./rules/marking { Marking, crosswise, near }
-import ./rules/plan { Plan }
-import ./rules/samples { plan_of }
 import ./rules/sports
 import ./rules/ticks { mm }
 
@@ -19,8 +17,8 @@ const lost = "Custom court's Line isn't painted at all"
 // end.
 fn open_line(higher: [Court], along: Int, from: Int, to: Int) -> BrowserTab {
   line = Marking { name: "Line", shape: crosswise(near(mm(along)), near(mm(from)), near(mm(to))) }
-  custom = Court { ..sports.all[8].moved_to(mm(5000), mm(1000)), markings: [line] }
-  open_plan(Plan { ..plan_of(higher + [custom]), shortest_piece: mm(100) })
+  custom = Court { ..sports.custom.moved_to(mm(5000), mm(1000)), markings: [line] }
+  open_with(higher + [custom])
 }
 
 test "a line that's all break and dabs gets a warning, on the page and the sheet" {

@@ -38,8 +38,9 @@ pub fn placed(fixture: Fixture, left: Int, top: Int) -> Fixture {
   fixture.moved_to(mm(left), mm(top))
 }
 
+// It has a bare floor's settings, as a new plan on the page does.
 pub fn plan_of(courts: [Court], fixtures: [Fixture] = []) -> Plan {
-  var plan = Plan { courts: [] }
+  var plan = Plan.bare()
   for court in courts { _ = plan.add(court) }
   for fixture in fixtures { _ = plan.add_fixture(fixture) }
   plan

@@ -91,7 +91,7 @@ pub const pickleball = Court {
   ],
 }
 
-const netball = Court {
+pub const netball = Court {
   name: "Netball",
   color: :purple,
   length: Dimension.exactly(mm(30_500)),
@@ -105,7 +105,7 @@ const netball = Court {
   ],
 }
 
-const tennis = Court {
+pub const tennis = Court {
   name: "Tennis",
   color: :yellow,
   length: Dimension.exactly(mm(23_770)),
@@ -129,7 +129,7 @@ pub const four_square = Court {
   markings: [center_line, once("Middle line", lengthwise(middle(), near(), far()))],
 }
 
-const custom = Court {
+pub const custom = Court {
   name: "Custom court",
   color: :teal,
   length: Dimension { least: mm(10_000), size: mm(12_000), most: mm(14_000) },

@@ -39,16 +39,16 @@ fn placed(placing: Placing) -> Court {
 
 test "no paint runs across a higher-ranked court's line" (first: Placing, second: Placing) {
   set_time_limit(120s)
-  expect_no_paint_across(first, second)
+  expect_no_paint_across(placed(first), placed(second))
 }
 
 test "paint may start again just where a higher-ranked arc ends" {
-  futsal = Placing { sport: 3, left: 0, top: 5, is_turned: true }
-  expect_no_paint_across(futsal, Placing { sport: 6, left: 0, top: 6, is_turned: false })
+  futsal = Court { ..sports.futsal.moved_to(0, mm(2500)), turns: 1 }
+  expect_no_paint_across(futsal, sports.tennis.moved_to(0, mm(3000)))
 }
 
-fn expect_no_paint_across(first: Placing, second: Placing) {
-  lines = paint(strokes_of([placed(first), placed(second)]), 0)
+fn expect_no_paint_across(first: Court, second: Court) {
+  lines = paint(strokes_of([first, second]), 0)
   for lower in lines.filter(line => line.stroke.rank == 1) {
     for higher in lines.filter(line => line.stroke.rank == 0) {
       expect not runs_across(lower, higher)
