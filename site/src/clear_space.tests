@@ -1,6 +1,8 @@
 // Snapping on school floors where the best line to share is in a clear space.
 import test_tabs { BrowserTab, css, open_tab }
-import ./pages { enter, open_plan, open_with, pull, saved }
+import ./pages {
+  enter, listed_groups, listed_warnings, open_plan, open_with, pull, saved, saved_place, to_paint,
+}
 import ./rules/court { Court }
 import ./rules/plan { Plan }
 import ./rules/samples { plan_of }
@@ -9,7 +11,6 @@ import ./rules/ticks { mm }
 
 with test_tabs
 
-const groups = css(".group")
 const message = css("[data-kind=info]")
 
 // Basketball, with a badminton court across it at each of these distances from the left wall.
@@ -19,18 +20,16 @@ fn open_row(lefts: [Int]) -> BrowserTab {
   open_plan(Plan { ..plan, length: mm(34_500), width: mm(20_000) })
 }
 
-fn place(tab: BrowserTab, name: Str) -> (Int, Int)? { saved(tab, name).map(it => (it.0, it.1)) }
-
 fn wall_warnings(tab: BrowserTab, name: Str) -> List<Text> {
-  tab.texts(css(".caution")).filter(it => it.starts_with("{name} is too near a wall"))
+  listed_warnings(tab).filter(it => it.starts_with("{name} is too near a wall"))
 }
 
 test "Snap all keeps four badminton courts playable at once" {
   tab = open_row([3100, 10_400, 17_700, 25_000])
   tab.click("Snap all")
-  expect ["", " 2", " 3", " 4"].filter_map(number => place(tab, "Badminton{number}"))
+  expect ["", " 2", " 3", " 4"].filter_map(number => saved_place(tab, "Badminton{number}"))
     == [(2950, 3400), (10_400, 3400), (17_700, 3400), (25_150, 3400)]
-  expect tab.texts(groups)[0] == "4 at once Badminton, Badminton 2, Badminton 3, Badminton 4"
+  expect listed_groups(tab)[0] == "4 at once Badminton, Badminton 2, Badminton 3, Badminton 4"
   expect tab.has_text(message, "Badminton 2 was in Badminton's way.")
 
   // It now shares the free-throw line, as well as the three-point line that it already did.
@@ -46,8 +45,8 @@ test "Snap goes right up to a neighbor's clear space, and not a millimeter into 
   tab = open_row([3100, neighbor])
   tab.click("Badminton")
   tab.click("Snap")
-  expect place(tab, "Badminton") == (left, 3400)
-  expect tab.texts(groups)[0] == "2 at once Badminton, Badminton 2"
+  expect saved_place(tab, "Badminton") == (left, 3400)
+  expect listed_groups(tab)[0] == "2 at once Badminton, Badminton 2"
   expect tab.is_visible("Badminton slid into line.{more}")
 }
 
@@ -59,14 +58,14 @@ test "a drag keeps the games that were playable where the pointer put the court"
   tab = open_row([2000, 10_400])
   pull(tab, (5000.0, 9000.0), (pointer, 9000.0))
   tab.pointer_up()
-  expect place(tab, "Badminton") == (left, 3400) and tab.texts(groups)[0] == best
+  expect saved_place(tab, "Badminton") == (left, 3400) and listed_groups(tab)[0] == best
 }
 
 test "a court can still be nudged or typed into a clear space" {
   tab = open_row([3100, 10_400])
   tab.click("Badminton")
   if each(true, false) { tab.press("right") } else { enter(tab, "From left wall", "3.11") }
-  expect place(tab, "Badminton") == (3110, 3400) and tab.count(css(".group.alone")) == 3
+  expect saved_place(tab, "Badminton") == (3110, 3400) and tab.count(css(".group.alone")) == 3
 }
 
 test "Snap all doesn't push a clear space through a wall" {
@@ -75,9 +74,10 @@ test "Snap all doesn't push a clear space through a wall" {
     sports.volleyball.moved_to(mm(3000), mm(7500)),
   ])
   tab.click("Snap all")
-  expect place(tab, "Basketball") == (2900, 4500) and place(tab, "Volleyball") == (3000, 7500)
+  expect saved_place(tab, "Basketball") == (2900, 4500)
+    and saved_place(tab, "Volleyball") == (3000, 7500)
   expect tab.is_visible("A better move was passed up, because a wall was in Volleyball's way.")
-  expect tab.texts(css(".caution")) == [
+  expect listed_warnings(tab) == [
     "Volleyball runs 100 mm from Basketball "
       + "Around (3 m, 12 m), End line is beside end line for 9.0 m.",
   ]
@@ -87,8 +87,8 @@ test "Snap all still mends the example" {
   tab = open_tab("/")
   tab.click("Snap all")
   expect tab.is_visible("Futsal is now 28 × 15 m.")
-  expect tab.texts(css(".figures dd"))[0] == "495.4 m"
-  expect tab.texts(css(".caution")).map(it => it.contains("a long break")) == [true, true, true]
+  expect to_paint(tab) == "495.4 m"
+  expect listed_warnings(tab).map(it => it.contains("a long break")) == [true, true, true]
 }
 
 const volleyball_held = "A better move was passed up, because a wall was in Volleyball's way."
@@ -105,7 +105,7 @@ test "a clear space that's short at one wall isn't cut at another" {
   tab = open_corner()
   tab.click("Volleyball")
   tab.click(each("Snap", "Snap all"))
-  expect place(tab, "Volleyball") == (2990, 3000) and tab.is_visible(volleyball_held)
+  expect saved_place(tab, "Volleyball") == (2990, 3000) and tab.is_visible(volleyball_held)
 }
 
 test "the warning names the left wall alone, until the top is made short too" {
@@ -124,7 +124,7 @@ test "a drag's snap keeps the clear space that fitted where the pointer put the 
   pull(tab, (9000.0, 7000.0), (9000.0, 9000.0))
   tab.point_at(css("#floor"), 9000.0, pointer)
   tab.pointer_up()
-  expect place(tab, "Volleyball") == (2990, top)
+  expect saved_place(tab, "Volleyball") == (2990, top)
 }
 
 // Two courts of 28 by 15 m on a floor of 30 by 17, where neither has its 2 m clear at the ends.

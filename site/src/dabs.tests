@@ -1,6 +1,9 @@
 // Floors with pieces of line that are too short to tape.
 import test_tabs { BrowserTab, css, open_tab }
-import ./pages { drawn, enter, open_with, saved }
+import ./pages {
+  SheetRow, badge, color_lengths, drawn, enter, listed_warnings, open_file, open_with, saved,
+  sheet_rows, to_paint,
+}
 import ./rules/sports
 import ./rules/ticks { mm }
 
@@ -15,17 +18,8 @@ fn open_volleyball_at(top: Int) -> BrowserTab {
   ])
 }
 
-fn to_paint(tab: BrowserTab) -> Text { tab.texts(css(".figures dd"))[0] }
-
-fn totals(tab: BrowserTab) -> List<Text> { tab.texts(css(".totals li")) }
-
 // The number of crossings, and of warnings.
-fn counts(tab: BrowserTab) -> (Text, Text) {
-  (
-    tab.texts(css("[aria-label=Crossings] .badge")).join(""),
-    tab.texts(css("[aria-label='To check'] .badge")).join(""),
-  )
-}
+fn counts(tab: BrowserTab) -> (Text, Text) { (badge(tab, "Crossings"), badge(tab, "To check")) }
 
 fn on_sheet(tab: BrowserTab, selector: Str) -> List<Text> {
   tab.click("Painter's sheet")
@@ -34,22 +28,31 @@ fn on_sheet(tab: BrowserTab, selector: Str) -> List<Text> {
   texts
 }
 
+fn rows_on_sheet(tab: BrowserTab, court: Str) -> List<SheetRow> {
+  tab.click("Painter's sheet")
+  found = sheet_rows(tab, court)
+  tab.click("Floor plan")
+  found
+}
+
 // The length and the notes of each of a court's lines that has this name.
 fn rows(tab: BrowserTab, court: Str, marking: Str) -> List<Text> {
-  cells = on_sheet(tab, "[aria-label='Layout of {court}'] td")
-  cells.chunks(5).list().filter(row => row[1] == marking).map(row => "{row[3]} | {row[4]}")
+  rows_on_sheet(tab, court)
+    .filter(it => it.marking == marking)
+    .map(it => "{it.length} | {it.notes}")
 }
 
 // The name of each line whose notes say that it leaves out one dab.
 fn lines_with_a_dab(tab: BrowserTab, court: Str) -> List<Text> {
-  cells = on_sheet(tab, "[aria-label='Layout of {court}'] td")
-  cells.chunks(5).list().filter(row => row[4].ends_with(" 1 dab left out.")).map(row => row[1])
+  rows_on_sheet(tab, court)
+    .filter(it => it.notes.ends_with(" 1 dab left out."))
+    .map(it => it.marking)
 }
 
 test "the example leaves out its dabs, unless the shortest piece is 0" {
   tab = open_tab("/")
   expect tab.value(shortest) == "100 mm" and to_paint(tab) == "583.5 m"
-  expect totals(tab) == ["Black 205.3 m", "Blue 65.0 m", "Red 138.4 m", "Green 174.8 m"]
+  expect color_lengths(tab) == ["Black 205.3 m", "Blue 65.0 m", "Red 138.4 m", "Green 174.8 m"]
   expect counts(tab) == ("80", "8")
   enter(tab, shortest, "0")
   expect to_paint(tab) == "584.1 m"
@@ -80,16 +83,16 @@ test "Snap all does as before in the example, where dabs then join two pairs of 
   tab.click("Snap all")
   expect tab.is_visible("Futsal is now 28 × 15 m.")
   expect saved(tab, "Futsal") == (3000, 4500, 28_000, 15_000)
-  expect totals(tab)[3] == "Green 169.9 m" and counts(tab) == ("74", "3")
+  expect color_lengths(tab)[3] == "Green 169.9 m" and counts(tab) == ("74", "3")
   expect on_sheet(tab, ".dabs")[0].contains(" 4 dabs ")
   expect ["Badminton", "Badminton 2"].map(court => lines_with_a_dab(tab, court).size) == [3, 1]
   enter(tab, shortest, "0")
-  expect totals(tab)[3] == "Green 170.1 m" and counts(tab) == ("76", "3")
+  expect color_lengths(tab)[3] == "Green 170.1 m" and counts(tab) == ("76", "3")
 }
 
 test "a dab at the end of a line is neither drawn nor counted" {
   tab = open_volleyball_at(4400)
-  expect totals(tab)[1] == "Blue 69.5 m"
+  expect color_lengths(tab)[1] == "Blue 69.5 m"
   expect rows(tab, "Volleyball", "Attack line")
     == List.filled(2, "8.85 m | 1 break for Basketball. 1 dab left out.")
   expect lines_with_a_dab(tab, "Volleyball")
@@ -97,7 +100,7 @@ test "a dab at the end of a line is neither drawn nor counted" {
   expect drawn(tab, sports.volleyball)?.contains("M14000 4550L14000 13425") == true
   expect drawn(tab, sports.volleyball)?.contains("M14000 4375") == false
   enter(tab, shortest, "0")
-  expect totals(tab)[1] == "Blue 69.7 m"
+  expect color_lengths(tab)[1] == "Blue 69.7 m"
   expect drawn(tab, sports.volleyball)?.contains("M14000 4375L14000 4450") == true
 }
 
@@ -120,12 +123,12 @@ test "two breaks that a dab joins are one, which is long enough for a warning" {
   ])
   enter(tab, shortest, "370")
   expect rows(tab, "Custom court", "End line")[0] == "6.82 m | 2 breaks for Badminton."
-  expect counts(tab).0 == "5" and tab.count(css(".caution")) == 0
+  expect counts(tab).0 == "5" and listed_warnings(tab).is_empty()
   enter(tab, shortest, "371")
   expect rows(tab, "Custom court", "End line")[0]
     == "6.45 m | 1 break for Badminton. 1 dab left out."
   expect counts(tab).0 == "4"
-  expect tab.texts(css(".caution")) == [
+  expect listed_warnings(tab) == [
     "Custom court loses 0.55 m of line to Badminton "
       + "Around (11 m, 7.23 m), End line has a long break.",
   ]
@@ -148,7 +151,6 @@ test "the shortest piece is kept and downloaded, and is 100 mm again in a new pl
   tab.click("New plan")
   tab.click(each("Start with a bare floor", "Start from the example"))
   expect tab.value(shortest) == "100 mm"
-  tab.add_file("gym.json", "application/json", tab.downloads()[0].body)
-  tab.type(css("input[type=file]"), "gym.json")
+  open_file(tab, tab.downloads()[0].body)
   expect tab.value(shortest) == "371 mm"
 }

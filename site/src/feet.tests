@@ -1,10 +1,11 @@
 // Floors that are typed in feet and inches.
 import test_tabs { BrowserTab, css, role }
-import ./pages { enter, open_with }
+import ./pages {
+  add_court, color_lengths, enter, listed_groups, listed_warnings, open_file, open_with,
+  saved_by_sharing,
+}
 
 with test_tabs
-
-const groups = css(".group")
 
 fn open_floor(length: Str, width: Str) -> BrowserTab {
   tab = open_with([])
@@ -15,8 +16,7 @@ fn open_floor(length: Str, width: Str) -> BrowserTab {
 }
 
 fn add(tab: BrowserTab, sport: Str, entries: [(Str, Str)]) {
-  tab.click("Add court")
-  tab.click(role(:menuitem, sport))
+  add_court(tab, sport)
   for (field, text) in entries { enter(tab, field, text) }
 }
 
@@ -32,8 +32,8 @@ fn add_cross_court(tab: BrowserTab, left: Str) {
 }
 
 fn expect_one_center_line(tab: BrowserTab) {
-  expect tab.texts(css(".figures dd"))[1] == "30.0 ft"
-  expect tab.texts(css(".totals li"))[1] == "Blue 235.6 ft"
+  expect saved_by_sharing(tab) == "30.0 ft"
+  expect color_lengths(tab)[1] == "Blue 235.6 ft"
   expect tab.is_visible("No close parallels, and room for every court.")
 }
 
@@ -56,8 +56,7 @@ test "two center lines at 52 feet are one line, and stay so" {
   expect_one_center_line(tab)
 
   for button in ["Download the plan", "New plan", "Start with a bare floor"] { tab.click(button) }
-  tab.add_file("gym.json", "application/json", tab.downloads()[0].body)
-  tab.type(css("input[type=file]"), "gym.json")
+  open_file(tab, tab.downloads()[0].body)
   expect_one_center_line(tab)
 }
 
@@ -65,9 +64,9 @@ test "six feet between two courts is enough for six feet clear, and half an inch
   set_time_limit(120s)
   tab = open_floor("104", "80")
   for left in ["12'", "48'"] { add_cross_court(tab, left) }
-  expect tab.texts(groups) == ["2 at once Volleyball, Volleyball 2"]
+  expect listed_groups(tab) == ["2 at once Volleyball, Volleyball 2"]
   enter(tab, "From left wall", "47' 11 1/2\"")
-  expect tab.texts(groups) == ["On its own Volleyball", "On its own Volleyball 2"]
+  expect listed_groups(tab) == ["On its own Volleyball", "On its own Volleyball 2"]
 }
 
 test "a duplicate, slid an inch and back, just fits between its neighbor and the wall" {
@@ -75,11 +74,11 @@ test "a duplicate, slid an inch and back, just fits between its neighbor and the
   tab = open_floor("84", "80")
   add_cross_court(tab, "12'")
   tab.click("Duplicate")
-  expect tab.value("From left wall") == "48' 0\"" and tab.count(css(".caution")) == 0
+  expect tab.value("From left wall") == "48' 0\"" and listed_warnings(tab).is_empty()
   tab.press("right")
-  expect tab.texts(css(".caution"))
+  expect listed_warnings(tab)
     == ["Volleyball 2 is too near a wall Its clear space is 1\" short at the right wall."]
   tab.press("left")
-  expect tab.texts(groups) == ["2 at once Volleyball, Volleyball 2"]
-  expect tab.count(css(".caution")) == 0
+  expect listed_groups(tab) == ["2 at once Volleyball, Volleyball 2"]
+  expect listed_warnings(tab).is_empty()
 }

@@ -1,6 +1,6 @@
 // Snapping on floors that have a curtain or bleachers.
 import test_tabs { BrowserTab, css }
-import ./pages { enter, open_example_with, open_with, pull, saved }
+import ./pages { enter, listed_warnings, open_example_with, open_with, pull, saved_place, to_paint }
 import ./rules/fixture { Fixture, State, bleachers, curtain }
 import ./rules/samples { placed }
 import ./rules/sports
@@ -18,20 +18,17 @@ fn open_hall(top: Int, depth: Int, state: State = :out) -> BrowserTab {
   )
 }
 
-fn volleyball(tab: BrowserTab) -> (Int, Int)? { saved(tab, "Volleyball").map(it => (it.0, it.1)) }
-
 fn is_short_by(tab: BrowserTab, length: Str) -> Bool {
-  tab.texts(css(".caution"))
+  listed_warnings(tab)
     .has("Volleyball is too near Bleachers Its clear space is {length} short at Bleachers.")
 }
 
 test "a curtain across the hall doesn't stop Futsal snapping to Basketball" {
   tab = open_example_with([Fixture { ..placed(curtain, 18_500, 0), state: each(:out, :put_away) }])
   tab.click("Snap all")
-  expect tab.is_visible("Futsal is now 28 × 15 m.")
-    and tab.texts(css(".figures dd"))[0] == "495.4 m"
+  expect tab.is_visible("Futsal is now 28 × 15 m.") and to_paint(tab) == "495.4 m"
   expect ["Basketball", "Volleyball", "Futsal", "Badminton", "Badminton 2"].filter_map(
-    name => saved(tab, name).map(it => (it.0, it.1))
+    name => saved_place(tab, name)
   ) == [(3000, 4500), (22_000, 3000), (3000, 4500), (3360, 5400), (10_900, 5400)]
 }
 
@@ -39,15 +36,16 @@ test "a snap doesn't start a shortfall at the bleachers, whether they're out or 
   tab = open_hall(4600, 1600, each(:out, :put_away))
   tab.click("Volleyball")
   tab.click(each("Snap", "Snap all"))
-  expect volleyball(tab) == (8000, 4600) and tab.is_visible(held)
+  expect saved_place(tab, "Volleyball") == (8000, 4600) and tab.is_visible(held)
   enter(tab, "From top wall", "4.5")
-  expect volleyball(tab) == (8000, 4500)
+  expect saved_place(tab, "Volleyball") == (8000, 4500)
 }
 
 test "a snap goes right up to the bleachers" {
   tab = open_hall(4600, 1500, each(:out, :put_away))
   tab.click("Snap all")
-  expect volleyball(tab) == (8000, 4500) and tab.is_visible("Volleyball slid into line.")
+  expect saved_place(tab, "Volleyball") == (8000, 4500)
+    and tab.is_visible("Volleyball slid into line.")
 }
 
 test "a snap may lessen a shortfall, but not increase one" {
@@ -55,7 +53,7 @@ test "a snap may lessen a shortfall, but not increase one" {
   tab = open_hall(top, depth)
   expect is_short_by(tab, before)
   tab.click("Snap all")
-  expect volleyball(tab) == (8000, snapped) and is_short_by(tab, "0.1 m")
+  expect saved_place(tab, "Volleyball") == (8000, snapped) and is_short_by(tab, "0.1 m")
 }
 
 test "a drag's snap is judged from where the pointer put the court" {
@@ -63,5 +61,5 @@ test "a drag's snap is judged from where the pointer put the court" {
   tab = open_hall(6000, 1600, :put_away)
   pull(tab, (12_000.0, 10_000.0), (12_000.0, pointer))
   tab.pointer_up()
-  expect volleyball(tab) == (8000, top)
+  expect saved_place(tab, "Volleyball") == (8000, top)
 }

@@ -1,15 +1,12 @@
 // Floors where a line that's entered as two halves is broken at the joint.
 import test_tabs { BrowserTab, css }
-import ./pages { enter, open_with }
+import ./pages { badge, enter, listed_warnings, open_with, sheet_rows }
 import ./rules/court { Court }
 import ./rules/marking { Marking, crosswise, far, lengthwise, middle, near }
 import ./rules/sports
 import ./rules/ticks { mm }
 
 with test_tabs
-
-const listed = css(".caution")
-const crossings = css("[aria-label=Crossings] .badge")
 
 fn open_under(higher: Court, top: Int, markings: [Marking]) -> BrowserTab {
   custom = Court { ..sports.custom.moved_to(mm(11_000), mm(top)), markings }
@@ -35,15 +32,15 @@ test "a dab at the joint is one dab, and makes one long break" {
   )
   tab = open_under(sports.badminton.moved_to(mm(5000), mm(7000)), 3730, markings)
   loses = "Custom court loses 0.55 m of line to Badminton"
-  expect tab.texts(crossings) == ["5"]
-  expect tab.texts(listed) == [
+  expect badge(tab, "Crossings") == "5"
+  expect listed_warnings(tab) == [
     "{loses} Around (11 m, 7.23 m), End line has a long break.",
     "{loses} Around (13 m, 7.23 m), Line has a long break.",
   ]
   tab.click("Painter's sheet")
   expect tab.texts(css(".dabs"))[0].contains(" 2 dabs in all")
-  rows = tab.texts(css("[aria-label='Layout of Custom court'] td")).chunks(5).list()
-  expect rows[4..].map(row => row[4]) == List.filled(2, "1 break for Badminton. 1 dab left out.")
+  expect sheet_rows(tab, "Custom court")[4..].map(row => row.notes)
+    == List.filled(2, "1 break for Badminton. 1 dab left out.")
 }
 
 test "a long break across the joint has one warning, which names the first row" {
@@ -52,8 +49,8 @@ test "a long break across the joint has one warning, which names the first row" 
     Marking { name: "Rest", shape: lengthwise(middle(), middle(), far()) },
   )
   tab = open_under(sports.netball.moved_to(mm(1750), mm(4375)), 8050, markings)
-  expect tab.texts(crossings) == ["7"]
-  expect tab.texts(listed).filter(it => it.contains("a long break")) == [
+  expect badge(tab, "Crossings") == "7"
+  expect listed_warnings(tab).filter(it => it.contains("a long break")) == [
     "Custom court loses 0.527 m of line to Netball Around (17 m, 11.55 m), Line has a long break.",
   ]
 }

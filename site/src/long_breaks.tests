@@ -1,13 +1,11 @@
 // Floors where a straight line grazes a higher-ranked curve, and loses a long stretch of paint.
 import test_tabs { BrowserTab, css, open_tab, wait }
-import ./pages { open_with, saved }
+import ./pages { expect_zoomed_in_on, listed_warnings, open_with, saved, warning_button }
 import ./rules/court { Court }
 import ./rules/sports
 import ./rules/ticks { mm }
 
 with test_tabs
-
-const listed = css(".caution")
 
 fn open_badminton_at(left: Int) -> BrowserTab {
   open_with([
@@ -17,14 +15,14 @@ fn open_badminton_at(left: Int) -> BrowserTab {
 }
 
 test "a line that loses over half a meter in one break gets a warning" {
-  expect open_badminton_at(10_900).texts(listed) == [
+  expect listed_warnings(open_badminton_at(10_900)) == [
     "Badminton loses 1.378 m of line to Basketball "
       + "Around (11.36 m, 12 m), Singles side line has a long break.",
   ]
 }
 
 test "a line whose longest break is 0.452 m gets none" {
-  expect open_badminton_at(10_500).texts(listed).is_empty()
+  expect listed_warnings(open_badminton_at(10_500)).is_empty()
 }
 
 const badminton_2 = "Badminton 2 loses 1.378 m of line to Basketball"
@@ -32,7 +30,7 @@ const badminton_2 = "Badminton 2 loses 1.378 m of line to Basketball"
 test "the example's one long break comes after its other warnings" {
   tab = open_tab("/")
   tab.click("Show 4 more")
-  expect tab.texts(listed).map(it => it.starts_with(badminton_2))
+  expect listed_warnings(tab).map(it => it.starts_with(badminton_2))
     == [false, false, false, false, false, false, false, true]
 }
 
@@ -55,20 +53,14 @@ test "Snap all leaves the example three long breaks, which are on the sheet too"
     (badminton, "9 m, 9.994 m"),
     (badminton, "9 m, 14.006 m"),
   ].map(((title, place)) => (title, "Around ({place}), Singles side line has a long break."))
-  expect tab.texts(listed) == expected.map(it => "{it.0} {it.1}")
+  expect listed_warnings(tab) == expected.map(it => "{it.0} {it.1}")
   tab.click("Painter's sheet")
   expect tab.texts(css(".unresolved li")) == expected.map(it => "{it.0}. {it.1}")
 }
 
 test "a click selects the court that loses the paint, and zooms in on the break" {
   tab = open_badminton_at(10_900)
-  tab.click(listed)
-  wait(1s)
+  tab.click(warning_button)
   expect tab.value("Name") == "Badminton"
-
-  // The break is 0.46 m into the court's 6.1, and 6.6 m down its 13.4.
-  (frame, court) = (tab.bounding_box(css("#frame")), tab.bounding_box(css("#floor .playing-area")))
-  expect court.height > frame.height
-  expect (court.x + court.width * 0.46 / 6.1).is_near(frame.x + frame.width / 2.0, 2.0)
-  expect (court.y + court.height * 6.6 / 13.4).is_near(frame.y + frame.height / 2.0, 2.0)
+  expect_zoomed_in_on(tab, 11_360.0, 12_000.0)
 }

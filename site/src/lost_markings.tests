@@ -1,6 +1,8 @@
 // Floors where breaks and dabs take all of a short marking's paint.
 import test_tabs { BrowserTab, css, wait }
-import ./pages { enter, open_with }
+import ./pages {
+  enter, expect_zoomed_in_on, listed_warnings, open_with, sheet_rows, warning_button,
+}
 import ./rules/court { Court }
 import ./rules/marking { Marking, crosswise, near }
 import ./rules/sports
@@ -8,7 +10,6 @@ import ./rules/ticks { mm }
 
 with test_tabs
 
-const listed = css(".caution")
 const shortest = "Shortest piece to paint"
 const basketball = sports.basketball.moved_to(mm(3000), mm(4500))
 const lost = "Custom court's Line isn't painted at all"
@@ -24,7 +25,7 @@ fn open_line(higher: [Court], along: Int, from: Int, to: Int) -> BrowserTab {
 test "a line that's all break and dabs gets a warning, on the page and the sheet" {
   tab = open_line([basketball], 2000, 3400, 3600)
   detail = "Around (7 m, 4.5 m), none of it is left to paint."
-  expect tab.texts(listed) == ["{lost} {detail}"]
+  expect listed_warnings(tab) == ["{lost} {detail}"]
   tab.click("Painter's sheet")
   expect tab.texts(css(".unresolved li")) == ["{lost}. {detail}"]
 }
@@ -33,9 +34,9 @@ test "with no shortest piece, only a line that's wholly in the break gets one" {
   (from, to, length, warnings) = each((3400, 3600, "0.1 m", 0), (3460, 3540, "0 m", 1))
   tab = open_line([basketball], 2000, from, to)
   enter(tab, shortest, "0")
-  expect tab.texts(listed).map(it => it.starts_with(lost)) == List.filled(warnings, true)
+  expect listed_warnings(tab).map(it => it.starts_with(lost)) == List.filled(warnings, true)
   tab.click("Painter's sheet")
-  expect tab.texts(css("[aria-label='Layout of Custom court'] td")).chunks(5).list()[4][3] == length
+  expect sheet_rows(tab, "Custom court")[4].length == length
 }
 
 test "a line that shares a dab gets one, unless that's long enough to paint" {
@@ -52,13 +53,7 @@ test "a line that shares a dab gets one, unless that's long enough to paint" {
 
 test "a click selects the marking's court, and zooms in on its middle" {
   tab = open_line([basketball], 2000, 3400, 3600)
-  tab.click(listed)
-  wait(1s)
+  tab.click(warning_button)
   expect tab.value("Name") == "Custom court"
-
-  // The line is 2 m along the court's 12, and halfway across it.
-  (frame, court) = (tab.bounding_box(css("#frame")), tab.bounding_box(css("#floor .playing-area")))
-  expect court.width > frame.width
-  expect (court.x + court.width / 6.0).is_near(frame.x + frame.width / 2.0, 2.0)
-  expect (court.y + court.height / 2.0).is_near(frame.y + frame.height / 2.0, 2.0)
+  expect_zoomed_in_on(tab, 7000.0, 4500.0)
 }

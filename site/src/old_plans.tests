@@ -1,7 +1,7 @@
 // Plans as earlier versions of the page saved and downloaded them. The first had whole millimeters.
 import json
 import test_tabs { BrowserTab, css }
-import ./pages { open_with, saved }
+import ./pages { listed_warnings, open_file, open_with, saved, saved_by_sharing, to_paint }
 import ./rules/example
 import ./rules/plan { Plan }
 
@@ -24,8 +24,7 @@ expect example.plan().fixtures.is_empty()
 fn open_old(plan: Str) -> BrowserTab {
   tab = open_with([])
   if each("downloaded", "saved") == "downloaded" {
-    tab.add_file("gym.json", "application/json", plan)
-    tab.type(css("input[type=file]"), "gym.json")
+    open_file(tab, plan)
   } else {
     tab.store(:local, "plan", plan)
   }
@@ -38,7 +37,8 @@ test "an old plan opens with each court where it was" with test_tabs {
   tab = open_old(each(old_example, example_before_fixtures, example_before_dabs))
   expect tab.value("Shortest piece to paint") == "0 mm"
   expect saved(tab, "Futsal") == (2880, 4380, 28_240, 15_240)
-  expect tab.texts(css(".figures dd")) == ["584.1 m", "46.0 m"] and tab.count(css(".alert")) == 0
+  expect (to_paint(tab), saved_by_sharing(tab)) == ("584.1 m", "46.0 m")
+  expect tab.count(css(".alert")) == 0
   tab.click("Futsal")
   expect ["Length", "Width", "From left wall", "From top wall"].map(field => tab.value(field))
     == ["28.24 m", "15.24 m", "2.88 m", "4.38 m"]
@@ -54,6 +54,6 @@ test "an old plan keeps its settings, and the lines that it shared" with test_ta
     "Bare floor on each side of a crossing",
   ]
   expect settings.map(field => tab.value(field)) == ["Annex", "104' 0\"", "10\"", "8\"", "2\""]
-  expect tab.texts(css(".figures dd"))[1] == "30.0 ft" and tab.count(css(".caution")) == 0
+  expect saved_by_sharing(tab) == "30.0 ft" and listed_warnings(tab).is_empty()
   expect tab.attribute("Lock Basketball", "aria-pressed") == "true"
 }

@@ -1,6 +1,6 @@
 // Snapping a court whose two side lines are out in opposite directions.
 import test_tabs { css }
-import ./pages { open_plan, open_with, pull, saved }
+import ./pages { color_lengths, open_plan, open_with, pull, saved }
 import ./rules/court { Court }
 import ./rules/plan { Plan }
 import ./rules/samples { plan_of }
@@ -31,7 +31,7 @@ test "Snap, Snap all and a drag each shrink a court onto both side lines" {
     tab.click(way)
   }
 
-  expect saved(tab, "Futsal") == in_line and tab.texts(css(".totals li"))[1] == "Red 55.5 m"
+  expect saved(tab, "Futsal") == in_line and color_lengths(tab)[1] == "Red 55.5 m"
 }
 
 test "both lines snap from as far as the reach, and no farther" {
@@ -61,5 +61,5 @@ test "a court with no room to slide shrinks, and blames no wall" {
 test "a court grows onto both side lines" {
   tab = open_with([sized(sports.futsal, 4500, 15_000), sized(basketball, 4650, 14_700)])
   tab.click("Snap all")
-  expect saved(tab, "Basketball") == in_line and tab.texts(css(".totals li"))[1] == "Black 100.7 m"
+  expect saved(tab, "Basketball") == in_line and color_lengths(tab)[1] == "Black 100.7 m"
 }

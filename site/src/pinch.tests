@@ -1,7 +1,7 @@
 // Two fingers on the floor, on a phone. A finger's place is in pixels, from the frame's corner.
 import random
 import test_tabs { BrowserTab, css, wait }
-import ./pages { open_plan, saved }
+import ./pages { color_lengths, open_plan, saved }
 import ./rules/example
 import ./rules/fixture { Fixture, pillar }
 import ./rules/plan { Plan }
@@ -23,28 +23,26 @@ fn scale(tab: BrowserTab) -> F64 {
   tab.bounding_box(css("#floor")).width / tab.bounding_box(frame).width
 }
 
-fn paint(tab: BrowserTab) -> List<Text> { tab.texts(css(".totals li")) }
-
 test "two fingers on a court zoom in, and put back what the first had slid" {
   set_time_limit(120s)
   tab = open_phone(example.plan())
-  (plan, before) = (tab.stored(:local, "plan"), paint(tab))
+  (plan, before) = (tab.stored(:local, "plan"), color_lengths(tab))
 
   // A meter is about 10 pixels.
   tab.finger_down(frame, 195.0, 150.0)
   for slide in [0.0, 20.0].first_items(each(1, 2)) {
     tab.finger_move(frame, 195.0 - slide, 150.0)
-    expect (paint(tab) == before) == (slide == 0.0)
+    expect (color_lengths(tab) == before) == (slide == 0.0)
   }
 
   tab.finger_down(frame, 215.0, 150.0, finger: 2)
-  expect paint(tab) == before
+  expect color_lengths(tab) == before
   tab.finger_move(frame, 155.0, 150.0)
   tab.finger_move(frame, 255.0, 150.0, finger: 2)
   (lifted, left) = each((1, 2), (2, 1))
   tab.finger_up(finger: lifted)
   tab.finger_move(frame, 200.0, 200.0, finger: left)
-  expect paint(tab) == before
+  expect color_lengths(tab) == before
   tab.finger_up(finger: left)
   wait(1s)
   expect scale(tab) > 2.0

@@ -1,5 +1,8 @@
 import test_tabs { css, open_tab, role }
-import ../pages { add_fixture, enter, hall, open_with, pull, saved, saved_fixture, tag }
+import ../pages {
+  add_fixture, enter, hall, listed_groups, listed_warnings, open_with, pull, saved, saved_fixture,
+  tag, to_paint,
+}
 import ../rules/fixture { bleachers, curtain, pillar }
 import ../rules/samples { box, placed }
 import ../rules/ticks { mm }
@@ -179,18 +182,18 @@ test "a court and a fixture are each duplicated until their own limit" {
 test "a pillar in the example blocks three courts until it's removed, and again after Undo" {
   tab = open_tab("/")
   tab.click("Show 4 more")
-  (warnings, groups) = (tab.texts(css(".caution")), tab.texts(css(".group")))
+  (warnings, groups) = (listed_warnings(tab), listed_groups(tab))
   add_fixture(tab, "Pillar")
   enter(tab, "From left wall", "12")
   enter(tab, "From top wall", "10")
   blocks = ["Basketball", "Futsal", "Badminton 2"].map(
     name => "Pillar blocks {name} It's permanent, so the court can't be played on."
   )
-  expect tab.texts(css(".caution")) == blocks + warnings and warnings.size == 8
-  expect tab.texts(css(".group")) == ["2 at once Volleyball, Badminton"]
-  expect tab.texts(css(".figures dd"))[0] == "583.5 m"
+  expect listed_warnings(tab) == blocks + warnings and warnings.size == 8
+  expect listed_groups(tab) == ["2 at once Volleyball, Badminton"]
+  expect to_paint(tab) == "583.5 m"
   tab.click("Remove")
-  expect tab.texts(css(".group")) == groups and groups.size == 3
+  expect listed_groups(tab) == groups and groups.size == 3
   tab.click("Undo")
-  expect tab.texts(css(".group")) == ["2 at once Volleyball, Badminton"]
+  expect listed_groups(tab) == ["2 at once Volleyball, Badminton"]
 }

@@ -1,5 +1,5 @@
 import test_tabs { css, open_tab, role }
-import ../pages { drawn, hall, open_with, tag }
+import ../pages { add_court, drawn, hall, open_with, tag }
 
 with test_tabs
 
@@ -8,11 +8,7 @@ const names = css(".layer-name")
 test "an added court is saved, and can be undone and redone" {
   tab = open_with([])
   expect tab.is_visible("The floor is bare. Add a court to begin.") and tab.is_disabled("Undo")
-  for _ in 0..2 {
-    tab.click("Add court")
-    tab.click(role(:menuitem, "Badminton"))
-  }
-
+  for _ in 0..2 { add_court(tab, "Badminton") }
   expect tab.texts(css(".layer small")) == ["13.4 × 6.1 m", "13.4 × 6.1 m"]
   tab.click("Undo")
   expect tab.texts(names) == ["Badminton"]

@@ -1,10 +1,9 @@
 import test_tabs { css }
-import ../pages { hall, open_with, tag }
+import ../pages { hall, open_file, open_with, tag }
 
 with test_tabs
 
 const names = css(".layer-name")
-const chooser = css("input[type=file]")
 
 test "a downloaded plan opens again, and a new plan can be undone" {
   tab = open_with([hall, tag])
@@ -20,15 +19,13 @@ test "a downloaded plan opens again, and a new plan can be undone" {
 
   files = tab.downloads()
   expect files.map(file => file.name) == ["Main gym.json"]
-  tab.add_file("gym.json", "application/json", files[0].body)
-  tab.type(chooser, "gym.json")
+  open_file(tab, files[0].body)
   expect tab.texts(names) == ["Hall", "Tag"]
 }
 
 test "a file that isn't a plan changes nothing" {
   tab = open_with([hall])
-  tab.add_file("notes.json", "application/json", `{"name": "Notes"}`)
-  tab.type(chooser, "notes.json")
+  open_file(tab, `{"name": "Notes"}`)
   expect tab.is_visible("That file isn't a plan from this page, so nothing was changed.")
   expect tab.texts(names) == ["Hall"]
 }

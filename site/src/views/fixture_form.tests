@@ -1,5 +1,5 @@
 import test_tabs { css, open_tab, role }
-import ../pages { add_fixture, enter, hall, open_example_with, open_with, saved_fixture }
+import ../pages { add_fixture, enter, hall, open_example_with, open_file, open_with, saved_fixture }
 import ../rules/fixture { curtain, pillar }
 import ../rules/samples { placed }
 
@@ -75,7 +75,6 @@ test "a curtain that's put away is the same after a reload, and once downloaded 
   tab.click("New plan")
   tab.click("Start from the example")
   expect tab.count(names) == 0
-  tab.add_file("gym.json", "application/json", tab.downloads()[0].body)
-  tab.type(css("input[type=file]"), "gym.json")
+  open_file(tab, tab.downloads()[0].body)
   expect tab.stored(:local, "plan") == before and not tab.is_checked("Curtain out")
 }

@@ -1,5 +1,5 @@
 import test_tabs { BrowserTab, css, open_tab }
-import ../pages { hall, open_example_with, open_plan, open_with, tag }
+import ../pages { hall, listed_groups, open_example_with, open_plan, open_with, sheet_rows, tag }
 import ../rules/fixture { Fixture, bleachers, curtain, pillar }
 import ../rules/marking { Shape }
 import ../rules/plan { Plan }
@@ -30,15 +30,16 @@ test "the sheet gives each color's length, and paints the lowest rank first" {
 test "the sheet says where each line goes" {
   tab = open_sheet()
   tab.set_printing(true)
-  section = "[aria-label='Layout of Tag']"
-  expect tab.texts(css("{section} dd"))
+  expect tab.texts(css("[aria-label='Layout of Tag'] dd"))
     == ["2", "Red, 50 mm", "8 × 6 m", "10 m", "0 m at ends, 0 m at sides"]
-  expect tab.texts(css("{section} td")).chunks(5).list().map(cells => cells.join(" | ")) == [
-    "1 | Side line | (14 m, 8 m) to (22 m, 8 m) | 7.95 m | 1 break for Hall.",
-    "2 | Side line | (14 m, 14 m) to (22 m, 14 m) | 8 m | ",
-    "3 | End line | (14 m, 8 m) to (14 m, 14 m) | 5.9 m | 1 break for Hall.",
-    "4 | End line | (22 m, 8 m) to (22 m, 14 m) | 1.95 m | Uses Hall's line for 4 m. 1 break for Hall.",
-  ]
+  expect sheet_rows(tab, "Tag")
+      .map(it => [it.number, it.marking, it.course, it.length, it.notes].join(" | "))
+    == [
+      "1 | Side line | (14 m, 8 m) to (22 m, 8 m) | 7.95 m | 1 break for Hall.",
+      "2 | Side line | (14 m, 14 m) to (22 m, 14 m) | 8 m | ",
+      "3 | End line | (14 m, 8 m) to (14 m, 14 m) | 5.9 m | 1 break for Hall.",
+      "4 | End line | (22 m, 8 m) to (22 m, 14 m) | 1.95 m | Uses Hall's line for 4 m. 1 break for Hall.",
+    ]
 }
 
 test "a break at a shared line is measured from the width that's painted there" {
@@ -50,12 +51,12 @@ test "a break at a shared line is measured from the width that's painted there" 
   courts = higher[..] + [sports.four_square.moved_to(mm(11_500), mm(3000))]
   tab = open_with(courts)
   tab.click("Painter's sheet")
-  rows = tab.texts(css("[aria-label='Layout of Four square'] td")).chunks(5).list()
-  expect rows[2..5].map(cells => "{cells[1]} | {cells[3]} | {cells[4]}")
+  rows = sheet_rows(tab, "Four square")
+  expect rows[2..5].map(row => "{row.marking} | {row.length} | {row.notes}")
     == ["End line", "End line", "Center line"].map(
       name => "{name} | {each_line} | 1 break for {higher[0].name}."
     )
-  expect rows.sum(cells => Units.metric.read(cells[3]) else panic("not a length")) == mm(in_all)
+  expect rows.sum(row => Units.metric.read(row.length) else panic("not a length")) == mm(in_all)
 }
 
 test "a row's number is drawn on its line" {
@@ -137,7 +138,7 @@ test "the sheet lists and draws a curtain, and says that its one group is with t
   expect tab.texts(css(".fixture-table td"))
     == ["Curtain", "Movable", "(18.5 m, 0 m)", "0.1 × 24 m"]
   expect tab.texts(css(".what-is-out")) == ["This is with Curtain out."]
-  expect tab.texts(css(".group")) == ["3 at once Volleyball, Badminton, Badminton 2"]
+  expect listed_groups(tab) == ["3 at once Volleyball, Badminton, Badminton 2"]
   expect tab.texts(css("#finished-floor .tag")).sorted()
     == ["Badminton", "Badminton 2", "Basketball", "Curtain", "Futsal", "Volleyball"]
   expect tab.count(css("#finished-floor > .fixture")) == 1

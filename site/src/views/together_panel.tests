@@ -1,5 +1,5 @@
 import test_tabs { css, open_tab }
-import ../pages { enter, hall, open_example_with, open_plan, open_with, tag }
+import ../pages { enter, hall, listed_groups, open_example_with, open_plan, open_with, tag }
 import ../rules/court { Court }
 import ../rules/example
 import ../rules/fixture { Fixture, bleachers, curtain, pillar }
@@ -9,11 +9,10 @@ import ../rules/ticks { mm }
 
 with test_tabs
 
-const groups = css(".group")
 const blocked = css(".blocked")
 
 test "the example's groups are listed with the largest first" {
-  expect open_tab("/").texts(groups) == [
+  expect listed_groups(open_tab("/")) == [
     "3 at once Volleyball, Badminton, Badminton 2",
     "On its own Basketball",
     "On its own Futsal",
@@ -22,17 +21,17 @@ test "the example's groups are listed with the largest first" {
 
 test "two courts are listed together only while neither enters the other's clear space" {
   tab = open_with([hall, Court { ..tag, left: mm(24_000) }])
-  expect tab.texts(groups) == ["2 at once Hall, Tag"]
+  expect listed_groups(tab) == ["2 at once Hall, Tag"]
   tab.click("Tag")
   enter(tab, "From left wall", "23.999")
-  expect tab.texts(groups) == ["On its own Hall", "On its own Tag"]
+  expect listed_groups(tab) == ["On its own Hall", "On its own Tag"]
   tab.click("Undo")
   enter(tab, "Clear space at ends", "2.001")
-  expect tab.texts(groups) == ["On its own Hall", "On its own Tag"]
+  expect listed_groups(tab) == ["On its own Hall", "On its own Tag"]
 }
 
 test "a court that runs off the floor isn't listed" {
-  expect open_with([Court { ..tag, left: mm(26_001) }, hall]).texts(groups) == ["On its own Hall"]
+  expect listed_groups(open_with([Court { ..tag, left: mm(26_001) }, hall])) == ["On its own Hall"]
 }
 
 test "a group's picture has each court over its clear space" {
@@ -45,12 +44,14 @@ test "a movable fixture has a switch, which works even if it's locked" {
   locked = Fixture { ..placed(curtain, 18_500, 0), id: 6, is_locked: true }
   tab = open_plan(Plan { ..example.plan(), fixtures: [locked, Fixture { ..pillar, id: 7 }] })
   expect tab.texts(css(".switches label")) == ["Curtain out"] and tab.is_checked("Curtain out")
-  expect tab.texts(groups) == ["3 at once Volleyball, Badminton, Badminton 2"]
+  expect listed_groups(tab) == ["3 at once Volleyball, Badminton, Badminton 2"]
   expect tab.texts(blocked) == ["Blocked Curtain blocks Basketball and Futsal."]
   tab.click("Curtain out")
-  expect tab.count(groups) == 3 and tab.count(blocked) == 0 and not tab.is_checked("Curtain out")
+  expect listed_groups(tab).size == 3
+    and tab.count(blocked) == 0
+    and not tab.is_checked("Curtain out")
   tab.click(each("Curtain out", "Undo"))
-  expect tab.count(groups) == 1 and tab.is_checked("Curtain out")
+  expect listed_groups(tab).size == 1 and tab.is_checked("Curtain out")
 }
 
 test "each blocked court is named once, with all that blocks it" {
