@@ -78,7 +78,7 @@ test "the sheet tells the painter of the example's ten dabs, and says nothing if
   expect not on_sheet(tab, ".sheet")[0].contains("dab")
 }
 
-test "Snap all does as before in the example, where dabs then join two pairs of breaks" {
+test "once the example is snapped, dabs join two pairs of its breaks" {
   tab = open_tab("/")
   tab.click("Snap all")
   expect tab.is_visible("Futsal is now 28 × 15 m.")

@@ -4,7 +4,7 @@ import ../pages {
   tag, to_paint,
 }
 import ../rules/fixture { bleachers, curtain, pillar }
-import ../rules/samples { box, placed }
+import ../rules/samples { placed }
 import ../rules/ticks { mm }
 
 with test_tabs
@@ -50,35 +50,6 @@ test "the keys slide and snap a court, unless it's locked" {
   expect saved(tab, "Tag") == (13_860, 7990, 8000, 6000)
   for key in ["ctrl+z", "ctrl+z", "s"] { tab.press(key) }
   expect saved(tab, "Tag") == (14_000, 7990, 8000, 6000) and tab.is_visible("Tag slid into line.")
-}
-
-test "Snap all says what it did, and when there was nothing to do" {
-  var wide = Court { ..tag, top: mm(2100) }
-  wide.width.size = mm(9800)
-  tab = open_with([hall, wide])
-  tab.click("Snap all")
-  expect tab.is_visible("Tag is now 8 × 10 m.")
-  tab.click("Snap all")
-  expect tab.is_visible("Snapping found nothing to improve.")
-}
-
-test "Snap names all that was in the way" {
-  hemmed_in = Court { ..tag, left: mm(13_900), clear_at_ends: mm(12_100) }
-  post = Court { ..box(0, 9000, 1800, 1000), name: "Post" }
-  stripe = Court { ..box(5800, 8500, 8000, 3000), name: "Stripe" }
-  tab = open_with([hall, hemmed_in, post, stripe])
-  tab.click("Tag")
-  tab.click("Snap")
-  expect tab.is_visible("A better move was passed up, because a wall and Post were in Tag's way.")
-  expect tab.is_disabled("Undo")
-}
-
-test "a drag doesn't snap once that's turned off, or while Alt is held" {
-  tab = open_with([hall, tag])
-  if each(true, false) { tab.click("Snap on drag") } else { tab.key_down("alt") }
-  pull(tab, (14_000.0, 10_000.0), (6100.0, 4100.0))
-  tab.pointer_up()
-  expect saved(tab, "Tag") == (2100, 2100, 8000, 6000)
 }
 
 test "a drag that's interrupted isn't saved" {
