@@ -66,6 +66,29 @@ test "one finger slides a court again once both are lifted" {
   expect saved(tab, "Basketball").map(it => it.1) == 6500
 }
 
+test "a court stays selected after a pinch that began on it" {
+  tab = open_phone(example.plan())
+  tab.finger_down(css("#floor"), 19_500.0, 12_000.0)
+  wait(100ms)
+  tab.finger_down(frame, 100.0, 150.0, finger: 2)
+  tab.finger_up()
+  tab.finger_up(finger: 2)
+  expect tab.texts(css(".tag.selected")) == ["Basketball"]
+}
+
+test "a finger that's lifted while the sheet shows doesn't make the next one a pinch" {
+  tab = open_phone(example.plan())
+  tab.finger_down(css("#floor"), 19_500.0, 12_000.0, finger: 2)
+  tab.set_printing(true)
+  tab.set_printing(false)
+  tab.finger_up(finger: 2)
+  tab.click("Floor plan")
+  tab.finger_down(css("#floor"), 19_500.0, 12_000.0)
+  tab.finger_move(css("#floor"), 19_500.0, 14_000.0)
+  tab.finger_up()
+  expect saved(tab, "Basketball").map(it => it.1) == 6500
+}
+
 type Cell = Int where 0 <= it <= 3
 
 // Each finger has a column of its own. The top row is bare floor, the bottom one is on a fixture,

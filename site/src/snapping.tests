@@ -5,7 +5,7 @@ import ./pages {
   open_with, pull, saved, saved_place, tag, to_paint,
 }
 import ./rules/court { Court }
-import ./rules/fixture { Fixture, State, bleachers, curtain }
+import ./rules/fixture { Fixture, State, bleachers, curtain, pillar, stage }
 import ./rules/plan { Plan }
 import ./rules/samples { box, placed, plan_of }
 import ./rules/sports
@@ -302,4 +302,16 @@ test "a drag's snap is judged from where the pointer put the court" {
   pull(tab, (12_000.0, 10_000.0), (12_000.0, pointer))
   tab.pointer_up()
   expect saved_place(tab, "Volleyball") == (8000, top)
+}
+
+test "the fixtures that were in the way are named as they were added, and then the wall" {
+  tab = open_with(
+    [basketball.moved_to(mm(2900), mm(4500)), sports.volleyball.moved_to(mm(3000), mm(7500))],
+    [placed(pillar, -400, 8000), placed(stage, -5000, 9000)],
+  )
+  tab.click("Snap all")
+  expect tab.is_disabled("Undo")
+  expect tab.is_visible(
+    "A better move was passed up, because Pillar and Stage and a wall were in Volleyball's way."
+  )
 }

@@ -1,10 +1,11 @@
 import test_tabs { css, open_tab, role }
 import ../pages {
   add_fixture, enter, hall, listed_groups, listed_warnings, open_with, pull, saved, saved_fixture,
-  tag, to_paint,
+  saved_place, tag, to_paint,
 }
-import ../rules/fixture { bleachers, curtain, pillar }
+import ../rules/fixture { bleachers, curtain, pillar, stage }
 import ../rules/samples { placed }
+import ../rules/sports
 import ../rules/ticks { mm }
 
 with test_tabs
@@ -21,6 +22,43 @@ test "the tools turn, center, duplicate and remove the selected court" {
   expect saved(tab, "Hall 2") == (23_000, 2000, 20_000, 10_000)
   tab.click("Remove")
   expect tab.texts(css(".layer-name")) == ["Hall", "Tag"]
+}
+
+test "a court's copy goes alongside, on a side that has room, or else a meter down and right" {
+  (court, place) = each(
+    (sports.badminton.moved_to(mm(5000), mm(15_000)), (5000, 7700)),
+    (sports.basketball.moved_to(mm(3000), mm(4500)), (4000, 5500)),
+  )
+  tab = open_with([court])
+  tab.click(court.name)
+  tab.click("Duplicate")
+  expect saved_place(tab, "{court.name} 2") == place
+}
+
+test "a fixture's copy goes a meter from its longer side, and isn't locked" {
+  (fixture, place) = each(
+    (placed(bleachers, 7000, 22_400), (7000, 19_800)),
+    (placed(pillar, 12_000, 10_000), (13_400, 10_000)),
+  )
+  tab = open_with([], [fixture])
+  for control in [fixture.name, "Lock {fixture.name}", "Duplicate"] { tab.click(control) }
+  expect saved_fixture(tab, "{fixture.name} 2").map(it => (it.0, it.1)) == place
+  expect tab.attribute("Lock {fixture.name} 2", "aria-pressed") == "false"
+}
+
+test "a nudge brings back a court that's mostly past a wall, but only stops a fixture going farther" {
+  tab = open_with(
+    [sports.four_square.moved_to(mm(33_000), mm(5000))],
+    [placed(stage, 33_000, 5000)],
+  )
+  tab.click("Four square")
+  tab.press("left")
+  expect saved_place(tab, "Four square") == (31_560, 5000)
+  tab.click("Stage")
+  tab.press("right")
+  expect saved_fixture(tab, "Stage") == (33_000, 5000, 5000, 10_000)
+  tab.press("left")
+  expect saved_fixture(tab, "Stage") == (32_990, 5000, 5000, 10_000)
 }
 
 test "a copy's name counts up from the number that the court's ends in" {

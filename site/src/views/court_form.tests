@@ -1,5 +1,7 @@
 import test_tabs { css, wait }
 import ../pages { drawn, enter, hall, open_with, pull, saved, tag }
+import ../rules/sports
+import ../rules/ticks { mm }
 
 with test_tabs
 
@@ -35,6 +37,15 @@ test "a size outside the range is refused, and a new limit carries the size alon
   expect tab.value("Width") == "7 m" and tab.count(problems) == 0
   enter(tab, "Max width", "6.5")
   expect (tab.value("Min width"), tab.value("Width")) == ("6.5 m", "6.5 m")
+}
+
+test "a court's place can't be typed past a wall, though a fixture's can" {
+  tab = open_with([sports.four_square.moved_to(mm(5000), mm(5000))])
+  tab.click("Four square")
+  enter(tab, "From left wall", "-0.2")
+  enter(tab, "From top wall", "24.001")
+  expect tab.texts(problems) == ["Enter from 0 m to 34 m.", "Enter from 0 m to 24 m."]
+  expect tab.is_disabled("Undo")
 }
 
 test "a mistake stays in its field until Escape, and doesn't follow to another court" {

@@ -1,4 +1,4 @@
-import test_tabs { css }
+import test_tabs { css, open_tab }
 import ../pages { hall, open_file, open_with, tag }
 
 with test_tabs
@@ -28,4 +28,15 @@ test "a file that isn't a plan changes nothing" {
   open_file(tab, `{"name": "Notes"}`)
   expect tab.is_visible("That file isn't a plan from this page, so nothing was changed.")
   expect tab.texts(names) == ["Hall"]
+}
+
+test "a new plan says whether anything changed, and keeps the units" {
+  tab = open_tab("/")
+  for control in ["New plan", "Start from the example"] { tab.click(control) }
+  expect tab.is_visible("That plan is already open.") and tab.is_disabled("Undo")
+  tab.type("Units", "Feet and inches")
+  for control in ["New plan", "Start with a bare floor"] { tab.click(control) }
+  expect tab.is_visible("Opened Main gym. Undo brings back the plan that you had.")
+  expect tab.value("Floor length") == "111' 6 9/16\""
+  expect tab.is_visible("No line crosses another court's.")
 }

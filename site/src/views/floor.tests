@@ -1,7 +1,7 @@
 import test_tabs { css, open_tab }
 import ../pages { drawn, hall, open_with, pull, saved, saved_fixture, tag }
 import ../rules/fixture { curtain, pillar }
-import ../rules/samples { placed }
+import ../rules/samples { box, placed }
 import ../rules/ticks { mm }
 import ../rules/court { Court }
 
@@ -150,4 +150,28 @@ test "the floor keeps its size while a drag blocks a court" {
   before = tab.bounding_box(css("#frame"))
   pull(tab, (30_050.0, 10_000.0), (10_050.0, 10_000.0))
   expect tab.count(css(".blocked")) == 1 and tab.bounding_box(css("#frame")) == before
+}
+
+test "the hint under the floor says what a drag can do" {
+  tab = open_with([hall, tag], [placed(pillar, 30_000, 20_000)])
+  for (start, hint) in [
+    (on_tag, "Hold Alt to slide freely, or press Escape to put it back."),
+    ((30_200.0, 20_200.0), "Press Escape to put it back."),
+  ] {
+    pull(tab, start, near_corner)
+    expect tab.is_visible(hint)
+    tab.pointer_up()
+  }
+
+  tab.click("Zoom in")
+  expect tab.is_visible("Drag to look around. Only what's selected slides while you're zoomed in.")
+}
+
+test "a press picks up the smaller of two courts, or the selected one if it's under half as large again" {
+  (length, picked) = each((11_990, "Box"), (12_010, "Tag"))
+  tab = open_with([box(10_000, 8000, length, 6000), tag])
+  tab.click("Box")
+  pull(tab, on_tag, on_tag)
+  tab.pointer_up()
+  expect tab.texts(css(".tag.selected")) == [picked]
 }
