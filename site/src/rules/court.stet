@@ -1,9 +1,7 @@
 // A court: what its sport requires, and where it lies on the floor.
 import ./color { Color }
-import ./geometry { Axis, Point, Rectangle }
-import ./marking {
-  Distance, Marking, Offset, Shape, Spot, crosswise, far, lengthwise, longest, near,
-}
+import ./geometry { Axis, Distance, Point, Rectangle, length_limit }
+import ./marking { Marking, Offset, Shape, Spot, crosswise, far, lengthwise, near }
 import ./span { Span }
 import ./ticks { half, mm }
 
@@ -11,8 +9,8 @@ pub const shortest_side = mm(1000)
 pub const thinnest_line = mm(10)
 pub const widest_line = mm(150)
 
-pub type Side = Int where shortest_side <= it <= longest
-pub type Margin = Int where 0 <= it <= longest
+pub type Side = Int where shortest_side <= it <= length_limit
+pub type Margin = Int where 0 <= it <= length_limit
 pub type LineWidth = Int where thinnest_line <= it <= widest_line
 pub type QuarterTurns = Int where 0 <= it <= 3
 
@@ -101,7 +99,11 @@ fn Court.clear_span(self, axis: Axis) -> Span {
 }
 
 pub fn Court.moved_to(self, left: Int, top: Int) -> Court {
-  Court { ..self, left: left.clamp(-longest, longest), top: top.clamp(-longest, longest) }
+  Court {
+    ..self,
+    left: left.clamp(-length_limit, length_limit),
+    top: top.clamp(-length_limit, length_limit),
+  }
 }
 
 // The court after a quarter turn clockwise about its middle.

@@ -21,7 +21,7 @@ spec fn covers(span: Span, track: Track, at: Int) -> Bool {
 }
 
 // The stroke's court paints this place on the stroke's track, for any of its markings.
-spec fn has_paint(lines: [Line], stroke: Stroke, at: Int) -> Bool {
+spec fn has_own_paint(lines: [Line], stroke: Stroke, at: Int) -> Bool {
   any line in lines {
     line.stroke.rank == stroke.rank
       and line.stroke.track == stroke.track
@@ -40,13 +40,13 @@ spec fn is_broken(lines: [Line], stroke: Stroke, at: Int) -> Bool {
 }
 
 spec fn is_all_paint(lines: [Line], stroke: Stroke, stretch: Span) -> Bool {
-  every at in stretch.from..stretch.to { has_paint(lines, stroke, at) }
+  every at in stretch.from..stretch.to { has_own_paint(lines, stroke, at) }
 }
 
 spec fn is_piece(lines: [Line], stroke: Stroke, piece: Span) -> Bool {
   is_all_paint(lines, stroke, piece)
-    and not has_paint(lines, stroke, piece.from - 1)
-    and not has_paint(lines, stroke, piece.to)
+    and not has_own_paint(lines, stroke, piece.from - 1)
+    and not has_own_paint(lines, stroke, piece.to)
 }
 
 // The piece ends at a break, and is the shorter when both lengths are rounded to 80 ticks.
@@ -167,11 +167,11 @@ fn pieces_along(lines: [Line], stroke: Stroke) -> List<Span> {
   var spans = List<Span>()
   for index, line in lines {
     invariant every at: Int {
-      spans.any(it => it.has(at)) == has_paint(lines[..index], stroke, at)
+      spans.any(it => it.has(at)) == has_own_paint(lines[..index], stroke, at)
     }
 
     // A piece could start at the least Int, and `every at` doesn't reach the tick before that.
-    invariant not has_paint(lines[..index], stroke, Int.min_value() - 1)
+    invariant not has_own_paint(lines[..index], stroke, Int.min_value() - 1)
 
     if line.stroke.rank == stroke.rank and line.stroke.track == stroke.track {
       spans += laps(stroke.track, line.painted)

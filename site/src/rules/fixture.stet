@@ -1,13 +1,12 @@
 // A fixture: something that stands on the floor, such as a pillar or the bleachers.
 import ./court { Court }
-import ./geometry { Point, Rectangle }
-import ./marking { Distance, longest }
+import ./geometry { Distance, Point, Rectangle, length_limit }
 import ./span { Span }
 import ./ticks { half, mm }
 
 pub const thinnest_fixture = mm(10)
 
-pub type FixtureSide = Int where thinnest_fixture <= it <= longest
+pub type FixtureSide = Int where thinnest_fixture <= it <= length_limit
 
 pub table State | label: Str {
   permanent     | "Permanent"
@@ -44,7 +43,11 @@ pub fn Fixture.bounds(self) -> Rectangle {
 }
 
 pub fn Fixture.moved_to(self, left: Int, top: Int) -> Fixture {
-  Fixture { ..self, left: left.clamp(-longest, longest), top: top.clamp(-longest, longest) }
+  Fixture {
+    ..self,
+    left: left.clamp(-length_limit, length_limit),
+    top: top.clamp(-length_limit, length_limit),
+  }
 }
 
 // The fixture after a quarter turn about its middle.

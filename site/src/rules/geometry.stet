@@ -1,5 +1,12 @@
 // Places on the floor, in ticks from its top left corner.
 import ./span { Span }
+import ./ticks { mm }
+
+// No gym is 200 m long, so nothing on its floor is. The limit keeps a slip of the keyboard out of
+// the arithmetic.
+pub const length_limit = mm(200_000)
+
+pub type Distance = Int where -length_limit <= it <= length_limit
 
 pub type Axis = x | y
 

@@ -37,7 +37,7 @@ pub fn gaps_along(parts: [Line]) -> List<Span> {
       and every earlier in 0..later { result[earlier].to < result[later].from }
   }
 
-  joined(parts.flat_map(line => line.gaps()))
+  joined(parts.flat_map(line => line.bare_spans()))
 }
 
 // The first of the parts that's in one of their gaps.

@@ -1,15 +1,12 @@
 // A court's markings, as a rule book gives them. Each is measured from an edge or from the middle,
 // so it keeps its proper distance when the court is stretched.
+import ./geometry { Distance, length_limit }
 import ./ticks { mm }
-
-// No gym is 200 m long. The limit keeps a slip of the keyboard out of the arithmetic.
-pub const longest = mm(200_000)
 
 // This is more than half the widest line, so a circle always has a hole.
 pub const smallest_radius = mm(100)
 
-pub type Distance = Int where -longest <= it <= longest
-pub type Radius = Int where smallest_radius <= it <= longest
+pub type Radius = Int where smallest_radius <= it <= length_limit
 pub type Bearing = F64 where -360.0 <= it <= 360.0, "Enter an angle from -360 to 360."
 pub type Sweep = F64 where 1.0 <= it <= 360.0, "Enter an angle from 1 to 360."
 

@@ -189,9 +189,9 @@ pub spec fn Line.is_bare(self, at: Int) -> Bool {
 }
 
 // Each whole stretch where the line is broken, in order. A shared stretch isn't one.
-pub fn Line.gaps(self) -> List<Span> {
-  claim every at: Int { result.any(gap => gap.has(at)) == @is_bare(at) }
-  claim every gap in result { not @is_bare(gap.to) }
+pub fn Line.bare_spans(self) -> List<Span> {
+  claim every at: Int { result.any(span => span.has(at)) == @is_bare(at) }
+  claim every span in result { not @is_bare(span.to) }
 
   joined(@stroke.span.without(@painted + @shared.map(cut => cut.span)))
 }

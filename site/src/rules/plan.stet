@@ -18,11 +18,11 @@ pub const most_fixtures = 20
 
 pub const widest_close_distance = mm(2000)
 pub const widest_break_gap = mm(200)
-pub const longest_dab = mm(500)
+pub const shortest_piece_limit = mm(500)
 
 pub type CloseDistance = Int where 0 <= it <= widest_close_distance
 pub type BreakGap = Int where 0 <= it <= widest_break_gap
-pub type ShortestPiece = Int where 0 <= it <= longest_dab
+pub type ShortestPiece = Int where 0 <= it <= shortest_piece_limit
 
 pub data Plan {
   name: Text = "Main gym",

@@ -2,8 +2,8 @@
 // costing a game or the clear space by a wall or a fixture.
 import ./court { Court, Dimension, Extent }
 import ./fixture { Fixture }
-import ./geometry { Axis, Rectangle }
-import ./marking { Anchor, longest }
+import ./geometry { Axis, Rectangle, length_limit }
+import ./marking { Anchor }
 import ./matching { Match, fit, matches_along }
 import ./painting { distinct }
 import ./span { Span }
@@ -232,7 +232,7 @@ fn moves_along(axis: Axis, court: Court, matches: [Match], tolerance: Tolerance)
 
 fn is_allowed(option: Extent, extent: Extent, range: Dimension, reach: Reach) -> Bool {
   range.least <= option.size <= range.most
-    and -longest <= option.start <= longest
+    and -length_limit <= option.start <= length_limit
     and movement(extent, option) <= 2 * reach
 }
 

@@ -44,25 +44,25 @@ pub fn Span.without(self, cuts: [Span]) -> List<Span> {
     coverage(result, at) == if @has(at) and not cuts.any(cut => cut.has(at)) { 1 } else { 0 }
   }
 
-  claim every piece in result { @from <= piece.from < piece.to <= @to }
+  claim every part in result { @from <= part.from < part.to <= @to }
 
-  var pieces: List<Span> = if @is_empty() { [] } else { [self] }
-  for cut in cuts { pieces = cut_out(pieces, cut) }
-  pieces
+  var parts: List<Span> = if @is_empty() { [] } else { [self] }
+  for cut in cuts { parts = cut_out(parts, cut) }
+  parts
 }
 
-fn cut_out(pieces: [Span], cut: Span) -> List<Span> {
+fn cut_out(parts: [Span], cut: Span) -> List<Span> {
   claim every at: Int {
-    coverage(result, at) == if cut.has(at) { 0 } else { coverage(pieces, at) }
+    coverage(result, at) == if cut.has(at) { 0 } else { coverage(parts, at) }
   }
 
   var kept = List<Span>()
-  for piece in pieces {
-    if piece.meets(cut) {
-      if piece.from < cut.from { kept.push(Span { from: piece.from, to: cut.from }) }
-      if cut.to < piece.to { kept.push(Span { from: cut.to, to: piece.to }) }
+  for part in parts {
+    if part.meets(cut) {
+      if part.from < cut.from { kept.push(Span { from: part.from, to: cut.from }) }
+      if cut.to < part.to { kept.push(Span { from: cut.to, to: part.to }) }
     } else {
-      kept.push(piece)
+      kept.push(part)
     }
   }
 

@@ -1,7 +1,7 @@
 // The lines that the courts ask for, each as a span of a track, before any is shared or broken.
 import ./court { Court, LineWidth }
-import ./geometry { Point, Rectangle }
-import ./marking { Arc, Shape, Sweep, longest, smallest_radius }
+import ./geometry { Point, Rectangle, length_limit }
+import ./marking { Arc, Shape, Sweep, smallest_radius }
 import ./span { Span }
 import ./ticks { millimeter }
 import ./track { Track, arc_length, are_one_line }
@@ -254,7 +254,7 @@ fn start_of(arc: Arc) -> F64 {
 
 // An arc that passes the point where its ring's measurements start is two spans.
 fn spans_around(radius: Int, start: F64, sweep: Sweep) -> List<Span> {
-  require smallest_radius - millimeter < radius < longest + millimeter and 0.0 <= start < 360.0
+  require smallest_radius - millimeter < radius < length_limit + millimeter and 0.0 <= start < 360.0
   claim result.size > 0
 
   end = start + sweep

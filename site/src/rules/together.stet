@@ -14,7 +14,7 @@ spec fn stays_clear(court: Court, other: Court) -> Bool {
 pub fn can_play_together(a: Court, b: Court) -> Bool {
   claim result == (stays_clear(a, b) and stays_clear(b, a))
 
-  // Two games are never put on the same piece of floor.
+  // Two games are never put on the same patch of floor.
   claim if result { not a.bounds().meets(b.bounds()) }
 
   not enters(a, b) and not enters(b, a)
@@ -80,7 +80,7 @@ pub fn playable_groups(courts: [Court], floor: Rectangle, fixtures: [Fixture]) -
       == (floor.contains(courts[a].bounds()) and not fixtures.any(it => it.blocks(courts[a])))
   }
 
-  // Nobody is sent to play on a piece of floor where something stands.
+  // Nobody is sent to play on a patch of floor where something stands.
   claim every a in 0..courts.size {
     every fixture in fixtures {
       if fixture.state is not :put_away and fixture.bounds().meets(courts[a].bounds()) {
@@ -99,7 +99,7 @@ pub fn playable_groups(courts: [Court], floor: Rectangle, fixtures: [Fixture]) -
     }
   }
 
-  // The page only shows the first few, so those have to be the largest, and none a part of another.
+  // The largest come first, which listing.stet relies on, and none is a part of another.
   claim is_largest_first(result)
   claim every a in 0..result.size {
     every b in 0..result.size { a == b or not is_part_of(result[a], result[b]) }

@@ -48,7 +48,7 @@ fn unpainted_of(lines: [Line], rank: Int, figure_count: Int) -> List<Unpainted> 
     is_painted(lines, rank, figure) or result.has(Unpainted { rank, figure })
   }
 
-  painted = lines.filter(it => it.stroke.rank == rank and has_paint(lines, it.stroke))
+  painted = lines.filter(it => it.stroke.rank == rank and has_any_paint(lines, it.stroke))
   var found = List<Unpainted>()
   for figure in 0..figure_count {
     if not painted.any(it => it.stroke.figure == figure) { found.push(Unpainted { rank, figure }) }
@@ -62,7 +62,7 @@ spec fn comes_before(a: Unpainted, b: Unpainted) -> Bool {
 }
 
 // A stretch that the stroke shares may have been left bare by the court that it's shared with.
-fn has_paint(lines: [Line], stroke: Stroke) -> Bool {
+fn has_any_paint(lines: [Line], stroke: Stroke) -> Bool {
   claim result == any at: Int { stroke.span.has(at) and is_painted_at(lines, stroke, at) }
 
   // If two spans meet, both have the later of their starts.

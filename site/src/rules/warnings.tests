@@ -106,7 +106,7 @@ fn Cluster.court(self, name: Str) -> Court {
 }
 
 // Whether anyone paints along this stretch of the floor, looking at every 5 mm of it.
-fn has_paint_along(lines: [Line], from: Point, to: Point) -> Bool {
+fn has_any_paint_along(lines: [Line], from: Point, to: Point) -> Bool {
   area = Rectangle.between(from, to)
   (axis, span) = if from.y == to.y { (Axis.x, area.x) } else { (Axis.y, area.y) }
   for at in span.from..span.to by mm(5) {
@@ -133,7 +133,7 @@ test "just the markings that nobody paints get a warning, by rank and then by ro
     for marking in court.markings {
       :line(start, end) = marking.shape else continue
       (from, to) = (court.place(start), court.place(end))
-      if has_paint_along(lines, from, to) { continue }
+      if has_any_paint_along(lines, from, to) { continue }
       middle = Point { x: (from.x + to.x) / 2, y: (from.y + to.y) / 2 }
       expected.push(("{court.name}'s {marking.name} isn't painted at all", middle))
     }

@@ -4,7 +4,7 @@ import ./dabs { paint_without_dabs }
 import ./layout
 import ./painting { Line, paint }
 import ./parallels { close_pairs }
-import ./plan { longest_dab }
+import ./plan { shortest_piece_limit }
 import ./samples { plan_of }
 import ./sports
 import ./stroke { strokes_of }
@@ -19,7 +19,7 @@ test "any courts that can be entered give totals that agree with each other" (co
     plan_of(courts.first_items(4).map(it => Court { ..it, markings: it.markings.first_items(3) }))
   _ = plan.snap_all()
   strokes = strokes_of(plan.courts)
-  lines = paint_without_dabs(strokes, plan.break_gap, each(0, longest_dab))
+  lines = paint_without_dabs(strokes, plan.break_gap, each(0, shortest_piece_limit))
   total = tally.amount_of(lines).length
   expect tally.color_totals(plan.courts, lines).sum(it => it.amount.length) == total
   expect tally.painting_order(plan.courts, lines).sum(it => it.amount.length) == total

@@ -2,7 +2,7 @@
 import icons { Icon }
 import ../rules/color { Color }
 import ../rules/court { Court, Dimension, shortest_side, thinnest_line, widest_line }
-import ../rules/marking { longest }
+import ../rules/geometry { length_limit }
 import ../state/editor
 import ./length_field { LengthField }
 import ./markings_dialog { MarkingsDialog }
@@ -49,14 +49,14 @@ pub view CourtForm(court: Court) {
         label="Clear space at ends"
         length={court.clear_at_ends}
         least={0}
-        most={longest}
+        most={length_limit}
         on.enter={change(it => it.clear_at_ends = value)}
       />
       <LengthField
         label="Clear space at sides"
         length={court.clear_at_sides}
         least={0}
-        most={longest}
+        most={length_limit}
         on.enter={change(it => it.clear_at_sides = value)}
       />
     </div>
@@ -115,7 +115,7 @@ view Range(name: Str, range: Dimension, on.enter: Dimension) {
       label={name}
       length={range.size}
       least={if @is_fixed { shortest_side } else { range.least }}
-      most={if @is_fixed { longest } else { range.most }}
+      most={if @is_fixed { length_limit } else { range.most }}
       on.enter={on.enter(
         if @is_fixed { Dimension.exactly(value) } else { Dimension { ..range, size: value } }
       )}
@@ -124,14 +124,14 @@ view Range(name: Str, range: Dimension, on.enter: Dimension) {
       label="Min {name.lower_ascii()}"
       length={range.least}
       least={shortest_side}
-      most={longest}
+      most={length_limit}
       on.enter={on.enter(range.with_least(value))}
     />
     <LengthField
       label="Max {name.lower_ascii()}"
       length={range.most}
       least={shortest_side}
-      most={longest}
+      most={length_limit}
       on.enter={on.enter(range.with_most(value))}
     />
   </div>

@@ -1,4 +1,4 @@
-// The pieces that every picture of the floor is made of. They go inside an <svg>, whose units are
+// The parts that every picture of the floor is made of. They go inside an <svg>, whose units are
 // millimeters.
 import ../rules/court { Court }
 import ../rules/geometry { Rectangle }

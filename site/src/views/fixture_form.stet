@@ -1,7 +1,7 @@
 // The selected fixture's details.
 import icons { Icon }
 import ../rules/fixture { Fixture, State, thinnest_fixture }
-import ../rules/marking { longest }
+import ../rules/geometry { length_limit }
 import ../state/editor
 import ./length_field { LengthField }
 
@@ -36,14 +36,14 @@ pub view FixtureForm(fixture: Fixture) {
         label="Size across"
         length={fixture.across}
         least={thinnest_fixture}
-        most={longest}
+        most={length_limit}
         on.enter={change(it => it.across = value)}
       />
       <LengthField
         label="Size down"
         length={fixture.down}
         least={thinnest_fixture}
-        most={longest}
+        most={length_limit}
         on.enter={change(it => it.down = value)}
       />
     </div>
@@ -51,16 +51,16 @@ pub view FixtureForm(fixture: Fixture) {
       <LengthField
         label="From left wall"
         length={fixture.left}
-        least={-longest}
-        most={longest}
+        least={-length_limit}
+        most={length_limit}
         disabled={fixture.is_locked}
         on.enter={change(it => it.left = value)}
       />
       <LengthField
         label="From top wall"
         length={fixture.top}
-        least={-longest}
-        most={longest}
+        least={-length_limit}
+        most={length_limit}
         disabled={fixture.is_locked}
         on.enter={change(it => it.top = value)}
       />

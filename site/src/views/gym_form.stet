@@ -1,7 +1,7 @@
 // The floor's size, and the settings that apply to every court.
 import ../rules/court { shortest_side }
-import ../rules/marking { longest }
-import ../rules/plan { Plan, longest_dab, widest_break_gap, widest_close_distance }
+import ../rules/geometry { length_limit }
+import ../rules/plan { Plan, shortest_piece_limit, widest_break_gap, widest_close_distance }
 import ../rules/snapping { longest_reach }
 import ../rules/units { Units }
 import ../state/editor { change }
@@ -31,14 +31,14 @@ pub view GymForm(plan: Plan) {
         label="Floor length"
         length={plan.length}
         least={shortest_side}
-        most={longest}
+        most={length_limit}
         on.enter={change(it => it.length = value)}
       />
       <LengthField
         label="Floor width"
         length={plan.width}
         least={shortest_side}
-        most={longest}
+        most={length_limit}
         on.enter={change(it => it.width = value)}
       />
     </div>
@@ -73,7 +73,7 @@ pub view GymForm(plan: Plan) {
       label="Shortest piece to paint"
       length={plan.shortest_piece}
       least={0}
-      most={longest_dab}
+      most={shortest_piece_limit}
       is_fine
       on.enter={change(it => it.shortest_piece = value)}
     />

@@ -1,5 +1,6 @@
 // The fields of one line or arc.
-import ../rules/marking { Anchor, Arc, Marking, Offset, Shape, Spot, longest, smallest_radius }
+import ../rules/geometry { length_limit }
+import ../rules/marking { Anchor, Arc, Marking, Offset, Shape, Spot, smallest_radius }
 import ./length_field { LengthField }
 
 // The words match the picture beside the form, which shows the court with no turns.
@@ -53,7 +54,7 @@ view ArcFields(arc: Arc, on.enter: Arc) {
       label="Radius"
       length={arc.radius}
       least={smallest_radius}
-      most={longest}
+      most={length_limit}
       on.enter={on.enter(Arc { ..arc, radius: value })}
     />
     <label class="field">
@@ -102,8 +103,8 @@ view OffsetFields(name: Str, direction: Direction, offset: Offset, on.enter: Off
     <LengthField
       label="{name}, {direction.name}"
       length={offset.distance}
-      least={-longest}
-      most={longest}
+      least={-length_limit}
+      most={length_limit}
       on.enter={on.enter(Offset { ..offset, distance: value })}
     />
     <label class="field">

@@ -13,7 +13,7 @@ fn open_markings() -> BrowserTab {
 // What's drawn on the floor after Hall's boundary.
 fn markings_drawn(tab: BrowserTab) -> Text? {
   path = try drawn(tab, hall)
-  path.split('M').list()[5..].map(piece => "M{piece}").join("")
+  path.split('M').list()[5..].map(subpath => "M{subpath}").join("")
 }
 
 test "a line is entered, mirrored, and keeps its distance from the end when the court grows" {

@@ -24,10 +24,10 @@ pub fn paint_of(lines: [Line], rank: Int) -> Text {
 pub fn outline(strokes: [Stroke]) -> Text { strokes.map(it => along(it, [it.span])).join("") }
 
 pub fn along(stroke: Stroke, spans: [Span]) -> Text {
-  spans.map(span => piece(stroke, span)).join("")
+  spans.map(span => subpath(stroke, span)).join("")
 }
 
-fn piece(stroke: Stroke, span: Span) -> Text {
+fn subpath(stroke: Stroke, span: Span) -> Text {
   start = "M{point(stroke, span.from)}"
   :ring(_, radius) = stroke.track else return "{start}L{point(stroke, span.to)}"
 

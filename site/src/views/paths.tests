@@ -10,17 +10,15 @@ data Bow { middle: Vector, length: F64 }
 
 // The arcs of a path, in ticks, as a browser works them out from just their ends and radii.
 fn bows_in(path: Str) -> List<Bow> {
-  pieces = path[1..].split('A')
+  parts = path[1..].split('A')
     .list()
-    .map(
-      piece => piece.words().list().filter_map(word => word.to_float()).map(it => it * F64(mm(1)))
-    )
-  ends = pieces.map(it => Vector { x: it[it.size - 2], y: it[it.size - 1] })
-  List.filled_by(pieces.size - 1, index => {
+    .map(part => part.words().list().filter_map(word => word.to_float()).map(it => it * F64(mm(1))))
+  ends = parts.map(it => Vector { x: it[it.size - 2], y: it[it.size - 1] })
+  List.filled_by(parts.size - 1, index => {
     chord = ends[index + 1].minus(ends[index])
     half_chord = chord.length() / 2.0
     if half_chord == 0.0 { return Bow { middle: ends[index], length: 0.0 } }
-    radius = max(pieces[index + 1][0], half_chord)
+    radius = max(parts[index + 1][0], half_chord)
     bulge = radius - (radius * radius - half_chord * half_chord).sqrt()
     Bow {
       middle: ends[index].moved(chord, 0.5).moved(chord.unit().perpendicular(), -bulge),
@@ -49,11 +47,11 @@ test "any arc is drawn where it lies" (radius: Radius, facing: Bearing, sweep: S
   expect_drawn_on_its_ring(Arc { center: spot(0, 0), radius, facing, sweep }, left)
 }
 
-// The ticks in each straight piece and each bow of a path.
+// The ticks in each straight part and each bow of a path.
 fn lengths_in(path: Str) -> List<F64> {
-  path.split('M').list()[1..].flat_map(piece => {
-    if piece.has('A') { return bows_in("M{piece}").map(bow => bow.length) }
-    ends = piece.replace("L", " ").words().list().filter_map(word => word.to_float())
+  path.split('M').list()[1..].flat_map(part => {
+    if part.has('A') { return bows_in("M{part}").map(bow => bow.length) }
+    ends = part.replace("L", " ").words().list().filter_map(word => word.to_float())
     [(ends[2] - ends[0]).hypot(ends[3] - ends[1]) * F64(mm(1))]
   })
 }
