@@ -101,22 +101,3 @@ pub fn joined(spans: [Span]) -> List<Span> {
 
   runs
 }
-
-// Slides the spans along, keeping their order, until none overlaps the next and all are in the
-// room. If that's too small for them, they stick out of both its ends.
-pub fn spread_out(spans: [Span], room: Span) -> List<Span> {
-  claim result.size == spans.size
-  claim every i in 0..spans.size { result[i].length() == spans[i].length() }
-  claim every i in 1..result.size { result[i - 1].to <= result[i].from }
-
-  limits = room.widened(max(0, spans.sum(it => it.length()) - room.length()) / 2)
-  var placed = List<Span>(), start = limits.from
-  for index, span in spans {
-    latest = limits.to - spans[index..].sum(it => it.length())
-    from = max(start, min(span.from, latest))
-    start = from + span.length()
-    placed.push(Span { from, to: start })
-  }
-
-  placed
-}

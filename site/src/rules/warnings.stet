@@ -10,6 +10,7 @@ import ./plan { Plan }
 import ./stroke { Stroke, strokes_of }
 import ./ticks { millimeter }
 import ./unpainted { Unpainted, unpainted }
+import ./words { in_words }
 
 // `court_id` is the court to move or change, and `place` is where to look, if there's one spot.
 pub data Warning { title: Text, detail: Text, court_id: Int, place: Point? = none }
@@ -77,12 +78,6 @@ fn about_fixture(plan: Plan, court: Court, fixture: Fixture) -> Warning? {
 
 fn middle_of_overlap(a: Rectangle, b: Rectangle) -> Point {
   Point { x: a.x.overlap(b.x).middle(), y: a.y.overlap(b.y).middle() }
-}
-
-// Gives "a", "a and b", or "a, b and c".
-pub fn in_words(items: [Text]) -> Text {
-  last = items.last() else panic("nothing to list")
-  if items.size == 1 { last } else { "{items[..items.size - 1].join(", ")} and {last}" }
 }
 
 // Mixing the two units can leave too little to show, which would read as "0 m short".

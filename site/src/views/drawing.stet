@@ -27,6 +27,16 @@ pub fn scene(floor: Rectangle, pixel: F64) -> Rectangle {
   floor.widened(wall + mm(nearest(margin * pixel)))
 }
 
+// The area, grown about its middle to this many millimeters each way. A curtain is too thin to see
+// or to pick up at its true size.
+pub fn at_least(area: Rectangle, size: F64) -> Rectangle {
+  least = mm(nearest(size))
+  Rectangle {
+    x: area.x.widened(max(0, least - area.x.length()) / 2),
+    y: area.y.widened(max(0, least - area.y.length()) / 2),
+  }
+}
+
 pub view Area(area: Rectangle, ...rect) {
   <rect
     x={in_mm(area.x.from)}

@@ -5,8 +5,8 @@ import ../state/editor
 import ../state/findings
 import ../state/fingers { Fingers }
 import ../state/typing
-import ./drawing { Area, Boards, Paintwork }
-import ./fixtures { Fixtures, at_least }
+import ./drawing { Area, Boards, Paintwork, at_least }
+import ./fixtures { Fixtures }
 import ./guides { Borrowed, ClearSpace, Dimensions, TooClose }
 import ./name_tags { NameTags }
 import ./paths

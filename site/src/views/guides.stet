@@ -5,11 +5,11 @@ import ../rules/geometry { Axis, Rectangle }
 import ../rules/painting { Line }
 import ../rules/parallels { ClosePair }
 import ../rules/plan { Plan }
-import ../rules/span { Span, joined, spread_out }
-import ../rules/ticks { in_mm, mm }
-import ../rules/vector { nearest }
+import ../rules/span { joined }
+import ../rules/ticks { in_mm }
 import ./drawing { Area }
 import ./paths
+import ./rulers { RulerPart, ruler }
 
 pub view ClearSpace(court: Court, pixel: F64) {
   <Area
@@ -57,36 +57,6 @@ pub view Dimensions(plan: Plan, bounds: Rectangle, pixel: F64) {
       }
     </g>
   }
-}
-
-data RulerPart { span: Span, label: Text, label_at: Int }
-
-// A figure is at the middle of its part, unless it would be on another, or around the corner.
-fn ruler(plan: Plan, bounds: Rectangle, axis: Axis, pixel: F64) -> List<RulerPart> {
-  (extent, side) = if axis is :x { (bounds.x, plan.floor().x) } else { (bounds.y, plan.floor().y) }
-  spans = [
-    Span { from: side.from, to: extent.from },
-    extent,
-    Span { from: extent.to, to: side.to },
-  ].filter(span => not span.is_empty())
-  places = spread_out(
-    spans.map(span => label_place(span, plan.units.exact(span.length()), pixel)),
-    side.widened(drawing.wall + mm(nearest(pixel * 10.0))),
-  )
-
-  // Once it's turned to run up the left wall, a distance down the floor is negative.
-  sign = if axis is :x { 1 } else { -1 }
-  List.filled_by(spans.size, index => RulerPart {
-    span: Span.between(sign * spans[index].from, sign * spans[index].to),
-    label: plan.units.exact(spans[index].length()),
-    label_at: sign * places[index].middle(),
-  })
-}
-
-// The stretch that a figure would like, with some space at each end.
-fn label_place(span: Span, label: Str, pixel: F64) -> Span {
-  half_width = pixel * (F64(label.char_count()) * 3.0 + 5.0)
-  Span.between(span.middle(), span.middle()).widened(mm(nearest(half_width)))
 }
 
 view Measure(part: RulerPart, pixel: F64) {

@@ -7,7 +7,7 @@ import ../rules/fixture { State }
 import ../rules/geometry { Point }
 import ../rules/layout
 import ../rules/tally { Coat, dab_count, painting_order }
-import ../rules/warnings { in_words }
+import ../rules/words { in_words }
 import ../state/editor
 import ../state/findings
 import ./court_sheet { CourtSheet }

@@ -4,7 +4,7 @@ import ../rules/listing { largest_shown }
 import ../rules/plan { Plan }
 import ../rules/stroke { strokes_of }
 import ../rules/ticks { in_mm }
-import ../rules/warnings { in_words }
+import ../rules/words { in_words }
 import ../state/editor
 import ../state/findings
 import ./drawing { Area }
