@@ -71,6 +71,18 @@ pub fn Court.extent(self, axis: Axis) -> Extent {
   Extent { start: if axis is :x { @left } else { @top }, size: @dimension(axis).size }
 }
 
+pub fn Court.with_extent(self, axis: Axis, extent: Extent) -> Court {
+  var court = self
+  if axis is :x { court.left = extent.start } else { court.top = extent.start }
+  if court.lies_along(axis) {
+    court.length.size = extent.size
+  } else {
+    court.width.size = extent.size
+  }
+
+  court
+}
+
 // After one quarter turn or three, a court's ends face the top and bottom walls.
 spec fn Court.is_upright(self) -> Bool { @turns == 1 or @turns == 3 }
 

@@ -5,7 +5,9 @@ import ./court { Court, Side }
 import ./fixture { Fixture }
 import ./geometry { Point, Rectangle }
 import ./plan_v1 { PlanV1 }
-import ./snapping { Reach, Snap, Tolerance }
+import ./snap_limits { is_same_but_placed, keeps_ranges, keeps_room, minds_fixtures, stays_near }
+import ./snap_moves { Reach, Tolerance }
+import ./snapping { Snap }
 import ./span { Span }
 import ./ticks { half, mm }
 import ./together { are_listed_together }
@@ -241,9 +243,9 @@ fn Plan.tolerance(self) -> Tolerance {
 }
 
 pub fn Plan.snap(self, court: Court) -> Snap {
-  claim snapping.keeps_ranges(result.court, court)
-  claim snapping.is_same_but_placed(result.court, court)
-  claim snapping.stays_near(result.court, court, @snap_reach, @floor())
+  claim keeps_ranges(result.court, court)
+  claim is_same_but_placed(result.court, court)
+  claim stays_near(result.court, court, @snap_reach, @floor())
 
   // No shared line is worth a game, or the clear space between a court and a wall or a fixture.
   claim every other in @courts {
@@ -252,8 +254,8 @@ pub fn Plan.snap(self, court: Court) -> Snap {
     }
   }
 
-  claim snapping.keeps_room(result.court, court, @floor())
-  claim snapping.minds_fixtures(result.court, court, @fixtures)
+  claim keeps_room(result.court, court, @floor())
+  claim minds_fixtures(result.court, court, @fixtures)
 
   others = @courts.filter(other => other.id != court.id)
   snapping.snap(court, others, others, @fixtures, @floor(), @tolerance())
@@ -263,17 +265,15 @@ pub fn Plan.snap(self, court: Court) -> Snap {
 // keeps clear of all the others, where they are by then.
 pub fn Plan.snap_all(edit self) -> List<Snap> {
   claim identical(self, Plan { ..old self, courts: @courts }) and @courts.size == old @courts.size
-  claim every rank in 0..@courts.size {
-    snapping.is_same_but_placed(@courts[rank], old @courts[rank])
-  }
+  claim every rank in 0..@courts.size { is_same_but_placed(@courts[rank], old @courts[rank]) }
 
-  claim every rank in 0..@courts.size { snapping.keeps_ranges(@courts[rank], old @courts[rank]) }
+  claim every rank in 0..@courts.size { keeps_ranges(@courts[rank], old @courts[rank]) }
   claim every rank in 0..@courts.size {
     if old @courts[rank].is_locked { identical(@courts[rank], old @courts[rank]) }
   }
 
   claim every rank in 0..@courts.size {
-    snapping.stays_near(@courts[rank], old @courts[rank], @snap_reach, @floor())
+    stays_near(@courts[rank], old @courts[rank], @snap_reach, @floor())
   }
 
   // Every two courts that could be played on at once still can, whatever their ranks.
@@ -286,13 +286,11 @@ pub fn Plan.snap_all(edit self) -> List<Snap> {
   }
 
   // Every court keeps its room by the walls.
-  claim every rank in 0..@courts.size {
-    snapping.keeps_room(@courts[rank], old @courts[rank], @floor())
-  }
+  claim every rank in 0..@courts.size { keeps_room(@courts[rank], old @courts[rank], @floor()) }
 
   // And by the fixtures.
   claim every rank in 0..@courts.size {
-    snapping.minds_fixtures(@courts[rank], old @courts[rank], @fixtures)
+    minds_fixtures(@courts[rank], old @courts[rank], @fixtures)
   }
 
   var courts = copy @courts, snaps = List<Snap>()

@@ -1,7 +1,7 @@
 // What a drag does to the plan.
 import ./court { Court }
 import ./plan { Plan }
-import ./snapping { is_same_but_placed, keeps_ranges, keeps_room, minds_fixtures }
+import ./snap_limits { is_same_but_placed, keeps_ranges, keeps_room, minds_fixtures }
 import ./together { are_listed_together }
 
 // A drag that's under way. It isn't saved until it's dropped, so there's nothing to take back if

@@ -1,6 +1,8 @@
+import ./court { Dimension }
 import ./fixture { State, pillar }
 import ./marking { Arc, Spot, crosswise, far, middle, near }
 import ./samples { box, circle, place_and_size, placed, spot }
+import ./span { Span }
 import ./ticks { mm }
 
 const floor = Rectangle { x: Span { from: 0, to: mm(40_000) }, y: Span { from: 0, to: mm(40_000) } }

@@ -2,7 +2,7 @@
 import ../rules/court { shortest_side }
 import ../rules/geometry { length_limit }
 import ../rules/plan { Plan, shortest_piece_limit, widest_break_gap, widest_close_distance }
-import ../rules/snapping { longest_reach }
+import ../rules/snap_moves { longest_reach }
 import ../rules/units { Units }
 import ../state/editor { change }
 import ./length_field { LengthField }
