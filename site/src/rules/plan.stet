@@ -4,13 +4,11 @@ import json { Json }
 import ./court { Court, Side }
 import ./fixture { Fixture }
 import ./geometry { Point, Rectangle }
+import ./names { first_free }
 import ./plan_v1 { PlanV1 }
-import ./snap_limits { is_same_but_placed, keeps_ranges, keeps_room, minds_fixtures, stays_near }
-import ./snap_moves { Reach, Tolerance }
-import ./snapping { Snap }
+import ./snap_moves { Reach }
 import ./span { Span }
 import ./ticks { half, mm }
-import ./together { are_listed_together }
 import ./units { Units }
 
 // The number of ways to combine courts grows very fast, and no floor is readable with more.
@@ -150,23 +148,9 @@ pub fn Plan.rename(edit self, id: Int, name: Str) {
   if @fixture(id) is some(fixture) { @put_fixture(Fixture { ..fixture, name: free }) }
 }
 
-// The name itself if nothing else has it, or else the first that's free, counting up from it.
+// The name, or one like it that nothing but the one with this id has.
 fn Plan.free_name(self, id: Int, name: Str) -> Text {
-  others = @pieces().filter(it => it.id != id)
-  var free: Text = name
-  while others.any(it => it.name == free) { free = counted_up(free) }
-  free
-}
-
-// It adds one as on paper, since a name can end in more digits than an Int holds.
-fn counted_up(name: Str) -> Text {
-  stem = name.trim_end_chars(ascii_set("9"))
-  zeros = "0".repeat(name.size - stem.size)
-  if stem.last_bytes(1).to_int() is some(digit) {
-    return "{stem.first_bytes(stem.size - 1)}{digit + 1}{zeros}"
-  }
-
-  if zeros.is_empty() { "{name} 2" } else { "{stem}1{zeros}" }
+  first_free(name, @pieces().filter(it => it.id != id).map(it => it.name))
 }
 
 // Replaces the court that has the same id, if it's still there.
@@ -236,73 +220,4 @@ fn Plan.slid_start(self, start: Int, distance: Int, limits: Span) -> Int {
   // Rounding a court that hasn't moved this way could pull it off a line that it shares.
   if distance == 0 { return start }
   @units.to_nearest_step(start + distance).clamp(limits.from, limits.to)
-}
-
-fn Plan.tolerance(self) -> Tolerance {
-  Tolerance { reach: @snap_reach, close_distance: @close_distance }
-}
-
-pub fn Plan.snap(self, court: Court) -> Snap {
-  claim keeps_ranges(result.court, court)
-  claim is_same_but_placed(result.court, court)
-  claim stays_near(result.court, court, @snap_reach, @floor())
-
-  // No shared line is worth a game, or the clear space between a court and a wall or a fixture.
-  claim every other in @courts {
-    if other.id != court.id and are_listed_together(court, other, @floor()) {
-      are_listed_together(result.court, other, @floor())
-    }
-  }
-
-  claim keeps_room(result.court, court, @floor())
-  claim minds_fixtures(result.court, court, @fixtures)
-
-  others = @courts.filter(other => other.id != court.id)
-  snapping.snap(court, others, others, @fixtures, @floor(), @tolerance())
-}
-
-// Snaps each court in turn to those that won't move again: the higher-ranked and the locked. It
-// keeps clear of all the others, where they are by then.
-pub fn Plan.snap_all(edit self) -> List<Snap> {
-  claim identical(self, Plan { ..old self, courts: @courts }) and @courts.size == old @courts.size
-  claim every rank in 0..@courts.size { is_same_but_placed(@courts[rank], old @courts[rank]) }
-
-  claim every rank in 0..@courts.size { keeps_ranges(@courts[rank], old @courts[rank]) }
-  claim every rank in 0..@courts.size {
-    if old @courts[rank].is_locked { identical(@courts[rank], old @courts[rank]) }
-  }
-
-  claim every rank in 0..@courts.size {
-    stays_near(@courts[rank], old @courts[rank], @snap_reach, @floor())
-  }
-
-  // Every two courts that could be played on at once still can, whatever their ranks.
-  claim every a in 0..@courts.size {
-    every b in 0..@courts.size {
-      if a != b and old are_listed_together(@courts[a], @courts[b], @floor()) {
-        are_listed_together(@courts[a], @courts[b], @floor())
-      }
-    }
-  }
-
-  // Every court keeps its room by the walls.
-  claim every rank in 0..@courts.size { keeps_room(@courts[rank], old @courts[rank], @floor()) }
-
-  // And by the fixtures.
-  claim every rank in 0..@courts.size {
-    minds_fixtures(@courts[rank], old @courts[rank], @fixtures)
-  }
-
-  var courts = copy @courts, snaps = List<Snap>()
-  for rank in 0..courts.size {
-    if courts[rank].is_locked { continue }
-    (higher, lower) = (courts[..rank], courts[rank + 1..])
-    targets = higher + lower.filter(other => other.is_locked)
-    snap = snapping.snap(courts[rank], targets, higher + lower, @fixtures, @floor(), @tolerance())
-    courts[rank] = snap.court
-    snaps.push(snap)
-  }
-
-  @courts = courts
-  snaps
 }

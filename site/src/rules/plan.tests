@@ -1,9 +1,8 @@
 import ./fixture { curtain, pillar, ready_made }
 import ./samples { box, place_and_size, plan_of }
+import ./snap_plan { snap_court }
 import ./sports
 import ./ticks { mm }
-
-fn named(name: Str) -> Court { Court { ..sports.badminton, name } }
 
 test "a second court of a sport is numbered, and ranked with the first" {
   plan = plan_of([
@@ -16,40 +15,6 @@ test "a second court of a sport is numbered, and ranked with the first" {
   expect plan.courts.map(it => it.id) == [1, 3, 4, 2]
 }
 
-type Number = Int where 0 <= it <= 1000
-type Ahead = Int where 0 <= it <= 4
-
-test "a taken name counts up from its number to the first that's free" (
-  number: Number,
-  taken: List<Ahead>,
-) {
-  stem = each("Under ", "U", "", "Gym 2, court ", "Año-")
-  numbers = Set.of(taken).keys().map(ahead => number + ahead)
-  var free: Int = number
-  while numbers.has(free) { free += 1 }
-
-  // It's the same for a court that's added and for one that's renamed.
-  courts = numbers.map(it => named("{stem}{it}"))
-  expect plan_of(courts + [named("{stem}{number}")]).courts.last()?.name == "{stem}{free}"
-  var plan = plan_of([named("Other")] + courts)
-  plan.rename(1, "{stem}{number}")
-  expect plan.courts[0].name == "{stem}{free}"
-}
-
-test "counting up carries, keeps leading zeros, and has no largest number" {
-  (name, next) = each(
-    ("Court 9", "Court 10"),
-    ("Court 199", "Court 200"),
-    ("Court 007", "Court 008"),
-    ("Court 09", "Court 10"),
-    ("Court 9223372036854775807", "Court 9223372036854775808"),
-    ("99999999999999999999", "100000000000000000000"),
-    ("Court 9b", "Court 9b 2"),
-    ("Café", "Café 2"),
-  )
-  expect plan_of([named(name), named(name)]).courts[1].name == next
-}
-
 test "a full plan takes no more courts" {
   var plan = plan_of(List.filled(most_courts, sports.badminton))
   expect plan.add(sports.futsal) is none
@@ -57,7 +22,7 @@ test "a full plan takes no more courts" {
 
 test "names count up among courts and fixtures together" {
   var plan = plan_of([sports.basketball], [pillar, pillar])
-  _ = plan.add(named("Pillar"))
+  _ = plan.add(Court { ..sports.badminton, name: "Pillar" })
   expect plan.pieces().map(it => it.name) == ["Basketball", "Pillar 3", "Pillar", "Pillar 2"]
   plan.rename(plan.fixtures[0].id, "Basketball")
   plan.rename(plan.courts[1].id, "Pillar 2")
@@ -88,36 +53,7 @@ test "a court of an odd length is centered, turned and snapped onto whole millim
   court = plan.centered(sports.pickleball)
   expect place_and_size(court) == (10_295, 8952, 13_411, 6096)
   expect place_and_size(court.turned()) == (13_952, 5295, 13_411, 6096)
-  expect place_and_size(plan.snap(court).court) == (10_329, 8952, 13_411, 6096)
-}
-
-test "a court that's snapped to the middle of an odd length stays on whole millimeters" {
-  plan = plan_of([sports.pickleball.moved_to(mm(10_000), mm(9000))])
-  expect place_and_size(plan.snap(box(14_600, 2000, 1000, 20_000)).court).0 == 14_571
-}
-
-test "snapping them all moves the lower-ranked court, unless it's locked" {
-  var plan = plan_of([box(1000, 1000, 9000, 9000), box(1100, 3000, 4000, 4000)])
-  var locked = plan_of(plan.courts)
-  locked.courts[1].is_locked = true
-  _ = plan.snap_all()
-  _ = locked.snap_all()
-  expect plan.courts.map(it => it.left) == [mm(1000), mm(1000)]
-  expect locked.courts.map(it => it.left) == [mm(1100), mm(1100)]
-}
-
-test "a neighbor is in the way whatever its rank, and locked or not" {
-  mover = box(1100, 3000, 4000, 4000)
-  neighbor = Court {
-    ..box(6100, 3000, 2000, 2000),
-    clear_at_ends: mm(1000),
-    is_locked: each(false, true),
-  }
-
-  var plan = plan_of([box(1200, 1000, 9000, 9000)] + each([mover, neighbor], [neighbor, mover]))
-  before = copy plan
-  expect plan.snap_all().count(snap => not snap.obstacles.is_empty()) == 1
-  expect plan == before
+  expect place_and_size(snap_court(plan, court).court) == (10_329, 8952, 13_411, 6096)
 }
 
 test "a saved plan reads back, unless it has been made to break a rule" {

@@ -2,6 +2,7 @@
 import ./court { Court }
 import ./plan { Plan }
 import ./snap_limits { is_same_but_placed, keeps_ranges, keeps_room, minds_fixtures }
+import ./snap_plan { snap_court }
 import ./together { are_listed_together }
 
 // A drag that's under way. It isn't saved until it's dropped, so there's nothing to take back if
@@ -31,7 +32,10 @@ pub fn after_slide(take saved: Plan, under_way: Slide?) -> Plan {
   claim every rank, court in before.courts {
     if under_way is some(move) and is_dragged(court, under_way) {
       pointed = before.slid(court, move.right, move.down)
-      identical(result.courts[rank], if move.snaps { before.snap(pointed).court } else { pointed })
+      identical(
+        result.courts[rank],
+        if move.snaps { snap_court(before, pointed).court } else { pointed },
+      )
     }
   }
 
@@ -65,7 +69,7 @@ pub fn after_slide(take saved: Plan, under_way: Slide?) -> Plan {
   court = saved.court(move.id) else return saved
   if court.is_locked { return saved }
   slid = saved.slid(court, move.right, move.down)
-  saved.put(if move.snaps { saved.snap(slid).court } else { slid })
+  saved.put(if move.snaps { snap_court(saved, slid).court } else { slid })
   saved
 }
 

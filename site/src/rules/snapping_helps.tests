@@ -4,6 +4,7 @@ import ./marking { Shape }
 import ./painting { paint }
 import ./parallels { close_pairs }
 import ./samples { box, circle, plan_of, spot }
+import ./snap_plan { snap_court }
 import ./stroke { strokes_of }
 import ./ticks { mm, sixteenth }
 
@@ -37,7 +38,7 @@ test "a snap only moves a court in a direction that does it good" (sketch: Sketc
   shape = each("circle", "slant")
   plan = plan_of([box(1000, 1000, 20_000, 10_000, marked(shape, 3000, 3000)), sketch.court(shape)])
   (hall, before) = (plan.courts[0], plan.courts[1])
-  after = plan.snap(before).court
+  after = snap_court(plan, before).court
   for less in [before, Court { ..after, left: before.left }, Court { ..after, top: before.top }] {
     expect less == after or worth([hall, after]) > worth([hall, less])
   }
@@ -60,7 +61,7 @@ test "a line at any angle is snapped onto its twin, by whole millimeters or sixt
       :line(spot(4000, 9000), spot(4000 + run, 9000 + rise)),
     ]),
   ])
-  snapped = plan.snap(plan.courts[1]).court
+  snapped = snap_court(plan, plan.courts[1]).court
   expect paint(strokes_of([plan.courts[0], snapped]), 0).any(line => not line.shared.is_empty())
   for slide in [snapped.left - plan.courts[1].left, snapped.top - plan.courts[1].top] {
     expect slide % mm(1) == 0 or slide % sixteenth == 0
@@ -78,6 +79,6 @@ test "a court that can share both a slant and its side lines does" (
   hall = box(1000, 1000, 20_000, 10_000, [:line(spot(5000, 1000), spot(5000 + run, 1000 + rise))])
   slant = Shape.line(spot(1000, 1000), spot(1000 + run, 1000 + rise))
   plan = plan_of([hall, box(5000 + right, 1000 + down, 11_000, 10_000, [slant])])
-  lines = paint(strokes_of([hall, plan.snap(plan.courts[1]).court]), 0)
+  lines = paint(strokes_of([hall, snap_court(plan, plan.courts[1]).court]), 0)
   expect lines.count(line => not line.shared.is_empty()) == 3
 }

@@ -6,6 +6,7 @@ import ./painting { Line, paint }
 import ./parallels { close_pairs }
 import ./plan { shortest_piece_limit }
 import ./samples { plan_of }
+import ./snap_plan { snap_all }
 import ./sports
 import ./stroke { strokes_of }
 import ./tally
@@ -17,7 +18,7 @@ import ./warnings { warnings_about }
 test "any courts that can be entered give totals that agree with each other" (courts: List<Court>) {
   var plan =
     plan_of(courts.first_items(4).map(it => Court { ..it, markings: it.markings.first_items(3) }))
-  _ = plan.snap_all()
+  _ = snap_all(edit plan)
   strokes = strokes_of(plan.courts)
   lines = paint_without_dabs(strokes, plan.break_gap, each(0, shortest_piece_limit))
   total = tally.amount_of(lines).length

@@ -4,6 +4,7 @@ import widgets/toasts
 import ../rules/court { Court }
 import ../rules/fixture { Fixture }
 import ../rules/plan { Plan }
+import ../rules/snap_plan { snap_all, snap_court }
 import ../rules/snapping { Snap }
 import ../rules/ticks { mm }
 import ./dragging
@@ -58,7 +59,7 @@ pub fn run(command: Command) {
       fixture => editor.plan.centered_fixture(fixture),
     )
     :snap => snap_selected()
-    :snap_all => snap_and_report(plan => plan.snap_all())
+    :snap_all => snap_and_report(snap_all)
     :duplicate => if editor.selected is some(court) {
       duplicate(court)
     } else {
@@ -92,7 +93,7 @@ fn snap_selected() {
   court = editor.selected else return
   if court.is_locked { return }
   snap_and_report(plan => {
-    snap = plan.snap(plan.court(court.id) else return [])
+    snap = snap_court(plan, plan.court(court.id) else return [])
     plan.put(snap.court)
     [snap]
   })
