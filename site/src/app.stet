@@ -48,12 +48,10 @@ view Workspace() {
       }
       <CourtList/>
       <FixtureList/>
-      if editor.selected is some(court) {
-        <CourtForm key={court.id} court={court}/>
-      } else if editor.selected_fixture is some(fixture) {
-        <FixtureForm key={fixture.id} fixture={fixture}/>
-      } else {
-        <GymForm plan={editor.plan}/>
+      match editor.selected {
+        some(:court(court)) => <CourtForm key={court.id} court={court}/>
+        some(:fixture(fixture)) => <FixtureForm key={fixture.id} fixture={fixture}/>
+        none => <GymForm plan={editor.plan}/>
       }
     </div>
     <div class="stage"><Tools/><Floor/><TogetherPanel/></div>

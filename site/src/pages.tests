@@ -30,7 +30,7 @@ pub fn open_with(courts: [Court], fixtures: [Fixture] = []) -> BrowserTab {
 
 pub fn open_example_with(fixtures: [Fixture]) -> BrowserTab {
   var plan = example.plan()
-  for fixture in fixtures { _ = plan.add_fixture(fixture) }
+  for fixture in fixtures { _ = plan.add(:fixture(fixture)) }
   open_plan(plan)
 }
 

@@ -3,7 +3,9 @@
 import ./court { Court, Dimension }
 import ./marking { Arc, Marking, Offset, Shape, Spot, crosswise, far, middle, near }
 import ./painting { paint }
+import ./placing { centered, slid }
 import ./plan { Plan }
+import ./samples { court_of }
 import ./stroke { strokes_of }
 import ./together { can_play_together }
 import ./units { Units }
@@ -87,7 +89,8 @@ test "a clear space that just fits is clear, and one step less isn't" (clear: Sm
 
 test "sliding by inches ends where typing the sum does" (start: Small, inches: Small) {
   plan = Plan { length: typed(:imperial, 9000), units: :imperial, courts: [] }
-  court = plan.slid(square(:imperial, 2 * start, 720), plan.units.steps(inches), 0)
+  court =
+    court_of(slid(plan, :court(square(:imperial, 2 * start, 720)), plan.units.steps(inches), 0))
   expect court.left == typed(:imperial, 2 * start) + typed(:imperial, 2 * inches)
   expect court.left == typed(:imperial, 2 * (start + inches))
 }
@@ -98,7 +101,8 @@ test "a court in half inches is centered and turned about its exact middle" (
 ) {
   plan = Plan { length: typed(:imperial, 4000 + extra), units: :imperial, courts: [] }
   oblong = Court { ..square(:imperial, 0, 720), length: Dimension.exactly(typed(:imperial, side)) }
-  for court in [plan.centered(oblong), plan.centered(oblong).turned()] {
+  in_middle = court_of(centered(plan, :court(oblong)))
+  for court in [in_middle, in_middle.turned()] {
     expect court.left == plan.length - court.bounds().x.to
   }
 }

@@ -4,11 +4,11 @@ import json { Json }
 import ./court { Court, Side }
 import ./fixture { Fixture }
 import ./geometry { Point, Rectangle }
+import ./item { Item }
 import ./names { first_free }
 import ./plan_v1 { PlanV1 }
 import ./snap_moves { Reach }
-import ./span { Span }
-import ./ticks { half, mm }
+import ./ticks { mm }
 import ./units { Units }
 
 // The number of ways to combine courts grows very fast, and no floor is readable with more.
@@ -74,51 +74,68 @@ pub fn Plan.court(self, id: Int) -> Court? { @courts[try @rank_of(id)] }
 
 pub fn Plan.fixture(self, id: Int) -> Fixture? { @fixtures.first_where(it => it.id == id) }
 
-// What a court and a fixture have in common.
-pub data Piece { key id: Int, name: Text, bounds: Rectangle, is_locked: Bool }
-
-pub fn Plan.pieces(self) -> List<Piece> {
-  @courts.map(it => Piece {
-    id: it.id,
-    name: it.name,
-    bounds: it.bounds(),
-    is_locked: it.is_locked,
-  })
-    + @fixtures.map(it => Piece {
-      id: it.id,
-      name: it.name,
-      bounds: it.bounds(),
-      is_locked: it.is_locked,
-    })
+pub fn Plan.item(self, id: Int) -> Item? {
+  if @court(id) is some(court) { Item.court(court) } else { Item.fixture(try @fixture(id)) }
 }
 
-pub fn Plan.piece(self, id: Int) -> Piece? { @pieces().first_where(it => it.id == id) }
+// The courts by rank, and then the fixtures.
+pub fn Plan.items(self) -> List<Item> { @courts.map(Item.court) + @fixtures.map(Item.fixture) }
 
-pub fn Plan.is_full(self) -> Bool { @courts.size >= most_courts }
+pub fn Plan.is_full_of_courts(self) -> Bool { @courts.size >= most_courts }
 
 pub fn Plan.is_full_of_fixtures(self) -> Bool { @fixtures.size >= most_fixtures }
 
-// Gives the court an id and a name of its own, and returns that id. It's ranked just below the
-// other courts of its color, which are usually its own sport's, or else last.
-pub fn Plan.add(edit self, court: Court) -> Int? {
-  if @is_full() { return none }
+pub fn Plan.has_room_for(self, item: Item) -> Bool {
+  match item {
+    :court(_) => not @is_full_of_courts()
+    :fixture(_) => not @is_full_of_fixtures()
+  }
+}
+
+// Adds the item unlocked, with an id and a name of its own, and returns that id.
+// allow(slow-guard): there are few ids to compare.
+pub fn Plan.add(edit self, item: Item) -> Int? {
+  // The courts and the settings are all that the paint is worked out from.
+  claim if item is :fixture(_) { identical(self, Plan { ..old self, fixtures: @fixtures }) }
+
+  if not @has_room_for(item) { return none }
   id = @free_id()
-  after = @courts.find_last_where(other => other.color == court.color) else (@courts.size - 1)
-  added = Court { ..court, id, name: @free_name(id, court.name), is_locked: false }
-  @courts.insert(after + 1, added)
+  match item.labeled(id, @free_name(id, item.name())).with_lock(false) {
+    :court(court) => @courts.insert(@rank_for(court), court)
+    :fixture(fixture) => @fixtures.push(fixture)
+  }
+
   id
 }
 
-// Gives the fixture an id and a name of its own, and returns that id.
-// allow(slow-guard): there are few ids to compare.
-pub fn Plan.add_fixture(edit self, fixture: Fixture) -> Int? {
-  // The courts and the settings are all that the paint is worked out from.
-  claim identical(self, Plan { ..old self, fixtures: @fixtures })
+// A new court goes just below the others of its color, which are usually its own sport's, or else
+// last.
+fn Plan.rank_for(self, court: Court) -> Int {
+  (@courts.find_last_where(other => other.color == court.color) else (@courts.size - 1)) + 1
+}
 
-  if @is_full_of_fixtures() { return none }
-  id = @free_id()
-  @fixtures.push(Fixture { ..fixture, id, name: @free_name(id, fixture.name), is_locked: false })
-  id
+// Replaces the court or the fixture that has the same id, if it's still there.
+// allow(slow-guard): there are few ids to compare.
+pub fn Plan.put(edit self, item: Item) {
+  claim match item {
+    :court(court) => identical(self, Plan { ..old self, courts: @courts })
+      and @courts.size == old @courts.size
+      and every rank, was in old @courts {
+        identical(@courts[rank], if was.id == court.id { court } else { was })
+      }
+    :fixture(fixture) => identical(self, Plan { ..old self, fixtures: @fixtures })
+      and @fixtures.size == old @fixtures.size
+      and every at, was in old @fixtures {
+        identical(@fixtures[at], if was.id == fixture.id { fixture } else { was })
+      }
+  }
+
+  match item {
+    :court(court) => if @rank_of(court.id) is some(rank) { @courts[rank] = court }
+    :fixture(fixture) => if @fixtures.find_where(it => it.id == fixture.id) is some(at) {
+      @fixtures[at] = fixture
+    }
+  }
 }
 
 pub fn Plan.remove(edit self, id: Int) {
@@ -130,12 +147,6 @@ pub fn Plan.remove(edit self, id: Int) {
   @fixtures.retain(fixture => fixture.id != id)
 }
 
-fn Plan.free_id(self) -> Int {
-  var id = 1
-  while @piece(id) is not none { id += 1 }
-  id
-}
-
 // A blank name is ignored.
 pub fn Plan.rename(edit self, id: Int, name: Str) {
   claim if old @fixtures.any(it => it.id == id) {
@@ -143,81 +154,17 @@ pub fn Plan.rename(edit self, id: Int, name: Str) {
   }
 
   if name.is_blank() { return }
-  free = @free_name(id, name.trim())
-  if @court(id) is some(court) { @put(Court { ..court, name: free }) }
-  if @fixture(id) is some(fixture) { @put_fixture(Fixture { ..fixture, name: free }) }
+  item = @item(id) else return
+  @put(item.labeled(id, @free_name(id, name.trim())))
 }
 
-// The name, or one like it that nothing but the one with this id has.
+fn Plan.free_id(self) -> Int {
+  var id = 1
+  while @item(id) is not none { id += 1 }
+  id
+}
+
+// The name, or one that counts up from it, that no item has but the one with this id.
 fn Plan.free_name(self, id: Int, name: Str) -> Text {
-  first_free(name, @pieces().filter(it => it.id != id).map(it => it.name))
-}
-
-// Replaces the court that has the same id, if it's still there.
-// allow(slow-guard): there are few ids to compare.
-pub fn Plan.put(edit self, court: Court) {
-  claim identical(self, Plan { ..old self, courts: @courts }) and @courts.size == old @courts.size
-  claim every rank, was in old @courts {
-    identical(@courts[rank], if was.id == court.id { court } else { was })
-  }
-
-  rank = @rank_of(court.id) else return
-  @courts[rank] = court
-}
-
-// Replaces the fixture that has the same id, if it's still there.
-// allow(slow-guard): there are few ids to compare.
-pub fn Plan.put_fixture(edit self, fixture: Fixture) {
-  claim identical(self, Plan { ..old self, fixtures: @fixtures })
-  claim @fixtures.size == old @fixtures.size
-  claim every at, was in old @fixtures {
-    identical(@fixtures[at], if was.id == fixture.id { fixture } else { was })
-  }
-
-  at = @fixtures.find_where(it => it.id == fixture.id) else return
-  @fixtures[at] = fixture
-}
-
-pub fn Plan.centered(self, court: Court) -> Court {
-  court.moved_to(
-    half(@length) - half(court.extent(:x).size),
-    half(@width) - half(court.extent(:y).size),
-  )
-}
-
-pub fn Plan.centered_fixture(self, fixture: Fixture) -> Fixture {
-  fixture.moved_to(half(@length) - half(fixture.across), half(@width) - half(fixture.down))
-}
-
-// The court after a slide, which ends on a whole step and keeps its middle on the floor.
-pub fn Plan.slid(self, court: Court, right: Int, down: Int) -> Court {
-  claim identical(result, Court { ..court, left: result.left, top: result.top })
-  claim (right != 0 or result.left == court.left) and (down != 0 or result.top == court.top)
-
-  court.moved_to(
-    @slid_start(court.left, right, starts_on_floor(court.extent(:x).size, @length)),
-    @slid_start(court.top, down, starts_on_floor(court.extent(:y).size, @width)),
-  )
-}
-
-// A fixture slides in the same way, except that one that's mostly past a wall doesn't jump back.
-pub fn Plan.slid_fixture(self, fixture: Fixture, right: Int, down: Int) -> Fixture {
-  claim identical(result, Fixture { ..fixture, left: result.left, top: result.top })
-
-  Fixture { left, top, .. } = fixture
-  fixture.moved_to(
-    @slid_start(left, right, starts_on_floor(fixture.across, @length).reaching(left)),
-    @slid_start(top, down, starts_on_floor(fixture.down, @width).reaching(top)),
-  )
-}
-
-// Where something of this size can start, and have its middle on the floor.
-fn starts_on_floor(size: Int, room: Int) -> Span {
-  Span { from: -half(size), to: room - half(size) }
-}
-
-fn Plan.slid_start(self, start: Int, distance: Int, limits: Span) -> Int {
-  // Rounding a court that hasn't moved this way could pull it off a line that it shares.
-  if distance == 0 { return start }
-  @units.to_nearest_step(start + distance).clamp(limits.from, limits.to)
+  first_free(name, @items().filter(it => it.id() != id).map(it => it.name()))
 }

@@ -1,6 +1,7 @@
 // Courts for the tests of the rules. Their figures are in millimeters.
 import ./court { Court, Dimension }
 import ./fixture { Fixture }
+import ./item { Item }
 import ./marking { Arc, Marking, Shape, Spot, near }
 import ./plan { Plan }
 import ./ticks { millimeter, mm }
@@ -34,6 +35,11 @@ pub fn place_and_size(court: Court) -> (Int, Int, Int, Int) {
   )
 }
 
+pub fn court_of(item: Item) -> Court {
+  :court(court) = item else panic("it's a fixture")
+  court
+}
+
 pub fn placed(fixture: Fixture, left: Int, top: Int) -> Fixture {
   fixture.moved_to(mm(left), mm(top))
 }
@@ -41,8 +47,8 @@ pub fn placed(fixture: Fixture, left: Int, top: Int) -> Fixture {
 // It has a bare floor's settings, as a new plan on the page does.
 pub fn plan_of(courts: [Court], fixtures: [Fixture] = []) -> Plan {
   var plan = Plan.bare()
-  for court in courts { _ = plan.add(court) }
-  for fixture in fixtures { _ = plan.add_fixture(fixture) }
+  for court in courts { _ = plan.add(:court(court)) }
+  for fixture in fixtures { _ = plan.add(:fixture(fixture)) }
   plan
 }
 

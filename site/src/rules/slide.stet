@@ -1,5 +1,6 @@
 // What a drag does to the plan.
 import ./court { Court }
+import ./placing { slid }
 import ./plan { Plan }
 import ./snap_limits { is_same_but_placed, keeps_ranges, keeps_room, minds_fixtures }
 import ./snap_plan { snap_court }
@@ -31,18 +32,19 @@ pub fn after_slide(take saved: Plan, under_way: Slide?) -> Plan {
   // The court goes where the pointer has put it, and snaps from there if it was asked to.
   claim every rank, court in before.courts {
     if under_way is some(move) and is_dragged(court, under_way) {
-      pointed = before.slid(court, move.right, move.down)
-      identical(
-        result.courts[rank],
-        if move.snaps { snap_court(before, pointed).court } else { pointed },
-      )
+      slid(before, :court(court), move.right, move.down) is :court(pointed)
+        and identical(
+          result.courts[rank],
+          if move.snaps { snap_court(before, pointed).court } else { pointed },
+        )
     }
   }
 
   // That snap costs no game and no clear space that the pointer's own place would have had.
   claim every rank, court in before.courts {
     if under_way is some(move) and is_dragged(court, under_way) {
-      loses_nothing(result, rank, before.slid(court, move.right, move.down))
+      slid(before, :court(court), move.right, move.down) is :court(pointed)
+        and loses_nothing(result, rank, pointed)
     }
   }
 
@@ -51,25 +53,22 @@ pub fn after_slide(take saved: Plan, under_way: Slide?) -> Plan {
   claim result.fixtures.size == before.fixtures.size
   claim every at, fixture in before.fixtures {
     if under_way is some(move) and move.id == fixture.id and not fixture.is_locked {
-      identical(result.fixtures[at], before.slid_fixture(fixture, move.right, move.down))
+      slid(before, :fixture(fixture), move.right, move.down) is :fixture(pointed)
+        and identical(result.fixtures[at], pointed)
     } else {
       identical(result.fixtures[at], fixture)
     }
   }
 
   move = under_way else return saved
-  if saved.fixture(move.id) is some(fixture) {
-    if not fixture.is_locked {
-      saved.put_fixture(saved.slid_fixture(fixture, move.right, move.down))
-    }
+  item = saved.item(move.id) else return saved
+  if item.is_locked() { return saved }
+  pointed = slid(saved, item, move.right, move.down)
+  saved.put(match pointed {
+    :court(court) if move.snaps => :court(snap_court(saved, court).court)
+    else => pointed
+  })
 
-    return saved
-  }
-
-  court = saved.court(move.id) else return saved
-  if court.is_locked { return saved }
-  slid = saved.slid(court, move.right, move.down)
-  saved.put(if move.snaps { snap_court(saved, slid).court } else { slid })
   saved
 }
 

@@ -2,11 +2,11 @@
 import widgets/shortcuts
 import widgets/toasts
 import ../rules/court { Court }
-import ../rules/fixture { Fixture }
+import ../rules/item { Item }
+import ../rules/placing { centered, copy_of, slid }
 import ../rules/plan { Plan }
 import ../rules/snap_plan { snap_all, snap_court }
 import ../rules/snapping { Snap }
-import ../rules/ticks { mm }
 import ./dragging
 import ./editor
 
@@ -43,8 +43,7 @@ pub const keys: List<shortcuts.Command<Command>> = [
 ]
 
 // With nothing to slide, the arrow keys are left to scroll the page.
-pub live active_keys =
-  keys.filter(key => editor.selected_piece is not none or key.id is not :nudge(_, _))
+pub live active_keys = keys.filter(key => editor.selected is not none or key.id is not :nudge(_, _))
 
 fn bind(chord: shortcuts.Keys, id: Command, label: Str) -> shortcuts.Command<Command> {
   shortcuts.Command { id, label, keys: chord }
@@ -53,48 +52,31 @@ fn bind(chord: shortcuts.Keys, id: Command, label: Str) -> shortcuts.Command<Com
 pub fn run(command: Command) {
   match command {
     :nudge(right, down) => nudge(editor.units.steps(right), editor.units.steps(down))
-    :turn => move_selected(court => court.turned(), fixture => fixture.turned())
-    :center => move_selected(
-      court => editor.plan.centered(court),
-      fixture => editor.plan.centered_fixture(fixture),
-    )
+    :turn => move_selected(item => item.turned())
+    :center => move_selected(item => centered(editor.plan, item))
     :snap => snap_selected()
     :snap_all => snap_and_report(snap_all)
-    :duplicate => if editor.selected is some(court) {
-      duplicate(court)
-    } else {
-      duplicate_fixture(editor.selected_fixture else return)
-    }
-    :remove => remove(editor.selected_piece?.id else return)
+    :duplicate => editor.add(copy_of(editor.plan, editor.selected else return))
+    :remove => remove(editor.selected?.id() else return)
     :escape => if editor.slide is none { editor.select(none) } else { dragging.cancel() }
     :undo => if editor.slide is none { editor.undo() } else { dragging.cancel() }
     :redo => if editor.slide is none { editor.redo() }
   }
 }
 
-fn nudge(right: Int, down: Int) {
-  move_selected(
-    court => editor.plan.slid(court, right, down),
-    fixture => editor.plan.slid_fixture(fixture, right, down),
-  )
-}
+fn nudge(right: Int, down: Int) { move_selected(item => slid(editor.plan, item, right, down)) }
 
-fn move_selected(moved_court: fn(Court) -> Court, moved_fixture: fn(Fixture) -> Fixture) {
-  piece = editor.selected_piece else return
-  if piece.is_locked { return }
-  if editor.selected is not none {
-    editor.change_court(piece.id, it => it = moved_court(it))
-  } else {
-    editor.change_fixture(piece.id, it => it = moved_fixture(it))
-  }
+fn move_selected(moved: fn(Item) -> Item) {
+  item = editor.selected else return
+  if not item.is_locked() { editor.change_item(item.id(), it => it = moved(it)) }
 }
 
 fn snap_selected() {
-  court = editor.selected else return
+  some(:court(court)) = editor.selected else return
   if court.is_locked { return }
   snap_and_report(plan => {
     snap = snap_court(plan, plan.court(court.id) else return [])
-    plan.put(snap.court)
+    plan.put(:court(snap.court))
     [snap]
   })
 }
@@ -127,25 +109,6 @@ fn describe_snap(before: Plan, court: Court) -> Text? {
   }
 
   "{court.name} is now {before.units.by(court.length.size, court.width.size)}."
-}
-
-// The copy goes alongside, just far enough away that both can be in use, on a side that has room.
-fn duplicate(court: Court) {
-  pitch = court.width.size + court.clear_at_sides
-  (right, down) = if court.lies_along(:x) { (0, pitch) } else { (pitch, 0) }
-  places = [1, -1].map(side => court.moved_to(court.left + side * right, court.top + side * down))
-  fitting = places.filter(it => editor.plan.floor().contains(it.bounds()))
-  editor.add(fitting.first() else editor.plan.slid(court, mm(1000), mm(1000)))
-}
-
-// The copy goes a meter from the fixture's longer side, where there's room.
-fn duplicate_fixture(fixture: Fixture) {
-  pitch = min(fixture.across, fixture.down) + mm(1000)
-  (right, down) = if fixture.across > fixture.down { (0, pitch) } else { (pitch, 0) }
-  places =
-    [1, -1].map(side => fixture.moved_to(fixture.left + side * right, fixture.top + side * down))
-  fitting = places.filter(it => editor.plan.floor().contains(it.bounds()))
-  editor.add_fixture(fitting.first() else editor.plan.slid_fixture(fixture, mm(1000), mm(1000)))
 }
 
 fn remove(id: Int) {

@@ -4,6 +4,7 @@ import extra/undo { History }
 import ../rules/court { Court }
 import ../rules/example
 import ../rules/fixture { Fixture }
+import ../rules/item { Item }
 import ../rules/plan { Plan }
 import ../rules/slide { Slide, after_slide }
 
@@ -16,9 +17,7 @@ live store = storage.slot("plan", example.plan(), on.outside_change: @history.cl
 
 pub live plan = after_slide(@store.value, @slide)
 pub live units = @store.value.units
-pub live selected = if @selected_id is some(id) { @plan.court(id) } else { none }
-pub live selected_fixture = if @selected_id is some(id) { @plan.fixture(id) } else { none }
-pub live selected_piece = if @selected_id is some(id) { @plan.piece(id) } else { none }
+pub live selected = if @selected_id is some(id) { @plan.item(id) } else { none }
 pub live is_unreadable = @store.is_unreadable
 pub live can_undo = @history.can_undo()
 pub live can_redo = @history.can_redo()
@@ -32,16 +31,19 @@ pub fn change(make_change: fn(edit Plan)) {
   @store.set(next)
 }
 
+pub fn change_item(id: Int, make_change: fn(edit Item)) {
+  var item = @store.value.item(id) else return
+  make_change(edit item)
+  change(it => it.put(item))
+}
+
+// These two are for the details that only one kind of item has.
 pub fn change_court(id: Int, make_change: fn(edit Court)) {
-  var court = @store.value.court(id) else return
-  make_change(edit court)
-  change(it => it.put(court))
+  change_item(id, item => if edit item is :court(court) { make_change(edit court) })
 }
 
 pub fn change_fixture(id: Int, make_change: fn(edit Fixture)) {
-  var fixture = @store.value.fixture(id) else return
-  make_change(edit fixture)
-  change(it => it.put_fixture(fixture))
+  change_item(id, item => if edit item is :fixture(fixture) { make_change(edit fixture) })
 }
 
 pub fn undo() {
@@ -56,12 +58,8 @@ pub fn redo() {
 
 pub fn select(id: Int?) { @selected_id = id }
 
-pub fn add(court: Court) {
-  change(it => if it.add(court) is some(id) { select(id) })
-}
-
-pub fn add_fixture(fixture: Fixture) {
-  change(it => if it.add_fixture(fixture) is some(id) { select(id) })
+pub fn add(item: Item) {
+  change(it => if it.add(item) is some(id) { select(id) })
 }
 
 pub fn show_slide(slide: Slide?) { @slide = slide }

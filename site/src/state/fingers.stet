@@ -5,22 +5,22 @@ import extra/gestures { Motion, Pointers }
 pub type Fingers {
   down: Pointers = Pointers.new(),
   // Whether the first finger came down on a court or a fixture.
-  pub readonly began_on_piece: Bool = false,
+  pub readonly began_on_item: Bool = false,
   // This holds from when a second finger comes down until all are lifted.
   pub readonly are_pinching: Bool = false,
 }
 
 pub fn Fingers.new() -> Fingers { Fingers {} }
 
-pub fn Fingers.press(edit self, event: PointerEvent, is_on_piece: Bool) {
-  if @down.count() == 0 { @began_on_piece = is_on_piece } else { @are_pinching = true }
+pub fn Fingers.press(edit self, event: PointerEvent, is_on_item: Bool) {
+  if @down.count() == 0 { @began_on_item = is_on_item } else { @are_pinching = true }
   @down.press(in_window(event))
 }
 
 // The step of a pinch that Zoomable doesn't know of, measured from the window's corner.
 pub fn Fingers.move(edit self, event: PointerEvent) -> Motion? {
   motion = @down.move(in_window(event))
-  if @are_pinching and @began_on_piece { motion } else { none }
+  if @are_pinching and @began_on_item { motion } else { none }
 }
 
 pub fn Fingers.lift(edit self, event: PointerEvent) {

@@ -3,6 +3,7 @@ import icons { Icon }
 import extra/sortable { Sortable }
 import widgets/menus
 import ../rules/court { Court }
+import ../rules/placing { centered }
 import ../rules/plan { most_courts }
 import ../rules/sports
 import ../state/editor
@@ -28,17 +29,17 @@ pub view CourtList() {
         "Drag to rank them. The higher court's line stays whole at a crossing."
       }
     </p>
-    if editor.plan.is_full() {
+    if editor.plan.is_full_of_courts() {
       <p class="hint">"A floor can have up to {most_courts} courts."</p>
     }
   </section>
 }
 
 view AddMenu() {
-  <menus.Menu class="small" disabled={editor.plan.is_full()}>
+  <menus.Menu class="small" disabled={editor.plan.is_full_of_courts()}>
     view label() { <Icon name={icons.plus}/>"Add court" }
     for sport in sports.all key sport.name {
-      <menus.MenuItem on.click={editor.add(editor.plan.centered(sport))}>
+      <menus.MenuItem on.click={editor.add(centered(editor.plan, :court(sport)))}>
         <Swatch color={sport.color}/>{sport.name}
       </menus.MenuItem>
     }
@@ -68,7 +69,7 @@ pub view Layer(
   children: view(),
   on.lock,
 ) {
-  live is_selected = editor.selected_piece?.id == id
+  live is_selected = editor.selected?.id() == id
 
   <button
     class="plain layer"

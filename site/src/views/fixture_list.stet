@@ -2,6 +2,7 @@
 import icons { Icon }
 import widgets/menus
 import ../rules/fixture { ready_made }
+import ../rules/placing { centered }
 import ../rules/plan { most_fixtures }
 import ../state/editor
 import ./court_list { Layer }
@@ -13,7 +14,7 @@ pub view FixtureList() {
     if not editor.plan.fixtures.is_empty() {
       <ul class="fixture-list">
         for fixture in editor.plan.fixtures {
-          <li class.selected={editor.selected_fixture?.id == fixture.id}>
+          <li class.selected={editor.selected?.id() == fixture.id}>
             <Layer
               id={fixture.id}
               name={fixture.name}
@@ -38,7 +39,7 @@ view AddMenu() {
   <menus.Menu class="small" disabled={editor.plan.is_full_of_fixtures()}>
     view label() { <Icon name={icons.plus}/>"Add fixture" }
     for fixture in ready_made key fixture.name {
-      <menus.MenuItem on.click={editor.add_fixture(editor.plan.centered_fixture(fixture))}>
+      <menus.MenuItem on.click={editor.add(centered(editor.plan, :fixture(fixture)))}>
         <FixtureSwatch state={fixture.state}/>{fixture.name}
       </menus.MenuItem>
     }

@@ -1,5 +1,5 @@
 // The floor that the courts are arranged on.
-import ../rules/plan { Piece }
+import ../rules/item { Item }
 import ../state/dragging
 import ../state/editor
 import ../state/findings
@@ -21,8 +21,8 @@ pub view Floor() {
     target = @pressed.take()
     if event.button != 0 { return }
     if event.touch { @fingers.press(event, target is not none) }
-    began_on_piece = if event.touch { @fingers.began_on_piece } else { target is not none }
-    if began_on_piece { event.stop_propagation() }
+    began_on_item = if event.touch { @fingers.began_on_item } else { target is not none }
+    if began_on_item { event.stop_propagation() }
     await typing.finish()
     if @fingers.are_pinching {
       dragging.cancel()
@@ -53,19 +53,19 @@ pub view Floor() {
       on.pointercancel={dragging.cancel()}
     >
       <Boards floor={editor.plan.floor()}/>
-      if editor.selected is some(court) and editor.plan.rank_of(court.id) is some(rank) {
+      if editor.selected is some(:court(court)) and editor.plan.rank_of(court.id) is some(rank) {
         <ClearSpace court={court} pixel={viewport.pixel}/>
         <Borrowed court={court} rank={rank} lines={findings.lines} pixel={viewport.pixel}/>
       }
-      if editor.selected_piece is some(piece) {
-        <Dimensions plan={editor.plan} bounds={piece.bounds} pixel={viewport.pixel}/>
+      if editor.selected is some(item) {
+        <Dimensions plan={editor.plan} bounds={item.bounds()} pixel={viewport.pixel}/>
       }
       <Fixtures fixtures={editor.plan.fixtures} pixel={viewport.pixel}/>
-      for piece in within_reach() {
+      for item in within_reach() key item.id() {
         <Area
-          area={at_least(piece.bounds, 10.0 * viewport.pixel)}
+          area={at_least(item.bounds(), 10.0 * viewport.pixel)}
           class="grip"
-          on.pointerdown={@pressed = piece.id}
+          on.pointerdown={@pressed = item.id()}
         />
       }
       <TooClose pairs={findings.close_pairs} pixel={viewport.pixel}/>
@@ -73,7 +73,7 @@ pub view Floor() {
       <NameTags
         plan={editor.plan}
         pixel={viewport.pixel}
-        selected={editor.selected_piece?.id}
+        selected={editor.selected?.id()}
         on.press={@pressed = value}
       />
     </svg>
@@ -88,12 +88,12 @@ pub view Floor() {
 
 fn advice() -> Text {
   if editor.slide is not none {
-    if editor.selected_fixture is not none { return "Press Escape to put it back." }
+    if editor.selected is some(:fixture(_)) { return "Press Escape to put it back." }
     return "Hold Alt to slide freely, or press Escape to put it back."
   }
 
-  if editor.selected_piece is some(piece) and piece.is_locked {
-    return "{piece.name} is locked in place."
+  if editor.selected is some(item) and item.is_locked() {
+    return "{item.name()} is locked in place."
   }
 
   if viewport.is_zoomed {
@@ -106,9 +106,9 @@ fn advice() -> Text {
 // What a press can pick up, with the smaller ones on top. What's selected is above others of about
 // its size. Once the floor is zoomed in, it's the only one, so that a drag anywhere else moves the
 // view.
-fn within_reach() -> List<Piece> {
-  selected = editor.selected_piece?.id
-  editor.plan.pieces()
-    .filter(it => not it.is_locked and (it.id == selected or not viewport.is_zoomed))
-    .sorted_by(it => -it.bounds.area() / if it.id == selected { 3 } else { 2 })
+fn within_reach() -> List<Item> {
+  selected = editor.selected?.id()
+  editor.plan.items()
+    .filter(it => not it.is_locked() and (it.id() == selected or not viewport.is_zoomed))
+    .sorted_by(it => -it.bounds().area() / if it.id() == selected { 3 } else { 2 })
 }

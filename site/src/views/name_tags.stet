@@ -1,6 +1,7 @@
 // A tag above the corner of each court and fixture, which names it and is a handle for it.
 import ../rules/geometry { Rectangle }
-import ../rules/plan { Piece, Plan }
+import ../rules/item { Item }
+import ../rules/plan { Plan }
 import ../rules/span { Span }
 import ../rules/ticks { in_mm }
 import ../rules/vector { nearest }
@@ -8,24 +9,24 @@ import ./fixtures { Mark }
 
 // Tags are laid out in pixels, since they stay the same size at any zoom. `stem` is how far across
 // the floor a tag points.
-data Tag { piece: Piece, box: Rectangle, stem: Int }
+data Tag { item: Item, box: Rectangle, stem: Int }
 
 const tag_height = 18
 const rows = [-1, -2, -3, -4, 0, 1, 2, 3, 4]
 
 pub view NameTags(plan: Plan, pixel: F64, selected: Int? = none, on.press: Int) {
   <g transform="scale({pixel})">
-    for tag in laid_out(plan, pixel).reversed() key tag.piece.id {
-      (piece, box) = (tag.piece, tag.box)
+    for tag in laid_out(plan, pixel).reversed() key tag.item.id() {
+      (item, box) = (tag.item, tag.box)
       <g
         class="tag"
-        class.selected={selected == piece.id}
-        class.locked={piece.is_locked}
-        on.pointerdown={on.press(piece.id)}
+        class.selected={selected == item.id()}
+        class.locked={item.is_locked()}
+        on.pointerdown={on.press(item.id())}
       >
         <path
           class="stem"
-          d="M{tag.stem} {box.y.middle()}V{F64(in_mm(piece.bounds.y.from)) / pixel}"
+          d="M{tag.stem} {box.y.middle()}V{F64(in_mm(item.bounds().y.from)) / pixel}"
         />
         <rect
           x={box.x.from}
@@ -35,12 +36,20 @@ pub view NameTags(plan: Plan, pixel: F64, selected: Int? = none, on.press: Int) 
           class="pill"
           rx="9"
         />
-        if plan.court(piece.id) is some(court) {
-          <circle cx={box.x.from + 10} cy={box.y.middle()} r="4" fill={court.color.css}/>
-        } else if plan.fixture(piece.id) is some(fixture) {
-          <Mark state={fixture.state} x={box.x.from + 7} y={box.y.middle() - 4}/>
+        match item {
+          :court(court) => <circle
+            cx={box.x.from + 10}
+            cy={box.y.middle()}
+            r="4"
+            fill={court.color.css}
+          />
+          :fixture(fixture) => <Mark
+            state={fixture.state}
+            x={box.x.from + 7}
+            y={box.y.middle() - 4}
+          />
         }
-        <text x={box.x.middle() + 5} y={box.y.middle()}>{piece.name}</text>
+        <text x={box.x.middle() + 5} y={box.y.middle()}>{item.name()}</text>
       </g>
     }
   </g>
@@ -50,19 +59,19 @@ pub view NameTags(plan: Plan, pixel: F64, selected: Int? = none, on.press: Int) 
 // and of the top lines. If that would take it past the wall, it moves down instead. With no row
 // clear at the corner, it tries the middle.
 fn laid_out(plan: Plan, pixel: F64) -> List<Tag> {
-  (pieces, floor) = (plan.pieces(), in_pixels(plan.floor(), pixel))
-  var taken = pieces.map(piece => top_line(in_pixels(piece.bounds, pixel)))
+  (items, floor) = (plan.items(), in_pixels(plan.floor(), pixel))
+  var taken = items.map(item => top_line(in_pixels(item.bounds(), pixel)))
   var tags = List<Tag>()
-  for piece in pieces {
-    area = in_pixels(piece.bounds, pixel)
+  for item in items {
+    area = in_pixels(item.bounds(), pixel)
     places = [min(area.x.from + 10, area.x.middle()), area.x.middle()].flat_map(
-      stem => rows.map(row => (stem, tag_box(piece.name, stem, area.y.from, row, floor)))
+      stem => rows.map(row => (stem, tag_box(item.name(), stem, area.y.from, row, floor)))
     )
     (stem, box) = places.first_where(
       ((_, it)) => floor.y.contains(it.y) and not taken.any(other => other.meets(it))
     ) else places[0]
     taken.push(box)
-    tags.push(Tag { piece, box, stem })
+    tags.push(Tag { item, box, stem })
   }
 
   tags

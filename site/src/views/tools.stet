@@ -8,10 +8,9 @@ import ../state/editor
 
 pub view Tools() {
   var shows_keys = false
-  live can_move = editor.selected_piece?.is_locked == false
-  live can_snap = editor.selected?.is_locked == false
-  live can_duplicate = (editor.selected is not none and not editor.plan.is_full())
-    or (editor.selected_fixture is not none and not editor.plan.is_full_of_fixtures())
+  live can_move = editor.selected?.is_locked() == false
+  live can_snap = @can_move and editor.selected is some(:court(_))
+  live can_duplicate = editor.selected is some(item) and editor.plan.has_room_for(item)
 
   <div class="tools row">
     <Tool command={:turn} label="Turn" disabled={not @can_move}>
@@ -24,7 +23,7 @@ pub view Tools() {
     <Tool command={:duplicate} label="Duplicate" disabled={not @can_duplicate}>
       <Icon name={icons.copy_plus}/>
     </Tool>
-    <Tool command={:remove} label="Remove" disabled={editor.selected_piece is none}>
+    <Tool command={:remove} label="Remove" disabled={editor.selected is none}>
       <Icon name={icons.trash}/>
     </Tool>
     <label class="end">
