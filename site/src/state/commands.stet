@@ -68,7 +68,7 @@ fn nudge(right: Int, down: Int) { move_selected(item => slid(editor.plan, item, 
 
 fn move_selected(moved: fn(Item) -> Item) {
   item = editor.selected else return
-  if not item.is_locked() { editor.change_item(item.id(), it => it = moved(it)) }
+  if not item.is_locked() { editor.replace_item(item.id(), moved) }
 }
 
 fn snap_selected() {

@@ -31,19 +31,21 @@ pub fn change(make_change: fn(edit Plan)) {
   @store.set(next)
 }
 
-pub fn change_item(id: Int, make_change: fn(edit Item)) {
-  var item = @store.value.item(id) else return
-  make_change(edit item)
-  change(it => it.put(item))
+pub fn replace_item(id: Int, changed: fn(Item) -> Item) {
+  change(it => it.put(changed(it.item(id) else return)))
 }
 
 // These two are for the details that only one kind of item has.
 pub fn change_court(id: Int, make_change: fn(edit Court)) {
-  change_item(id, item => if edit item is :court(court) { make_change(edit court) })
+  var court = @store.value.court(id) else return
+  make_change(edit court)
+  change(it => it.put(:court(court)))
 }
 
 pub fn change_fixture(id: Int, make_change: fn(edit Fixture)) {
-  change_item(id, item => if edit item is :fixture(fixture) { make_change(edit fixture) })
+  var fixture = @store.value.fixture(id) else return
+  make_change(edit fixture)
+  change(it => it.put(:fixture(fixture)))
 }
 
 pub fn undo() {

@@ -3,31 +3,22 @@ import icons { Icon }
 import ../rules/color { Color }
 import ../rules/court { Court, Dimension, shortest_side, thinnest_line, widest_line }
 import ../rules/geometry { length_limit }
+import ../rules/item { Item }
 import ../state/editor
+import ./item_form { ItemHeader, NameField, PlaceFields }
 import ./length_field { LengthField }
 import ./markings_dialog { MarkingsDialog }
 
 pub view CourtForm(court: Court) {
   var shows_markings = false
+  live item = Item.court(court)
 
   fn change(make_change: fn(edit Court)) { editor.change_court(court.id, make_change) }
 
   <section class="panel" aria-label="Selected court">
-    <header>
-      <h2>{court.name}</h2>
-      <button class="ghost small" on.click={editor.select(none)}>
-        <Icon name={icons.settings_2}/>"Gym settings"
-      </button>
-    </header>
+    <ItemHeader item={@item}/>
     <div class="fields">
-      <label class="field double">
-        <span>"Name"</span>
-        <input
-          maxlength="40"
-          value={court.name}
-          on.change={editor.change(it => it.rename(court.id, value))}
-        />
-      </label>
+      <NameField item={@item} is_wide/>
       <LengthField
         label="Line width"
         length={court.line_width}
@@ -60,24 +51,7 @@ pub view CourtForm(court: Court) {
         on.enter={change(it => it.clear_at_sides = value)}
       />
     </div>
-    <div class="fields">
-      <LengthField
-        label="From left wall"
-        length={court.left}
-        least={0}
-        most={editor.plan.length}
-        disabled={court.is_locked}
-        on.enter={change(it => it.left = value)}
-      />
-      <LengthField
-        label="From top wall"
-        length={court.top}
-        least={0}
-        most={editor.plan.width}
-        disabled={court.is_locked}
-        on.enter={change(it => it.top = value)}
-      />
-    </div>
+    <PlaceFields item={@item}/>
   </section>
   if @shows_markings {
     <MarkingsDialog court={court} on.close={@shows_markings = false}/>

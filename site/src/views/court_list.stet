@@ -1,17 +1,21 @@
 // The courts as layers, in order of rank.
-import icons { Icon }
 import extra/sortable { Sortable }
-import widgets/menus
-import ../rules/court { Court }
-import ../rules/placing { centered }
+import ../rules/item { Item }
 import ../rules/plan { most_courts }
 import ../rules/sports
 import ../state/editor
-import ./swatch { Swatch }
+import ./item_list { AddMenu, Layer }
 
 pub view CourtList() {
   <section class="panel" aria-label="Courts">
-    <header><h2>"Courts"</h2><AddMenu/></header>
+    <header>
+      <h2>"Courts"</h2>
+      <AddMenu
+        title="Add court"
+        choices={sports.all.map(Item.court)}
+        is_full={editor.plan.is_full_of_courts()}
+      />
+    </header>
     <Sortable
       items={editor.plan.courts}
       id={court => court.id}
@@ -20,7 +24,13 @@ pub view CourtList() {
       class="layers"
       on.move={editor.change(it => value.apply(edit it.courts, court => court.id))}
     >
-      view row(court) { <CourtRow court={court}/> }
+      view row(court) {
+        <Layer
+          item={:court(court)}
+          size={editor.units.roughly_by(court.length.size, court.width.size)}
+          lock_tip="A locked court can't be slid, turned or snapped"
+        />
+      }
     </Sortable>
     <p class="hint">
       if editor.plan.courts.is_empty() {
@@ -33,61 +43,4 @@ pub view CourtList() {
       <p class="hint">"A floor can have up to {most_courts} courts."</p>
     }
   </section>
-}
-
-view AddMenu() {
-  <menus.Menu class="small" disabled={editor.plan.is_full_of_courts()}>
-    view label() { <Icon name={icons.plus}/>"Add court" }
-    for sport in sports.all key sport.name {
-      <menus.MenuItem on.click={editor.add(centered(editor.plan, :court(sport)))}>
-        <Swatch color={sport.color}/>{sport.name}
-      </menus.MenuItem>
-    }
-  </menus.Menu>
-}
-
-view CourtRow(court: Court) {
-  <Layer
-    id={court.id}
-    name={court.name}
-    size={editor.units.roughly_by(court.length.size, court.width.size)}
-    is_locked={court.is_locked}
-    lock_tip="A locked court can't be slid, turned or snapped"
-    on.lock={editor.change_court(court.id, it => it.is_locked = not it.is_locked)}
-  >
-    <Swatch color={court.color}/>
-  </Layer>
-}
-
-// A row that selects or locks a court or a fixture. Its children go before the name.
-pub view Layer(
-  id: Int,
-  name: Str,
-  size: Str,
-  is_locked: Bool,
-  lock_tip: Str,
-  children: view(),
-  on.lock,
-) {
-  live is_selected = editor.selected?.id() == id
-
-  <button
-    class="plain layer"
-    aria-label={name}
-    aria-pressed={@is_selected}
-    on.click={editor.select(if @is_selected { none } else { id })}
-  >
-    children()
-    <span class="layer-name">{name}</span>
-    <small>{size}</small>
-  </button>
-  <button
-    class="ghost icon small lock"
-    aria-label="Lock {name}"
-    aria-pressed={is_locked}
-    data-tip={lock_tip}
-    on.click={on.lock()}
-  >
-    <Icon name={if is_locked { icons.lock } else { icons.lock_open }}/>
-  </button>
 }

@@ -1,30 +1,29 @@
 // The fixtures, in the order that they were added.
-import icons { Icon }
-import widgets/menus
 import ../rules/fixture { ready_made }
-import ../rules/placing { centered }
+import ../rules/item { Item }
 import ../rules/plan { most_fixtures }
 import ../state/editor
-import ./court_list { Layer }
-import ./fixtures { FixtureSwatch }
+import ./item_list { AddMenu, Layer }
 
 pub view FixtureList() {
   <section class="panel" aria-label="Fixtures">
-    <header><h2>"Fixtures"</h2><AddMenu/></header>
+    <header>
+      <h2>"Fixtures"</h2>
+      <AddMenu
+        title="Add fixture"
+        choices={ready_made.map(Item.fixture)}
+        is_full={editor.plan.is_full_of_fixtures()}
+      />
+    </header>
     if not editor.plan.fixtures.is_empty() {
       <ul class="fixture-list">
         for fixture in editor.plan.fixtures {
           <li class.selected={editor.selected?.id() == fixture.id}>
             <Layer
-              id={fixture.id}
-              name={fixture.name}
+              item={:fixture(fixture)}
               size={editor.units.by(fixture.across, fixture.down)}
-              is_locked={fixture.is_locked}
               lock_tip="A locked fixture can't be slid or turned"
-              on.lock={editor.change_fixture(fixture.id, it => it.is_locked = not it.is_locked)}
-            >
-              <FixtureSwatch state={fixture.state}/>
-            </Layer>
+            />
           </li>
         }
       </ul>
@@ -33,15 +32,4 @@ pub view FixtureList() {
       <p class="hint">"A floor can have up to {most_fixtures} fixtures."</p>
     }
   </section>
-}
-
-view AddMenu() {
-  <menus.Menu class="small" disabled={editor.plan.is_full_of_fixtures()}>
-    view label() { <Icon name={icons.plus}/>"Add fixture" }
-    for fixture in ready_made key fixture.name {
-      <menus.MenuItem on.click={editor.add(centered(editor.plan, :fixture(fixture)))}>
-        <FixtureSwatch state={fixture.state}/>{fixture.name}
-      </menus.MenuItem>
-    }
-  </menus.Menu>
 }

@@ -36,23 +36,19 @@ pub view NameTags(plan: Plan, pixel: F64, selected: Int? = none, on.press: Int) 
           class="pill"
           rx="9"
         />
-        match item {
-          :court(court) => <circle
-            cx={box.x.from + 10}
-            cy={box.y.middle()}
-            r="4"
-            fill={court.color.css}
-          />
-          :fixture(fixture) => <Mark
-            state={fixture.state}
-            x={box.x.from + 7}
-            y={box.y.middle() - 4}
-          />
-        }
+        <Badge item={item} x={box.x.from + 10} y={box.y.middle()}/>
         <text x={box.x.middle() + 5} y={box.y.middle()}>{item.name()}</text>
       </g>
     }
   </g>
+}
+
+// A court has a dot of its color, and a fixture has the mark of its state.
+view Badge(item: Item, x: Int, y: Int) {
+  match item {
+    :court(court) => <circle cx={x} cy={y} r="4" fill={court.color.css}/>
+    :fixture(fixture) => <Mark state={fixture.state} x={x - 3} y={y - 4}/>
+  }
 }
 
 // Courts often share a corner, so a tag moves up to the first row that's clear of the other tags
