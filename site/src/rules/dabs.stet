@@ -1,24 +1,10 @@
 // Leaves out the dabs: the pieces of paint beside a break that are too short to be worth taping.
+import ./joints { by_track, covers, laps, runs_along }
 import ./painting { Cut, Line, paint }
 import ./span { Span, coverage, joined }
 import ./stroke { Stroke, is_in_rank_order }
 import ./ticks { in_mm }
-import ./track { Track, arc_length }
-import ./vector { full_turn }
-
-// The ticks in one lap of a ring, or 0 on a straight track. It doesn't call `arc_length`, which can
-// panic, and the 1.0 is that function's share of a turn.
-spec fn lap_of(track: Track) -> Int {
-  opaque
-  :ring(_, radius) = track else return 0
-  (F64(radius) * full_turn * 1.0).round().to_int() else 0
-}
-
-// The span has this place on the track, which on a ring may be given a lap early or late.
-spec fn covers(span: Span, track: Track, at: Int) -> Bool {
-  lap = lap_of(track)
-  span.from <= at < span.to or span.from <= at + lap < span.to or span.from <= at - lap < span.to
-}
+import ./track { Track }
 
 // The stroke's court paints this place on the stroke's track, for any of its markings.
 spec fn has_own_paint(lines: [Line], stroke: Stroke, at: Int) -> Bool {
@@ -207,16 +193,13 @@ fn is_beside(span: Span, piece: Span, track: Track) -> Bool {
   laps(track, [span]).any(it => it.has(piece.from - 1) or it.has(piece.to))
 }
 
-// The spans of a ring are also there a lap earlier and a lap later. So what's on either side of the
-// point where the ring's measurements start comes together.
-fn laps(track: Track, spans: [Span]) -> List<Span> {
-  claim every at: Int {
-    result.any(it => it.has(at)) == spans.any(it => covers(it, track, at))
-  }
+// How many pieces are dabs. One counts though a marking in it may still be painted as a stub.
+pub fn dab_count(lines: [Line]) -> Int {
+  by_track(lines).sum(parts => {
+    track = parts[0].stroke.track
+    dabs = parts.flat_map(line => line.dabs).map(dab => dab.span)
+    pieces = runs_along(track, parts.flat_map(line => line.painted) + dabs)
 
-  claim not spans.any(it => covers(it, track, Int.min_value() - 1))
-
-  :ring(_, radius) = track else return spans
-  lap = arc_length(radius, 360.0)
-  spans.map(it => it.moved(-lap)) + spans + spans.map(it => it.moved(lap))
+    pieces.count(piece => laps(track, dabs).any(dab => dab.meets(piece)))
+  })
 }

@@ -1,7 +1,10 @@
-// Puts a court's line back together, where it was entered as several markings or mirror images.
+// Puts a court's line back together at its joints. There's one wherever two of its markings or
+// mirror images run on from each other, and one where a ring's measurements start.
 import ./painting { Line }
 import ./span { Span, joined }
 import ./stroke { Stroke }
+import ./track { Track, arc_length }
+import ./vector { full_turn }
 
 pub spec fn are_in_line(a: Stroke, b: Stroke) -> Bool { a.rank == b.rank and a.track == b.track }
 
@@ -25,22 +28,39 @@ pub fn by_track(lines: [Line]) -> List<List<Line>> {
   lines.group_by(line => (line.stroke.rank, line.stroke.track)).values()
 }
 
-// Each whole stretch where the parts of one line are broken, in order.
-pub fn gaps_along(parts: [Line]) -> List<Span> {
-  claim every at: Int {
-    result.any(gap => gap.has(at)) == parts.any(line => line.is_bare(at))
-  }
-
-  claim every gap in result { not parts.any(line => line.is_bare(gap.to)) }
-  claim every later in 0..result.size {
-    result[later].from < result[later].to
-      and every earlier in 0..later { result[earlier].to < result[later].from }
-  }
-
-  joined(parts.flat_map(line => line.bare_spans()))
+// The ticks in one lap of a ring, or 0 on a straight track. It doesn't call `arc_length`, which can
+// panic, and the 1.0 is that function's share of a turn.
+spec fn lap_of(track: Track) -> Int {
+  opaque
+  :ring(_, radius) = track else return 0
+  (F64(radius) * full_turn * 1.0).round().to_int() else 0
 }
 
-// The first of the parts that's in one of their gaps.
-pub fn first_in(parts: [Line], gap: Span) -> Line {
-  parts.first_where(line => line.stroke.span.meets(gap)) else panic("a gap is in no line")
+// The span has this place on the track, which on a ring may be given a lap early or late.
+pub spec fn covers(span: Span, track: Track, at: Int) -> Bool {
+  lap = lap_of(track)
+  span.from <= at < span.to or span.from <= at + lap < span.to or span.from <= at - lap < span.to
+}
+
+// The spans of a ring are also there a lap earlier and a lap later. So what's on either side of the
+// point where the ring's measurements start comes together.
+pub fn laps(track: Track, spans: [Span]) -> List<Span> {
+  claim every at: Int {
+    result.any(it => it.has(at)) == spans.any(it => covers(it, track, at))
+  }
+
+  claim not spans.any(it => covers(it, track, Int.min_value() - 1))
+
+  :ring(_, radius) = track else return spans
+  lap = arc_length(radius, 360.0)
+  spans.map(it => it.moved(-lap)) + spans + spans.map(it => it.moved(lap))
+}
+
+// Each unbroken run that the spans make, once and in order. A run that's across the start of a ring
+// begins before 0.
+pub fn runs_along(track: Track, spans: [Span]) -> List<Span> {
+  runs = joined(laps(track, spans))
+  :ring(_, radius) = track else return runs
+  lap = Span { from: 0, to: arc_length(radius, 360.0) }
+  if runs.any(run => run.contains(lap)) { [lap] } else { runs.filter(run => lap.has(run.to - 1)) }
 }

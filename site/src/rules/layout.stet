@@ -1,14 +1,15 @@
 // The measurements by which a painter chalks out one court. A place is written as its distances
 // from the left wall and from the top wall.
 import fields
+import ./breaks { Break, breaks_in }
 import ./court { Court }
+import ./dabs { dab_count }
 import ./geometry { Point, Rectangle }
 import ./marking { Arc, Shape }
 import ./painting { Line }
 import ./plan { Plan }
 import ./span { Span }
 import ./stroke { Stroke }
-import ./tally { Break, breaks_in, dab_count }
 import ./units { Units }
 import ./vector { Vector, nearest }
 
@@ -114,7 +115,7 @@ fn sharing_notes(plan: Plan, parts: [Line]) -> List<Text> {
 }
 
 fn break_notes(plan: Plan, breaks: [Break]) -> List<Text> {
-  by_court = breaks.sorted_by(it => it.over).group_by(it => it.over)
+  by_court = breaks.sorted_by(it => it.cause()).group_by(it => it.cause())
   by_court.map((rank, places) => "{places.size.with_noun("break")} for {plan.courts[rank].name}.")
 }
 

@@ -1,11 +1,8 @@
-// Adds up the painted lines: how much of each color, in what order, and where they break.
+// Adds up the painted lines: how much of each color, and in what order.
 import ./color { Color }
 import ./court { Court }
-import ./geometry { Point }
-import ./joints { by_track, first_in, gaps_along }
-import ./painting { Cut, Line }
-import ./span { Span, joined }
-import ./track { Track, arc_length }
+import ./painting { Line }
+import ./span { Span }
 
 // `area` is in square ticks.
 pub data Amount { length: Int, area: Int }
@@ -109,65 +106,4 @@ pub fn painting_order(courts: [Court], lines: [Line]) -> List<Coat> {
   }
 
   coats
-}
-
-// A place where a figure of the court with this `rank` stops for the court that's ranked `over` it.
-// The break may run on into other figures.
-pub data Break { rank: Int, figure: Int, over: Int, place: Point }
-
-pub fn breaks_in(lines: [Line]) -> List<Break> {
-  by_track(lines).flat_map(parts => breaks_along(parts)).sorted_by(it => (it.rank, it.figure))
-}
-
-fn breaks_along(parts: [Line]) -> List<Break> {
-  made_whole(parts[0].stroke.track, gaps_with_causes(parts)).map(gap => {
-    stroke = first_in(parts, gap.span).stroke
-    Break {
-      rank: stroke.rank,
-      figure: stroke.figure,
-      over: gap.rank,
-      place: stroke.point_at(gap.span.middle()),
-    }
-  })
-}
-
-pub fn dab_count(lines: [Line]) -> Int {
-  by_track(lines).sum(parts => made_whole(parts[0].stroke.track, dabs_along(parts)).size)
-}
-
-// Each whole piece that's a dab, though a marking in it may still be painted as a stub.
-fn dabs_along(parts: [Line]) -> List<Cut> {
-  dabs = parts.flat_map(line => line.dabs)
-  pieces = joined(parts.flat_map(line => line.painted) + dabs.map(dab => dab.span))
-  pieces.filter_map(span => dabs
-    .first_where(dab => dab.span.meets(span))
-    .map(dab => Cut { ..dab, span }))
-}
-
-// A gap or a dab that's across the start of a ring comes in two parts, and is put back together.
-fn made_whole(track: Track, parts: [Cut]) -> List<Cut> {
-  var cuts = parts.sorted_by(cut => cut.span.from)
-  :ring(_, radius) = track else return cuts
-  if cuts.size > 1
-      and cuts[0].span.from == 0
-      and cuts.last()?.span.to == arc_length(radius, 360.0) {
-    tail = cuts.remove(cuts.size - 1)
-    cuts[0] = Cut {
-      span: Span { from: -tail.span.length(), to: cuts[0].span.to },
-      rank: min(tail.rank, cuts[0].rank),
-    }
-  }
-
-  cuts
-}
-
-// Where several courts pass through one gap, it's put down to the highest-ranked. A gap can be
-// nothing but a dab, where the crossing beside that is on the other side of a ring's start.
-fn gaps_with_causes(parts: [Line]) -> List<Cut> {
-  crossed = parts.flat_map(line => line.crossed).sorted_by(cut => cut.rank)
-  causes = crossed + parts.flat_map(line => line.dabs)
-  gaps_along(parts).map(span => {
-    cause = causes.first_where(cut => cut.span.meets(span)) else panic("a gap has no cause")
-    Cut { span, rank: cause.rank }
-  })
 }

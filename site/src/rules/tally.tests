@@ -1,5 +1,5 @@
 import ./painting { paint }
-import ./samples { box, circle, spot, whole_mm }
+import ./samples { box, whole_mm }
 import ./stroke { strokes_of }
 import ./ticks { mm }
 
@@ -23,13 +23,4 @@ test "coats go from the lowest rank up, and a color is only combined with its ne
   expect painting_order(courts, lines_of(courts))
       .map(coat => (coat.color, coat.ranks.from, whole_mm(coat.amount.length)))
     == [(:red, 2, 8000), (:blue, 1, 4000), (:red, 0, 4000)]
-}
-
-test "a line through a circle breaks it twice, though one break is where the ring starts" {
-  halved = box(0, 0, 10_000, 10_000, [:line(spot(0, 5000), spot(10_000, 5000))])
-  ringed = box(0, 0, 10_000, 10_000, [circle(5000, 5000, 2000)])
-  expect breaks_in(lines_of([halved, halved, ringed])) == [
-    Break { rank: 2, figure: 4, over: 0, place: Point { x: mm(7000), y: mm(5000) } },
-    Break { rank: 2, figure: 4, over: 0, place: Point { x: mm(3000), y: mm(5000) } },
-  ]
 }

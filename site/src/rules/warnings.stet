@@ -1,9 +1,9 @@
 // What someone should look at before the floor is painted, in words for the page and the sheet.
+import ./breaks { Break, long_breaks }
 import ./court { Court }
 import ./fixture { Fixture }
 import ./geometry { Point, Rectangle }
 import ./layout
-import ./long_breaks { LongBreak, long_breaks }
 import ./painting { Line }
 import ./parallels { ClosePair }
 import ./plan { Plan }
@@ -144,10 +144,10 @@ fn about_unpainted(plan: Plan, found: Unpainted) -> Warning {
   }
 }
 
-fn about_long_break(plan: Plan, found: LongBreak) -> Warning {
+fn about_long_break(plan: Plan, found: Break) -> Warning {
   court = plan.courts[found.stroke.rank]
   higher = in_words(found.over.map(rank => plan.courts[rank].name))
-  (line, place) = (figure_name(court, found.stroke), found.stroke.point_at(found.span.middle()))
+  (line, place) = (figure_name(court, found.stroke), found.place())
   Warning {
     title: "{court.name} loses {plan.units.exact(found.span.length())} of line to {higher}",
     detail: "Around {layout.place(plan.units, place)}, {line} has a long break.",

@@ -1,4 +1,5 @@
 // What the rules make of the plan as it stands.
+import ../rules/breaks { breaks_in }
 import ../rules/dabs
 import ../rules/listing { listing }
 import ../rules/parallels
@@ -16,7 +17,7 @@ pub live lines = dabs.paint_without_dabs(
 pub live totals = tally.color_totals(editor.plan.courts, @lines)
 pub live painted_length = tally.amount_of(@lines).length
 pub live shared_length = @lines.sum(line => line.shared_length())
-pub live breaks = tally.breaks_in(@lines)
+pub live breaks = breaks_in(@lines)
 
 pub live close_pairs =
   parallels.close_pairs(@lines.map(line => line.stroke), editor.plan.close_distance)

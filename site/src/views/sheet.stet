@@ -3,10 +3,11 @@ import fields
 import extra/data_table
 import ../rules/color { Color }
 import ../rules/court { Court }
+import ../rules/dabs { dab_count }
 import ../rules/fixture { State }
 import ../rules/geometry { Point }
 import ../rules/layout
-import ../rules/tally { Coat, dab_count, painting_order }
+import ../rules/tally { Coat, painting_order }
 import ../rules/words { in_words }
 import ../state/editor
 import ../state/findings
