@@ -1,5 +1,5 @@
 // Leaves out the dabs: the pieces of paint beside a break that are too short to be worth taping.
-import ./joints { by_track, covers, laps, runs_along }
+import ./joints { are_in_line, by_track, covers, is_whole, laps, runs_along }
 import ./painting { Cut, Line, paint }
 import ./span { Span, coverage, joined }
 import ./stroke { Stroke, is_in_rank_order }
@@ -117,11 +117,13 @@ fn without_dabs(lines: [Line], shortest: Int) -> List<Line> {
     if is_never_crossed(lines, was.stroke) { result[i].painted == was.painted }
   }
 
-  List.filled_by(lines.size, index => trimmed(lines[index], lines, shortest))
+  whole_lines = by_track(lines)
+  List.filled_by(lines.size, index => trimmed(lines[index], lines, whole_lines, shortest))
 }
 
-fn trimmed(line: Line, lines: [Line], shortest: Int) -> Line {
-  proved require lines.has(line)
+// `whole_lines` has the same lines as `lines`, gathered by `by_track`.
+fn trimmed(line: Line, lines: [Line], whole_lines: [List<Line>], shortest: Int) -> Line {
+  proved require lines.has(line) and whole_lines.all(parts => is_whole(parts, lines))
   claim is_without_dabs(result, line, lines, shortest)
   claim adds_no_paint(result, line)
   claim keeps_long_stretches(result, line, lines, shortest)
@@ -129,11 +131,19 @@ fn trimmed(line: Line, lines: [Line], shortest: Int) -> Line {
   claim if is_never_crossed(lines, line.stroke) { result.painted == line.painted }
 
   if not line.painted.any(span => is_short(span, shortest)) { return line }
-  pieces = pieces_along(lines, line.stroke)
+  parts = whole_lines.first_where(it => it.has(line)) else panic("a line is on no track")
+  pieces = pieces_along(parts, line.stroke)
+
+  // The lines of other courts and other tracks have no say in what's a piece, or a dab.
+  prove every piece in pieces { is_piece(lines, line.stroke, piece) }
+  prove every piece in pieces {
+    is_dab(parts, line.stroke, piece, shortest) == is_dab(lines, line.stroke, piece, shortest)
+  }
+
   var painted = List<Span>(), dabs = List<Cut>()
   for span in line.painted {
     piece = pieces.first_where(it => it.has(span.from)) else panic("paint is in no piece")
-    if is_short(piece, shortest) and court_beside(lines, line.stroke, piece) is some(rank) {
+    if is_short(piece, shortest) and court_beside(parts, line.stroke, piece) is some(rank) {
       dabs.push(Cut { span, rank })
     } else {
       painted.push(span)
@@ -146,45 +156,23 @@ fn trimmed(line: Line, lines: [Line], shortest: Int) -> Line {
 // It's judged to the millimeter, as a tape would. A curve can leave a piece of 99.95 mm.
 fn is_short(span: Span, shortest: Int) -> Bool { in_mm(span.length()) < in_mm(shortest) }
 
-// A piece can run on into another of the court's markings, and an arc can be two lines.
-fn pieces_along(lines: [Line], stroke: Stroke) -> List<Span> {
-  claim every piece in result { is_piece(lines, stroke, piece) }
+// A piece can run on from one part into another.
+fn pieces_along(parts: [Line], stroke: Stroke) -> List<Span> {
+  proved require parts.all(it => are_in_line(it.stroke, stroke))
+  claim every piece in result { is_piece(parts, stroke, piece) }
 
-  var spans = List<Span>()
-  for index, line in lines {
-    invariant every at: Int {
-      spans.any(it => it.has(at)) == has_own_paint(lines[..index], stroke, at)
-    }
-
-    // A piece could start at the least Int, and `every at` doesn't reach the tick before that.
-    invariant not has_own_paint(lines[..index], stroke, Int.min_value() - 1)
-
-    if line.stroke.rank == stroke.rank and line.stroke.track == stroke.track {
-      spans += laps(stroke.track, line.painted)
-    }
-  }
-
-  joined(spans)
+  joined(laps(stroke.track, parts.flat_map(line => line.painted)))
 }
 
-// The rank of the highest court that crosses the stroke's marking at an end of the piece.
-fn court_beside(lines: [Line], stroke: Stroke, piece: Span) -> Int? {
+// The rank of the highest court that crosses the stroke's marking at an end of the piece. A marking
+// is two parts if it's an arc across the start of its ring.
+fn court_beside(parts: [Line], stroke: Stroke, piece: Span) -> Int? {
+  proved require parts.all(it => are_in_line(it.stroke, stroke))
   claim (result is not none)
-    == (is_broken(lines, stroke, piece.from - 1) or is_broken(lines, stroke, piece.to))
+    == (is_broken(parts, stroke, piece.from - 1) or is_broken(parts, stroke, piece.to))
 
-  Stroke { rank, figure, track, .. } = stroke
-  var ranks = List<Int>()
-  for index, line in lines {
-    invariant ranks.is_empty()
-      == not (is_broken(lines[..index], stroke, piece.from - 1)
-        or is_broken(lines[..index], stroke, piece.to))
-
-    if line.stroke.rank == rank and line.stroke.figure == figure and line.stroke.track == track {
-      ranks += line.crossed.filter(cut => is_beside(cut.span, piece, track)).map(cut => cut.rank)
-    }
-  }
-
-  ranks.min()
+  cuts = parts.filter(line => line.stroke.figure == stroke.figure).flat_map(line => line.crossed)
+  cuts.filter(cut => is_beside(cut.span, piece, stroke.track)).map(cut => cut.rank).min()
 }
 
 fn is_beside(span: Span, piece: Span, track: Track) -> Bool {
@@ -199,7 +187,6 @@ pub fn dab_count(lines: [Line]) -> Int {
     track = parts[0].stroke.track
     dabs = parts.flat_map(line => line.dabs).map(dab => dab.span)
     pieces = runs_along(track, parts.flat_map(line => line.painted) + dabs)
-
     pieces.count(piece => laps(track, dabs).any(dab => dab.meets(piece)))
   })
 }

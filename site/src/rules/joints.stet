@@ -9,7 +9,7 @@ import ./vector { full_turn }
 pub spec fn are_in_line(a: Stroke, b: Stroke) -> Bool { a.rank == b.rank and a.track == b.track }
 
 // The parts are all the lines that one court has on one track.
-spec fn is_whole(parts: [Line], lines: [Line]) -> Bool {
+pub spec fn is_whole(parts: [Line], lines: [Line]) -> Bool {
   parts.size > 0
     and parts.all(line => lines.has(line) and are_in_line(line.stroke, parts[0].stroke))
     and lines.all(line => parts.has(line) or not are_in_line(line.stroke, parts[0].stroke))
