@@ -7,8 +7,8 @@ import ../rules/placing { centered, copy_of, slid }
 import ../rules/plan { Plan }
 import ../rules/snap_plan { snap_all, snap_court }
 import ../rules/snapping { Snap }
-import ./dragging
 import ./editor
+import ./pointer
 
 pub type Command =
   | nudge(right: Int, down: Int)
@@ -58,8 +58,8 @@ pub fn run(command: Command) {
     :snap_all => snap_and_report(snap_all)
     :duplicate => editor.add(copy_of(editor.plan, editor.selected else return))
     :remove => remove(editor.selected?.id() else return)
-    :escape => if editor.slide is none { editor.select(none) } else { dragging.cancel() }
-    :undo => if editor.slide is none { editor.undo() } else { dragging.cancel() }
+    :escape => if editor.slide is none { editor.select(none) } else { pointer.cancel_drag() }
+    :undo => if editor.slide is none { editor.undo() } else { pointer.cancel_drag() }
     :redo => if editor.slide is none { editor.redo() }
   }
 }

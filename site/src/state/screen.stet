@@ -1,5 +1,5 @@
 // Which of the page's two screens is showing.
-import ./dragging
+import ./pointer
 import ./typing
 
 pub table Screen | label: Str {
@@ -10,7 +10,7 @@ pub table Screen | label: Str {
 pub var showing = Screen.plan
 
 pub fn show(screen: Screen) {
-  dragging.cancel()
+  pointer.cancel_drag()
   @showing = screen
 }
 

@@ -1,9 +1,8 @@
 // The floor that the courts are arranged on.
 import ../rules/item { Item }
-import ../state/dragging
 import ../state/editor
 import ../state/findings
-import ../state/fingers { Fingers }
+import ../state/pointer
 import ../state/typing
 import ./drawing { Area, Boards, Paintwork, at_least }
 import ./fixtures { Fixtures }
@@ -12,34 +11,20 @@ import ./name_tags { NameTags }
 import ./paths
 import ./viewport { Viewport }
 
+// However thin something is, it can be picked up in a band of this many pixels.
+const least_grip = 10.0
+
+// Items are stacked by their areas, divided by one of these. So what's selected stays above another
+// item until it's half as large again.
+const area_divisor = 2
+const selected_area_divisor = 3
+
 pub view Floor() {
-  // What's under a press tells the <svg>, which hears the press next and knows where it was.
-  var pressed: Int? = none
-  var fingers = Fingers.new()
-
-  fn press(event: PointerEvent) {
-    target = @pressed.take()
-    if event.button != 0 { return }
-    if event.touch { @fingers.press(event, target is not none) }
-    began_on_item = if event.touch { @fingers.began_on_item } else { target is not none }
-    if began_on_item { event.stop_propagation() }
-    await typing.finish()
-    if @fingers.are_pinching {
-      dragging.cancel()
-    } else if target is some(id) {
-      dragging.grab(id, event, viewport.point_under(event))
-    } else if not viewport.is_zoomed and editor.slide is none {
-      editor.select(none)
-    }
-  }
-
-  fn move(event: PointerEvent) {
-    dragging.follow(event, viewport.point_under(event))
-    if @fingers.move(event) is some(motion) { viewport.follow(motion) }
-  }
+  // A finger that was lifted while the sheet showed wasn't heard.
+  task start_afresh { pointer.forget_fingers() }
 
   // The <svg> doesn't hear a finger lift once Zoomable has taken it.
-  <Viewport on.pointerup={@fingers.lift(event)} on.pointercancel={@fingers.lift(event)}>
+  <Viewport on.pointerup={pointer.lift_finger(event)} on.pointercancel={pointer.lift_finger(event)}>
     <svg
       id="floor"
       viewBox={paths.view_box(viewport.scene)}
@@ -49,8 +34,8 @@ pub view Floor() {
       class.sliding={editor.slide is not none}
       on.pointerdown={await press(event)}
       on.pointermove={move(event)}
-      on.pointerup={dragging.drop(event)}
-      on.pointercancel={dragging.cancel()}
+      on.pointerup={pointer.drop(event)}
+      on.pointercancel={pointer.cancel_drag()}
     >
       <Boards floor={editor.plan.floor()}/>
       if editor.selected is some(:court(court)) and editor.plan.rank_of(court.id) is some(rank) {
@@ -61,11 +46,11 @@ pub view Floor() {
         <Dimensions plan={editor.plan} bounds={item.bounds()} pixel={viewport.pixel}/>
       }
       <Fixtures fixtures={editor.plan.fixtures} pixel={viewport.pixel}/>
-      for item in within_reach() key item.id() {
+      for item in grabbable() key item.id() {
         <Area
-          area={at_least(item.bounds(), 10.0 * viewport.pixel)}
+          area={at_least(item.bounds(), least_grip * viewport.pixel)}
           class="grip"
-          on.pointerdown={@pressed = item.id()}
+          on.pointerdown={pointer.aim_at(item.id())}
         />
       }
       <TooClose pairs={findings.close_pairs} pixel={viewport.pixel}/>
@@ -74,7 +59,7 @@ pub view Floor() {
         plan={editor.plan}
         pixel={viewport.pixel}
         selected={editor.selected?.id()}
-        on.press={@pressed = value}
+        on.press={pointer.aim_at(value)}
       />
     </svg>
   </Viewport>
@@ -84,6 +69,31 @@ pub view Floor() {
       <i class="hatch"></i>"Too close"<i class="halo"></i>"Shared line"
     </span>
   </div>
+}
+
+fn press(event: PointerEvent) {
+  target = pointer.press(event) else return
+
+  // The press may select something else, and take away a field that's half typed.
+  await typing.finish()
+  pointer.begin(target, event, viewport.point_under(event), viewport.is_zoomed)
+}
+
+fn move(event: PointerEvent) {
+  pointer.follow_drag(event, viewport.point_under(event))
+  if pointer.follow_pinch(event) is some(motion) { viewport.follow(motion) }
+}
+
+// What a press can pick up, with the smaller ones on top. Once the floor is zoomed in, that's only
+// what's selected, so that a drag anywhere else moves the view.
+fn grabbable() -> List<Item> {
+  selected = editor.selected?.id()
+  editor.plan.items()
+    .filter(it => not it.is_locked() and (it.id() == selected or not viewport.is_zoomed))
+    .sorted_by(it => {
+      divisor = if it.id() == selected { selected_area_divisor } else { area_divisor }
+      -it.bounds().area() / divisor
+    })
 }
 
 fn advice() -> Text {
@@ -101,14 +111,4 @@ fn advice() -> Text {
   }
 
   "Drag a court to slide it, and zoom in to see its crossings."
-}
-
-// What a press can pick up, with the smaller ones on top. What's selected is above others of about
-// its size. Once the floor is zoomed in, it's the only one, so that a drag anywhere else moves the
-// view.
-fn within_reach() -> List<Item> {
-  selected = editor.selected?.id()
-  editor.plan.items()
-    .filter(it => not it.is_locked() and (it.id() == selected or not viewport.is_zoomed))
-    .sorted_by(it => -it.bounds().area() / if it.id() == selected { 3 } else { 2 })
 }

@@ -3,8 +3,8 @@ import icons { Icon }
 import widgets/dialog
 import widgets/shortcuts
 import ../state/commands { Command }
-import ../state/dragging
 import ../state/editor
+import ../state/pointer
 
 pub view Tools() {
   var shows_keys = false
@@ -30,8 +30,8 @@ pub view Tools() {
       <input
         type="checkbox"
         role="switch"
-        checked={dragging.is_snapping}
-        on.change={dragging.set_snapping(checked)}
+        checked={pointer.is_snapping}
+        on.change={pointer.set_snapping(checked)}
       />
       "Snap on drag"
     </label>

@@ -9,7 +9,11 @@ import ../rules/vector { Vector }
 import ../state/editor
 import ./drawing
 
+// The farthest that the floor zooms in.
 const closest = 24.0
+
+// The millimeters of floor that are across the frame, in a close look at one place.
+const close_up_width = 7000.0
 
 var zoom = Zoom.new()
 var frame = Vector { x: 800.0, y: 600.0 }
@@ -35,7 +39,7 @@ pub fn point_under(event: PointerEvent) -> Vector {
 // Zooms in until a few meters around this place fill the frame.
 pub fn look_at(place: Point) {
   @zoom = Zoom.new(
-    scale: min(@unzoomed_pixel * @frame.x / 7000.0, closest),
+    scale: min(@unzoomed_pixel * @frame.x / close_up_width, closest),
     x: 0.5 + F64(in_mm(place.x - @scene.x.middle())) / (@unzoomed_pixel * @frame.x),
     y: 0.5 + F64(in_mm(place.y - @scene.y.middle())) / (@unzoomed_pixel * @frame.y),
   )
