@@ -15,26 +15,25 @@ import ./span { Span, joined }
 import ./stroke { Stroke }
 import ./ticks { mm }
 
-const longest_harmless = mm(500)
+// A place where a figure of the court with this `rank` stops for the court that's ranked `over` it.
+// The break may run on into other figures.
+pub data Break { rank: Int, figure: Int, over: Int, place: Point }
 
-// The span may run on from `stroke` into later ones. `over` has the ranks of the courts that break
-// the line there, with the highest first.
-pub data Break { stroke: Stroke, span: Span, over: List<Int> }
-
-pub fn Break.place(self) -> Point { @stroke.point_at(@span.middle()) }
-
-// Where several courts pass through one break, it's put down to the highest-ranked.
-pub fn Break.cause(self) -> Int { @over.first() else panic("a break has no cause") }
-
-// Every break, by rank and then in the order of the sheet's rows.
 pub fn breaks_in(lines: [Line]) -> List<Break> {
-  by_track(lines)
-    .flat_map(parts => breaks_along(parts))
-    .sorted_by(found => (found.stroke.rank, found.stroke.figure))
+  by_track(lines).flat_map(parts => breaks_along(parts)).sorted_by(it => (it.rank, it.figure))
 }
 
+// Where several courts pass through one break, it's put down to the highest-ranked.
 fn breaks_along(parts: [Line]) -> List<Break> {
-  runs_along(parts[0].stroke.track, bare_along(parts)).map(span => break_at(parts, span))
+  runs_along(parts[0].stroke.track, bare_along(parts)).map(span => {
+    stroke = first_in(parts, span)
+    Break {
+      rank: stroke.rank,
+      figure: stroke.figure,
+      over: causes_of(parts, span).min() else panic("a break has no cause"),
+      place: stroke.point_at(span.middle()),
+    }
+  })
 }
 
 // Each whole stretch where the parts of one line are bare, in order.
@@ -52,21 +51,41 @@ fn bare_along(parts: [Line]) -> List<Span> {
   joined(parts.flat_map(line => line.bare_spans()))
 }
 
-fn break_at(parts: [Line], span: Span) -> Break {
-  first =
-    parts.first_where(line => line.stroke.span.meets(span)) else panic("a break is in no line")
-  ranks = laps(first.stroke.track, [span]).flat_map(side => courts_in(parts, side))
-  Break { stroke: first.stroke, span, over: Set.of(ranks).keys().sorted() }
+// The stroke of the first part that a break is in.
+fn first_in(parts: [Line], span: Span) -> Stroke {
+  parts.first_where(line => line.stroke.span.meets(span))?.stroke
+    else panic("a break is in no line")
 }
 
-// The ranks of the courts that cross the line in this bare stretch. It may be nothing but a dab, as
-// where the crossing is on the other side of a ring's start, and then it has the dab's court.
-fn courts_in(parts: [Line], bare: Span) -> List<Int> {
-  crossed = parts.flat_map(line => line.crossed.filter(cut => cut.span.meets(bare)))
-  if not crossed.is_empty() { return crossed.map(cut => cut.rank) }
-  dabs = parts.flat_map(line => line.dabs.filter(dab => dab.span.meets(bare)))
-  dabs.first_items(1).map(dab => dab.rank)
+// The ranks of the courts that made a break, in any order. One that's across the start of a ring
+// has a side at each end of the lap.
+fn causes_of(parts: [Line], span: Span) -> List<Int> {
+  laps(parts[0].stroke.track, [span]).flat_map(side => causes_within(parts, side))
 }
+
+// A stretch can be nothing but a dab, as where the crossing beside that is on the other side of a
+// ring's start. It's then put down to the dab's court.
+fn causes_within(parts: [Line], stretch: Span) -> List<Int> {
+  var ranks = List<Int>()
+  for line in parts {
+    for cut in line.crossed {
+      if cut.span.meets(stretch) { ranks.push(cut.rank) }
+    }
+  }
+
+  if not ranks.is_empty() { return ranks }
+  for line in parts {
+    if line.dabs.first_where(it => it.span.meets(stretch)) is some(dab) { return [dab.rank] }
+  }
+
+  []
+}
+
+const longest_harmless = mm(500)
+
+// The span may run on from `stroke` into later ones. `over` has the ranks of the courts that break
+// the line there, with the highest first.
+pub data LongBreak { stroke: Stroke, span: Span, over: List<Int> }
 
 // The stroke's court has no paint at this place on its track, for any marking that runs there, and
 // uses no other court's.
@@ -81,7 +100,7 @@ spec fn is_long_and_bare(lines: [Line], stroke: Stroke, stretch: Span) -> Bool {
 }
 
 // Each long and bare stretch of the stroke's line is within one of the breaks.
-spec fn misses_none(breaks: [Break], lines: [Line], stroke: Stroke) -> Bool {
+spec fn misses_none(breaks: [LongBreak], lines: [Line], stroke: Stroke) -> Bool {
   every stretch: Span {
     if is_long_and_bare(lines, stroke, stretch) {
       any found in breaks {
@@ -91,24 +110,24 @@ spec fn misses_none(breaks: [Break], lines: [Line], stroke: Stroke) -> Bool {
   }
 }
 
-spec fn is_real(found: Break, lines: [Line]) -> Bool {
+spec fn is_real(found: LongBreak, lines: [Line]) -> Bool {
   is_long_and_bare(lines, found.stroke, found.span)
     and found.stroke.span.meets(found.span)
     and lines.any(line => line.stroke == found.stroke)
 }
 
-spec fn are_apart(a: Break, b: Break) -> Bool {
+spec fn are_apart(a: LongBreak, b: LongBreak) -> Bool {
   not are_in_line(a.stroke, b.stroke) or a.span.to < b.span.from or b.span.to < a.span.from
 }
 
-spec fn has_no_repeats(breaks: [Break]) -> Bool {
+spec fn has_no_repeats(breaks: [LongBreak]) -> Bool {
   every later in 0..breaks.size {
     every earlier in 0..later { are_apart(breaks[earlier], breaks[later]) }
   }
 }
 
 // The breaks of over half a meter in straight lines.
-pub fn long_breaks(lines: [Line]) -> List<Break> {
+pub fn long_breaks(lines: [Line]) -> List<LongBreak> {
   // None is missed or cut short, however many markings it runs through. None is made up, and none
   // is there twice.
   claim every line in lines { misses_none(result, lines, line.stroke) }
@@ -118,7 +137,7 @@ pub fn long_breaks(lines: [Line]) -> List<Break> {
   // The page shows only the first few warnings, so the worst come first.
   claim every i in 1..result.size { result[i - 1].span.length() >= result[i].span.length() }
 
-  var breaks = List<Break>()
+  var breaks = List<LongBreak>()
   whole_lines = by_track(lines)
   for index, parts in whole_lines {
     invariant every done in whole_lines[..index] { misses_none(breaks, lines, done[0].stroke) }
@@ -133,7 +152,7 @@ pub fn long_breaks(lines: [Line]) -> List<Break> {
   breaks.sorted_by(found => (-found.span.length(), found.stroke.rank, found.stroke.figure))
 }
 
-fn long_breaks_along(parts: [Line]) -> List<Break> {
+fn long_breaks_along(parts: [Line]) -> List<LongBreak> {
   proved require parts.size > 0 and parts.all(line => are_in_line(line.stroke, parts[0].stroke))
   claim misses_none(result, parts, parts[0].stroke)
   claim every found in result { is_real(found, parts) }
@@ -151,5 +170,9 @@ fn long_breaks_along(parts: [Line]) -> List<Break> {
     }
   }
 
-  bare.filter(span => span.length() > longest_harmless).map(span => break_at(parts, span))
+  bare.filter(span => span.length() > longest_harmless).map(span => LongBreak {
+    stroke: first_in(parts, span),
+    span,
+    over: Set.of(causes_of(parts, span)).keys().sorted(),
+  })
 }

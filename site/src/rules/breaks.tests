@@ -8,7 +8,7 @@ test "a line through a circle breaks it twice, though one break is where the rin
   halved = box(0, 0, 10_000, 10_000, [:line(spot(0, 5000), spot(10_000, 5000))])
   ringed = box(0, 0, 10_000, 10_000, [circle(5000, 5000, 2000)])
   breaks = breaks_in(paint(strokes_of([halved, halved, ringed]), mm(25)))
-  expect breaks.map(it => (it.stroke.rank, it.stroke.figure, it.cause(), it.place())) == [
+  expect breaks.map(it => (it.rank, it.figure, it.over, it.place)) == [
     (2, 4, 0, Point { x: mm(7000), y: mm(5000) }),
     (2, 4, 0, Point { x: mm(3000), y: mm(5000) }),
   ]
@@ -20,7 +20,7 @@ test "a circle that has no paint left is one break" {
   breaks = breaks_in(paint(strokes_of([crossing, ringed]), mm(200)))
 
   // Its middle is half a lap from the ring's start, rounded down to a tick.
-  expect breaks.map(it => (it.cause(), it.place())) == [(0, Point { x: mm(4900), y: mm(5000) + 1 })]
+  expect breaks.map(it => (it.over, it.place)) == [(0, Point { x: mm(4900), y: mm(5000) + 1 })]
 }
 
 // The millimeters in each long break, where two lines of 50 mm meet with this gap in ticks.

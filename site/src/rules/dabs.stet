@@ -171,22 +171,39 @@ fn court_beside(parts: [Line], stroke: Stroke, piece: Span) -> Int? {
   claim (result is not none)
     == (is_broken(parts, stroke, piece.from - 1) or is_broken(parts, stroke, piece.to))
 
-  cuts = parts.filter(line => line.stroke.figure == stroke.figure).flat_map(line => line.crossed)
-  cuts.filter(cut => is_beside(cut.span, piece, stroke.track)).map(cut => cut.rank).min()
+  ends = ticks_beside(piece, stroke.track)
+  var ranks = List<Int>()
+  for index, line in parts {
+    invariant ranks.is_empty()
+      == not (is_broken(parts[..index], stroke, piece.from - 1)
+        or is_broken(parts[..index], stroke, piece.to))
+
+    if line.stroke.figure != stroke.figure { continue }
+    ranks += line.crossed.filter(cut => ends.any(at => cut.span.has(at))).map(cut => cut.rank)
+  }
+
+  ranks.min()
 }
 
-fn is_beside(span: Span, piece: Span, track: Track) -> Bool {
-  claim result == (covers(span, track, piece.from - 1) or covers(span, track, piece.to))
+// The tick before the piece and the one after it, in each lap.
+fn ticks_beside(piece: Span, track: Track) -> List<Int> {
+  claim every span: Span {
+    result.any(at => span.has(at))
+      == (covers(span, track, piece.from - 1) or covers(span, track, piece.to))
+  }
 
-  laps(track, [span]).any(it => it.has(piece.from - 1) or it.has(piece.to))
+  copies = laps(track, [piece])
+  copies.map(it => it.from - 1) + copies.map(it => it.to)
 }
 
 // How many pieces are dabs. One counts though a marking in it may still be painted as a stub.
-pub fn dab_count(lines: [Line]) -> Int {
-  by_track(lines).sum(parts => {
-    track = parts[0].stroke.track
-    dabs = parts.flat_map(line => line.dabs).map(dab => dab.span)
-    pieces = runs_along(track, parts.flat_map(line => line.painted) + dabs)
-    pieces.count(piece => laps(track, dabs).any(dab => dab.meets(piece)))
-  })
+pub fn dab_count(lines: [Line]) -> Int { by_track(lines).sum(parts => dabs_along(parts)) }
+
+fn dabs_along(parts: [Line]) -> Int {
+  dabs = parts.flat_map(line => line.dabs.map(dab => dab.span))
+  if dabs.is_empty() { return 0 }
+  track = parts[0].stroke.track
+  left_out = laps(track, dabs)
+  pieces = runs_along(track, parts.flat_map(line => line.painted) + dabs)
+  pieces.count(piece => left_out.any(it => it.meets(piece)))
 }

@@ -39,8 +39,7 @@ test "two breaks that a dab joins are one, which is put down to the higher court
   (first, second) = each((2000, 2180), (2180, 2000))
   floor: List<List<Shape>> = [[post(first)], [post(second)], [level(1000, 3000)]]
   expect breaks_in(lines_of(floor, 0)).size == 2
-  expect breaks_in(lines_of(floor, mm(100))).map(it => (it.cause(), in_mm(it.place().x)))
-    == [(0, 2090)]
+  expect breaks_in(lines_of(floor, mm(100))).map(it => (it.over, in_mm(it.place.x))) == [(0, 2090)]
 }
 
 test "a slant is measured along its center, and not across the floor" {
@@ -90,7 +89,7 @@ test "a piece that's across the start of a ring is measured whole" {
   (before, after) = (lines_of(floor, 0), lines_of(floor, mm(122)))
   expect painted(after, 1).size == painted(before, 1).size - 2 and dab_count(after) == 1
   expect breaks_in(before).size == 2
-  expect breaks_in(after).map(it => (it.cause(), in_mm(it.place().y))) == [(0, 5000)]
+  expect breaks_in(after).map(it => (it.over, in_mm(it.place.y))) == [(0, 5000)]
 }
 
 test "an arc's end that's just past the start of its ring is left out with the rest of its dab" {
@@ -98,14 +97,14 @@ test "an arc's end that's just past the start of its ring is left out with the r
   (facing, y) = each((44.0, 5090), (-44.0, 4910))
   lines = lines_of([[], [level(6000, 8000, y: y)], [arc(facing, 90.0)]], mm(100))
   expect painted(lines, 2).size == 1 and dab_count(lines) == 1
-  expect breaks_in(lines).map(it => (it.stroke.rank, it.cause())) == [(2, 1)]
+  expect breaks_in(lines).map(it => (it.rank, it.over)) == [(2, 1)]
 }
 
 test "a break and a dab are each one where two halves of a circle meet" {
   // One joint is at the start of the ring, and the other is across from it.
   cuts = [level(2000, 8000, y: 4920), level(2000, 8000, y: 5080)]
   lines = lines_of([cuts, [arc(90.0, 180.0), arc(270.0, 180.0)]], mm(100))
-  expect breaks_in(lines).map(it => (in_mm(it.place().x), in_mm(it.place().y)))
+  expect breaks_in(lines).map(it => (in_mm(it.place.x), in_mm(it.place.y)))
     == [(7000, 5000), (3000, 5000)]
   expect dab_count(lines) == 2
 }
@@ -170,13 +169,13 @@ test "the paint, the breaks and the dabs are what walking the line a step at a t
       == row.is_painted(step, shortest)
   }
 
-  expect breaks_in(lines).all(it => it.cause() == 0)
+  expect breaks_in(lines).all(it => it.over == 0)
 
   // Neither a break nor a dab ends where one marking runs on into another.
   steps = List.filled_by(15, step => Int(step))
   breaks =
     steps.chunks_by(it => row.is_bare(it, shortest)).filter(run => row.is_bare(run[0], shortest))
-  expect breaks_in(lines).map(it => in_mm(it.place().x)).sorted()
+  expect breaks_in(lines).map(it => in_mm(it.place.x)).sorted()
     == breaks.map(run => place(run[0]) + 25 * run.size)
   pieces =
     steps.chunks_by(it => row.painter(it) is none).filter(run => row.painter(run[0]) is not none)

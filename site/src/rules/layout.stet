@@ -115,7 +115,7 @@ fn sharing_notes(plan: Plan, parts: [Line]) -> List<Text> {
 }
 
 fn break_notes(plan: Plan, breaks: [Break]) -> List<Text> {
-  by_court = breaks.sorted_by(it => it.cause()).group_by(it => it.cause())
+  by_court = breaks.sorted_by(it => it.over).group_by(it => it.over)
   by_court.map((rank, places) => "{places.size.with_noun("break")} for {plan.courts[rank].name}.")
 }
 

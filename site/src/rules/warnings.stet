@@ -1,5 +1,5 @@
 // What someone should look at before the floor is painted, in words for the page and the sheet.
-import ./breaks { Break, long_breaks }
+import ./breaks { LongBreak, long_breaks }
 import ./court { Court }
 import ./fixture { Fixture }
 import ./geometry { Point, Rectangle }
@@ -144,10 +144,10 @@ fn about_unpainted(plan: Plan, found: Unpainted) -> Warning {
   }
 }
 
-fn about_long_break(plan: Plan, found: Break) -> Warning {
+fn about_long_break(plan: Plan, found: LongBreak) -> Warning {
   court = plan.courts[found.stroke.rank]
   higher = in_words(found.over.map(rank => plan.courts[rank].name))
-  (line, place) = (figure_name(court, found.stroke), found.place())
+  (line, place) = (figure_name(court, found.stroke), found.stroke.point_at(found.span.middle()))
   Warning {
     title: "{court.name} loses {plan.units.exact(found.span.length())} of line to {higher}",
     detail: "Around {layout.place(plan.units, place)}, {line} has a long break.",

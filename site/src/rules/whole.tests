@@ -25,7 +25,7 @@ test "any courts that can be entered give totals that agree with each other" (co
   total = tally.amount_of(lines).length
   expect tally.color_totals(plan.courts, lines).sum(it => it.amount.length) == total
   expect tally.painting_order(plan.courts, lines).sum(it => it.amount.length) == total
-  expect breaks_in(lines).all(it => it.cause() < it.stroke.rank)
+  expect breaks_in(lines).all(it => it.over < it.rank)
   pairs = close_pairs(strokes, plan.close_distance)
   expect warnings_about(plan, lines, pairs).size >= pairs.size
   for rank in 0..plan.courts.size { expect layout.rows(plan, lines, rank).size >= 4 }

@@ -14,7 +14,8 @@ const shown_at_first = 10
 
 pub view CrossingsPanel() {
   var shows_all = false
-  live pairs = findings.breaks.sorted_by(courts_of).group_by(courts_of).values()
+  live pairs =
+    findings.breaks.sorted_by(it => (it.rank, it.over)).group_by(it => (it.rank, it.over)).values()
 
   <section class="panel" aria-label="Crossings">
     <header><h2>"Crossings"</h2><span class="badge">{findings.breaks.size}</span></header>
@@ -29,22 +30,19 @@ pub view CrossingsPanel() {
   </section>
 }
 
-// The ranks of the court that breaks, and of the one that it breaks for.
-fn courts_of(found: Break) -> (Int, Int) { (found.stroke.rank, found.cause()) }
-
 // Each click goes to the next of the places.
 view Crossing(breaks: [Break]) {
   var visits = 0
 
   fn visit_next() {
-    viewport.look_at(breaks[@visits % breaks.size].place())
+    viewport.look_at(breaks[@visits % breaks.size].place)
     @visits += 1
   }
 
   first = breaks.first() else return
-  lower = editor.plan.courts.get(first.stroke.rank) else return
-  higher = editor.plan.courts.get(first.cause()) else return
-  area = Rectangle.around(first.place(), mm(260))
+  lower = editor.plan.courts.get(first.rank) else return
+  higher = editor.plan.courts.get(first.over) else return
+  area = Rectangle.around(first.place, mm(260))
 
   <button class="plain finding crossing" on.click={visit_next()}>
     <svg viewBox={paths.view_box(area)} aria-hidden="true">
