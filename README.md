@@ -1,280 +1,360 @@
 # Courts Sharing One Gym
 
-A planner for painting several sports' courts on one gym floor. It merges the lines that courts can
-share, decides which color breaks at each crossing, flags confusing parallels, lists the courts that
-can be used at once, and prints a sheet for the painter.
+This page plans how to paint several sports' courts on one gym floor. You enter each court and slide
+it into place. The page merges the lines that courts can share, decides which color breaks at each
+crossing, flags lines that are confusingly close, and lists the courts that can be in use at once.
+It then prints a sheet for the painter.
 
-It's a web page with no server, written in Stet. Stet's pages are experimental, and this one has
-only been tried in Chromium.
-
-    stet run --watch    # serves it at http://127.0.0.1:8080
-    stet test           # needs Node 22.15 or later, and Chromium
-    stet prove
-    stet release        # writes the site to site/dist
+It runs in the browser with no server, and is written in Stet. Stet's pages are experimental, and
+this one has only been tried in Chromium.
 
 ## Using it
 
-It opens on an example whose futsal court is a little out of line. Press **Snap all** to see it
-mend. Three long breaks in the badminton courts' lines are then left to check.
+You need Stet, and Node 22.15 or later. The tests also need Chromium.
 
-1. Set the floor's size, and **add courts**. The ready-made ones are starting points, so check them
-   against your league's rules. Any length can be typed as `13.4`, `50 mm` or `6' 6"`.
-2. Select a court to enter its size range, its clear space and its **markings**.
-3. **Add fixtures** for what stands on the floor: pillars, a stage, bleachers or a curtain. The
-   switches under the floor show what can be played with each movable one out or put away.
-4. **Drag** and **turn** the courts. Drag the list to **rank** them, and lock any that must stay
-   put. Click a warning or a crossing to zoom in on it. The keyboard button lists the keys.
-5. Print the **painter's sheet**: each color's length, the painting order, and where each line goes.
+    stet run --watch    # serves the page at http://127.0.0.1:8080
+    stet test           # runs the tests
+    stet prove          # proves the claims
+    stet release        # writes the site to site/dist
 
-The plan is kept in the browser, and can be downloaded and opened again. The last 1,000 edits can be
-undone, until the page is reloaded or another tab changes the plan.
+### An example
 
-One finger on the floor slides a court or a fixture, so scroll the page from outside the floor. Two
-fingers zoom, whatever is under them. The second puts back what the first was sliding, which stays
-selected, and nothing slides again until all are lifted.
+1. Open the page. A first visit shows five courts on a floor of 34 × 24 m, and **New plan** can
+   bring them back. There's 583.5 m to paint, and 46.0 m is saved by sharing lines. "To check" has 8
+   warnings, and the first is "Futsal runs 120 mm from Basketball".
+2. Press **Snap all**. The page says "Futsal is now 28 × 15 m.", and that court now uses
+   Basketball's boundary. There's 495.4 m to paint, and 135.0 m is saved. The 3 warnings that remain
+   are about badminton lines that graze a curve, and the first is "Badminton 2 loses 1.378 m of line
+   to Basketball". "Playable together" shows that Volleyball and both badminton courts can be in use
+   at once.
+3. Press **Print**. The painter's sheet gives this order: 169.9 m of green, 55.2 m of red, 65.0 m of
+   blue and 205.3 m of black. It then says where each line goes. Futsal's first side line runs from
+   (3 m, 4.5 m) to (31 m, 4.5 m), and has 0 m to paint, since it "Uses Basketball's line for 28 m."
 
-A plan from the page's first version opens with each court where it was. That version rounded feet
-and inches to the millimeter, so if an exact fit there comes out a hair short, type its figures
-again.
+A place is always given as (from the left wall, from the top wall).
 
-## The rules that it keeps
+### Your own gym
 
-The proofs are about the functions in site/src/rules, and say nothing of a call that panics. That
-the page gives them the right plan and settings, passes each one's answer on to the next, and shows
-what they answer, is only tested. The known bugs are under Limits.
+1. Choose **New plan** and a bare floor, and set its size. Any length can be typed as `13.4`,
+   `50 mm` or `6' 6"`.
+2. **Add courts.** The ready-made ones are starting points, so check them against your league's
+   rules. Select a court to enter its size range, its clear space and its markings.
+3. **Add fixtures** for what stands on the floor, such as pillars or bleachers. The switches under
+   the floor show what can be played with each movable one out or put away.
+4. **Drag** and **turn** the courts, drag the list to rank them, and lock any that must stay put.
+   Click a warning or a crossing to zoom in on it. The keyboard button lists the keys.
+5. Press **Snap all**, go through "To check", and print the sheet.
 
-**Snapping never takes a court outside its size range.** That's proved. So is that snapping changes
-only a court's place and size, moves no edge by more than twice the snapping distance, and never
-pushes a court that was on the floor through a wall, and that Snap all leaves a locked court alone.
-That it finds the lines to snap to is only tested. The range is also checked at run time, whenever a
-size is typed or a plan is opened.
+### The words that it uses
 
-**A drag changes only what's held.** It's proved that it changes nothing but that court's place and
-size, or that fixture's place, keeps a court's size in its range, and leaves anything that's locked
-alone. Following the pointer, to the nearest centimeter or inch, is only tested, and so is that a
-pinch moves nothing.
+- A court's *rank* is its position in the list of courts, where the first is the highest.
+- A court is its boundary's rectangle. Its *clear space* is a larger one, which has to be free while
+  it's in use.
+- A *marking* is a line, an arc or a circle on a court. It can have *mirror images* at the other end
+  and on the other side.
+- A *fixture* is something that stands on the floor. It's *permanent* or *movable*, and a movable
+  one is *out* or *put away*. It's *standing* if it's permanent or out, and it then *blocks* any
+  court that it overlaps.
+- A *shortfall* is how much clear space is missing. At a fixture, it's the court's shortest slide
+  left, right, up or down that would clear it.
+- A *group* is a set of courts that can all be in use at once.
+- A *snap* slides and stretches a court a little, so that it shares lines with others. Its *reach*
+  is how near a line has to be.
+- A *break* is a bare stretch where a line stops for a higher-ranked one. The *gap* is the bare
+  floor that it leaves on each side of that line. A *long break* is one of over half a meter in a
+  straight line.
+- A *piece* is an unbroken run of one court's paint along one straight line or circle. A *dab* is a
+  piece that ends at a break and is under the setting "Shortest piece to paint". It isn't worth
+  taping, so it isn't painted.
+- A *coat* is one pass over the floor with one color.
 
-**Snapping never costs a game, or the room by a wall.** It's proved that two courts that were
-playable together still are, whatever their ranks and locks. It's proved that a clear space still
-fits at each wall where it fitted, and that the worse shortfall at the left and right walls never
-grows, nor the worse at the top and bottom, even for a court that runs off the floor. So a court
-that's short on both sides can still snap toward the middle. All that holds for Snap all, for the
-snap of one court, and for the plan that a drag leaves. A drag is judged from where the pointer has
-put the court, so you can still drag, nudge or type one into a clear space. Snap and Snap all name
-the neighbors and walls that were in the way of a better move. That message, and making the best of
-the moves that remain, are only tested. If a court goes across the floor to share a circle or a
-slant, the message may leave out what kept it from a long stretch down the floor instead.
+## What is proved, and what is only tested
 
-**No snap puts a court onto a fixture, or starts or increases a shortfall at one.** That's proved
-for Snap, Snap all and a drag, and for every fixture that the court wasn't already on, even one
-that's put away. It's also proved that the shortfall is the shortest of the four slides. That a
-fixture holds back no other move, and is named when it's in the way, is only tested.
+### Proved
 
-**A snap only moves a court for the better.** Each move is checked before it's made: the line that
-the court shares, less the line that's flagged as too close, has to go up. It's proved that no move
-skips that check, and the measuring is only tested. It counts the courts that are snapped to, which
-in Snap all are the higher-ranked and the locked.
+These hold for every input. Their proofs are about the functions in site/src/rules, and say nothing
+of a call that panics.
 
-**No marking is lost from the layout.** It's proved that each marking, and each mirror image that it
-asks for, is laid out as a line or an arc, unless it's a line of no length. It has its court's line
-width, and lies where it was entered however the court is turned, give or take the millimeter by
-which it may move to share a line. A line that's square to the walls is also proved to end where it
-should. The ends and lengths of slants and arcs, the way that an arc faces, where a mirror image
-goes, and that the boundary has its four sides, are only tested.
+**Dragging and fixtures**
 
-**No marking goes wholly unpainted without a warning.** Given what's painted, it's proved that a
-line or an arc is found just when nobody paints any of it, in any color, and that each is found
-once, by rank and then in the order of the sheet's rows. So a shared stretch counts only where it's
-really painted. The words, the place, and that these come just before the long breaks, are only
-tested.
+- A drag changes nothing but the held court's place and size, or the held fixture's place. It keeps
+  a court's size in its range, and leaves anything that's locked alone.
+- Adding, editing, dragging or removing a fixture changes no court and no setting. The paint is
+  worked out from those alone.
 
-**At a crossing, the higher-ranked line stays unbroken.** These are proved:
+**Snapping**
 
-- Nothing breaks the top court's lines, however short they are.
-- Every part of any other line is painted, unless it's shared, a higher-ranked line was found to
-  cross it, or it's a dab.
-- Where one line runs across the floor and the other down it, the crossing is always found. Between
-  its two ends, the lower line has no paint on the higher's paint or in the gap around it. Until a
-  dab is added to it, the break is no longer than the higher's painted width and that gap need.
+- A snap never takes a court outside its size range, and changes only its place and size. It moves
+  no edge by more than twice the reach, and never pushes a court that was on the floor through a
+  wall. Snap all leaves a locked court alone.
+- A snap never costs a game. Two courts that were playable together still are, whatever their ranks
+  and locks.
+- A clear space still fits at each wall where it fitted. The worse shortfall at the left and right
+  walls never grows, nor the worse at the top and bottom, even for a court that runs off the floor.
+- No snap puts a court onto a fixture, or starts or increases a shortfall at one, even if that's put
+  away. This leaves out a fixture that the court was already on. The shortfall is the shortest of
+  the four slides.
+- Those rules about games, walls and fixtures hold for Snap, for Snap all and for the plan that a
+  drag leaves. A drag is judged from where the pointer has put the court.
+- Each move is checked before it's made: the line that the court shares, less the line that's too
+  close to another, has to go up. What's proved is that no move skips that check.
+
+**Markings and shared lines**
+
+- Each marking, and each mirror image that it asks for, is laid out, unless it's a line of no
+  length. It has its court's line width. It lies where it was entered however the court is turned,
+  give or take the millimeter by which it may move to share a line. A line that's square to the
+  walls also ends where it should.
+- No part of a line or circle is painted twice, however many markings are on it. That also holds for
+  two that are under a millimeter apart, unless a third is that near to just one of them.
+- Each color's total, and each coat's, adds up just what its courts paint. Every line is in one
+  color's total.
 - The painting order has each court once, in its own color, with the lowest rank first. So the
   higher rank's paint ends up on top.
 
-Finding where a slant or a curve crosses is only tested.
+**Breaks and dabs**
 
-**Leaving out dabs never adds paint, and never changes a piece that's long enough.** That's proved,
-and so is that at 0 every line is as it was. Given where the lines are crossed, it's also proved
-that nothing but dabs is left out, and that a dab is left out of each marking that's crossed at an
-end of it. So if a dab runs on into a second marking that isn't crossed there, that part is still
-painted. The counts of the breaks and the dabs, which court a joined break is put down to, and that
-each color's length is what's drawn, are only tested.
+- Nothing breaks the top court's lines, however short they are. Every part of any other line is
+  painted, unless it's shared, a higher-ranked line was found to cross it, or it's a dab.
+- Where one line runs across the floor and the other down it, the crossing is always found. Between
+  its two ends, the lower line has no paint on the higher's paint or in the gap around it. Until a
+  dab is added to it, the break is no longer than the higher's painted width and that gap need.
+- Leaving out dabs never adds paint, never changes a piece that's long enough, and does nothing if
+  the shortest piece is 0. Given where the lines are crossed, nothing but dabs is left out, and a
+  dab is left out of each marking that's crossed at an end of it.
 
-**A long break gets one warning.** That's each single break of over half a meter in a straight line,
-however many of the court's markings and mirror images it runs through. Given what's painted and
-what's shared, it's proved that none is missed, cut short, made up or given twice, and that the
-longest comes first. A curve gets no warning, and a shared stretch never counts as a break, even
-where it's left bare. The courts and the marking that are named, the words, and that these come
-after the other warnings, are only tested.
+**Warnings**
 
-**Shared lines are counted once.** It's proved that no part of a line or circle is painted twice,
-however many markings are on it. That also holds for two that are under a millimeter apart, unless a
-third is that near to just one of them. It's also proved that each color's total, and each coat's,
-adds up just what its courts paint, and that every line is in one color's total. The length that's
-saved by sharing, and the rounding of the figures that are shown, are only tested.
+- Given what's painted and what's shared, each long break is found once, however many markings and
+  mirror images it runs through. None is cut short or made up, and the longest comes first.
+- Given what's painted, a line or an arc is found to be unpainted just when nobody paints any of it,
+  in any color. Each is found once, by rank and then in the order of the sheet's rows.
 
-**Courts are playable together only if neither enters the other's clear space.** That's proved for
-every two courts in every group, and so is that a clear space is the entered distance at the ends
-and at the sides, however the court is turned. It's also proved that any courts that can be in use
-at once are together in some group, and that the groups come largest first, with none a part of
-another.
+**Groups**
 
-**A blocked court is never listed as playable, and every other court on the floor is.** That's
-proved of the groups that the page and the sheet show. So is that the 24 largest come first, that
-none is shown twice, and that the rest are counted. It's also proved that a court is blocked just
-when a permanent fixture, or one that's out, overlaps it. Which group is added for a court that's in
-none of the 24, the words that say what blocks a court, and the warnings about fixtures, are only
-tested.
+- No court in a group enters another's clear space. A clear space is the entered distance at the
+  ends and at the sides, however the court is turned.
+- Any courts that can be in use at once are together in some group, and no group is a part of
+  another.
+- A court is in a group that's shown just when it's on the floor and isn't blocked. It's blocked
+  just when a standing fixture overlaps it.
+- The groups come largest first, and the 24 largest are shown. None is shown twice, and the rest
+  are counted.
 
-**Entering a fixture never changes the paint.** It's proved that adding, editing, dragging or
-removing one changes no court and no setting, and the paint is worked out from those alone.
+**Old plans**
 
-**A plan from the first version opens with every figure as it was.** It's proved that converting one
-keeps each setting, court and marking, adds no fixture, has a shortest piece of 0, and never panics.
-Reading its text is only tested, and so is opening a later plan that has no fixtures or no shortest
-piece.
+- Converting a plan from the page's first version keeps each setting, court and marking. It adds no
+  fixture, gives a shortest piece of 0, and never panics.
 
-**Lengths add up as they do on paper.** Whole millimeters are exact, and so are feet and inches down
-to the sixteenth. A finer fraction of either is rounded, as it's typed, to the nearest 1/80 mm,
-which is 1/2032". Lengths are shown to the nearest millimeter or sixteenth, and switching units
-changes only what's shown. All this is only tested. Lines may share though they're a hair apart, but
-entering a clear space by any amount counts.
+### Only tested
 
-All else is only tested: the other warnings, the measurements, and what the page draws and does.
+Everything else is only tested, and these are the main parts of that.
 
-## Fixtures
+- **The page.** Tests check that it gives the rules the right plan and settings, passes each one's
+  answer on to the next, and shows what they answer. They check its words and pictures too.
+- **Dragging and fixtures.** Tests check that a drag follows the pointer, that a pinch moves
+  nothing, and where a turn, a centering or a copy goes.
+- **Snapping.** Tests check finding the lines to snap to, measuring a move, choosing the best one,
+  and naming what was in the way. They check that a fixture holds back no other move. A size range
+  is also checked at run time, whenever a size is typed or a plan is opened.
+- **Markings and shared lines.** Tests check the ends and lengths of slants and arcs, the way that
+  an arc faces, where a mirror image goes, and that a boundary has four sides. They check the length
+  that's saved by sharing, and that each color's length is what's drawn.
+- **Breaks and dabs.** Tests check where a slant or a curve crosses, the counts of breaks and dabs,
+  and which courts a break is put down to.
+- **Warnings.** Tests check all the other kinds, the order of the kinds, and the names and places
+  that each one gives.
+- **Groups.** Tests check which group is added for a court that's in none of the 24 largest.
+- **Lengths and old plans.** Tests check typing and rounding lengths, the sheet's measurements, and
+  reading a saved plan's text.
 
-A fixture is a named rectangle, square to the walls, from 10 mm to 200 m each way. It's *permanent*
-or *movable*, and a movable one is *out* or *put away*. It's *standing* if it's permanent or out. A
-plan has up to 20, apart from its courts, and an older plan opens with none.
+## The rules
 
-- It's handled as a court is, but has no rank and never snaps. It may overlap another or pass a
-  wall, and resizing the floor doesn't move it. Lines are painted and counted even under one.
-- A court is *blocked* when a standing fixture overlaps its rectangle. Touching isn't overlapping. A
-  blocked court is in no group, and the groups are worked out from the rest.
-- A court gets one warning for each permanent fixture that blocks it, and one for each standing
-  fixture that enters just its clear space. That gives the *shortfall*, which is the shortest slide
-  left, right, up or down that would clear it. These follow the walls' warnings, by the court's rank
-  and then the order in which the fixtures were added.
-- Snapping keeps all its rules as if there were no fixtures. It also never puts a court onto one, or
-  starts or increases a shortfall at one, even if that's put away. A fixture that already overlaps
-  the court holds nothing back.
-- Room at a fixture is judged by the shortfall alone. So a snap may slide a court along bleachers
-  that are already in its clear space, though more of their length is then in it.
-- A drag or a nudge keeps a fixture's middle on the floor, as it does a court's. To put one farther
-  past a wall, type its place, which may be negative. It can then be slid back, but no farther out.
-- "To check" says nothing of a court that a movable fixture blocks. "Playable together" does.
+These add to the proved rules above, which aren't repeated.
+
+### Plans and lengths
+
+- The plan is kept in the browser, and can be downloaded and opened again. The last 1,000 edits can
+  be undone, until the page is reloaded or another tab changes the plan.
+- An older plan opens with no fixtures if it had none, and with a shortest piece of 0 if it had no
+  such setting. The first version rounded feet and inches to the millimeter, so if an exact fit from
+  then comes out a hair short, type its figures again.
+- Lengths add up as they do on paper. Whole millimeters are exact, and so are feet and inches down
+  to the sixteenth. A finer fraction is rounded, as it's typed, to the nearest 1/80 mm, which is
+  1/2032".
+- Lengths are shown to the nearest millimeter or sixteenth, and switching units changes only what's
+  shown.
+- Sizes and distances are to the center of a line. A rule book may measure to an edge instead.
+
+### Courts and fixtures
+
+- A floor has up to 20 courts and up to 20 fixtures. Each court has a rank of its own.
+- No two courts or fixtures are given the same name. A taken name that ends in a number counts up
+  from that number to the first that's free, so a copy of "Under 12" is "Under 13", and one of "U12"
+  is "U13". Any other taken name gets a number, counting from 2.
+- Courts turn by quarters, so they stay square to the walls. Their markings can be at any angle.
+  Centering, turning or snapping a court of an odd length leaves it on whole millimeters.
+- A fixture is a rectangle, square to the walls, from 10 mm to 200 m each way. In feet and inches,
+  the least size shows as 3/8". A size that would show as that too, such as 9 mm, is taken as 10 mm.
+- A fixture is handled as a court is, but has no rank and never snaps. It may overlap another or
+  pass a wall, and resizing the floor doesn't move it. Lines are painted and counted even under one.
 - Permanent fixtures are drawn dark, those that are out pale, and those that are put away dashed. A
   thin one is drawn at least four pixels wide.
-- In feet and inches, the least size shows as 3/8". A size that would show as that too, such as
-  9 mm, is taken as 10 mm.
-- The sheet lists and draws the fixtures, and says which are out for its groups.
 
-## Dabs
+### Moving them
 
-A *piece* is an unbroken run of one court's paint along one straight line or circle, measured along
-its center. A *dab* is a piece that ends at a break, and is shorter than the line rule "Shortest
-piece to paint". That's from 0 to 500 mm. It's 100 mm on a bare floor and in the example, and an
-older plan opens with 0, which leaves nothing out.
+- A drag or an arrow key goes to the nearest centimeter or inch, before any snap, and keeps the
+  middle of what it moves on the floor. It can take a court into a clear space, and so can typing a
+  place.
+- A court's corner can only be typed on the floor. A fixture's can be typed past a wall, even as a
+  negative number. One that's mostly past a wall can then be slid back, but no farther out.
+- A copy goes alongside, on a side that has room, and is never locked. A court's is just far enough
+  away for both to be in use, and a fixture's is a meter from its longer side. With no room on
+  either side, it goes a meter right and a meter down.
+- One finger on the floor slides a court or a fixture, so scroll the page from outside the floor.
+  Two fingers zoom, whatever is under them. The second puts back what the first was sliding, which
+  stays selected, and nothing slides again until all are lifted.
 
-- A dab is left out of every picture, length and area. Its bare floor is part of the break, so two
-  breaks that it joins are one, put down to the highest-ranked court in it. A long one gets its
-  warning, with its whole length.
-- Both lengths are taken to the nearest millimeter, in either units. So the example's piece of
-  99.95 mm counts as 100 mm, and is painted.
-- A short piece that ends at no break is still painted, since no marking may be lost, and a line
-  only breaks at a crossing. That's a short marking or dash that nothing crosses, anything of the
-  top court's, and a stub that just carries on from a shared stretch, even one that's itself a dab.
-- Two markings of one court that run on from each other along a line make one piece. If that's a
-  dab, it's left out of each marking that's crossed at an end of it. A piece ends at a corner, and
-  where another court's paint takes over, even in the same color.
-- No other line changes for a dab. One that stopped for it still stops, and one that shares it
-  counts it as shared, as it does the rest of that break.
-- On the sheet, a line's notes count its dabs, and the painting order gives the rule and the total.
-- Snapping, the close parallels and the groups take no notice of dabs.
+### Snapping
 
-## What the brief left open
+- The reach is a setting, which starts at 250 mm. Across the floor and then down it, a snap picks
+  the slide and the stretch that share the most line, less any that they leave too close.
+- It can match any two lines that are each in reach as the court stands, even in opposite
+  directions. It can also match one that's in reach and another that the slide brings within it. A
+  slant snaps to the nearest millimeter, if no exact move can be measured.
+- Snap and a drag snap one court to all the others. Snap all goes down the ranks, and snaps each
+  court to the higher-ranked and the locked. It also keeps a game that one of its earlier moves made
+  possible. Pressing it again may find more.
+- Snap all doesn't hold a higher court back for a lower one, which may be unable to follow. So one
+  that moves to share 1 m can leave 17 m unshared and too close. That's flagged, and can be undone.
+- A court that runs off the floor has no game to keep, but two that a fixture blocks still keep
+  theirs. A court that's short of room at two facing walls can still snap toward the middle.
+- Room at a fixture is judged by the shortfall alone. So a snap may slide a court along bleachers
+  that are already in its clear space, though more of their length is then in it. A fixture that
+  already overlaps the court holds nothing back.
+- Snap and Snap all name the courts, fixtures and walls that were in the way of a better move.
 
-- Courts turn by quarters, so they stay square to the walls. Their markings can be at any angle.
-- Sizes and distances are to the center of a line. A rule book may measure to an edge instead.
-- Centering, turning or snapping a court of an odd length leaves it on whole millimeters, not
-  halves.
-- Each court has its own rank. A shared line gets the color and the width of the higher-ranked one.
+### Shared lines
+
+- A shared line gets the color and the width of the higher-ranked court.
 - Two parallel lines are one if a slide of under a millimeter, across the floor or down it, would
   join them. Two circles are one if their radii, and their centers in each direction, are that near.
 - A line joins the first such line, in order of rank. So of three that are 0.6 mm apart, the last
   stays separate. So do slants that are a hair off parallel, where the lower-ranked is broken
-  instead. Between two courts, either is flagged like any other close parallel. Within one court,
-  both lines are counted, and nothing is flagged.
-- A broken line stops 25 mm short of the other's edge, even where that line is itself broken for a
-  third. A court's own lines never break each other.
+  instead. Between two courts, either is flagged as too close. Within one court, both lines are
+  counted, and nothing is flagged.
+
+### Breaks and dabs
+
+- The gap is a setting, which starts at 25 mm. A line stops that far short of a higher one's edge,
+  even where that line is itself broken for a third. A court's own lines never break each other.
 - A straight line is drawn half its width past each end, and that bit is neither counted nor broken.
   So an 80 mm line that ends 51 mm from the center of a higher line is drawn running 14 mm under it.
   The higher line is painted later, and stays whole.
-- Snapping reaches 250 mm. Across the floor and then down it, it picks the slide and the stretch
-  that share the most line, less any that they leave too close. It can match any two lines that are
-  each in reach as the court stands, even in opposite directions, or one that's in reach and another
-  that the slide brings within it. Either way, no edge moves by more than twice the reach. A slant
-  snaps to the nearest millimeter, if no exact move can be measured.
-- Snap all goes down the ranks, so it also keeps a game that one of its earlier moves made possible.
-  A court that runs off the floor has no game to keep. Pressing Snap all again may find more.
-- Snap all doesn't hold a higher court back for a lower one, which may be unable to follow. So one
-  that moves to share 1 m can leave 17 m unshared and too close. That's flagged, and can be undone.
-- Lines of two courts are too close if they're under 200 mm apart, and within 5° of parallel, for at
-  least half a meter. The 25, 250 and 200 mm are settings. A curve beside a straight line isn't a
-  close parallel, and nor is a dashed line whose dashes are each under half a meter. The warning
-  gives a place on the lower-ranked line.
-- Each mirror image that isn't painted at all has its own warning, and a line of no length has one
-  too. The place is halfway along it, or the center of a whole circle.
-- Where a court's markings or mirror images run on from each other along one straight line or
-  circle, a break or a dab across the joint is one, in the crossings and in the total of dabs. A
-  long break's warning names the one whose row comes first. Each row's notes tell of what's in that
-  row, so they can add up to more than the totals.
-- To run on, two markings have to meet or overlap. Any space between their ends parts them, so no
-  dash of under half a meter has a long break. A corner parts them too, even where two slants are
-  only a hair off parallel.
-- A court is its boundary's rectangle, and its clear space is a larger one. Clear spaces may overlap
-  each other. A court that runs off the floor is in no group. One whose clear space is cut short by
-  a wall is still listed, and gets one warning, which gives its shortfall at each such wall.
-- No two courts or fixtures are given the same name. A taken name that ends in a number counts up
-  from that number to the first that's free, so a copy of "Under 12" is "Under 13", and one of "U12"
-  is "U13". Any other taken name gets a number, counting from 2.
-- The sheet's picture of the finished floor is as wide as the page, names the courts, and marks the
-  top and left walls. It's narrower only if it would be too tall for one sheet of paper, which is
-  for a floor that's over about 1.2 times as far down as across.
-- A figure on a ruler is at the middle of what it measures, unless it has to move along to be read.
-- A floor has up to 20 courts, and the 24 largest groups are shown. Then, going down the ranks, each
-  playable court that's still in none adds the first of its largest groups. A last line counts any
-  that remain.
+- The shortest piece is from 0 to 500 mm, and starts at 100 mm. A piece is measured along its
+  center, and both lengths are taken to the nearest millimeter, in either units. So the example's
+  piece of 99.95 mm is painted.
+- A dab is left out of every picture, length and area. Its bare floor is part of the break, so two
+  breaks that it joins are one. A break is put down to the highest-ranked court in it.
+- A short piece that ends at no break is still painted. That covers a short marking or dash that
+  nothing crosses, and a stub that just carries on from a shared stretch, even one that's a dab.
+- No other line changes for a dab. One that stopped for it still stops, and one that shares it
+  counts it as shared, as it does the rest of that break. Snapping, the warnings about close lines
+  and the groups take no notice of dabs.
+- A court's markings and mirror images *run on* from each other where they meet or overlap along one
+  straight line or circle. A piece, a break or a dab across such a joint is one. But if a dab runs
+  on into a marking that isn't crossed at an end of it, that part is still painted.
+- Any space between two ends parts them, so no dash of under half a meter has a long break. A corner
+  parts them too, even where two slants are only a hair off parallel. A piece also ends where
+  another court's paint takes over, even in the same color.
+
+### Warnings
+
+"To check" gives these, in this order.
+
+1. A court runs off the floor, or its clear space is cut short by a wall. It gets one warning, which
+   gives its shortfall at each such wall.
+2. A permanent fixture blocks a court, or a standing one enters just its clear space. These go by
+   the court's rank, and then as the fixtures were added. Nothing is said here of a court that a
+   movable fixture blocks, but "Playable together" names it.
+3. A court has a marking outside its boundary.
+4. Two courts that overlap are the same color.
+5. Lines of two courts are *too close*. They're within 5° of parallel for at least half a meter, and
+   nearer than a setting that starts at 200 mm. A curve beside a straight line doesn't count, and
+   nor does a dashed line whose dashes are each under half a meter. The warning gives a place on the
+   lower-ranked line.
+6. A marking or a mirror image isn't painted at all, which includes a line of no length. A shared
+   stretch counts only where it's really painted. The place is halfway along it, or the center of a
+   whole circle.
+7. A line has a long break. The warning gives its whole length with any dabs, and names the marking
+   in it whose row comes first. A curve gets no such warning, and a shared stretch never counts as a
+   break, even where it's left bare.
+
+### Groups
+
+- Clear spaces may overlap each other. Touching isn't overlapping, but entering a clear space by any
+  amount counts. A court whose clear space is cut short by a wall is still listed.
+- After the 24 largest groups, going down the ranks, each playable court that's still in none adds
+  the first of its largest groups. A last line counts any that remain.
+
+### The painter's sheet
+
+- The picture of the finished floor is as wide as the page, names the courts, and marks the top and
+  left walls. It's narrower only if it would be too tall for one sheet of paper, which is for a
+  floor that's over about 1.2 times as far down as across.
+- The sheet lists and draws the fixtures, and says which are out for its groups.
+- The painting order gives the rule about dabs, and their total. Each row's notes count the breaks
+  and dabs in that row, so they can add up to more than the totals.
+- A figure on a ruler, here or on the plan, is at the middle of what it measures, unless it has to
+  move along to be read.
 
 ## Limits
 
-These are bugs 3, 5 and 6 of REVIEWS.md, which has their inputs.
+These four bugs are open. Each input starts from a bare floor, unless it says otherwise.
 
-- An arc with a negative facing, such as -90°, isn't seen to be its own mirror image. It then has a
-  second row on the sheet, and its length counts as saved by sharing. The length to paint is right,
-  and entering 270° avoids it.
-- On the sheet of a large floor, one line's number can hide another's in a small court's picture.
-- On the screen, the sheet can cut off a long length in feet and inches, such as 130' 11 11/16".
-  It's whole when it's printed.
+- **An arc with a negative facing isn't seen to be its own mirror image.** Give a Custom court an
+  arc whose center is at the middle along and on the bottom side. Make its radius 3 m, its sweep
+  180° and its facing -90°, and tick "At both ends". It has a second row on the sheet, and 9.4 m
+  counts as saved by sharing. The length to paint is right, and entering 270° avoids it.
+- **On the sheet of a large floor, one line's number can hide another's.** On a floor of 50 × 30 m,
+  put Four square at (5 m, 5 m). In its picture, the 6 is on top of the 5.
+- **On the screen, the sheet can cut off a long length in feet and inches.** On a floor of
+  46 × 24 m, put Futsal at (3 m, 4 m), switch to feet and inches, and make it `130' 11 11/16"` long.
+  In a window that's 1440 pixels wide, its side lines show `130' 11 11/…`. They're whole in print.
+- **Delete removes the selected court even while the "Add court" menu is open.** In the example,
+  select Futsal, open "Add court" and press Delete. Futsal is removed, and Undo brings it back.
+
+A snap's message can also be incomplete. If a court goes across the floor to share a circle or a
+slant, the message may leave out what kept it from a long stretch down the floor instead.
 
 ## The code
 
 site/src/rules has the rules and their claims, with no vars or views. Its lengths are in the unit of
-ticks.stet, and the pictures are in millimeters. Start with court.stet and fixture.stet, and then
-read snapping.stet, stroke.stet, painting.stet, dabs.stet and together.stet. The lemmas about
-arithmetic are in its proofs folder. site/src/state has the saved plan, the pointer and the
-commands, and site/src/views draws them.
+ticks.stet, and the pictures are in millimeters. Its proofs folder has the lemmas about arithmetic.
+
+| To follow | Read these, in order |
+|-|-|
+| What a plan holds | marking, court, fixture, item (a court or a fixture), plan, names and plan_v1 |
+| What's ready-made | color, sports and example |
+| Moving an item | placing, and slide for a drag |
+| A snap | snap_limits (what it must keep), matching, snap_moves, snapping (the search) and snap_plan |
+| A line, from its crossings to its warnings | track, stroke, crossing, painting, joints, dabs, breaks and warnings |
+| The other warnings | parallels and unpainted |
+| The groups | together and listing |
+| The figures on the sheet | tally and layout |
+| What all of those are built on | ticks, units, span, geometry, vector and words |
+
+site/src/state has what changes. There, editor.stet holds the saved plan and what's selected, and
+findings.stet runs the rules on it. pointer.stet decides what a press on the floor is, and
+commands.stet has the buttons and keys. site/src/views draws it all, starting from
+site/src/app.stet. Its item_form.stet and item_list.stet have what's common to courts and fixtures.
+
+A file's tests are beside it. Tests of a subject that spans the page, such as snapping or the
+warnings, are in site/src, and their helpers are in pages.tests and rules/samples.tests. A spec
+function or a test's slow model may look like the code that it checks. Keep the two separate, so
+that one slip can't change both.
 
 The page uses Stet's look, data_table, sortable, zoomable, gestures, undo, uploads, icons, dialog,
 toasts, tabs, menus, tooltips and shortcuts. It leaves out extra/panes, since its three columns have
-to stack into one scrolling page on a phone, and the combobox, since a menu is enough for nine kinds
-of court.
+to stack into one scrolling page on a phone. It leaves out the combobox, since a menu is enough for
+nine kinds of court.

@@ -1,5 +1,8 @@
 import test_tabs { css, open_tab }
-import ./pages { drawn, enter, hall, open_example_with, open_with, pull, saved_fixture, tag }
+import ./pages {
+  badge, drawn, enter, hall, listed_groups, listed_warnings, open_example_with, open_with, pull,
+  saved_by_sharing, saved_fixture, sheet_rows, tag, to_paint,
+}
 import ./rules/fixture { pillar, ready_made }
 import ./rules/plan { most_courts, most_fixtures }
 import ./rules/samples { placed }
@@ -10,6 +13,31 @@ with test_tabs
 
 test "the first visit shows an example" {
   expect open_tab("/").count(css("#floor .paintwork path")) == 5
+}
+
+test "the README's example runs as shown" {
+  tab = open_tab("/")
+  expect (to_paint(tab), saved_by_sharing(tab)) == ("583.5 m", "46.0 m")
+  expect badge(tab, "To check") == "8"
+  expect listed_warnings(tab)[0].starts_with("Futsal runs 120 mm from Basketball ")
+
+  tab.click("Snap all")
+  expect tab.is_visible("Futsal is now 28 × 15 m.")
+  expect (to_paint(tab), saved_by_sharing(tab)) == ("495.4 m", "135.0 m")
+  expect badge(tab, "To check") == "3"
+  expect listed_warnings(tab)[0].starts_with("Badminton 2 loses 1.378 m of line to Basketball ")
+  expect listed_groups(tab)[0] == "3 at once Volleyball, Badminton, Badminton 2"
+
+  tab.click("Print")
+  expect tab.texts(css(".coats li")) == [
+    "1. Green, 169.9 m Badminton, Badminton 2",
+    "2. Red, 55.2 m Futsal",
+    "3. Blue, 65.0 m Volleyball",
+    "4. Black, 205.3 m Basketball",
+  ]
+  row = sheet_rows(tab, "Futsal").remove(0)
+  expect (row.course, row.length, row.notes)
+    == ("(3 m, 4.5 m) to (31 m, 4.5 m)", "0 m", "Uses Basketball's line for 28 m.")
 }
 
 test "the higher-ranked court is drawn whole, and the other breaks where they cross" {
